@@ -1,0 +1,59 @@
+// Which days are worked. The working days are numbered in order, so that the rest of the rules can
+// add and subtract them without thinking of weekends or holidays.
+import json { Json }
+import ./days { Day, weekday_of }
+
+// Whether each day of the week is worked, from Monday.
+pub type Week = [Bool; 7] where it.has(true), "must have a working day"
+
+pub data Calendar {
+  week: Week = [true, true, true, true, true, false, false],
+  holidays: Map<Day, Text> = Map(),
+}
+
+pub Calendar is Json
+
+pub fn Calendar.is_working(self, day: Int) -> Bool {
+  @week[weekday_of(day)] and not @holidays.keys().any(holiday => holiday == day)
+}
+
+// The number of this working day. A day off has the number of the next working day.
+pub fn Calendar.workday(self, day: Int) -> Int {
+  lost = @holidays.keys().count(holiday => holiday < day and @week[weekday_of(holiday)])
+  weekdays_before(@week, day) - lost
+}
+
+fn weekdays_before(week: Week, day: Int) -> Int {
+  whole_weeks = (day + 3).floor_div(7)
+  whole_weeks * week.count(it => it) + week[..weekday_of(day)].count(it => it)
+}
+
+// The numbers go up by one after each working day, and never after a day off.
+pub proof fn counts_working_days(calendar: Calendar, day: Int, next: Int) {
+  require next == day + 1
+  claim calendar.workday(next)
+    == calendar.workday(day) + if calendar.is_working(day) { 1 } else { 0 }
+}
+
+// The date of the working day that has this number.
+pub fn Calendar.day_of(self, workday: Int) -> Int {
+  claim @is_working(result) and @workday(result) == workday
+
+  // This guess ignores holidays, so widen it until it has the day, and then halve it.
+  var low = workday * 7 / @week.count(it => it) - 7, high = low + 14
+  while not (@workday(low) <= workday < @workday(high)) {
+    invariant low < high
+
+    (low, high) = (low - (high - low), high + (high - low))
+  }
+
+  while high - low > 1 {
+    invariant low < high and @workday(low) <= workday < @workday(high)
+
+    middle = low + (high - low) / 2
+    if @workday(middle) <= workday { low = middle } else { high = middle }
+  }
+
+  proof counts_working_days(self, low, high)
+  low
+}

@@ -1,0 +1,24 @@
+// Dates, as counts of days from 1 January 1970.
+import json { Json }
+import time { Date }
+
+// A date that a plan stores. The range rules out a year that's mistyped or only half typed.
+pub type Day = Int where 10_957 <= it <= 47_481, "must be a date from 2000 to 2099"
+
+// The days from `start` up to, but not including, `end`. A milestone's span is empty, and sits at
+// the end of its day.
+pub data Span { start: Int, end: Int }
+pub Span is Json
+
+pub fn Span.first_day(self) -> Int { min(@start, @last_day()) }
+
+pub fn Span.last_day(self) -> Int { @end - 1 }
+
+// Returns 0 for a Monday, up to 6 for a Sunday.
+pub fn weekday_of(day: Int) -> Int { (day + 3).floor_mod(7) }
+
+pub fn monday_of(day: Int) -> Int { day - weekday_of(day) }
+
+pub fn date_of(day: Int) -> Date {
+  Date.from_day_number(time.DayNumber.of(day) else panic("a plan has run past the year 9999"))
+}
