@@ -1,0 +1,110 @@
+// The links between tasks, which never make a loop.
+import json { Json }
+
+pub type TaskId = Int
+pub type Edge = start | finish
+pub type Lag = Int where -365 <= it <= 365, "Enter from -365 to 365 working days."
+
+// One end of a task's bar.
+pub data End { id: TaskId, edge: Edge }
+
+// `to` comes at least `lag` working days after `from`.
+pub data Link { from: End, to: End, lag: Lag = 0 }
+
+pub fn Link.has_same_ends(self, other: Link) -> Bool { @from == other.from and @to == other.to }
+
+// Every link into a task is listed before every link out of it. A loop can't be listed that way,
+// and one pass down the list is enough to push every task into place.
+pub type Links { pub readonly all: List<Link> = [] }
+  // allow(slow-guard): A plan has hundreds of links, and a large file is refused unread.
+  claim is_in_order(@all), "must list the links into a task before the links out of it"
+
+pub Links is Json
+
+pub spec fn is_in_order(links: [Link]) -> Bool {
+  every later in 0..links.size {
+    every earlier in 0..=later { links[later].to.id != links[earlier].from.id }
+  }
+}
+
+// Each of these tasks is linked to the next.
+pub spec fn is_route(links: [Link], route: [TaskId]) -> Bool {
+  route.size > 0 and every step in 1..route.size { are_linked(links, route[step - 1], route[step]) }
+}
+
+spec fn are_linked(links: [Link], from: TaskId, to: TaskId) -> Bool {
+  any link in links { link.from.id == from and link.to.id == to }
+}
+
+pub spec fn leads(links: [Link], route: [TaskId], from: TaskId, to: TaskId) -> Bool {
+  is_route(links, route) and route[0] == from and route[route.size - 1] == to
+}
+
+// A link was refused because this route already leads from its follower back to its leader.
+pub data Loop { route: List<TaskId> }
+
+pub fn Links.new() -> Links { Links {} }
+
+pub fn Links.add(edit self, link: Link) {
+  claim if fails { identical(self, old self) } else { is_permutation(@all, old @all + [link]) }
+  claim if fails {
+    any route: List<TaskId> { leads(@all, route, link.to.id, link.from.id) }
+  }
+
+  routes = @routes_from(link.to.id)
+  if routes.get(link.from.id) is some(route) { fail Loop { route } }
+  before = @all.filter(other => not routes.has(other.from.id))
+  after = @all.filter(other => routes.has(other.from.id))
+  @all = before + [link] + after
+}
+
+pub fn Links.remove(edit self, link: Link) {
+  @all = @all.filter(other => not other.has_same_ends(link))
+}
+
+pub fn Links.remove_task(edit self, id: TaskId) {
+  @all = @all.filter(link => link.from.id != id and link.to.id != id)
+}
+
+// A route to each task that follows this one, however indirectly, and to the task itself.
+pub fn Links.routes_from(self, first: TaskId) -> Map<TaskId, List<TaskId>> {
+  claim result.has(first)
+  claim every link in @all {
+    if result.has(link.from.id) { result.has(link.to.id) }
+  }
+
+  claim every id, route in result { leads(@all, route, first, id) }
+
+  var routes = Map<TaskId, List<TaskId>>()
+  routes[first] = [first]
+  for at, link in @all {
+    invariant routes.has(first)
+    invariant every i in 0..at {
+      if routes.has(@all[i].from.id) { routes.has(@all[i].to.id) }
+    }
+
+    invariant every id, route in routes { leads(@all, route, first, id) }
+
+    if routes.get(link.from.id) is some(route) { routes[link.to.id] = route + [link.to.id] }
+  }
+
+  routes
+}
+
+// Following links from a task never comes back to it.
+pub proof fn has_no_loop(links: Links, route: [TaskId]) {
+  require is_route(links.all, route) and route.size > 1
+  claim route[0] != route[route.size - 1]
+
+  runs_down_the_list(links, route)
+}
+
+proof fn runs_down_the_list(links: Links, route: [TaskId]) {
+  require is_route(links.all, route) and route.size > 1
+  claim any last in 0..links.all.size {
+    links.all[last].to.id == route[route.size - 1]
+      and any first in 0..=last { links.all[first].from.id == route[0] }
+  }
+
+  if route.size > 2 { runs_down_the_list(links, route[..route.size - 1]) }
+}
