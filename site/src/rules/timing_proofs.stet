@@ -1,0 +1,107 @@
+// The proof that slack is exact.
+part of timing
+
+// The only change from `before` to `after` is that one task is held back by some working days.
+pub spec fn is_delay(before: Timing, after: Timing, id: TaskId, days: Int) -> Bool {
+  (was, now) = (before.network.nodes, after.network.nodes)
+  was.has(id)
+    and now.has(id)
+    and identical(after.network.links, before.network.links)
+    and (every other: TaskId { other == id or now.get(other) == was.get(other) })
+    and now[id] == Node { ..was[id], floor: now[id].floor }
+    and now[id].floor == before.starts[id] + days
+}
+
+// The finish hasn't moved, and no fixed date is missed by any more than it was.
+pub spec fn is_unharmed(before: Timing, after: Timing) -> Bool {
+  after.finish == before.finish
+    and every id, _ in before.network.nodes { missed_by(after, id) == missed_by(before, id) }
+}
+
+// The finish is later, or a fixed date is missed by more than it was.
+pub spec fn is_harmed(before: Timing, after: Timing) -> Bool {
+  after.finish > before.finish
+    or any id, _ in before.network.nodes { missed_by(after, id) > missed_by(before, id) }
+}
+
+pub proof fn slack_is_exact(before: Timing, after: Timing, id: TaskId, days: Int) {
+  require days > 0 and is_delay(before, after, id, days)
+  claim if days <= room_of(before, id) {
+    is_unharmed(before, after)
+  } else {
+    is_harmed(before, after)
+  }
+
+  harms_past_latest(before, after, id, days, true, before.latest_harmless)
+  ceilings_mark_harm(before, after)
+}
+
+pub proof fn critical_is_exact(before: Timing, after: Timing, id: TaskId) {
+  require is_delay(before, after, id, 1) and not before.network.nodes[id].is_finished
+  claim if before.is_critical(id) {
+    after.finish > before.finish
+  } else {
+    after.finish == before.finish
+  }
+
+  harms_past_latest(before, after, id, 1, false, before.latest_for_finish)
+  ceilings_mark_finish(before, after)
+}
+
+proof fn harms_past_latest(
+  before: Timing,
+  after: Timing,
+  id: TaskId,
+  days: Int,
+  heeds_limits: Bool,
+  latest: Starts,
+) {
+  require days > 0 and is_delay(before, after, id, days)
+  require is_latest(before.network, before.starts, before.finish, heeds_limits, latest)
+  claim has_only_slipped(before, after)
+  claim does_no_harm(before.network, before.starts, before.finish, heeds_limits, after.starts)
+    == (before.starts[id] + days <= latest[id])
+
+  // The new starts suit the old network too, so no task has moved earlier.
+  prove keeps_floors(before.network, after.starts) and keeps_links(before.network, after.starts)
+
+  // If the delay fits, the old latest starts suit the new network, so no task has passed them.
+  prove keeps_links(after.network, latest)
+  prove is_no_later(before.network, before.starts, latest)
+  prove if before.starts[id] + days <= latest[id] { keeps_floors(after.network, latest) }
+}
+
+// The tasks are the same, and none starts sooner.
+spec fn has_only_slipped(before: Timing, after: Timing) -> Bool {
+  (was, now) = (before.network.nodes, after.network.nodes)
+  not was.is_empty()
+    and not now.is_empty()
+    and is_no_later(before.network, before.starts, after.starts)
+    and (every id, _ in now { was.has(id) })
+    and every id, node in was {
+      now.has(id) and now[id].length == node.length and now[id].limit == node.limit
+    }
+}
+
+proof fn ceilings_mark_finish(before: Timing, after: Timing) {
+  require has_only_slipped(before, after)
+  claim after.finish >= before.finish
+  claim does_no_harm(before.network, before.starts, before.finish, false, after.starts)
+    == (after.finish <= before.finish)
+}
+
+proof fn ceilings_mark_harm(before: Timing, after: Timing) {
+  require has_only_slipped(before, after)
+  claim if does_no_harm(before.network, before.starts, before.finish, true, after.starts) {
+    is_unharmed(before, after)
+  } else {
+    is_harmed(before, after)
+  }
+
+  ceilings_mark_finish(before, after)
+  prove every id, node in before.network.nodes {
+    (after.starts[id] <= ceiling(node, before.starts[id], before.finish, true))
+      == (after.starts[id] + node.length <= before.finish
+        and missed_by(after, id) <= missed_by(before, id))
+  }
+}
