@@ -1,5 +1,4 @@
 // Dates, as counts of days from 1 January 1970.
-import json { Json }
 import time { Date }
 
 // A date that a plan stores. The range rules out a year that's mistyped or only half typed.
@@ -8,11 +7,15 @@ pub type Day = Int where 10_957 <= it <= 47_481, "must be a date from 2000 to 20
 // The days from `start` up to, but not including, `end`. A milestone's span is empty, and sits at
 // the end of its day.
 pub data Span { start: Int, end: Int }
-pub Span is Json
 
 pub fn Span.first_day(self) -> Int { min(@start, @last_day()) }
 
 pub fn Span.last_day(self) -> Int { @end - 1 }
+
+// The shortest span that has the days of both.
+pub fn Span.joined(self, other: Span) -> Span {
+  Span { start: min(@first_day(), other.first_day()), end: max(@end, other.end) }
+}
 
 // Returns 0 for a Monday, up to 6 for a Sunday.
 pub fn weekday_of(day: Int) -> Int { (day + 3).floor_mod(7) }

@@ -1,0 +1,156 @@
+// A plan is what the project lead has entered. The dates follow from it, in schedule.stet.
+import json { Json }
+import ./calendar { Calendar }
+import ./days { Day, Span }
+import ./links { Link, Links, TaskId }
+import ./network { Network, Node }
+import ./tasks { FixedDate, Length, Task, Worked }
+
+// Why a change wasn't made. A link may also be refused with a `Loop`.
+pub type Refusal = no_such_task | is_finished | already_linked | out_of_range
+
+pub type Plan {
+  pub readonly start: Day,
+  pub readonly calendar: Calendar = Calendar {},
+  pub readonly tasks: Map<TaskId, Task> = Map(),  // In the order of the chart's rows.
+  pub readonly links: Links = Links(),
+  next_id: TaskId = 1,
+}
+  claim every link in @links.all { @tasks.has(link.from.id) and @tasks.has(link.to.id) }
+  claim every id, _ in @tasks { id < @next_id }
+  // Finished tasks never move, whatever edits are added here later.
+  claim every method except [reopen, remove] { keeps_finished(old @tasks, @tasks) }
+
+pub Plan is Json
+
+spec fn keeps_finished(was: Map<TaskId, Task>, now: Map<TaskId, Task>) -> Bool {
+  every id, task in was {
+    task.finished is none or (now.has(id) and now[id].finished == task.finished)
+  }
+}
+
+pub fn Plan.new(start: Day) -> Plan { Plan { start } }
+
+pub fn Plan.network(self) -> Network {
+  claim identical(result.links, @links)
+  claim every id, _ in result.nodes { @tasks.has(id) }
+  claim every id, task in @tasks { result.nodes.get(id) == task.node(@calendar, @start) }
+
+  var nodes = Map<TaskId, Node>()
+  for id, task in @tasks { nodes[id] = task.node(@calendar, @start) }
+  Network(nodes, @links)
+}
+
+// The dates of a task that starts on this working day.
+pub fn Plan.span(self, id: TaskId, start: Int) -> Span {
+  task = @tasks[id]
+  if task.finished is some(worked) { return Span { start: worked.start, end: worked.end } }
+  end = @calendar.day_of(start + task.length - 1) + 1
+  Span { start: if task.is_milestone() { end } else { @calendar.day_of(start) }, end }
+}
+
+fn Plan.start_of(self, id: TaskId) -> Int { @network().earliest_starts()[id] }
+
+fn Plan.check_unfinished(self, id: TaskId) {
+  task = @tasks.get(id) else fail Refusal.no_such_task
+  if task.is_finished() { fail Refusal.is_finished }
+}
+
+fn checked_day(day: Int) -> Day { Day.of(day) else fail Refusal.out_of_range }
+
+pub fn Plan.set_start(edit self, start: Day) { @start = start }
+
+pub fn Plan.set_calendar(edit self, take calendar: Calendar) { @calendar = calendar }
+
+pub fn Plan.add(edit self, name: Str, length: Length) -> ignorable TaskId {
+  id = @next_id
+  @next_id += 1
+  @tasks[id] = Task { name, length }
+  id
+}
+
+pub fn Plan.remove(edit self, id: TaskId) {
+  claim every other, task in old @tasks { other == id or @tasks.get(other) == task }
+
+  @links.remove_task(id)
+  @tasks.retain((other, _) => other != id)
+}
+
+// Puts these tasks in the first rows, in this order.
+pub fn Plan.reorder(edit self, order: [TaskId]) {
+  var sorted = Map<TaskId, Task>()
+  for id in order {
+    if @tasks.get(id) is some(task) { sorted[id] = task }
+  }
+
+  for id, task in @tasks { sorted[id] = task }
+  @tasks = sorted
+}
+
+pub fn Plan.rename(edit self, id: TaskId, name: Str) {
+  if not @tasks.has(id) { fail Refusal.no_such_task }
+  @tasks[id].name = name
+}
+
+pub fn Plan.set_length(edit self, id: TaskId, length: Length) {
+  @check_unfinished(id)
+  @tasks[id].length = length
+}
+
+pub fn Plan.set_fixed_date(edit self, id: TaskId, fixed: FixedDate?) {
+  @check_unfinished(id)
+  @tasks[id].fixed = fixed
+}
+
+// Moves a task by some working days, and holds it there. If it's moved as early as it can go, it's
+// no longer held, and goes back to following its links.
+pub fn Plan.shift(edit self, id: TaskId, days: Int) {
+  @check_unfinished(id)
+  if days == 0 { return }
+  target = @start_of(id) + days
+  if days < 0 {
+    @release(id)
+    if @start_of(id) >= target { return }
+  }
+
+  @tasks[id].hold = checked_day(@calendar.day_of(target - @tasks[id].start_offset()))
+}
+
+pub fn Plan.release(edit self, id: TaskId) {
+  @check_unfinished(id)
+  @tasks[id].hold = none
+}
+
+// Changes a task's length by its finishing end. A link to that end would let a longer task start
+// sooner, so that the end wouldn't move at all. Such a task is held where it was.
+pub fn Plan.stretch(edit self, id: TaskId, length: Length) {
+  @check_unfinished(id)
+  start = @start_of(id)
+  @set_length(id, length)
+  @shift(id, max(start - @start_of(id), 0))
+}
+
+// Records that a task was done on the dates that it has now.
+pub fn Plan.finish(edit self, id: TaskId) {
+  @check_unfinished(id)
+  span = @span(id, @start_of(id))
+  start = checked_day(span.start)
+  @tasks[id].finished = Worked { start, end: checked_day(span.end) }
+}
+
+pub fn Plan.reopen(edit self, id: TaskId) {
+  claim every other, task in old @tasks { other == id or @tasks.get(other) == task }
+
+  if not @tasks.has(id) { fail Refusal.no_such_task }
+  @tasks[id].finished = none
+}
+
+pub fn Plan.link(edit self, link: Link) {
+  claim if fails { identical(self, old self) }
+
+  if not @tasks.has(link.from.id) or not @tasks.has(link.to.id) { fail Refusal.no_such_task }
+  if @links.all.any(other => other.has_same_ends(link)) { fail Refusal.already_linked }
+  @links.add(link)
+}
+
+pub fn Plan.unlink(edit self, link: Link) { @links.remove(link) }

@@ -1,0 +1,103 @@
+import ./helpers { build, design, link, manual, march, ship, small_plan }
+import ./links { Loop }
+import ./schedule { Schedule }
+
+// Each task's first and last day, as days of March.
+fn dates(plan: Plan) -> List<(Int, Int)> {
+  Schedule(plan).rows
+    .map((_, row) => (row.span.first_day() - march(0), row.span.last_day() - march(0)))
+}
+
+fn overrun(plan: Plan, id: TaskId) -> Int { Schedule(plan).rows[id].overrun }
+
+test "tasks follow their links past the weekend" {
+  expect dates(small_plan()) == [(1, 3), (4, 10), (4, 5), (11, 12)]
+}
+
+test "a holiday pushes the work that it falls in" {
+  var plan = small_plan()
+  plan.set_calendar(Calendar { holidays: Map.of([march(9)], day => (day, "Fair")) })
+  expect dates(plan) == [(1, 3), (4, 11), (4, 5), (12, 15)]
+}
+
+test "a moved task is held, until it's moved back to its links" {
+  var plan = small_plan()
+  plan.shift(manual, 4)
+  expect dates(plan) == [(1, 3), (4, 10), (10, 11), (12, 15)]
+  plan.shift(manual, -1)
+  expect plan.tasks[manual].hold == march(9)
+  plan.shift(manual, -30)
+  expect plan == small_plan()
+}
+
+test "stretching keeps a task's start, even if it's linked by its finish" {
+  var plan = small_plan()
+  plan.link(link(build, manual, to: :finish))
+  expect dates(plan)[2] == (9, 10)
+  plan.stretch(manual, 3)
+  expect dates(plan)[2] == (9, 11)
+}
+
+test "a milestone falls at the end of a day, and never before the project starts" {
+  var plan = small_plan()
+  plan.link(link(ship, plan.add("Shipped", 0)))
+  alone = plan.add("Kick-off", 0)
+  expect dates(plan)[4..] == [(12, 12), (1, 1)]
+  plan.shift(alone, 4)
+  expect dates(plan)[5] == (5, 5) and plan.tasks[alone].hold == march(5)
+}
+
+test "a fixed start holds a task back, and is broken when a link pushes it" {
+  var plan = small_plan()
+  plan.set_fixed_date(manual, FixedDate { promise: :starts_on, day: march(5) })
+  expect dates(plan)[2] == (5, 8) and overrun(plan, manual) == 0
+  plan.shift(design, 3)
+  expect dates(plan)[2] == (9, 10) and overrun(plan, manual) == 2
+}
+
+test "a fixed start on a day off is broken" {
+  var plan = small_plan()
+  plan.set_fixed_date(manual, FixedDate { promise: :starts_on, day: march(6) })
+  expect dates(plan)[2] == (8, 9) and overrun(plan, manual) == 1
+}
+
+test "work that's due on a Friday or at the weekend has to end by the Friday" {
+  var plan = small_plan()
+  plan.set_fixed_date(manual, FixedDate { promise: :due_by, day: march(each(5, 6, 7)) })
+  expect overrun(plan, manual) == 0
+  plan.shift(manual, 1)
+  expect overrun(plan, manual) == 1
+}
+
+test "a finished task stays put when its leader, the start and the calendar change" {
+  var plan = small_plan()
+  plan.finish(manual)
+  expect dates(plan) == dates(small_plan())
+  plan.shift(design, 9)
+  plan.set_start(march(20))
+  plan.set_calendar(Calendar { week: [true, false, false, false, false, false, false] })
+  expect dates(plan)[2] == (4, 5)
+  expect plan.shift(manual, 1) fails Refusal.is_finished
+  expect plan.stretch(manual, 9) fails Refusal.is_finished
+}
+
+test "a loop, a repeated link and a link to nothing are refused" {
+  var plan = small_plan()
+  expect plan.link(link(ship, design)) fails Loop { .. }
+  expect plan.link(link(design, build, lag: 2)) fails Refusal.already_linked
+  expect plan.link(link(design, 99)) fails Refusal.no_such_task
+}
+
+test "a removed task takes its links along, and its id isn't used again" {
+  var plan = small_plan()
+  plan.remove(build)
+  expect dates(plan) == [(1, 3), (4, 5), (8, 9)]
+  plan.remove(ship)
+  expect plan.add("Another", 1) == 5
+}
+
+test "reordering the rows moves no dates" {
+  var plan = small_plan()
+  plan.reorder([ship, 99, manual])
+  expect dates(plan) == [(11, 12), (4, 5), (1, 3), (4, 10)]
+}

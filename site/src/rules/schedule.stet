@@ -1,0 +1,80 @@
+// The dates that follow from a plan. The page draws these, and works out none of its own.
+import ./days { Span }
+import ./links { End, Link, TaskId }
+import ./plan { Plan }
+import ./tasks { Task }
+import ./timing { Timing }
+
+pub data Row {
+  key id: TaskId,
+  task: Task,
+  span: Span,
+  slack: Int?,  // A finished task can't slip.
+  is_critical: Bool,
+  overrun: Int,  // The working days by which it misses its fixed date.
+}
+
+pub type Schedule {
+  pub readonly plan: Plan,
+  pub readonly timing: Timing,
+  pub readonly rows: Map<TaskId, Row>,
+}
+
+pub fn Schedule.new(take plan: Plan) -> Schedule {
+  claim identical(result.timing.network, plan.network())
+  claim every id, _ in plan.tasks { result.rows.get(id) == row_of(plan, result.timing, id) }
+
+  timing = Timing(plan.network())
+  var rows = Map<TaskId, Row>()
+  for id, _ in plan.tasks { rows[id] = row_of(plan, timing, id) }
+  Schedule { plan, timing, rows }
+}
+
+fn row_of(plan: Plan, timing: Timing, id: TaskId) -> Row {
+  task = plan.tasks[id]
+  Row {
+    id,
+    task,
+    span: plan.span(id, timing.starts[id]),
+    slack: if task.is_finished() { none } else { timing.slack(id) },
+    is_critical: timing.is_critical(id),
+    overrun: timing.overrun(id),
+  }
+}
+
+// The row that ends last. Of several that end together, it's one that controls the finish.
+pub fn Schedule.last_row(self) -> Row? {
+  @rows.values().max_by(row => (row.span.end, row.is_critical, row.span.start))
+}
+
+pub fn Schedule.finish_day(self) -> Int? { @last_row()?.span.last_day() }
+
+// The days from the project's start, or its first task if that's sooner, to its finish.
+pub fn Schedule.extent(self) -> Span {
+  var extent = Span { start: @plan.start, end: @plan.start + 1 }
+  for _, row in @rows { extent = extent.joined(row.span) }
+  extent
+}
+
+// The tasks that control the finish, in the order that they happen.
+pub fn Schedule.critical_rows(self) -> List<Row> {
+  @rows.values().filter(row => row.is_critical).sorted_by(row => (row.span.start, row.span.end))
+}
+
+pub fn Schedule.broken_rows(self) -> List<Row> { @rows.values().filter(row => row.overrun > 0) }
+
+// The working day at which one end of a task falls.
+pub fn Schedule.position(self, end: End) -> Int {
+  @timing.starts[end.id] + @timing.network.nodes[end.id].offset(end.edge)
+}
+
+// The working days by which a link's follower comes later than the link asks. It's below zero only
+// if the follower was finished without waiting.
+pub fn Schedule.play_in(self, link: Link) -> Int {
+  @position(link.to) - @position(link.from) - link.lag
+}
+
+// Whether a link is part of the chain that controls the finish.
+pub fn Schedule.is_critical(self, link: Link) -> Bool {
+  @rows[link.from.id].is_critical and @rows[link.to.id].is_critical and @play_in(link) == 0
+}

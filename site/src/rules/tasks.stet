@@ -1,0 +1,61 @@
+// A task, as the project lead describes it.
+import json { Json }
+import ./calendar { Calendar }
+import ./days { Day }
+import ./network { Node }
+
+pub const longest_task = 365
+
+// A task of no days is a milestone.
+pub type Length = Int where 0 <= it <= longest_task, "Enter from 0 to 365 working days."
+
+pub type Promise = starts_on | due_by
+pub data FixedDate { promise: Promise, day: Day }
+
+// When a finished task was done, up to but not including `end`. These are dates and not working
+// days, so that no change to the calendar can move it.
+pub data Worked { start: Day, end: Day } where start <= end
+
+pub data Task {
+  name: Text,
+  length: Length,
+  hold: Day? = none,  // Where its bar was dragged to. It starts no sooner.
+  fixed: FixedDate? = none,
+  finished: Worked? = none,
+}
+
+pub Task is Json
+
+pub fn Task.is_finished(self) -> Bool { @finished is not none }
+
+pub fn Task.is_milestone(self) -> Bool { @length == 0 }
+
+// A task starts in the morning of its first day, but a milestone falls in the evening.
+pub fn Task.start_offset(self) -> Int {
+  if @is_milestone() { 1 } else { 0 }
+}
+
+pub fn Task.node(self, calendar: Calendar, project_start: Day) -> Node {
+  if @finished is some(worked) {
+    start = calendar.workday(worked.start)
+    return Node { floor: start, length: calendar.workday(worked.end) - start, is_finished: true }
+  }
+
+  var first = calendar.workday(project_start)
+  if @hold is some(day) { first = max(first, calendar.workday(day)) }
+  if @fixed is some(fixed) and fixed.promise == :starts_on {
+    first = max(first, calendar.workday(fixed.day))
+  }
+
+  Node { floor: first + @start_offset(), length: @length, limit: @limit(calendar) }
+}
+
+// The latest start that keeps the task's fixed date.
+fn Task.limit(self, calendar: Calendar) -> Int? {
+  fixed = try @fixed
+  day_after = calendar.workday(fixed.day + 1)
+  match fixed.promise {
+    :starts_on => day_after - 1 + @start_offset()
+    :due_by => day_after - @length
+  }
+}
