@@ -13,6 +13,11 @@ pub data Calendar {
 
 pub Calendar is Json
 
+pub fn Calendar.with_holiday(take self, day: Day, name: Str) -> Calendar {
+  @holidays[day] = name
+  self
+}
+
 pub fn Calendar.is_working(self, day: Int) -> Bool {
   @week[weekday_of(day)] and not @holidays.keys().any(holiday => holiday == day)
 }

@@ -1,7 +1,9 @@
 import time { Date }
+import ./calendar { Calendar, Week }
 import ./days { Day }
 import ./links { Edge, End, Lag, Link, TaskId }
 import ./plan { Plan }
+import ./tasks { FixedDate, Promise }
 
 // A day in March 2027, which begins on a Monday. Larger numbers run on into April.
 pub fn march(day: Int) -> Day { Date { year: 2027, month: 3, day: 1 }.day_number() + day - 1 }
@@ -37,4 +39,48 @@ pub fn small_plan() -> Plan {
   }
 
   plan
+}
+
+// These are small, so that generated steps often meet on the same tasks and days.
+pub type FewIds = Int where 1 <= it <= 7
+pub type FewDays = Int where 0 <= it <= 20
+
+pub type Step =
+  | add(length: FewDays)
+  | join(FewIds, Edge, FewIds, Edge, lag: FewDays)
+  | shift(FewIds, FewDays)
+  | stretch(FewIds, FewDays)
+  | fix(FewIds, Promise, FewDays)
+  | finish(FewIds)
+  | reopen(FewIds)
+  | remove(FewIds)
+  | holiday(FewDays)
+  | week(Week)
+  | start(FewDays)
+
+pub fn generated_plan(steps: [Step]) -> Plan {
+  var plan = small_plan()
+
+  // A step that's refused is skipped, as it is on the page.
+  for step in steps {
+    take_step(edit plan, step) catch _ {}
+  }
+
+  plan
+}
+
+fn take_step(edit plan: Plan, step: Step) {
+  match step {
+    :add(length) => plan.add("Added", length)
+    :join(leader, from, follower, to, lag) => plan.link(link(leader, follower, lag - 3, from, to))
+    :shift(id, days) => plan.shift(id, days - 5)
+    :stretch(id, length) => plan.stretch(id, length)
+    :fix(id, promise, day) => plan.set_fixed_date(id, FixedDate { promise, day: march(day) })
+    :finish(id) => plan.finish(id)
+    :reopen(id) => plan.reopen(id)
+    :remove(id) => plan.remove(id)
+    :holiday(day) => plan.set_calendar(plan.calendar.with_holiday(march(day), "Holiday"))
+    :week(week) => plan.set_calendar(Calendar { ..plan.calendar, week })
+    :start(day) => plan.set_start(march(day))
+  }
 }

@@ -31,10 +31,16 @@ spec fn keeps_finished(was: Map<TaskId, Task>, now: Map<TaskId, Task>) -> Bool {
 
 pub fn Plan.new(start: Day) -> Plan { Plan { start } }
 
+pub spec fn describes(network: Network, plan: Plan) -> Bool {
+  identical(network.links, plan.links)
+    and (every id, _ in network.nodes { plan.tasks.has(id) })
+    and every id, task in plan.tasks {
+      network.nodes.has(id) and network.nodes[id] == task.node(plan.calendar, plan.start)
+    }
+}
+
 pub fn Plan.network(self) -> Network {
-  claim identical(result.links, @links)
-  claim every id, _ in result.nodes { @tasks.has(id) }
-  claim every id, task in @tasks { result.nodes.get(id) == task.node(@calendar, @start) }
+  claim describes(result, self)
 
   var nodes = Map<TaskId, Node>()
   for id, task in @tasks { nodes[id] = task.node(@calendar, @start) }
@@ -105,6 +111,10 @@ pub fn Plan.set_fixed_date(edit self, id: TaskId, fixed: FixedDate?) {
 // Moves a task by some working days, and holds it there. If it's moved as early as it can go, it's
 // no longer held, and goes back to following its links.
 pub fn Plan.shift(edit self, id: TaskId, days: Int) {
+  claim if succeeds and days > 0 {
+    is_held_at(old self, self, id, (old self).start_of(id) + days)
+  }
+
   @check_unfinished(id)
   if days == 0 { return }
   target = @start_of(id) + days
@@ -114,6 +124,19 @@ pub fn Plan.shift(edit self, id: TaskId, days: Int) {
   }
 
   @tasks[id].hold = checked_day(@calendar.day_of(target - @tasks[id].start_offset()))
+}
+
+// The only change is that one unfinished task is held until this working day.
+pub spec fn is_held_at(was: Plan, now: Plan, id: TaskId, start: Int) -> Bool {
+  task = was.tasks.get(id) else return false
+  hold = now.tasks.get(id)?.hold else return false
+  now.start == was.start
+    and identical(now.calendar, was.calendar)
+    and identical(now.links, was.links)
+    and (every other: TaskId { other == id or now.tasks.get(other) == was.tasks.get(other) })
+    and task.finished is none
+    and now.tasks[id] == Task { ..task, hold }
+    and was.calendar.workday(hold) + task.start_offset() == start
 }
 
 pub fn Plan.release(edit self, id: TaskId) {

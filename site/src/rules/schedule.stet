@@ -1,9 +1,9 @@
 // The dates that follow from a plan. The page draws these, and works out none of its own.
 import ./days { Span }
 import ./links { End, Link, TaskId }
-import ./plan { Plan }
+import ./plan { Plan, describes }
 import ./tasks { Task }
-import ./timing { Timing }
+import ./timing { Timing, controls_finish, missed_by, slack_of }
 
 pub data Row {
   key id: TaskId,
@@ -20,9 +20,28 @@ pub type Schedule {
   pub readonly rows: Map<TaskId, Row>,
 }
 
-pub fn Schedule.new(take plan: Plan) -> Schedule {
-  claim identical(result.timing.network, plan.network())
-  claim every id, _ in plan.tasks { result.rows.get(id) == row_of(plan, result.timing, id) }
+pub spec fn shows_timing(row: Row, timing: Timing, id: TaskId) -> Bool {
+  node = timing.network.nodes.get(id) else return false
+  (node.is_finished or row.slack == slack_of(timing, id))
+    and row.is_critical == controls_finish(timing, id)
+    and row.overrun == missed_by(timing, id)
+}
+
+pub spec fn shows_finished_dates(row: Row, task: Task) -> Bool {
+  worked = task.finished else return true
+  row.span.start == worked.start and row.span.end == worked.end
+}
+
+pub fn Schedule.new(plan: Plan) -> Schedule {
+  claim describes(result.timing.network, plan)
+  claim identical(result.timing.starts, plan.network().earliest_starts())
+  claim every id, _ in plan.tasks {
+    result.rows.has(id) and shows_timing(result.rows[id], result.timing, id)
+  }
+
+  claim every id, task in plan.tasks {
+    result.rows.has(id) and shows_finished_dates(result.rows[id], task)
+  }
 
   timing = Timing(plan.network())
   var rows = Map<TaskId, Row>()
@@ -31,12 +50,15 @@ pub fn Schedule.new(take plan: Plan) -> Schedule {
 }
 
 fn row_of(plan: Plan, timing: Timing, id: TaskId) -> Row {
+  claim shows_timing(result, timing, id)
+  claim plan.tasks.has(id) and shows_finished_dates(result, plan.tasks[id])
+
   task = plan.tasks[id]
   Row {
     id,
     task,
     span: plan.span(id, timing.starts[id]),
-    slack: if task.is_finished() { none } else { timing.slack(id) },
+    slack: if timing.network.nodes[id].is_finished { none } else { timing.slack(id) },
     is_critical: timing.is_critical(id),
     overrun: timing.overrun(id),
   }

@@ -65,7 +65,7 @@ spec fn is_latest(
 }
 
 pub fn Timing.new(take network: Network) -> Timing {
-  claim identical(result.network, network)
+  claim identical(result.network, network) and identical(result.starts, network.earliest_starts())
 
   starts = network.earliest_starts()
   finish = finish_of(network, starts)
@@ -103,13 +103,15 @@ fn latest(network: Network, starts: Starts, finish: Int, heeds_limits: Bool) -> 
 
 // The working days that a task can slip without moving the finish or harming a fixed date.
 pub fn Timing.slack(self, id: TaskId) -> Int {
-  claim result == room_of(self, id)
+  claim result == slack_of(self, id)
 
   @latest_harmless[id] - @starts[id]
 }
 
 // Whether any slip at all in this task would move the finish.
 pub fn Timing.is_critical(self, id: TaskId) -> Bool {
+  claim result == controls_finish(self, id)
+
   not @network.nodes[id].is_finished and @latest_for_finish[id] == @starts[id]
 }
 
@@ -120,12 +122,17 @@ pub fn Timing.overrun(self, id: TaskId) -> Int {
   if @network.nodes[id].limit is some(limit) { max(@starts[id] - limit, 0) } else { 0 }
 }
 
-spec fn missed_by(timing: Timing, id: TaskId) -> Int {
+pub spec fn missed_by(timing: Timing, id: TaskId) -> Int {
   limit = timing.network.nodes.get(id)?.limit else return 0
   start = timing.starts.get(id) else return 0
   if start > limit { start - limit } else { 0 }
 }
 
-pub spec fn room_of(timing: Timing, id: TaskId) -> Int {
+pub spec fn slack_of(timing: Timing, id: TaskId) -> Int {
   (timing.latest_harmless.get(id) else 0) - (timing.starts.get(id) else 0)
+}
+
+pub spec fn controls_finish(timing: Timing, id: TaskId) -> Bool {
+  node = timing.network.nodes.get(id) else return false
+  not node.is_finished and timing.latest_for_finish.get(id) == timing.starts.get(id)
 }

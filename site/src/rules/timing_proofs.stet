@@ -26,7 +26,7 @@ pub spec fn is_harmed(before: Timing, after: Timing) -> Bool {
 
 pub proof fn slack_is_exact(before: Timing, after: Timing, id: TaskId, days: Int) {
   require days > 0 and is_delay(before, after, id, days)
-  claim if days <= room_of(before, id) {
+  claim if days <= slack_of(before, id) {
     is_unharmed(before, after)
   } else {
     is_harmed(before, after)
@@ -38,7 +38,7 @@ pub proof fn slack_is_exact(before: Timing, after: Timing, id: TaskId, days: Int
 
 pub proof fn critical_is_exact(before: Timing, after: Timing, id: TaskId) {
   require is_delay(before, after, id, 1) and not before.network.nodes[id].is_finished
-  claim if before.is_critical(id) {
+  claim if controls_finish(before, id) {
     after.finish > before.finish
   } else {
     after.finish == before.finish

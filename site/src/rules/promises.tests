@@ -1,0 +1,80 @@
+// The proofs count in working days. These tests check the same promises in dates, on generated
+// plans, and compare the dates with those of a slow scheduler that shares no code with the real
+// one.
+import ./helpers { Step, generated_plan, march }
+import ./links { Edge, End }
+import ./tasks { Task }
+
+test "slack is exact, in the dates that the page shows" (steps: List<Step>) {
+  plan = generated_plan(steps)
+  before = Schedule(plan)
+  for id, row in before.rows {
+    slack = row.slack else continue
+    var delayed = copy plan
+    delayed.shift(id, slack)
+    harmless = Schedule(delayed)
+    expect harmless.timing.starts[id] == before.timing.starts[id] + slack
+    expect harmless.finish_day() == before.finish_day() and overruns(harmless) == overruns(before)
+
+    delayed.shift(id, 1)
+    harmful = Schedule(delayed)
+    expect harmful.finish_day() != before.finish_day() or overruns(harmful) > overruns(before)
+  }
+}
+
+fn overruns(schedule: Schedule) -> Int { schedule.broken_rows().sum(row => row.overrun) }
+
+test "finishing a task moves nothing" (steps: List<Step>) {
+  plan = generated_plan(steps)
+  for id, task in plan.tasks {
+    if task.is_finished() { continue }
+    var changed = copy plan
+    changed.finish(id)
+    expect spans(changed) == spans(plan)
+  }
+}
+
+fn spans(plan: Plan) -> List<Span> { Schedule(plan).rows.map((_, row) => row.span) }
+
+test "the dates match those found by nudging tasks a day at a time" (steps: List<Step>) {
+  plan = generated_plan(steps)
+  expect spans(plan) == nudged_spans(plan)
+}
+
+fn nudged_spans(plan: Plan) -> List<Span> {
+  days = List.filled_by(3000, i => march(-9) + i).filter(day => plan.calendar.is_working(day))
+  var places = Map<End, Int>()
+  for id, task in plan.tasks {
+    (start, end) = first_place(plan, task, days)
+    places[End { id, edge: :start }] = start
+    places[End { id, edge: :finish }] = end
+  }
+
+  pushing = plan.links.all.filter(link => plan.tasks[link.to.id].finished is none)
+  while pushing.first_where(link => places[link.to] < places[link.from] + link.lag) is some(link) {
+    for edge in Edge.all { places[End { id: link.to.id, edge }] += 1 }
+  }
+
+  plan.tasks.map((id, task) => {
+    if task.finished is some(worked) { return Span { start: worked.start, end: worked.end } }
+    end = days[places[End { id, edge: :finish }] - 1] + 1
+    Span { start: if task.length == 0 { end } else { days[places[End { id, edge: :start }]] }, end }
+  })
+}
+
+// Where a task's two ends are among the working days, before any link has pushed it.
+fn first_place(plan: Plan, task: Task, days: [Int]) -> (Int, Int) {
+  if task.finished is some(worked) {
+    return (days.count(day => day < worked.start), days.count(day => day < worked.end))
+  }
+
+  fixed_start = if task.fixed is some(fixed) and fixed.promise == :starts_on {
+    fixed.day
+  } else {
+    plan.start
+  }
+
+  morning =
+    days.count(day => day < plan.start or day < (task.hold else plan.start) or day < fixed_start)
+  if task.length == 0 { (morning + 1, morning + 1) } else { (morning, morning + task.length) }
+}
