@@ -1,6 +1,6 @@
 // The dates that follow from a plan. The page draws these, and works out none of its own.
 import ./days { Span }
-import ./links { End, Link, TaskId }
+import ./links { Edge, End, Link, TaskId }
 import ./plan { Plan, describes }
 import ./tasks { Task }
 import ./timing { Timing, controls_finish, missed_by, slack_of }
@@ -12,6 +12,11 @@ pub data Row {
   slack: Int?,  // A finished task can't slip.
   is_critical: Bool,
   overrun: Int,  // The working days by which it misses its fixed date.
+}
+
+// The day at whose beginning one end of the bar is.
+pub fn Row.day_at(self, edge: Edge) -> Int {
+  if edge == :start { @span.start } else { @span.end }
 }
 
 pub type Schedule {

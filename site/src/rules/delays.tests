@@ -1,0 +1,114 @@
+import ./helpers { Step, build, design, generated_plan, link, manual, march, ship, small_plan }
+import ./plan { Plan }
+import ./tasks { FixedDate }
+
+fn compared(plan: Plan) -> Comparison {
+  Comparison { now: Schedule(plan), original: Schedule(small_plan()) }
+}
+
+fn causes(plan: Plan) -> List<(Reason, Int)> {
+  delay = compared(plan).finish_delay() else return []
+  delay.causes.map(cause => (cause.reason, cause.days))
+}
+
+test "a plan that's on time or early has no delay" {
+  var plan = small_plan()
+  expect compared(plan).finish_slip() == 0 and compared(plan).finish_delay() is none
+  plan.set_length(build, 3)
+  expect compared(plan).finish_slip() == -2 and compared(plan).finish_delay() is none
+}
+
+test "a longer task is blamed, through the tasks that it pushed, even finished ones" {
+  var plan = small_plan()
+  plan.set_length(design, 5)
+  if each(false, true) { plan.finish(build) }
+  expect causes(plan) == [(:length(design), 2)]
+  expect compared(plan).finish_delay()?.route == [design, build, ship]
+}
+
+test "slack takes up part of a delay" {
+  var plan = small_plan()
+  plan.shift(manual, 5)
+  expect causes(plan) == [(:moved(manual), 5), (:slack, -3)]
+  expect compared(plan).slip(manual) == 5 and compared(plan).slip(build) == 0
+}
+
+test "several causes each get their share" {
+  var plan = small_plan()
+  plan.set_start(march(2))
+  plan.set_length(build, 8)
+  plan.set_length(ship, 1)
+  plan.unlink(link(build, ship))
+  plan.link(link(build, ship, lag: 2))
+  plan.set_calendar(plan.calendar.with_holiday(march(9), "Fair"))
+  expect compared(plan).finish_slip() == 6
+  expect causes(plan) == [
+    (:calendar, 1),
+    (:project_start, 1),
+    (:length(build), 3),
+    (:lag(link(build, ship, lag: 2)), 2),
+    (:length(ship), -1),
+  ]
+}
+
+test "a new link is blamed" {
+  var plan = small_plan()
+  plan.link(link(manual, build))
+  expect causes(plan) == [(:new_link(link(manual, build)), 2)]
+}
+
+test "a new task is blamed, in the middle or at the end" {
+  var plan = small_plan()
+  added = plan.add("Test", 4)
+  plan.link(link(each(build, ship), added))
+  plan.link(link(added, ship)) catch _ {}
+  expect causes(plan) == [(:new_task(added), 4)]
+  expect compared(plan).slip(added) is none
+}
+
+test "a fixed start is blamed" {
+  var plan = small_plan()
+  plan.set_fixed_date(ship, FixedDate { promise: :starts_on, day: march(15) })
+  expect causes(plan) == [(:fixed_start(ship), 2)]
+}
+
+test "a head start makes up part of a delay" {
+  var plan = small_plan()
+  plan.set_length(design, 2)
+  plan.set_length(build, 9)
+  expect causes(plan) == [(:length(build), 4), (:early(build), -1)]
+}
+
+test "a task that's pushed by its finish isn't blamed for its own length" {
+  var plan = small_plan()
+  plan.link(link(build, manual, lag: 1, to: :finish))
+  original = Schedule(plan)
+  plan.set_length(build, 7)
+  plan.set_length(manual, 3)
+  delay = Comparison { now: Schedule(plan), original }.delay(manual)
+  expect delay?.causes == [Cause { reason: :length(build), days: 2 }]
+}
+
+test "causes add up, and name only what really changed" (first: List<Step>, then: List<Step>) {
+  (was, now) = (generated_plan(first), generated_plan(first + then))
+  comparison = Comparison { now: Schedule(now), original: Schedule(was) }
+  has_days_off = (first + then).any(step => step is :holiday(_) | :week(_))
+  for delay in now.tasks.map((id, _) => comparison.delay(id)) + [comparison.finish_delay()] {
+    Delay { days, causes, .. } = delay else continue
+    expect causes.sum(cause => cause.days) == days
+    for cause in causes {
+      expect match cause.reason {
+        :length(id) =>
+          has_days_off or cause.days.abs() == (now.tasks[id].length - was.tasks[id].length).abs()
+        :new_task(id) => not was.tasks.has(id)
+        :fixed_start(id) => now.tasks[id].fixed is not none
+        :new_link(link) => not was.links.all.has(link) or was.tasks[link.to.id].is_finished()
+        :lag(link) => not was.links.all.has(link)
+        :project_start => now.start > was.start
+        :calendar => now.calendar != was.calendar
+        :moved(id) => was.tasks.get(id) != now.tasks[id] or has_days_off
+        :early(_) | :slack => cause.days < 0
+      }
+    }
+  }
+}
