@@ -1,0 +1,31 @@
+// All that's saved: a plan, its name, and the original that it's compared with.
+import json { Json }
+import ./days { Span }
+import ./plan { Plan }
+import ./schedule { Schedule }
+
+// The chart draws every day of a project, so a mistyped year mustn't stretch it over decades.
+pub const longest_years = 10
+
+pub data TooLong {}
+
+pub data Project { name: Text, plan: Plan, original: Plan? = none }
+pub Project is Json
+
+// The days that the chart has to show.
+pub fn Project.extent(self) -> Span {
+  now = Schedule(@plan).extent()
+  if @original is some(original) { now.joined(Schedule(original).extent()) } else { now }
+}
+
+pub fn Project.check_length(self) {
+  extent = @extent()
+  if extent.end - extent.start > longest_years * 366 { fail TooLong {} }
+}
+
+// Returns none if the text isn't a project, or is one that breaks a rule.
+pub fn read_project(text: Str) -> Project? {
+  project = try json.try_decode<Project>(text)
+  project.check_length() catch _ { return none }
+  project
+}
