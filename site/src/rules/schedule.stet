@@ -90,6 +90,12 @@ pub fn Schedule.critical_rows(self) -> List<Row> {
 
 pub fn Schedule.broken_rows(self) -> List<Row> { @rows.values().filter(row => row.overrun > 0) }
 
+// The days after a task's bar that its slack covers.
+pub fn Schedule.slack_span(self, row: Row) -> Span {
+  latest = @plan.span(row.id, @timing.starts[row.id] + (row.slack else 0))
+  Span { start: row.span.end, end: latest.end }
+}
+
 // The working day at which one end of a task falls.
 pub fn Schedule.position(self, end: End) -> Int {
   @timing.starts[end.id] + @timing.network.nodes[end.id].offset(end.edge)

@@ -9,7 +9,11 @@ pub const longest_task = 365
 // A task of no days is a milestone.
 pub type Length = Int where 0 <= it <= longest_task, "Enter from 0 to 365 working days."
 
-pub type Promise = starts_on | due_by
+pub table Promise | label: Str {
+  starts_on       | "Must start on"
+  due_by          | "Must finish by"
+}
+
 pub data FixedDate { promise: Promise, day: Day }
 
 // When a finished task was done, up to but not including `end`. These are dates and not working

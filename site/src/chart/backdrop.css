@@ -1,0 +1,33 @@
+.days-off, .holiday, .slipped, .line { position: absolute; inset-block: 0; pointer-events: none }
+
+.days-off { background: var(--day-off) }
+
+.holiday {
+  display: flex;
+  align-items: center;
+  padding-top: 8px;
+  writing-mode: vertical-rl;
+  white-space: nowrap;
+  font-size: 10px;
+  color: var(--muted-foreground);
+  background: var(--day-off);
+}
+
+.slipped {
+  background: color-mix(in srgb, var(--critical) 7%, transparent);
+  border-left: 1px dashed var(--original);
+}
+
+.line { border-left: 1px solid var(--tone) }
+.line.finish { --tone: var(--critical) }
+.line.today { --tone: var(--muted-foreground); border-left-style: dashed }
+
+.line span {
+  display: block;
+  padding: 0 6px;
+  border-radius: 0 0 4px;
+  font-size: 10px;
+  font-weight: 600;
+  color: var(--on-bar);
+  background: var(--tone);
+}

@@ -1,0 +1,47 @@
+// What's behind the bars: the days off, and the lines for today and the finish.
+import ../editor
+import ./frame
+import ./scale { breaks_in }
+
+pub view Backdrop() {
+  live calendar = editor.project.plan.calendar
+
+  <div aria-hidden="true">
+    for days in breaks_in(frame.days, @calendar) key days.start {
+      <div
+        class="days-off"
+        style.left="{frame.scale.x(days.start)}px"
+        style.width="{frame.scale.width(days)}px"
+      ></div>
+    }
+    for day, name in @calendar.holidays {
+      if frame.days.start <= day < frame.days.end {
+        <div
+          class="holiday"
+          style.left="{frame.scale.x(day)}px"
+          style.width="{frame.scale.day_width}px"
+        >
+          if frame.scale.day_width >= 10 { {name} }
+        </div>
+      }
+    }
+    if editor.schedule.finish_day() is some(day) {
+      if editor.original?.finish_day() is some(planned) and planned < day {
+        <div
+          class="slipped"
+          style.left="{frame.scale.x(planned + 1)}px"
+          style.width="{(day - planned) * frame.scale.day_width}px"
+        ></div>
+      }
+      <div class="line finish" style.left="{frame.scale.x(day + 1)}px"><span>"Finish"</span></div>
+    }
+    if frame.days.start <= editor.today < frame.days.end {
+      <div
+        class="line today"
+        style.left="{frame.scale.x(editor.today) + frame.scale.day_width / 2}px"
+      >
+        <span>"Today"</span>
+      </div>
+    }
+  </div>
+}

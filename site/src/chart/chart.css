@@ -1,0 +1,26 @@
+.chart {
+  display: grid;
+  grid-template: 48px 1fr / var(--names-width) minmax(var(--lanes-width), 1fr);
+  height: 100%;
+  overflow: auto;
+  isolation: isolate;
+  scroll-padding: 56px 40px 8px calc(var(--names-width) + 20px);
+}
+
+.corner {
+  position: sticky;
+  top: 0;
+  left: 0;
+  z-index: 3;
+  display: flex;
+  align-items: end;
+  justify-content: space-between;
+  padding: 4px 12px 4px 20px;
+  font-size: 12px;
+  color: var(--muted-foreground);
+  background: var(--background);
+  border: solid var(--border);
+  border-width: 0 1px 1px 0;
+}
+
+.lanes { position: relative; overflow: clip; isolation: isolate; user-select: none }

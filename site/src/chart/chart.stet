@@ -1,0 +1,29 @@
+// The chart, which scrolls both ways under its ruler and its column of names.
+import ../editor
+import ../layout
+import ./backdrop { Backdrop }
+import ./frame
+import ./lane { Lane }
+import ./link_lines { LinkLines }
+import ./names { Names }
+import ./ruler { Ruler }
+import ./scale { row_height }
+
+pub view Chart() {
+  <div
+    id="chart"
+    class="chart"
+    style.--names-width="{layout.names_width}px"
+    style.--lanes-width="{frame.width}px"
+    style.--row-height="{row_height}px"
+  >
+    <div class="corner">"Task"</div>
+    <Ruler/>
+    <Names/>
+    <div id="lanes" class="lanes">
+      <Backdrop/>
+      for _, row in editor.schedule.rows { <Lane row={row}/> }
+      <LinkLines/>
+    </div>
+  </div>
+}

@@ -1,0 +1,10 @@
+// The part of the calendar that the chart is showing.
+import ../editor
+import ../layout
+import ./scale { Scale }
+
+live extent = editor.schedule.extent().joined((editor.original else editor.schedule).extent())
+
+pub live scale = Scale.showing(@extent, layout.day_width)
+pub live width = @scale.width_until(@extent.end)
+pub live days = @scale.days_in(max(@width, layout.window_width))

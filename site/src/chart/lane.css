@@ -1,0 +1,57 @@
+.lane { position: relative; height: var(--row-height) }
+.place, .original, .slack, .flag, .note { position: absolute }
+
+.place { top: 7px; height: 20px; z-index: 1 }
+
+.bar {
+  position: absolute;
+  inset: 0;
+  display: grid;
+  place-content: center;
+  width: 100%;
+  min-width: 3px;
+  min-height: 0;
+  padding: 0;
+  border-radius: 5px;
+  font-size: 11px;
+  font-weight: 600;
+  color: var(--on-bar);
+  background: var(--tone);
+}
+
+.milestone .bar { inset: 2px -8px; width: 16px; border-radius: 3px; rotate: 45deg }
+
+.original { top: 29px; height: 4px; border-radius: 2px; background: var(--original) }
+.original.milestone { top: 27px; height: 8px; min-width: 8px; margin-left: -4px; rotate: 45deg }
+
+.slack {
+  --ink: color-mix(in srgb, var(--flexible) 38%, transparent);
+  top: 11px;
+  height: 12px;
+  border-right: 2px solid var(--flexible);
+  background: repeating-linear-gradient(135deg, var(--ink) 0 1.5px, var(--chosen) 1.5px 5px);
+}
+
+.note {
+  top: 7px;
+  margin-left: 17px;
+  line-height: 20px;
+  font-size: 11px;
+  white-space: nowrap;
+  color: var(--flexible);
+  pointer-events: none;
+}
+
+.note.broken { color: var(--broken); font-weight: 600 }
+
+.flag {
+  top: 0;
+  z-index: 1;
+  width: 11px;
+  height: 30px;
+  margin-left: -1px;
+  background: var(--fixed);
+  clip-path: polygon(0 0, 100% 5px, 2px 10px, 2px 100%, 0 100%);
+}
+
+.flag.broken { background: var(--broken) }

@@ -1,0 +1,69 @@
+// One task's row of the chart: its bar, its slack, its original place and its fixed date.
+import icons { Icon }
+import ../editor
+import ../rules/days { Span }
+import ../rules/schedule { Row }
+import ../rules/tasks { FixedDate }
+import ../wording { date_range, short_date, standing, status }
+import ./frame
+
+pub view Lane(row: Row) {
+  live slack = editor.schedule.slack_span(row)
+
+  <div class="lane tone-{standing(row).name}" data-task="{row.id}">
+    if editor.original?.rows.get(row.id) is some(original) {
+      <Stretch
+        class="original"
+        class.milestone={original.task.is_milestone()}
+        span={original.span}
+      />
+    }
+    if @slack.end > @slack.start { <Stretch class="slack" span={@slack}/> }
+    <Bar row={row}/>
+    if row.task.fixed is some(fixed) and not row.task.is_finished() {
+      <Flag fixed={fixed} row={row}/>
+    }
+    if standing(row) == :flexible or row.overrun > 0 {
+      <span class="note" class.broken={row.overrun > 0} style.left="{frame.scale.x(@slack.end)}px">
+        {status(row)}
+      </span>
+    }
+  </div>
+}
+
+// A box that covers some days.
+view Stretch(span: Span, children: view(), ...div) {
+  <div style.left="{frame.scale.x(span.start)}px" style.width="{frame.scale.width(span)}px" ...>
+    children()
+  </div>
+}
+
+view Bar(row: Row) {
+  live has_room = frame.scale.width(row.span) >= 24
+
+  <Stretch class="place" class.milestone={row.task.is_milestone()} span={row.span}>
+    <button
+      id="bar-{row.id}"
+      class="plain bar"
+      aria-label="{row.task.name}: {date_range(row.span)}. {status(row)}."
+    >
+      if @has_room {
+        if row.task.is_finished() { <Icon name={icons.check}/> } else { "{row.task.length}d" }
+      }
+    </button>
+  </Stretch>
+}
+
+view Flag(fixed: FixedDate, row: Row) {
+  live is_in_evening = fixed.promise == :due_by or row.task.is_milestone()
+  live words = "{fixed.promise.label} {short_date(fixed.day)}"
+
+  <span
+    class="flag"
+    class.broken={row.overrun > 0}
+    role="img"
+    aria-label={@words}
+    data-tip={@words}
+    style.left="{frame.scale.x(fixed.day + if @is_in_evening { 1 } else { 0 })}px"
+  ></span>
+}

@@ -1,0 +1,60 @@
+// The arrows between the bars.
+import ../editor
+import ../rules/links { End, Link }
+import ./arrows { Anchor, corners }
+import ./frame
+import ./scale { bar_y }
+
+pub view LinkLines() {
+  // The critical links are drawn last, so that no other line hides them.
+  live links = editor.schedule.plan.links.all.sorted_by(link => editor.schedule.is_critical(link))
+
+  <svg aria-hidden="true">
+    <marker
+      id="tip"
+      viewBox="0 0 6 6"
+      refX="6"
+      refY="3"
+      markerWidth="7"
+      markerHeight="7"
+      markerUnits="userSpaceOnUse"
+      orient="auto"
+    >
+      <path d="M0 0 6 3 0 6z"/>
+    </marker>
+    <marker
+      id="critical-tip"
+      viewBox="0 0 6 6"
+      refX="5"
+      refY="3"
+      markerWidth="8"
+      markerHeight="8"
+      markerUnits="userSpaceOnUse"
+      orient="auto"
+    >
+      <path d="M0 0 6 3 0 6z"/>
+    </marker>
+    for link in @links key (link.from, link.to) {
+      <polyline
+        data-link="{link.from.id}-{link.to.id}"
+        class.critical={editor.schedule.is_critical(link)}
+        class.ignored={editor.schedule.play_in(link) < 0}
+        points={points(link)}
+      />
+    }
+  </svg>
+}
+
+fn points(link: Link) -> Text {
+  corners(anchor(link.from), anchor(link.to)).map(((x, y)) => "{x},{y}").join(" ")
+}
+
+fn anchor(end: End) -> Anchor {
+  row = editor.schedule.rows[end.id]
+  Anchor {
+    x: frame.scale.x(row.day_at(end.edge)),
+    y: bar_y(editor.schedule.rows.position(end.id) else panic("a linked task has no row")),
+    edge: end.edge,
+    inset: if row.task.is_milestone() { 10 } else { 0 },
+  }
+}

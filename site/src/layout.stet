@@ -1,0 +1,24 @@
+// How the window's width is shared out, and how wide a day is drawn.
+import ./editor
+import ./chart/scale { DayWidth, fitting_width }
+
+pub var window_width = Window.size().0
+
+pub live is_narrow = @window_width < 860
+pub live names_width = if @is_narrow { 150 } else { 270 }
+pub live lanes_width = @window_width - @names_width
+
+pub var day_width: DayWidth = 16
+
+task follow_window {
+  fit()
+  loop {
+    await Window.wait_for(["resize"])
+    @window_width = Window.size().0
+  }
+}
+
+// This isn't done after each edit, since a bar would then jump from under the pointer.
+pub fn fit() {
+  @day_width = fitting_width(editor.project.extent(), @lanes_width)
+}

@@ -1,0 +1,41 @@
+import json
+import test_tabs { BrowserTab, css, open_blank_tab }
+import ./rules/helpers { small_plan }
+import ./rules/plan { Plan }
+import ./rules/project { Project }
+
+// In this window a short plan is drawn with days of 28 pixels, from Saturday 27 February.
+pub const day_width = 28
+
+pub fn open_plan(plan: Plan = small_plan(), original: Plan? = none) -> BrowserTab {
+  tab = open_blank_tab()
+  tab.resize(1600, 900)
+  tab.visit("/")
+  tab.store(:local, "project", json.encode(Project { name: "Small", plan, original }))
+  tab.reload()
+  tab
+}
+
+// The left edge of a day of March.
+pub fn x_of(day: Int) -> Int { (day + 1) * day_width }
+
+fn pixels(tab: BrowserTab, selector: Str, property: Str) -> Int {
+  style = tab.attribute(css(selector), "style") else panic("{selector} has no style")
+  value = style.cut_text("{property}:").1 else panic("{selector} has no {property}")
+  value.cut_text("px").0.trim().to_int() else panic("{property} isn't in pixels")
+}
+
+// The day of March at whose left edge something is drawn.
+pub fn day_at(tab: BrowserTab, selector: Str) -> Int {
+  pixels(tab, selector, "left") / day_width - 1
+}
+
+// The first and last days of March that something covers.
+pub fn days_under(tab: BrowserTab, selector: Str) -> (Int, Int) {
+  first = day_at(tab, selector)
+  (first, first + pixels(tab, selector, "width") / day_width - 1)
+}
+
+pub fn part(id: Int, class: Str) -> Text { `[data-task="` + "{id}" + `"] .` + class }
+
+pub fn bar_days(tab: BrowserTab, id: Int) -> (Int, Int) { days_under(tab, part(id, "place")) }
