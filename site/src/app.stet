@@ -1,11 +1,15 @@
+import widgets/toasts
 import widgets/tooltips
 import ./chart/chart { Chart }
-import ./editor
+import ./summary { Summary }
+import ./top_bar { TopBar }
 
 view Page() {
   <div class="app">
-    <h1>{editor.project.name}</h1>
+    <TopBar/>
+    <Summary/>
     <main><Chart/></main>
+    <toasts.ToastList/>
     <tooltips.Tooltips/>
   </div>
 }

@@ -1,23 +1,92 @@
-// The open project.
+// The open project. Every change to it goes through `change_project`, which saves it or says why
+// not.
 import locale
 import storage
+import extra/undo
+import widgets/toasts
 import ./rules/days { Day }
 import ./rules/delays { Comparison }
-import ./rules/project { read_project }
+import ./rules/links { Loop, TaskId }
+import ./rules/plan { Plan, Refusal }
+import ./rules/project { Project, TooLong, longest_years, read_project }
 import ./rules/sample { sample_project }
-import ./rules/schedule { Schedule }
+import ./rules/schedule { Row, Schedule }
+import ./wording
 
 pub var today = current_day()
 
-live saved = storage.slot("project", sample_project(@today), from_text: read_project)
+var history = undo.History<Project>.new(max_steps: 200)
+var selected_id: TaskId? = none
+
+live saved = storage.slot(
+  "project",
+  sample_project(@today),
+  from_text: read_project,
+  on.outside_change: @history.clear(),
+)
 
 pub live project = @saved.value
 pub live schedule = Schedule(@project.plan)
 pub live original = @project.original.map(plan => Schedule(plan))
 pub live comparison = @original.map(original => Comparison { now: @schedule, original })
+pub live selected: Row? = if @selected_id is some(id) { @schedule.rows.get(id) } else { none }
+pub live can_undo = @history.can_undo()
+pub live can_redo = @history.can_redo()
+
+task follow_date {
+  loop {
+    await sleep(1m)
+    @today = current_day()
+  }
+}
 
 // A clock that's set far wrong still has to leave room for a project on either side of it.
 fn current_day() -> Day {
   date = locale.local_date(Clock.now()) else panic("the device has no date")
   date.day_number().clamp(11_000, 47_000)
+}
+
+pub fn select(id: TaskId?) { @selected_id = id }
+
+// Makes the whole change as one step for Undo, or makes none of it and returns false.
+pub fn change_project(make_change: fn(edit Project) fails Refusal | Loop) -> ignorable Bool {
+  var changed = copy @project
+  {
+    make_change(edit changed)
+    changed.check_length()
+  } catch problem {
+    toasts.show(
+      match problem {
+        Refusal(refusal) => wording.refusal(refusal)
+        Loop(found) => wording.loop_refusal(found, @project.plan)
+        TooLong(_) => "A project can't run for more than {longest_years} years."
+      },
+      kind: :warning,
+      duration: 8s,
+    )
+    return false
+  }
+
+  if changed.is_same_as(@project) { return true }
+  @history.record(@project)
+  @saved.set(changed)
+  true
+}
+
+pub fn change(make_change: fn(edit Plan) fails Refusal | Loop) -> ignorable Bool {
+  change_project(it => make_change(edit it.plan))
+}
+
+pub fn set_finished(id: TaskId, is_finished: Bool) {
+  change(plan => if is_finished { plan.finish(id) } else { plan.reopen(id) })
+}
+
+pub fn undo_change() {
+  var earlier = copy @project
+  if @history.undo(edit earlier) { @saved.set(earlier) }
+}
+
+pub fn redo_change() {
+  var later = copy @project
+  if @history.redo(edit later) { @saved.set(later) }
 }

@@ -1,6 +1,8 @@
-// How the page writes dates and counts of days.
+// How the page words dates, counts of days and refusals.
 import locale
 import ./rules/days { Span, date_of }
+import ./rules/links { Loop }
+import ./rules/plan { Plan, Refusal }
 import ./rules/schedule { Row }
 
 // As in "Mar 4".
@@ -36,4 +38,25 @@ pub fn status(row: Row) -> Text {
   if row.overrun > 0 { return "Misses its date by {days(row.overrun)}" }
   if row.is_critical { return "Controls the finish" }
   if slack == 0 { "No slack: fixed date" } else { "{days(slack)} slack" }
+}
+
+pub fn signed(count: Int) -> Text {
+  if count > 0 { "+{count}" } else if count < 0 { "−{-count}" } else { "0" }
+}
+
+pub fn slip(count: Int) -> Text {
+  if count == 0 { return "On time" }
+  "{working_days(count.abs())} {if count > 0 { "late" } else { "early" }}"
+}
+
+pub table refusal(reason: Refusal) -> Text {
+  :no_such_task   => "That task has been deleted."
+  :is_finished    => "A finished task never moves. Untick it first to change it."
+  :already_linked => "Those two ends are linked already."
+  :out_of_range   => "Dates have to be from 2000 to 2099."
+}
+
+pub fn loop_refusal(found: Loop, plan: Plan) -> Text {
+  names = found.route.map(id => plan.tasks[id].name)
+  "That link would make a loop: {names.join(" → ")} → {names[0]}."
 }

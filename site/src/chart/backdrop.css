@@ -1,4 +1,4 @@
-.days-off, .holiday, .slipped, .line { position: absolute; inset-block: 0; pointer-events: none }
+.days-off, .holiday, .slipped, .line { position: absolute; top: 0; bottom: 0; pointer-events: none }
 
 .days-off { background: var(--day-off) }
 

@@ -17,7 +17,10 @@ pub view Chart() {
     style.--lanes-width="{frame.width}px"
     style.--row-height="{row_height}px"
   >
-    <div class="corner">"Task"</div>
+    <div class="corner">
+      <span>"Task"</span>
+      if editor.original is not none { <span>"Slip"</span> }
+    </div>
     <Ruler/>
     <Names/>
     <div id="lanes" class="lanes">

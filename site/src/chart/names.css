@@ -6,4 +6,40 @@
   border-right: 1px solid var(--border);
 }
 
-.name { line-height: var(--row-height) }
+/* The sortable list's rows have to line up with the chart's lanes. */
+.names :global(ul) { gap: 0; min-height: 0; margin: 0; padding: 0 }
+
+.names :global(li) {
+  gap: 0;
+  height: var(--row-height);
+  min-height: 0;
+  padding: 0 10px 0 0;
+  border: 0;
+  border-radius: 0;
+  background: var(--background);
+}
+
+.names :global(li:has([aria-current="true"])) { background: var(--chosen) }
+.names :global(li > button) { width: 22px; min-width: 0; padding: 0; opacity: .35 }
+.names :global(li:is(:hover, :focus-within) > button) { opacity: 1 }
+
+.entry { display: flex; flex: 1; align-items: center; gap: 8px; min-width: 0 }
+
+.name {
+  display: block;
+  flex: 1;
+  min-width: 0;
+  line-height: 30px;
+  overflow: hidden;
+  text-align: left;
+  text-overflow: ellipsis;
+  white-space: nowrap;
+}
+
+.slip { font-size: 12px; font-weight: 600; color: var(--finished) }
+.slip.late { color: var(--late) }
+
+form { display: grid; grid-template-columns: 1fr 40px auto; gap: 4px; padding: 8px 10px 24px 22px }
+form input { width: 100%; min-width: 0; height: 30px; min-height: 0; padding: 0 8px }
+form input + input { padding: 0; text-align: center }
+form button { width: 30px; height: 30px }

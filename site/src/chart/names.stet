@@ -1,8 +1,89 @@
-// The column of task names, down the left of the chart.
+// The column of task names down the left of the chart, where tasks are added, ticked and reordered.
+import icons { Icon }
+import extra/sortable { Move, Sortable }
 import ../editor
+import ../rules/links { TaskId }
+import ../rules/schedule { Row }
+import ../rules/tasks { Length }
+import ../wording
 
 pub view Names() {
   <div class="names">
-    for _, row in editor.schedule.rows { <div class="name">{row.task.name}</div> }
+    <Sortable
+      items={editor.schedule.rows.values()}
+      id={row => row.id}
+      name={row => row.task.name}
+      label="Tasks"
+      by_handle_only={true}
+      on.move={reorder(value)}
+    >
+      view row(row) { <Name row={row}/> }
+    </Sortable>
+    <NewTask/>
   </div>
+}
+
+fn reorder(move: Move<TaskId>) {
+  var order = editor.project.plan.tasks.keys()
+  move.apply(edit order, id => id)
+  editor.change(plan => plan.reorder(order))
+}
+
+view Name(row: Row) {
+  <div class="entry">
+    <input
+      type="checkbox"
+      aria-label="{row.task.name} is finished"
+      data-tip="Finished"
+      checked={row.task.is_finished()}
+      on.change={editor.set_finished(row.id, checked)}
+    />
+    <button
+      class="plain name"
+      class.muted={row.task.is_finished()}
+      aria-current={editor.selected?.id == row.id}
+      on.click={editor.select(row.id)}
+    >
+      {row.task.name}
+    </button>
+    if editor.comparison?.slip(row.id) is some(slip) and slip != 0 {
+      <span class="slip" class.late={slip > 0} data-tip={wording.slip(slip)}>
+        {wording.signed(slip)}
+      </span>
+    }
+  </div>
+}
+
+view NewTask() {
+  var name = ""
+  var length: Length? = 3
+
+  fn add_task() {
+    days = @length else return
+    title = copy @name.trim()
+    if editor.change(plan => _ = plan.add(title, days)) { @name = "" }
+    Window.focus("new-task")
+    Window.scroll_into_view("new-task")
+  }
+
+  <form on.submit={add_task()}>
+    <input
+      id="new-task"
+      aria-label="New task"
+      placeholder="New task"
+      maxlength="80"
+      autocomplete="off"
+      value={edit @name}
+    />
+    <input
+      aria-label="Its length in working days"
+      data-tip="Working days, or 0 for a milestone"
+      inputmode="numeric"
+      required
+      value={edit @length}
+    />
+    <button class="icon small" aria-label="Add task" disabled={@name.is_blank()}>
+      <Icon name={icons.plus}/>
+    </button>
+  </form>
 }

@@ -29,3 +29,8 @@ pub fn read_project(text: Str) -> Project? {
   project.check_length() catch _ { return none }
   project
 }
+
+// `==` ignores the order of the rows.
+pub fn Project.is_same_as(self, other: Project) -> Bool {
+  self == other and @plan.tasks.keys() == other.plan.tasks.keys()
+}

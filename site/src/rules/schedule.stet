@@ -83,6 +83,9 @@ pub fn Schedule.extent(self) -> Span {
   extent
 }
 
+// The working days from the start to the finish, of a plan that has tasks.
+pub fn Schedule.length(self) -> Int { @timing.finish - @plan.calendar.workday(@extent().start) }
+
 // The tasks that control the finish, in the order that they happen.
 pub fn Schedule.critical_rows(self) -> List<Row> {
   @rows.values().filter(row => row.is_critical).sorted_by(row => (row.span.start, row.span.end))

@@ -1,0 +1,90 @@
+// The four things that a project lead wants to know first. They follow a bar as it's dragged.
+import ./editor
+import ./wording { full_date, working_days }
+
+pub view Summary() {
+  <dl class="summary" aria-live="polite">
+    <Finish/>
+    <Slip/>
+    <Chain/>
+    <FixedDates/>
+  </dl>
+}
+
+view Figure(label: Str, figure: Str, children: view(), ...div) {
+  <div ...>
+    <dt>{label}</dt>
+    <dd class="figure">{figure}</dd>
+    <dd class="detail">children()</dd>
+  </div>
+}
+
+view Finish() {
+  if editor.schedule.finish_day() is some(day) {
+    <Figure id="finish" label="Finish" figure={full_date(day)}>
+      "{working_days(editor.schedule.length())} in all"
+    </Figure>
+  } else {
+    <Figure id="finish" label="Finish" figure="No date yet">"Add a task to get one"</Figure>
+  }
+}
+
+view Slip() {
+  if editor.comparison?.finish_slip() is some(slip) and editor.original?.finish_day() is some(day) {
+    <Figure
+      id="slip"
+      class.late={slip > 0}
+      label="Against the original"
+      figure={wording.slip(slip)}
+    >
+      "It was {full_date(day)}"
+    </Figure>
+  } else {
+    <Figure id="slip" label="Against the original" figure="Nothing to compare">
+      "Save an original under Delays"
+    </Figure>
+  }
+}
+
+view Chain() {
+  live critical = editor.schedule.critical_rows()
+  live unfinished = editor.schedule.rows.count((_, row) => not row.task.is_finished())
+
+  <Figure
+    id="chain"
+    label="Controlling the finish"
+    figure="{@critical.size} of {@unfinished.with_noun("open task", "open tasks")}"
+  >
+    if @critical.first() is some(row) {
+      "First: " <button class="link" on.click={editor.select(row.id)}>"“{row.task.name}”"</button>
+    } else {
+      "No open task ends last"
+    }
+  </Figure>
+}
+
+view FixedDates() {
+  live broken = editor.schedule.broken_rows()
+  live count = editor.schedule.rows.count(
+    (_, row) => row.task.fixed is not none and not row.task.is_finished()
+  )
+
+  if @broken.max_by(row => row.overrun) is some(worst) {
+    <Figure
+      id="fixed"
+      class="broken"
+      label="Fixed dates"
+      figure="{@broken.size} of {@count} broken"
+    >
+      <button class="link" on.click={editor.select(worst.id)}>
+        "“{worst.task.name}” by {wording.days(worst.overrun)}"
+      </button>
+    </Figure>
+  } else if @count > 0 {
+    <Figure id="fixed" label="Fixed dates" figure="{@count} of {@count} kept">
+      "None is broken"
+    </Figure>
+  } else {
+    <Figure id="fixed" label="Fixed dates" figure="None">"Pick a task to give it one"</Figure>
+  }
+}

@@ -1,0 +1,28 @@
+import test_tabs { css }
+import ./page_helpers { open_plan }
+import ./rules/helpers { design, manual, march, ship, small_plan }
+import ./rules/plan { Plan }
+import ./rules/tasks { FixedDate }
+
+with test_tabs
+
+test "the summary has the finish, the slip, the chain and the fixed dates" {
+  var plan = small_plan()
+  plan.set_length(design, 5)
+  for (id, day) in [(design, 2), (manual, 12), (ship, 15)] {
+    plan.set_fixed_date(id, FixedDate { promise: :due_by, day: march(day) })
+  }
+
+  plan.finish(design)
+  tab = open_plan(plan, original: small_plan())
+  expect tab.texts(css("#finish dd")) == ["Tue, Mar 16, 2027", "12 working days in all"]
+  expect tab.texts(css("#slip dd")) == ["2 working days late", "It was Fri, Mar 12, 2027"]
+  expect tab.texts(css("#chain dd")) == ["2 of 3 open tasks", "First: “Build”"]
+  expect tab.texts(css("#fixed dd")) == ["1 of 2 broken", "“Ship” by 1 day"]
+}
+
+test "an empty project has a summary too" {
+  tab = open_plan(Plan(march(1)))
+  expect tab.texts(css(".figure"))
+    == ["No date yet", "Nothing to compare", "0 of 0 open tasks", "None"]
+}
