@@ -7,6 +7,7 @@ import widgets/toasts
 import ./rules/days { Day }
 import ./rules/delays { Comparison }
 import ./rules/links { Loop, TaskId }
+import ./rules/nudges { Nudge }
 import ./rules/plan { Plan, Refusal }
 import ./rules/project { Project, TooLong, longest_years, read_project }
 import ./rules/sample { sample_project }
@@ -14,6 +15,7 @@ import ./rules/schedule { Row, Schedule }
 import ./wording
 
 pub var today = current_day()
+pub var previewed: Nudge? = none  // A drag that's under way. It's shown, but not yet saved.
 
 var history = undo.History<Project>.new(max_steps: 200)
 var selected_id: TaskId? = none
@@ -26,7 +28,14 @@ live saved = storage.slot(
 )
 
 pub live project = @saved.value
-pub live schedule = Schedule(@project.plan)
+pub live saved_schedule = Schedule(@project.plan)
+
+pub live schedule = if @previewed is some(drag) {
+  Schedule(drag.tried_on(@project.plan))
+} else {
+  @saved_schedule
+}
+
 pub live original = @project.original.map(plan => Schedule(plan))
 pub live comparison = @original.map(original => Comparison { now: @schedule, original })
 pub live selected: Row? = if @selected_id is some(id) { @schedule.rows.get(id) } else { none }
@@ -75,6 +84,18 @@ pub fn change_project(make_change: fn(edit Project) fails Refusal | Loop) -> ign
 
 pub fn change(make_change: fn(edit Plan) fails Refusal | Loop) -> ignorable Bool {
   change_project(it => make_change(edit it.plan))
+}
+
+pub fn preview(drag: Nudge?) { @previewed = drag }
+
+pub fn nudge(made: Nudge) {
+  start = copy @saved_schedule.timing.starts.get(made.id)
+  if not change(plan => made.apply(edit plan)) { return }
+  select(made.id)
+  has_stayed = @saved_schedule.timing.starts.get(made.id) == start
+  if made.motion == :move and made.working_days < 0 and has_stayed {
+    toasts.show(wording.why_no_sooner(@saved_schedule, made.id))
+  }
 }
 
 pub fn set_finished(id: TaskId, is_finished: Bool) {

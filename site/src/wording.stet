@@ -1,9 +1,9 @@
 // How the page words dates, counts of days and refusals.
 import locale
 import ./rules/days { Span, date_of }
-import ./rules/links { Loop }
+import ./rules/links { Loop, TaskId }
 import ./rules/plan { Plan, Refusal }
-import ./rules/schedule { Row }
+import ./rules/schedule { Row, Schedule }
 
 // As in "Mar 4".
 pub fn short_date(day: Int) -> Text { locale.date(date_of(day), :month_and_day) }
@@ -59,4 +59,18 @@ pub table refusal(reason: Refusal) -> Text {
 pub fn loop_refusal(found: Loop, plan: Plan) -> Text {
   names = found.route.map(id => plan.tasks[id].name)
   "That link would make a loop: {names.join(" → ")} → {names[0]}."
+}
+
+pub fn quoted_name(plan: Plan, id: TaskId) -> Text { "“{plan.tasks[id].name}”" }
+
+pub fn why_no_sooner(schedule: Schedule, id: TaskId) -> Text {
+  reason = if schedule.links_holding(id).first() is some(link) {
+    "it waits for {quoted_name(schedule.plan, link.from.id)}"
+  } else if schedule.is_at_fixed_start(id) {
+    "its start is fixed"
+  } else {
+    "that's when the project starts"
+  }
+
+  "{quoted_name(schedule.plan, id)} can't start sooner, because {reason}."
 }

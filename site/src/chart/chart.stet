@@ -3,6 +3,7 @@ import ../editor
 import ../layout
 import ./backdrop { Backdrop }
 import ./frame
+import ./gestures
 import ./lane { Lane }
 import ./link_lines { LinkLines }
 import ./names { Names }
@@ -23,7 +24,11 @@ pub view Chart() {
     </div>
     <Ruler/>
     <Names/>
-    <div id="lanes" class="lanes">
+    <div
+      id="lanes"
+      class="lanes"
+      on.touchmove={if gestures.held is not none { event.prevent_default() }}
+    >
       <Backdrop/>
       for _, row in editor.schedule.rows { <Lane row={row}/> }
       <LinkLines/>

@@ -1,25 +1,7 @@
 .lane { position: relative; height: var(--row-height) }
-.place, .original, .slack, .flag, .note { position: absolute }
+.lane.chosen { background: var(--chosen) }
 
-.place { top: 7px; height: 20px; z-index: 1 }
-
-.bar {
-  position: absolute;
-  inset: 0;
-  display: grid;
-  place-content: center;
-  width: 100%;
-  min-width: 3px;
-  min-height: 0;
-  padding: 0;
-  border-radius: 5px;
-  font-size: 11px;
-  font-weight: 600;
-  color: var(--on-bar);
-  background: var(--tone);
-}
-
-.milestone .bar { inset: 2px -8px; width: 16px; border-radius: 3px; rotate: 45deg }
+.original, .slack, .flag, .note { position: absolute }
 
 .original { top: 29px; height: 4px; border-radius: 2px; background: var(--original) }
 .original.milestone { top: 27px; height: 8px; min-width: 8px; margin-left: -4px; rotate: 45deg }

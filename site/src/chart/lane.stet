@@ -1,16 +1,20 @@
 // One task's row of the chart: its bar, its slack, its original place and its fixed date.
-import icons { Icon }
 import ../editor
 import ../rules/days { Span }
 import ../rules/schedule { Row }
 import ../rules/tasks { FixedDate }
-import ../wording { date_range, short_date, standing, status }
+import ../wording { short_date, standing, status }
+import ./bar { Bar }
 import ./frame
 
 pub view Lane(row: Row) {
   live slack = editor.schedule.slack_span(row)
 
-  <div class="lane tone-{standing(row).name}" data-task="{row.id}">
+  <div
+    class="lane tone-{standing(row).name}"
+    class.chosen={editor.selected?.id == row.id}
+    data-task="{row.id}"
+  >
     if editor.original?.rows.get(row.id) is some(original) {
       <Stretch
         class="original"
@@ -32,26 +36,12 @@ pub view Lane(row: Row) {
 }
 
 // A box that covers some days.
-view Stretch(span: Span, children: view(), ...div) {
-  <div style.left="{frame.scale.x(span.start)}px" style.width="{frame.scale.width(span)}px" ...>
-    children()
-  </div>
-}
-
-view Bar(row: Row) {
-  live has_room = frame.scale.width(row.span) >= 24
-
-  <Stretch class="place" class.milestone={row.task.is_milestone()} span={row.span}>
-    <button
-      id="bar-{row.id}"
-      class="plain bar"
-      aria-label="{row.task.name}: {date_range(row.span)}. {status(row)}."
-    >
-      if @has_room {
-        if row.task.is_finished() { <Icon name={icons.check}/> } else { "{row.task.length}d" }
-      }
-    </button>
-  </Stretch>
+view Stretch(span: Span, ...div) {
+  <div
+    style.left="{frame.scale.x(span.start)}px"
+    style.width="{frame.scale.width(span)}px"
+    ...
+  ></div>
 }
 
 view Flag(fixed: FixedDate, row: Row) {

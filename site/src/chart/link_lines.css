@@ -13,3 +13,6 @@ polyline.ignored { stroke-dasharray: 2 3 }
 
 #tip { fill: var(--muted-foreground) }
 #critical-tip { fill: var(--critical) }
+
+line { stroke: var(--foreground); stroke-width: 2; stroke-dasharray: 5 4 }
+line.refused { stroke: var(--broken) }

@@ -3,6 +3,7 @@ import ../editor
 import ../rules/links { End, Link }
 import ./arrows { Anchor, corners }
 import ./frame
+import ./gestures
 import ./scale { bar_y }
 
 pub view LinkLines() {
@@ -42,7 +43,24 @@ pub view LinkLines() {
         points={points(link)}
       />
     }
+    if gestures.held is some(:dot(from)) and editor.schedule.rows.has(from.id) {
+      <NewLink from={from}/>
+    }
   </svg>
+}
+
+// The link that's being dragged. It turns red over a task that would make a loop.
+view NewLink(from: End) {
+  live start = anchor(from)
+  live is_loop = gestures.aimed_link is some(link) and editor.schedule.plan.links.would_loop(link)
+
+  <line
+    class.refused={@is_loop}
+    x1={@start.x}
+    y1={@start.y}
+    x2={gestures.pointer.x}
+    y2={gestures.pointer.y}
+  />
 }
 
 fn points(link: Link) -> Text {

@@ -20,6 +20,11 @@ pub fn Scale.x(self, day: Int) -> Int { (day - @first_day) * @day_width }
 
 pub fn Scale.width(self, span: Span) -> Int { (span.end - span.start) * @day_width }
 
+// The nearest whole number of days to a distance, which may be to the left.
+pub fn Scale.days_across(self, distance: Int) -> Int {
+  (distance + @day_width / 2).floor_div(@day_width)
+}
+
 // How wide the chart has to be, to show everything up to this day.
 pub fn Scale.width_until(self, day: Int) -> Int { @x(day) + note_width }
 

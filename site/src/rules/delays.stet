@@ -113,7 +113,7 @@ fn Comparison.cross(self, edit walk: Walk, link: Link) {
 
 // Of the links that hold a task where it is, the one that had least play in the original.
 fn Comparison.link_holding(self, id: TaskId) -> Link? {
-  tight = @now.plan.links.all.filter(link => link.to.id == id and @now.play_in(link) == 0)
+  tight = @now.links_holding(id)
   tight.min_by(link => @original_link(link).map(was => @original.play_in(was)) else Int.max_value())
 }
 
@@ -123,13 +123,10 @@ fn Comparison.first_reason(self, id: TaskId, days: Int) -> Reason {
     return if @is_new(id) { :slack } else { :early(id) }
   }
 
-  (plan, task) = (@now.plan, @now.plan.tasks[id])
-  first = @now.timing.starts[id] - task.start_offset()
-  if task.fixed is some(fixed) and fixed.promise == :starts_on {
-    if plan.calendar.workday(fixed.day) == first { return :fixed_start(id) }
-  }
-
-  is_at_start = plan.calendar.workday(plan.start) == first
+  if @now.is_at_fixed_start(id) { return :fixed_start(id) }
+  plan = @now.plan
+  is_at_start =
+    plan.calendar.workday(plan.start) + plan.tasks[id].start_offset() == @now.timing.starts[id]
   if is_at_start and plan.start > @original.plan.start { :project_start } else { :moved(id) }
 }
 

@@ -58,6 +58,8 @@ pub fn Links.add(edit self, link: Link) {
   @all = before + [link] + after
 }
 
+pub fn Links.would_loop(self, link: Link) -> Bool { @routes_from(link.to.id).has(link.from.id) }
+
 pub fn Links.remove(edit self, link: Link) {
   @all = @all.filter(other => not other.has_same_ends(link))
 }
@@ -67,7 +69,7 @@ pub fn Links.remove_task(edit self, id: TaskId) {
 }
 
 // A route to each task that follows this one, however indirectly, and to the task itself.
-pub fn Links.routes_from(self, first: TaskId) -> Map<TaskId, List<TaskId>> {
+fn Links.routes_from(self, first: TaskId) -> Map<TaskId, List<TaskId>> {
   claim result.has(first)
   claim every link in @all {
     if result.has(link.from.id) { result.has(link.to.id) }

@@ -110,6 +110,19 @@ pub fn Schedule.play_in(self, link: Link) -> Int {
   @position(link.to) - @position(link.from) - link.lag
 }
 
+// The links that hold a task exactly where it is.
+pub fn Schedule.links_holding(self, id: TaskId) -> List<Link> {
+  @plan.links.all.filter(link => link.to.id == id and @play_in(link) == 0)
+}
+
+// Whether a task starts where it does because it has to start on a fixed date.
+pub fn Schedule.is_at_fixed_start(self, id: TaskId) -> Bool {
+  task = @plan.tasks[id]
+  fixed = task.fixed else return false
+  fixed.promise == :starts_on
+    and @plan.calendar.workday(fixed.day) + task.start_offset() == @timing.starts[id]
+}
+
 // Whether a link is part of the chain that controls the finish.
 pub fn Schedule.is_critical(self, link: Link) -> Bool {
   @rows[link.from.id].is_critical and @rows[link.to.id].is_critical and @play_in(link) == 0

@@ -1,0 +1,127 @@
+import test_tabs { BrowserTab, css, open_tab, wait }
+import ../page_helpers { bar_days, day_width, open_plan, part }
+import ../rules/helpers { build, design, manual, march, ship, small_plan }
+import ../rules/tasks { FixedDate }
+
+with test_tabs
+
+// Presses on part of a task's bar and moves across some days, without letting go.
+fn pull(tab: BrowserTab, id: Int, class: Str, days: Int) {
+  (box, lanes) = (tab.bounding_box(css(part(id, class))), tab.bounding_box(css("#lanes")))
+  (x, y) = (box.x - lanes.x + box.width / 2.0, box.y - lanes.y + box.height / 2.0)
+  tab.point_at(css("#lanes"), x, y)
+  tab.pointer_down()
+  tab.point_at(css("#lanes"), x + F64(days * day_width), y)
+}
+
+fn drag_by(tab: BrowserTab, id: Int, class: Str, days: Int) {
+  pull(tab, id, class, days)
+  tab.pointer_up()
+}
+
+fn finish(tab: BrowserTab) -> Text { tab.texts(css("#finish .figure"))[0] }
+
+test "a bar that's dragged by its slack leaves the finish alone, and one more day moves it" {
+  tab = open_plan()
+  drag_by(tab, manual, "bar", 5)
+  expect bar_days(tab, manual) == (9, 10) and finish(tab) == "Fri, Mar 12, 2027"
+  expect tab.count(css(".lane.tone-critical")) == 4
+  drag_by(tab, manual, "bar", 1)
+  expect bar_days(tab, ship) == (12, 15) and finish(tab) == "Mon, Mar 15, 2027"
+}
+
+test "one more day than the slack that a fixed date leaves is reported" {
+  var plan = small_plan()
+  plan.set_fixed_date(manual, FixedDate { promise: :due_by, day: march(8) })
+  tab = open_plan(plan)
+  tab.press_in(css("#bar-3"), "right")
+  expect tab.texts(css("#fixed .figure")) == ["1 of 1 kept"]
+  tab.press("right")
+  expect tab.texts(css("#fixed .figure")) == ["1 of 1 broken"]
+    and finish(tab) == "Fri, Mar 12, 2027"
+}
+
+test "stretching pushes the followers past a weekend and a holiday, as one step for Undo" {
+  var plan = small_plan()
+  plan.set_calendar(plan.calendar.with_holiday(march(8), "Fair"))
+  tab = open_plan(plan)
+  drag_by(tab, design, "end-grip", 2)
+  expect bar_days(tab, design) == (1, 5) and bar_days(tab, build) == (9, 15)
+  tab.click("Undo")
+  expect bar_days(tab, design) == (1, 3) and tab.is_disabled("Undo")
+}
+
+test "a bar can't be squeezed to nothing" {
+  tab = open_plan()
+  drag_by(tab, ship, "end-grip", -5)
+  expect bar_days(tab, ship) == (11, 11)
+}
+
+test "the followers move during a drag, and Escape puts everything back" {
+  tab = open_plan()
+  pull(tab, design, "bar", 2)
+  expect bar_days(tab, build) == (8, 12) and tab.texts(css(".dates")) == ["Mar 3 – Mar 5"]
+  tab.press("escape")
+  tab.pointer_up()
+  expect bar_days(tab, build) == (4, 10) and tab.is_disabled("Undo")
+}
+
+test "a touch that's interrupted changes nothing" {
+  tab = open_plan()
+  tab.finger_down(css("#lanes"), 80.0, 17.0)
+  wait(1s)
+  tab.finger_move(css("#lanes"), 136.0, 17.0)
+  expect bar_days(tab, design) == (3, 5)
+  tab.cancel_touch()
+  expect bar_days(tab, design) == (1, 3) and tab.is_disabled("Undo")
+}
+
+test "a finished bar can't be dragged" {
+  tab = open_plan()
+  tab.click("Design is finished")
+  pull(tab, design, "bar", 2)
+  expect bar_days(tab, design) == (1, 3)
+  tab.pointer_up()
+  expect bar_days(tab, design) == (1, 3) and tab.has_text(css(".toast"), "never moves")
+}
+
+test "a bar that can't go left says what it waits for" {
+  tab = open_plan()
+  drag_by(tab, ship, "bar", -2)
+  expect tab.is_visible("“Ship” can't start sooner, because it waits for “Build”.")
+  expect tab.is_disabled("Undo")
+}
+
+test "a link is dragged from a dot to a bar, or to the dot by its finish" {
+  (target, days) = each(("bar", (11, 12)), ("dot-finish", (9, 10)))
+  tab = open_plan()
+  tab.drag(css(part(build, "dot-finish")), css(part(manual, target)))
+  expect bar_days(tab, manual) == days
+}
+
+test "a link that would make a loop turns red, and is refused with the loop spelled out" {
+  tab = open_plan()
+  pull(tab, build, "dot-finish", 1)
+  expect tab.count(css("#lanes line")) == 1 and tab.count(css("line.refused")) == 0
+  tab.point_at(css("#bar-1"), 9.0, 9.0)
+  expect tab.count(css("line.refused")) == 1
+  tab.pointer_up()
+  expect tab.is_visible("That link would make a loop: Design → Build → Design.")
+  expect tab.count(css("[data-link]")) == 4
+}
+
+test "a link that's let go on its own row, or off the lanes, is dropped" {
+  tab = open_plan()
+  tab.drag(css(part(build, "dot-finish")), each(css("#bar-2"), "Manual is finished"))
+  expect tab.count(css("#lanes line")) == 0 and tab.is_disabled("Undo")
+}
+
+test "the arrow keys go between bars, move them and stretch them" {
+  tab = open_plan()
+  tab.press_in(css("#bar-2"), "down")
+  for key in ["right", "right", "left", "shift+right", "shift+right", "shift+left"] {
+    tab.press(key)
+  }
+
+  expect bar_days(tab, manual) == (5, 9) and tab.texts(css(".note")) == ["1 day slack"]
+}

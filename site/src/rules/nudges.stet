@@ -1,0 +1,32 @@
+// What dragging a bar, or pressing an arrow key on it, does to a plan.
+import ./links { TaskId }
+import ./plan { Plan, Refusal }
+import ./schedule { Schedule }
+import ./tasks { longest_task }
+
+pub type Motion = move | stretch
+
+pub data Nudge { id: TaskId, motion: Motion, working_days: Int }
+
+// The nudge for a bar, or for its finishing end, that has been dragged across some days.
+pub fn Nudge.dragged(schedule: Schedule, id: TaskId, motion: Motion, days: Int) -> Nudge? {
+  from = (try schedule.rows.get(id)).day_at(if motion == :move { :start } else { :finish })
+  calendar = schedule.plan.calendar
+  Nudge { id, motion, working_days: calendar.workday(from + days) - calendar.workday(from) }
+}
+
+pub fn Nudge.apply(self, edit plan: Plan) {
+  length = plan.tasks.get(@id)?.length else fail Refusal.no_such_task
+  match @motion {
+    :move => plan.shift(@id, @working_days)
+    // A bar can't be squeezed into a milestone, which would leave no end to pull it back by.
+    :stretch => plan.stretch(@id, (length + @working_days).clamp(min(length, 1), longest_task))
+  }
+}
+
+// The plan as this nudge would leave it, which is unchanged if the nudge would be refused.
+pub fn Nudge.tried_on(self, plan: Plan) -> Plan {
+  var nudged = copy plan
+  @apply(edit nudged) catch _ { return plan }
+  nudged
+}
