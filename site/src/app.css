@@ -1,2 +1,3 @@
 .app { display: flex; flex-direction: column; height: 100dvh }
 main { flex: 1; min-height: 0 }
+.overview { display: grid; grid-template: auto minmax(0, 1fr) / minmax(0, 1fr); height: 100% }

@@ -14,6 +14,12 @@ import ./rules/sample { sample_project }
 import ./rules/schedule { Row, Schedule }
 import ./wording
 
+// What the panel beside the chart is about.
+pub table Topic | label: Str {
+  task          | "Task"
+}
+
+pub var topic = Topic.task
 pub var today = current_day()
 pub var previewed: Nudge? = none  // A drag that's under way. It's shown, but not yet saved.
 
@@ -55,7 +61,9 @@ fn current_day() -> Day {
   date.day_number().clamp(11_000, 47_000)
 }
 
-pub fn select(id: TaskId?) { @selected_id = id }
+pub fn select(id: TaskId) { (@selected_id, @topic) = (id, :task) }
+
+pub fn show_topic(chosen: Topic) { @topic = chosen }
 
 // Makes the whole change as one step for Undo, or makes none of it and returns false.
 pub fn change_project(make_change: fn(edit Project) fails Refusal | Loop) -> ignorable Bool {
@@ -91,7 +99,6 @@ pub fn preview(drag: Nudge?) { @previewed = drag }
 pub fn nudge(made: Nudge) {
   start = copy @saved_schedule.timing.starts.get(made.id)
   if not change(plan => made.apply(edit plan)) { return }
-  select(made.id)
   has_stayed = @saved_schedule.timing.starts.get(made.id) == start
   if made.motion == :move and made.working_days < 0 and has_stayed {
     toasts.show(wording.why_no_sooner(@saved_schedule, made.id))
@@ -100,6 +107,11 @@ pub fn nudge(made: Nudge) {
 
 pub fn set_finished(id: TaskId, is_finished: Bool) {
   change(plan => if is_finished { plan.finish(id) } else { plan.reopen(id) })
+}
+
+pub fn delete(id: TaskId) {
+  name = wording.quoted_name(@project.plan, id)
+  if change(plan => plan.remove(id)) { toasts.show("{name} was deleted. Undo brings it back.") }
 }
 
 pub fn undo_change() {

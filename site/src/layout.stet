@@ -2,13 +2,15 @@
 import ./editor
 import ./chart/scale { DayWidth, fitting_width }
 
+pub const usual_panel_width = 350
+
 pub var window_width = Window.size().0
+pub var day_width: DayWidth = 16
+var panel_width = usual_panel_width
 
 pub live is_narrow = @window_width < 860
 pub live names_width = if @is_narrow { 150 } else { 270 }
-pub live lanes_width = @window_width - @names_width
-
-pub var day_width: DayWidth = 16
+live lanes_width = @window_width - @names_width - if @is_narrow { 0 } else { @panel_width }
 
 task follow_window {
   fit()
@@ -21,4 +23,8 @@ task follow_window {
 // This isn't done after each edit, since a bar would then jump from under the pointer.
 pub fn fit() {
   @day_width = fitting_width(editor.project.extent(), @lanes_width)
+}
+
+pub fn note_panel_size(size: Int) {
+  if not @is_narrow { @panel_width = size }
 }

@@ -20,7 +20,9 @@
   line-height: 20px;
   font-size: 11px;
   white-space: nowrap;
+  z-index: 1;
   color: var(--flexible);
+  text-shadow: 0 0 2px var(--background), 0 0 3px var(--background), 0 0 4px var(--background);
   pointer-events: none;
 }
 

@@ -20,7 +20,15 @@
 }
 
 .names :global(li:has([aria-current="true"])) { background: var(--chosen) }
-.names :global(li > button) { width: 22px; min-width: 0; padding: 0; opacity: .35 }
+.names :global(li > button) {
+  width: 22px;
+  min-width: 0;
+  padding: 11px 6px;
+  background-clip: content-box;
+  background-origin: content-box;
+  opacity: .35;
+}
+
 .names :global(li:is(:hover, :focus-within) > button) { opacity: 1 }
 
 .entry { display: flex; flex: 1; align-items: center; gap: 8px; min-width: 0 }

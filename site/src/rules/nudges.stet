@@ -1,7 +1,7 @@
 // What dragging a bar, or pressing an arrow key on it, does to a plan.
 import ./links { TaskId }
 import ./plan { Plan, Refusal }
-import ./schedule { Schedule }
+import ./schedule { Row, Schedule }
 import ./tasks { longest_task }
 
 pub type Motion = move | stretch
@@ -13,6 +13,13 @@ pub fn Nudge.dragged(schedule: Schedule, id: TaskId, motion: Motion, days: Int) 
   from = (try schedule.rows.get(id)).day_at(if motion == :move { :start } else { :finish })
   calendar = schedule.plan.calendar
   Nudge { id, motion, working_days: calendar.workday(from + days) - calendar.workday(from) }
+}
+
+// The nudge that makes a task start on this day, or on the next working day.
+pub fn Nudge.to_day(schedule: Schedule, row: Row, day: Int) -> Nudge {
+  calendar = schedule.plan.calendar
+  working_days = calendar.workday(day) - calendar.workday(row.span.first_day())
+  Nudge { id: row.id, motion: :move, working_days }
 }
 
 pub fn Nudge.apply(self, edit plan: Plan) {

@@ -62,7 +62,7 @@ fn Plan.check_unfinished(self, id: TaskId) {
   if task.is_finished() { fail Refusal.is_finished }
 }
 
-fn checked_day(day: Int) -> Day { Day.of(day) else fail Refusal.out_of_range }
+pub fn checked_day(day: Int) -> Day { Day.of(day) else fail Refusal.out_of_range }
 
 pub fn Plan.set_start(edit self, start: Day) { @start = start }
 
@@ -106,6 +106,9 @@ pub fn Plan.set_length(edit self, id: TaskId, length: Length) {
 pub fn Plan.set_fixed_date(edit self, id: TaskId, fixed: FixedDate?) {
   @check_unfinished(id)
   @tasks[id].fixed = fixed
+
+  // Otherwise an earlier drag could keep the task from its new start.
+  if fixed?.promise == :starts_on { @tasks[id].hold = none }
 }
 
 // Moves a task by some working days, and holds it there. If it's moved as early as it can go, it's

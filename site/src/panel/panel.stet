@@ -1,0 +1,23 @@
+// The panel beside the chart.
+import widgets/tabs
+import ../editor { Topic }
+import ./task_panel { TaskPanel }
+
+pub view Panel() {
+  <aside>
+    <tabs.Tabs
+      id="topics"
+      aria-label="Details"
+      items={Topic.all}
+      selected={editor.topic}
+      on.select={editor.show_topic(value)}
+    >
+      view label(topic) { {topic.label} }
+    </tabs.Tabs>
+    <tabs.Panel id="topics" class="body">
+      match editor.topic {
+        :task => <TaskPanel/>
+      }
+    </tabs.Panel>
+  </aside>
+}

@@ -1,0 +1,133 @@
+// The form for the task that's picked. Each field is saved as soon as it's changed.
+import icons { Icon }
+import ../editor
+import ../rules/nudges { Nudge }
+import ../rules/plan { checked_day }
+import ../rules/schedule { Row }
+import ../rules/tasks { FixedDate, Promise }
+import ../wording { date_range, short_date, standing, status, working_days }
+import ./date_field { DateField }
+
+pub view TaskPanel() {
+  if editor.selected is some(row) {
+    <TaskForm key={row.id} row={row}/>
+  } else {
+    <p class="empty">"Pick a bar or a name, to see and change that task."</p>
+  }
+}
+
+view TaskForm(row: Row) {
+  <section class="stack">
+    <div class="title">
+      <input
+        aria-label="Task name"
+        maxlength="80"
+        value={row.task.name}
+        on.change={
+          if not value.is_blank() { editor.change(plan => plan.rename(row.id, value.trim())) }
+        }
+      />
+      <button
+        class="ghost icon"
+        aria-label="Delete task"
+        data-tip="Delete task"
+        on.click={editor.delete(row.id)}
+      >
+        <Icon name={icons.trash_2}/>
+      </button>
+    </div>
+    <p class="verdict tone-{standing(row).name}" class.broken={row.overrun > 0}>
+      <strong>"{date_range(row.span)} · {status(row)}"</strong>
+      <span>{advice(row)}</span>
+    </p>
+    <Dates row={row}/>
+    <FixedDateFields row={row}/>
+  </section>
+}
+
+fn advice(row: Row) -> Text {
+  slack = row.slack else return "It never moves. Untick it in the list to change its dates."
+  if row.overrun > 0 { return advice_when_broken(row) }
+  if row.is_critical { return "Each day that it slips moves the finish by a day." }
+  if slack == 0 {
+    return "Any slip would break a fixed date, or miss one by more."
+  }
+
+  last_day = short_date(editor.schedule.slack_span(row).last_day())
+  "It can slip {working_days(slack)} harmlessly, and end as late as {last_day}."
+}
+
+fn advice_when_broken(row: Row) -> Text {
+  if row.task.fixed is some(FixedDate { promise: :starts_on, day }) {
+    if not editor.project.plan.calendar.is_working(day) {
+      return "{short_date(day)} isn't a working day."
+    }
+  }
+
+  "Its fixed date is broken. Bring the work forward, or change the date."
+}
+
+view Dates(row: Row) {
+  <div class="pair">
+    <label>
+      if row.task.is_milestone() { "Date" } else { "Start" }
+      <DateField
+        day={row.span.first_day()}
+        disabled={row.task.is_finished()}
+        on.pick={editor.nudge(Nudge.to_day(editor.schedule, row, value))}
+      />
+    </label>
+    <label>
+      "Working days"
+      <input
+        inputmode="numeric"
+        disabled={row.task.is_finished()}
+        value={row.task.length}
+        on.change={editor.change(plan => plan.set_length(row.id, value))}
+      />
+    </label>
+  </div>
+  if row.task.hold is some(day) and not row.task.is_finished() {
+    <p class="held">
+      "It was moved by hand, and starts no sooner than {short_date(day)}. "
+      <button class="link" on.click={editor.change(plan => plan.release(row.id))}>
+        "Release it"
+      </button>
+    </p>
+  }
+}
+
+view FixedDateFields(row: Row) {
+  fn fix(promise: Promise, day: Int) {
+    editor.change(plan => plan.set_fixed_date(row.id, FixedDate { promise, day: checked_day(day) }))
+  }
+
+  // A new fixed date begins where the task is, so that choosing its kind breaks nothing.
+  fn choose(promise: Promise?) {
+    match promise {
+      some(:starts_on) => fix(:starts_on, row.span.first_day())
+      some(:due_by) => fix(:due_by, row.span.last_day())
+      none => editor.change(plan => plan.set_fixed_date(row.id, none))
+    }
+  }
+
+  <div class="pair">
+    <select
+      aria-label="Kind of fixed date"
+      disabled={row.task.is_finished()}
+      value={row.task.fixed?.promise}
+      on.change={choose(value)}
+    >
+      <option value="">"No fixed date"</option>
+      for promise in Promise.all { <option value={promise.name}>{promise.label}</option> }
+    </select>
+    if row.task.fixed is some(fixed) {
+      <DateField
+        aria-label="Fixed date"
+        day={fixed.day}
+        disabled={row.task.is_finished()}
+        on.pick={fix(fixed.promise, value)}
+      />
+    }
+  </div>
+}

@@ -1,0 +1,93 @@
+import test_tabs { css }
+import ../page_helpers { bar_days, open_plan }
+import ../rules/helpers { manual, ship }
+
+with test_tabs
+
+test "a picked task says how far it can slip" {
+  tab = open_plan()
+  tab.click("Manual")
+  expect tab.texts(css(".verdict > *")) == [
+    "Mar 4 – Mar 5 · 3 days slack",
+    "It can slip 3 working days harmlessly, and end as late as Mar 10.",
+  ]
+  tab.click(css("#bar-2"))
+  expect tab.value("Task name") == "Build" and tab.value("Start") == "2027-03-04"
+  expect tab.is_visible("Each day that it slips moves the finish by a day.")
+}
+
+test "a typed length pushes the followers, and a bad one is turned down" {
+  tab = open_plan()
+  tab.click("Manual")
+  for length in ["6", each("999", "-1", "", "two")] {
+    tab.type("Working days", length)
+    tab.focus("Task name")
+    expect bar_days(tab, ship) == (12, 15) and tab.value("Working days") == "6"
+  }
+}
+
+test "a task that's given a start is held there until it's released" {
+  tab = open_plan()
+  tab.click("Manual")
+  tab.type("Start", "2027-03-06")
+  tab.press("enter")
+  expect bar_days(tab, manual) == (8, 9) and tab.value("Start") == "2027-03-08"
+  tab.click("Release it")
+  expect bar_days(tab, manual) == (4, 5) and tab.value("Start") == "2027-03-04"
+}
+
+test "a start that can't be had is explained, and the field goes back" {
+  (typed, reason) = each(
+    ("2027-03-02", "waits for “Design”"),
+    ("2072-03-02", "10 years"),
+    ("0027-03-02", "2000 to 2099"),
+  )
+  tab = open_plan()
+  tab.click("Manual")
+  tab.type("Start", typed)
+  tab.press("enter")
+  expect tab.has_text(css(".toast"), reason) and tab.value("Start") == "2027-03-04"
+  expect tab.is_disabled("Undo")
+}
+
+test "an entry that's left for another bar goes to the task that it was typed for" {
+  (field, typed, days) = each(("Working days", "3", (4, 8)), ("Start", "2027-03-09", (9, 10)))
+  tab = open_plan()
+  tab.click("Manual")
+  tab.type(field, typed)
+  tab.click(css("#bar-4"))
+  expect bar_days(tab, manual) == days and bar_days(tab, ship) == (11, 12)
+}
+
+test "a fixed start is set, broken by a longer leader, and taken off" {
+  tab = open_plan()
+  tab.click("Ship")
+  tab.type("Kind of fixed date", "Must start on")
+  tab.type("Fixed date", "2027-03-12")
+  tab.click("Build")
+  expect bar_days(tab, ship) == (12, 15) and tab.is_visible("1 of 1 kept")
+  tab.type("Working days", "8")
+  tab.press("enter")
+  tab.click("“Ship” by 2 days")
+  tab.type("Kind of fixed date", "No fixed date")
+  expect tab.texts(css("#fixed .figure")) == ["None"]
+}
+
+test "a finished task can be renamed, but its dates are locked" {
+  tab = open_plan()
+  tab.click("Manual is finished")
+  tab.click("Manual")
+  expect ["Start", "Working days", "Kind of fixed date"].all(field => tab.is_disabled(field))
+  tab.type("Task name", "Guide")
+  tab.press("enter")
+  expect tab.is_checked("Guide is finished")
+}
+
+test "a deleted task comes back with its links at Undo" {
+  tab = open_plan()
+  tab.click("Build")
+  tab.click("Delete task")
+  expect bar_days(tab, ship) == (8, 9) and tab.count(css(".verdict")) == 0
+  tab.click("Undo")
+  expect bar_days(tab, ship) == (11, 12)
+}
