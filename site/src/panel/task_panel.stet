@@ -7,6 +7,7 @@ import ../rules/schedule { Row }
 import ../rules/tasks { FixedDate, Promise }
 import ../wording { date_range, short_date, standing, status, working_days }
 import ./date_field { DateField }
+import ./task_links { Followers, Leaders }
 
 pub view TaskPanel() {
   if editor.selected is some(row) {
@@ -43,6 +44,8 @@ view TaskForm(row: Row) {
     <Dates row={row}/>
     <FixedDateFields row={row}/>
   </section>
+  <Leaders id={row.id}/>
+  <Followers id={row.id}/>
 }
 
 fn advice(row: Row) -> Text {

@@ -11,6 +11,10 @@ pub data End { id: TaskId, edge: Edge }
 // `to` comes at least `lag` working days after `from`.
 pub data Link { from: End, to: End, lag: Lag = 0 }
 
+pub fn Link.finish_to_start(leader: TaskId, follower: TaskId) -> Link {
+  Link { from: End { id: leader, edge: :finish }, to: End { id: follower, edge: :start } }
+}
+
 pub fn Link.has_same_ends(self, other: Link) -> Bool { @from == other.from and @to == other.to }
 
 // Every link into a task is listed before every link out of it. A loop can't be listed that way,
@@ -44,6 +48,21 @@ pub spec fn leads(links: [Link], route: [TaskId], from: TaskId, to: TaskId) -> B
 pub data Loop { route: List<TaskId> }
 
 pub fn Links.new() -> Links { Links {} }
+
+// The links into a task, in an order that doesn't depend on when they were made.
+pub fn Links.into(self, id: TaskId) -> List<Link> {
+  links = @all.filter(link => link.to.id == id)
+  links.sorted_by(link => (link.from.id, Int(link.from.edge), Int(link.to.edge)))
+}
+
+pub fn Links.followers(self, id: TaskId) -> List<TaskId> {
+  var found = List<TaskId>()
+  for link in @all {
+    if link.from.id == id and not found.has(link.to.id) { found.push(link.to.id) }
+  }
+
+  found.sorted()
+}
 
 pub fn Links.add(edit self, link: Link) {
   claim if fails { identical(self, old self) } else { is_permutation(@all, old @all + [link]) }
