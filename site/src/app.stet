@@ -1,4 +1,5 @@
 import extra/panes { Pane, Panes }
+import widgets/dialog
 import widgets/toasts
 import widgets/tooltips
 import ./layout
@@ -29,6 +30,7 @@ view Page() {
         }
       </Panes>
     </main>
+    <dialog.ConfirmDialog/>
     <toasts.ToastList/>
     <tooltips.Tooltips/>
   </div>

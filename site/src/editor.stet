@@ -16,10 +16,11 @@ import ./wording
 
 // What the panel beside the chart is about.
 pub table Topic | label: Str {
+  delays        | "Delays"
   task          | "Task"
 }
 
-pub var topic = Topic.task
+pub var topic = Topic.delays
 pub var today = current_day()
 pub var previewed: Nudge? = none  // A drag that's under way. It's shown, but not yet saved.
 

@@ -1,6 +1,7 @@
 // The panel beside the chart.
 import widgets/tabs
 import ../editor { Topic }
+import ./delays_panel { DelaysPanel }
 import ./task_panel { TaskPanel }
 
 pub view Panel() {
@@ -16,6 +17,7 @@ pub view Panel() {
     </tabs.Tabs>
     <tabs.Panel id="topics" class="body">
       match editor.topic {
+        :delays => <DelaysPanel/>
         :task => <TaskPanel/>
       }
     </tabs.Panel>

@@ -6,6 +6,7 @@ import ../rules/plan { checked_day }
 import ../rules/schedule { Row }
 import ../rules/tasks { FixedDate, Promise }
 import ../wording { date_range, short_date, standing, status, working_days }
+import ./causes { Causes }
 import ./date_field { DateField }
 import ./task_links { Followers, Leaders }
 
@@ -46,6 +47,12 @@ view TaskForm(row: Row) {
   </section>
   <Leaders id={row.id}/>
   <Followers id={row.id}/>
+  if editor.comparison?.delay(row.id) is some(delay) {
+    <section class="stack">
+      <h2>"Why it's late"</h2>
+      <Causes delay={delay}/>
+    </section>
+  }
 }
 
 fn advice(row: Row) -> Text {

@@ -42,6 +42,16 @@ pub fn Comparison.delay(self, id: TaskId) -> Delay? {
   @trace(id, try @original_day(End { id, edge: :finish }))
 }
 
+// The late tasks, with those that are late for the same causes together.
+pub fn Comparison.late_tasks(self) -> Map<List<Cause>, List<TaskId>> {
+  var groups = Map<List<Cause>, List<TaskId>>()
+  for id, _ in @now.rows {
+    if @delay(id) is some(delay) { groups.get_or_insert(delay.causes, []).push(id) }
+  }
+
+  groups
+}
+
 // Why the project finishes late, if it does.
 pub fn Comparison.finish_delay(self) -> Delay? {
   @trace((try @now.last_row()).id, (try @original.last_row()).span.end)

@@ -1,0 +1,63 @@
+import test_tabs { css }
+import ../page_helpers { days_under, open_plan, part }
+import ../rules/helpers { build, design, link, manual, march, ship, small_plan }
+
+with test_tabs
+
+test "once an original is saved, a delay is traced to its cause" {
+  tab = open_plan()
+  tab.click("Save as the original")
+  expect tab.is_visible("On time") and tab.count(css(".lane .original")) == 4
+  tab.press_in(css("#bar-3"), "right")
+  expect tab.is_visible("The finish hasn't slipped") and tab.is_visible("1 late task")
+  for _ in 0..4 { tab.press("shift+right") }
+  expect tab.texts(css(".causes span")) == [
+    "“Manual” was moved later",
+    "“Manual” got longer",
+    "Slack took up some of it",
+    "Working days late",
+  ]
+  expect tab.texts(css(".causes b")) == ["+1", "+4", "−3", "2"]
+  expect tab.texts(css(".route button")) == ["Manual", "Ship"]
+  expect tab.texts(css("#late-tasks :is(b, button)")) == ["+5", "Manual", "+2", "Ship"]
+  expect tab.texts(css("#late-tasks li:last-child .reason"))
+    == ["“Manual” was moved later", "“Manual” got longer"]
+}
+
+test "changes to the start, the calendar and the links are put in words" {
+  var plan = small_plan()
+  plan.set_start(march(2))
+  plan.set_calendar(plan.calendar.with_holiday(march(9), "Fair"))
+  plan.link(link(manual, build))
+  plan.set_length(ship, 1)
+  tab = open_plan(plan, original: small_plan())
+  expect tab.texts(css(".causes :is(span, b)")) == [
+    "There are more days off", "+1",
+    "The project starts later", "+1",
+    "“Build” now waits for “Manual”", "+2",
+    "“Ship” got shorter", "−1",
+    "Working days late", "3",
+  ]
+}
+
+test "a late task has its own causes, which needn't be those of the finish" {
+  var plan = small_plan()
+  plan.set_length(design, 4)
+  plan.set_length(build, 9)
+  tab = open_plan(plan, original: small_plan())
+  tab.click(css("#bar-3"))
+  expect tab.texts(css(".causes :is(span, b)"))
+    == ["“Design” got longer", "+1", "Working days late", "1"]
+}
+
+test "the original is replaced only after asking" {
+  var plan = small_plan()
+  plan.set_length(design, 4)
+  tab = open_plan(plan, original: small_plan())
+  tab.click("Make this plan the original")
+  tab.click("Cancel")
+  expect days_under(tab, part(design, "original")) == (1, 3)
+  tab.click("Make this plan the original")
+  tab.click("Replace")
+  expect days_under(tab, part(design, "original")) == (1, 4) and tab.is_visible("On time")
+}
