@@ -18,6 +18,7 @@ import ./wording
 pub table Topic | label: Str {
   delays        | "Delays"
   task          | "Task"
+  calendar      | "Calendar"
 }
 
 pub var topic = Topic.delays

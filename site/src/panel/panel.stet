@@ -1,6 +1,7 @@
 // The panel beside the chart.
 import widgets/tabs
 import ../editor { Topic }
+import ./calendar_panel { CalendarPanel }
 import ./delays_panel { DelaysPanel }
 import ./task_panel { TaskPanel }
 
@@ -19,6 +20,7 @@ pub view Panel() {
       match editor.topic {
         :delays => <DelaysPanel/>
         :task => <TaskPanel/>
+        :calendar => <CalendarPanel/>
       }
     </tabs.Panel>
   </aside>

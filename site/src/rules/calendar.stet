@@ -18,6 +18,18 @@ pub fn Calendar.with_holiday(take self, day: Day, name: Str) -> Calendar {
   self
 }
 
+pub fn Calendar.without_holiday(take self, day: Day) -> Calendar {
+  @holidays.swap_remove(day)
+  self
+}
+
+// Returns none if that would leave no working day.
+pub fn Calendar.with_weekday_toggled(self, weekday: Int) -> Calendar? {
+  var week: [Bool; 7] = @week
+  week[weekday] = not week[weekday]
+  Calendar { ..self, week: try Week.of(week) }
+}
+
 pub fn Calendar.is_working(self, day: Int) -> Bool {
   @week[weekday_of(day)] and not @holidays.keys().any(holiday => holiday == day)
 }
