@@ -17,6 +17,12 @@
 
   --day-off: light-dark(#6b553412, #ffffff0a);
   --chosen: color-mix(in srgb, var(--flexible) 11%, transparent);
+  --hatching: repeating-linear-gradient(
+    135deg,
+    color-mix(in srgb, var(--flexible) 38%, transparent) 0 1.5px,
+    var(--chosen) 1.5px 5px
+  );
+  --flag: polygon(0 0, 100% 5px, 2px 10px, 2px 100%, 0 100%);
   --side: color-mix(in srgb, var(--muted) 45%, var(--background));
 }
 

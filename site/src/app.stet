@@ -2,6 +2,8 @@ import extra/panes { Pane, Panes }
 import widgets/dialog
 import widgets/toasts
 import widgets/tooltips
+import ./chart/footer { Footer }
+import ./commands { Help }
 import ./layout
 import ./panel/panel { Panel }
 import ./chart/chart { Chart }
@@ -16,7 +18,7 @@ const side_by_side = [
 const stacked = [Pane { label: "Chart", least: 200 }, Pane { label: "Details", size: 230 }]
 
 view Page() {
-  <div class="app">
+  <div class="app" on.keydown={commands.press(event)}>
     <TopBar/>
     <main>
       <Panes
@@ -30,6 +32,7 @@ view Page() {
         }
       </Panes>
     </main>
+    <Help/>
     <dialog.ConfirmDialog/>
     <toasts.ToastList/>
     <tooltips.Tooltips/>
@@ -40,5 +43,6 @@ view Overview() {
   <div class="overview">
     <Summary/>
     <Chart/>
+    <Footer/>
   </div>
 }

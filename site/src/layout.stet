@@ -1,6 +1,6 @@
 // How the window's width is shared out, and how wide a day is drawn.
 import ./editor
-import ./chart/scale { DayWidth, fitting_width }
+import ./chart/scale { DayWidth, fitting_width, widest_day }
 
 pub const usual_panel_width = 350
 
@@ -24,6 +24,10 @@ task follow_window {
 pub fn fit() {
   @day_width = fitting_width(editor.project.extent(), @lanes_width)
 }
+
+pub fn zoom_in() { @day_width = min((@day_width * 4).ceil_div(3), widest_day) }
+
+pub fn zoom_out() { @day_width = max(@day_width * 3 / 4, 1) }
 
 pub fn note_panel_size(size: Int) {
   if not @is_narrow { @panel_width = size }

@@ -1,5 +1,6 @@
 // The project's name, and the buttons that act on all of it.
 import icons { Icon }
+import ./commands
 import ./editor
 
 pub view TopBar() {
@@ -28,6 +29,14 @@ pub view TopBar() {
       on.click={editor.redo_change()}
     >
       <Icon name={icons.redo_2}/>
+    </button>
+    <button
+      class="ghost icon"
+      aria-label="Help"
+      data-tip="How it works"
+      on.click={commands.show_help()}
+    >
+      <Icon name={icons.circle_question_mark}/>
     </button>
   </header>
 }

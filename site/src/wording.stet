@@ -22,11 +22,7 @@ pub fn days(count: Int) -> Text { count.with_noun("day", "days") }
 
 pub fn working_days(count: Int) -> Text { count.with_noun("working day", "working days") }
 
-pub table Standing | label: Str {
-  critical         | "Controls the finish"
-  flexible         | "Other task"
-  finished         | "Finished"
-}
+pub type Standing = critical | flexible | finished
 
 pub fn standing(row: Row) -> Standing {
   if row.task.is_finished() { :finished } else if row.is_critical { :critical } else { :flexible }

@@ -24,3 +24,16 @@
 }
 
 .lanes { position: relative; overflow: clip; isolation: isolate; user-select: none }
+
+.hint {
+  position: sticky;
+  left: calc(var(--names-width) + 12px);
+  width: fit-content;
+  margin: 11px 12px;
+  padding: 3px 10px;
+  border-radius: 12px;
+  font-size: 12px;
+  color: var(--muted-foreground);
+  background: var(--background);
+  box-shadow: 0 0 0 1px var(--border);
+}

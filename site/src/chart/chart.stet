@@ -11,6 +11,14 @@ import ./ruler { Ruler }
 import ./scale { row_height }
 
 pub view Chart() {
+  live selected_id = editor.selected?.id
+
+  task show_selected {
+    restart on @selected_id
+
+    if @selected_id is some(id) { Window.scroll_into_view("bar-{id}") }
+  }
+
   <div
     id="chart"
     class="chart"
@@ -32,6 +40,13 @@ pub view Chart() {
       <Backdrop/>
       for _, row in editor.schedule.rows { <Lane row={row}/> }
       <LinkLines/>
+      <p class="hint">
+        if editor.schedule.rows.is_empty() {
+          "← Name your first task, and give its length in working days."
+        } else {
+          "Drag a bar to move it, its end to stretch it, or a dot beside it to link it."
+        }
+      </p>
     </div>
   </div>
 }

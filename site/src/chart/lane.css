@@ -7,11 +7,10 @@
 .original.milestone { top: 27px; height: 8px; min-width: 8px; margin-left: -4px; rotate: 45deg }
 
 .slack {
-  --ink: color-mix(in srgb, var(--flexible) 38%, transparent);
   top: 11px;
   height: 12px;
   border-right: 2px solid var(--flexible);
-  background: repeating-linear-gradient(135deg, var(--ink) 0 1.5px, var(--chosen) 1.5px 5px);
+  background: var(--hatching);
 }
 
 .note {
@@ -35,7 +34,7 @@
   height: 30px;
   margin-left: -1px;
   background: var(--fixed);
-  clip-path: polygon(0 0, 100% 5px, 2px 10px, 2px 100%, 0 100%);
+  clip-path: var(--flag);
 }
 
 .flag.broken { background: var(--broken) }

@@ -19,6 +19,6 @@
 
 .month span { position: sticky; left: var(--names-width); padding-inline: min(6px, 4%) }
 
-.day { bottom: 0; line-height: 22px; font-size: 10px; text-align: center }
+.day { bottom: 0; line-height: 22px; font-size: 9.5px; letter-spacing: -.04em; text-align: center }
 .day.off { color: var(--muted-foreground); background: var(--day-off) }
 .day.week { text-align: left; text-indent: 4px; font-size: 11px; border-left: 1px solid var(--border) }
