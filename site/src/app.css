@@ -1,3 +1,4 @@
 .app { display: flex; flex-direction: column; height: 100dvh }
-main { flex: 1; min-height: 0 }
+.workspace { display: block; flex: 1; min-height: 0 }
+main { height: 100% }
 .overview { display: grid; grid-template: auto minmax(0, 1fr) / minmax(0, 1fr); height: 100% }

@@ -1,9 +1,12 @@
+import uploads
 import extra/panes { Pane, Panes }
 import widgets/dialog
 import widgets/toasts
 import widgets/tooltips
 import ./chart/footer { Footer }
 import ./commands { Help }
+import ./editor
+import ./files
 import ./layout
 import ./panel/panel { Panel }
 import ./chart/chart { Chart }
@@ -20,23 +23,34 @@ const stacked = [Pane { label: "Chart", least: 200 }, Pane { label: "Details", s
 view Page() {
   <div class="app" on.keydown={commands.press(event)}>
     <TopBar/>
-    <main>
-      <Panes
-        key={layout.is_narrow}
-        panes={if layout.is_narrow { stacked } else { side_by_side }}
-        is_stacked={layout.is_narrow}
-        on.resize={layout.note_panel_size(value[1])}
-      >
-        view pane(index) {
-          if index == 0 { <Overview/> } else { <Panel/> }
-        }
-      </Panes>
-    </main>
+    if editor.is_unreadable {
+      <p class="alert warning" role="alert">
+        "The project that's saved in this browser couldn't be read, so this is the sample."
+      </p>
+    }
+    <uploads.DropZone class="workspace" on.files={files.open(value.first() else return)}>
+      <Workspace/>
+    </uploads.DropZone>
     <Help/>
     <dialog.ConfirmDialog/>
     <toasts.ToastList/>
     <tooltips.Tooltips/>
   </div>
+}
+
+view Workspace() {
+  <main>
+    <Panes
+      key={layout.is_narrow}
+      panes={if layout.is_narrow { stacked } else { side_by_side }}
+      is_stacked={layout.is_narrow}
+      on.resize={layout.note_panel_size(value[1])}
+    >
+      view pane(index) {
+        if index == 0 { <Overview/> } else { <Panel/> }
+      }
+    </Panes>
+  </main>
 }
 
 view Overview() {

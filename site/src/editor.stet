@@ -47,6 +47,8 @@ pub live schedule = if @previewed is some(drag) {
 pub live original = @project.original.map(plan => Schedule(plan))
 pub live comparison = @original.map(original => Comparison { now: @schedule, original })
 pub live selected: Row? = if @selected_id is some(id) { @schedule.rows.get(id) } else { none }
+pub live has_work = @saved.found is some(found) and not found.plan.tasks.is_empty()
+pub live is_unreadable = @saved.is_unreadable
 pub live can_undo = @history.can_undo()
 pub live can_redo = @history.can_redo()
 
@@ -94,6 +96,11 @@ pub fn change_project(make_change: fn(edit Project) fails Refusal | Loop) -> ign
 
 pub fn change(make_change: fn(edit Plan) fails Refusal | Loop) -> ignorable Bool {
   change_project(it => make_change(edit it.plan))
+}
+
+pub fn open(other: Project) {
+  change_project(it => it = other)
+  (@selected_id, @topic) = (none, :delays)
 }
 
 pub fn preview(drag: Nudge?) { @previewed = drag }

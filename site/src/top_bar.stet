@@ -1,7 +1,10 @@
 // The project's name, and the buttons that act on all of it.
 import icons { Icon }
+import uploads
+import widgets/menus
 import ./commands
 import ./editor
+import ./files
 
 pub view TopBar() {
   <header>
@@ -38,5 +41,28 @@ pub view TopBar() {
     >
       <Icon name={icons.circle_question_mark}/>
     </button>
+    <uploads.FileButton
+      class="ghost icon"
+      aria-label="Open a file"
+      data-tip="Open a file"
+      accept=".json"
+      multiple={false}
+      on.files={files.open(value.first() else return)}
+    >
+      <Icon name={icons.folder_open}/>
+    </uploads.FileButton>
+    <ProjectMenu/>
   </header>
+}
+
+view ProjectMenu() {
+  <menus.Menu aria-label="Project">
+    view label() {
+      <span class="wide-only">"Project"</span>
+      <Icon name={icons.chevron_down}/>
+    }
+    <menus.MenuItem on.click={files.start_empty()}>"New project"</menus.MenuItem>
+    <menus.MenuItem on.click={files.start_sample()}>"Sample project"</menus.MenuItem>
+    <menus.MenuItem on.click={files.save()}>"Save to a file"</menus.MenuItem>
+  </menus.Menu>
 }

@@ -1,0 +1,61 @@
+import test_tabs { BrowserTab, css, open_tab }
+import ./page_helpers { bar_days, open_plan }
+import ./rules/helpers { small_plan }
+
+with test_tabs
+
+fn choose(tab: BrowserTab, item: Str) {
+  tab.click("Project")
+  tab.click(item)
+}
+
+fn open_file(tab: BrowserTab, contents: [u8]) {
+  tab.add_file("plan.json", "application/json", contents)
+  tab.drop_files(css("main"), ["plan.json"])
+}
+
+test "the untouched sample gives way to a new project, which starts today" {
+  tab = open_tab("/")
+  choose(tab, "New project")
+  expect tab.count(css(".bar")) == 0 and tab.is_focused("New task")
+  tab.type("New task", "Think")
+  tab.press("enter")
+  expect bar_days(tab, 1) == (1, 3)
+}
+
+test "someone's work is replaced only if they agree, and Undo brings it back" {
+  tab = open_plan()
+  choose(tab, "Sample project")
+  tab.click("Cancel")
+  expect tab.count(css(".bar")) == 4
+  choose(tab, "Sample project")
+  tab.click("Replace")
+  expect tab.count(css(".bar")) == 15
+  tab.click("Undo")
+  expect tab.count(css(".bar")) == 4
+}
+
+test "a saved file opens in another browser, with its original" {
+  first = open_plan(original: small_plan())
+  choose(first, "Save to a file")
+  expect first.downloads()[0].name == "Small.json"
+  second = open_tab("/", browser: "other")
+  open_file(second, first.downloads()[0].body)
+  expect second.value("Project name") == "Small" and second.count(css(".lane .original")) == 4
+}
+
+test "a file that isn't a project changes nothing" {
+  tab = open_plan()
+  open_file(tab, each("", "[1, 2]", `{"name":"Half"}`).bytes)
+  expect tab.is_visible("plan.json isn't a project that this page can open.")
+    and tab.is_disabled("Undo")
+}
+
+test "a saved project that can't be read is reported, and isn't erased" {
+  tab = open_plan()
+  tab.store(:local, "project", "damaged")
+  tab.reload()
+  expect tab.has_text(css(".alert"), "couldn't be read")
+  tab.click("Paint is finished")
+  expect tab.stored(:local, "project.unread") == "damaged"
+}
