@@ -3,13 +3,14 @@ import extra/panes { Pane, Panes }
 import widgets/dialog
 import widgets/toasts
 import widgets/tooltips
+import ./chart/chart { Chart }
 import ./chart/footer { Footer }
 import ./commands { Help }
 import ./editor
 import ./files
 import ./layout
 import ./panel/panel { Panel }
-import ./chart/chart { Chart }
+import ./report { Report }
 import ./summary { Summary }
 import ./top_bar { TopBar }
 
@@ -56,7 +57,11 @@ view Workspace() {
 view Overview() {
   <div class="overview">
     <Summary/>
-    <Chart/>
-    <Footer/>
+    if layout.shows_table {
+      <Report/>
+    } else {
+      <Chart/>
+      <Footer/>
+    }
   </div>
 }

@@ -28,7 +28,7 @@ pub fn press(key: KeyEvent) {
   // Each of these would change the plan or its scale under a bar that's being dragged.
   if gestures.held is not none { return }
   match @listener.press(key, page_commands) else return {
-    :new_task => Window.focus("new-task")
+    :new_task => layout.go_to_new_task()
     :delete => editor.delete(editor.selected?.id else return)
     :undo => editor.undo_change()
     :redo => editor.redo_change()

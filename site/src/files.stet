@@ -14,15 +14,15 @@ const largest_file = 2_000_000
 pub action start_empty() {
   skip if running
 
-  if await replace(Project { name: "New project", plan: Plan(editor.today) }) {
-    Window.focus("new-task")
+  if await switch_to(Project { name: "New project", plan: Plan(editor.today) }) {
+    layout.go_to_new_task()
   }
 }
 
 pub action start_sample() {
   skip if running
 
-  _ = await replace(sample_project(editor.today))
+  _ = await switch_to(sample_project(editor.today))
 }
 
 pub action open(file: File) {
@@ -30,18 +30,20 @@ pub action open(file: File) {
 
   text = if Files.size(file) <= largest_file { await Files.read_text(file) } else { none }
   if text is some(contents) and read_project(contents) is some(project) {
-    _ = await replace(project)
+    _ = await switch_to(project)
   } else {
     toasts.show("{Files.name(file)} isn't a project that this page can open.", kind: :error)
   }
 }
 
-pub fn save() {
-  Files.download(File([json.encode(editor.project)], "{editor.project.name}.json"))
+pub fn save() { download(json.encode(editor.project), "json") }
+
+pub fn download(text: Str, extension: Str) {
+  Files.download(File([text], "{editor.project.name}.{extension}"))
 }
 
 // This asks first, because Undo doesn't outlast a reload.
-fn replace(project: Project) -> Bool {
+fn switch_to(project: Project) -> Bool {
   if editor.has_work {
     detail = "This browser keeps one project at a time. To keep this one, save it to a file first."
     question = "Replace “{editor.project.name}”?"

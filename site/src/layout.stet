@@ -1,4 +1,4 @@
-// How the window's width is shared out, and how wide a day is drawn.
+// What's showing, how the window's width is shared out, and how wide a day is drawn.
 import ./editor
 import ./chart/scale { DayWidth, fitting_width, widest_day }
 
@@ -6,6 +6,7 @@ pub const usual_panel_width = 350
 
 pub var window_width = Window.size().0
 pub var day_width: DayWidth = 16
+pub var shows_table = false
 var panel_width = usual_panel_width
 
 pub live is_narrow = @window_width < 860
@@ -28,6 +29,13 @@ pub fn fit() {
 pub fn zoom_in() { @day_width = min((@day_width * 4).ceil_div(3), widest_day) }
 
 pub fn zoom_out() { @day_width = max(@day_width * 3 / 4, 1) }
+
+pub fn show_table(is_shown: Bool) { @shows_table = is_shown }
+
+pub fn go_to_new_task() {
+  @shows_table = false
+  Window.focus("new-task")
+}
 
 pub fn note_panel_size(size: Int) {
   if not @is_narrow { @panel_width = size }

@@ -5,6 +5,8 @@ import widgets/menus
 import ./commands
 import ./editor
 import ./files
+import ./layout
+import ./report
 
 pub view TopBar() {
   <header>
@@ -15,6 +17,7 @@ pub view TopBar() {
       value={editor.project.name}
       on.change={if not value.is_blank() { editor.change_project(it => it.name = value.trim()) }}
     />
+    <ViewSwitch/>
     <button
       class="ghost icon"
       aria-label="Undo"
@@ -55,6 +58,15 @@ pub view TopBar() {
   </header>
 }
 
+view ViewSwitch() {
+  <div class="segmented" role="group" aria-label="View">
+    <button aria-pressed={not layout.shows_table} on.click={layout.show_table(false)}>
+      "Chart"
+    </button>
+    <button aria-pressed={layout.shows_table} on.click={layout.show_table(true)}>"Table"</button>
+  </div>
+}
+
 view ProjectMenu() {
   <menus.Menu aria-label="Project">
     view label() {
@@ -64,5 +76,6 @@ view ProjectMenu() {
     <menus.MenuItem on.click={files.start_empty()}>"New project"</menus.MenuItem>
     <menus.MenuItem on.click={files.start_sample()}>"Sample project"</menus.MenuItem>
     <menus.MenuItem on.click={files.save()}>"Save to a file"</menus.MenuItem>
+    <menus.MenuItem on.click={report.download_csv()}>"Export a spreadsheet (CSV)"</menus.MenuItem>
   </menus.Menu>
 }
