@@ -103,7 +103,10 @@ pub fn open(other: Project) {
   (@selected_id, @topic) = (none, :delays)
 }
 
-pub fn preview(drag: Nudge?) { @previewed = drag }
+// This is called at every frame of a drag, and each write works the schedule out again.
+pub fn preview(drag: Nudge?) {
+  if drag != @previewed { @previewed = drag }
+}
 
 pub fn nudge(made: Nudge) {
   start = copy @saved_schedule.timing.starts.get(made.id)

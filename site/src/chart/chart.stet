@@ -38,8 +38,8 @@ pub view Chart() {
       on.touchmove={if gestures.held is not none { event.prevent_default() }}
     >
       <Backdrop/>
-      for _, row in editor.schedule.rows { <Lane row={row}/> }
       <LinkLines/>
+      for _, row in editor.schedule.rows { <Lane row={row}/> }
       <p class="hint">
         if editor.schedule.rows.is_empty() {
           "← Name your first task, and give its length in working days."

@@ -1,4 +1,6 @@
-.lane { position: relative; height: var(--row-height) }
+/* The browser skips the lanes that are out of sight, which keeps a drag quick in a long plan. */
+.lane { position: relative; height: var(--row-height); content-visibility: auto }
+.lane.lifted { z-index: 1; content-visibility: visible }
 .lane.chosen { background: var(--chosen) }
 
 .original, .slack, .flag, .note { position: absolute }

@@ -13,6 +13,7 @@ pub view Lane(row: Row) {
   <div
     class="lane tone-{standing(row).name}"
     class.chosen={editor.selected?.id == row.id}
+    class.lifted={editor.previewed?.id == row.id}
     data-task="{row.id}"
   >
     if editor.original?.rows.get(row.id) is some(original) {

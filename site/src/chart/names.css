@@ -31,7 +31,7 @@
 
 .names :global(li:is(:hover, :focus-within) > button) { opacity: 1 }
 
-.entry { display: flex; flex: 1; align-items: center; gap: 8px; min-width: 0 }
+.entry { display: flex; flex: 1; align-items: center; gap: 8px; height: var(--row-height); contain: layout size }
 
 .name {
   display: block;

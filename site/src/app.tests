@@ -1,0 +1,34 @@
+import test_tabs { css }
+import ./page_helpers { open_plan }
+import ./rules/helpers { link, march }
+import ./rules/plan { Plan }
+
+with test_tabs
+
+// Four strands of fifty tasks, where each task also waits for one in the next strand.
+fn large_plan() -> Plan {
+  var plan = Plan(march(1))
+  for week in 1..=20 {
+    plan.set_calendar(plan.calendar.with_holiday(march(1 + week * 14), "Day off"))
+  }
+
+  for id in 1..=200 {
+    plan.add("Task {id}", 5)
+    if id > 4 { plan.link(link(id - 4, id)) }
+    if id > 4 and id % 4 != 0 { plan.link(link(id - 3, id)) }
+  }
+
+  plan
+}
+
+test "a drag pushes a plan of two hundred tasks" {
+  set_time_limit(120s)
+  tab = open_plan(large_plan(), original: large_plan())
+  tab.point_at(css("#lanes"), 22.0, 17.0)
+  tab.pointer_down()
+  for step in 1..=20 { tab.point_at(css("#lanes"), 22.0 + F64(step * 14), 17.0) }
+  tab.pointer_up()
+
+  // Each day is 2 pixels wide, so that was twenty weeks, with nine holidays before the drop.
+  expect tab.texts(css("#slip .figure")) == ["91 working days late"]
+}
