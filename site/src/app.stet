@@ -19,7 +19,7 @@ const side_by_side = [
   Pane { label: "Details", size: layout.usual_panel_width, least: 320 },
 ]
 
-const stacked = [Pane { label: "Chart", least: 200 }, Pane { label: "Details", size: 230 }]
+const stacked = [Pane { label: "Chart", least: 200 }, Pane { label: "Details", size: 200 }]
 
 view Page() {
   <div class="app" on.keydown={commands.press(event)}>

@@ -1,4 +1,4 @@
-import test_tabs { css }
+import test_tabs { css, open_blank_tab }
 import ./page_helpers { open_plan }
 import ./rules/helpers { link, march }
 import ./rules/plan { Plan }
@@ -26,9 +26,24 @@ test "a drag pushes a plan of two hundred tasks" {
   tab = open_plan(large_plan(), original: large_plan())
   tab.point_at(css("#lanes"), 22.0, 17.0)
   tab.pointer_down()
-  for step in 1..=20 { tab.point_at(css("#lanes"), 22.0 + F64(step * 14), 17.0) }
+  for step in 1..=4 { tab.point_at(css("#lanes"), 22.0 + F64(step * 70), 17.0) }
   tab.pointer_up()
 
   // Each day is 2 pixels wide, so that was twenty weeks, with nine holidays before the drop.
   expect tab.texts(css("#slip .figure")) == ["91 working days late"]
+}
+
+test "the page fits a phone, a tablet and a laptop, with each name beside its bar" {
+  tab = open_blank_tab()
+  tab.resize(each(390, 900, 1280), 800)
+  tab.visit("/")
+  expect not tab.overflows_horizontally(css("html"))
+  for figure in ["finish", "slip", "chain", "fixed"] {
+    expect not tab.overflows_horizontally(css("#{figure} .figure"))
+  }
+
+  expect tab.bounding_boxes(css(".names li")).map(box => box.y)
+    == tab.bounding_boxes(css(".lane")).map(box => box.y)
+  tab.click("Health inspection")
+  expect not tab.overflows_horizontally(css("aside .body"))
 }

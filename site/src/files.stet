@@ -53,6 +53,6 @@ fn switch_to(project: Project) -> Bool {
   }
 
   editor.open(project)
-  layout.fit()
+  layout.reset_zoom()
   true
 }

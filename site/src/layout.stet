@@ -10,11 +10,11 @@ pub var shows_table = false
 var panel_width = usual_panel_width
 
 pub live is_narrow = @window_width < 860
-pub live names_width = if @is_narrow { 150 } else { 270 }
+pub live names_width = if @is_narrow { 150 } else { 260 }
 live lanes_width = @window_width - @names_width - if @is_narrow { 0 } else { @panel_width }
 
 task follow_window {
-  fit()
+  reset_zoom()
   loop {
     await Window.wait_for(["resize"])
     @window_width = Window.size().0
@@ -24,6 +24,12 @@ task follow_window {
 // This isn't done after each edit, since a bar would then jump from under the pointer.
 pub fn fit() {
   @day_width = fitting_width(editor.project.extent(), @lanes_width)
+}
+
+// On a phone, a whole project's bars would be too small to touch.
+pub fn reset_zoom() {
+  fit()
+  if @is_narrow { @day_width = max(@day_width, 10) }
 }
 
 pub fn zoom_in() { @day_width = min((@day_width * 4).ceil_div(3), widest_day) }

@@ -1,6 +1,6 @@
 .summary {
   display: grid;
-  grid-template-columns: repeat(4, minmax(0, 270px));
+  grid-template-columns: repeat(4, minmax(0, 1fr));
   margin: 0;
   border-bottom: 1px solid var(--border);
 }
@@ -9,16 +9,31 @@
 
 dt, .detail { font-size: 12px; color: var(--muted-foreground) }
 dd { margin: 0; overflow: hidden; text-overflow: ellipsis; white-space: nowrap }
-.detail button { font: inherit; color: inherit; white-space: nowrap }
+.detail:has(button) { display: flex; gap: 4px }
+
+.detail button {
+  display: block;
+  flex: 0 1 auto;
+  min-width: 0;
+  overflow: hidden;
+  font: inherit;
+  color: inherit;
+  text-overflow: ellipsis;
+  white-space: nowrap;
+}
 
 .figure { font-size: 20px; font-weight: 650; letter-spacing: -.01em }
 .late .figure { color: var(--late) }
 .broken { background: color-mix(in srgb, var(--broken) 9%, transparent) }
 .broken dd { color: var(--broken) }
 
-@media (width < 860px) {
+@media (width < 1280px) {
+  .figure { font-size: 16px }
+}
+
+@media (width < 1080px) {
   .summary { grid-template-columns: repeat(2, minmax(0, 1fr)); padding-block: 4px }
   .summary > div { padding: 3px 4px 3px 20px }
   .figure { font-size: 15px }
-  .detail { display: none }
+  .summary dd.detail { display: none }
 }

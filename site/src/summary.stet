@@ -41,7 +41,7 @@ view Slip() {
     </Figure>
   } else {
     <Figure id="slip" label="Against the original" figure="Nothing to compare">
-      "Save an original under Delays"
+      "Save one under Delays"
     </Figure>
   }
 }

@@ -71,7 +71,7 @@ view ProjectMenu() {
   <menus.Menu aria-label="Project">
     view label() {
       <span class="wide-only">"Project"</span>
-      <Icon name={icons.chevron_down}/>
+      <Icon name={icons.menu}/>
     }
     <menus.MenuItem on.click={files.start_empty()}>"New project"</menus.MenuItem>
     <menus.MenuItem on.click={files.start_sample()}>"Sample project"</menus.MenuItem>

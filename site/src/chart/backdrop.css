@@ -18,14 +18,15 @@
   border-left: 1px dashed var(--original);
 }
 
-.line { border-left: 1px solid var(--tone) }
+.line { display: flex; align-items: end; border-left: 1px solid var(--tone) }
 .line.finish { --tone: var(--critical) }
 .line.today { --tone: var(--muted-foreground); border-left-style: dashed }
 
 .line span {
-  display: block;
+  position: sticky;
+  bottom: 0;
   padding: 0 6px;
-  border-radius: 0 0 4px;
+  border-radius: 0 4px 0 0;
   font-size: 10px;
   font-weight: 600;
   color: var(--on-bar);

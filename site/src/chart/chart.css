@@ -37,3 +37,8 @@
   background: var(--background);
   box-shadow: 0 0 0 1px var(--border);
 }
+
+@media (width < 860px) {
+  .slip { display: none }
+  .hint { max-width: calc(100vw - var(--names-width) - 24px) }
+}

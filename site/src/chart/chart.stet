@@ -28,7 +28,7 @@ pub view Chart() {
   >
     <div class="corner">
       <span>"Task"</span>
-      if editor.original is not none { <span>"Slip"</span> }
+      if editor.original is not none { <span class="slip">"Slip"</span> }
     </div>
     <Ruler/>
     <Names/>

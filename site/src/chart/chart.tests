@@ -55,8 +55,7 @@ test "the original lies under the bars, where they used to be" {
 }
 
 test "a due date is flagged at the end of its day, and cuts the slack short" {
-  (due, note) =
-    each((8, "1 day slack"), (5, "No slack: fixed date"), (3, "Misses its date by 2 days"))
+  (due, note) = each((8, "1 day slack"), (5, "No slack: fixed date"), (3, "2 days past its date"))
   var plan = small_plan()
   plan.set_fixed_date(manual, FixedDate { promise: :due_by, day: march(due) })
   tab = open_plan(plan)

@@ -8,7 +8,7 @@ footer {
 ul {
   display: flex;
   flex: 1;
-  gap: 18px;
+  gap: 0 18px;
   margin: 0 8px 0 0;
   padding: 0;
   overflow-x: auto;
@@ -24,6 +24,6 @@ i { width: 18px; height: 10px; border-radius: 3px; background: var(--tone) }
 .planned { height: 4px; background: var(--original) }
 .fixed { width: 10px; height: 15px; border-radius: 0; background: var(--fixed); clip-path: var(--flag) }
 
-@media print {
-  button { display: none }
+@media (width >= 600px) {
+  ul { flex-wrap: wrap }
 }

@@ -1,6 +1,6 @@
-/* The browser skips the lanes that are out of sight, which keeps a drag quick in a long plan. */
-.lane { position: relative; height: var(--row-height); content-visibility: auto }
-.lane.lifted { z-index: 1; content-visibility: visible }
+/* Each lane is laid out by itself, which keeps a drag quick in a long plan. */
+.lane { position: relative; height: var(--row-height); contain: layout size }
+.lane.lifted { z-index: 1 }
 .lane.chosen { background: var(--chosen) }
 
 .original, .slack, .flag, .note { position: absolute }

@@ -51,3 +51,12 @@ form { display: grid; grid-template-columns: 1fr 40px auto; gap: 4px; padding: 8
 form input { width: 100%; min-width: 0; height: 30px; min-height: 0; padding: 0 8px }
 form input + input { padding: 0; text-align: center }
 form button { width: 30px; height: 30px }
+
+@media (width < 860px) {
+  .names :global(li) { padding-right: 2px }
+  .name { max-height: 28px; min-height: 0; font-size: 12px; line-height: 14px; white-space: normal }
+  .slip { display: none }
+
+  form { grid-template-columns: 1fr auto; padding-left: 10px }
+  form input:first-child { grid-column: span 2 }
+}

@@ -6,7 +6,7 @@ pub const row_height = 38
 pub const widest_day = 60
 
 const days_before = 2   // These leave room for an arrow to turn in, before the first bar.
-const note_width = 130  // A note follows the last bar.
+const note_width = 136  // A note follows the last bar.
 
 pub type DayWidth = Int where 1 <= it <= widest_day
 
