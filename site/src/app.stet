@@ -45,7 +45,7 @@ view Workspace() {
       key={layout.is_narrow}
       panes={if layout.is_narrow { stacked } else { side_by_side }}
       is_stacked={layout.is_narrow}
-      on.resize={layout.note_panel_size(value[1])}
+      on.resize={if value is [_, size] { layout.note_panel_size(size) }}
     >
       view pane(index) {
         if index == 0 { <Overview/> } else { <Panel/> }

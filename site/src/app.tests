@@ -1,6 +1,6 @@
 import test_tabs { css, open_blank_tab }
 import ./page_helpers { open_plan }
-import ./rules/helpers { link, march }
+import ./rules/helpers { link, march, small_plan }
 import ./rules/plan { Plan }
 
 with test_tabs
@@ -46,4 +46,17 @@ test "the page fits a phone, a tablet and a laptop, with each name beside its ba
     == tab.bounding_boxes(css(".lane")).map(box => box.y)
   tab.click("Health inspection")
   expect not tab.overflows_horizontally(css("aside .body"))
+}
+
+test "clicking and typing at random never breaks the page" {
+  set_time_limit(120s)
+  tab = open_plan(original: small_plan())
+  tab.click(each("Manual", "Calendar", "Table"))
+  tab.run_random_steps(60)
+}
+
+test "the divider can be clicked without being moved" {
+  tab = open_plan()
+  tab.click(css("[role=separator]"))
+  expect tab.is_visible("No original plan yet")
 }

@@ -29,7 +29,7 @@ pub fn press(key: KeyEvent) {
   if gestures.held is not none { return }
   match @listener.press(key, page_commands) else return {
     :new_task => layout.go_to_new_task()
-    :delete => editor.delete(editor.selected?.id else return)
+    :delete => if not key.repeat { editor.delete(editor.selected?.id else return) }
     :undo => editor.undo_change()
     :redo => editor.redo_change()
     :zoom_in => layout.zoom_in()

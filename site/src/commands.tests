@@ -44,3 +44,10 @@ test "help opens and closes" {
   tab.click("Close")
   expect tab.count(role(:dialog)) == 0
 }
+
+test "Delete takes the bar that has the focus, and not one that was picked earlier" {
+  tab = open_plan()
+  tab.click("Design")
+  tab.press_in(css("#bar-3"), "delete")
+  expect tab.texts(css(".name")) == ["Design", "Build", "Ship"]
+}

@@ -11,9 +11,14 @@ pub fn open_plan(plan: Plan = small_plan(), original: Plan? = none) -> BrowserTa
   tab = open_blank_tab()
   tab.resize(1600, 900)
   tab.visit("/")
-  tab.store(:local, "project", json.encode(Project { name: "Small", plan, original }))
+  store_plan(tab, plan, original)
   tab.reload()
   tab
+}
+
+// The page hears this as another tab's change.
+pub fn store_plan(tab: BrowserTab, plan: Plan, original: Plan? = none) {
+  tab.store(:local, "project", json.encode(Project { name: "Small", plan, original }))
 }
 
 // The left edge of a day of March.

@@ -9,7 +9,7 @@ import ../wording { date_range, status }
 import ./frame
 import ./gestures
 
-pub type BarAction = nudge(Motion, Int) | step(Int)
+pub type BarAction = nudge(Motion, Int) | step(Int) | delete
 
 pub const bar_commands: List<Command<BarAction>> = [
   Command { id: :nudge(:move, 1), label: "Start a day later", keys: "right" },
@@ -18,6 +18,7 @@ pub const bar_commands: List<Command<BarAction>> = [
   Command { id: :nudge(:stretch, -1), label: "Make it a day shorter", keys: "shift+left" },
   Command { id: :step(-1), label: "Go to the bar above", keys: "up" },
   Command { id: :step(1), label: "Go to the bar below", keys: "down" },
+  Command { id: :delete, label: "Delete it", keys: "delete" },
 ]
 
 pub view Bar(row: Row) {
@@ -41,7 +42,11 @@ pub view Bar(row: Row) {
       aria-label="{row.task.name}: {date_range(row.span)}. {status(row)}."
       on.pointerdown={gestures.press(:bar(row.id, :move), event)}
       on.click={editor.select(row.id)}
-      on.keydown={if @listener.press(event, bar_commands) is some(action) { act(row.id, action) }}
+      on.keydown={
+        action = @listener.press(event, bar_commands) else return
+        event.stop_propagation()
+        act(row.id, action)
+      }
     >
       if @width >= 24 {
         if row.task.is_finished() { <Icon name={icons.check}/> } else { "{row.task.length}d" }
@@ -75,5 +80,6 @@ fn act(id: TaskId, action: BarAction) {
       editor.select(next)
       Window.focus("bar-{next}")
     }
+    :delete => editor.delete(id)
   }
 }

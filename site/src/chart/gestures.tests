@@ -1,5 +1,5 @@
-import test_tabs { BrowserTab, css, open_tab, wait }
-import ../page_helpers { bar_days, day_width, open_plan, part }
+import test_tabs { BrowserTab, css, wait }
+import ../page_helpers { bar_days, day_width, open_plan, part, store_plan }
 import ../rules/helpers { build, design, manual, march, ship, small_plan }
 import ../rules/tasks { FixedDate }
 
@@ -124,4 +124,24 @@ test "the arrow keys go between bars, move them and stretch them" {
   }
 
   expect bar_days(tab, manual) == (5, 9) and tab.texts(css(".note")) == ["1 day slack"]
+}
+
+test "a drag comes to nothing if another tab deletes its task" {
+  tab = open_plan()
+  pull(tab, manual, each("bar", "end-grip", "dot-finish"), 2)
+  var plan = small_plan()
+  plan.remove(manual)
+  store_plan(tab, plan)
+  tab.point_at(css("#bar-2"), 150.0, 9.0)
+  tab.pointer_up()
+  expect tab.count(css(".bar")) == 3 and tab.is_disabled("Undo")
+}
+
+test "a drag near the chart's edge scrolls it, and the bar keeps up" {
+  tab = open_plan()
+  pull(tab, ship, "bar", 22)
+  start = bar_days(tab, ship).0
+  wait(1s)
+  tab.pointer_up()
+  expect bar_days(tab, ship).0 > start
 }
