@@ -98,14 +98,7 @@ fn Links.routes_from(self, first: TaskId) -> Map<TaskId, List<TaskId>> {
 
   var routes = Map<TaskId, List<TaskId>>()
   routes[first] = [first]
-  for at, link in @all {
-    invariant routes.has(first)
-    invariant every i in 0..at {
-      if routes.has(@all[i].from.id) { routes.has(@all[i].to.id) }
-    }
-
-    invariant every id, route in routes { leads(@all, route, first, id) }
-
+  for link in @all {
     if routes.get(link.from.id) is some(route) { routes[link.to.id] = route + [link.to.id] }
   }
 

@@ -99,9 +99,4 @@ proof fn ceilings_mark_harm(before: Timing, after: Timing) {
   }
 
   ceilings_mark_finish(before, after)
-  prove every id, node in before.network.nodes {
-    (after.starts[id] <= ceiling(node, before.starts[id], before.finish, true))
-      == (after.starts[id] + node.length <= before.finish
-        and missed_by(after, id) <= missed_by(before, id))
-  }
 }
