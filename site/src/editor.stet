@@ -76,15 +76,12 @@ pub fn change_project(make_change: fn(edit Project) fails Refusal | Loop) -> ign
     make_change(edit changed)
     changed.check_length()
   } catch problem {
-    toasts.show(
-      match problem {
-        Refusal(refusal) => wording.refusal(refusal)
-        Loop(found) => wording.loop_refusal(found, @project.plan)
-        TooLong(_) => "A project can't run for more than {longest_years} years."
-      },
-      kind: :warning,
-      duration: 8s,
-    )
+    explain(match problem {
+      Refusal(refusal) => wording.refusal(refusal)
+      Loop(found) => wording.loop_refusal(found, @project.plan)
+      TooLong(_) => "A project can't run for more than {longest_years} years."
+    })
+
     return false
   }
 
@@ -96,6 +93,14 @@ pub fn change_project(make_change: fn(edit Project) fails Refusal | Loop) -> ign
 
 pub fn change(make_change: fn(edit Plan) fails Refusal | Loop) -> ignorable Bool {
   change_project(it => make_change(edit it.plan))
+}
+
+// A key that's held down is refused many times a second, so a repeat is dropped for a while.
+action explain(reason: Text) {
+  skip if running for reason
+
+  toasts.show(reason, kind: :warning, duration: 8s)
+  await sleep(3s)
 }
 
 pub fn open(other: Project) {
@@ -113,7 +118,7 @@ pub fn nudge(made: Nudge) {
   if not change(plan => made.apply(edit plan)) { return }
   has_stayed = @saved_schedule.timing.starts.get(made.id) == start
   if made.motion == :move and made.working_days < 0 and has_stayed {
-    toasts.show(wording.why_no_sooner(@saved_schedule, made.id))
+    explain(wording.why_no_sooner(@saved_schedule, made.id))
   }
 }
 

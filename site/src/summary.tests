@@ -26,3 +26,15 @@ test "an empty project has a summary too" {
   expect tab.texts(css(".figure"))
     == ["No date yet", "Nothing to compare", "0 of 0 open tasks", "None"]
 }
+
+test "an early finish is called early, and the worst of the broken dates is named" {
+  var plan = small_plan()
+  plan.set_length(design, 2)
+  for (id, day) in [(design, 1), (manual, 1), (ship, 9)] {
+    plan.set_fixed_date(id, FixedDate { promise: :due_by, day: march(day) })
+  }
+
+  tab = open_plan(plan, original: small_plan())
+  expect tab.texts(css("#slip .figure")) == ["1 working day early"]
+  expect tab.texts(css("#fixed dd")) == ["3 of 3 broken", "“Manual” by 3 days"]
+}

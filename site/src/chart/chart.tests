@@ -62,3 +62,11 @@ test "a due date is flagged at the end of its day, and cuts the slack short" {
   expect day_at(tab, part(manual, "flag")) == due + 1
   expect tab.texts(css(".note")) == [note]
 }
+
+test "a fixed start is flagged at the beginning of its day, and today's line is on today" {
+  var plan = small_plan()
+  plan.set_fixed_date(manual, FixedDate { promise: :starts_on, day: march(8) })
+  tab = open_plan(plan)
+  expect day_at(tab, part(manual, "flag")) == 8
+  expect day_at(tab, ".line.today") == 1  // A test's clock begins on 1 March 2027.
+}

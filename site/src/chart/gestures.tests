@@ -145,3 +145,9 @@ test "a drag near the chart's edge scrolls it, and the bar keeps up" {
   tab.pointer_up()
   expect bar_days(tab, ship).0 > start
 }
+
+test "pressing against a link again and again says why only once" {
+  tab = open_plan()
+  for _ in 0..5 { tab.press_in(css("#bar-2"), "left") }
+  expect tab.count(css(".toast")) == 1
+}

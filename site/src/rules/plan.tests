@@ -101,3 +101,12 @@ test "reordering the rows moves no dates" {
   plan.reorder([ship, 99, manual])
   expect dates(plan) == [(11, 12), (4, 5), (1, 3), (4, 10)]
 }
+
+test "a fixed start overrides an earlier drag, but a due date doesn't" {
+  var plan = small_plan()
+  plan.shift(manual, 3)
+  plan.set_fixed_date(manual, FixedDate { promise: :due_by, day: march(12) })
+  expect dates(plan)[2] == (9, 10)
+  plan.set_fixed_date(manual, FixedDate { promise: :starts_on, day: march(5) })
+  expect dates(plan)[2] == (5, 8)
+}
