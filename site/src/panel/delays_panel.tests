@@ -1,4 +1,4 @@
-import test_tabs { css }
+import test_tabs { css, open_tab }
 import ../page_helpers { days_under, open_plan, part }
 import ../rules/helpers { build, design, link, manual, march, ship, small_plan }
 
@@ -48,6 +48,22 @@ test "a late task has its own causes, which needn't be those of the finish" {
   tab.click(css("#bar-3"))
   expect tab.texts(css(".causes :is(span, b)"))
     == ["“Design” got longer", "+1", "Working days late", "1"]
+}
+
+test "a small drag in the sample adds its own line, wherever causes are shown" {
+  tab = open_tab("/")
+  tab.press_in(css("#bar-12"), "right")
+  (drawings, plumbing, furnish) = (
+    "“Draw the floor plan” got longer",
+    "“Plumbing and wiring” got longer",
+    "“Furnish the shop” was moved later",
+  )
+  bill: List<Text> = [drawings, "+2", plumbing, "+1", furnish, "+1", "Working days late", "4"]
+  expect tab.texts(css("#finish-delay .causes :is(span, b)")) == bill
+  expect tab.texts(css(".route button")).first() == "Draw the floor plan"
+  expect tab.texts(css("#late-tasks li:last-child .reason")) == [drawings, plumbing, furnish]
+  tab.click(css("#bar-12"))
+  expect tab.is_visible("Why it's late") and tab.texts(css(".causes :is(span, b)")) == bill
 }
 
 test "the original is replaced only after asking" {

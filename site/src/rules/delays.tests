@@ -2,14 +2,19 @@ import ./helpers { Step, build, design, generated_plan, link, manual, march, shi
 import ./plan { Plan }
 import ./tasks { FixedDate }
 
-fn compared(plan: Plan) -> Comparison {
-  Comparison { now: Schedule(plan), original: Schedule(small_plan()) }
+fn compared(plan: Plan, original: Plan? = none) -> Comparison {
+  Comparison { now: Schedule(plan), original: Schedule(original else small_plan()) }
 }
 
-fn causes(plan: Plan) -> List<(Reason, Int)> {
-  delay = compared(plan).finish_delay() else return []
-  delay.causes.map(cause => (cause.reason, cause.days))
+fn listed(delay: Delay?) -> List<(Reason, Int)> {
+  (delay else return []).causes.map(cause => (cause.reason, cause.days))
 }
+
+fn causes(plan: Plan, original: Plan? = none) -> List<(Reason, Int)> {
+  listed(compared(plan, original).finish_delay())
+}
+
+fn starts_on(day: Int) -> FixedDate { FixedDate { promise: :starts_on, day: march(day) } }
 
 test "a plan that's on time or early has no delay" {
   var plan = small_plan()
@@ -87,6 +92,67 @@ test "a task that's pushed by its finish isn't blamed for its own length" {
   plan.set_length(manual, 3)
   delay = Comparison { now: Schedule(plan), original }.delay(manual)
   expect delay?.causes == [Cause { reason: :length(build), days: 2 }]
+}
+
+test "a drag is blamed only for its own days, in either order, and once it's all finished" {
+  var plan = small_plan()
+  is_dragged_first = each(false, true)
+  if is_dragged_first { plan.shift(ship, 11) }
+  plan.set_length(design, 13)
+  if not is_dragged_first { plan.shift(ship, 1) }
+  if each(false, true) {
+    for id in [design, build, manual, ship] { plan.finish(id) }
+  }
+
+  expect Schedule(plan).finish_day() == march(29)
+  expect causes(plan) == [(:length(design), 10), (:moved(ship), 1)]
+  expect compared(plan).finish_delay()?.route == [design, build, ship]
+}
+
+test "a task that's dragged past its slack keeps the delay that reached it" {
+  var plan = small_plan()
+  plan.set_length(design, 5)
+  plan.shift(manual, 5)
+  expect Schedule(plan).finish_day() == march(18)
+  expect causes(plan) == [(:length(design), 2), (:moved(manual), 5), (:slack, -3)]
+  expect listed(compared(plan).delay(manual)) == [(:length(design), 2), (:moved(manual), 5)]
+}
+
+test "a delay is traced through two drags to the project's start" {
+  var plan = small_plan()
+  plan.set_start(march(8))
+  plan.shift(design, 1)
+  plan.shift(build, 2)
+  expect Schedule(plan).finish_day() == march(24)
+  expect causes(plan) == [(:project_start, 5), (:moved(design), 1), (:moved(build), 2)]
+}
+
+test "a fixed start that's booked again is blamed only for its own days, and so is a later drag" {
+  var original = small_plan()
+  original.set_fixed_date(ship, starts_on(11))
+  var plan = copy original
+  plan.set_length(design, 13)
+  plan.set_fixed_date(ship, starts_on(29))
+  expect Schedule(plan).finish_day() == march(30)
+  expect causes(plan, original) == [(:length(design), 10), (:fixed_start(ship), 2)]
+  plan.shift(ship, 1)
+  expect causes(plan, original)
+    == [(:length(design), 10), (:fixed_start(ship), 2), (:moved(ship), 1)]
+}
+
+test "days that the original left before a task are slack, and are never its own" {
+  var original = small_plan()
+  original.shift(ship, 2)
+  var far = copy original, near = copy original
+  far.set_length(design, 13)
+  far.shift(ship, 1)
+  expect Schedule(far).finish_day() == march(29)
+  expect causes(far, original) == [(:length(design), 10), (:moved(ship), 1), (:slack, -2)]
+  near.set_length(design, 4)
+  near.shift(ship, 1)
+  expect Schedule(near).finish_day() == march(17)
+  expect causes(near, original) == [(:moved(ship), 1)]
+  expect compared(near, original).finish_delay()?.route == [ship]
 }
 
 test "causes add up, and name only what really changed" (first: List<Step>, then: List<Step>) {
