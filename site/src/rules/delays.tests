@@ -157,10 +157,9 @@ test "days that the original left before a task are slack, and are never its own
 
 test "causes add up, and name only what really changed" (first: List<Step>, then: List<Step>) {
   (was, now) = (generated_plan(first), generated_plan(first + then))
-  comparison = Comparison { now: Schedule(now), original: Schedule(was) }
   has_days_off = (first + then).any(step => step is :holiday(_) | :week(_))
-  for delay in now.tasks.map((id, _) => comparison.delay(id)) + [comparison.finish_delay()] {
-    Delay { days, causes, .. } = delay else continue
+  for delay in all_delays(compared(now, was)) {
+    Delay { days, causes, .. } = delay
     expect causes.sum(cause => cause.days) == days
     for cause in causes {
       expect match cause.reason {
@@ -177,4 +176,68 @@ test "causes add up, and name only what really changed" (first: List<Step>, then
       }
     }
   }
+}
+
+test "a drag adds its own days, and leaves the other causes" (first: List<Step>, then: List<Step>) {
+  (was, now) = (generated_plan(first), generated_plan(first + then))
+  before = compared(now, was)
+  for id, row in before.now.rows {
+    delay = before.delay(id) else continue
+    if row.task.is_finished() or row.span.start < before.original.rows[id].span.start { continue }
+    var dragged = copy now
+    dragged.shift(id, 2)
+    var expected = Map.of(listed(delay), cause => cause)
+    expected.get_or_insert(:moved(id), 0) += 2
+    after = compared(dragged, was).delay(id)
+    expect Map.of(listed(after), cause => cause) == expected and after?.route == delay.route
+  }
+}
+
+test "each task on a route is charged with just its own days" (
+  first: List<Step>,
+  then: List<Step>,
+) {
+  comparison = compared(generated_plan(first + then), generated_plan(first))
+  for delay in all_delays(comparison) {
+    for id, task in comparison.now.plan.tasks {
+      charged = delay.causes
+        .filter(cause => cause.reason == :moved(id) or cause.reason == :fixed_start(id))
+        .sum(cause => cause.days)
+      own = if delay.route.has(id) { days_to_pull_back(comparison, id) } else { 0 }
+
+      // A milestone falls in the evening, which can cost it a day though nobody has moved it.
+      was = comparison.original.plan.tasks.get(id)
+      is_untouched = task.is_milestone() and was?.hold == task.hold and was?.fixed == task.fixed
+      expect charged == own or (is_untouched and charged == own - 1)
+    }
+  }
+}
+
+fn all_delays(comparison: Comparison) -> List<Delay> {
+  delays = comparison.now.rows.map((id, _) => comparison.delay(id)) + [comparison.finish_delay()]
+  delays.filter_map(delay => delay)
+}
+
+// Pulls a task back a day at a time, until a link, the project's start or its original stops it.
+fn days_to_pull_back(comparison: Comparison, id: TaskId) -> Int {
+  (now, plan) = (comparison.now, comparison.now.plan)
+  original_start = comparison.original.rows.get(id)?.span.start else plan.start
+  var days = 0
+  loop {
+    sooner = now.timing.starts[id] - days - 1
+    if plan.calendar.day_of(sooner - plan.tasks[id].start_offset()) < plan.start { return days }
+    if plan.calendar.day_of(sooner) < original_start { return days }
+    if plan.links.into(id).any(link => now.play_in(link) <= days) { return days }
+    days += 1
+  }
+}
+
+test "ticking every task changes no task's causes" (first: List<Step>, then: List<Step>) {
+  (was, now) = (generated_plan(first), generated_plan(first + then))
+  var ticked = copy now
+  for id, task in now.tasks {
+    if not task.is_finished() { ticked.finish(id) }
+  }
+
+  expect compared(ticked, was).late_tasks() == compared(now, was).late_tasks()
 }
