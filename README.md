@@ -34,8 +34,16 @@ Where the brief is silent, the page goes by these:
 - Ticking a task records the dates that it has then, and its fixed date is no longer reported. Unticking it lets it move again. Today's date pushes nothing.
 - A loop is any route of links from a task back to itself, whichever ends they join.
 - A milestone falls at the end of its day.
-- A delay is traced along the links that hold the task now. If two routes hold it equally, one is shown. A task that was dragged clear of its links is itself the cause of its whole late start.
 - A length or a wait is at most 365 working days, a project runs for at most ten years, and the dates that you enter are from 2000 to 2099.
+
+## How a delay is traced
+
+The causes of a delay add up to it, and name only what really changed. They come from comparing the plan with its original, so the order of the edits doesn't matter.
+
+- A delay is traced back along the links that push the task now, as far as something that isn't late. If two routes push it equally, one is shown.
+- Take the day on which a task's links and the project's start would now put it, or its original start if that's later. Only the working days by which it starts after that day are its own: "has a later fixed start" up to such a start, and "was moved later" for the others. The rest is traced back as if it stood on that day.
+- That goes for finished tasks too. One that started before that day "was done without waiting" for the difference. But if one of its links, or the project's start, still puts it just where it is, it's traced to that.
+- Days that the original left between a task and its links are slack.
 
 ## What's proved
 

@@ -62,7 +62,7 @@ pub fn quoted_name(plan: Plan, id: TaskId) -> Text { "â€œ{plan.tasks[id].name}â€
 pub fn why_no_sooner(schedule: Schedule, id: TaskId) -> Text {
   reason = if schedule.links_holding(id).first() is some(link) {
     "it waits for {quoted_name(schedule.plan, link.from.id)}"
-  } else if schedule.is_at_fixed_start(id) {
+  } else if schedule.fixed_start(id) == schedule.timing.starts[id] {
     "its start is fixed"
   } else {
     "that's when the project starts"

@@ -30,6 +30,9 @@ pub fn describe(cause: Cause, plan: Plan) -> Text {
     :new_task(id) => "{quoted_name(plan, id)} was added"
     :moved(id) => "{quoted_name(plan, id)} was moved later"
     :fixed_start(id) => "{quoted_name(plan, id)} has a later fixed start"
+    :milestone(id) => "{quoted_name(plan, id)} is now a milestone, at the end of its day"
+    :reopened(id) => "{quoted_name(plan, id)} was reopened"
+    :did_not_wait(id) => "{quoted_name(plan, id)} was done without waiting"
     :early(id) => "{quoted_name(plan, id)} had a head start"
     :new_link(link) =>
       "{quoted_name(plan, link.to.id)} now waits for {quoted_name(plan, link.from.id)}"

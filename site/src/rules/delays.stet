@@ -1,13 +1,17 @@
 // Compares a schedule with the original, and traces each delay back to what caused it.
 import ./links { End, Link, TaskId }
 import ./schedule { Schedule }
+import ./tasks { Task }
 
 pub type Reason =
   | length(TaskId)  // The task is longer or shorter.
   | new_task(TaskId)
-  | moved(TaskId)  // Nothing pushed it. It was dragged, or done on other days.
+  | moved(TaskId)  // Nothing pushed it this far. It was dragged, or done on other days.
   | fixed_start(TaskId)
-  | early(TaskId)  // It was ahead of the original, which made up some of the delay.
+  | milestone(TaskId)     // It became one, and so falls at the end of its day.
+  | reopened(TaskId)      // It was finished in the original, and has lost those dates.
+  | did_not_wait(TaskId)  // It was finished sooner than it could be now.
+  | early(TaskId)         // It was ahead of the original, which made up some of the delay.
   | new_link(Link)
   | lag(Link)  // The link waits for more or fewer days.
   | project_start
@@ -57,20 +61,24 @@ pub fn Comparison.finish_delay(self) -> Delay? {
   @trace((try @now.last_row()).id, (try @original.last_row()).span.end)
 }
 
-// A walk back along the links that hold tasks where they are.
+// A walk back along the links that push tasks.
 data Walk {
   end: End,
-  planned: Int,  // When `end` was in the original. A new task takes this from its follower.
+  position: Int,  // The working day of `end`, less any days that its task has been blamed for.
+  planned: Int,   // When `end` was in the original. A new task takes this from its follower.
   causes: Map<Reason, Int> = Map(),
   route: List<TaskId> = [],
 }
 
-fn Walk.blame(edit self, reason: Reason, days: Int) { @causes.get_or_insert(reason, 0) += days }
+fn Walk.blame(edit self, reason: Reason, days: Int) {
+  if days != 0 { @causes.get_or_insert(reason, 0) += days }
+}
 
 fn Comparison.trace(self, id: TaskId, planned: Int) -> Delay? {
-  var walk = Walk { end: End { id, edge: :finish }, planned }
-  days = @lateness(walk.end, planned)
+  end = End { id, edge: :finish }
+  days = @lateness(end, planned)
   if days <= 0 { return none }
+  var walk = Walk { end, position: @now.position(end), planned }
   @walk_back(edit walk)
 
   // Each step was measured in its own plan's working days, so what's left over is days off.
@@ -78,27 +86,71 @@ fn Comparison.trace(self, id: TaskId, planned: Int) -> Delay? {
   causes = walk.causes.map((reason, cost) => Cause { reason, days: cost }).reversed()
   Delay {
     days,
-    causes: causes.filter(cause => cause.days > 0) + causes.filter(cause => cause.days < 0),
+    causes: causes
+      .filter(cause => cause.days != 0)
+      .sorted_by(cause => (cause.days < 0, cause.reason == :slack)),
     route: walk.route.reversed(),
   }
 }
 
-// Goes on until it reaches something that isn't late, or a task that no link is holding.
+// Goes on until it reaches something that isn't late, or a task that no link is pushing.
 fn Comparison.walk_back(self, edit walk: Walk) {
   spare = @step(edit walk, copy walk.end)
   walk.blame(:slack, spare)
-  while @is_late(walk) {
+  while @goes_on(walk) {
     id = walk.end.id
     walk.route.push(id)
-    link = @link_holding(id)
+    links = @now.plan.links.into(id)
+    start = @traced_start(id, links)
+    link = @link_putting(links, start)
     growth = @step(edit walk, link?.to else End { id, edge: :start })
     walk.blame(if @is_new(id) { :new_task(id) } else { :length(id) }, growth)
-    if not @is_late(walk) { break }
+    @take_own_days(edit walk, start)
+    if not @goes_on(walk) { break }
     @cross(edit walk, link else break)
   }
 
-  days = @lateness(walk.end, walk.planned)
-  walk.blame(@first_reason(walk.end.id, days), days)
+  @stop(edit walk)
+}
+
+// The working day from which a task's start is traced back. Any days after it are the task's own.
+fn Comparison.traced_start(self, id: TaskId, links: [Link]) -> Int {
+  start = @now.timing.starts[id]
+
+  // This is what put it there, even if it's finished and something else has since passed it.
+  if links.any(link => @now.play_in(link) == 0) or @now.first_start(id) == start { return start }
+  var soonest = @now.first_start(id)
+  for link in links { soonest = max(soonest, @now.start_after(link)) }
+  planned = @now.plan.calendar.workday(@original_day(End { id, edge: :start }) else return soonest)
+  if start > planned { max(soonest, planned) } else { start }
+}
+
+// Blames a task for its days after `start`, and goes on as if it stood there.
+fn Comparison.take_own_days(self, edit walk: Walk, start: Int) {
+  id = walk.end.id
+  own = @now.timing.starts[id] - start
+  walk.position -= own
+  if own <= 0 { return walk.blame(:did_not_wait(id), own) }
+  unmoved = ((@unmoved_start(id) else start) - start).clamp(0, own)
+  fixed = ((@now.fixed_start(id) else start) - start).clamp(unmoved, own)
+  walk.blame(:moved(id), own - fixed)
+  walk.blame(:fixed_start(id), fixed - unmoved)
+  walk.blame(@unmoved_reason(id), unmoved)
+}
+
+// The soonest that a task could start now, if it had the hold and the fixed date of the original.
+fn Comparison.unmoved_start(self, id: TaskId) -> Int? {
+  plan = @now.plan
+  task = Task { ..try @original.plan.tasks.get(id), length: plan.tasks[id].length, finished: none }
+  task.node(plan.calendar, plan.start).floor
+}
+
+// Why a task starts later, though no date that holds it has changed.
+fn Comparison.unmoved_reason(self, id: TaskId) -> Reason {
+  was = @original.plan.tasks.get(id) else return :new_task(id)
+  task = @now.plan.tasks[id]
+  if was.is_finished() { return :reopened(id) }
+  if task.is_milestone() and not was.is_milestone() { :milestone(id) } else { :calendar }
 }
 
 // Moves the walk to another end, and returns how much further back that is than it used to be.
@@ -106,8 +158,8 @@ fn Comparison.step(self, edit walk: Walk, to: End) -> Int {
   planned = @original_day(to) else walk.planned
   calendar = @original.plan.calendar
   was = calendar.workday(walk.planned) - calendar.workday(planned)
-  distance = @now.position(walk.end) - @now.position(to)
-  (walk.end, walk.planned) = (to, planned)
+  distance = walk.position - @now.position(to)
+  (walk.end, walk.position, walk.planned) = (to, @now.position(to), planned)
   distance - was
 }
 
@@ -121,28 +173,35 @@ fn Comparison.cross(self, edit walk: Walk, link: Link) {
   walk.blame(if growth > 0 { :new_link(link) } else { :slack }, growth)
 }
 
-// Of the links that hold a task where it is, the one that had least play in the original.
-fn Comparison.link_holding(self, id: TaskId) -> Link? {
-  tight = @now.links_holding(id)
+// Of the links that would put a task at `start`, the one that had least play in the original.
+fn Comparison.link_putting(self, links: [Link], start: Int) -> Link? {
+  tight = links.filter(link => @now.start_after(link) == start)
   tight.min_by(link => @original_link(link).map(was => @original.play_in(was)) else Int.max_value())
 }
 
-// Why the task at which a walk stopped is this many days late.
-fn Comparison.first_reason(self, id: TaskId, days: Int) -> Reason {
+// Accounts for the days that are left where a walk stops. Only a task that's traced to the
+// project's start can still be late there.
+fn Comparison.stop(self, edit walk: Walk) {
+  (id, days) = (walk.end.id, @days_left(walk))
   if days <= 0 {
-    return if @is_new(id) { :slack } else { :early(id) }
+    return walk.blame(if @is_new(id) { :slack } else { :early(id) }, days)
   }
 
-  if @now.is_at_fixed_start(id) { return :fixed_start(id) }
-  plan = @now.plan
-  is_at_start =
-    plan.calendar.workday(plan.start) + plan.tasks[id].start_offset() == @now.timing.starts[id]
-  if is_at_start and plan.start > @original.plan.start { :project_start } else { :moved(id) }
+  calendar = @now.plan.calendar
+  put_off = calendar.workday(@now.plan.start) - calendar.workday(@original.plan.start)
+  share = put_off.clamp(0, days)
+  walk.blame(@unmoved_reason(id), days - share)
+  walk.blame(:project_start, share)
 }
 
 fn Comparison.is_new(self, id: TaskId) -> Bool { not @original.rows.has(id) }
 
-fn Comparison.is_late(self, walk: Walk) -> Bool { @lateness(walk.end, walk.planned) > 0 }
+// A new task has no date to be on time for, so a walk always goes through it.
+fn Comparison.goes_on(self, walk: Walk) -> Bool { @is_new(walk.end.id) or @days_left(walk) > 0 }
+
+fn Comparison.days_left(self, walk: Walk) -> Int {
+  walk.position - @now.plan.calendar.workday(walk.planned)
+}
 
 fn Comparison.lateness(self, end: End, planned: Int) -> Int {
   @now.position(end) - @now.plan.calendar.workday(planned)

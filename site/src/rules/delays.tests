@@ -155,6 +155,41 @@ test "days that the original left before a task are slack, and are never its own
   expect compared(near, original).finish_delay()?.route == [ship]
 }
 
+test "a finished task that its leader has since run past isn't called moved" {
+  var plan = small_plan()
+  plan.set_length(design, 5)
+  plan.finish(build)
+  plan.set_length(design, 6)
+  expect causes(plan) == [(:length(design), 3), (:did_not_wait(build), -1)]
+}
+
+test "a finished task keeps its causes when a link is added that it never waited for" {
+  var plan = small_plan()
+  plan.set_length(design, 5)
+  plan.finish(build)
+  plan.link(link(manual, build))
+  expect causes(plan) == [(:length(design), 2)]
+}
+
+test "a task that the project's start holds isn't called moved" {
+  var original = small_plan()
+  original.finish(design)
+  original.set_start(march(3))
+  var plan = copy original
+  plan.reopen(design)
+  expect causes(plan, original) == [(:reopened(design), 2)]
+}
+
+test "a task that becomes a milestone isn't called moved" {
+  var original = small_plan()
+  kickoff = original.add("Kick off", 1)
+  original.link(link(kickoff, design, from: :start))
+  original.shift(kickoff, each(0, 2))
+  var plan = copy original
+  plan.set_length(kickoff, 0)
+  expect causes(plan, original) == [(:milestone(kickoff), 1)]
+}
+
 test "causes add up, and name only what really changed" (first: List<Step>, then: List<Step>) {
   (was, now) = (generated_plan(first), generated_plan(first + then))
   has_days_off = (first + then).any(step => step is :holiday(_) | :week(_))
@@ -166,12 +201,17 @@ test "causes add up, and name only what really changed" (first: List<Step>, then
         :length(id) =>
           has_days_off or cause.days.abs() == (now.tasks[id].length - was.tasks[id].length).abs()
         :new_task(id) => not was.tasks.has(id)
-        :fixed_start(id) => now.tasks[id].fixed is not none
+        :fixed_start(id) =>
+          now.tasks[id].fixed is not none and now.tasks[id].fixed != was.tasks.get(id)?.fixed
         :new_link(link) => not was.links.all.has(link) or was.tasks[link.to.id].is_finished()
         :lag(link) => not was.links.all.has(link)
         :project_start => now.start > was.start
         :calendar => now.calendar != was.calendar
-        :moved(id) => was.tasks.get(id) != now.tasks[id] or has_days_off
+        :moved(id) => was.tasks.get(id)?.hold != now.tasks[id].hold or now.tasks[id].is_finished()
+        :milestone(id) => now.tasks[id].is_milestone() and not was.tasks[id].is_milestone()
+        :reopened(id) =>
+          was.tasks[id].is_finished() and was.tasks[id].finished != now.tasks[id].finished
+        :did_not_wait(id) => now.tasks[id].is_finished() and cause.days < 0
         :early(_) | :slack => cause.days < 0
       }
     }

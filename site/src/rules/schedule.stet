@@ -115,12 +115,20 @@ pub fn Schedule.links_holding(self, id: TaskId) -> List<Link> {
   @plan.links.all.filter(link => link.to.id == id and @play_in(link) == 0)
 }
 
-// Whether a task starts where it does because it has to start on a fixed date.
-pub fn Schedule.is_at_fixed_start(self, id: TaskId) -> Bool {
+// The working day on which a link would have its follower start.
+pub fn Schedule.start_after(self, link: Link) -> Int { @timing.starts[link.to.id] - @play_in(link) }
+
+// The working day on which a task would start if only the project's start held it.
+pub fn Schedule.first_start(self, id: TaskId) -> Int {
+  @plan.calendar.workday(@plan.start) + @plan.tasks[id].start_offset()
+}
+
+// The working day on which a task has to start, if that's fixed.
+pub fn Schedule.fixed_start(self, id: TaskId) -> Int? {
   task = @plan.tasks[id]
-  fixed = task.fixed else return false
-  fixed.promise == :starts_on
-    and @plan.calendar.workday(fixed.day) + task.start_offset() == @timing.starts[id]
+  fixed = try task.fixed
+  if fixed.promise != :starts_on { return none }
+  @plan.calendar.workday(fixed.day) + task.start_offset()
 }
 
 // Whether a link is part of the chain that controls the finish.
