@@ -66,6 +66,28 @@ test "a small drag in the sample adds its own line, wherever causes are shown" {
   expect tab.is_visible("Why it's late") and tab.texts(css(".causes :is(span, b)")) == bill
 }
 
+test "days that a deletion won back have their line, wherever causes are shown" {
+  var plan = small_plan()
+  plan.remove(build)
+  added = plan.add("Buy in", 6)
+  plan.link(link(design, added))
+  plan.link(link(added, ship))
+  tab = open_plan(plan, original: small_plan())
+  bill: List<Text> = [
+    "“Buy in” was added",
+    "+6",
+    "“Build” was deleted",
+    "−5",
+    "Working days late",
+    "1",
+  ]
+  expect tab.texts(css("#finish-delay .causes :is(span, b)")) == bill
+  expect tab.texts(css("#late-tasks :is(b, .reason, button)"))
+    == ["+1", "“Buy in” was added", "“Build” was deleted, which won back 5 days", "Ship"]
+  tab.click(css("#bar-4"))
+  expect tab.is_visible("Why it's late") and tab.texts(css(".causes :is(span, b)")) == bill
+}
+
 test "the original is replaced only after asking" {
   var plan = small_plan()
   plan.set_length(design, 4)

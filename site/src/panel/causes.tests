@@ -1,0 +1,127 @@
+import ../rules/delays { Comparison }
+import ../rules/helpers { build, design, link, manual, march, ship, small_plan }
+import ../rules/links { TaskId }
+import ../rules/schedule { Schedule }
+import ../rules/tasks { Length }
+
+// The causes of the finish, as a project lead would read them out.
+fn lines(plan: Plan) -> List<Text> {
+  comparison = Comparison { now: Schedule(plan), original: Schedule(small_plan()) }
+  delay = comparison.finish_delay() else return []
+  delay.causes.map(cause => "{describe(cause, plan)} {signed(cause.days)}")
+}
+
+fn buy_in(edit plan: Plan, length: Length, after: [TaskId], before: [TaskId]) -> ignorable TaskId {
+  id = plan.add("Buy in", length)
+  for leader in after { plan.link(link(leader, id)) }
+  for follower in before { plan.link(link(id, follower)) }
+  id
+}
+
+test "a task that's replaced gets the credit for its days" {
+  var plan = small_plan()
+  plan.remove(build)
+  added = buy_in(edit plan, 6, [design], [ship])
+  expect Schedule(plan).finish_day() == march(15)
+  expect lines(plan) == ["“Buy in” was added +6", "“Build” was deleted −5"]
+  plan.shift(added, 1)
+  expect lines(plan)
+    == ["“Buy in” was moved later +1", "“Buy in” was added +6", "“Build” was deleted −5"]
+}
+
+test "the first task can be replaced" {
+  var plan = small_plan()
+  plan.remove(design)
+  buy_in(edit plan, 5, [], [build, manual])
+  expect lines(plan) == ["“Buy in” was added +5", "“Design” was deleted −3"]
+  plan.set_start(march(-2))
+  expect lines(plan)
+    == ["“Buy in” was added +5", "The project starts sooner −1", "“Design” was deleted −3"]
+}
+
+test "the last task can be dropped or replaced" {
+  var plan = small_plan()
+  plan.remove(ship)
+  plan.set_length(build, 8)
+  expect lines(plan) == ["“Build” got longer +3", "“Ship” was deleted −2"]
+  buy_in(edit plan, 1, [build], [])
+  expect lines(plan) == ["“Build” got longer +3", "“Buy in” was added +1", "“Ship” was deleted −2"]
+}
+
+test "tasks that are deleted in a row share a line" {
+  var plan = small_plan()
+  for id in [build, ship] { plan.remove(id) }
+  buy_in(edit plan, 9, [design], [])
+  expect lines(plan) == ["“Buy in” was added +9", "“Build” and “Ship” were deleted −7"]
+}
+
+test "the slack that a replaced task had is still slack" {
+  var plan = small_plan()
+  plan.remove(manual)
+  buy_in(edit plan, 7, [design], [ship])
+  expect lines(plan)
+    == ["“Buy in” was added +7", "“Manual” was deleted −2", "Slack took up some of it −3"]
+}
+
+test "a head start that comes from a deleted task says so, for the days that it really won" {
+  var plan = small_plan()
+  plan.remove(build)
+  plan.set_length(design, 2)
+  plan.set_length(ship, 8)
+  expect lines(plan)
+    == ["“Ship” got longer +6", "“Ship” had a head start −1", "“Build” was deleted −3"]
+}
+
+test "a deleted first task makes up for part of a later start" {
+  var plan = small_plan()
+  plan.remove(design)
+  plan.set_start(march(8))
+  expect lines(plan) == ["The project starts later +5", "“Design” was deleted −3"]
+}
+
+test "a link that's changed to other ends gets the credit for the overlap" {
+  var plan = small_plan()
+  plan.set_length(build, 11)
+  plan.unlink(link(build, ship))
+  plan.link(link(build, ship, lag: 1, to: :finish))
+  expect Schedule(plan).finish_day() == march(19)
+  expect lines(plan) == ["“Build” got longer +6", "The link from “Build” to “Ship” was changed −1"]
+}
+
+test "the slack that a changed link had is still slack" {
+  var plan = small_plan()
+  plan.set_length(manual, 8)
+  plan.unlink(link(manual, ship))
+  plan.link(link(manual, ship, lag: 1, to: :finish))
+  expect lines(plan) == [
+    "“Manual” got longer +6",
+    "The link from “Manual” to “Ship” was changed −1",
+    "Slack took up some of it −3",
+  ]
+}
+
+test "a head start that comes from a changed link says so" {
+  var plan = small_plan()
+  plan.set_length(build, 11)
+  plan.unlink(link(design, build))
+  plan.link(each(link(design, build, lag: -1), link(design, build, lag: 2, from: :start)))
+  expect lines(plan)
+    == ["“Build” got longer +6", "The link from “Design” to “Build” was changed −1"]
+}
+
+test "a link that's removed gets the credit for the overlap" {
+  var plan = small_plan()
+  plan.unlink(link(build, ship))
+  var longer = copy plan
+  longer.set_length(build, 11)
+  expect lines(longer)
+    == ["“Build” got longer +6", "The link from “Build” to “Ship” was removed −2"]
+  buy_in(edit plan, 6, [design], [ship])
+  expect lines(plan) == ["“Buy in” was added +6", "The link from “Build” to “Ship” was removed −5"]
+}
+
+test "a new task beside one that's still there owes nothing to slack, or to a deletion" {
+  var plan = small_plan()
+  buy_in(edit plan, 6, [design], [ship])
+  expect lines(plan) == ["“Buy in” was added +6", "Some of it runs alongside other work −5"]
+}
