@@ -1,4 +1,6 @@
-import ./helpers { Step, build, design, generated_plan, link, manual, march, ship, small_plan }
+import ./helpers {
+  FewDays, Step, build, design, edited, generated_plan, link, manual, march, ship, small_plan,
+}
 import ./plan { Plan }
 import ./tasks { FixedDate }
 
@@ -280,4 +282,37 @@ test "ticking every task changes no task's causes" (first: List<Step>, then: Lis
   }
 
   expect compared(ticked, was).late_tasks() == compared(now, was).late_tasks()
+}
+
+test "no edit to a chain without slack is put down to slack" (steps: List<Step>) {
+  var chain = Plan(march(1))
+  for length in [3, 5, 2, 0, 4] {
+    id = chain.add("Task", length)
+    if id > 1 {
+      chain.link(link(id - 1, id, lag: if id == 3 { 1 } else { 0 }))
+    }
+  }
+
+  for delay in all_delays(compared(edited(chain, steps), chain)) {
+    expect not delay.causes.any(cause => cause.reason == :slack)
+  }
+}
+
+test "a replaced task saves its length and its slack" (lengths: [FewDays; 4], drag: FewDays) {
+  var original = small_plan()
+  for at, length in lengths { original.set_length(at + 1, length + 1) }
+  original.shift(each(build, ship), drag)
+  for id, row in Schedule(original).rows {
+    var plan = copy original
+    plan.release(id)
+    spare = Schedule(original).timing.starts[id] - Schedule(plan).timing.starts[id]
+    slack = spare + (row.slack else panic("nothing is finished"))
+    plan.remove(id)
+    added = plan.add("In its place", 100)
+    for was in original.links.into(id) { plan.link(link(was.from.id, added)) }
+    for follower in original.links.followers(id) { plan.link(link(added, follower)) }
+    found = Map.of(causes(plan, original), cause => cause)
+    expect (found.get(:slack) else 0) == -slack
+    expect found.values()[..2] == [100, -row.task.length]
+  }
 }

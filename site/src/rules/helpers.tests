@@ -48,6 +48,8 @@ pub type FewDays = Int where 0 <= it <= 20
 pub type Step =
   | add(length: FewDays)
   | join(FewIds, Edge, FewIds, Edge, lag: FewDays)
+  | unlink(FewIds)
+  | relink(FewIds, Edge, Edge, lag: FewDays)
   | shift(FewIds, FewDays)
   | stretch(FewIds, FewDays)
   | fix(FewIds, Promise, FewDays)
@@ -58,9 +60,9 @@ pub type Step =
   | week(Week)
   | start(FewDays)
 
-pub fn generated_plan(steps: [Step]) -> Plan {
-  var plan = small_plan()
+pub fn generated_plan(steps: [Step]) -> Plan { edited(small_plan(), steps) }
 
+pub fn edited(take plan: Plan, steps: [Step]) -> Plan {
   // A step that's refused is skipped, as it is on the page.
   for step in steps {
     take_step(edit plan, step) catch _ {}
@@ -73,6 +75,12 @@ fn take_step(edit plan: Plan, step: Step) {
   match step {
     :add(length) => plan.add("Added", length)
     :join(leader, from, follower, to, lag) => plan.link(link(leader, follower, lag - 3, from, to))
+    :unlink(id) => plan.unlink(plan.links.into(id).first() else return)
+    :relink(id, from, to, lag) => {
+      was = plan.links.into(id).first() else return
+      plan.unlink(was)
+      plan.link(link(was.from.id, id, lag - 3, from, to))
+    }
     :shift(id, days) => plan.shift(id, days - 5)
     :stretch(id, length) => plan.stretch(id, length)
     :fix(id, promise, day) => plan.set_fixed_date(id, FixedDate { promise, day: march(day) })
