@@ -43,7 +43,15 @@ The causes of a delay add up to it, and name only what really changed. They come
 - A delay is traced back along the links that push the task now, as far as something that isn't late. If two routes push it equally, one is shown.
 - Take the day on which a task's links and the project's start would now put it, or its original start if that's later. Only the working days by which it starts after that day are its own: "has a later fixed start" up to such a start, and "was moved later" for the others. The rest is traced back as if it stood on that day.
 - That goes for finished tasks too. One that started before that day "was done without waiting" for the difference. But if one of its links, or the project's start, still puts it just where it is, it's traced to that.
-- Days that the original left between a task and its links are slack.
+- Days that the original left between a task and its links are slack, and so are those that it had to spare before the finish. They're counted first, even if the task that they ran beside has been deleted.
+- Days won back by deleting a task, or by removing or changing a link, have a line that names it. The list of late tasks shows these lines too, under what cost days.
+- Where a delay falls on days that other work was going to take anyway, as when a new task is linked beside an old one, it "runs alongside other work".
+
+There are limits to what a comparison can tell:
+
+- Tasks that were deleted in a row share one line. A deleted task's line includes its links, since it can't be told whether they were removed first.
+- If several routes of the original were cut, one gets the credit, and along it the last cut is credited first.
+- A trace stops at a task that isn't late, so the deletions and links before that are credited with no more days than it's ahead. Any other days that it's ahead are its "head start".
 
 ## What's proved
 

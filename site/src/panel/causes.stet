@@ -1,15 +1,15 @@
 // The causes of one delay, set out like a bill, so that they can be seen to add up.
-import ../editor
-import ../rules/delays { Cause, Delay }
+import ../rules/delays { Cause, Comparison, Delay }
+import ../rules/links { TaskId }
 import ../rules/plan { Plan }
 import ../wording { quoted_name, signed }
 import ./task_list { TaskList }
 
-pub view Causes(delay: Delay) {
+pub view Causes(delay: Delay, comparison: Comparison) {
   <ul class="causes">
     for cause in delay.causes key cause.reason {
       <li>
-        <span>{describe(cause, editor.schedule.plan)}</span>
+        <span>{describe(cause, comparison)}</span>
         <b class.saved={cause.days < 0}>{signed(cause.days)}</b>
       </li>
     }
@@ -23,11 +23,13 @@ pub view Causes(delay: Delay) {
   }
 }
 
-pub fn describe(cause: Cause, plan: Plan) -> Text {
+pub fn describe(cause: Cause, comparison: Comparison) -> Text {
+  plan = comparison.now.plan
   longer = if cause.days > 0 { "longer" } else { "shorter" }
   match cause.reason {
     :length(id) => "{quoted_name(plan, id)} got {longer}"
     :new_task(id) => "{quoted_name(plan, id)} was added"
+    :deleted(ids) => deletion(ids, comparison.original.plan)
     :moved(id) => "{quoted_name(plan, id)} was moved later"
     :fixed_start(id) => "{quoted_name(plan, id)} has a later fixed start"
     :milestone(id) => "{quoted_name(plan, id)} is now a milestone, at the end of its day"
@@ -37,8 +39,22 @@ pub fn describe(cause: Cause, plan: Plan) -> Text {
     :new_link(link) =>
       "{quoted_name(plan, link.to.id)} now waits for {quoted_name(plan, link.from.id)}"
     :lag(link) => "The wait after {quoted_name(plan, link.from.id)} got {longer}"
-    :project_start => "The project starts later"
+    :changed_link(leader, follower) =>
+      "The link from {quoted_name(plan, leader)} to {quoted_name(plan, follower)} was changed"
+    :removed_link(leader, follower) =>
+      "The link from {quoted_name(plan, leader)} to {quoted_name(plan, follower)} was removed"
+    :project_start => "The project starts {if cause.days > 0 { "later" } else { "sooner" }}"
     :calendar => if cause.days > 0 { "There are more days off" } else { "There are fewer days off" }
+    :alongside => "Some of it runs alongside other work"
     :slack => "Slack took up some of it"
+  }
+}
+
+fn deletion(ids: [TaskId], original: Plan) -> Text {
+  first = quoted_name(original, ids[0])
+  match ids.size {
+    1 => "{first} was deleted"
+    2 => "{first} and {quoted_name(original, ids[1])} were deleted"
+    else => "{first} and the {ids.size - 1} tasks after it were deleted"
   }
 }

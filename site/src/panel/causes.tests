@@ -8,7 +8,7 @@ import ../rules/tasks { Length }
 fn lines(plan: Plan) -> List<Text> {
   comparison = Comparison { now: Schedule(plan), original: Schedule(small_plan()) }
   delay = comparison.finish_delay() else return []
-  delay.causes.map(cause => "{describe(cause, plan)} {signed(cause.days)}")
+  delay.causes.map(cause => "{describe(cause, comparison)} {signed(cause.days)}")
 }
 
 fn buy_in(edit plan: Plan, length: Length, after: [TaskId], before: [TaskId]) -> ignorable TaskId {
@@ -51,8 +51,12 @@ test "the last task can be dropped or replaced" {
 test "tasks that are deleted in a row share a line" {
   var plan = small_plan()
   for id in [build, ship] { plan.remove(id) }
-  buy_in(edit plan, 9, [design], [])
+  added = buy_in(edit plan, 9, [design], [])
   expect lines(plan) == ["“Buy in” was added +9", "“Build” and “Ship” were deleted −7"]
+  plan.remove(design)
+  plan.set_length(added, 11)
+  expect lines(plan)
+    == ["“Buy in” was added +11", "“Design” and the 2 tasks after it were deleted −10"]
 }
 
 test "the slack that a replaced task had is still slack" {
@@ -77,6 +81,9 @@ test "a deleted first task makes up for part of a later start" {
   plan.remove(design)
   plan.set_start(march(8))
   expect lines(plan) == ["The project starts later +5", "“Design” was deleted −3"]
+  plan.shift(build, 1)
+  expect lines(plan)
+    == ["The project starts later +5", "“Build” was moved later +1", "“Design” was deleted −3"]
 }
 
 test "a link that's changed to other ends gets the credit for the overlap" {
@@ -116,6 +123,10 @@ test "a link that's removed gets the credit for the overlap" {
   longer.set_length(build, 11)
   expect lines(longer)
     == ["“Build” got longer +6", "The link from “Build” to “Ship” was removed −2"]
+  var later = copy plan
+  later.shift(build, 6)
+  expect lines(later)
+    == ["“Build” was moved later +6", "The link from “Build” to “Ship” was removed −2"]
   buy_in(edit plan, 6, [design], [ship])
   expect lines(plan) == ["“Buy in” was added +6", "The link from “Build” to “Ship” was removed −5"]
 }

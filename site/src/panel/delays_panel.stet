@@ -2,7 +2,7 @@
 import widgets/dialog
 import ../editor
 import ../rules/delays { Comparison }
-import ../wording { signed }
+import ../wording { days, signed }
 import ./causes { Causes, describe }
 import ./task_list { TaskList }
 
@@ -45,7 +45,7 @@ view FinishDelay(comparison: Comparison) {
   <section id="finish-delay" class="stack">
     if comparison.finish_delay() is some(delay) {
       <h2>"Why the finish is late"</h2>
-      <Causes delay={delay}/>
+      <Causes delay={delay} comparison={comparison}/>
     } else {
       <h2>"The finish hasn't slipped"</h2>
       <p class="muted">"If it does, the causes will be listed here."</p>
@@ -66,7 +66,12 @@ view LateTasks(comparison: Comparison) {
             <b>{signed(causes.sum(cause => cause.days))}</b>
             <div>
               for cause in causes.filter(it => it.days > 0) key cause.reason {
-                <p class="reason">{describe(cause, comparison.now.plan)}</p>
+                <p class="reason">{describe(cause, comparison)}</p>
+              }
+              for cause in causes.filter(it => it.is_won_back()) key cause.reason {
+                <p class="reason saved">
+                  "{describe(cause, comparison)}, which won back {days(-cause.days)}"
+                </p>
               }
               <TaskList ids={ids} separator=", "/>
             </div>

@@ -47,10 +47,10 @@ view TaskForm(row: Row) {
   </section>
   <Leaders id={row.id}/>
   <Followers id={row.id}/>
-  if editor.comparison?.delay(row.id) is some(delay) {
+  if editor.comparison is some(comparison) and comparison.delay(row.id) is some(delay) {
     <section class="stack">
       <h2>"Why it's late"</h2>
-      <Causes delay={delay}/>
+      <Causes delay={delay} comparison={comparison}/>
     </section>
   }
 }

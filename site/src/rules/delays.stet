@@ -1,12 +1,16 @@
 // Compares a schedule with the original, and traces each delay back to what caused it.
 import ./links { End, Link, TaskId }
+import ./routes { Cut, Point, Route, Routes, days_between }
 import ./schedule { Schedule }
 import ./tasks { Task }
+
+part savings
 
 pub type Reason =
   | length(TaskId)  // The task is longer or shorter.
   | new_task(TaskId)
-  | moved(TaskId)  // Nothing pushed it this far. It was dragged, or done on other days.
+  | deleted(List<TaskId>)  // These followed one another in the original.
+  | moved(TaskId)          // Nothing pushed it this far. It was dragged, or done on other days.
   | fixed_start(TaskId)
   | milestone(TaskId)     // It became one, and so falls at the end of its day.
   | reopened(TaskId)      // It was finished in the original, and has lost those dates.
@@ -14,12 +18,20 @@ pub type Reason =
   | early(TaskId)         // It was ahead of the original, which made up some of the delay.
   | new_link(Link)
   | lag(Link)  // The link waits for more or fewer days.
+  | changed_link(leader: TaskId, follower: TaskId)
+  | removed_link(leader: TaskId, follower: TaskId)
   | project_start
   | calendar
-  | slack  // The original had days to spare, which took up some of the delay.
+  | alongside  // Some of the delay falls on days that other work was going to take anyway.
+  | slack      // The original had days to spare, which took up some of the delay.
 
 // The working days that one change cost, or saved if they're below zero.
 pub data Cause { reason: Reason, days: Int }
+
+// Whether these days were won back by deleting a task, or by removing or changing a link.
+pub fn Cause.is_won_back(self) -> Bool {
+  @days < 0 and @reason is :deleted(_) | :lag(_) | :changed_link(_, _) | :removed_link(_, _)
+}
 
 pub data Delay {
   days: Int,
@@ -42,15 +54,18 @@ pub fn Comparison.finish_slip(self) -> Int? {
 }
 
 // Why a task finishes late, if it does.
-pub fn Comparison.delay(self, id: TaskId) -> Delay? {
-  @trace(id, try @original_day(End { id, edge: :finish }))
+pub fn Comparison.delay(self, id: TaskId) -> Delay? { @task_delay(id, @routes()) }
+
+fn Comparison.task_delay(self, id: TaskId, routes: Routes) -> Delay? {
+  if @is_new(id) { none } else { @trace(id, :end(End { id, edge: :finish }), routes) }
 }
 
 // The late tasks, with those that are late for the same causes together.
 pub fn Comparison.late_tasks(self) -> Map<List<Cause>, List<TaskId>> {
   var groups = Map<List<Cause>, List<TaskId>>()
+  routes = @routes()
   for id, _ in @now.rows {
-    if @delay(id) is some(delay) { groups.get_or_insert(delay.causes, []).push(id) }
+    if @task_delay(id, routes) is some(delay) { groups.get_or_insert(delay.causes, []).push(id) }
   }
 
   groups
@@ -58,14 +73,18 @@ pub fn Comparison.late_tasks(self) -> Map<List<Cause>, List<TaskId>> {
 
 // Why the project finishes late, if it does.
 pub fn Comparison.finish_delay(self) -> Delay? {
-  @trace((try @now.last_row()).id, (try @original.last_row()).span.end)
+  if @original.rows.is_empty() { return none }
+  @trace((try @now.last_row()).id, :project_finish, @routes())
 }
+
+fn Comparison.routes(self) -> Routes { Routes(@original, @now.plan) }
 
 // A walk back along the links that push tasks.
 data Walk {
   end: End,
-  position: Int,  // The working day of `end`, less any days that its task has been blamed for.
-  planned: Int,   // When `end` was in the original. A new task takes this from its follower.
+  position: Int,   // The working day of `end`, less any days that its task has been blamed for.
+  planned: Point,  // What `end` is compared with. A new task takes this from its follower.
+  routes: read Routes,
   causes: Map<Reason, Int> = Map(),
   route: List<TaskId> = [],
 }
@@ -74,11 +93,15 @@ fn Walk.blame(edit self, reason: Reason, days: Int) {
   if days != 0 { @causes.get_or_insert(reason, 0) += days }
 }
 
-fn Comparison.trace(self, id: TaskId, planned: Int) -> Delay? {
+fn Walk.credit(edit self, take savings: List<Cause>) {
+  for saving in savings { @blame(saving.reason, saving.days) }
+}
+
+fn Comparison.trace(self, id: TaskId, planned: Point, routes: Routes) -> Delay? {
   end = End { id, edge: :finish }
-  days = @lateness(end, planned)
+  days = @lateness(end, planned.day_in(@original))
   if days <= 0 { return none }
-  var walk = Walk { end, position: @now.position(end), planned }
+  var walk = Walk { end, position: @now.position(end), planned, routes }
   @walk_back(edit walk)
 
   // Each step was measured in its own plan's working days, so what's left over is days off.
@@ -95,8 +118,9 @@ fn Comparison.trace(self, id: TaskId, planned: Int) -> Delay? {
 
 // Goes on until it reaches something that isn't late, or a task that no link is pushing.
 fn Comparison.walk_back(self, edit walk: Walk) {
-  spare = @step(edit walk, copy walk.end)
-  walk.blame(:slack, spare)
+  goal = copy walk.planned
+  spare = -@step(edit walk, copy walk.end)
+  walk.credit(@shortcut(walk.routes, walk.planned, goal, spare))
   while @goes_on(walk) {
     id = walk.end.id
     walk.route.push(id)
@@ -155,22 +179,29 @@ fn Comparison.unmoved_reason(self, id: TaskId) -> Reason {
 
 // Moves the walk to another end, and returns how much further back that is than it used to be.
 fn Comparison.step(self, edit walk: Walk, to: End) -> Int {
-  planned = @original_day(to) else walk.planned
-  calendar = @original.plan.calendar
-  was = calendar.workday(walk.planned) - calendar.workday(planned)
+  planned = if @is_new(to.id) { walk.planned } else { Point.end(to) }
+  was = days_between(@original, planned, walk.planned)
   distance = walk.position - @now.position(to)
   (walk.end, walk.position, walk.planned) = (to, @now.position(to), planned)
   distance - was
 }
 
 fn Comparison.cross(self, edit walk: Walk, link: Link) {
+  follower = copy walk.planned
   var growth = @step(edit walk, link.from)
-  if @original_link(link) is some(was) {
+  kept = @original_link(link)
+  if kept is some(was) {
     walk.blame(:lag(link), link.lag - was.lag)
     growth -= link.lag - was.lag
   }
 
-  walk.blame(if growth > 0 { :new_link(link) } else { :slack }, growth)
+  if growth > 0 {
+    walk.blame(:new_link(link), growth)
+  } else if kept is not none {
+    walk.blame(:slack, growth)
+  } else {
+    walk.credit(@shortcut(walk.routes, walk.planned, follower, -growth))
+  }
 }
 
 // Of the links that would put a task at `start`, the one that had least play in the original.
@@ -179,19 +210,25 @@ fn Comparison.link_putting(self, links: [Link], start: Int) -> Link? {
   tight.min_by(link => @original_link(link).map(was => @original.play_in(was)) else Int.max_value())
 }
 
-// Accounts for the days that are left where a walk stops. Only a task that's traced to the
-// project's start can still be late there.
+// Accounts for the days that are left where a walk stops. A task that's new, or still late, has
+// been traced to the project's start.
 fn Comparison.stop(self, edit walk: Walk) {
   (id, days) = (walk.end.id, @days_left(walk))
-  if days <= 0 {
-    return walk.blame(if @is_new(id) { :slack } else { :early(id) }, days)
+  put_off = Point.project_start.position_in(@now) - @now.plan.calendar.workday(@original.plan.start)
+  if @is_new(id) {
+    was = days_between(@original, :project_start, walk.planned)
+    growth = @now.plan.tasks[id].start_offset() - was
+    walk.blame(:new_task(id), max(growth, 0))
+    walk.credit(@shortcut(walk.routes, :project_start, walk.planned, -growth))
+    walk.blame(:project_start, put_off)
+  } else if days <= 0 {
+    walk.credit(@head_start(walk, -days, :early(id)))
+  } else {
+    share = max(put_off, 0)
+    walk.blame(@unmoved_reason(id), max(days - share, 0))
+    walk.credit(@head_start(walk, share - days, :project_start))
+    walk.blame(:project_start, share)
   }
-
-  calendar = @now.plan.calendar
-  put_off = calendar.workday(@now.plan.start) - calendar.workday(@original.plan.start)
-  share = put_off.clamp(0, days)
-  walk.blame(@unmoved_reason(id), days - share)
-  walk.blame(:project_start, share)
 }
 
 fn Comparison.is_new(self, id: TaskId) -> Bool { not @original.rows.has(id) }
@@ -200,7 +237,7 @@ fn Comparison.is_new(self, id: TaskId) -> Bool { not @original.rows.has(id) }
 fn Comparison.goes_on(self, walk: Walk) -> Bool { @is_new(walk.end.id) or @days_left(walk) > 0 }
 
 fn Comparison.days_left(self, walk: Walk) -> Int {
-  walk.position - @now.plan.calendar.workday(walk.planned)
+  walk.position - @now.plan.calendar.workday(walk.planned.day_in(@original))
 }
 
 fn Comparison.lateness(self, end: End, planned: Int) -> Int {

@@ -190,6 +190,8 @@ test "a task that becomes a milestone isn't called moved" {
   var plan = copy original
   plan.set_length(kickoff, 0)
   expect causes(plan, original) == [(:milestone(kickoff), 1)]
+  plan.shift(kickoff, 3)
+  expect causes(plan, original) == [(:milestone(kickoff), 1), (:moved(kickoff), 3)]
 }
 
 test "causes add up, and name only what really changed" (first: List<Step>, then: List<Step>) {
@@ -207,14 +209,19 @@ test "causes add up, and name only what really changed" (first: List<Step>, then
           now.tasks[id].fixed is not none and now.tasks[id].fixed != was.tasks.get(id)?.fixed
         :new_link(link) => not was.links.all.has(link) or was.tasks[link.to.id].is_finished()
         :lag(link) => not was.links.all.has(link)
-        :project_start => now.start > was.start
+        :deleted(ids) =>
+          cause.days < 0 and ids.all(id => was.tasks.has(id) and not now.tasks.has(id))
+        :changed_link(leader, follower) | :removed_link(leader, follower) => cause.days < 0
+          and was.links.into(follower).any(it => it.from.id == leader and not now.links.all.has(it))
+          and now.links.followers(leader).has(follower) == (cause.reason is :changed_link(_, _))
+        :project_start => if cause.days > 0 { now.start > was.start } else { now.start < was.start }
         :calendar => now.calendar != was.calendar
         :moved(id) => was.tasks.get(id)?.hold != now.tasks[id].hold or now.tasks[id].is_finished()
         :milestone(id) => now.tasks[id].is_milestone() and not was.tasks[id].is_milestone()
         :reopened(id) =>
           was.tasks[id].is_finished() and was.tasks[id].finished != now.tasks[id].finished
         :did_not_wait(id) => now.tasks[id].is_finished() and cause.days < 0
-        :early(_) | :slack => cause.days < 0
+        :early(_) | :alongside | :slack => cause.days < 0
       }
     }
   }
@@ -230,9 +237,21 @@ test "a drag adds its own days, and leaves the other causes" (first: List<Step>,
     dragged.shift(id, 2)
     var expected = Map.of(listed(delay), cause => cause)
     expected.get_or_insert(:moved(id), 0) += 2
-    after = compared(dragged, was).delay(id)
-    expect Map.of(listed(after), cause => cause) == expected and after?.route == delay.route
+    after = compared(dragged, was)
+    found = Map.of(listed(after.delay(id)), cause => cause)
+    expect found.get(:moved(id)) == expected[:moved(id)] and after.delay(id)?.route == delay.route
+
+    // A lost link wins back more days, the later its leader is. So if that leader now comes after
+    // its old follower, dragging it changes the credit further back.
+    expect found == expected or has_swapped_tasks(was, now)
   }
+}
+
+fn has_swapped_tasks(was: Plan, now: Plan) -> Bool {
+  ids = now.tasks.keys()
+  ids.any(a => ids.any(b => {
+    a != b and was.links.would_loop(link(a, b)) and now.links.would_loop(link(b, a))
+  }))
 }
 
 test "each task on a route is charged with just its own days" (
@@ -246,11 +265,7 @@ test "each task on a route is charged with just its own days" (
         .filter(cause => cause.reason == :moved(id) or cause.reason == :fixed_start(id))
         .sum(cause => cause.days)
       own = if delay.route.has(id) { days_to_pull_back(comparison, id) } else { 0 }
-
-      // A milestone falls in the evening, which can cost it a day though nobody has moved it.
-      was = comparison.original.plan.tasks.get(id)
-      is_untouched = task.is_milestone() and was?.hold == task.hold and was?.fixed == task.fixed
-      expect charged == own or (is_untouched and charged == own - 1)
+      expect charged == own
     }
   }
 }
@@ -264,10 +279,16 @@ fn all_delays(comparison: Comparison) -> List<Delay> {
 fn days_to_pull_back(comparison: Comparison, id: TaskId) -> Int {
   (now, plan) = (comparison.now, comparison.now.plan)
   original_start = comparison.original.rows.get(id)?.span.start else plan.start
+  var first_day = plan.start
+  if comparison.original.plan.tasks.get(id) is some(was) {
+    if was.hold is some(day) { first_day = max(first_day, day) }
+    if was.fixed is some(FixedDate { promise: :starts_on, day }) { first_day = max(first_day, day) }
+  }
+
   var days = 0
   loop {
     sooner = now.timing.starts[id] - days - 1
-    if plan.calendar.day_of(sooner - plan.tasks[id].start_offset()) < plan.start { return days }
+    if plan.calendar.day_of(sooner - plan.tasks[id].start_offset()) < first_day { return days }
     if plan.calendar.day_of(sooner) < original_start { return days }
     if plan.links.into(id).any(link => now.play_in(link) <= days) { return days }
     days += 1

@@ -1,0 +1,132 @@
+// The routes that ran through the original plan, and where later edits have cut them.
+import ./links { End, Link, TaskId }
+import ./plan { Plan }
+import ./schedule { Schedule }
+
+pub type Point = project_start | end(End) | project_finish
+
+pub fn Point.task(self) -> TaskId? {
+  if self is :end(end) { end.id } else { none }
+}
+
+// The day at whose beginning a point is.
+pub fn Point.day_in(self, schedule: Schedule) -> Int {
+  match self {
+    :project_start => schedule.plan.start
+    :end(end) => schedule.rows[end.id].day_at(end.edge)
+    :project_finish => schedule.last_row()?.span.end else panic("an empty plan has no finish")
+  }
+}
+
+// The working day at which a point falls.
+pub fn Point.position_in(self, schedule: Schedule) -> Int {
+  match self {
+    :project_start => schedule.plan.calendar.workday(schedule.plan.start)
+    :end(end) => schedule.position(end)
+    :project_finish => schedule.timing.finish
+  }
+}
+
+pub fn days_between(schedule: Schedule, from: Point, to: Point) -> Int {
+  to.position_in(schedule) - from.position_in(schedule)
+}
+
+// A link of the original, or the way from the project's start to a first task, or from a last task
+// to the project's finish.
+data Hop { from: Point, to: Point, play: Int, is_lost: Bool = false }
+
+pub type Route { hops: List<Hop> }
+
+// The working days that the original had to spare along a route.
+pub fn Route.play(self) -> Int { @hops.sum(hop => hop.play) }
+
+// A part of a route that's gone, between two points that are still there.
+pub data Cut {
+  from: Point,
+  to: Point,
+  deleted: List<TaskId> = [],  // If there are none, it's one link that was removed or changed.
+  play: Int = 0,
+}
+
+pub fn Route.cuts(self, now: Plan) -> List<Cut> {
+  var cuts = List<Cut>()
+  for hop in @hops {
+    if deleted_task(hop.from, now) is some(id) {
+      edit cut = cuts[cuts.size - 1]
+      cut.deleted.push(id)
+      (cut.to, cut.play) = (hop.to, cut.play + hop.play)
+    } else if hop.is_lost or deleted_task(hop.to, now) is not none {
+      cuts.push(Cut { from: hop.from, to: hop.to, play: hop.play })
+    }
+  }
+
+  cuts
+}
+
+fn deleted_task(point: Point, now: Plan) -> TaskId? {
+  id = try point.task()
+  if now.tasks.has(id) { none } else { id }
+}
+
+// As with links, every hop into a task is listed before every hop out of it.
+pub type Routes { hops: List<Hop> }
+
+pub fn Routes.new(original: Schedule, now: Plan) -> Routes {
+  links = original.plan.links.all
+  kept = Set.of(now.links.all)
+  led = Set.of(links.map(link => link.to.id))
+  awaited = Set.of(links.filter(link => link.from.edge == :finish).map(link => link.from.id))
+  var hops = List<Hop>()
+  for id, start in original.timing.starts {
+    play = start - original.first_start(id)
+    if play > 0 and led.has(id) { continue }
+    hops.push(Hop { from: :project_start, to: :end(End { id, edge: :start }), play })
+  }
+
+  for link in links {
+    play = original.play_in(link)
+    hops.push(Hop { from: :end(link.from), to: :end(link.to), play, is_lost: not kept.has(link) })
+  }
+
+  for id, _ in original.rows {
+    from = Point.end(End { id, edge: :finish })
+    play = days_between(original, from, :project_finish)
+    if play > 0 and awaited.has(id) { continue }
+    hops.push(Hop { from, to: :project_finish, play })
+  }
+
+  Routes { hops }
+}
+
+// The route that had least play. It may use either end of the tasks that the points are on.
+pub fn Routes.tightest(self, from: Point, to: Point) -> Route? { tightest_among(@hops, from, to) }
+
+// The tightest of the routes that have lost all their links.
+pub fn Routes.tightest_lost(self, from: Point, to: Point) -> Route? {
+  lost = @hops.filter(hop => hop.is_lost or hop.from is :project_start or hop.to is :project_finish)
+  tightest_among(lost, from, to)
+}
+
+// The last hop of the best route so far to some task, and the play on all of that route.
+data Arrival { index: Int, play: Int }
+
+fn tightest_among(hops: [Hop], from: Point, to: Point) -> Route? {
+  var best = Map<TaskId?, Arrival>()  // The project's finish is under none.
+  for index, hop in hops {
+    var play = hop.play
+    if hop.from.task() != from.task() {
+      if hop.from is :project_start { continue }
+      play += best.get(hop.from.task())?.play else continue
+    }
+
+    if best.get(hop.to.task()) is some(other) and other.play <= play { continue }
+    best[hop.to.task()] = Arrival { index, play }
+  }
+
+  var route: List<Hop> = [hops[(try best.get(to.task())).index]]
+  while route.last() is some(hop) and hop.from.task() != from.task() {
+    route.push(hops[best[hop.from.task()].index])
+  }
+
+  Route { hops: route.reversed() }
+}
