@@ -194,6 +194,14 @@ test "a task that becomes a milestone isn't called moved" {
   expect causes(plan, original) == [(:milestone(kickoff), 1), (:moved(kickoff), 3)]
 }
 
+test "a finished task's length isn't blamed for a change to the calendar" {
+  var plan = small_plan()
+  plan.set_length(design, 5)
+  plan.finish(build)
+  plan.set_calendar(plan.calendar.with_holiday(march(9), "Fair"))
+  expect causes(plan) == [(:length(design), 2)]
+}
+
 test "causes add up, and name only what really changed" (first: List<Step>, then: List<Step>) {
   (was, now) = (generated_plan(first), generated_plan(first + then))
   has_days_off = (first + then).any(step => step is :holiday(_) | :week(_))
