@@ -204,14 +204,17 @@ test "a finished task's length isn't blamed for a change to the calendar" {
 
 test "causes add up, and name only what really changed" (first: List<Step>, then: List<Step>) {
   (was, now) = (generated_plan(first), generated_plan(first + then))
-  has_days_off = (first + then).any(step => step is :holiday(_) | :week(_))
+
+  // A task that was ticked under some other calendar can really cover more working days, or fewer.
+  has_restored_calendar =
+    now.calendar == was.calendar and (first + then).any(step => step is :holiday(_) | :week(_))
   for delay in all_delays(compared(now, was)) {
     Delay { days, causes, .. } = delay
     expect causes.sum(cause => cause.days) == days
     for cause in causes {
       expect match cause.reason {
-        :length(id) =>
-          has_days_off or cause.days.abs() == (now.tasks[id].length - was.tasks[id].length).abs()
+        :length(id) => cause.days.abs() == (now.tasks[id].length - was.tasks[id].length).abs()
+          or (has_restored_calendar and now.tasks[id].finished != was.tasks[id].finished)
         :new_task(id) => not was.tasks.has(id)
         :fixed_start(id) =>
           now.tasks[id].fixed is not none and now.tasks[id].fixed != was.tasks.get(id)?.fixed
