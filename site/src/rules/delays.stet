@@ -127,8 +127,7 @@ fn Comparison.walk_back(self, edit walk: Walk) {
     links = @now.plan.links.into(id)
     start = @traced_start(id, links)
     link = @link_putting(links, start)
-    growth = @step(edit walk, link?.to else End { id, edge: :start })
-    walk.blame(if @is_new(id) { :new_task(id) } else { :length(id) }, growth)
+    @go_through(edit walk, link?.to else End { id, edge: :start })
     @take_own_days(edit walk, start)
     if not @goes_on(walk) { break }
     @cross(edit walk, link else break)
@@ -184,6 +183,18 @@ fn Comparison.step(self, edit walk: Walk, to: End) -> Int {
   distance = walk.position - @now.position(to)
   (walk.end, walk.position, walk.planned) = (to, @now.position(to), planned)
   distance - was
+}
+
+// Moves the walk to an end of the task that it's on.
+fn Comparison.go_through(self, edit walk: Walk, to: End) {
+  direction = Int(walk.end.edge) - Int(to.edge)
+  growth = @step(edit walk, to)
+  was = @original.plan.tasks.get(to.id) else return walk.blame(:new_task(to.id), growth)
+
+  // Another calendar puts more or fewer working days between a finished task's dates.
+  entered = direction * (@now.plan.tasks[to.id].length - was.length)
+  is_from_calendar = growth != entered and @now.plan.calendar != @original.plan.calendar
+  walk.blame(:length(to.id), if is_from_calendar { entered } else { growth })
 }
 
 fn Comparison.cross(self, edit walk: Walk, link: Link) {
