@@ -1,4 +1,4 @@
-.place { position: absolute; top: 7px; height: 20px; z-index: 1 }
+.place { position: absolute; top: 7px; height: 20px }
 
 .bar {
   position: absolute;
@@ -53,6 +53,7 @@
 
 .dot, .end-grip { opacity: 0; touch-action: none }
 .place:is(:hover, .chosen, .aimed) :is(.dot, .end-grip) { opacity: 1 }
+.place:is(:hover, .chosen, .aimed) .dot { z-index: 2 } /* The lane's note mustn't hide it. */
 
 /* A finger mustn't catch a handle that it can't see. */
 @media (pointer: coarse) {

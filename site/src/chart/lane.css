@@ -15,15 +15,18 @@
   background: var(--hatching);
 }
 
+/* Its solid ground hides any line that runs behind it, and is low enough to clear a flag's head. */
 .note {
-  top: 7px;
-  margin-left: 17px;
-  line-height: 20px;
+  top: 10px;
+  margin-left: 13px;
+  padding-inline: 4px;
+  border-radius: 4px;
+  line-height: 15px;
   font-size: 11px;
   white-space: nowrap;
   z-index: 1;
   color: var(--flexible);
-  text-shadow: 0 0 2px var(--background), 0 0 3px var(--background), 0 0 4px var(--background);
+  background: var(--background);
   pointer-events: none;
 }
 
