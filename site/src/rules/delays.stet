@@ -1,6 +1,6 @@
 // Compares a schedule with the original, and traces each delay back to what caused it.
 import ./links { End, Link, TaskId }
-import ./routes { Cut, Point, Route, Routes, days_between }
+import ./routes { Cut, Point, Routes, days_between }
 import ./schedule { Schedule }
 import ./tasks { Task }
 

@@ -113,6 +113,7 @@ data Arrival { index: Int, play: Int }
 fn tightest_among(hops: [Hop], from: Point, to: Point) -> Route? {
   var best = Map<TaskId?, Arrival>()  // The project's finish is under none.
   for index, hop in hops {
+    if hop.from is :end(end) and end.id == to.task() { break }  // No later hop leads into it.
     var play = hop.play
     if hop.from.task() != from.task() {
       if hop.from is :project_start { continue }
