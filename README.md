@@ -41,8 +41,9 @@ Where the brief is silent, the page goes by these:
 The causes of a delay add up to it, and name only what really changed. They come from comparing the plan with its original, so the order of the edits doesn't matter.
 
 - A delay is traced back along the links that push the task now, as far as something that isn't late. If two routes push it equally, one is shown.
-- Take the day on which a task's links and the project's start would now put it, or its original start if that's later. Only the working days by which it starts after that day are its own: "has a later fixed start" up to such a start, and "was moved later" for the others. The rest is traced back as if it stood on that day.
+- Take the day on which a task's links and the project's start would now put it, or its original start if that's later. (A new task has no original start.) Only the working days by which it starts after that day are its own: "has a later fixed start" up to such a start, and "was moved later" for the others. The rest is traced back as if it stood on that day.
 - That goes for finished tasks too. One that started before that day "was done without waiting" for the difference. But if one of its links, or the project's start, still puts it just where it is, it's traced to that.
+- A task can start later without being moved: by becoming a milestone, or by being unticked after the original had it finished. Each has a line that says so.
 - Days that the original left between a task and its links are slack, and so are those that it had to spare before the finish. They're counted first, even if the task that they ran beside has been deleted.
 - Days won back by deleting a task, or by removing or changing a link, have a line that names it. The list of late tasks shows these lines too, under what cost days.
 - Where a delay falls on days that other work was going to take anyway, as when a new task is linked beside an old one, it "runs alongside other work".
@@ -68,8 +69,8 @@ These hold for every plan, in calls that return. They count in numbered working 
 
 - Which weekday a date is, how starts, holds and fixed dates become numbered working days, and how those become a bar's dates and the finish date. On generated plans, the bars' dates are compared with a slow scheduler's, and the first rule is checked again in dates.
 - That a move is accepted at all, and that ticking a task records the right dates.
-- The slip and its causes. On generated plans, the causes add up to the delay, and are checked against what really changed.
-- All that the page draws and does: bars, arrows, figures, dragging, forms, Undo, saving and files. Page tests read these back, and compare them with answers that were worked out by hand.
+- The slip and its causes. On generated plans, the causes add up to the delay, and are checked against what really changed. Each task is charged with just its own days, ticking changes no task's causes, and a chain without slack never gets a line for it.
+- All that the page draws and does: bars, arrows, figures, dragging, forms, Undo, saving and files. Page tests read these back, and compare them with answers that were worked out by hand. `test/labels.py`, which `stet test --scripts` runs, checks in pictures that no line shows through a label.
 
 A plan of 200 tasks works, but a drag that pushes all of them is jerky.
 
