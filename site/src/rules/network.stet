@@ -48,6 +48,10 @@ pub spec fn keeps_floors(network: Network, starts: Starts) -> Bool {
   every id, node in network.nodes { starts.has(id) and starts[id] >= node.floor }
 }
 
+pub spec fn leaves_finished(network: Network, starts: Starts) -> Bool {
+  every id, node in network.nodes { not node.is_finished or starts.get(id) == node.floor }
+}
+
 pub spec fn is_no_later(network: Network, early: Starts, late: Starts) -> Bool {
   every id, _ in network.nodes { early.has(id) and late.has(id) and early[id] <= late[id] }
 }
@@ -81,6 +85,7 @@ pub fn Network.gap(self, link: Link) -> Int {
 
 pub fn Network.earliest_starts(self) -> Starts {
   claim is_earliest(self, result)
+  claim leaves_finished(self, result)
 
   var starts = Starts()
   for id, node in @nodes { starts[id] = node.floor }

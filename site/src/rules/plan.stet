@@ -1,6 +1,6 @@
 // A plan is what the project lead has entered. The dates follow from it, in schedule.stet.
 import json { Json }
-import ./calendar { Calendar }
+import ./calendar { Calendar, is_day_of }
 import ./days { Day, Span }
 import ./links { Link, Links, TaskId }
 import ./network { Network, Node }
@@ -47,8 +47,20 @@ pub fn Plan.network(self) -> Network {
   Network(nodes, @links)
 }
 
+pub spec fn is_span_of(span: Span, task: Task, calendar: Calendar, start: Int) -> Bool {
+  if task.finished is some(worked) { return span.start == worked.start and span.end == worked.end }
+  is_day_of(calendar, span.end - 1, start + task.length - 1)
+    and if task.length == 0 {
+      span.start == span.end
+    } else {
+      is_day_of(calendar, span.start, start)
+    }
+}
+
 // The dates of a task that starts on this working day.
 pub fn Plan.span(self, id: TaskId, start: Int) -> Span {
+  claim @tasks.has(id) and is_span_of(result, @tasks[id], @calendar, start)
+
   task = @tasks[id]
   if task.finished is some(worked) { return Span { start: worked.start, end: worked.end } }
   end = @calendar.day_of(start + task.length - 1) + 1

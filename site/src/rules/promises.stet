@@ -3,7 +3,7 @@
 import ./days { Span }
 import ./links { TaskId }
 import ./plan { Plan, describes, is_held_at }
-import ./schedule { Schedule, shows_timing }
+import ./schedule { Schedule }
 import ./timing { Timing, critical_is_exact, is_delay, is_harmed, is_unharmed, slack_is_exact }
 
 // Delaying a task by up to its shown slack harms nothing. Any longer delay moves the finish, or
@@ -46,9 +46,6 @@ fn around_delay(plan: Plan, id: TaskId, days: Int) -> (Schedule, Schedule) {
   proved require days > 0
   claim if succeeds { is_delay(result.0.timing, result.1.timing, id, days) }
   claim if succeeds { not result.0.timing.network.nodes[id].is_finished }
-  claim if succeeds {
-    result.0.rows.has(id) and shows_timing(result.0.rows[id], result.0.timing, id)
-  }
 
   var delayed = copy plan
   delayed.shift(id, days)

@@ -1,9 +1,12 @@
 // The dates that follow from a plan. The page draws these, and works out none of its own.
+import ./calendar { Calendar, counts_working_days, is_worked, number_of }
 import ./days { Span }
 import ./links { Edge, End, Link, TaskId }
-import ./plan { Plan, describes }
+import ./plan { Plan, describes, is_span_of }
 import ./tasks { Task }
 import ./timing { Timing, controls_finish, missed_by, slack_of }
+
+part schedule_proofs
 
 pub data Row {
   key id: TaskId,
@@ -24,29 +27,24 @@ pub type Schedule {
   pub readonly timing: Timing,
   pub readonly rows: Map<TaskId, Row>,
 }
+  claim describes(@timing.network, @plan)
+  claim every id, _ in @plan.tasks { @rows.has(id) }
+  claim every id, row in @rows { shows_task(row, @plan, @timing, id) }
 
-pub spec fn shows_timing(row: Row, timing: Timing, id: TaskId) -> Bool {
-  node = timing.network.nodes.get(id) else return false
-  (node.is_finished or row.slack == slack_of(timing, id))
+pub spec fn shows_task(row: Row, plan: Plan, timing: Timing, id: TaskId) -> Bool {
+  task = plan.tasks.get(id) else return false
+  start = timing.starts.get(id) else return false
+  row.id == id
+    and row.task == task
+    and is_span_of(row.span, task, plan.calendar, start)
+    and (if task.finished is none { row.slack == slack_of(timing, id) } else { row.slack is none })
     and row.is_critical == controls_finish(timing, id)
     and row.overrun == missed_by(timing, id)
 }
 
-pub spec fn shows_finished_dates(row: Row, task: Task) -> Bool {
-  worked = task.finished else return true
-  row.span.start == worked.start and row.span.end == worked.end
-}
-
 pub fn Schedule.new(plan: Plan) -> Schedule {
-  claim describes(result.timing.network, plan)
+  claim identical(result.plan, plan)
   claim identical(result.timing.starts, plan.network().earliest_starts())
-  claim every id, _ in plan.tasks {
-    result.rows.has(id) and shows_timing(result.rows[id], result.timing, id)
-  }
-
-  claim every id, task in plan.tasks {
-    result.rows.has(id) and shows_finished_dates(result.rows[id], task)
-  }
 
   timing = Timing(plan.network())
   var rows = Map<TaskId, Row>()
@@ -55,8 +53,8 @@ pub fn Schedule.new(plan: Plan) -> Schedule {
 }
 
 fn row_of(plan: Plan, timing: Timing, id: TaskId) -> Row {
-  claim shows_timing(result, timing, id)
-  claim plan.tasks.has(id) and shows_finished_dates(result, plan.tasks[id])
+  proved require describes(timing.network, plan)
+  claim shows_task(result, plan, timing, id)
 
   task = plan.tasks[id]
   Row {
@@ -74,7 +72,17 @@ pub fn Schedule.last_row(self) -> Row? {
   @rows.values().max_by(row => (row.span.end, row.is_critical, row.span.start))
 }
 
-pub fn Schedule.finish_day(self) -> Int? { @last_row()?.span.last_day() }
+// Some bar ends on this day, and none ends later.
+pub spec fn is_finish_day(schedule: Schedule, day: Int) -> Bool {
+  (any _, row in schedule.rows { row.span.end == day + 1 })
+    and every _, row in schedule.rows { row.span.end <= day + 1 }
+}
+
+pub fn Schedule.finish_day(self) -> Int? {
+  claim if result is some(day) { is_finish_day(self, day) } else { @rows.is_empty() }
+
+  @last_row()?.span.last_day()
+}
 
 // The days from the project's start, or its first task if that's sooner, to its finish.
 pub fn Schedule.extent(self) -> Span {
@@ -91,7 +99,15 @@ pub fn Schedule.critical_rows(self) -> List<Row> {
   @rows.values().filter(row => row.is_critical).sorted_by(row => (row.span.start, row.span.end))
 }
 
-pub fn Schedule.broken_rows(self) -> List<Row> { @rows.values().filter(row => row.overrun > 0) }
+pub fn Schedule.broken_rows(self) -> List<Row> {
+  claim result == @rows.values().filter(row => breaks_fixed_date(row))
+
+  prove every id, row in @rows { (row.overrun > 0) == breaks_fixed_date(row) } by {
+    overrun_is_in_dates(self, id)
+  }
+
+  @rows.values().filter(row => row.overrun > 0)
+}
 
 // The days after a task's bar that its slack covers.
 pub fn Schedule.slack_span(self, row: Row) -> Span {

@@ -1,7 +1,8 @@
 // When each task of a network happens, and how far it can slip.
 import ./links { Edge, Link, TaskId }
 import ./network {
-  Network, Node, Starts, covers, is_earliest, is_no_later, keeps_floors, keeps_links, spares_no_day,
+  Network, Node, Starts, covers, is_earliest, is_no_later, keeps_floors, keeps_links,
+  leaves_finished, spares_no_day,
 }
 
 part timing_proofs
@@ -13,7 +14,7 @@ pub type Timing {
   latest_for_finish: Starts,  // The latest starts that leave the finish alone.
   latest_harmless: Starts,    // The latest that leave the fixed dates alone too.
 }
-  claim is_earliest(@network, @starts)
+  claim is_earliest(@network, @starts) and leaves_finished(@network, @starts)
   claim is_finish(@network, @starts, @finish)
   claim is_latest(@network, @starts, @finish, false, @latest_for_finish)
   claim is_latest(@network, @starts, @finish, true, @latest_harmless)

@@ -1,0 +1,77 @@
+// What a schedule's numbered working days mean in the dates that the page shows.
+part of schedule
+
+// A milestone's span is empty, and comes just after its day.
+pub spec fn first_day_of(row: Row) -> Int { min(row.span.start, row.span.end - 1) }
+
+// The bar doesn't begin on its fixed start, or ends after it's due.
+pub spec fn breaks_fixed_date(row: Row) -> Bool {
+  fixed = row.task.fixed else return false
+  row.task.finished is none and match fixed.promise {
+    :starts_on => first_day_of(row) != fixed.day
+    :due_by => row.span.end - 1 > fixed.day
+  }
+}
+
+// The working days after a fixed date, up to and including the day of the bar that it's about.
+pub spec fn days_past_fixed_date(row: Row, calendar: Calendar) -> Int {
+  fixed = row.task.fixed else return 0
+  shown = if fixed.promise == :starts_on { first_day_of(row) } else { row.span.end - 1 }
+  if breaks_fixed_date(row) {
+    number_of(calendar, shown + 1) - number_of(calendar, fixed.day + 1)
+  } else {
+    0
+  }
+}
+
+// A fixed date is reported broken just when the bar's dates break it, and by as many working days.
+pub proof fn overrun_is_in_dates(schedule: Schedule, id: TaskId) {
+  require schedule.rows.has(id)
+
+  spec row = schedule.rows[id]
+  claim (row.overrun > 0) == breaks_fixed_date(row)
+  claim row.overrun == days_past_fixed_date(row, schedule.plan.calendar)
+}
+
+// An unfinished bar begins and ends on working days, and covers as many as its length. It begins no
+// sooner than the project, its hold or its fixed start.
+pub proof fn bar_fits_its_task(schedule: Schedule, id: TaskId) {
+  require schedule.rows.has(id) and schedule.rows[id].task.finished is none
+
+  spec row = schedule.rows[id]
+  spec calendar = schedule.plan.calendar
+  claim is_worked(calendar, first_day_of(row)) and is_worked(calendar, row.span.end - 1)
+  claim number_of(calendar, row.span.end) - number_of(calendar, row.span.start) == row.task.length
+  claim first_day_of(row) >= schedule.plan.start
+  claim if row.task.hold is some(day) { first_day_of(row) >= day }
+  claim if row.task.fixed is some(fixed) and fixed.promise == :starts_on {
+    first_day_of(row) >= fixed.day
+  }
+
+  counts_working_days(calendar, first_day_of(row), first_day_of(row) + 1)
+  counts_working_days(calendar, row.span.end - 1, row.span.end)
+}
+
+// Each end of a bar is on the working day that was worked out for it.
+pub proof fn ends_are_numbered(schedule: Schedule, id: TaskId) {
+  require schedule.rows.has(id)
+
+  spec span = schedule.rows[id].span
+  spec timing = schedule.timing
+  claim timing.starts.has(id) and timing.network.nodes.has(id)
+  claim number_of(schedule.plan.calendar, span.start) == timing.starts[id]
+  claim number_of(schedule.plan.calendar, span.end)
+    == timing.starts[id] + timing.network.nodes[id].length
+}
+
+pub proof fn finish_is_numbered(schedule: Schedule, day: Int) {
+  require is_finish_day(schedule, day)
+  claim number_of(schedule.plan.calendar, day + 1) == schedule.timing.finish
+
+  prove every id, node in schedule.timing.network.nodes {
+    number_of(schedule.plan.calendar, schedule.rows[id].span.end)
+      == schedule.timing.starts[id] + node.length
+  } by {
+    ends_are_numbered(schedule, id)
+  }
+}
