@@ -3,34 +3,61 @@
 import ./days { Span }
 import ./links { TaskId }
 import ./plan { Plan, describes, is_held_at }
-import ./schedule { Schedule }
-import ./timing { Timing, critical_is_exact, is_delay, is_harmed, is_unharmed, slack_is_exact }
+import ./schedule {
+  Schedule, breaks_fixed_date, finish_day_follows_its_number, has_same_work, overrun_is_in_dates,
+}
+import ./timing {
+  Timing, critical_is_exact, is_delay, is_harmed, is_unharmed, missed_by, slack_is_exact,
+}
 
-// Delaying a task by up to its shown slack harms nothing. Any longer delay moves the finish, or
-// breaks a fixed date.
+// Delaying a task by up to its shown slack leaves the finish date and the broken dates as they
+// were. Any longer delay makes the finish date later, or breaks a fixed date, or misses one by
+// more.
 pub fn shown_slack_is_exact(plan: Plan, id: TaskId, days: Int) -> ProofOnly<Bool> {
   require days > 0
   claim if succeeds { result }
 
   (before, after) = around_delay(plan, id, days)
   slack = before.rows[id].slack else return proof_only(false)
+  was = before.finish_day() else return proof_only(false)
+  now = after.finish_day() else return proof_only(false)
   proof slack_is_exact(before.timing, after.timing, id, days)
+  proof finish_day_follows_its_number(before, after, was, now)
+  proof overruns_follow_timing(before, after)
   proof_only(
     if days <= slack {
-      is_unharmed(before.timing, after.timing)
+      now == was and has_same_overruns(before, after)
     } else {
-      is_harmed(before.timing, after.timing)
+      now > was or has_worse_overrun(before, after)
     }
   )
 }
 
-// A task is marked as controlling the finish just when one day's delay in it moves the finish.
+spec fn has_same_overruns(before: Schedule, after: Schedule) -> Bool {
+  every id, row in after.rows {
+    before.rows.has(id)
+      and breaks_fixed_date(row) == breaks_fixed_date(before.rows[id])
+      and row.overrun == before.rows[id].overrun
+  }
+}
+
+spec fn has_worse_overrun(before: Schedule, after: Schedule) -> Bool {
+  any id, row in after.rows {
+    before.rows.has(id) and breaks_fixed_date(row) and row.overrun > before.rows[id].overrun
+  }
+}
+
+// A task is marked as controlling the finish just when one day's delay in it makes the finish date
+// later.
 pub fn marked_chain_is_exact(plan: Plan, id: TaskId) -> Bool {
   claim if succeeds { result }
 
   (before, after) = around_delay(plan, id, 1)
+  was = before.finish_day() else return false
+  now = after.finish_day() else return false
   proof critical_is_exact(before.timing, after.timing, id)
-  before.rows[id].is_critical == (after.timing.finish != before.timing.finish)
+  proof finish_day_follows_its_number(before, after, was, now)
+  if before.rows[id].is_critical { now > was } else { now == was }
 }
 
 // A finished task has the dates that were recorded for it, whatever else is in the plan.
@@ -46,6 +73,7 @@ fn around_delay(plan: Plan, id: TaskId, days: Int) -> (Schedule, Schedule) {
   proved require days > 0
   claim if succeeds { is_delay(result.0.timing, result.1.timing, id, days) }
   claim if succeeds { not result.0.timing.network.nodes[id].is_finished }
+  claim if succeeds { has_same_work(result.0.plan, result.1.plan) }
 
   var delayed = copy plan
   delayed.shift(id, days)
@@ -58,8 +86,31 @@ proof fn hold_is_delay(was: Plan, now: Plan, before: Timing, after: Timing, id: 
   require describes(before.network, was) and describes(after.network, now)
   require days > 0 and was.tasks.has(id) and is_held_at(was, now, id, before.starts[id] + days)
   claim is_delay(before, after, id, days) and not before.network.nodes[id].is_finished
+  claim has_same_work(was, now)
 
   prove every other: TaskId {
     other == id or after.network.nodes.get(other) == before.network.nodes.get(other)
   }
+}
+
+proof fn overruns_follow_timing(before: Schedule, after: Schedule) {
+  require has_same_work(before.plan, after.plan)
+  claim if is_unharmed(before.timing, after.timing) { has_same_overruns(before, after) }
+  claim if is_harmed(before.timing, after.timing) {
+    after.timing.finish > before.timing.finish or has_worse_overrun(before, after)
+  }
+
+  prove every id, _ in after.rows { before.timing.network.nodes.has(id) }
+  prove every id, _ in before.timing.network.nodes {
+    shows_overrun(before, id) and shows_overrun(after, id)
+  } by {
+    prove before.plan.tasks.has(id) and after.plan.tasks.has(id)
+    overrun_is_in_dates(before, id)
+    overrun_is_in_dates(after, id)
+  }
+}
+
+spec fn shows_overrun(schedule: Schedule, id: TaskId) -> Bool {
+  row = schedule.rows.get(id) else return false
+  row.overrun == missed_by(schedule.timing, id) and breaks_fixed_date(row) == (row.overrun > 0)
 }

@@ -75,3 +75,22 @@ pub proof fn finish_is_numbered(schedule: Schedule, day: Int) {
     ends_are_numbered(schedule, id)
   }
 }
+
+// Two plans differ at most in where their unfinished tasks may start.
+pub spec fn has_same_work(was: Plan, now: Plan) -> Bool {
+  identical(now.calendar, was.calendar) and every id: TaskId {
+    now.tasks.has(id) == was.tasks.has(id)
+      and if was.tasks.has(id) { now.tasks[id].finished == was.tasks[id].finished }
+  }
+}
+
+// The finish date moves just when its number does, even if a finished task ends on a day off.
+pub proof fn finish_day_follows_its_number(before: Schedule, after: Schedule, was: Int, now: Int) {
+  require has_same_work(before.plan, after.plan)
+  require is_finish_day(before, was) and is_finish_day(after, now)
+  claim (now == was) == (after.timing.finish == before.timing.finish)
+  claim (now > was) == (after.timing.finish > before.timing.finish)
+
+  finish_is_numbered(before, was)
+  finish_is_numbered(after, now)
+}
