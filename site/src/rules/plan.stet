@@ -57,6 +57,11 @@ pub spec fn is_span_of(span: Span, task: Task, calendar: Calendar, start: Int) -
     }
 }
 
+pub proof fn span_is_unique(span: Span, other: Span, task: Task, calendar: Calendar, start: Int) {
+  require is_span_of(span, task, calendar, start) and is_span_of(other, task, calendar, start)
+  claim span == other
+}
+
 // The dates of a task that starts on this working day.
 pub fn Plan.span(self, id: TaskId, start: Int) -> Span {
   claim @tasks.has(id) and is_span_of(result, @tasks[id], @calendar, start)
@@ -141,14 +146,21 @@ pub fn Plan.shift(edit self, id: TaskId, days: Int) {
   @tasks[id].hold = checked_day(@calendar.day_of(target - @tasks[id].start_offset()))
 }
 
+// Nothing but this task has changed.
+pub spec fn changes_only(was: Plan, now: Plan, id: TaskId) -> Bool {
+  now.start == was.start
+    and identical(now.calendar, was.calendar)
+    and identical(now.links, was.links)
+    and was.tasks.has(id)
+    and now.tasks.has(id)
+    and every other: TaskId { other == id or now.tasks.get(other) == was.tasks.get(other) }
+}
+
 // The only change is that one unfinished task is held until this working day.
 pub spec fn is_held_at(was: Plan, now: Plan, id: TaskId, start: Int) -> Bool {
   task = was.tasks.get(id) else return false
   hold = now.tasks.get(id)?.hold else return false
-  now.start == was.start
-    and identical(now.calendar, was.calendar)
-    and identical(now.links, was.links)
-    and (every other: TaskId { other == id or now.tasks.get(other) == was.tasks.get(other) })
+  changes_only(was, now, id)
     and task.finished is none
     and now.tasks[id] == Task { ..task, hold }
     and was.calendar.workday(hold) + task.start_offset() == start
@@ -170,6 +182,8 @@ pub fn Plan.stretch(edit self, id: TaskId, length: Length) {
 
 // Records that a task was done on the dates that it has now.
 pub fn Plan.finish(edit self, id: TaskId) {
+  claim if fails { identical(self, old self) } else { changes_only(old self, self, id) }
+
   @check_unfinished(id)
   span = @span(id, @start_of(id))
   start = checked_day(span.start)

@@ -1,13 +1,15 @@
 // The page's promises, stated of the very functions that it calls. Nothing runs these but the
 // prover and the tests. The promise about loops is in links.stet.
-import ./days { Span }
+import ./days { Span, latest_day }
 import ./links { TaskId }
-import ./plan { Plan, describes, is_held_at }
+import ./plan { Plan, changes_only, describes, is_held_at, span_is_unique }
 import ./schedule {
-  Schedule, breaks_fixed_date, finish_day_follows_its_number, has_same_work, overrun_is_in_dates,
+  Schedule, shows_task, bar_fits_its_task, ends_are_numbered, breaks_fixed_date,
+  finish_day_follows_its_number, has_same_work, overrun_is_in_dates,
 }
 import ./timing {
-  Timing, critical_is_exact, is_delay, is_harmed, is_unharmed, missed_by, slack_is_exact,
+  Timing, critical_is_exact, is_delay, is_harmed, is_unharmed, missed_by, pinning_moves_nothing,
+  slack_is_exact,
 }
 
 // Delaying a task by up to its shown slack leaves the finish date and the broken dates as they
@@ -66,6 +68,56 @@ pub fn finished_task_keeps_its_dates(plan: Plan, id: TaskId) -> Bool {
 
   worked = plan.tasks.get(id)?.finished else return true
   Schedule(plan).rows[id].span == Span { start: worked.start, end: worked.end }
+}
+
+// Ticking an unfinished task finishes it, and leaves it and every other task on the dates that they
+// had. It's refused only if the task's end is too late to be stored.
+pub fn ticking_moves_nothing(plan: Plan, id: TaskId) -> ProofOnly<Bool> {
+  claim result
+
+  before = Schedule(plan)
+  row = before.rows.get(id) else return proof_only(true)
+  if row.task.is_finished() { return proof_only(true) }
+  var ticked = copy plan
+  proof bar_fits_its_task(before, id)
+  ticked.finish(id) catch _ { return proof_only(row.span.end > latest_day) }
+  after = Schedule(ticked)
+  proof ends_are_numbered(before, id)
+  proof tick_keeps_spans(before, after, id)
+  proof_only(ticked.tasks.get(id)?.finished is not none and has_same_spans(before, after))
+}
+
+spec fn has_same_spans(before: Schedule, after: Schedule) -> Bool {
+  every id, row in before.rows { after.rows.get(id)?.span == row.span }
+}
+
+proof fn tick_keeps_spans(before: Schedule, after: Schedule, id: TaskId) {
+  require changes_only(before.plan, after.plan, id) and before.rows.has(id)
+  require after.plan.tasks[id].finished is some(worked)
+    and worked.start == before.rows[id].span.start
+    and worked.end == before.rows[id].span.end
+  claim has_same_spans(before, after)
+
+  ends_are_numbered(before, id)
+  prove every other: TaskId {
+    other == id or after.timing.network.nodes.get(other) == before.timing.network.nodes.get(other)
+  }
+
+  pinning_moves_nothing(before.timing, after.timing, id)
+  prove every other, row in before.rows { after.rows.get(other)?.span == row.span } by {
+    prove shows_task(row, before.plan, before.timing, other)
+    prove after.plan.tasks.has(other) and before.timing.network.nodes.has(other)
+    prove shows_task(after.rows[other], after.plan, after.timing, other)
+    if other != id {
+      span_is_unique(
+        row.span,
+        after.rows[other].span,
+        row.task,
+        before.plan.calendar,
+        before.timing.starts[other],
+      )
+    }
+  }
 }
 
 // The schedules before and after a bar is dragged to the right.

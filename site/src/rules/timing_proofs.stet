@@ -100,3 +100,28 @@ proof fn ceilings_mark_harm(before: Timing, after: Timing) {
 
   ceilings_mark_finish(before, after)
 }
+
+// The only change from `before` to `after` is that one task is finished just where it stood.
+pub spec fn is_pinning(before: Timing, after: Timing, id: TaskId) -> Bool {
+  (was, now) = (before.network.nodes, after.network.nodes)
+  was.has(id)
+    and now.has(id)
+    and identical(after.network.links, before.network.links)
+    and (every other: TaskId { other == id or now.get(other) == was.get(other) })
+    and now[id].is_finished
+    and now[id].length == was[id].length
+    and now[id].floor == before.starts[id]
+}
+
+pub proof fn pinning_moves_nothing(before: Timing, after: Timing, id: TaskId) {
+  require is_pinning(before, after, id)
+  claim every other, _ in before.network.nodes {
+    after.starts.get(other) == before.starts.get(other)
+  }
+
+  // Each network's starts suit the other, so neither's are later.
+  prove keeps_floors(after.network, before.starts) and keeps_links(after.network, before.starts)
+  prove is_no_later(after.network, after.starts, before.starts)
+  prove keeps_floors(before.network, after.starts) and keeps_links(before.network, after.starts)
+  prove is_no_later(before.network, before.starts, after.starts)
+}
