@@ -12,6 +12,8 @@ import ./timing {
   slack_is_exact,
 }
 
+part promises_proofs
+
 // Delaying a task by up to its shown slack leaves the finish date and the broken dates as they
 // were. Any longer delay makes the finish date later, or breaks a fixed date, or misses one by
 // more.
@@ -91,35 +93,6 @@ spec fn has_same_spans(before: Schedule, after: Schedule) -> Bool {
   every id, row in before.rows { after.rows.get(id)?.span == row.span }
 }
 
-proof fn tick_keeps_spans(before: Schedule, after: Schedule, id: TaskId) {
-  require changes_only(before.plan, after.plan, id) and before.rows.has(id)
-  require after.plan.tasks[id].finished is some(worked)
-    and worked.start == before.rows[id].span.start
-    and worked.end == before.rows[id].span.end
-  claim has_same_spans(before, after)
-
-  ends_are_numbered(before, id)
-  prove every other: TaskId {
-    other == id or after.timing.network.nodes.get(other) == before.timing.network.nodes.get(other)
-  }
-
-  pinning_moves_nothing(before.timing, after.timing, id)
-  prove every other, row in before.rows { after.rows.get(other)?.span == row.span } by {
-    prove shows_task(row, before.plan, before.timing, other)
-    prove after.plan.tasks.has(other) and before.timing.network.nodes.has(other)
-    prove shows_task(after.rows[other], after.plan, after.timing, other)
-    if other != id {
-      span_is_unique(
-        row.span,
-        after.rows[other].span,
-        row.task,
-        before.plan.calendar,
-        before.timing.starts[other],
-      )
-    }
-  }
-}
-
 // The schedules before and after a bar is dragged to the right.
 fn around_delay(plan: Plan, id: TaskId, days: Int) -> (Schedule, Schedule) {
   proved require days > 0
@@ -132,37 +105,4 @@ fn around_delay(plan: Plan, id: TaskId, days: Int) -> (Schedule, Schedule) {
   (before, after) = (Schedule(plan), Schedule(delayed))
   proof hold_is_delay(plan, delayed, before.timing, after.timing, id, days)
   (before, after)
-}
-
-proof fn hold_is_delay(was: Plan, now: Plan, before: Timing, after: Timing, id: TaskId, days: Int) {
-  require describes(before.network, was) and describes(after.network, now)
-  require days > 0 and was.tasks.has(id) and is_held_at(was, now, id, before.starts[id] + days)
-  claim is_delay(before, after, id, days) and not before.network.nodes[id].is_finished
-  claim has_same_work(was, now)
-
-  prove every other: TaskId {
-    other == id or after.network.nodes.get(other) == before.network.nodes.get(other)
-  }
-}
-
-proof fn overruns_follow_timing(before: Schedule, after: Schedule) {
-  require has_same_work(before.plan, after.plan)
-  claim if is_unharmed(before.timing, after.timing) { has_same_overruns(before, after) }
-  claim if is_harmed(before.timing, after.timing) {
-    after.timing.finish > before.timing.finish or has_worse_overrun(before, after)
-  }
-
-  prove every id, _ in after.rows { before.timing.network.nodes.has(id) }
-  prove every id, _ in before.timing.network.nodes {
-    shows_overrun(before, id) and shows_overrun(after, id)
-  } by {
-    prove before.plan.tasks.has(id) and after.plan.tasks.has(id)
-    overrun_is_in_dates(before, id)
-    overrun_is_in_dates(after, id)
-  }
-}
-
-spec fn shows_overrun(schedule: Schedule, id: TaskId) -> Bool {
-  row = schedule.rows.get(id) else return false
-  row.overrun == missed_by(schedule.timing, id) and breaks_fixed_date(row) == (row.overrun > 0)
 }
