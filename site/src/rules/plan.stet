@@ -1,7 +1,7 @@
 // A plan is what the project lead has entered. The dates follow from it, in schedule.stet.
 import json { Json }
-import ./calendar { Calendar, is_day_of }
-import ./days { Day, Span }
+import ./calendar { Calendar, is_day_of, number_of }
+import ./days { Day, Span, latest_day }
 import ./links { Link, Links, TaskId }
 import ./network { Network, Node }
 import ./tasks { FixedDate, Length, Task, Worked }
@@ -135,6 +135,21 @@ pub fn Plan.shift(edit self, id: TaskId, days: Int) {
     is_held_at(old self, self, id, (old self).start_of(id) + days)
   }
 
+  claim if days == 0 { identical(self, old self) }
+  claim if succeeds and days < 0 {
+    is_held_at(old self, self, id, (old self).start_of(id) + days)
+      or (changes_hold(old self, self, id)
+        and @tasks[id].hold is none
+        and @start_of(id) >= (old self).start_of(id) + days)
+  }
+
+  claim if fails and (old @tasks).get(id) is some(task) and task.finished is none {
+    days != 0
+      and (old self).start_of(id) returns _
+      and (old self).start_of(id) + days - task.start_offset()
+        >= number_of(old @calendar, latest_day + 1)
+  }
+
   @check_unfinished(id)
   if days == 0 { return }
   target = @start_of(id) + days
@@ -156,17 +171,24 @@ pub spec fn changes_only(was: Plan, now: Plan, id: TaskId) -> Bool {
     and every other: TaskId { other == id or now.tasks.get(other) == was.tasks.get(other) }
 }
 
+// The only change is to one unfinished task's hold.
+pub spec fn changes_hold(was: Plan, now: Plan, id: TaskId) -> Bool {
+  changes_only(was, now, id)
+    and was.tasks[id].finished is none
+    and now.tasks[id] == Task { ..was.tasks[id], hold: now.tasks[id].hold }
+}
+
 // The only change is that one unfinished task is held until this working day.
 pub spec fn is_held_at(was: Plan, now: Plan, id: TaskId, start: Int) -> Bool {
-  task = was.tasks.get(id) else return false
   hold = now.tasks.get(id)?.hold else return false
-  changes_only(was, now, id)
-    and task.finished is none
-    and now.tasks[id] == Task { ..task, hold }
-    and was.calendar.workday(hold) + task.start_offset() == start
+  changes_hold(was, now, id)
+    and number_of(was.calendar, hold) + was.tasks[id].start_offset() == start
 }
 
 pub fn Plan.release(edit self, id: TaskId) {
+  claim succeeds == ((old @tasks).get(id) is some(task) and task.finished is none)
+  claim if succeeds { changes_hold(old self, self, id) and @tasks[id].hold is none }
+
   @check_unfinished(id)
   @tasks[id].hold = none
 }

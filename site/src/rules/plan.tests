@@ -1,3 +1,4 @@
+import ./days { date_of }
 import ./helpers { build, design, link, manual, march, ship, small_plan }
 import ./links { Loop }
 import ./schedule { Schedule }
@@ -109,4 +110,15 @@ test "a fixed start overrides an earlier drag, but a due date doesn't" {
   expect dates(plan)[2] == (9, 10)
   plan.set_fixed_date(manual, FixedDate { promise: :starts_on, day: march(5) })
   expect dates(plan)[2] == (5, 8)
+}
+
+test "a task can be moved to the last day of 2099, and ticked if it ends before that" {
+  var plan = Plan(latest_day - 1)
+  id = plan.add("Last orders", 1)
+  plan.finish(id)
+  plan.reopen(id)
+  plan.shift(id, 1)
+  expect Schedule(plan).finish_day().map(day => "{date_of(day)}") == "2099-12-31"
+  expect plan.shift(id, 1) fails Refusal.out_of_range
+  expect plan.finish(id) fails Refusal.out_of_range
 }

@@ -1,15 +1,17 @@
 // The page's promises, stated of the very functions that it calls. Nothing runs these but the
 // prover and the tests. The promise about loops is in links.stet.
+import ./calendar { Calendar, is_day_of, number_of }
+import ./network { Starts }
 import ./days { Span, latest_day }
 import ./links { TaskId }
-import ./plan { Plan, changes_only, describes, is_held_at, span_is_unique }
+import ./plan { Plan, changes_hold, changes_only, describes, is_held_at, span_is_unique }
 import ./schedule {
-  Schedule, shows_task, bar_fits_its_task, ends_are_numbered, breaks_fixed_date,
-  finish_day_follows_its_number, has_same_work, overrun_is_in_dates,
+  Schedule, shows_task, bar_fits_its_task, ends_are_numbered, first_day_is_numbered,
+  breaks_fixed_date, finish_day_follows_its_number, has_same_work, overrun_is_in_dates,
 }
 import ./timing {
-  Timing, critical_is_exact, is_delay, is_harmed, is_unharmed, missed_by, pinning_moves_nothing,
-  slack_is_exact,
+  Timing, critical_is_exact, is_delay, is_harmed, hold_is_exact, is_hold, is_unharmed, missed_by,
+  pinning_moves_nothing, slack_is_exact,
 }
 
 part promises_proofs
@@ -91,6 +93,32 @@ pub fn ticking_moves_nothing(plan: Plan, id: TaskId) -> ProofOnly<Bool> {
 
 spec fn has_same_spans(before: Schedule, after: Schedule) -> Bool {
   every id, row in before.rows { after.rows.get(id)?.span == row.span }
+}
+
+// A move puts an unfinished task just that many working days away, or as early as it would be with
+// no hold if that's later. It's refused only if that day is too late to be stored.
+pub fn move_is_accepted(plan: Plan, id: TaskId, days: Int) -> Bool {
+  claim succeeds and result
+
+  before = Schedule(plan)
+  row = before.rows.get(id) else return true
+  if row.task.is_finished() { return true }
+  wanted = plan.calendar.day_of(plan.calendar.workday(row.span.first_day()) + days)
+  var moved = copy plan, released = copy plan
+  released.release(id)
+  proof first_day_is_numbered(before, id)
+  moved.shift(id, days) catch _ { return wanted > latest_day }
+  (free, after) = (Schedule(released), Schedule(moved))
+  compare_with_free(free, before, id)
+  compare_with_free(free, after, id)
+  prove after.timing.starts[id] == max(before.timing.starts[id] + days, free.timing.starts[id])
+  prove free.rows[id].task.length == row.task.length
+    and after.rows[id].task.length == row.task.length
+  proof first_day_is_numbered(free, id)
+  proof first_day_is_numbered(after, id)
+  (soonest, landed) = (free.rows[id].span.first_day(), after.rows[id].span.first_day())
+  proof later_day_has_higher_number(plan.calendar, wanted, soonest, landed)
+  landed == max(wanted, soonest)
 }
 
 // The schedules before and after a bar is dragged to the right.

@@ -42,9 +42,7 @@ proof fn tick_keeps_spans(before: Schedule, after: Schedule, id: TaskId) {
   claim has_same_spans(before, after)
 
   ends_are_numbered(before, id)
-  prove every other: TaskId {
-    other == id or after.timing.network.nodes.get(other) == before.timing.network.nodes.get(other)
-  }
+  keeps_other_nodes(before, after, id)
 
   pinning_moves_nothing(before.timing, after.timing, id)
   prove every other, row in before.rows { after.rows.get(other)?.span == row.span } by {
@@ -61,4 +59,52 @@ proof fn tick_keeps_spans(before: Schedule, after: Schedule, id: TaskId) {
       )
     }
   }
+}
+
+// This is code, and not a lemma, because a proof can't build the Map that it needs.
+fn compare_with_free(free: Schedule, held: Schedule, id: TaskId) {
+  proved require changes_hold(free.plan, held.plan, id) and free.plan.tasks[id].hold is none
+  spec task = held.plan.tasks[id]
+  claim held.timing.starts[id]
+    == if task.hold is some(day) {
+      max(free.timing.starts[id], number_of(free.plan.calendar, day) + task.start_offset())
+    } else {
+      free.timing.starts[id]
+    }
+
+  days = max(held.timing.network.nodes[id].floor - free.timing.starts[id], 0)
+  var slid = Starts()
+  for other, start in free.timing.starts { slid[other] = start + days }
+  proof hold_raises_floor(free, held, id)
+  proof hold_is_exact(free.timing, held.timing, id, slid)
+}
+
+proof fn hold_raises_floor(free: Schedule, held: Schedule, id: TaskId) {
+  require changes_hold(free.plan, held.plan, id) and free.plan.tasks[id].hold is none
+
+  spec task = held.plan.tasks[id]
+  spec floor = free.timing.network.nodes[id].floor
+  claim is_hold(free.timing, held.timing, id)
+  claim held.timing.network.nodes[id].floor
+    == if task.hold is some(day) {
+      max(floor, number_of(free.plan.calendar, day) + task.start_offset())
+    } else {
+      floor
+    }
+
+  keeps_other_nodes(free, held, id)
+}
+
+proof fn keeps_other_nodes(before: Schedule, after: Schedule, id: TaskId) {
+  require changes_only(before.plan, after.plan, id)
+  claim every other: TaskId {
+    other == id or after.timing.network.nodes.get(other) == before.timing.network.nodes.get(other)
+  }
+}
+
+proof fn later_day_has_higher_number(calendar: Calendar, one: Int, other: Int, later: Int) {
+  require is_day_of(calendar, one, number_of(calendar, one))
+  require is_day_of(calendar, other, number_of(calendar, other))
+  require is_day_of(calendar, later, max(number_of(calendar, one), number_of(calendar, other)))
+  claim later == max(one, other)
 }

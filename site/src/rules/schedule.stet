@@ -1,5 +1,5 @@
 // The dates that follow from a plan. The page draws these, and works out none of its own.
-import ./calendar { Calendar, counts_working_days, is_worked, number_of }
+import ./calendar { Calendar, counts_working_days, is_day_of, is_worked, number_of }
 import ./days { Span }
 import ./links { Edge, End, Link, TaskId }
 import ./plan { Plan, describes, is_span_of }

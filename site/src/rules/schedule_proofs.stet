@@ -64,6 +64,17 @@ pub proof fn ends_are_numbered(schedule: Schedule, id: TaskId) {
     == timing.starts[id] + timing.network.nodes[id].length
 }
 
+pub proof fn first_day_is_numbered(schedule: Schedule, id: TaskId) {
+  require schedule.rows.has(id) and schedule.rows[id].task.finished is none
+
+  spec row = schedule.rows[id]
+  claim is_day_of(
+    schedule.plan.calendar,
+    first_day_of(row),
+    schedule.timing.starts[id] - row.task.start_offset(),
+  )
+}
+
 pub proof fn finish_is_numbered(schedule: Schedule, day: Int) {
   require is_finish_day(schedule, day)
   claim number_of(schedule.plan.calendar, day + 1) == schedule.timing.finish

@@ -125,3 +125,29 @@ pub proof fn pinning_moves_nothing(before: Timing, after: Timing, id: TaskId) {
   prove keeps_floors(before.network, after.starts) and keeps_links(before.network, after.starts)
   prove is_no_later(before.network, before.starts, after.starts)
 }
+
+// The only change from `free` to `held` is that one task's floor may be higher.
+pub spec fn is_hold(free: Timing, held: Timing, id: TaskId) -> Bool {
+  (was, now) = (free.network.nodes, held.network.nodes)
+  was.has(id)
+    and now.has(id)
+    and identical(held.network.links, free.network.links)
+    and (every other: TaskId { other == id or now.get(other) == was.get(other) })
+    and now[id] == Node { ..was[id], floor: now[id].floor }
+    and now[id].floor >= was[id].floor
+}
+
+// A held task stands at its floor, unless its links had put it later already. `slid` is the whole
+// of `free`, slid along until that task is there.
+pub proof fn hold_is_exact(free: Timing, held: Timing, id: TaskId, slid: Starts) {
+  require is_hold(free, held, id)
+
+  spec days = max(held.network.nodes[id].floor - free.starts[id], 0)
+
+  require every other, start in free.starts { slid.has(other) and slid[other] == start + days }
+
+  claim held.starts[id] == max(free.starts[id], held.network.nodes[id].floor)
+
+  prove keeps_floors(free.network, held.starts) and keeps_links(free.network, held.starts)
+  prove keeps_floors(held.network, slid) and keeps_links(held.network, slid)
+}
