@@ -77,7 +77,14 @@ pub fn Links.add(edit self, link: Link) {
   @all = before + [link] + after
 }
 
-pub fn Links.would_loop(self, link: Link) -> Bool { @routes_from(link.to.id).has(link.from.id) }
+pub fn Links.would_loop(self, link: Link) -> Bool {
+  // The page doesn't offer such a link, so this mustn't rule out a fair one.
+  claim if result {
+    any route: List<TaskId> { leads(@all, route, link.to.id, link.from.id) }
+  }
+
+  @routes_from(link.to.id).has(link.from.id)
+}
 
 pub fn Links.remove(edit self, link: Link) {
   @all = @all.filter(other => not other.has_same_ends(link))

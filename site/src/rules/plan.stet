@@ -2,7 +2,7 @@
 import json { Json }
 import ./calendar { Calendar, is_day_of, number_of }
 import ./days { Day, Span, latest_day }
-import ./links { Link, Links, TaskId }
+import ./links { Link, Links, TaskId, leads }
 import ./network { Network, Node }
 import ./tasks { FixedDate, Length, Task, Worked }
 
@@ -221,6 +221,13 @@ pub fn Plan.reopen(edit self, id: TaskId) {
 
 pub fn Plan.link(edit self, link: Link) {
   claim if fails { identical(self, old self) }
+  claim if succeeds { is_permutation(@links.all, old @links.all + [link]) }
+
+  // A new link between two tasks is refused only if it would make a loop.
+  claim if fails and @tasks.has(link.from.id) and @tasks.has(link.to.id) {
+    (any other in @links.all { other.from == link.from and other.to == link.to })
+      or any route: List<TaskId> { leads(@links.all, route, link.to.id, link.from.id) }
+  }
 
   if not @tasks.has(link.from.id) or not @tasks.has(link.to.id) { fail Refusal.no_such_task }
   if @links.all.any(other => other.has_same_ends(link)) { fail Refusal.already_linked }

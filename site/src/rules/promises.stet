@@ -81,7 +81,7 @@ pub fn ticking_moves_nothing(plan: Plan, id: TaskId) -> ProofOnly<Bool> {
 
   before = Schedule(plan)
   row = before.rows.get(id) else return proof_only(true)
-  if row.task.is_finished() { return proof_only(true) }
+  if row.task.finished is not none { return proof_only(true) }
   var ticked = copy plan
   proof bar_fits_its_task(before, id)
   ticked.finish(id) catch _ { return proof_only(row.span.end > latest_day) }
@@ -102,7 +102,7 @@ pub fn move_is_accepted(plan: Plan, id: TaskId, days: Int) -> Bool {
 
   before = Schedule(plan)
   row = before.rows.get(id) else return true
-  if row.task.is_finished() { return true }
+  if row.task.finished is not none { return true }
   wanted = plan.calendar.day_of(plan.calendar.workday(row.span.first_day()) + days)
   var moved = copy plan, released = copy plan
   released.release(id)

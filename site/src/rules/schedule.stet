@@ -111,6 +111,15 @@ pub fn Schedule.broken_rows(self) -> List<Row> {
 
 // The days after a task's bar that its slack covers.
 pub fn Schedule.slack_span(self, row: Row) -> Span {
+  claim if @rows.get(row.id) == row and row.slack is some(slack) {
+    result.start == row.span.end
+      and is_day_of(
+        @plan.calendar,
+        result.end - 1,
+        number_of(@plan.calendar, row.span.end - 1) + slack,
+      )
+  }
+
   latest = @plan.span(row.id, @timing.starts[row.id] + (row.slack else 0))
   Span { start: row.span.end, end: latest.end }
 }
