@@ -47,6 +47,8 @@ The causes of a delay add up to it, and name only what really changed. They come
 - Days that the original left between a task and its links are slack, and so are those that it had to spare before the finish. They're counted first, even if the task that they ran beside has been deleted.
 - Days won back by deleting a task, or by removing or changing a link, have a line that names it. The list of late tasks shows these lines too, under what cost days.
 - Where a delay falls on days that other work was going to take anyway, as when a new task is linked beside an old one, it "runs alongside other work".
+- "There are more days off", or fewer, counts the working days that have been lost or gained between the original's dates for the two ends of the trace. A milestone's own day counts too, if a date holds it there.
+- A finished task keeps its dates when the days off during it change. Those days come off that line, and any more have a line that names the task. If it's then unticked, they go under "was reopened".
 
 There are limits to what a comparison can tell:
 

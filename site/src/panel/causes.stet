@@ -45,6 +45,8 @@ pub fn describe(cause: Cause, comparison: Comparison) -> Text {
       "The link from {quoted_name(plan, leader)} to {quoted_name(plan, follower)} was removed"
     :project_start => "The project starts {if cause.days > 0 { "later" } else { "sooner" }}"
     :calendar => if cause.days > 0 { "There are more days off" } else { "There are fewer days off" }
+    :days_off_during(id) =>
+      "The days off during {quoted_name(plan, id)} changed after it was finished"
     :alongside => "Some of it runs alongside other work"
     :slack => "Slack took up some of it"
   }

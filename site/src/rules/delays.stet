@@ -22,8 +22,9 @@ pub type Reason =
   | removed_link(leader: TaskId, follower: TaskId)
   | project_start
   | calendar
+  | days_off_during(TaskId)  // They changed after it was ticked, and it kept its dates.
   | alongside  // Some of the delay falls on days that other work was going to take anyway.
-  | slack      // The original had days to spare, which took up some of the delay.
+  | slack  // The original had days to spare, which took up some of the delay.
 
 // The working days that one change cost, or saved if they're below zero.
 pub data Cause { reason: Reason, days: Int }
@@ -97,15 +98,25 @@ fn Walk.credit(edit self, take savings: List<Cause>) {
   for saving in savings { @blame(saving.reason, saving.days) }
 }
 
+// A finished task isn't moved by the days off in it, so those come off the calendar's line.
+fn Walk.net_days_off(edit self) {
+  for id in copy @route {
+    lost = @causes.get(:calendar) else 0
+    during = @causes.get(:days_off_during(id)) else 0
+    share = during.clamp(min(-lost, 0), max(-lost, 0))
+    @blame(:calendar, share)
+    @blame(:days_off_during(id), -share)
+  }
+}
+
 fn Comparison.trace(self, id: TaskId, planned: Point, routes: Routes) -> Delay? {
   end = End { id, edge: :finish }
   days = @lateness(end, planned.day_in(@original))
   if days <= 0 { return none }
   var walk = Walk { end, position: @now.position(end), planned, routes }
   @walk_back(edit walk)
-
-  // Each step was measured in its own plan's working days, so what's left over is days off.
-  walk.blame(:calendar, days - walk.causes.values().sum())
+  walk.blame(:calendar, @days_lost(walk.planned, planned))
+  walk.net_days_off()
   causes = walk.causes.map((reason, cost) => Cause { reason, days: cost }).reversed()
   Delay {
     days,
@@ -114,6 +125,13 @@ fn Comparison.trace(self, id: TaskId, planned: Point, routes: Routes) -> Delay? 
       .sorted_by(cause => (cause.days < 0, cause.reason == :slack)),
     route: walk.route.reversed(),
   }
+}
+
+// How many fewer working days there are now, between the dates that two points had in the original.
+fn Comparison.days_lost(self, from: Point, to: Point) -> Int {
+  (first, last) = (from.day_in(@original), to.day_in(@original))
+  (was, now) = (@original.plan.calendar, @now.plan.calendar)
+  (was.workday(last) - was.workday(first)) - (now.workday(last) - now.workday(first))
 }
 
 // Goes on until it reaches something that isn't late, or a task that no link is pushing.
@@ -190,11 +208,14 @@ fn Comparison.go_through(self, edit walk: Walk, to: End) {
   direction = Int(walk.end.edge) - Int(to.edge)
   growth = @step(edit walk, to)
   was = @original.plan.tasks.get(to.id) else return walk.blame(:new_task(to.id), growth)
+  walk.blame(:length(to.id), direction * (@now.plan.tasks[to.id].length - was.length))
+  walk.blame(:days_off_during(to.id), direction * days_past_length(@now, to.id))
+  walk.blame(:reopened(to.id), -direction * days_past_length(@original, to.id))
+}
 
-  // Another calendar puts more or fewer working days between a finished task's dates.
-  entered = direction * (@now.plan.tasks[to.id].length - was.length)
-  is_from_calendar = growth != entered and @now.plan.calendar != @original.plan.calendar
-  walk.blame(:length(to.id), if is_from_calendar { entered } else { growth })
+// Another calendar puts more or fewer working days between a finished task's dates.
+fn days_past_length(schedule: Schedule, id: TaskId) -> Int {
+  schedule.timing.network.nodes[id].length - schedule.plan.tasks[id].length
 }
 
 fn Comparison.cross(self, edit walk: Walk, link: Link) {
@@ -232,6 +253,7 @@ fn Comparison.stop(self, edit walk: Walk) {
     walk.blame(:new_task(id), max(growth, 0))
     walk.credit(@shortcut(walk.routes, :project_start, walk.planned, -growth))
     walk.blame(:project_start, put_off)
+    walk.planned = :project_start
   } else if days <= 0 {
     walk.credit(@head_start(walk, -days, :early(id)))
   } else {

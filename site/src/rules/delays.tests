@@ -1,5 +1,6 @@
 import ./helpers {
   FewDays, Step, build, design, edited, generated_plan, link, manual, march, ship, small_plan,
+  working_days,
 }
 import ./plan { Plan }
 import ./tasks { FixedDate }
@@ -202,19 +203,57 @@ test "a finished task's length isn't blamed for a change to the calendar" {
   expect causes(plan) == [(:length(design), 2)]
 }
 
+test "a holiday that's added inside a finished task isn't called fewer days off" {
+  var plan = small_plan()
+  plan.set_length(design, 13)
+  plan.finish(build)
+  plan.set_calendar(plan.calendar.with_holiday(march(22), "Fair"))
+  expect causes(plan) == [(:length(design), 10), (:days_off_during(build), -1)]
+
+  // Of two such holidays, one is set against a third that did cost a day.
+  for day in [2, 23] { plan.set_calendar(plan.calendar.with_holiday(march(day), "Fair")) }
+  plan.set_length(design, 12)
+  expect causes(plan) == [(:length(design), 9), (:days_off_during(build), -1)]
+}
+
+test "a task that was ticked around a holiday isn't called longer once that's removed" {
+  var plan = small_plan()
+  plan.set_calendar(plan.calendar.with_holiday(march(9), "Fair"))
+  plan.finish(build)
+  plan.set_calendar(plan.calendar.without_holiday(march(9)))
+  if each(false, true) {
+    plan.set_calendar(plan.calendar.with_holiday(march(299), "Much later"))
+  }
+
+  expect causes(plan) == [(:days_off_during(build), 1)]
+}
+
+test "a task that's reopened, and then has to skip a holiday, isn't called longer" {
+  var original = small_plan()
+  original.finish(build)
+  original.set_calendar(original.calendar.with_holiday(march(9), "Fair"))
+  var plan = copy original
+  plan.reopen(build)
+  expect causes(plan, original) == [(:reopened(build), 1)]
+}
+
+test "a holiday after all the work changes no cause" (first: List<Step>, then: List<Step>) {
+  (was, now) = (generated_plan(first), generated_plan(first + then))
+  end = max(Schedule(was).extent().end, Schedule(now).extent().end)
+  var changed = copy now
+  day = now.calendar.day_of(now.calendar.workday(end))
+  changed.set_calendar(now.calendar.with_holiday(day, "Afterward"))
+  expect all_delays(compared(changed, was)) == all_delays(compared(now, was))
+}
+
 test "causes add up, and name only what really changed" (first: List<Step>, then: List<Step>) {
   (was, now) = (generated_plan(first), generated_plan(first + then))
-
-  // A task that was ticked under some other calendar can really cover more working days, or fewer.
-  has_restored_calendar =
-    now.calendar == was.calendar and (first + then).any(step => step is :holiday(_) | :week(_))
   for delay in all_delays(compared(now, was)) {
     Delay { days, causes, .. } = delay
     expect causes.sum(cause => cause.days) == days
     for cause in causes {
       expect match cause.reason {
         :length(id) => cause.days.abs() == (now.tasks[id].length - was.tasks[id].length).abs()
-          or (has_restored_calendar and now.tasks[id].finished != was.tasks[id].finished)
         :new_task(id) => not was.tasks.has(id)
         :fixed_start(id) =>
           now.tasks[id].fixed is not none and now.tasks[id].fixed != was.tasks.get(id)?.fixed
@@ -227,6 +266,9 @@ test "causes add up, and name only what really changed" (first: List<Step>, then
           and now.links.followers(leader).has(follower) == (cause.reason is :changed_link(_, _))
         :project_start => if cause.days > 0 { now.start > was.start } else { now.start < was.start }
         :calendar => now.calendar != was.calendar
+        :days_off_during(id) => now.tasks[id].finished is some(worked)
+          and cause.days.abs()
+            <= (working_days(now, worked.start, worked.end) - now.tasks[id].length).abs()
         :moved(id) => was.tasks.get(id)?.hold != now.tasks[id].hold or now.tasks[id].is_finished()
         :milestone(id) => now.tasks[id].is_milestone() and not was.tasks[id].is_milestone()
         :reopened(id) =>

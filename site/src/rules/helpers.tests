@@ -18,6 +18,11 @@ pub fn link(
   Link { from: End { id: leader, edge: from }, to: End { id: follower, edge: to }, lag }
 }
 
+// Counts them one by one, from `start` up to but not including `end`.
+pub fn working_days(plan: Plan, start: Int, end: Int) -> Int {
+  List.filled_by(end - start, i => start + i).count(day => plan.calendar.is_working(day))
+}
+
 pub const design = 1
 pub const build = 2
 pub const manual = 3
