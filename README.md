@@ -43,11 +43,12 @@ The causes of a delay add up to it, and name only what really changed. They come
 - A delay is traced back along the links that push the task now, as far as something that isn't late. If two routes push it equally, one is shown.
 - Take the day on which a task's links and the project's start would now put it, or its original start if that's later. (A new task has no original start.) Only the working days by which it starts after that day are its own: "has a later fixed start" up to such a start, and "was moved later" for the others. The rest is traced back as if it stood on that day.
 - That goes for finished tasks too. One that started before that day "was done without waiting" for the difference. But if one of its links, or the project's start, still puts it just where it is, it's traced to that.
+- "Got longer" and "got shorter" say what happened to a task's length. One that's pushed by its finish starts later when it gets shorter, and its line says so.
 - A task can start later without being moved: by becoming a milestone, or by being unticked after the original had it finished. Each has a line that says so.
 - Days that the original left between a task and its links are slack, and so are those that it had to spare before the finish. They're counted first, even if the task that they ran beside has been deleted.
 - Days won back by deleting a task, or by removing or changing a link, have a line that names it. The list of late tasks shows these lines too, under what cost days.
 - Where a delay falls on days that other work was going to take anyway, as when a new task is linked beside an old one, it "runs alongside other work".
-- "There are more days off", or fewer, counts the working days that have been lost or gained between the original's dates for the two ends of the trace. A milestone's own day counts too, if a date holds it there.
+- "There are more days off", or fewer, counts the working days that have been lost or gained between the original's dates for the two ends of the trace. A milestone's own day counts too, if a date holds it there. If a new link leads back to something that used to come later, the line says that those days do or don't count as late.
 - A finished task keeps its dates when the days off during it change. Those days come off that line, and any more have a line that names the task. If it's then unticked, they go under "was reopened".
 
 There are limits to what a comparison can tell:

@@ -25,9 +25,9 @@ pub view Causes(delay: Delay, comparison: Comparison) {
 
 pub fn describe(cause: Cause, comparison: Comparison) -> Text {
   plan = comparison.now.plan
-  longer = if cause.days > 0 { "longer" } else { "shorter" }
   match cause.reason {
-    :length(id) => "{quoted_name(plan, id)} got {longer}"
+    :length(id) =>
+      "{quoted_name(plan, id)} got {change_of_length(comparison.growth(id) > 0, cause.days > 0)}"
     :new_task(id) => "{quoted_name(plan, id)} was added"
     :deleted(ids) => deletion(ids, comparison.original.plan)
     :moved(id) => "{quoted_name(plan, id)} was moved later"
@@ -38,7 +38,7 @@ pub fn describe(cause: Cause, comparison: Comparison) -> Text {
     :early(id) => "{quoted_name(plan, id)} had a head start"
     :new_link(link) =>
       "{quoted_name(plan, link.to.id)} now waits for {quoted_name(plan, link.from.id)}"
-    :lag(link) => "The wait after {quoted_name(plan, link.from.id)} got {longer}"
+    :lag(link) => "The wait after {quoted_name(plan, link.from.id)} got {if cause.days > 0 { "longer" } else { "shorter" }}"
     :changed_link(leader, follower) =>
       "The link from {quoted_name(plan, leader)} to {quoted_name(plan, follower)} was changed"
     :removed_link(leader, follower) =>
@@ -47,9 +47,19 @@ pub fn describe(cause: Cause, comparison: Comparison) -> Text {
     :calendar => if cause.days > 0 { "There are more days off" } else { "There are fewer days off" }
     :days_off_during(id) =>
       "The days off during {quoted_name(plan, id)} changed after it was finished"
+    :days_counted if cause.days > 0 => "There are fewer days off, so more days count as late"
+    :days_counted => "There are more days off, which don't count as late"
     :alongside => "Some of it runs alongside other work"
     :slack => "Slack took up some of it"
   }
+}
+
+// A task that's pushed by its finish delays what follows its start by getting shorter.
+table change_of_length(is_longer: Bool, costs_days: Bool) -> Str {
+  true  | true  => "longer"
+  true  | false => "longer, and so starts sooner"
+  false | true  => "shorter, and so starts later"
+  false | false => "shorter"
 }
 
 fn deletion(ids: [TaskId], original: Plan) -> Text {

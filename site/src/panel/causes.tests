@@ -1,14 +1,16 @@
 import ../rules/delays { Comparison }
-import ../rules/helpers { build, design, link, manual, march, ship, small_plan }
+import ../rules/helpers {
+  Step, all_delays, build, design, generated_plan, link, manual, march, ship, small_plan,
+}
 import ../rules/links { TaskId }
 import ../rules/schedule { Schedule }
 import ../rules/tasks { Length }
 
-// The causes of the finish, as a project lead would read them out.
-fn lines(plan: Plan) -> List<Text> {
-  comparison = Comparison { now: Schedule(plan), original: Schedule(small_plan()) }
-  delay = comparison.finish_delay() else return []
-  delay.causes.map(cause => "{describe(cause, comparison)} {signed(cause.days)}")
+// The causes of the finish, or of one task, as a project lead would read them out.
+fn lines(plan: Plan, original: Plan? = none, id: TaskId? = none) -> List<Text> {
+  comparison = Comparison { now: Schedule(plan), original: Schedule(original else small_plan()) }
+  delay = if id is some(task) { comparison.delay(task) } else { comparison.finish_delay() }
+  (delay else return []).causes.map(cause => "{describe(cause, comparison)} {signed(cause.days)}")
 }
 
 fn buy_in(edit plan: Plan, length: Length, after: [TaskId], before: [TaskId]) -> ignorable TaskId {
@@ -135,4 +137,67 @@ test "a new task beside one that's still there owes nothing to slack, or to a de
   var plan = small_plan()
   buy_in(edit plan, 6, [design], [ship])
   expect lines(plan) == ["“Buy in” was added +6", "Some of it runs alongside other work −5"]
+}
+
+test "a task that's pushed by its finish is called shorter or longer by its length" {
+  var original = small_plan()
+  original.link(link(build, manual, to: :finish))
+  original.link(link(manual, ship, lag: 4, from: :start))
+  var plan = copy original
+  plan.set_length(manual, 1)
+  expect lines(plan, original) == ["“Manual” got shorter, and so starts later +1"]
+  plan.set_length(manual, 3)
+  plan.set_length(build, 8)
+  expect lines(plan, original)
+    == ["“Build” got longer +3", "“Manual” got longer, and so starts sooner −1"]
+}
+
+test "days off that change while a task waits for a later one are called what they are" {
+  var original = small_plan()
+  added = buy_in(edit original, 1, [], [])
+  original.shift(added, 14)
+  var plan = copy original
+  plan.link(link(added, manual))
+  waits = "“Manual” now waits for “Buy in” +12"
+  plan.set_calendar(original.calendar.with_holiday(march(16), "Fair"))
+  expect lines(plan, original, id: manual)
+    == [waits, "There are more days off, which don't count as late −1"]
+  plan.set_calendar(original.calendar.with_weekday_toggled(5) else panic("a day is added"))
+  expect lines(plan, original, id: manual)
+    == ["There are fewer days off, so more days count as late +2", waits]
+}
+
+test "each line says which way a change really went" (first: List<Step>, then: List<Step>) {
+  (was, now) = (generated_plan(first), generated_plan(first + then))
+  comparison = Comparison { now: Schedule(now), original: Schedule(was) }
+  for cause in all_delays(comparison).flat_map(delay => delay.causes) {
+    line = describe(cause, comparison)
+    match cause.reason {
+      :length(id) => expect says_which_way(line, was.tasks[id].length, now.tasks[id].length)
+      :lag(link) => expect was.links.all.any(
+        it => it.has_same_ends(link) and says_which_way(line, it.lag, link.lag)
+      )
+      :project_start => expect if line.ends_with("later") {
+        now.start > was.start
+      } else {
+        line.ends_with("sooner") and now.start < was.start
+      }
+      :calendar | :days_counted => expect if line.contains("more days off") {
+        loses_a_day(was, now, comparison.original)
+      } else {
+        line.contains("fewer days off") and loses_a_day(now, was, comparison.original)
+      }
+      else => {}
+    }
+  }
+}
+
+fn says_which_way(line: Str, was: Int, now: Int) -> Bool {
+  now != was and line.contains(if now > was { "got longer" } else { "got shorter" })
+}
+
+fn loses_a_day(was: Plan, now: Plan, during: Schedule) -> Bool {
+  extent = during.extent()
+  days = List.filled_by(extent.end - extent.start, i => extent.start + i)
+  days.any(day => was.calendar.is_working(day) and not now.calendar.is_working(day))
 }

@@ -23,6 +23,7 @@ pub type Reason =
   | project_start
   | calendar
   | days_off_during(TaskId)  // They changed after it was ticked, and it kept its dates.
+  | days_counted  // The days off changed after it was due, so more or fewer days count as late.
   | alongside  // Some of the delay falls on days that other work was going to take anyway.
   | slack  // The original had days to spare, which took up some of the delay.
 
@@ -52,6 +53,11 @@ pub fn Comparison.slip(self, id: TaskId) -> Int? {
 pub fn Comparison.finish_slip(self) -> Int? {
   last = try @now.last_row()
   @lateness(End { id: last.id, edge: :finish }, (try @original.last_row()).span.end)
+}
+
+// The working days that have been added to the length of a task that both plans have.
+pub fn Comparison.growth(self, id: TaskId) -> Int {
+  @now.plan.tasks[id].length - @original.plan.tasks[id].length
 }
 
 // Why a task finishes late, if it does.
@@ -115,7 +121,10 @@ fn Comparison.trace(self, id: TaskId, planned: Point, routes: Routes) -> Delay? 
   if days <= 0 { return none }
   var walk = Walk { end, position: @now.position(end), planned, routes }
   @walk_back(edit walk)
-  walk.blame(:calendar, @days_lost(walk.planned, planned))
+
+  // A new link can lead back to something that used to come later.
+  is_reversed = walk.planned.day_in(@original) > planned.day_in(@original)
+  walk.blame(if is_reversed { :days_counted } else { :calendar }, @days_lost(walk.planned, planned))
   walk.net_days_off()
   causes = walk.causes.map((reason, cost) => Cause { reason, days: cost }).reversed()
   Delay {
@@ -207,8 +216,8 @@ fn Comparison.step(self, edit walk: Walk, to: End) -> Int {
 fn Comparison.go_through(self, edit walk: Walk, to: End) {
   direction = Int(walk.end.edge) - Int(to.edge)
   growth = @step(edit walk, to)
-  was = @original.plan.tasks.get(to.id) else return walk.blame(:new_task(to.id), growth)
-  walk.blame(:length(to.id), direction * (@now.plan.tasks[to.id].length - was.length))
+  if @is_new(to.id) { return walk.blame(:new_task(to.id), growth) }
+  walk.blame(:length(to.id), direction * @growth(to.id))
   walk.blame(:days_off_during(to.id), direction * days_past_length(@now, to.id))
   walk.blame(:reopened(to.id), -direction * days_past_length(@original, to.id))
 }

@@ -1,5 +1,5 @@
 import ./helpers {
-  FewDays, Step, build, design, edited, generated_plan, link, manual, march, ship, small_plan,
+  FewDays, Step, all_delays, build, design, edited, generated_plan, link, manual, march, ship, small_plan,
   working_days,
 }
 import ./plan { Plan }
@@ -265,7 +265,7 @@ test "causes add up, and name only what really changed" (first: List<Step>, then
           and was.links.into(follower).any(it => it.from.id == leader and not now.links.all.has(it))
           and now.links.followers(leader).has(follower) == (cause.reason is :changed_link(_, _))
         :project_start => if cause.days > 0 { now.start > was.start } else { now.start < was.start }
-        :calendar => now.calendar != was.calendar
+        :calendar | :days_counted => now.calendar != was.calendar
         :days_off_during(id) => now.tasks[id].finished is some(worked)
           and cause.days.abs()
             <= (working_days(now, worked.start, worked.end) - now.tasks[id].length).abs()
@@ -321,11 +321,6 @@ test "each task on a route is charged with just its own days" (
       expect charged == own
     }
   }
-}
-
-fn all_delays(comparison: Comparison) -> List<Delay> {
-  delays = comparison.now.rows.map((id, _) => comparison.delay(id)) + [comparison.finish_delay()]
-  delays.filter_map(delay => delay)
 }
 
 // Pulls a task back a day at a time, until a link, the project's start or its original stops it.

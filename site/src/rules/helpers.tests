@@ -1,6 +1,7 @@
 import time { Date }
 import ./calendar { Calendar, Week }
 import ./days { Day }
+import ./delays { Comparison, Delay }
 import ./links { Edge, End, Lag, Link, TaskId }
 import ./plan { Plan }
 import ./tasks { FixedDate, Promise }
@@ -96,4 +97,10 @@ fn take_step(edit plan: Plan, step: Step) {
     :week(week) => plan.set_calendar(Calendar { ..plan.calendar, week })
     :start(day) => plan.set_start(march(day))
   }
+}
+
+// The causes of each late task, and then of the finish.
+pub fn all_delays(comparison: Comparison) -> List<Delay> {
+  delays = comparison.now.rows.map((id, _) => comparison.delay(id)) + [comparison.finish_delay()]
+  delays.filter_map(delay => delay)
 }
