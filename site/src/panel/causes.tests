@@ -1,6 +1,6 @@
 import ../rules/delays { Comparison }
 import ../rules/helpers {
-  Step, all_delays, build, design, generated_plan, link, manual, march, ship, small_plan,
+  History, all_delays, build, design, link, manual, march, ship, small_plan,
 }
 import ../rules/links { TaskId }
 import ../rules/schedule { Schedule }
@@ -167,8 +167,8 @@ test "days off that change while a task waits for a later one are called what th
     == ["There are fewer days off, so more days count as late +2", waits]
 }
 
-test "each line says which way a change really went" (first: List<Step>, then: List<Step>) {
-  (was, now) = (generated_plan(first), generated_plan(first + then))
+test "each line says which way a change really went" (history: History) {
+  (was, now) = history.plans()
   comparison = Comparison { now: Schedule(now), original: Schedule(was) }
   for cause in all_delays(comparison).flat_map(delay => delay.causes) {
     line = describe(cause, comparison)

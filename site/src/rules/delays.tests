@@ -1,5 +1,5 @@
 import ./helpers {
-  FewDays, Step, all_delays, build, design, edited, generated_plan, link, manual, march, ship, small_plan,
+  FewDays, History, Step, all_delays, build, design, edited, link, manual, march, ship, small_plan,
   working_days,
 }
 import ./plan { Plan }
@@ -237,8 +237,8 @@ test "a task that's reopened, and then has to skip a holiday, isn't called longe
   expect causes(plan, original) == [(:reopened(build), 1)]
 }
 
-test "a holiday after all the work changes no cause" (first: List<Step>, then: List<Step>) {
-  (was, now) = (generated_plan(first), generated_plan(first + then))
+test "a holiday after all the work changes no cause" (history: History) {
+  (was, now) = history.plans()
   end = max(Schedule(was).extent().end, Schedule(now).extent().end)
   var changed = copy now
   day = now.calendar.day_of(now.calendar.workday(end))
@@ -246,8 +246,8 @@ test "a holiday after all the work changes no cause" (first: List<Step>, then: L
   expect all_delays(compared(changed, was)) == all_delays(compared(now, was))
 }
 
-test "causes add up, and name only what really changed" (first: List<Step>, then: List<Step>) {
-  (was, now) = (generated_plan(first), generated_plan(first + then))
+test "causes add up, and name only what really changed" (history: History) {
+  (was, now) = history.plans()
   for delay in all_delays(compared(now, was)) {
     Delay { days, causes, .. } = delay
     expect causes.sum(cause => cause.days) == days
@@ -280,8 +280,8 @@ test "causes add up, and name only what really changed" (first: List<Step>, then
   }
 }
 
-test "a drag adds its own days, and leaves the other causes" (first: List<Step>, then: List<Step>) {
-  (was, now) = (generated_plan(first), generated_plan(first + then))
+test "a drag adds its own days, and leaves the other causes" (history: History) {
+  (was, now) = history.plans()
   before = compared(now, was)
   for id, row in before.now.rows {
     delay = before.delay(id) else continue
@@ -307,11 +307,9 @@ fn has_swapped_tasks(was: Plan, now: Plan) -> Bool {
   }))
 }
 
-test "each task on a route is charged with just its own days" (
-  first: List<Step>,
-  then: List<Step>,
-) {
-  comparison = compared(generated_plan(first + then), generated_plan(first))
+test "each task on a route is charged with just its own days" (history: History) {
+  (was, now) = history.plans()
+  comparison = compared(now, was)
   for delay in all_delays(comparison) {
     for id, task in comparison.now.plan.tasks {
       charged = delay.causes
@@ -343,8 +341,8 @@ fn days_to_pull_back(comparison: Comparison, id: TaskId) -> Int {
   }
 }
 
-test "ticking every task changes no task's causes" (first: List<Step>, then: List<Step>) {
-  (was, now) = (generated_plan(first), generated_plan(first + then))
+test "ticking every task changes no task's causes" (history: History) {
+  (was, now) = history.plans()
   var ticked = copy now
   for id, task in now.tasks {
     if not task.is_finished() { ticked.finish(id) }

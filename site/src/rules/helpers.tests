@@ -1,3 +1,4 @@
+import random { Rng }
 import time { Date }
 import ./calendar { Calendar, Week }
 import ./days { Day }
@@ -57,12 +58,16 @@ pub type Step =
   | unlink(FewIds)
   | relink(FewIds, Edge, Edge, lag: FewDays)
   | shift(FewIds, FewDays)
+  | release(FewIds)
   | stretch(FewIds, FewDays)
+  | length(FewIds, FewDays)
   | fix(FewIds, Promise, FewDays)
+  | unfix(FewIds)
   | finish(FewIds)
   | reopen(FewIds)
   | remove(FewIds)
   | holiday(FewDays)
+  | drop_holiday
   | week(Week)
   | start(FewDays)
 
@@ -88,15 +93,58 @@ fn take_step(edit plan: Plan, step: Step) {
       plan.link(link(was.from.id, id, lag - 3, from, to))
     }
     :shift(id, days) => plan.shift(id, days - 5)
+    :release(id) => plan.release(id)
     :stretch(id, length) => plan.stretch(id, length)
+    :length(id, length) => plan.set_length(id, length)
     :fix(id, promise, day) => plan.set_fixed_date(id, FixedDate { promise, day: march(day) })
+    :unfix(id) => plan.set_fixed_date(id, none)
     :finish(id) => plan.finish(id)
     :reopen(id) => plan.reopen(id)
     :remove(id) => plan.remove(id)
     :holiday(day) => plan.set_calendar(plan.calendar.with_holiday(march(day), "Holiday"))
+    :drop_holiday => {
+      day = plan.calendar.holidays.keys().first() else return
+      plan.set_calendar(plan.calendar.without_holiday(day))
+    }
     :week(week) => plan.set_calendar(Calendar { ..plan.calendar, week })
     :start(day) => plan.set_start(march(day))
   }
+}
+
+pub data History { first: List<Step>, then: List<Step>, seed: u64 }
+
+// An original, and the plan that it became. A test that calls this runs with two such pairs.
+pub fn History.plans(self) -> (Plan, Plan) {
+  if each(false, true) { return tangled_plans(@seed +% u64(@first.size * 1000 + @then.size)) }
+  (generated_plan(@first), generated_plan(@first + @then))
+}
+
+// Generated steps seldom put several unusual links on one route, so these plans begin with many.
+pub fn tangled_plans(seed: u64) -> (Plan, Plan) {
+  var rng = random.new(seed)
+  var first = List.filled_by(2, _ => Step.add(rng.below(7)))
+  for _ in 0..8 { first.push(random_link_step(edit rng)) }
+  for _ in 0..rng.below(8) { first.push(random_step(edit rng)) }
+  then = List.filled_by(1 + rng.below(12), _ => random_step(edit rng))
+  (generated_plan(first), generated_plan(first + then))
+}
+
+fn random_link_step(edit rng: Rng) -> Step {
+  (id, other, lag) = (1 + rng.below(7), 1 + rng.below(7), rng.below(8))
+  (from, to) = (Edge.all[rng.below(2)], Edge.all[rng.below(2)])
+  if rng.chance(0.3) { :relink(id, from, to, lag) } else { :join(id, from, other, to, lag) }
+}
+
+fn random_step(edit rng: Rng) -> Step {
+  if rng.chance(0.2) { return random_link_step(edit rng) }
+  (id, length, day) = (1 + rng.below(7), rng.below(9), rng.below(21))
+  week = Calendar {}.with_weekday_toggled(rng.below(7))?.week else panic("four days are left")
+  steps: List<Step> = [
+    :add(length), :unlink(id), :shift(id, day), :release(id), :stretch(id, length),
+    :length(id, length), :fix(id, :starts_on, day), :fix(id, :due_by, day), :unfix(id), :finish(id), :reopen(id),
+    :remove(id), :holiday(day), :drop_holiday, :week(week), :start(length),
+  ]
+  steps[rng.below(steps.size)]
 }
 
 // The causes of each late task, and then of the finish.
