@@ -47,9 +47,10 @@ The causes of a delay add up to it, and name only what really changed. They come
 - A task can start later without being moved: by becoming a milestone, or by being unticked after the original had it finished. Each has a line that says so.
 - Days that the original left between a task and its links are slack, and so are those that it had to spare before the finish. They're counted first, even if the task that they ran beside has been deleted.
 - Days won back by deleting a task, or by removing or changing a link, have a line that names it. The list of late tasks shows these lines too, under what cost days.
-- Where a delay falls on days that other work was going to take anyway, as when a new task is linked beside an old one, it "runs alongside other work".
+- Such a cut wins back at most the days by which its two sides have come closer. But where the trace leads into the same task that it did, deleted tasks can win back all that they took, and a link all that's left.
+- Where a delay falls on days that other work was going to take anyway, as when a new task is linked beside an old one or overlaps its follower, it "runs alongside other work".
 - "There are more days off", or fewer, counts the working days that have been lost or gained between the original's dates for the two ends of the trace. A milestone's own day counts too, if a date holds it there. If a new link leads back to something that used to come later, the line says that those days do or don't count as late.
-- A finished task keeps its dates when the days off during it change. Those days come off that line, and any more have a line that names the task. If it's then unticked, they go under "was reopened".
+- A finished task keeps its dates when the days off during it change. Those days come off that line, from the last such task back, and any more have a line that names the task. If it's then unticked, they go under "was reopened".
 
 There are limits to what a comparison can tell:
 

@@ -139,6 +139,25 @@ test "a new task beside one that's still there owes nothing to slack, or to a de
   expect lines(plan) == ["“Buy in” was added +6", "Some of it runs alongside other work −5"]
 }
 
+test "new tasks owe nothing to the slack of a task that has nothing to do with them" {
+  var original = small_plan()
+  if each(true, false) { original.add("Tidy up", 1) }
+  var plan = copy original
+  buy_in(edit plan, 12, [], [])
+  expect lines(plan, original)
+    == ["“Buy in” was added +12", "Some of it runs alongside other work −10"]
+}
+
+test "the overlap of two new tasks at the end isn't slack" {
+  var original = small_plan()
+  if each(true, false) { original.add("Tidy up", 1) }
+  var plan = copy original
+  added = buy_in(edit plan, 4, [ship], [])
+  plan.link(link(added, plan.add("Fit", 3), lag: -2))
+  expect lines(plan, original)
+    == ["“Buy in” was added +4", "“Fit” was added +3", "Some of it runs alongside other work −2"]
+}
+
 test "a task that's pushed by its finish is called shorter or longer by its length" {
   var original = small_plan()
   original.link(link(build, manual, to: :finish))

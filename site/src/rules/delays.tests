@@ -211,7 +211,10 @@ test "a holiday that's added inside a finished task isn't called fewer days off"
   expect causes(plan) == [(:length(design), 10), (:days_off_during(build), -1)]
 
   // Of two such holidays, one is set against a third that did cost a day.
-  for day in [2, 23] { plan.set_calendar(plan.calendar.with_holiday(march(day), "Fair")) }
+  for day in [2, 23] {
+    plan.set_calendar(plan.calendar.with_holiday(march(day), "Fair"))
+  }
+
   plan.set_length(design, 12)
   expect causes(plan) == [(:length(design), 9), (:days_off_during(build), -1)]
 }
@@ -244,6 +247,28 @@ test "a holiday after all the work changes no cause" (history: History) {
   day = now.calendar.day_of(now.calendar.workday(end))
   changed.set_calendar(now.calendar.with_holiday(day, "Afterward"))
   expect all_delays(compared(changed, was)) == all_delays(compared(now, was))
+}
+
+test "an unlinked task that isn't late or last changes no cause" (history: History) {
+  (was, now) = history.plans()
+  bystander = 30 + history.first.size + history.then.size  // Neither plan has got to this id.
+  beside = compared(with_bystander(now, bystander), with_bystander(was, bystander))
+  for schedule in [beside.now, beside.original] {
+    if schedule.rows[bystander].is_critical { return }
+  }
+
+  alone = compared(now, was)
+  expect beside.finish_delay() == alone.finish_delay()
+  expect now.tasks.all((id, _) => beside.delay(id) == alone.delay(id))
+}
+
+fn with_bystander(take plan: Plan, bystander: TaskId) -> Plan {
+  loop {
+    id = plan.add("Bystander", 1)
+    if id == bystander { return plan }
+    if id > bystander { panic("the plan has used the bystander's id") }
+    plan.remove(id)
+  }
 }
 
 test "causes add up, and name only what really changed" (history: History) {

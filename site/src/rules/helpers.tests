@@ -115,7 +115,10 @@ pub data History { first: List<Step>, then: List<Step>, seed: u64 }
 
 // An original, and the plan that it became. A test that calls this runs with two such pairs.
 pub fn History.plans(self) -> (Plan, Plan) {
-  if each(false, true) { return tangled_plans(@seed +% u64(@first.size * 1000 + @then.size)) }
+  if each(false, true) {
+    return tangled_plans(@seed +% u64(@first.size * 1000 + @then.size))
+  }
+
   (generated_plan(@first), generated_plan(@first + @then))
 }
 
@@ -140,9 +143,22 @@ fn random_step(edit rng: Rng) -> Step {
   (id, length, day) = (1 + rng.below(7), rng.below(9), rng.below(21))
   week = Calendar {}.with_weekday_toggled(rng.below(7))?.week else panic("four days are left")
   steps: List<Step> = [
-    :add(length), :unlink(id), :shift(id, day), :release(id), :stretch(id, length),
-    :length(id, length), :fix(id, :starts_on, day), :fix(id, :due_by, day), :unfix(id), :finish(id), :reopen(id),
-    :remove(id), :holiday(day), :drop_holiday, :week(week), :start(length),
+    :add(length),
+    :unlink(id),
+    :shift(id, day),
+    :release(id),
+    :stretch(id, length),
+    :length(id, length),
+    :fix(id, :starts_on, day),
+    :fix(id, :due_by, day),
+    :unfix(id),
+    :finish(id),
+    :reopen(id),
+    :remove(id),
+    :holiday(day),
+    :drop_holiday,
+    :week(week),
+    :start(length),
   ]
   steps[rng.below(steps.size)]
 }

@@ -32,7 +32,7 @@ pub fn days_between(schedule: Schedule, from: Point, to: Point) -> Int {
 }
 
 // A link of the original, or the way from the project's start to a first task, or from a last task
-// to the project's finish.
+// to the project's finish. It's lost if its link has changed, or the task that it leads to is gone.
 data Hop { from: Point, to: Point, play: Int, is_lost: Bool = false }
 
 pub type Route { hops: List<Hop> }
@@ -55,7 +55,7 @@ pub fn Route.cuts(self, now: Plan) -> List<Cut> {
       edit cut = cuts[cuts.size - 1]
       cut.deleted.push(id)
       (cut.to, cut.play) = (hop.to, cut.play + hop.play)
-    } else if hop.is_lost or deleted_task(hop.to, now) is not none {
+    } else if hop.is_lost {
       cuts.push(Cut { from: hop.from, to: hop.to, play: hop.play })
     }
   }
@@ -80,7 +80,8 @@ pub fn Routes.new(original: Schedule, now: Plan) -> Routes {
   for id, start in original.timing.starts {
     play = start - original.first_start(id)
     if play > 0 and led.has(id) { continue }
-    hops.push(Hop { from: :project_start, to: :end(End { id, edge: :start }), play })
+    to = Point.end(End { id, edge: :start })
+    hops.push(Hop { from: :project_start, to, play, is_lost: not now.tasks.has(id) })
   }
 
   for link in links {
@@ -104,7 +105,19 @@ pub fn Routes.tightest(self, from: Point, to: Point) -> Route? { tightest_among(
 // The tightest of the routes that have lost all their links.
 pub fn Routes.tightest_lost(self, from: Point, to: Point) -> Route? {
   lost = @hops.filter(hop => hop.is_lost or hop.from is :project_start or hop.to is :project_finish)
-  tightest_among(lost, from, to)
+  if from.task() is not none or to.task() is not none { return tightest_among(lost, from, to) }
+
+  // A task that's still there isn't such a route all by itself, so a lost hop has to lead to it.
+  reached = Set.of(lost.filter(hop => hop.is_lost).map(hop => hop.to.task()))
+  lasts = lost.filter(hop => hop.to is :project_finish and reached.has(hop.from.task()))
+  routes = lasts.filter_map(last => tightest_among(leading_to(last, lost) + [last], from, to))
+  routes.min_by(route => route.play())
+}
+
+fn leading_to(last: Hop, hops: [Hop]) -> List<Hop> {
+  hops.filter(
+    hop => hop.is_lost or (hop.from is :project_start and hop.to.task() != last.from.task())
+  )
 }
 
 // The last hop of the best route so far to some task, and the play on all of that route.

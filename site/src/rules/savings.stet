@@ -20,6 +20,7 @@ fn Comparison.shortcut(self, routes: Routes, from: Point, to: Point, days: Int) 
 
 // The slack that the original had between two points, and the cuts there, from the last.
 fn Comparison.skipped(self, routes: Routes, from: Point, to: Point) -> (Int, List<Cut>) {
+  if from == to { return (0, []) }  // A new task overlaps its follower.
   if (routes.tightest_lost(from, to) else routes.tightest(from, to)) is some(route) {
     return (route.play(), route.cuts(@now.plan).reversed())
   }
