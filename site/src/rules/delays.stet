@@ -1,9 +1,11 @@
 // Compares a schedule with the original, and traces each delay back to what caused it.
+import ./calendar { Calendar, number_of }
 import ./links { End, Link, TaskId }
-import ./routes { Cut, Point, Routes, days_between }
-import ./schedule { Schedule }
+import ./routes { Cut, Point, Routes, days_between, place_of }
+import ./schedule { Schedule, ends_are_numbered }
 import ./tasks { Task }
 
+part delays_proofs
 part savings
 
 pub type Reason =
@@ -35,23 +37,47 @@ pub fn Cause.is_won_back(self) -> Bool {
   @days < 0 and @reason is :deleted(_) | :lag(_) | :changed_link(_, _) | :removed_link(_, _)
 }
 
-pub data Delay {
-  days: Int,
-  causes: List<Cause>,  // These add up to `days`.
-  route: List<TaskId>,  // The tasks that passed the delay on, from the first.
+pub type Delay {
+  pub readonly days: Int,
+  pub readonly causes: List<Cause>,
+  pub readonly route: List<TaskId>,  // The tasks that passed the delay on, from the first.
 }
+  // Each cause is measured by itself, and none takes what's left over.
+  claim @days > 0 and total(@causes) == @days
+
+spec fn total(causes: [Cause]) -> Int { causes.sum(cause => cause.days) }
 
 pub data Comparison { now: Schedule, original: Schedule }
 
+spec fn days_from(calendar: Calendar, day: Int, later: Int) -> Int {
+  number_of(calendar, later) - number_of(calendar, day)
+}
+
 // The working days by which a task finishes later than it did. A new task has none.
 pub fn Comparison.slip(self, id: TaskId) -> Int? {
+  claim if @original.rows.get(id) is some(was) {
+    if @now.rows.get(id) is some(now) {
+      result == days_from(@now.plan.calendar, was.span.end, now.span.end)
+    }
+  } else {
+    result is none
+  }
+
+  proof if @now.rows.has(id) { ends_are_numbered(@now, id) }
   end = End { id, edge: :finish }
   @lateness(end, try @original_day(end))
 }
 
 // The working days by which the project finishes later than it did.
 pub fn Comparison.finish_slip(self) -> Int? {
+  claim if @original.finish_day() is some(was) and @now.finish_day() is some(now) {
+    result == days_from(@now.plan.calendar, was + 1, now + 1)
+  } else {
+    result is none
+  }
+
   last = try @now.last_row()
+  proof ends_are_numbered(@now, last.id)
   @lateness(End { id: last.id, edge: :finish }, (try @original.last_row()).span.end)
 }
 
@@ -60,10 +86,17 @@ pub fn Comparison.growth(self, id: TaskId) -> Int {
   @now.plan.tasks[id].length - @original.plan.tasks[id].length
 }
 
+// There's a delay just when the slip is above zero, and it's of that many days.
+spec fn explains(delay: Delay?, slip: Int?) -> Bool {
+  if slip is some(days) and days > 0 { delay?.days == days } else { delay is none }
+}
+
 // Why a task finishes late, if it does.
 pub fn Comparison.delay(self, id: TaskId) -> Delay? { @task_delay(id, @routes()) }
 
 fn Comparison.task_delay(self, id: TaskId, routes: Routes) -> Delay? {
+  claim explains(result, @slip(id))
+
   if @is_new(id) { none } else { @trace(id, :end(End { id, edge: :finish }), routes) }
 }
 
@@ -80,6 +113,8 @@ pub fn Comparison.late_tasks(self) -> Map<List<Cause>, List<TaskId>> {
 
 // Why the project finishes late, if it does.
 pub fn Comparison.finish_delay(self) -> Delay? {
+  claim explains(result, @finish_slip())
+
   if @original.rows.is_empty() { return none }
   @trace((try @now.last_row()).id, :project_finish, @routes())
 }
@@ -97,15 +132,21 @@ data Walk {
 }
 
 fn Walk.blame(edit self, reason: Reason, days: Int) {
+  claim has_blamed(old self, self, days)
+
   if days != 0 { @causes.get_or_insert(reason, 0) += days }
 }
 
 fn Walk.credit(edit self, take savings: List<Cause>) {
+  claim has_blamed(old self, self, total(old savings))
+
   for saving in savings { @blame(saving.reason, saving.days) }
 }
 
 // A finished task isn't moved by the days off in it, so those come off the calendar's line.
 fn Walk.net_days_off(edit self) {
+  claim has_blamed(old self, self, 0)
+
   for id in copy @route {
     lost = @causes.get(:calendar) else 0
     during = @causes.get(:days_off_during(id)) else 0
@@ -116,6 +157,10 @@ fn Walk.net_days_off(edit self) {
 }
 
 fn Comparison.trace(self, id: TaskId, planned: Point, routes: Routes) -> Delay? {
+  proved require planned == :project_finish or planned == :end(End { id, edge: :finish })
+  spec late = @lateness(End { id, edge: :finish }, planned.day_in(@original))
+  claim if late > 0 { result?.days == late } else { result is none }
+
   end = End { id, edge: :finish }
   days = @lateness(end, planned.day_in(@original))
   if days <= 0 { return none }
@@ -126,14 +171,20 @@ fn Comparison.trace(self, id: TaskId, planned: Point, routes: Routes) -> Delay? 
   is_reversed = walk.planned.day_in(@original) > planned.day_in(@original)
   walk.blame(if is_reversed { :days_counted } else { :calendar }, @days_lost(walk.planned, planned))
   walk.net_days_off()
-  causes = walk.causes.map((reason, cost) => Cause { reason, days: cost }).reversed()
-  Delay {
-    days,
-    causes: causes
-      .filter(cause => cause.days != 0)
-      .sorted_by(cause => (cause.days < 0, cause.reason == :slack)),
-    route: walk.route.reversed(),
-  }
+  Delay { days, causes: walk.listed_causes(), route: walk.route.reversed() }
+}
+
+// What cost days comes first, from the earliest, and slack comes last.
+fn Walk.listed_causes(self) -> List<Cause> {
+  claim total(result) == blamed(self)
+
+  causes = @causes.map((reason, cost) => Cause { reason, days: cost })
+  prove causes.map(cause => cause.days) == @causes.values()
+  prove total(causes) == blamed(self)
+  found = causes.reversed().filter(cause => cause.days != 0)
+  prove total(causes.reversed()) == blamed(self)
+  prove total(found) == blamed(self)
+  found.sorted_by(cause => (cause.days < 0, cause.reason == :slack))
 }
 
 // How many fewer working days there are now, between the dates that two points had in the original.
@@ -145,10 +196,20 @@ fn Comparison.days_lost(self, from: Point, to: Point) -> Int {
 
 // Goes on until it reaches something that isn't late, or a task that no link is pushing.
 fn Comparison.walk_back(self, edit walk: Walk) {
+  proved require walk.position == place_of(@now, :end(walk.end))
+  proved require @is_new(walk.end.id)
+    or place_of(@original, :end(walk.end)) <= place_of(@original, walk.planned)
+  claim blamed(walk)
+    == balance(@original, old walk)
+      + place_of(@original, walk.planned)
+      - number_of(@now.plan.calendar, walk.planned.day_in(@original))
+
   goal = copy walk.planned
   spare = -@step(edit walk, copy walk.end)
   walk.credit(@shortcut(walk.routes, walk.planned, goal, spare))
   while @goes_on(walk) {
+    invariant balance(@original, walk) == balance(@original, old walk) and is_on_its_end(self, walk)
+
     id = walk.end.id
     walk.route.push(id)
     links = @now.plan.links.into(id)
@@ -165,6 +226,11 @@ fn Comparison.walk_back(self, edit walk: Walk) {
 
 // The working day from which a task's start is traced back. Any days after it are the task's own.
 fn Comparison.traced_start(self, id: TaskId, links: [Link]) -> Int {
+  proved require every link in links { link.to.id == id }
+  claim if @is_new(id) {
+    result == @now.first_start(id) or any link in links { @now.start_after(link) == result }
+  }
+
   start = @now.timing.starts[id]
 
   // This is what put it there, even if it's finished and something else has since passed it.
@@ -177,6 +243,11 @@ fn Comparison.traced_start(self, id: TaskId, links: [Link]) -> Int {
 
 // Blames a task for its days after `start`, and goes on as if it stood there.
 fn Comparison.take_own_days(self, edit walk: Walk, start: Int) {
+  claim balance(@original, walk) == balance(@original, old walk)
+  claim walk.end == old walk.end and walk.planned == old walk.planned
+  claim walk.position
+    == old walk.position - place_of(@now, :end(End { id: walk.end.id, edge: :start })) + start
+
   id = walk.end.id
   own = @now.timing.starts[id] - start
   walk.position -= own
@@ -205,6 +276,10 @@ fn Comparison.unmoved_reason(self, id: TaskId) -> Reason {
 
 // Moves the walk to another end, and returns how much further back that is than it used to be.
 fn Comparison.step(self, edit walk: Walk, to: End) -> Int {
+  claim balance(@original, walk) + result == balance(@original, old walk)
+  claim walk.end == to and is_on_its_end(self, walk) and blamed(walk) == blamed(old walk)
+  claim if @is_new(to.id) { walk.planned == old walk.planned }
+
   planned = if @is_new(to.id) { walk.planned } else { Point.end(to) }
   was = days_between(@original, planned, walk.planned)
   distance = walk.position - @now.position(to)
@@ -214,6 +289,10 @@ fn Comparison.step(self, edit walk: Walk, to: End) -> Int {
 
 // Moves the walk to an end of the task that it's on.
 fn Comparison.go_through(self, edit walk: Walk, to: End) {
+  proved require is_on_its_end(self, walk) and to.id == walk.end.id
+  claim balance(@original, walk) == balance(@original, old walk)
+  claim walk.end == to and is_on_its_end(self, walk)
+
   direction = Int(walk.end.edge) - Int(to.edge)
   growth = @step(edit walk, to)
   if @is_new(to.id) { return walk.blame(:new_task(to.id), growth) }
@@ -228,6 +307,8 @@ fn days_past_length(schedule: Schedule, id: TaskId) -> Int {
 }
 
 fn Comparison.cross(self, edit walk: Walk, link: Link) {
+  claim balance(@original, walk) == balance(@original, old walk) and is_on_its_end(self, walk)
+
   follower = copy walk.planned
   var growth = @step(edit walk, link.from)
   kept = @original_link(link)
@@ -247,6 +328,12 @@ fn Comparison.cross(self, edit walk: Walk, link: Link) {
 
 // Of the links that would put a task at `start`, the one that had least play in the original.
 fn Comparison.link_putting(self, links: [Link], start: Int) -> Link? {
+  claim if result is some(link) {
+    links.has(link)
+  } else {
+    every link in links { @now.start_after(link) != start }
+  }
+
   tight = links.filter(link => @now.start_after(link) == start)
   tight.min_by(link => @original_link(link).map(was => @original.play_in(was)) else Int.max_value())
 }
@@ -254,6 +341,12 @@ fn Comparison.link_putting(self, links: [Link], start: Int) -> Link? {
 // Accounts for the days that are left where a walk stops. A task that's new, or still late, has
 // been traced to the project's start.
 fn Comparison.stop(self, edit walk: Walk) {
+  proved require if @is_new(walk.end.id) { walk.position == @now.first_start(walk.end.id) }
+  claim blamed(walk)
+    == balance(@original, old walk)
+      + place_of(@original, walk.planned)
+      - number_of(@now.plan.calendar, walk.planned.day_in(@original))
+
   (id, days) = (walk.end.id, @days_left(walk))
   put_off = Point.project_start.position_in(@now) - @now.plan.calendar.workday(@original.plan.start)
   if @is_new(id) {

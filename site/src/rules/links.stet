@@ -51,6 +51,8 @@ pub fn Links.new() -> Links { Links {} }
 
 // The links into a task, in an order that doesn't depend on when they were made.
 pub fn Links.into(self, id: TaskId) -> List<Link> {
+  claim every link in result { link.to.id == id }
+
   links = @all.filter(link => link.to.id == id)
   links.sorted_by(link => (link.from.id, Int(link.from.edge), Int(link.to.edge)))
 }

@@ -1,7 +1,8 @@
 // The routes that ran through the original plan, and where later edits have cut them.
+import ./calendar { number_of }
 import ./links { End, Link, TaskId }
 import ./plan { Plan }
-import ./schedule { Schedule }
+import ./schedule { Schedule, ends_are_numbered, finish_is_numbered }
 
 pub type Point = project_start | end(End) | project_finish
 
@@ -9,17 +10,41 @@ pub fn Point.task(self) -> TaskId? {
   if self is :end(end) { end.id } else { none }
 }
 
+pub spec fn place_of(schedule: Schedule, point: Point) -> Int {
+  match point {
+    :project_start => number_of(schedule.plan.calendar, schedule.plan.start)
+    :end(end) => {
+      start = schedule.timing.starts.get(end.id) else 0
+      length = schedule.timing.network.nodes.get(end.id)?.length else 0
+      if end.edge == :finish { start + length } else { start }
+    }
+    :project_finish => schedule.timing.finish
+  }
+}
+
 // The day at whose beginning a point is.
 pub fn Point.day_in(self, schedule: Schedule) -> Int {
+  claim number_of(schedule.plan.calendar, result) == place_of(schedule, self)
+
   match self {
     :project_start => schedule.plan.start
-    :end(end) => schedule.rows[end.id].day_at(end.edge)
-    :project_finish => schedule.last_row()?.span.end else panic("an empty plan has no finish")
+    :end(end) => {
+      day = schedule.rows[end.id].day_at(end.edge)
+      proof ends_are_numbered(schedule, end.id)
+      day
+    }
+    :project_finish => {
+      last = schedule.finish_day() else panic("an empty plan has no finish")
+      proof finish_is_numbered(schedule, last)
+      last + 1
+    }
   }
 }
 
 // The working day at which a point falls.
 pub fn Point.position_in(self, schedule: Schedule) -> Int {
+  claim result == place_of(schedule, self)
+
   match self {
     :project_start => schedule.plan.calendar.workday(schedule.plan.start)
     :end(end) => schedule.position(end)

@@ -4,6 +4,8 @@ part of delays
 // Why a walk's end is `days` nearer the project's start than it was. Any days that weren't won back
 // by a cut go to `otherwise`.
 fn Comparison.head_start(self, walk: Walk, days: Int, otherwise: Reason) -> List<Cause> {
+  claim total(result) == -max(days, 0)
+
   if days <= 0 { return [] }
   cuts = @cuts_before(walk.routes, walk.planned)
   share_out(days, cuts.map(cut => (@cut_reason(cut), @days_closed(cut))), otherwise)
@@ -12,6 +14,8 @@ fn Comparison.head_start(self, walk: Walk, days: Int, otherwise: Reason) -> List
 // Why a way from one point to another, which the original didn't have, can skip `days` of those
 // that the original had between them.
 fn Comparison.shortcut(self, routes: Routes, from: Point, to: Point, days: Int) -> List<Cause> {
+  claim total(result) == -max(days, 0)
+
   if days <= 0 { return [] }
   (slack, cuts) = @skipped(routes, from, to)
   offers = cuts.map(cut => (@cut_reason(cut), @days_freed(cut, from, to) else days))
@@ -69,8 +73,12 @@ fn Comparison.cut_reason(self, cut: Cut) -> Reason {
 
 // Credits each reason in turn with up to the days that it offers, and `otherwise` with the rest.
 fn share_out(days: Int, offers: [(Reason, Int)], otherwise: Reason) -> List<Cause> {
+  claim total(result) == -days
+
   var savings = List<Cause>(), left = days
   for (reason, most) in offers {
+    invariant total(savings) == left - days
+
     share = most.clamp(0, left)
     savings.push(Cause { reason, days: -share })
     left -= share

@@ -69,6 +69,12 @@ fn row_of(plan: Plan, timing: Timing, id: TaskId) -> Row {
 
 // The row that ends last. Of several that end together, it's one that controls the finish.
 pub fn Schedule.last_row(self) -> Row? {
+  claim if result is some(row) {
+    @rows.get(row.id) == row and is_finish_day(self, row.span.end - 1)
+  } else {
+    @rows.is_empty()
+  }
+
   @rows.values().max_by(row => (row.span.end, row.is_critical, row.span.start))
 }
 
