@@ -1,6 +1,7 @@
 import ../rules/delays { Comparison }
 import ../rules/helpers {
-  History, all_delays, build, design, link, manual, march, ship, small_plan,
+  History, all_delays, build, design, enough_seeds, link, manual, march, ship, small_plan,
+  tangled_plans,
 }
 import ../rules/links { TaskId }
 import ../rules/schedule { Schedule }
@@ -10,7 +11,11 @@ import ../rules/tasks { Length }
 fn lines(plan: Plan, original: Plan? = none, id: TaskId? = none) -> List<Text> {
   comparison = Comparison { now: Schedule(plan), original: Schedule(original else small_plan()) }
   delay = if id is some(task) { comparison.delay(task) } else { comparison.finish_delay() }
-  (delay else return []).causes.map(cause => "{describe(cause, comparison)} {signed(cause.days)}")
+  (delay else return []).causes.map(cause => line_of(cause, comparison))
+}
+
+fn line_of(cause: Cause, comparison: Comparison) -> Text {
+  "{describe(cause, comparison)} {signed(cause.days)}"
 }
 
 fn buy_in(edit plan: Plan, length: Length, after: [TaskId], before: [TaskId]) -> ignorable TaskId {
@@ -209,6 +214,52 @@ test "each line says which way a change really went" (history: History) {
       else => {}
     }
   }
+}
+
+// Otherwise a change to the generator could leave the generated tests with little to check.
+test "the tangled plans reach every kind of line" {
+  var missing: List<Text> = [
+    "” got longer +",
+    "” got shorter −",
+    "so starts later",
+    "so starts sooner",
+    "was added +",
+    "was added −",
+    "was deleted",
+    "were deleted",
+    "was moved later",
+    "later fixed start",
+    "is now a milestone",
+    "was reopened",
+    "without waiting",
+    "head start",
+    "now waits for",
+    "The wait after",
+    "was changed",
+    "was removed",
+    "project starts later",
+    "project starts sooner",
+    "more days off +",
+    "fewer days off −",
+    "after it was finished +",
+    "after it was finished −",
+    "don't count as late",
+    "more days count as late",
+    "alongside",
+    "Slack",
+  ]
+
+  for seed in 0..enough_seeds {
+    (was, now) = tangled_plans(u64(seed))
+    comparison = Comparison { now: Schedule(now), original: Schedule(was) }
+    for cause in all_delays(comparison).flat_map(delay => delay.causes) {
+      missing.retain(words => not line_of(cause, comparison).contains(words))
+    }
+
+    if missing.is_empty() { break }
+  }
+
+  expect missing == []
 }
 
 fn says_which_way(line: Str, was: Int, now: Int) -> Bool {

@@ -305,6 +305,49 @@ test "causes add up, and name only what really changed" (history: History) {
   }
 }
 
+// The scheduler says how much of a drag is taken up, so this doesn't depend on how it's traced.
+test "one drag is the whole cause, and slack is what doesn't get through" (
+  history: History,
+  pick: u8,
+  days: FewDays,
+) {
+  var (_, original) = history.plans()
+  for id in original.tasks.keys() { original.reopen(id) }
+  if original.tasks.is_empty() { return }
+  id = original.tasks.key_at(Int(pick) % original.tasks.size)
+  var plan = copy original
+  plan.shift(id, days)
+  for delay in all_delays(compared(plan, original)) {
+    expected = [(Reason.moved(id), Int(days)), (Reason.slack, delay.days - days)]
+    expect listed(delay) == expected.filter(line => line.1 != 0)
+  }
+}
+
+test "one holiday is the whole cause" (history: History, day: FewDays) {
+  var (_, original) = history.plans()
+  for id in original.tasks.keys() { original.reopen(id) }
+  var plan = copy original
+  plan.set_calendar(plan.calendar.with_holiday(march(day), "Fair"))
+  for delay in all_delays(compared(plan, original)) { expect listed(delay) == [(:calendar, 1)] }
+}
+
+test "a head start is just the days by which a task starts sooner" (lengths: [FewDays; 4]) {
+  var original = small_plan(), plan = small_plan()
+  for at, length in lengths {
+    original.set_length(at + 1, 21)
+    plan.set_length(at + 1, length + 1)
+  }
+
+  id = each(build, manual, ship)
+  plan.set_length(id, 100)
+  (was, now) = (Schedule(original).rows[id].span, Schedule(plan).rows[id].span)
+  expected = [
+    (Reason.length(id), 79),
+    (Reason.early(id), -working_days(plan, now.start, was.start)),
+  ]
+  expect listed(compared(plan, original).delay(id)) == expected.filter(line => line.1 != 0)
+}
+
 test "a drag adds its own days, and leaves the other causes" (history: History) {
   (was, now) = history.plans()
   before = compared(now, was)

@@ -122,45 +122,76 @@ pub fn History.plans(self) -> (Plan, Plan) {
   (generated_plan(@first), generated_plan(@first + @then))
 }
 
+// The seeds below this reach every kind of line, as a test in panel/causes.tests makes sure.
+pub const enough_seeds = 3000
+
 // Generated steps seldom put several unusual links on one route, so these plans begin with many.
+// Most of a plan's edits then keep to one theme, so that they meet one another.
 pub fn tangled_plans(seed: u64) -> (Plan, Plan) {
-  var rng = random.new(seed)
-  var first = List.filled_by(2, _ => Step.add(rng.below(7)))
-  for _ in 0..8 { first.push(random_link_step(edit rng)) }
-  for _ in 0..rng.below(8) { first.push(random_step(edit rng)) }
-  then = List.filled_by(1 + rng.below(12), _ => random_step(edit rng))
-  (generated_plan(first), generated_plan(first + then))
+  var rng = random.new(seed), plan = small_plan()
+  theme = Theme.all[rng.below(Theme.all.size)]
+  plan.set_start(march(rng.below(9)))
+  for _ in 0..rng.below(3) { plan.add("Added", rng.below(7)) }
+  for id in rng.sample([build, manual, ship], rng.below(4)) {
+    (from, to) = (Edge.all[rng.below(2)], Edge.all[rng.below(2)])
+    plan = edited(plan, [:relink(id, from, to, 3 + rng.below(9))])
+  }
+
+  for _ in 0..rng.below(10) { edit_at_random(edit plan, :links, edit rng) }
+  for _ in 0..rng.below(8) { edit_at_random(edit plan, theme, edit rng) }
+  original = copy plan
+  if rng.chance(0.5) { plan = edited(plan, [:shift(design, 15)]) }  // This makes most tasks late.
+  if rng.chance(0.25) { plan = edited(plan, [:holiday(rng.below(21))]) }
+  for _ in 0..=rng.below(12) { edit_at_random(edit plan, theme, edit rng) }
+  (original, plan)
 }
 
-fn random_link_step(edit rng: Rng) -> Step {
-  (id, other, lag) = (1 + rng.below(7), 1 + rng.below(7), rng.below(8))
+type Theme = links | tasks | lengths | starts | ticks
+
+fn edit_at_random(edit plan: Plan, theme: Theme, edit rng: Rng) {
+  id = rng.choice(plan.tasks.keys().filter(it => it <= 7)) else 1
+  (other, length, day, lag) = (1 + rng.below(7), rng.below(9), rng.below(21), rng.below(8))
   (from, to) = (Edge.all[rng.below(2)], Edge.all[rng.below(2)])
-  if rng.chance(0.3) { :relink(id, from, to, lag) } else { :join(id, from, other, to, lag) }
+  week = Calendar {}.with_weekday_toggled(rng.below(7))?.week else panic("four days are left")
+  steps: List<Step> = match if rng.chance(0.6) {
+    theme
+  } else {
+    Theme.all[rng.below(Theme.all.size)]
+  } {
+    :links => [
+      :join(id, from, other, to, lag),
+      :join(other, from, id, to, lag),
+      :relink(id, from, to, lag),
+      :unlink(id),
+    ]
+    :tasks => [:add(length), :remove(id), :length(id, day)]
+    :lengths => [
+      :length(id, length),
+      :length(id, day),
+      :stretch(id, length),
+      :relink(id, from, to, day),
+    ]
+    :starts => [
+      :shift(id, day),
+      :release(id),
+      :fix(id, Promise.all[rng.below(2)], day),
+      :unfix(id),
+      :start(length),
+    ]
+    :ticks => [:finish(id), :finish(other), :reopen(id), :holiday(day), :drop_holiday, :week(week)]
+  }
+
+  step = steps[rng.below(steps.size)]
+  take_step(edit plan, step) catch _ {}
+  if step is :add(_) { link_newest_task(edit plan, edit rng) }
 }
 
-fn random_step(edit rng: Rng) -> Step {
-  if rng.chance(0.2) { return random_link_step(edit rng) }
-  (id, length, day) = (1 + rng.below(7), rng.below(9), rng.below(21))
-  week = Calendar {}.with_weekday_toggled(rng.below(7))?.week else panic("four days are left")
-  steps: List<Step> = [
-    :add(length),
-    :unlink(id),
-    :shift(id, day),
-    :release(id),
-    :stretch(id, length),
-    :length(id, length),
-    :fix(id, :starts_on, day),
-    :fix(id, :due_by, day),
-    :unfix(id),
-    :finish(id),
-    :reopen(id),
-    :remove(id),
-    :holiday(day),
-    :drop_holiday,
-    :week(week),
-    :start(length),
-  ]
-  steps[rng.below(steps.size)]
+fn link_newest_task(edit plan: Plan, edit rng: Rng) {
+  id = plan.tasks.keys().max() else panic("a task was just added")
+  for (leader, follower) in [(rng.below(id), id), (id, rng.below(id))] {
+    (from, to) = (Edge.all[rng.below(2)], Edge.all[rng.below(2)])
+    plan.link(link(leader, follower, rng.below(8) - 3, from, to)) catch _ {}
+  }
 }
 
 // The causes of each late task, and then of the finish.

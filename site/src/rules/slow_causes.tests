@@ -1,8 +1,9 @@
 // A slow model of "How a delay is traced" in README.md. It works out each figure from the two
 // plans' bars, and calls none of the real trace. Where routes tie, it lists the bill for each.
 import ./delays { Comparison, Delay, Reason }
-import ./helpers { History, working_days }
+import ./helpers { History, enough_seeds, tangled_plans, working_days }
 import ./links { End, Link, TaskId }
+import ./plan { Plan }
 import ./routes { Point }
 import ./schedule { Schedule }
 import ./tasks { FixedDate }
@@ -12,7 +13,15 @@ import ./slow_routes {
 }
 
 test "every figure of every delay is one that a slow model gives" (history: History) {
-  (was, now) = history.plans()
+  expect_agreement(history.plans())
+}
+
+test "the model agrees on plans that have every kind of line" {
+  for seed in 0..enough_seeds { expect_agreement(tangled_plans(u64(seed))) }
+}
+
+fn expect_agreement(plans: (Plan, Plan)) {
+  (was, now) = plans
   model = Model { plans: Comparison { now: Schedule(now), original: Schedule(was) } }
   for id, _ in now.tasks {
     expect_among(
