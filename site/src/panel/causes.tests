@@ -144,6 +144,18 @@ test "a new task beside one that's still there owes nothing to slack, or to a de
   expect lines(plan) == ["“Buy in” was added +6", "Some of it runs alongside other work −5"]
 }
 
+test "a deletion gets no credit for days that come after the gap that it left" {
+  var original = small_plan()
+  added = buy_in(edit original, 3, [], [])
+  original.link(link(added, original.add("Fit", 7)))
+  var plan = copy original
+  plan.remove(design)
+  plan.set_length(added, 9)
+  plan.link(link(added, ship))
+  expect lines(plan, original, id: ship)
+    == ["“Buy in” got longer +6", "Some of it runs alongside other work −5"]
+}
+
 test "new tasks owe nothing to the slack of a task that has nothing to do with them" {
   var original = small_plan()
   if each(true, false) { original.add("Tidy up", 1) }

@@ -27,7 +27,7 @@ test "a moved task is held, until it's moved back to its links" {
   expect dates(plan) == [(1, 3), (4, 10), (10, 11), (12, 15)]
   plan.shift(manual, -1)
   expect plan.tasks[manual].hold == march(9)
-  plan.shift(manual, -30)
+  plan.shift(manual, each(-3, -30))
   expect plan == small_plan()
 }
 

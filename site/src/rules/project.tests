@@ -28,3 +28,12 @@ test "a project can't run for more than ten years" {
   expect project.check_length() fails TooLong {}
   expect read_project(json.encode(project)) is none
 }
+
+test "the ten years are 3,660 days, and take in the original too" {
+  var project = Project { name: "Small", plan: small_plan(), original: small_plan() }
+  for id in 1..=4 { project.plan.remove(id) }
+  project.plan.set_start(march(3660))
+  project.check_length()
+  project.plan.set_start(march(3661))
+  expect project.check_length() fails TooLong {}
+}

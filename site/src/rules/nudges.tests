@@ -1,0 +1,28 @@
+import ./helpers { FewDays, Step, generated_plan, manual, march, small_plan }
+
+test "a later date that's typed is where the task starts, or else the next working day" (
+  steps: List<Step>,
+  days: FewDays,
+) {
+  plan = generated_plan(steps)
+  schedule = Schedule(plan)
+  row = schedule.rows.values().last_where(it => it.task.finished is none) else return
+  var day = row.span.first_day() + days
+  nudged = Nudge.to_day(schedule, row, day).tried_on(plan)
+  while not plan.calendar.is_working(day) { day += 1 }
+  expect Schedule(nudged).rows[row.id].span.first_day() == day
+}
+
+test "a drag counts the working days that the dragged end passes" {
+  schedule = Schedule(small_plan())
+
+  // Manual takes a Thursday and a Friday.
+  expect Nudge.dragged(schedule, manual, :move, 3)?.working_days == 2
+  expect Nudge.dragged(schedule, manual, :stretch, 3)?.working_days == 1
+}
+
+test "a stretch stops at one day, and at 365" {
+  (working_days, length) = each((-9, 1), (400, 365))
+  nudge = Nudge { id: manual, motion: :stretch, working_days }
+  expect nudge.tried_on(small_plan()).tasks[manual].length == length
+}
