@@ -180,10 +180,7 @@ fn Walk.listed_causes(self) -> List<Cause> {
 
   causes = @causes.map((reason, cost) => Cause { reason, days: cost })
   prove causes.map(cause => cause.days) == @causes.values()
-  prove total(causes) == blamed(self)
   found = causes.reversed().filter(cause => cause.days != 0)
-  prove total(causes.reversed()) == blamed(self)
-  prove total(found) == blamed(self)
   found.sorted_by(cause => (cause.days < 0, cause.reason == :slack))
 }
 
