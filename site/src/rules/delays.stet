@@ -92,7 +92,11 @@ spec fn explains(delay: Delay?, slip: Int?) -> Bool {
 }
 
 // Why a task finishes late, if it does.
-pub fn Comparison.delay(self, id: TaskId) -> Delay? { @task_delay(id, @routes()) }
+pub fn Comparison.delay(self, id: TaskId) -> Delay? {
+  claim explains(result, @slip(id))
+
+  @task_delay(id, @routes())
+}
 
 fn Comparison.task_delay(self, id: TaskId, routes: Routes) -> Delay? {
   claim explains(result, @slip(id))

@@ -1,16 +1,16 @@
 // The page's promises, stated of the very functions that it calls. Nothing runs these but the
 // prover and the tests. The promise about loops is in links.stet.
 import ./calendar { Calendar, is_day_of, number_of }
-import ./network { Starts }
 import ./days { Span, latest_day }
 import ./links { TaskId }
+import ./network { Starts }
 import ./plan { Plan, changes_hold, changes_only, describes, is_held_at, span_is_unique }
 import ./schedule {
-  Schedule, shows_task, bar_fits_its_task, ends_are_numbered, first_day_is_numbered,
-  breaks_fixed_date, finish_day_follows_its_number, has_same_work, overrun_is_in_dates,
+  Schedule, bar_fits_its_task, breaks_fixed_date, ends_are_numbered, finish_day_follows_its_number,
+  first_day_is_numbered, has_same_work, overrun_is_in_dates, shows_task,
 }
 import ./timing {
-  Timing, critical_is_exact, is_delay, is_harmed, hold_is_exact, is_hold, is_unharmed, missed_by,
+  Timing, critical_is_exact, hold_is_exact, is_delay, is_harmed, is_hold, is_unharmed, missed_by,
   pinning_moves_nothing, slack_is_exact,
 }
 

@@ -1,6 +1,6 @@
-// The proofs count in working days. These tests check the same promises in dates, on generated
-// plans, and compare the dates with those of a slow scheduler that shares no code with the real
-// one.
+// The proofs say nothing of a call that panics or never ends. These tests run the same promises on
+// generated plans, and compare the dates with those of a slow scheduler that shares no code with
+// the real one.
 import ./helpers { Step, generated_plan, march }
 import ./links { Edge, End }
 import ./tasks { Task }

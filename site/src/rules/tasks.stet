@@ -1,6 +1,6 @@
 // A task, as the project lead describes it.
 import json { Json }
-import ./calendar { Calendar }
+import ./calendar { Calendar, number_of }
 import ./days { Day }
 import ./network { Node }
 
@@ -40,6 +40,14 @@ pub fn Task.start_offset(self) -> Int {
 }
 
 pub fn Task.node(self, calendar: Calendar, project_start: Day) -> Node {
+  // Links aside, nothing but one of these three dates keeps an unfinished task from starting.
+  spec soonest = result.floor - if @length == 0 { 1 } else { 0 }
+  claim @finished is not none
+    or soonest == number_of(calendar, project_start)
+    or (@hold is some(day) and soonest == number_of(calendar, day))
+    or (@fixed is some(FixedDate { promise: :starts_on, day })
+      and soonest == number_of(calendar, day))
+
   if @finished is some(worked) {
     start = calendar.workday(worked.start)
     return Node { floor: start, length: calendar.workday(worked.end) - start, is_finished: true }
