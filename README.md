@@ -57,23 +57,39 @@ There are limits to what a comparison can tell:
 - Tasks that were deleted in a row share one line. A deleted task's line includes its links, since it can't be told whether they were removed first.
 - If several routes of the original were cut, one gets the credit, and along it the last cut is credited first.
 - A trace stops at a task that isn't late, so the deletions and links before that are credited with no more days than it's ahead. Any other days that it's ahead are its "head start".
+- Days off are counted at the original's dates. So a new holiday is listed even if the project's start has since been put off past it, and that start is then charged with a day less.
+- If a day off before a finished task becomes a working day, that day may count as the task's own, and so as "was moved later".
 
 ## What's proved
 
-These hold for every plan, in calls that return. They count in numbered working days.
+These hold for every plan. The files are in `site/src/rules`.
 
-- Moving a task later by up to its slack leaves the finish where it was, and misses no fixed date by more. Any longer move makes the finish later, or misses a fixed date by more (`rules/promises.stet`).
-- An unfinished task is marked as controlling the finish just when moving it a day later moves the finish (`rules/promises.stet`).
-- Every link into an unfinished task is kept, and no task starts later than its links and its own earliest day require (`rules/network.stet`).
-- A plan's links never have a loop. A link is refused as a loop only if it would make one, and a refused link changes nothing (`rules/links.stet`, `rules/plan.stet`).
-- No edit of a plan changes a finished task's recorded dates, except unticking or deleting that task, and the schedule gives it just those dates (`rules/plan.stet`, `rules/promises.stet`).
-- The numbering goes up by one for each working day and for no other, and each number leads back to its own working day (`rules/calendar.stet`).
+- **Slack.** Moving a task later by up to its shown slack leaves the finish date as it was, and the same fixed dates broken by as much. Any longer move makes the finish date later, or breaks a fixed date, or misses a broken one by more. An unfinished task is marked as controlling the finish just when moving it a day later makes the finish date later (`promises.stet`).
+- **The finish and fixed dates.** The finish date is the last day of the bar that ends last. A fixed date is reported broken just when an unfinished bar doesn't start on it or ends after it's due, and by the working days that the bar is past it. The hatching ends as many working days after its bar as the slack (`schedule.stet`, `schedule_proofs.stet`).
+- **Bars.** An unfinished bar begins and ends on working days, and covers as many as its length. It keeps every link into it, and begins no sooner than the project's start, its hold or its fixed start, and no later than all those require (`schedule_proofs.stet`, `network.stet`, `tasks.stet`).
+- **Moving.** A move of an unfinished task is accepted unless it would start after 2099. The task lands just that many working days away, or as early as it can go if that's later (`promises.stet`).
+- **Ticking.** Ticking an unfinished task is accepted unless it ends on or after 31 December 2099. It and every other task stay on the dates that they had (`promises.stet`).
+- **Finished tasks.** No edit of a plan changes a finished task's recorded dates, except unticking or deleting that task, and the schedule gives it just those dates (`plan.stet`, `promises.stet`).
+- **Loops.** A plan's links never have a loop. A link between two tasks is made unless it would make one, or its two ends are linked already. A refused link changes nothing (`links.stet`, `plan.stet`).
+- **Delays.** The slip of a task, or of the finish, is the working days from its original last day to its present one. It has causes just when that's above zero, and they add up to it. The days off are counted like any other cause, and don't make up the difference (`delays.stet`).
+- **Working days.** Their numbering goes up by one for each working day and for no other, and each number leads back to its own working day (`calendar.stet`).
+
+The proofs stop in these places:
+
+- They cover calls that return. That the rules never panic or run for ever is only tested.
+- They're about the rules' functions. That the page calls them with the right task and days, and draws what they return, is only tested.
+- They say that the causes add up, and not that each names the right change or has the right share.
+
+## What's checked at run time
+
+- The page refuses any change, even a move, after which the plan and its original would span more than ten years (3,660 days).
+- A file or a saved project isn't opened if it has a loop, a link to a missing task, a number out of range, or a longer span than that.
 
 ## What's only tested
 
-- Which weekday a date is, how starts, holds and fixed dates become numbered working days, and how those become a bar's dates and the finish date. On generated plans, the bars' dates are compared with a slow scheduler's, and the first rule is checked again in dates.
-- That a move is accepted at all, and that ticking a task records the right dates.
-- The slip and its causes. On generated plans, the causes add up to the delay, and are checked against what really changed. Each task is charged with just its own days, ticking changes no task's causes, and a chain without slack never gets a line for it.
+- Which weekday a date is. On generated plans, the bars' dates are also compared with a slow scheduler's.
+- How a drag or a typed date becomes a move, what a stretch does, and that a task which is dragged back is released.
+- Which causes a delay has, and the days of each. On generated plans, every figure and the route are compared with a slow model's (`slow_causes.tests`), which allows any of the routes that tie. That model follows the rules above, so other tests go by the dates alone: one drag or one holiday is the whole cause, and ticking, a later holiday or an unrelated task changes no cause. "Longer", "shorter", "later", "sooner", "more" and "fewer" are checked against the two plans.
 - All that the page draws and does: bars, arrows, figures, dragging, forms, Undo, saving and files. Page tests read these back, and compare them with answers that were worked out by hand. `test/labels.py`, which `stet test --scripts` runs, checks in pictures that no line shows through a label.
 
 A plan of 200 tasks works, but a drag that pushes all of them is jerky.
