@@ -41,8 +41,15 @@ test "the dates match those found by nudging tasks a day at a time" (steps: List
   expect spans(plan) == nudged_spans(plan)
 }
 
+test "they match in a plan of nine years too" {
+  plan = generated_plan(List.filled(180, Step.shift(1, 18)))
+  expect spans(plan) == nudged_spans(plan)
+}
+
 fn nudged_spans(plan: Plan) -> List<Span> {
-  days = List.filled_by(3000, i => march(-9) + i).filter(day => plan.calendar.is_working(day))
+  // If the real schedule ends too soon, this runs out of days, which fails the test too.
+  count = Schedule(plan).extent().end - march(-9)
+  days = List.filled_by(count, i => march(-9) + i).filter(day => plan.calendar.is_working(day))
   var places = Map<End, Int>()
   for id, task in plan.tasks {
     (start, end) = first_place(plan, task, days)
