@@ -1,5 +1,6 @@
-import test_tabs { css, open_tab }
-import ./page_helpers { open_plan }
+import test_tabs { BrowserTab, css, open_tab }
+import ./page_helpers { open_plan, store_plan }
+import ./rules/helpers { small_plan }
 
 with test_tabs
 
@@ -19,6 +20,23 @@ test "another tab's change shows here, and Undo can't erase it" {
   tab.click("Design is finished")
   open_tab("/").click("Build is finished")
   expect tab.count(css(".lane.tone-finished")) == 2 and tab.is_disabled("Undo")
+}
+
+fn add_task_unheard(tab: BrowserTab) {
+  var plan = small_plan()
+  plan.add("Market", 3)
+  store_plan(tab, plan, is_heard: false)
+}
+
+test "a tab that has missed a change catches up, and says so" {
+  tab = open_plan()
+  add_task_unheard(tab)
+  tab.click("Design is finished")
+  expect tab.is_visible("Market") and not tab.is_checked("Design is finished")
+  expect tab.has_text(css(".toast"), "Another tab")
+  tab.click("Design is finished")
+  tab.reload()
+  expect tab.is_visible("Market") and tab.is_checked("Design is finished")
 }
 
 test "the project is renamed, but not to nothing" {

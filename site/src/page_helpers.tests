@@ -16,9 +16,10 @@ pub fn open_plan(plan: Plan = small_plan(), original: Plan? = none) -> BrowserTa
   tab
 }
 
-// The page hears this as another tab's change.
-pub fn store_plan(tab: BrowserTab, plan: Plan, original: Plan? = none) {
-  tab.store(:local, "project", json.encode(Project { name: "Small", plan, original }))
+// This is another tab's change. A tab that's frozen, or kept for the Back button, doesn't hear it.
+pub fn store_plan(tab: BrowserTab, plan: Plan, original: Plan? = none, is_heard: Bool = true) {
+  text = json.encode(Project { name: "Small", plan, original })
+  tab.store(:local, "project", text, is_heard: is_heard)
 }
 
 // The left edge of a day of March.
