@@ -39,6 +39,25 @@ test "a tab that has missed a change catches up, and says so" {
   expect tab.is_visible("Market") and tab.is_checked("Design is finished")
 }
 
+test "nothing that saves can erase a change that this tab has missed" {
+  tab = open_plan()
+  for target in ["Design is finished", "Build is finished", "Undo"] { tab.click(target) }
+  add_task_unheard(tab)
+  clicks = each(
+    "Undo",
+    "Redo",
+    "Ship is finished",
+    "Save as the original",
+    "Manual, Delete task",
+    "Calendar, Sat",
+    "Project, New project, Replace",
+  )
+  for target in clicks.split_text(", ") { tab.click(target) }
+  expect tab.is_disabled("Undo") and tab.is_disabled("Redo")
+  tab.reload()
+  expect tab.texts(css(".name")) == ["Design", "Build", "Manual", "Ship", "Market"]
+}
+
 test "the project is renamed, but not to nothing" {
   tab = open_plan()
   for name in ["Large", "  "] {
