@@ -18,7 +18,7 @@ It's written in Stet. Stet's pages are experimental, and this one has only been 
 - **Delays** saves the original plan, which then lies under the bars in gray, and lists the causes of each delay. **Calendar** has the project's start, the working week and the holidays.
 - **Tick a task** when it's finished.
 
-The browser keeps one project. You can save it as a file, open one, or export a spreadsheet. Undo goes back up to 200 changes, until the page is reloaded or another tab changes the project.
+The browser keeps one project. You can save it as a file, open one, or export a spreadsheet. Undo goes back up to 200 changes, until the page is reloaded or another tab changes the project. A tab that has missed such a change refuses its next one, and catches up.
 
 ## The rules
 

@@ -86,7 +86,22 @@ pub fn change_project(make_change: fn(edit Project) fails Refusal | Loop) -> ign
   }
 
   if changed.is_same_as(@project) { return true }
-  @history.record(@project)
+  earlier = copy @project
+  if not save(changed) { return false }
+  @history.record(earlier)
+  true
+}
+
+// A tab that was frozen may have missed another's work. Its change was then meant for a project
+// that's gone, so it's refused.
+fn save(changed: Project) -> ignorable Bool {
+  shown = copy @project
+  @saved.read_again()
+  if not @project.is_same_as(shown) {
+    explain("Another tab has changed the project. This is how it stands now, so try again.")
+    return false
+  }
+
   @saved.set(changed)
   true
 }
@@ -133,10 +148,10 @@ pub fn delete(id: TaskId) {
 
 pub fn undo_change() {
   var earlier = copy @project
-  if @history.undo(edit earlier) { @saved.set(earlier) }
+  if @history.undo(edit earlier) { save(earlier) }
 }
 
 pub fn redo_change() {
   var later = copy @project
-  if @history.redo(edit later) { @saved.set(later) }
+  if @history.redo(edit later) { save(later) }
 }

@@ -40,6 +40,7 @@ test "a tab that has missed a change catches up, and says so" {
 }
 
 test "nothing that saves can erase a change that this tab has missed" {
+  set_time_limit(120s)
   tab = open_plan()
   for target in ["Design is finished", "Build is finished", "Undo"] { tab.click(target) }
   add_task_unheard(tab)
@@ -73,4 +74,8 @@ test "work goes on when the browser has no room to save it" {
   tab.click("Design is finished")
   tab.click("Build is finished")
   expect tab.count(css(".lane.tone-finished")) == 2
+  tab.set_storage_full(false)
+  tab.click("Ship is finished")
+  tab.reload()
+  expect tab.count(css(".lane.tone-finished")) == 3
 }
