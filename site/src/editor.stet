@@ -28,10 +28,14 @@ pub var previewed: Nudge? = none  // A drag that's under way. It's shown, but no
 var history = undo.History<Project>.new(max_steps: 200)
 var selected_id: TaskId? = none
 
+// Earlier versions saved here, where a crash can undo a minute's work. It's now only read.
+live saved_before = storage.slot("project", sample_project(@today), from_text: read_project)
+
 live saved = storage.slot(
   "project",
-  sample_project(@today),
+  @saved_before.value,
   from_text: read_project,
+  area: :unsent,
   on.outside_change: @history.clear(),
 )
 
@@ -47,8 +51,13 @@ pub live schedule = if @previewed is some(drag) {
 pub live original = @project.original.map(plan => Schedule(plan))
 pub live comparison = @original.map(original => Comparison { now: @schedule, original })
 pub live selected: Row? = if @selected_id is some(id) { @schedule.rows.get(id) } else { none }
-pub live has_work = @saved.found is some(found) and not found.plan.tasks.is_empty()
-pub live is_unreadable = @saved.is_unreadable
+
+pub live has_work =
+  (@saved.found else @saved_before.found) is some(found) and not found.plan.tasks.is_empty()
+
+pub live is_unreadable =
+  @saved.is_unreadable or (@saved.found is none and @saved_before.is_unreadable)
+
 pub live can_undo = @history.can_undo()
 pub live can_redo = @history.can_redo()
 

@@ -1,6 +1,8 @@
-import test_tabs { BrowserTab, css, open_tab }
+import json
+import test_tabs { BrowserTab, css, open_blank_tab, open_tab }
 import ./page_helpers { open_plan, store_plan }
 import ./rules/helpers { small_plan }
+import ./rules/project { Project }
 
 with test_tabs
 
@@ -78,4 +80,25 @@ test "work goes on when the browser has no room to save it" {
   tab.click("Ship is finished")
   tab.reload()
   expect tab.count(css(".lane.tone-finished")) == 3
+}
+
+fn open_after_upgrade(saved_text: Str) -> BrowserTab {
+  tab = open_blank_tab()
+  tab.store(:local, "project", saved_text)
+  tab.visit("/")
+  tab
+}
+
+test "a project that an earlier version saved carries on, and counts as someone's work" {
+  tab = open_after_upgrade(json.encode(Project { name: "Small", plan: small_plan() }))
+  for target in ["Project", "New project", "Cancel", "Design is finished"] { tab.click(target) }
+  tab.reload()
+  expect tab.value("Project name") == "Small" and tab.is_checked("Design is finished")
+}
+
+test "one that can't be read is reported until there's new work, and isn't erased" {
+  tab = open_after_upgrade("damaged")
+  expect tab.has_text(css(".alert"), "couldn't be read")
+  tab.click("Paint is finished")
+  expect tab.count(css(".alert")) == 0 and tab.stored(:local, "project") == "damaged"
 }

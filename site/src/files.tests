@@ -53,9 +53,9 @@ test "a file that isn't a project changes nothing" {
 
 test "a saved project that can't be read is reported, and isn't erased" {
   tab = open_plan()
-  tab.store(:local, "project", "damaged")
+  tab.store(:unsent, "project", "damaged")
   tab.reload()
   expect tab.has_text(css(".alert"), "couldn't be read")
   tab.click("Paint is finished")
-  expect tab.stored(:local, "project.unread") == "damaged"
+  expect tab.stored(:unsent, "project.unread") == "damaged"
 }

@@ -19,7 +19,7 @@ pub fn open_plan(plan: Plan = small_plan(), original: Plan? = none) -> BrowserTa
 // This is another tab's change. A tab that's frozen, or kept for the Back button, doesn't hear it.
 pub fn store_plan(tab: BrowserTab, plan: Plan, original: Plan? = none, is_heard: Bool = true) {
   text = json.encode(Project { name: "Small", plan, original })
-  tab.store(:local, "project", text, is_heard: is_heard)
+  tab.store(:unsent, "project", text, is_heard: is_heard)
 }
 
 // The left edge of a day of March.
