@@ -1,6 +1,7 @@
 import test_tabs { BrowserTab, css, open_tab }
 import ./page_helpers { bar_days, open_plan }
-import ./rules/helpers { small_plan }
+import ./rules/helpers { march, small_plan }
+import ./rules/plan { Plan }
 
 with test_tabs
 
@@ -33,6 +34,12 @@ test "someone's work is replaced only if they agree, and Undo brings it back" {
   expect tab.count(css(".bar")) == 15
   tab.click("Undo")
   expect tab.count(css(".bar")) == 4
+}
+
+test "a project that has only its original left isn't replaced without asking" {
+  tab = open_plan(Plan(march(1)), original: small_plan())
+  choose(tab, "New project")
+  expect tab.is_visible("Replace “Small”?")
 }
 
 test "a saved file opens in another browser, with its original" {
