@@ -1,7 +1,9 @@
+import json
 import test_tabs { BrowserTab, css, open_tab }
 import ./page_helpers { bar_days, open_plan }
 import ./rules/helpers { march, small_plan }
 import ./rules/plan { Plan }
+import ./rules/project { Project }
 
 with test_tabs
 
@@ -40,6 +42,21 @@ test "a project that has only its original left isn't replaced without asking" {
   tab = open_plan(Plan(march(1)), original: small_plan())
   choose(tab, "New project")
   expect tab.is_visible("Replace “Small”?")
+}
+
+test "however little is saved, no way of replacing it works without a yes" {
+  tab = open_plan(Plan(march(1)))
+  saved = tab.stored(:unsent, "project") else panic("nothing is saved")
+  way = each("New project", "Sample project", "A file")
+  if way == "A file" {
+    open_file(tab, json.encode(Project { name: "Other", plan: small_plan() }).bytes)
+  } else {
+    choose(tab, way)
+  }
+
+  expect tab.stored(:unsent, "project") == saved
+  tab.click("Replace")
+  expect tab.stored(:unsent, "project") != saved
 }
 
 test "a saved file opens in another browser, with its original" {
