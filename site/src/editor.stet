@@ -52,8 +52,7 @@ pub live original = @project.original.map(plan => Schedule(plan))
 pub live comparison = @original.map(original => Comparison { now: @schedule, original })
 pub live selected: Row? = if @selected_id is some(id) { @schedule.rows.get(id) } else { none }
 
-pub live has_work =
-  (@saved.found else @saved_before.found) is some(found) and not found.plan.tasks.is_empty()
+pub live has_work = @saved.found is not none or @saved_before.found is not none
 
 pub live is_unreadable =
   @saved.is_unreadable or (@saved.found is none and @saved_before.is_unreadable)
