@@ -70,6 +70,13 @@ test "the project is renamed, but not to nothing" {
   }
 }
 
+test "a name that's still being typed is kept when the page is left" {
+  tab = open_plan()
+  tab.type("Project name", "Large")
+  tab.reload()
+  expect tab.value("Project name") == "Large"
+}
+
 test "work goes on when the browser has no room to save it" {
   tab = open_plan()
   tab.set_storage_full(true)
