@@ -77,6 +77,24 @@ test "a name that's still being typed is kept when the page is left" {
   expect tab.value("Project name") == "Large"
 }
 
+test "so is what's typed in any other field that has no button" {
+  set_time_limit(120s)
+  (panel, field, typed) = each(
+    (css("#bar-3"), "Task name", "Guide"),
+    (css("#bar-3"), "Working days", "4"),
+    (css("#bar-3"), "Start", "2027-03-09"),
+    (css("#bar-3"), "Working days after Design", "2"),
+    ("Calendar", "Project start", "2027-03-02"),
+  )
+  tab = open_plan()
+  tab.click(panel)
+  tab.press_in(field, "shift")  // A date waits for Enter only once a key has been pressed.
+  tab.type(field, typed)
+  tab.reload()
+  tab.click(panel)
+  expect tab.value(field) == typed
+}
+
 test "work goes on when the browser has no room to save it" {
   tab = open_plan()
   tab.set_storage_full(true)
