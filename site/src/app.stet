@@ -1,3 +1,4 @@
+import browser
 import uploads
 import extra/panes { Pane, Panes }
 import widgets/dialog
@@ -20,6 +21,14 @@ const side_by_side = [
 ]
 
 const stacked = [Pane { label: "Chart", least: 200 }, Pane { label: "Details", size: 200 }]
+
+// A field is saved when the focus leaves it, which closing or reloading the page doesn't do.
+task save_last_entry {
+  loop {
+    await Window.wait_for(["pagehide"])
+    if browser.document.active_element is some(field) { field.blur() }
+  }
+}
 
 view Page() {
   <div class="app" on.keydown={commands.press(event)}>
