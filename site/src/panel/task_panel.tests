@@ -73,6 +73,15 @@ test "a fixed start is set, broken by a longer leader, and taken off" {
   expect tab.texts(css("#fixed .figure")) == ["None"]
 }
 
+test "a moved task stays put as the arrow keys pass over a fixed start" {
+  tab = open_plan()
+  tab.click(css("#bar-3"))
+  for _ in 0..2 { tab.press_in(css("#bar-3"), "right") }
+  for _ in 0..2 { tab.press_in("Kind of fixed date", "down") }
+  expect tab.value("Kind of fixed date") == "due_by" and bar_days(tab, manual) == (8, 9)
+  expect tab.value("Fixed date") == "2027-03-09"
+}
+
 test "a finished task can be renamed, but its dates are locked" {
   tab = open_plan()
   tab.click("Manual is finished")
