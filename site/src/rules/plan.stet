@@ -121,6 +121,15 @@ pub fn Plan.set_length(edit self, id: TaskId, length: Length) {
 }
 
 pub fn Plan.set_fixed_date(edit self, id: TaskId, fixed: FixedDate?) {
+  claim if fails { identical(self, old self) } else { changes_only(old self, self, id) }
+
+  // A task keeps its hold, unless it's told to start sooner than that.
+  claim if succeeds {
+    was = (old @tasks)[id]
+    is_sooner = fixed is some(FixedDate { promise: :starts_on, day }) and day < (was.hold else day)
+    @tasks[id] == Task { ..was, fixed, hold: if is_sooner { none } else { was.hold } }
+  }
+
   @check_unfinished(id)
   @tasks[id].fixed = fixed
 
