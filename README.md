@@ -29,7 +29,7 @@ The browser keeps one project. You can save it as a file, open one, or export a 
 Where the brief is silent, the page goes by these:
 
 - A task starts as soon as its links, its fixed start and the project's start allow. One that's dragged later is held there, until it's released or dragged back. Links can still push it on.
-- A fixed date is "must start on" or "must finish by". Links and drags win over it: the task moves, and the date is reported broken. A fixed start on a day off is broken too.
+- A fixed date is "must start on" or "must finish by". Links and drags can push a task past it, and the date is then reported broken. A new fixed start releases a task only if it was held later than that. A fixed start on a day off is broken too.
 - Slack stops short of breaking a fixed date, or of missing a broken one by more. So a task can have no slack and yet not control the finish.
 - Ticking a task records the dates that it has then, and its fixed date is no longer reported. Unticking it lets it move again. Today's date pushes nothing.
 - A loop is any route of links from a task back to itself, whichever ends they join.

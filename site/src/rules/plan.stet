@@ -134,7 +134,9 @@ pub fn Plan.set_fixed_date(edit self, id: TaskId, fixed: FixedDate?) {
   @tasks[id].fixed = fixed
 
   // Otherwise an earlier drag could keep the task from its new start.
-  if fixed?.promise == :starts_on { @tasks[id].hold = none }
+  if fixed is some(FixedDate { promise: :starts_on, day }) and @tasks[id].hold is some(hold) {
+    if hold > day { @tasks[id].hold = none }
+  }
 }
 
 // Moves a task by some working days, and holds it there. If it's moved as early as it can go, it's
