@@ -151,3 +151,14 @@ test "pressing against a link again and again says why only once" {
   for _ in 0..5 { tab.press_in(css("#bar-2"), "left") }
   expect tab.count(css(".toast")) == 1
 }
+
+test "a bar that can't go left is still held where it was dragged to" {
+  var plan = small_plan()
+  plan.shift(manual, 2)
+  plan.set_length(design, 8)
+  tab = open_plan(plan)
+  tab.press_in(css("#bar-3"), "left")
+  expect tab.has_text(css(".toast"), "can't start sooner")
+  for _ in 0..5 { tab.press_in(css("#bar-1"), "shift+left") }
+  expect bar_days(tab, manual) == (8, 9)
+}
