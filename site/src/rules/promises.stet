@@ -96,7 +96,8 @@ spec fn has_same_spans(before: Schedule, after: Schedule) -> Bool {
 }
 
 // A move puts an unfinished task just that many working days away, or as early as it would be with
-// no hold if that's later. It's refused only if that day is too late to be stored.
+// no hold if that's later. It's refused only if that day is too late to be stored. If the task
+// stays where it was, the plan is unchanged.
 pub fn move_is_accepted(plan: Plan, id: TaskId, days: Int) -> Bool {
   claim succeeds and result
 
@@ -118,7 +119,7 @@ pub fn move_is_accepted(plan: Plan, id: TaskId, days: Int) -> Bool {
   proof first_day_is_numbered(after, id)
   (soonest, landed) = (free.rows[id].span.first_day(), after.rows[id].span.first_day())
   proof later_day_has_higher_number(plan.calendar, wanted, soonest, landed)
-  landed == max(wanted, soonest)
+  landed == max(wanted, soonest) and (landed != row.span.first_day() or moved == plan)
 }
 
 // The schedules before and after a bar is dragged to the right.
