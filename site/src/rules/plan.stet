@@ -140,7 +140,7 @@ pub fn Plan.set_fixed_date(edit self, id: TaskId, fixed: FixedDate?) {
 }
 
 // Moves a task by some working days, and holds it there. If it's moved as early as it can go, it's
-// no longer held, and goes back to following its links.
+// no longer held, and goes back to following its links. One that can't go any sooner is left alone.
 pub fn Plan.shift(edit self, id: TaskId, days: Int) {
   claim if succeeds and days > 0 {
     is_held_at(old self, self, id, (old self).start_of(id) + days)
@@ -149,6 +149,7 @@ pub fn Plan.shift(edit self, id: TaskId, days: Int) {
   claim if days == 0 { identical(self, old self) }
   claim if succeeds and days < 0 {
     is_held_at(old self, self, id, (old self).start_of(id) + days)
+      or (identical(self, old self) and @without_hold(id).start_of(id) == @start_of(id))
       or (changes_hold(old self, self, id)
         and @tasks[id].hold is none
         and @start_of(id) >= (old self).start_of(id) + days)
@@ -163,10 +164,15 @@ pub fn Plan.shift(edit self, id: TaskId, days: Int) {
 
   @check_unfinished(id)
   if days == 0 { return }
-  target = @start_of(id) + days
+  start = @start_of(id)
+  target = start + days
   if days < 0 {
-    @release(id)
-    if @start_of(id) >= target { return }
+    free = @without_hold(id)
+    soonest = free.start_of(id)
+    if soonest >= target {
+      if soonest != start { self = free }
+      return
+    }
   }
 
   @tasks[id].hold = checked_day(@calendar.day_of(target - @tasks[id].start_offset()))
@@ -202,6 +208,16 @@ pub fn Plan.release(edit self, id: TaskId) {
 
   @check_unfinished(id)
   @tasks[id].hold = none
+}
+
+pub fn Plan.without_hold(self, id: TaskId) -> Plan {
+  claim if @tasks[id].finished is none {
+    changes_hold(self, result, id) and result.tasks[id].hold is none
+  }
+
+  var free = copy self
+  free.tasks[id].hold = none
+  free
 }
 
 // Changes a task's length by its finishing end. A link to that end would let a longer task start

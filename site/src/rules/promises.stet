@@ -105,11 +105,10 @@ pub fn move_is_accepted(plan: Plan, id: TaskId, days: Int) -> Bool {
   row = before.rows.get(id) else return true
   if row.task.finished is not none { return true }
   wanted = plan.calendar.day_of(plan.calendar.workday(row.span.first_day()) + days)
-  var moved = copy plan, released = copy plan
-  released.release(id)
+  var moved = copy plan
   proof first_day_is_numbered(before, id)
   moved.shift(id, days) catch _ { return wanted > latest_day }
-  (free, after) = (Schedule(released), Schedule(moved))
+  (free, after) = (Schedule(plan.without_hold(id)), Schedule(moved))
   compare_with_free(free, before, id)
   compare_with_free(free, after, id)
   prove after.timing.starts[id] == max(before.timing.starts[id] + days, free.timing.starts[id])
