@@ -46,6 +46,17 @@ test "a link that's changed to match another is refused, and neither is lost" {
   expect tab.count(css(`[data-link="1-2"]`)) == 2
 }
 
+test "a change that's taken back by keyboard leaves the leader's other link alone" {
+  var plan = small_plan()
+  plan.link(link(design, build, lag: 9, from: :start, to: :finish))
+  tab = open_plan(plan)
+  tab.click("Build")
+  tab.press_in(css("aside li:first-child select:last-child"), "down")
+  expect bar_days(tab, build) == (10, 16)
+  tab.press("up")
+  expect bar_days(tab, build) == (5, 11)
+}
+
 test "a task lists those that follow it" {
   tab = open_plan()
   tab.click("Design")
