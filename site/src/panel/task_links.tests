@@ -1,6 +1,7 @@
 import test_tabs { BrowserTab, css }
 import ../page_helpers { bar_days, open_plan }
 import ../rules/helpers { build, design, link, manual, small_plan }
+import ../rules/links { Edge }
 
 with test_tabs
 
@@ -55,6 +56,21 @@ test "a change that's taken back by keyboard leaves the leader's other link alon
   expect bar_days(tab, build) == (10, 16)
   tab.press("up")
   expect bar_days(tab, build) == (5, 11)
+}
+
+test "the focus stays on a link's field, whichever end of two links is changed" {
+  set_time_limit(120s)
+  var plan = small_plan()
+  (from, to) = each((Edge.start, Edge.start), (Edge.start, Edge.finish), (Edge.finish, Edge.finish))
+  plan.link(link(design, build, 9, from, to))
+  tab = open_plan(plan)
+  tab.click("Build")
+  focused_wait = css("aside li:focus-within input")
+  field = "select:{each("first", "last")}-child"
+  tab.focus(css("aside li:nth-child({each(1, 2)}) {field}"))
+  days = tab.value(focused_wait)
+  tab.press(if tab.value(css("select:focus")) == "start" { "down" } else { "up" })
+  expect tab.value(focused_wait) == days and tab.count(css("{field}:focus")) == 1
 }
 
 test "a task lists those that follow it" {
