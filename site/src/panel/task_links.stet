@@ -12,8 +12,7 @@ pub view Leaders(id: TaskId) {
   <section class="stack">
     <h2>"Waits for"</h2>
     <ul tabindex="-1">
-      // A row's key leaves out its ends where it can, so that changing one keeps the focus.
-      for index, link in @links key (link.from.id, index) { <LinkFields link={link}/> }
+      for link in @links key (link.from, link.to) { <LinkFields link={link}/> }
     </ul>
     <NewLeader id={id}/>
   </section>
@@ -33,11 +32,16 @@ pub view Followers(id: TaskId) {
 view LinkFields(link: Link) {
   live leader = name_of(link.from.id)
 
-  fn replace(changed: Link) {
+  fn replace(changed: Link) -> ignorable Bool {
     editor.change(plan => {
       plan.unlink(link)
       plan.link(changed)
     })
+  }
+
+  // A link with other ends has another row, so the focus has to follow it there.
+  fn change_end(side: Literal, changed: Link) {
+    if replace(changed) { Window.focus(field_id(changed, side)) }
   }
 
   <li>
@@ -56,9 +60,10 @@ view LinkFields(link: Link) {
     </div>
     <div class="sentence">
       <select
+        id={field_id(link, "to")}
         aria-label="The end that waits for {@leader}"
         value={link.to.edge}
-        on.change={replace(Link { ..link, to: End { ..link.to, edge: value } })}
+        on.change={change_end("to", Link { ..link, to: End { ..link.to, edge: value } })}
       >
         <option value="start">"Start"</option>
         <option value="finish">"Finish"</option>
@@ -73,15 +78,20 @@ view LinkFields(link: Link) {
         if link.lag.abs() == 1 { "day after it" } else { "days after it" }
       </span>
       <select
+        id={field_id(link, "from")}
         aria-label="The end of {@leader} to wait for"
         value={link.from.edge}
-        on.change={replace(Link { ..link, from: End { ..link.from, edge: value } })}
+        on.change={change_end("from", Link { ..link, from: End { ..link.from, edge: value } })}
       >
         <option value="start">"starts"</option>
         <option value="finish">"finishes"</option>
       </select>
     </div>
   </li>
+}
+
+fn field_id(link: Link, side: Literal) -> HtmlName {
+  "link-{link.from.id}-{link.from.edge.name}-{link.to.edge.name}-{side}"
 }
 
 view NewLeader(id: TaskId) {
