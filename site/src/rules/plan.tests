@@ -112,13 +112,14 @@ test "a fixed start overrides an earlier drag, but a due date doesn't" {
   expect dates(plan)[2] == (5, 8)
 }
 
-test "a task can be moved to the last day of 2099, and ticked if it ends before that" {
+test "a task can be moved to the last day of 2099, and ticked even if it ends after that" {
   var plan = Plan(latest_day - 1)
   id = plan.add("Last orders", 1)
-  plan.finish(id)
-  plan.reopen(id)
   plan.shift(id, 1)
   expect Schedule(plan).finish_day().map(day => "{date_of(day)}") == "2099-12-31"
   expect plan.shift(id, 1) fails Refusal.out_of_range
-  expect plan.finish(id) fails Refusal.out_of_range
+  plan.set_length(id, each(0, 1, 365))
+  before = dates(plan)
+  plan.finish(id)
+  expect plan.tasks[id].is_finished() and dates(plan) == before
 }
