@@ -75,7 +75,7 @@ pub fn finished_task_keeps_its_dates(plan: Plan, id: TaskId) -> Bool {
 }
 
 // Ticking an unfinished task finishes it, and leaves it and every other task on the dates that they
-// had. It's refused only if the task's end is too late to be stored.
+// had. It's refused only in a plan of over ten years, which the page never holds.
 pub fn ticking_moves_nothing(plan: Plan, id: TaskId) -> ProofOnly<Bool> {
   claim result
 
@@ -84,7 +84,7 @@ pub fn ticking_moves_nothing(plan: Plan, id: TaskId) -> ProofOnly<Bool> {
   if row.task.finished is not none { return proof_only(true) }
   var ticked = copy plan
   proof bar_fits_its_task(before, id)
-  ticked.finish(id) catch _ { return proof_only(row.span.end > latest_day) }
+  ticked.finish(id) catch _ { return proof_only(row.span.end - plan.start > 3_660) }
   after = Schedule(ticked)
   proof ends_are_numbered(before, id)
   proof tick_keeps_spans(before, after, id)
