@@ -68,7 +68,7 @@ These hold for every plan. The files are in `site/src/rules`.
 - **The finish and fixed dates.** The finish date is the last day of the bar that ends last. A fixed date is reported broken just when an unfinished bar doesn't start on it or ends after it's due, and by the working days that the bar is past it. The hatching ends as many working days after its bar as the slack (`schedule.stet`, `schedule_proofs.stet`).
 - **Bars.** An unfinished bar begins and ends on working days, and covers as many as its length. It keeps every link into it, and begins no sooner than the project's start, its hold or its fixed start, and no later than all those require (`schedule_proofs.stet`, `network.stet`, `tasks.stet`).
 - **Moving.** A move of an unfinished task is accepted unless it would start after 2099. The task lands just that many working days away, or as early as it can go if that's later. If it stays where it was, nothing changes (`promises.stet`).
-- **Ticking.** Ticking an unfinished task is accepted unless it ends on or after 31 December 2099. It and every other task stay on the dates that they had (`promises.stet`).
+- **Ticking.** Ticking an unfinished task is accepted in any plan of up to ten years. It and every other task stay on the dates that they had (`promises.stet`).
 - **Finished tasks.** No edit of a plan changes a finished task's recorded dates, except unticking or deleting that task, and the schedule gives it just those dates (`plan.stet`, `promises.stet`).
 - **Loops.** A plan's links never have a loop. A link between two tasks is made unless it would make one, or its two ends are linked already. A refused link changes nothing (`links.stet`, `plan.stet`).
 - **Delays.** The slip of a task, or of the finish, is the working days from its original last day to its present one. It has causes just when that's above zero, and they add up to it. The days off are counted like any other cause, and don't make up the difference (`delays.stet`).

@@ -4,7 +4,10 @@ import time { Date }
 // A date that a plan stores. The range rules out a year that's mistyped or only half typed.
 pub type Day = Int where 10_957 <= it <= 47_481, "must be a date from 2000 to 2099"
 
-// 31 December 2099. Claims use this, so that narrowing the type would break them.
+// A date that a bar can reach, since a project may run for ten years from the last `Day`.
+pub type ScheduledDay = Int where 10_957 <= it <= 51_141
+
+// 31 December 2099. Claims use this, so that narrowing `Day` would break them.
 pub const latest_day = 47_481
 
 // The days from `start` up to, but not including, `end`. A milestone's span is empty, and sits at

@@ -1,7 +1,7 @@
 // A plan is what the project lead has entered. The dates follow from it, in schedule.stet.
 import json { Json }
 import ./calendar { Calendar, is_day_of, number_of }
-import ./days { Day, Span, latest_day }
+import ./days { Day, ScheduledDay, Span, latest_day }
 import ./links { Link, Links, TaskId, leads }
 import ./network { Network, Node }
 import ./tasks { FixedDate, Length, Task, Worked }
@@ -235,8 +235,8 @@ pub fn Plan.finish(edit self, id: TaskId) {
 
   @check_unfinished(id)
   span = @span(id, @start_of(id))
-  start = checked_day(span.start)
-  @tasks[id].finished = Worked { start, end: checked_day(span.end) }
+  end = ScheduledDay.of(span.end) else fail Refusal.out_of_range
+  @tasks[id].finished = Worked { start: span.start, end }
 }
 
 pub fn Plan.reopen(edit self, id: TaskId) {

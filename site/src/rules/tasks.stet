@@ -1,7 +1,7 @@
 // A task, as the project lead describes it.
 import json { Json }
 import ./calendar { Calendar, number_of }
-import ./days { Day }
+import ./days { Day, ScheduledDay }
 import ./network { Node }
 
 pub const longest_task = 365
@@ -18,7 +18,7 @@ pub data FixedDate { promise: Promise, day: Day }
 
 // When a finished task was done, up to but not including `end`. These are dates and not working
 // days, so that no change to the calendar can move it.
-pub data Worked { start: Day, end: Day } where start <= end
+pub data Worked { start: ScheduledDay, end: ScheduledDay } where start <= end
 
 pub data Task {
   name: Text,
