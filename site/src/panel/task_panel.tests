@@ -16,6 +16,14 @@ test "a picked task says how far it can slip" {
   expect tab.is_visible("Each day that it slips moves the finish by a day.")
 }
 
+test "a task that runs into another year says so" {
+  tab = open_plan()
+  tab.click("Build")
+  tab.type("Working days", "262")
+  tab.press("enter")
+  expect tab.texts(css(".verdict strong")) == ["Mar 4, 2027 – Mar 3, 2028 · Controls the finish"]
+}
+
 test "a typed length pushes the followers, and a bad one is turned down" {
   tab = open_plan()
   tab.click("Manual")
