@@ -15,6 +15,10 @@ pub fn full_date(day: Int) -> Text {
 
 pub fn date_range(span: Span) -> Text {
   (first, last) = (span.first_day(), span.last_day())
+  if date_of(first).year != date_of(last).year {
+    return "{locale.date(date_of(first))} – {locale.date(date_of(last))}"
+  }
+
   if first == last { short_date(first) } else { "{short_date(first)} – {short_date(last)}" }
 }
 
