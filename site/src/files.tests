@@ -75,6 +75,21 @@ test "a file that isn't a project changes nothing" {
     and tab.is_disabled("Undo")
 }
 
+test "nor does one that repeats a link, or whose next task would get a bad id" {
+  var original = small_plan()
+  original.add("Dropped", 1)
+  var plan = copy original
+  plan.remove(5)
+  (good, bad) = each(
+    (`"to":{"id":3`, `"to":{"id":2`),
+    (`"next_id":6},`, `"next_id":5},`),
+    (`"next_id":6},`, `"next_id":9223372036854775807},`),
+  )
+  tab = open_tab("/")
+  open_file(tab, json.encode(Project { name: "Edited", plan, original }).replace(good, bad).bytes)
+  expect tab.is_visible("plan.json isn't a project that this page can open.")
+}
+
 test "a saved project that can't be read is reported, and isn't erased" {
   tab = open_plan()
   tab.store(:unsent, "project", "damaged")
