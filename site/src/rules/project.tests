@@ -1,4 +1,5 @@
-import ./helpers { march, ship, small_plan }
+import ./delays { Comparison }
+import ./helpers { History, all_delays, march, ship, small_plan }
 import ./sample { sample_project }
 
 fn saved() -> Text { json.encode(Project { name: "Small", plan: small_plan() }) }
@@ -18,6 +19,42 @@ test "a file that has been edited to break a rule isn't read" {
   )
   expect read_project(saved()) is not none
   expect read_project(saved().replace(good, bad)) is none
+}
+
+test "every file that the page writes opens, and an edited one is refused or works" (
+  history: History,
+  pick: u16,
+) {
+  (original, plan) = history.plans()
+  project = Project { name: "Any", plan, original }
+  project.check_length() catch _ { return }  // The page refuses the edit that leads to this.
+  text = json.encode(project)
+  expect read_project(text)?.is_same_as(project) == true
+
+  for key in [`"id":`, `"next_id":`, `"length":`] {
+    for number in [-1, 0, 1, 2, 3, 4, 5, 6, 7, Int.max_value()] {
+      expect_usable(read_project(with_number(text, key, pick, number)) else continue)
+    }
+  }
+}
+
+// Changes the number after one of the places where `key` is.
+fn with_number(text: Str, key: Str, pick: Int, number: Int) -> Text {
+  var parts: List<Text> = text.split_text(key).list().map(it => "{it}")
+  if parts.size == 1 { return text }
+  at = 1 + pick % (parts.size - 1)
+  parts[at] = "{number}{parts[at][parts[at].bytes.skip(0, ascii_set("0123456789"))..]}"
+  parts.join(key)
+}
+
+fn expect_usable(take project: Project) {
+  links = copy project.plan.links.all
+  expect Set.of(links.map(link => (link.from, link.to))).size == links.size
+  added = project.plan.add("New", 1)
+  original = Schedule(project.original else panic("it was saved with one"))
+  comparison = Comparison { now: Schedule(project.plan), original }
+  expect comparison.slip(added) is none
+  expect all_delays(comparison).all(delay => delay.causes.sum(it => it.days) == delay.days)
 }
 
 test "a project can't run for more than ten years" {
