@@ -83,7 +83,7 @@ The proofs stop in these places:
 ## What's checked at run time
 
 - The page refuses any change, even a move, after which the plan and its original would span more than ten years (3,660 days).
-- A file or a saved project isn't opened if it has a loop, a link to a missing task, a number out of range, or a longer span than that.
+- A file or a saved project isn't opened if it has a loop, a link to a missing task, a number out of range, or a longer span than that. Nor is a file that repeats a link, or that would give a new task the id of one in the original.
 
 ## What's only tested
 

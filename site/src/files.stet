@@ -6,7 +6,7 @@ import widgets/toasts
 import ./editor
 import ./layout
 import ./rules/plan { Plan }
-import ./rules/project { Project, read_project }
+import ./rules/project { Project, read_file }
 import ./rules/sample { sample_project }
 
 const largest_file = 2_000_000
@@ -29,7 +29,7 @@ pub action open(file: File) {
   skip if running
 
   text = if Files.size(file) <= largest_file { await Files.read_text(file) } else { none }
-  if text is some(contents) and read_project(contents) is some(project) {
+  if text is some(contents) and read_file(contents) is some(project) {
     _ = await switch_to(project)
   } else {
     toasts.show("{Files.name(file)} isn't a project that this page can open.", kind: :error)

@@ -66,6 +66,10 @@ pub fn Links.followers(self, id: TaskId) -> List<TaskId> {
   found.sorted()
 }
 
+pub fn Links.has_repeat(self) -> Bool {
+  Set.of(@all.map(link => (link.from, link.to))).size < @all.size
+}
+
 pub fn Links.add(edit self, link: Link) {
   claim if fails { identical(self, old self) } else { is_permutation(@all, old @all + [link]) }
   claim if fails {

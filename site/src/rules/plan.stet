@@ -14,7 +14,7 @@ pub type Plan {
   pub readonly calendar: Calendar = Calendar {},
   pub readonly tasks: Map<TaskId, Task> = Map(),  // In the order of the chart's rows.
   pub readonly links: Links = Links(),
-  next_id: TaskId = 1,
+  pub readonly next_id: TaskId = 1,
 }
   claim every link in @links.all { @tasks.has(link.from.id) and @tasks.has(link.to.id) }
   claim every id, _ in @tasks { id < @next_id }

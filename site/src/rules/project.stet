@@ -30,6 +30,15 @@ pub fn read_project(text: Str) -> Project? {
   project
 }
 
+// A file may have been edited by hand. A project that's in the browser already isn't held to this,
+// since it would be lost.
+pub fn read_file(text: Str) -> Project? {
+  project = try read_project(text)
+  (plan, original) = (project.plan, project.original else project.plan)
+  if plan.links.has_repeat() or original.links.has_repeat() { return none }
+  if original.next_id <= plan.next_id <= Int.max_value() / 2 { project } else { none }
+}
+
 // `==` ignores the order of the rows.
 pub fn Project.is_same_as(self, other: Project) -> Bool {
   self == other and @plan.tasks.keys() == other.plan.tasks.keys()

@@ -29,11 +29,11 @@ test "every file that the page writes opens, and an edited one is refused or wor
   project = Project { name: "Any", plan, original }
   project.check_length() catch _ { return }  // The page refuses the edit that leads to this.
   text = json.encode(project)
-  expect read_project(text)?.is_same_as(project) == true
+  expect read_file(text)?.is_same_as(project) == true
 
   for key in [`"id":`, `"next_id":`, `"length":`] {
     for number in [-1, 0, 1, 2, 3, 4, 5, 6, 7, Int.max_value()] {
-      expect_usable(read_project(with_number(text, key, pick, number)) else continue)
+      expect_usable(read_file(with_number(text, key, pick, number)) else continue)
     }
   }
 }
