@@ -70,6 +70,7 @@ These hold for every plan. The files are in `site/src/rules`.
 - **Moving.** A move of an unfinished task is accepted unless it would start after 2099. The task lands just that many working days away, or as early as it can go if that's later. If it stays where it was, nothing changes (`promises.stet`).
 - **Ticking.** Ticking an unfinished task is accepted in any plan of up to ten years. It and every other task stay on the dates that they had (`promises.stet`).
 - **Finished tasks.** No edit of a plan changes a finished task's recorded dates, except unticking or deleting that task, and the schedule gives it just those dates (`plan.stet`, `promises.stet`).
+- **Other edits.** An edit of one task changes nothing that was entered for another, nor the links, the calendar or the start. Deleting a task takes just it and its links, removing a link takes just that link, and reordering loses nothing. Setting a fixed date keeps a task's hold, unless it's a sooner fixed start (`plan.stet`).
 - **Loops.** A plan's links never have a loop. A link between two tasks is made unless it would make one, or its two ends are linked already. A refused link changes nothing (`links.stet`, `plan.stet`).
 - **Delays.** The slip of a task, or of the finish, is the working days from its original last day to its present one. It has causes just when that's above zero, and they add up to it. The days off are counted like any other cause, and don't make up the difference (`delays.stet`).
 - **Working days.** Their numbering goes up by one for each working day and for no other, and each number leads back to its own working day (`calendar.stet`).

@@ -52,6 +52,7 @@ pub fn Links.new() -> Links { Links {} }
 // The links into a task, in an order that doesn't depend on when they were made.
 pub fn Links.into(self, id: TaskId) -> List<Link> {
   claim every link in result { link.to.id == id }
+  claim is_permutation(result, @all.filter(link => link.to.id == id))
 
   links = @all.filter(link => link.to.id == id)
   links.sorted_by(link => (link.from.id, Int(link.from.edge), Int(link.to.edge)))
@@ -71,6 +72,7 @@ pub fn Links.has_repeat(self) -> Bool {
 }
 
 pub fn Links.add(edit self, link: Link) {
+  claim fails == (old self).would_loop(link)
   claim if fails { identical(self, old self) } else { is_permutation(@all, old @all + [link]) }
   claim if fails {
     any route: List<TaskId> { leads(@all, route, link.to.id, link.from.id) }

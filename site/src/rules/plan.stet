@@ -74,6 +74,10 @@ pub fn Plan.span(self, id: TaskId, start: Int) -> Span {
 
 fn Plan.start_of(self, id: TaskId) -> Int { @network().earliest_starts()[id] }
 
+spec fn is_open(plan: Plan, id: TaskId) -> Bool {
+  plan.tasks.get(id) is some(task) and task.finished is none
+}
+
 fn Plan.check_unfinished(self, id: TaskId) {
   task = @tasks.get(id) else fail Refusal.no_such_task
   if task.is_finished() { fail Refusal.is_finished }
@@ -81,11 +85,22 @@ fn Plan.check_unfinished(self, id: TaskId) {
 
 pub fn checked_day(day: Int) -> Day { Day.of(day) else fail Refusal.out_of_range }
 
-pub fn Plan.set_start(edit self, start: Day) { @start = start }
+pub fn Plan.set_start(edit self, start: Day) {
+  claim identical(self, Plan { ..old self, start })
 
-pub fn Plan.set_calendar(edit self, take calendar: Calendar) { @calendar = calendar }
+  @start = start
+}
+
+pub fn Plan.set_calendar(edit self, take calendar: Calendar) {
+  claim identical(self, Plan { ..old self, calendar: old calendar })
+
+  @calendar = calendar
+}
 
 pub fn Plan.add(edit self, name: Str, length: Length) -> ignorable TaskId {
+  claim not (old @tasks).has(result) and @tasks[result] == Task { name, length }
+  claim keeps_other_tasks(old self, self, result) and identical(@links, old @links)
+
   id = @next_id
   @next_id += 1
   @tasks[id] = Task { name, length }
@@ -93,7 +108,8 @@ pub fn Plan.add(edit self, name: Str, length: Length) -> ignorable TaskId {
 }
 
 pub fn Plan.remove(edit self, id: TaskId) {
-  claim every other, task in old @tasks { other == id or @tasks.get(other) == task }
+  claim not @tasks.has(id) and keeps_other_tasks(old self, self, id)
+  claim @links.all == (old @links.all).filter(link => link.from.id != id and link.to.id != id)
 
   @links.remove_task(id)
   @tasks.retain((other, _) => other != id)
@@ -101,6 +117,8 @@ pub fn Plan.remove(edit self, id: TaskId) {
 
 // Puts these tasks in the first rows, in this order.
 pub fn Plan.reorder(edit self, order: [TaskId]) {
+  claim self == old self  // `==` ignores the order of the rows.
+
   var sorted = Map<TaskId, Task>()
   for id in order {
     if @tasks.get(id) is some(task) { sorted[id] = task }
@@ -111,16 +129,27 @@ pub fn Plan.reorder(edit self, order: [TaskId]) {
 }
 
 pub fn Plan.rename(edit self, id: TaskId, name: Str) {
+  claim succeeds == (old @tasks).has(id)
+  claim if succeeds {
+    changes_only(old self, self, id) and @tasks[id] == Task { ..(old @tasks)[id], name }
+  }
+
   if not @tasks.has(id) { fail Refusal.no_such_task }
   @tasks[id].name = name
 }
 
 pub fn Plan.set_length(edit self, id: TaskId, length: Length) {
+  claim succeeds == is_open(old self, id)
+  claim if succeeds {
+    changes_only(old self, self, id) and @tasks[id] == Task { ..(old @tasks)[id], length }
+  }
+
   @check_unfinished(id)
   @tasks[id].length = length
 }
 
 pub fn Plan.set_fixed_date(edit self, id: TaskId, fixed: FixedDate?) {
+  claim succeeds == is_open(old self, id)
   claim if fails { identical(self, old self) } else { changes_only(old self, self, id) }
 
   // A task keeps its hold, unless it's told to start sooner than that.
@@ -180,11 +209,16 @@ pub fn Plan.shift(edit self, id: TaskId, days: Int) {
 
 // Nothing but this task has changed.
 pub spec fn changes_only(was: Plan, now: Plan, id: TaskId) -> Bool {
-  now.start == was.start
-    and identical(now.calendar, was.calendar)
+  keeps_other_tasks(was, now, id)
     and identical(now.links, was.links)
     and was.tasks.has(id)
     and now.tasks.has(id)
+}
+
+// The start, the calendar and every task but this one are as they were.
+pub spec fn keeps_other_tasks(was: Plan, now: Plan, id: TaskId) -> Bool {
+  now.start == was.start
+    and identical(now.calendar, was.calendar)
     and every other: TaskId { other == id or now.tasks.get(other) == was.tasks.get(other) }
 }
 
@@ -203,7 +237,7 @@ pub spec fn is_held_at(was: Plan, now: Plan, id: TaskId, start: Int) -> Bool {
 }
 
 pub fn Plan.release(edit self, id: TaskId) {
-  claim succeeds == ((old @tasks).get(id) is some(task) and task.finished is none)
+  claim succeeds == is_open(old self, id)
   claim if succeeds { changes_hold(old self, self, id) and @tasks[id].hold is none }
 
   @check_unfinished(id)
@@ -223,6 +257,11 @@ pub fn Plan.without_hold(self, id: TaskId) -> Plan {
 // Changes a task's length by its finishing end. A link to that end would let a longer task start
 // sooner, so that the end wouldn't move at all. Such a task is held where it was.
 pub fn Plan.stretch(edit self, id: TaskId, length: Length) {
+  claim if succeeds {
+    changes_only(old self, self, id)
+      and @tasks[id] == Task { ..(old @tasks)[id], length, hold: @tasks[id].hold }
+  }
+
   @check_unfinished(id)
   start = @start_of(id)
   @set_length(id, length)
@@ -232,6 +271,9 @@ pub fn Plan.stretch(edit self, id: TaskId, length: Length) {
 // Records that a task was done on the dates that it has now.
 pub fn Plan.finish(edit self, id: TaskId) {
   claim if fails { identical(self, old self) } else { changes_only(old self, self, id) }
+  claim if succeeds {
+    @tasks[id] == Task { ..(old @tasks)[id], finished: @tasks[id].finished }
+  }
 
   @check_unfinished(id)
   span = @span(id, @start_of(id))
@@ -240,13 +282,16 @@ pub fn Plan.finish(edit self, id: TaskId) {
 }
 
 pub fn Plan.reopen(edit self, id: TaskId) {
-  claim every other, task in old @tasks { other == id or @tasks.get(other) == task }
+  claim succeeds == (old @tasks).has(id)
+  claim if fails { identical(self, old self) } else { changes_only(old self, self, id) }
+  claim if succeeds { @tasks[id] == Task { ..(old @tasks)[id], finished: none } }
 
   if not @tasks.has(id) { fail Refusal.no_such_task }
   @tasks[id].finished = none
 }
 
 pub fn Plan.link(edit self, link: Link) {
+  claim identical(self, Plan { ..old self, links: @links })
   claim if fails { identical(self, old self) }
   claim if succeeds { is_permutation(@links.all, old @links.all + [link]) }
 
@@ -261,4 +306,10 @@ pub fn Plan.link(edit self, link: Link) {
   @links.add(link)
 }
 
-pub fn Plan.unlink(edit self, link: Link) { @links.remove(link) }
+pub fn Plan.unlink(edit self, link: Link) {
+  claim identical(self, Plan { ..old self, links: @links })
+  claim @links.all
+    == (old @links.all).filter(other => other.from != link.from or other.to != link.to)
+
+  @links.remove(link)
+}
