@@ -26,3 +26,16 @@ test "a stretch stops at one day, and at 365" {
   nudge = Nudge { id: manual, motion: :stretch, working_days }
   expect nudge.tried_on(small_plan()).tasks[manual].length == length
 }
+
+test "a bar that's stretched by its slack keeps its start, and does no harm" (steps: List<Step>) {
+  plan = generated_plan(steps)
+  before = Schedule(plan)
+  for id, row in before.rows {
+    if row.task.is_milestone() { continue }  // It has no end to drag.
+    slack = row.slack else continue
+    after = Schedule(Nudge { id, motion: :stretch, working_days: slack }.tried_on(plan))
+    expect after.rows[id].task.length == min(row.task.length + slack, 365)
+    expect after.rows[id].span.start == row.span.start and after.finish_day() == before.finish_day()
+    expect after.rows.map((_, it) => it.overrun) == before.rows.map((_, it) => it.overrun)
+  }
+}
