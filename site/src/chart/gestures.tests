@@ -162,3 +162,12 @@ test "a bar that can't go left is still held where it was dragged to" {
   for _ in 0..5 { tab.press_in(css("#bar-1"), "shift+left") }
   expect bar_days(tab, manual) == (8, 9)
 }
+
+test "a milestone that's made a day longer keeps its fixed start" {
+  var plan = small_plan()
+  id = plan.add("Review", 0)
+  plan.set_fixed_date(id, FixedDate { promise: :starts_on, day: march(3) })
+  tab = open_plan(plan)
+  tab.press_in(css("#bar-{id}"), "shift+right")
+  expect bar_days(tab, id) == (3, 3) and tab.texts(css("#fixed .figure")) == ["1 of 1 kept"]
+}
