@@ -262,6 +262,9 @@ pub fn Plan.stretch(edit self, id: TaskId, length: Length) {
       and @tasks[id] == Task { ..(old @tasks)[id], length, hold: @tasks[id].hold }
   }
 
+  // A milestone has no start of its own to keep, so it's as if its length had been typed.
+  claim if succeeds and (old @tasks)[id].length == 0 { @tasks[id].hold == (old @tasks)[id].hold }
+
   @check_unfinished(id)
   start = @start_of(id)
   @set_length(id, length)
