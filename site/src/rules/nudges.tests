@@ -31,7 +31,7 @@ test "a bar that's stretched by its slack keeps its start, and does no harm" (st
   plan = generated_plan(steps)
   before = Schedule(plan)
   for id, row in before.rows {
-    if row.task.is_milestone() { continue }  // It has no end to drag.
+    if row.task.is_milestone() { continue }  // `stretch` has a claim for these.
     slack = row.slack else continue
     after = Schedule(Nudge { id, motion: :stretch, working_days: slack }.tried_on(plan))
     expect after.rows[id].task.length == min(row.task.length + slack, 365)

@@ -266,6 +266,7 @@ pub fn Plan.stretch(edit self, id: TaskId, length: Length) {
   claim if succeeds and (old @tasks)[id].length == 0 { @tasks[id].hold == (old @tasks)[id].hold }
 
   @check_unfinished(id)
+  if @tasks[id].is_milestone() { return @set_length(id, length) }
   start = @start_of(id)
   @set_length(id, length)
   @shift(id, max(start - @start_of(id), 0))
