@@ -9,6 +9,18 @@ It's written in Stet. Stet's pages are experimental, and this one has only been 
     stet test           # runs the tests, some of them in Chromium
     stet release        # writes the site to site/dist
 
+## Questions for the owner
+
+The examples use a plan that starts on Monday 1 March 2027, where Design (3 days) leads to Build (5) and Manual (2), and those to Ship (2).
+
+1. **May a task that nobody moved be called "moved later"?** The rule for a task's own days does that in two cases. Make Design 6 days, tick Build and work Saturdays: Build "was moved later" +1. Or, in a plan where Manual finishes with Build, make Build 10 days and stretch Manual by 2: it "was moved later" +2. Each plan is just what a drag could have left. "Starts later than it had to" would be true of them all.
+2. **Should a holiday before the project's new start be a cause?** Start on 8 March and make 3 March a holiday: days off get +1 and the start +4. The start could get all 5, but it would then be counted in the original's working days, and a drag in the present ones.
+3. **Should a milestone that waits for a task's start show that day?** One that waits for Build to start, on 4 March, is dated the evening of 3 March. The alternative is a milestone that falls in the morning.
+4. **Should shortening a bar release it?** A task that's pushed by its finish is held once it's stretched, and stays held if it's shortened again. Releasing it could also drop a hold that was made by hand.
+5. **Should a task that finished after its due date still be reported?** Ticking it clears the warning.
+6. **Should the page offer a saved project that it can't read as a download?** It warns, and keeps the text, but only the browser's developer tools can reach that.
+7. **How large is a real plan?** One of 200 tasks works, but a drag that pushes most of them is jerky. Drawing only the rows in sight might mend that.
+
 ## Using it
 
 - **Add a task** under the list, with its length in working days. A length of 0 makes a milestone.
@@ -18,7 +30,7 @@ It's written in Stet. Stet's pages are experimental, and this one has only been 
 - **Delays** saves the original plan, which then lies under the bars in gray, and lists the causes of each delay. **Calendar** has the project's start, the working week and the holidays.
 - **Tick a task** when it's finished.
 
-The browser keeps one project. You can save it as a file, open one, or export a spreadsheet. Undo goes back up to 200 changes, until the page is reloaded or another tab changes the project. A tab that has missed such a change refuses its next one, and catches up.
+The browser keeps one project, and asks before replacing it. A field with no button is saved when you press Enter, or leave it or the page. You can save the project as a file, open one, or export a spreadsheet. Undo goes back up to 200 changes, until the page is reloaded or another tab changes the project. A tab that has missed such a change refuses its next one, and catches up.
 
 ## The rules
 
@@ -28,7 +40,7 @@ The browser keeps one project. You can save it as a file, open one, or export a 
 
 Where the brief is silent, the page goes by these:
 
-- A task starts as soon as its links, its fixed start and the project's start allow. One that's dragged later is held there, until it's released or dragged back. Links can still push it on.
+- A task starts as soon as its links, its fixed start and the project's start allow. One that's dragged later is held there, until it's released or dragged back. Links can still push it on, and it keeps its hold if they then stop it from going back.
 - A fixed date is "must start on" or "must finish by". Links and drags can push a task past it, and the date is then reported broken. A new fixed start releases a task only if it was held later than that. A fixed start on a day off is broken too.
 - Slack stops short of breaking a fixed date, or of missing a broken one by more. So a task can have no slack and yet not control the finish.
 - Ticking a task records the dates that it has then, and its fixed date is no longer reported. Unticking it lets it move again. Today's date pushes nothing.
@@ -70,15 +82,17 @@ These hold for every plan. The files are in `site/src/rules`.
 - **Moving.** A move of an unfinished task is accepted unless it would start after 2099. The task lands just that many working days away, or as early as it can go if that's later. If it stays where it was, nothing changes (`promises.stet`).
 - **Ticking.** Ticking an unfinished task is accepted in any plan of up to ten years. It and every other task stay on the dates that they had (`promises.stet`).
 - **Finished tasks.** No edit of a plan changes a finished task's recorded dates, except unticking or deleting that task, and the schedule gives it just those dates (`plan.stet`, `promises.stet`).
-- **Other edits.** An edit of one task changes nothing that was entered for another, nor the links, the calendar or the start. Deleting a task takes just it and its links, removing a link takes just that link, and reordering loses nothing. Setting a fixed date keeps a task's hold, unless it's a sooner fixed start (`plan.stet`).
+- **Other edits.** An accepted edit of one task changes nothing that was entered for another, nor the links, the calendar or the start. Deleting a task takes just it and its links, removing a link takes just that link, and reordering loses nothing. Setting a fixed date keeps a task's hold, unless it's a sooner fixed start (`plan.stet`).
 - **Loops.** A plan's links never have a loop. A link between two tasks is made unless it would make one, or its two ends are linked already. A refused link changes nothing (`links.stet`, `plan.stet`).
-- **Delays.** The slip of a task, or of the finish, is the working days from its original last day to its present one. It has causes just when that's above zero, and they add up to it. The days off are counted like any other cause, and don't make up the difference (`delays.stet`).
+- **Delays.** The slip of a task, or of the finish, is the working days from its original last day to its present one. It has causes just when that's above zero, and they add up to it (`delays.stet`).
 - **Working days.** Their numbering goes up by one for each working day and for no other, and each number leads back to its own working day (`calendar.stet`).
 
 The proofs stop in these places:
 
 - They cover calls that return. That the rules never panic or run for ever is only tested.
 - They're about the rules' functions. That the page calls them with the right task and days, and draws what they return, is only tested.
+- Undo, Redo and opening a project put a whole plan in place of another, so the claims about edits don't cover them.
+- They say which tasks control the finish and which are late, and not which arrows are marked or how the late tasks are listed.
 - They say that the causes add up, and not that each names the right change or has the right share.
 
 ## What's checked at run time
@@ -89,11 +103,9 @@ The proofs stop in these places:
 ## What's only tested
 
 - Which weekday a date is. On generated plans, the bars' dates are also compared with a slow scheduler's.
-- How a drag or a typed date becomes a move, what a stretch does, and that a task which is dragged back is released.
+- How a drag or a typed date becomes a move, where a stretched bar lands, and that a task which is dragged back is released.
 - Which causes a delay has, and the days of each. On generated plans, every figure and the route are compared with a slow model's (`slow_causes.tests`), which allows any of the routes that tie. That model follows the rules above, so other tests go by the dates alone: one drag or one holiday is the whole cause, and ticking, a later holiday or an unrelated task changes no cause. "Longer", "shorter", "later", "sooner", "more" and "fewer" are checked against the two plans.
 - All that the page draws and does: bars, arrows, figures, dragging, forms, Undo, saving and files. Page tests read these back, and compare them with answers that were worked out by hand. `test/labels.py`, which `stet test --scripts` runs, checks in pictures that no line shows through a label, and `test/crash.py` that the last changes outlast a killed browser.
-
-A plan of 200 tasks works, but a drag that pushes all of them is jerky.
 
 ## The code
 

@@ -51,7 +51,6 @@ pub live schedule = if @previewed is some(drag) {
 pub live original = @project.original.map(plan => Schedule(plan))
 pub live comparison = @original.map(original => Comparison { now: @schedule, original })
 pub live selected: Row? = if @selected_id is some(id) { @schedule.rows.get(id) } else { none }
-
 pub live has_work = @saved.found is not none or @saved_before.found is not none
 
 pub live is_unreadable =
