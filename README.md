@@ -9,18 +9,6 @@ It's written in Stet. Stet's pages are experimental, and this one has only been 
     stet test           # runs the tests, some of them in Chromium
     stet release        # writes the site to site/dist
 
-## Questions for the owner
-
-The examples use a plan that starts on Monday 1 March 2027, where Design (3 days) leads to Build (5) and Manual (2), and those to Ship (2).
-
-1. **May a task that nobody moved be called "moved later"?** The rule for a task's own days does that in two cases. Make Design 6 days, tick Build and work Saturdays: Build "was moved later" +1. Or, in a plan where Manual finishes with Build, make Build 10 days and stretch Manual by 2: it "was moved later" +2. Each plan is just what a drag could have left. "Starts later than it had to" would be true of them all.
-2. **Should a holiday before the project's new start be a cause?** Start on 8 March and make 3 March a holiday: days off get +1 and the start +4. The start could get all 5, but it would then be counted in the original's working days, and a drag in the present ones.
-3. **Should a milestone that waits for a task's start show that day?** One that waits for Build to start, on 4 March, is dated the evening of 3 March. The alternative is a milestone that falls in the morning.
-4. **Should shortening a bar release it?** A task that's pushed by its finish is held once it's stretched, and stays held if it's shortened again. Releasing it could also drop a hold that was made by hand.
-5. **Should a task that finished after its due date still be reported?** Ticking it clears the warning.
-6. **Should the page offer a saved project that it can't read as a download?** It warns, and keeps the text, but only the browser's developer tools can reach that.
-7. **How large is a real plan?** One of 200 tasks works, but a drag that pushes most of them is jerky. Drawing only the rows in sight might mend that.
-
 ## Using it
 
 - **Add a task** under the list, with its length in working days. A length of 0 makes a milestone.
@@ -41,12 +29,14 @@ The browser keeps one project, and asks before replacing it. A field with no but
 Where the brief is silent, the page goes by these:
 
 - A task starts as soon as its links, its fixed start and the project's start allow. One that's dragged later is held there, until it's released or dragged back. Links can still push it on, and it keeps its hold if they then stop it from going back.
+- Stretching a task that's pushed by its finish holds it where it was. Shortening a bar doesn't release it.
 - A fixed date is "must start on" or "must finish by". Links and drags can push a task past it, and the date is then reported broken. A new fixed start releases a task only if it was held later than that. A fixed start on a day off is broken too.
 - Slack stops short of breaking a fixed date, or of missing a broken one by more. So a task can have no slack and yet not control the finish.
 - Ticking a task records the dates that it has then, and its fixed date is no longer reported. Unticking it lets it move again. Today's date pushes nothing.
 - A loop is any route of links from a task back to itself, whichever ends they join.
-- A milestone falls at the end of its day.
+- A milestone falls at the end of its day, even one that waits for a task's start. If that task starts on 4 March, the milestone is dated 3 March.
 - A length or a wait is at most 365 working days, a project runs for at most ten years, and the dates that you enter are from 2000 to 2099.
+- There's no limit on the number of tasks. A real plan has up to 200, and drags get jerky at about that size.
 
 ## How a delay is traced
 
@@ -69,7 +59,7 @@ There are limits to what a comparison can tell:
 - Tasks that were deleted in a row share one line. A deleted task's line includes its links, since it can't be told whether they were removed first.
 - If several routes of the original were cut, one gets the credit, and along it the last cut is credited first.
 - A trace stops at a task that isn't late, so the deletions and links before that are credited with no more days than it's ahead. Any other days that it's ahead are its "head start".
-- Days off are counted at the original's dates. So a new holiday is listed even if the project's start has since been put off past it, and that start is then charged with a day less.
+- Days off are counted at the original's dates. So a new holiday may be a cause even if it's before the project's new start, and that start is then charged with a day less.
 - If a day off before a finished task becomes a working day, that day may count as the task's own, and so as "was moved later".
 
 ## What's proved
