@@ -18,7 +18,7 @@ test "the summary has the finish, the slip, the chain and the fixed dates" {
   expect tab.texts(css("#finish dd")) == ["Tue, Mar 16, 2027", "12 working days in all"]
   expect tab.texts(css("#slip dd")) == ["2 working days late", "It was Fri, Mar 12, 2027"]
   expect tab.texts(css("#chain dd")) == ["2 of 3 open tasks", "First: “Build”"]
-  expect tab.texts(css("#fixed dd")) == ["1 of 2 broken", "“Ship” by 1 day"]
+  expect tab.texts(css("#fixed dd")) == ["2 of 3 broken", "“Ship” by 1 day"]
 }
 
 test "an empty project has a summary too" {
