@@ -75,7 +75,8 @@ pub fn finished_task_keeps_its_dates(plan: Plan, id: TaskId) -> Bool {
 }
 
 // Ticking an unfinished task finishes it, and leaves it and every other task on the dates that they
-// had. It's refused only in a plan of over ten years, which the page never holds.
+// had, with the same fixed dates broken by as much. It's refused only in a plan of over ten years,
+// which the page never holds.
 pub fn ticking_moves_nothing(plan: Plan, id: TaskId) -> ProofOnly<Bool> {
   claim result
 
@@ -88,7 +89,11 @@ pub fn ticking_moves_nothing(plan: Plan, id: TaskId) -> ProofOnly<Bool> {
   after = Schedule(ticked)
   proof ends_are_numbered(before, id)
   proof tick_keeps_spans(before, after, id)
-  proof_only(ticked.tasks.get(id)?.finished is not none and has_same_spans(before, after))
+  proof_only(
+    ticked.tasks.get(id)?.finished is not none
+      and has_same_spans(before, after)
+      and has_same_overruns(before, after)
+  )
 }
 
 spec fn has_same_spans(before: Schedule, after: Schedule) -> Bool {

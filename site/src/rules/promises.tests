@@ -1,7 +1,7 @@
 // The proofs say nothing of a call that panics or never ends. These tests run the same promises on
 // generated plans, and compare the dates with those of a slow scheduler that shares no code with
 // the real one.
-import ./helpers { Step, generated_plan, march }
+import ./helpers { History, Step, generated_plan, march, working_days }
 import ./links { Edge, End }
 import ./tasks { Task }
 
@@ -24,17 +24,37 @@ test "slack is exact, in the dates that the page shows" (steps: List<Step>) {
 
 fn overruns(schedule: Schedule) -> Int { schedule.broken_rows().sum(row => row.overrun) }
 
-test "finishing a task moves nothing" (steps: List<Step>) {
+test "finishing a task moves nothing, and neither hides a broken date nor breaks one" (
+  steps: List<Step>,
+) {
   plan = generated_plan(steps)
   for id, task in plan.tasks {
     if task.is_finished() { continue }
     var changed = copy plan
     changed.finish(id)
-    expect spans(changed) == spans(plan)
+    expect spans(changed) == spans(plan) and misses(changed) == misses(plan)
   }
 }
 
 fn spans(plan: Plan) -> List<Span> { Schedule(plan).rows.map((_, row) => row.span) }
+
+fn misses(plan: Plan) -> List<(TaskId, Int)> {
+  Schedule(plan).broken_rows().map(row => (row.id, row.overrun))
+}
+
+test "each broken date is missed by the days that are counted one by one" (history: History) {
+  (_, plan) = history.plans()
+  var counted = List<(TaskId, Int)>()
+  for id, row in Schedule(plan).rows {
+    fixed = row.task.fixed else continue
+    day = if fixed.promise == :starts_on { row.span.first_day() } else { row.span.last_day() }
+    if day > fixed.day {
+      counted.push((id, max(working_days(plan, fixed.day + 1, day + 1), 1)))
+    }
+  }
+
+  expect misses(plan) == counted
+}
 
 test "the dates match those found by nudging tasks a day at a time" (steps: List<Step>) {
   plan = generated_plan(steps)

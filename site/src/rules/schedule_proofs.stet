@@ -4,24 +4,25 @@ part of schedule
 // A milestone's span is empty, and comes just after its day.
 pub spec fn first_day_of(row: Row) -> Int { min(row.span.start, row.span.end - 1) }
 
-// The bar doesn't begin on its fixed start, or ends after it's due.
+// The bar doesn't begin on its fixed start, or ends after it's due. A finished one may have begun
+// sooner.
 pub spec fn breaks_fixed_date(row: Row) -> Bool {
   fixed = row.task.fixed else return false
-  row.task.finished is none and match fixed.promise {
-    :starts_on => first_day_of(row) != fixed.day
+  match fixed.promise {
+    :starts_on if row.task.finished is none => first_day_of(row) != fixed.day
+    :starts_on => first_day_of(row) > fixed.day
     :due_by => row.span.end - 1 > fixed.day
   }
 }
 
-// The working days after a fixed date, up to and including the day of the bar that it's about.
+// The working days after a fixed date, up to and including the day of the bar that it's about. A
+// finished task's days may all have become days off, and it has then missed its date by one.
 pub spec fn days_past_fixed_date(row: Row, calendar: Calendar) -> Int {
   fixed = row.task.fixed else return 0
   shown = if fixed.promise == :starts_on { first_day_of(row) } else { row.span.end - 1 }
-  if breaks_fixed_date(row) {
-    number_of(calendar, shown + 1) - number_of(calendar, fixed.day + 1)
-  } else {
-    0
-  }
+  if not breaks_fixed_date(row) { return 0 }
+  days = number_of(calendar, shown + 1) - number_of(calendar, fixed.day + 1)
+  if row.task.finished is none { days } else { max(days, 1) }
 }
 
 // A fixed date is reported broken just when the bar's dates break it, and by as many working days.
