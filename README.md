@@ -32,7 +32,10 @@ Where the brief is silent, the page goes by these:
 - Stretching a task that's pushed by its finish holds it where it was. Shortening a bar doesn't release it.
 - A fixed date is "must start on" or "must finish by". Links and drags can push a task past it, and the date is then reported broken. A new fixed start releases a task only if it was held later than that. A fixed start on a day off is broken too.
 - Slack stops short of breaking a fixed date, or of missing a broken one by more. So a task can have no slack and yet not control the finish.
-- Ticking a task records the dates that it has then, and its fixed date is no longer reported. Unticking it lets it move again. Today's date pushes nothing.
+- Ticking a task records the dates that it has then, and never changes how many fixed dates are broken, or by how much. Unticking it lets it move again. Today's date pushes nothing.
+- A finished task's fixed date still counts, and its flag stays on the chart, in red if it's broken. It's broken if the recorded first day is after "must start on", or the recorded last day is after "must finish by". It's missed by the present calendar's working days after the date, up to and including that recorded day, and by at least one. The status then reads "Finished, missed its date by 3 days".
+- A finished task's missed date changes no task's dates or slack, nor which tasks control the finish.
+- The summary names the worst broken date of an unfinished task, which can still be acted on, or failing that the worst of a finished one.
 - A loop is any route of links from a task back to itself, whichever ends they join.
 - A milestone falls at the end of its day, even one that waits for a task's start. If that task starts on 4 March, the milestone is dated 3 March.
 - A length or a wait is at most 365 working days, a project runs for at most ten years, and the dates that you enter are from 2000 to 2099.
@@ -67,10 +70,10 @@ There are limits to what a comparison can tell:
 These hold for every plan. The files are in `site/src/rules`.
 
 - **Slack.** Moving a task later by up to its shown slack leaves the finish date as it was, and the same fixed dates broken by as much. Any longer move makes the finish date later, or breaks a fixed date, or misses a broken one by more. An unfinished task is marked as controlling the finish just when moving it a day later makes the finish date later (`promises.stet`).
-- **The finish and fixed dates.** The finish date is the last day of the bar that ends last. A fixed date is reported broken just when an unfinished bar doesn't start on it or ends after it's due, and by the working days that the bar is past it. The hatching ends as many working days after its bar as the slack (`schedule.stet`, `schedule_proofs.stet`).
+- **The finish and fixed dates.** The finish date is the last day of the bar that ends last. A fixed date is reported broken just when its bar starts after it or ends after it's due, and by the working days that the bar is past it, or by one if a finished bar is past it by none. An unfinished bar never starts before it. The worst broken date is the one that's missed by most among the unfinished tasks, or failing that among the finished ones. The hatching ends as many working days after its bar as the slack (`schedule.stet`, `schedule_proofs.stet`).
 - **Bars.** An unfinished bar begins and ends on working days, and covers as many as its length. It keeps every link into it, and begins no sooner than the project's start, its hold or its fixed start, and no later than all those require (`schedule_proofs.stet`, `network.stet`, `tasks.stet`).
 - **Moving.** A move of an unfinished task is accepted unless it would start after 2099. The task lands just that many working days away, or as early as it can go if that's later. If it stays where it was, nothing changes (`promises.stet`).
-- **Ticking.** Ticking an unfinished task is accepted in any plan of up to ten years. It and every other task stay on the dates that they had (`promises.stet`).
+- **Ticking.** Ticking an unfinished task is accepted in any plan of up to ten years. It and every other task stay on the dates that they had, and the same fixed dates are broken by as much (`promises.stet`).
 - **Finished tasks.** No edit of a plan changes a finished task's recorded dates, except unticking or deleting that task, and the schedule gives it just those dates (`plan.stet`, `promises.stet`).
 - **Other edits.** An accepted edit of one task changes nothing that was entered for another, nor the links, the calendar or the start. Deleting a task takes just it and its links, removing a link takes just that link, and reordering loses nothing. Setting a fixed date keeps a task's hold, unless it's a sooner fixed start (`plan.stet`).
 - **Loops.** A plan's links never have a loop. A link between two tasks is made unless it would make one, or its two ends are linked already. A refused link changes nothing (`links.stet`, `plan.stet`).

@@ -65,11 +65,9 @@ view Chain() {
 
 view FixedDates() {
   live broken = editor.schedule.broken_rows()
-  live count = editor.schedule.rows.count(
-    (_, row) => row.task.fixed is not none and not row.task.is_finished()
-  )
+  live count = editor.schedule.rows.count((_, row) => row.task.fixed is not none)
 
-  if @broken.max_by(row => row.overrun) is some(worst) {
+  if editor.schedule.worst_broken_row() is some(worst) {
     <Figure
       id="fixed"
       class="broken"

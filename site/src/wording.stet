@@ -34,6 +34,10 @@ pub fn standing(row: Row) -> Standing {
 
 // A few words on how free a task is to slip.
 pub fn status(row: Row) -> Text {
+  if row.task.is_finished() and row.overrun > 0 {
+    return "Finished, missed its date by {days(row.overrun)}"
+  }
+
   slack = row.slack else return "Finished"
   if row.overrun > 0 { return "{days(row.overrun)} past its date" }
   if row.is_critical { return "Controls the finish" }

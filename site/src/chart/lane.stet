@@ -25,7 +25,7 @@ pub view Lane(row: Row) {
     }
     if @slack.end > @slack.start { <Stretch class="slack" span={@slack}/> }
     <Bar row={row}/>
-    if row.task.fixed is some(fixed) and not row.task.is_finished() {
+    if row.task.fixed is some(fixed) {
       <Flag fixed={fixed} row={row}/>
     }
     if standing(row) == :flexible or row.overrun > 0 {

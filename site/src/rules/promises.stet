@@ -7,7 +7,7 @@ import ./network { Starts }
 import ./plan { Plan, changes_hold, changes_only, describes, is_held_at, span_is_unique }
 import ./schedule {
   Schedule, bar_fits_its_task, breaks_fixed_date, ends_are_numbered, finish_day_follows_its_number,
-  first_day_is_numbered, has_same_work, overrun_is_in_dates, shows_task,
+  first_day_is_numbered, has_same_work, overrun_is_in_dates, overrun_is_numbered, shows_task,
 }
 import ./timing {
   Timing, critical_is_exact, hold_is_exact, is_delay, is_harmed, is_hold, is_unharmed, missed_by,
@@ -89,6 +89,7 @@ pub fn ticking_moves_nothing(plan: Plan, id: TaskId) -> ProofOnly<Bool> {
   after = Schedule(ticked)
   proof ends_are_numbered(before, id)
   proof tick_keeps_spans(before, after, id)
+  proof tick_keeps_overruns(before, after, id)
   proof_only(
     ticked.tasks.get(id)?.finished is not none
       and has_same_spans(before, after)

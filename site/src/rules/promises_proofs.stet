@@ -20,18 +20,22 @@ proof fn overruns_follow_timing(before: Schedule, after: Schedule) {
   }
 
   prove every id, _ in after.rows { before.timing.network.nodes.has(id) }
-  prove every id, _ in before.timing.network.nodes {
-    shows_overrun(before, id) and shows_overrun(after, id)
-  } by {
+  prove every id, _ in before.timing.network.nodes { has_timed_overrun(before, after, id) } by {
     prove before.plan.tasks.has(id) and after.plan.tasks.has(id)
     overrun_is_in_dates(before, id)
     overrun_is_in_dates(after, id)
+    overrun_is_numbered(before, id)
+    overrun_is_numbered(after, id)
   }
 }
 
-spec fn shows_overrun(schedule: Schedule, id: TaskId) -> Bool {
-  row = schedule.rows.get(id) else return false
-  row.overrun == missed_by(schedule.timing, id) and breaks_fixed_date(row) == (row.overrun > 0)
+// A task's overrun has changed by just as much as it has in numbered working days.
+spec fn has_timed_overrun(before: Schedule, after: Schedule, id: TaskId) -> Bool {
+  was = before.rows.get(id) else return false
+  now = after.rows.get(id) else return false
+  now.overrun - was.overrun == missed_by(after.timing, id) - missed_by(before.timing, id)
+    and breaks_fixed_date(was) == (was.overrun > 0)
+    and breaks_fixed_date(now) == (now.overrun > 0)
 }
 
 proof fn tick_keeps_spans(before: Schedule, after: Schedule, id: TaskId) {
@@ -58,6 +62,22 @@ proof fn tick_keeps_spans(before: Schedule, after: Schedule, id: TaskId) {
         before.timing.starts[other],
       )
     }
+  }
+}
+
+proof fn tick_keeps_overruns(before: Schedule, after: Schedule, id: TaskId) {
+  require changes_only(before.plan, after.plan, id) and has_same_spans(before, after)
+  require after.plan.tasks[id].fixed == before.plan.tasks[id].fixed
+  claim has_same_overruns(before, after)
+
+  prove every other, row in after.rows {
+    before.rows.has(other)
+      and breaks_fixed_date(row) == breaks_fixed_date(before.rows[other])
+      and row.overrun == before.rows[other].overrun
+  } by {
+    prove before.plan.tasks.has(other) and after.plan.tasks.has(other)
+    overrun_is_in_dates(before, other)
+    overrun_is_in_dates(after, other)
   }
 }
 

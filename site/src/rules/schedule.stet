@@ -39,7 +39,7 @@ pub spec fn shows_task(row: Row, plan: Plan, timing: Timing, id: TaskId) -> Bool
     and is_span_of(row.span, task, plan.calendar, start)
     and (if task.finished is none { row.slack == slack_of(timing, id) } else { row.slack is none })
     and row.is_critical == controls_finish(timing, id)
-    and row.overrun == missed_by(timing, id)
+    and row.overrun == days_past_fixed_date(row, plan.calendar)
 }
 
 pub fn Schedule.new(plan: Plan) -> Schedule {
@@ -57,13 +57,14 @@ fn row_of(plan: Plan, timing: Timing, id: TaskId) -> Row {
   claim shows_task(result, plan, timing, id)
 
   task = plan.tasks[id]
+  span = plan.span(id, timing.starts[id])
   Row {
     id,
     task,
-    span: plan.span(id, timing.starts[id]),
+    span,
     slack: if timing.network.nodes[id].is_finished { none } else { timing.slack(id) },
     is_critical: timing.is_critical(id),
-    overrun: timing.overrun(id),
+    overrun: task.overrun(span, plan.calendar),
   }
 }
 
@@ -113,6 +114,25 @@ pub fn Schedule.broken_rows(self) -> List<Row> {
   }
 
   @rows.values().filter(row => row.overrun > 0)
+}
+
+// The broken date to name first. An unfinished task's comes before any other, since it can still be
+// acted on.
+pub fn Schedule.worst_broken_row(self) -> Row? {
+  spec broken = @rows.values().filter(row => breaks_fixed_date(row))
+  claim if result is some(worst) {
+    broken.has(worst) and every row in broken {
+      if row.task.is_finished() == worst.task.is_finished() {
+        row.overrun <= worst.overrun
+      } else {
+        row.task.is_finished()
+      }
+    }
+  } else {
+    broken.is_empty()
+  }
+
+  @broken_rows().max_by(row => (not row.task.is_finished(), row.overrun))
 }
 
 // The days after a task's bar that its slack covers.

@@ -34,6 +34,14 @@ pub proof fn overrun_is_in_dates(schedule: Schedule, id: TaskId) {
   claim row.overrun == days_past_fixed_date(row, schedule.plan.calendar)
 }
 
+// Slack heeds just the dates of the unfinished tasks.
+pub proof fn overrun_is_numbered(schedule: Schedule, id: TaskId) {
+  require schedule.rows.has(id)
+
+  spec row = schedule.rows[id]
+  claim missed_by(schedule.timing, id) == if row.task.finished is none { row.overrun } else { 0 }
+}
+
 // An unfinished bar begins and ends on working days, and covers as many as its length. It begins no
 // sooner than the project, its hold or its fixed start.
 pub proof fn bar_fits_its_task(schedule: Schedule, id: TaskId) {
@@ -92,7 +100,10 @@ pub proof fn finish_is_numbered(schedule: Schedule, day: Int) {
 pub spec fn has_same_work(was: Plan, now: Plan) -> Bool {
   identical(now.calendar, was.calendar) and every id: TaskId {
     now.tasks.has(id) == was.tasks.has(id)
-      and if was.tasks.has(id) { now.tasks[id].finished == was.tasks[id].finished }
+      and if was.tasks.has(id) {
+        now.tasks[id].finished == was.tasks[id].finished
+          and now.tasks[id].fixed == was.tasks[id].fixed
+      }
   }
 }
 

@@ -1,7 +1,7 @@
 // A task, as the project lead describes it.
 import json { Json }
 import ./calendar { Calendar, number_of }
-import ./days { Day, ScheduledDay }
+import ./days { Day, ScheduledDay, Span }
 import ./network { Node }
 
 pub const longest_task = 365
@@ -70,4 +70,14 @@ fn Task.limit(self, calendar: Calendar) -> Int? {
     :starts_on => day_after - 1 + @start_offset()
     :due_by => day_after - @length
   }
+}
+
+// The working days by which a bar on these dates misses the task's fixed date, or 0 if it doesn't.
+pub fn Task.overrun(self, span: Span, calendar: Calendar) -> Int {
+  fixed = @fixed else return 0
+  day = if fixed.promise == :starts_on { span.first_day() } else { span.last_day() }
+  if day <= fixed.day { return 0 }
+
+  // A finished task was still late, even if all those days have since become days off.
+  max(calendar.workday(day + 1) - calendar.workday(fixed.day + 1), 1)
 }

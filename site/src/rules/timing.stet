@@ -116,13 +116,7 @@ pub fn Timing.is_critical(self, id: TaskId) -> Bool {
   not @network.nodes[id].is_finished and @latest_for_finish[id] == @starts[id]
 }
 
-// The working days by which a task misses its fixed date, or 0 if it doesn't.
-pub fn Timing.overrun(self, id: TaskId) -> Int {
-  claim result == missed_by(self, id)
-
-  if @network.nodes[id].limit is some(limit) { max(@starts[id] - limit, 0) } else { 0 }
-}
-
+// The working days by which a task starts past its limit. A finished task has no limit.
 pub spec fn missed_by(timing: Timing, id: TaskId) -> Int {
   limit = timing.network.nodes.get(id)?.limit else return 0
   start = timing.starts.get(id) else return 0

@@ -20,10 +20,10 @@ test "the longer way is critical, and the shorter one has slack" {
 
 test "a fixed date cuts slack short" {
   timing = diamond(limit: 3)
-  expect timing.slack(3) == 1 and timing.overrun(3) == 0
+  expect timing.slack(3) == 1
 }
 
 test "a task that misses its fixed date has no slack, but doesn't control the finish" {
   timing = diamond(limit: 0)
-  expect timing.slack(3) == 0 and timing.overrun(3) == 2 and not timing.is_critical(3)
+  expect timing.slack(3) == 0 and not timing.is_critical(3)
 }
