@@ -74,7 +74,7 @@ These hold for every plan. The files are in `site/src/rules`.
 - **Bars.** An unfinished bar begins and ends on working days, and covers as many as its length. It keeps every link into it, and begins no sooner than the project's start, its hold or its fixed start, and no later than all those require (`schedule_proofs.stet`, `network.stet`, `tasks.stet`).
 - **Moving.** A move of an unfinished task is accepted unless it would start after 2099. The task lands just that many working days away, or as early as it can go if that's later. If it stays where it was, nothing changes (`promises.stet`).
 - **Ticking.** Ticking an unfinished task is accepted in any plan of up to ten years. It and every other task stay on the dates that they had, and the same fixed dates are broken by as much (`promises.stet`).
-- **Finished tasks.** No edit of a plan changes a finished task's recorded dates, except unticking or deleting that task, and the schedule gives it just those dates (`plan.stet`, `promises.stet`).
+- **Finished tasks.** No edit of a plan changes a finished task's recorded dates, except unticking or deleting that task, and the schedule gives it just those dates. Its fixed date, kept or missed, makes no difference to any task's dates or slack, nor to which tasks control the finish (`plan.stet`, `promises.stet`).
 - **Other edits.** An accepted edit of one task changes nothing that was entered for another, nor the links, the calendar or the start. Deleting a task takes just it and its links, removing a link takes just that link, and reordering loses nothing. Setting a fixed date keeps a task's hold, unless it's a sooner fixed start (`plan.stet`).
 - **Loops.** A plan's links never have a loop. A link between two tasks is made unless it would make one, or its two ends are linked already. A refused link changes nothing (`links.stet`, `plan.stet`).
 - **Delays.** The slip of a task, or of the finish, is the working days from its original last day to its present one. It has causes just when that's above zero, and they add up to it (`delays.stet`).

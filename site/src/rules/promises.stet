@@ -9,9 +9,10 @@ import ./schedule {
   Schedule, bar_fits_its_task, breaks_fixed_date, ends_are_numbered, finish_day_follows_its_number,
   first_day_is_numbered, has_same_work, overrun_is_in_dates, overrun_is_numbered, shows_task,
 }
+import ./tasks { Task }
 import ./timing {
   Timing, critical_is_exact, hold_is_exact, is_delay, is_harmed, is_hold, is_unharmed, missed_by,
-  pinning_moves_nothing, slack_is_exact,
+  pinning_moves_nothing, same_network_has_same_slack, slack_is_exact,
 }
 
 part promises_proofs
@@ -72,6 +73,29 @@ pub fn finished_task_keeps_its_dates(plan: Plan, id: TaskId) -> Bool {
 
   worked = plan.tasks.get(id)?.finished else return true
   Schedule(plan).rows[id].span == Span { start: worked.start, end: worked.end }
+}
+
+// Whatever fixed date a finished task has, kept or missed, every task has the same dates and slack,
+// and the same ones control the finish.
+pub proof fn finished_date_holds_up_nothing(one: Schedule, other: Schedule, id: TaskId) {
+  require changes_only(one.plan, other.plan, id) and one.plan.tasks[id].finished is not none
+  require other.plan.tasks[id] == Task { ..one.plan.tasks[id], fixed: other.plan.tasks[id].fixed }
+  claim has_same_spans(one, other)
+  claim every task_id, row in one.rows {
+    other.rows[task_id].slack == row.slack and other.rows[task_id].is_critical == row.is_critical
+  }
+
+  ends_are_numbered(one, id)
+  tick_keeps_spans(one, other, id)  // It is as if the task were ticked again, just where it is.
+  keeps_other_nodes(one, other, id)
+  same_network_has_same_slack(one.timing, other.timing)
+  prove every task_id, row in one.rows {
+    other.rows[task_id].slack == row.slack and other.rows[task_id].is_critical == row.is_critical
+  } by {
+    prove shows_task(row, one.plan, one.timing, task_id)
+    prove other.plan.tasks.has(task_id) and one.timing.network.nodes.has(task_id)
+    prove shows_task(other.rows[task_id], other.plan, other.timing, task_id)
+  }
 }
 
 // Ticking an unfinished task finishes it, and leaves it and every other task on the dates that they

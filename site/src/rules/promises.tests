@@ -3,7 +3,6 @@
 // the real one.
 import ./helpers { History, Step, generated_plan, march, working_days }
 import ./links { Edge, End }
-import ./tasks { Task }
 
 test "slack is exact, in the dates that the page shows" (steps: List<Step>) {
   plan = generated_plan(steps)

@@ -126,6 +126,37 @@ pub proof fn pinning_moves_nothing(before: Timing, after: Timing, id: TaskId) {
   prove is_no_later(before.network, before.starts, after.starts)
 }
 
+pub proof fn same_network_has_same_slack(one: Timing, other: Timing) {
+  require identical(other.network.links, one.network.links)
+  require every id: TaskId { other.network.nodes.get(id) == one.network.nodes.get(id) }
+  claim every id, _ in one.network.nodes {
+    slack_of(other, id) == slack_of(one, id)
+      and controls_finish(other, id) == controls_finish(one, id)
+  }
+
+  is_no_tighter(one, other)
+  is_no_tighter(other, one)
+}
+
+// The earliest and the latest starts of `one` suit `other` too.
+proof fn is_no_tighter(one: Timing, other: Timing) {
+  require identical(other.network.links, one.network.links)
+  require every id: TaskId { other.network.nodes.get(id) == one.network.nodes.get(id) }
+  claim is_no_later(other.network, other.starts, one.starts)
+  claim is_no_later(other.network, one.latest_harmless, other.latest_harmless)
+  claim is_no_later(other.network, one.latest_for_finish, other.latest_for_finish)
+
+  prove keeps_floors(other.network, one.starts) and keeps_links(other.network, one.starts)
+  prove keeps_floors(one.network, other.starts) and keeps_links(one.network, other.starts)
+  prove is_no_later(other.network, other.starts, one.starts)
+  prove is_no_later(one.network, one.starts, other.starts)
+  prove one.network.nodes.is_empty() or other.finish == one.finish
+  prove keeps_links(other.network, one.latest_harmless)
+  prove does_no_harm(other.network, other.starts, other.finish, true, one.latest_harmless)
+  prove keeps_links(other.network, one.latest_for_finish)
+  prove does_no_harm(other.network, other.starts, other.finish, false, one.latest_for_finish)
+}
+
 // The only change from `free` to `held` is that one task's floor may be higher.
 pub spec fn is_hold(free: Timing, held: Timing, id: TaskId) -> Bool {
   (was, now) = (free.network.nodes, held.network.nodes)
