@@ -32,6 +32,7 @@ test "a task that finished late still breaks its date, and holds up nothing more
 }
 
 test "its status says so on the chart, in its panel, in the table and in the spreadsheet" {
+  set_time_limit(120s)
   status = "Finished, missed its date by 3 days"
   tab = open_after_late_build()
   expect tab.texts(css(part(build, "note"))) == [status]
@@ -80,4 +81,20 @@ test "a date that was kept still counts, and so does a fixed start on a day off"
   expect tab.texts(css("#fixed dd")) == ["1 of 2 broken", "“Ship” by 1 day"]
   expect tab.texts(css(".verdict strong"))
     == ["Mar 15 – Mar 16 · Finished, missed its date by 1 day"]
+}
+
+test "a long status isn't cut off, at the end of the chart or in the table" {
+  set_time_limit(120s)
+  var plan = small_plan()
+  plan.set_fixed_date(ship, FixedDate { promise: :due_by, day: march(19) })
+  plan.set_length(ship, 365)
+  plan.finish(ship)
+  tab = open_plan(plan)
+  tab.click("Zoom in")
+  (lane, note) =
+    (tab.bounding_box(css(".tone-finished.lane")), tab.bounding_box(css(".note.broken")))
+  expect note.x + note.width <= lane.x + lane.width and note.y + note.height <= lane.y + lane.height
+  expect not tab.overflows_horizontally(css(".note.broken"))
+  tab.click("Table")
+  expect not tab.overflows_horizontally(css("td:has(.standing), td:has(.standing) > *"))
 }

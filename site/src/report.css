@@ -8,5 +8,5 @@
 }
 
 .in-pane { max-height: 100% }
-.standing { color: var(--tone); white-space: nowrap }
+.standing { color: var(--tone) }
 button { color: inherit; text-align: left; text-decoration-color: var(--original) }

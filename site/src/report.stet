@@ -47,7 +47,7 @@ live columns = [
   column("days", "Days", width: 90, numeric: true),
   column("slack", "Slack", width: 90, numeric: true),
   column("slip", "Slip", width: 90, numeric: true),
-  column("status", "Status", width: 200),
+  column("status", "Status", width: 200, cell_class: "wrap"),
 ]
 
 pub view Report() {

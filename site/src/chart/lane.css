@@ -32,6 +32,9 @@
 
 .note.broken { color: var(--broken); font-weight: 600 }
 
+/* This one takes two lines, to fit the room that the chart leaves after its last bar. */
+.tone-finished .note { top: 3px; width: 122px; line-height: 13px; white-space: normal }
+
 .flag {
   top: 0;
   z-index: 1;
