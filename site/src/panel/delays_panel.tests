@@ -66,6 +66,42 @@ test "a small drag in the sample adds its own line, wherever causes are shown" {
   expect tab.is_visible("Why it's late") and tab.texts(css(".causes :is(span, b)")) == bill
 }
 
+test "a finished task that a new working day has left behind isn't said to have been moved" {
+  var plan = small_plan()
+  plan.set_length(design, 5)
+  for id in [design, build, manual] { plan.finish(id) }
+  tab = open_plan(plan, original: small_plan())
+  for target in ["Calendar", "Sat", "Delays"] { tab.click(target) }
+  expect tab.texts(css("#finish .figure, #slip .figure"))
+    == ["Mon, Mar 15, 2027", "2 working days late"]
+  expect tab.texts(css(".causes li:not(.total) > *")) == [
+    "“Design” got longer", "+2",
+    "“Build” started later than it had to", "+1",
+    "There are fewer days off", "−1",
+  ]
+}
+
+test "nor is a task that a stretch has held, which can still be released" {
+  var original = small_plan()
+  original.link(link(build, manual, to: :finish))
+  var plan = copy original
+  plan.set_length(build, 10)
+  tab = open_plan(plan, original: original)
+  for _ in 0..2 { tab.press_in(css("#bar-3"), "shift+right") }
+  expect tab.texts(css("#finish .figure, #slip .figure"))
+    == ["Tue, Mar 23, 2027", "7 working days late"]
+  expect tab.texts(css(".causes li:not(.total) > *"))
+    == ["“Build” got longer", "+5", "“Manual” starts later than it had to", "+2"]
+
+  held = "It's held, and starts no sooner than Mar 16. Release it"
+  tab.click(css(".name", text: "Manual"))
+  expect tab.texts(css(".held")) == [held]
+  for _ in 0..2 { tab.press_in(css("#bar-3"), "shift+left") }
+  expect tab.value("Working days") == "2" and tab.texts(css(".held")) == [held]
+  tab.click("Release it")
+  expect tab.count(css(".held")) == 0
+}
+
 test "days that a deletion won back have their line, wherever causes are shown" {
   var plan = small_plan()
   plan.remove(build)
