@@ -228,6 +228,25 @@ test "each line says which way a change really went" (history: History) {
   }
 }
 
+// A plan can't show whether there was a drag. It can show how soon a task could have started.
+test "no line speaks of a move, and a task that's called late could start that much sooner" (
+  history: History,
+) {
+  (was, now) = history.plans()
+  comparison = Comparison { now: Schedule(now), original: Schedule(was) }
+  for cause in all_delays(comparison).flat_map(delay => delay.causes) {
+    line = describe(cause, comparison)
+    expect not line.contains(" moved")
+    :moved(id) = cause.reason else continue
+    verb = if now.tasks[id].is_finished() { "started" } else { "starts" }
+    expect line == "“{now.tasks[id].name}” {verb} later than it had to"
+    var free = copy now
+    free.reopen(id)
+    free.release(id)
+    expect 0 < cause.days <= comparison.now.timing.starts[id] - Schedule(free).timing.starts[id]
+  }
+}
+
 // Otherwise a change to the generator could leave the generated tests with little to check.
 test "the tangled plans reach every kind of line" {
   var missing: List<Text> = [
