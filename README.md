@@ -46,10 +46,10 @@ Where the brief is silent, the page goes by these:
 The causes of a delay add up to it, and name only what really changed. They come from comparing the plan with its original, so the order of the edits doesn't matter.
 
 - A delay is traced back along the links that push the task now, as far as something that isn't late. If two routes push it equally, one is shown.
-- Take the day on which a task's links and the project's start would now put it, or its original start if that's later. (A new task has no original start.) Only the working days by which it starts after that day are its own: "has a later fixed start" up to such a start, and "was moved later" for the others. The rest is traced back as if it stood on that day.
+- Take the day on which a task's links and the project's start would now put it, or its original start if that's later. (A new task has no original start.) Only the working days by which it starts after that day are its own: "has a later fixed start" up to such a start, and "starts later than it had to" for the others, or "started later than it had to" once it's finished. The rest is traced back as if it stood on that day.
 - That goes for finished tasks too. One that started before that day "was done without waiting" for the difference. But if one of its links, or the project's start, still puts it just where it is, it's traced to that.
 - "Got longer" and "got shorter" say what happened to a task's length. One that's pushed by its finish starts later when it gets shorter, and its line says so.
-- A task can start later without being moved: by becoming a milestone, or by being unticked after the original had it finished. Each has a line that says so.
+- A task can also start later by becoming a milestone, or by being unticked after the original had it finished. Each has a line that says so.
 - Days that the original left between a task and its links are slack, and so are those that it had to spare before the finish. They're counted first, even if the task that they ran beside has been deleted.
 - Days won back by deleting a task, or by removing or changing a link, have a line that names it. The list of late tasks shows these lines too, under what cost days.
 - Such a cut wins back at most the days by which its two sides have come closer. But where the trace leads into the same task that it did, deleted tasks can win back all that they took, and a link all that's left.
@@ -63,7 +63,7 @@ There are limits to what a comparison can tell:
 - If several routes of the original were cut, one gets the credit, and along it the last cut is credited first.
 - A trace stops at a task that isn't late, so the deletions and links before that are credited with no more days than it's ahead. Any other days that it's ahead are its "head start".
 - Days off are counted at the original's dates. So a new holiday may be a cause even if it's before the project's new start, and that start is then charged with a day less.
-- If a day off before a finished task becomes a working day, that day may count as the task's own, and so as "was moved later".
+- A plan can't always show whether there was a drag, so no line says that a task was moved. A stretch or a change of calendar can lead to "starts later than it had to" too: a task that's pushed by its finish is held once it's stretched, and a day off before a finished task may become a working day.
 
 ## What's proved
 
@@ -97,7 +97,7 @@ The proofs stop in these places:
 
 - Which weekday a date is. On generated plans, the bars' dates are also compared with a slow scheduler's.
 - How a drag or a typed date becomes a move, where a stretched bar lands, and that a task which is dragged back is released.
-- Which causes a delay has, and the days of each. On generated plans, every figure and the route are compared with a slow model's (`slow_causes.tests`), which allows any of the routes that tie. That model follows the rules above, so other tests go by the dates alone: one drag or one holiday is the whole cause, and ticking, a later holiday or an unrelated task changes no cause. "Longer", "shorter", "later", "sooner", "more" and "fewer" are checked against the two plans.
+- Which causes a delay has, and the days of each. On generated plans, every figure and the route are compared with a slow model's (`slow_causes.tests`), which allows any of the routes that tie. That model follows the rules above, so other tests go by the dates alone: one drag or one holiday is the whole cause, and ticking, a later holiday or an unrelated task changes no cause. "Longer", "shorter", "later", "sooner", "more" and "fewer" are checked against the two plans, and a task that "starts later than it had to" has to start that much sooner once it's released and unticked.
 - All that the page draws and does: bars, arrows, figures, dragging, forms, Undo, saving and files. Page tests read these back, and compare them with answers that were worked out by hand. `test/labels.py`, which `stet test --scripts` runs, checks in pictures that no line shows through a label, and `test/crash.py` that the last changes outlast a killed browser.
 
 ## The code

@@ -30,7 +30,9 @@ pub fn describe(cause: Cause, comparison: Comparison) -> Text {
       "{quoted_name(plan, id)} got {change_of_length(comparison.growth(id) > 0, cause.days > 0)}"
     :new_task(id) => "{quoted_name(plan, id)} was added"
     :deleted(ids) => deletion(ids, comparison.original.plan)
-    :moved(id) => "{quoted_name(plan, id)} was moved later"
+    :moved(id) if plan.tasks[id].is_finished() =>
+      "{quoted_name(plan, id)} started later than it had to"
+    :moved(id) => "{quoted_name(plan, id)} starts later than it had to"
     :fixed_start(id) => "{quoted_name(plan, id)} has a later fixed start"
     :milestone(id) => "{quoted_name(plan, id)} is now a milestone, at the end of its day"
     :reopened(id) => "{quoted_name(plan, id)} was reopened"

@@ -32,8 +32,11 @@ test "a task that's replaced gets the credit for its days" {
   expect Schedule(plan).finish_day() == march(15)
   expect lines(plan) == ["“Buy in” was added +6", "“Build” was deleted −5"]
   plan.shift(added, 1)
-  expect lines(plan)
-    == ["“Buy in” was moved later +1", "“Buy in” was added +6", "“Build” was deleted −5"]
+  expect lines(plan) == [
+    "“Buy in” starts later than it had to +1",
+    "“Buy in” was added +6",
+    "“Build” was deleted −5",
+  ]
 }
 
 test "the first task can be replaced" {
@@ -89,8 +92,11 @@ test "a deleted first task makes up for part of a later start" {
   plan.set_start(march(8))
   expect lines(plan) == ["The project starts later +5", "“Design” was deleted −3"]
   plan.shift(build, 1)
-  expect lines(plan)
-    == ["The project starts later +5", "“Build” was moved later +1", "“Design” was deleted −3"]
+  expect lines(plan) == [
+    "The project starts later +5",
+    "“Build” starts later than it had to +1",
+    "“Design” was deleted −3",
+  ]
 }
 
 test "a link that's changed to other ends gets the credit for the overlap" {
@@ -133,7 +139,7 @@ test "a link that's removed gets the credit for the overlap" {
   var later = copy plan
   later.shift(build, 6)
   expect lines(later)
-    == ["“Build” was moved later +6", "The link from “Build” to “Ship” was removed −2"]
+    == ["“Build” starts later than it had to +6", "The link from “Build” to “Ship” was removed −2"]
   buy_in(edit plan, 6, [design], [ship])
   expect lines(plan) == ["“Buy in” was added +6", "The link from “Build” to “Ship” was removed −5"]
 }
@@ -258,7 +264,8 @@ test "the tangled plans reach every kind of line" {
     "was added −",
     "was deleted",
     "were deleted",
-    "was moved later",
+    "starts later than it had to",
+    "started later than it had to",
     "later fixed start",
     "is now a milestone",
     "was reopened",

@@ -12,7 +12,7 @@ test "once an original is saved, a delay is traced to its cause" {
   expect tab.is_visible("The finish hasn't slipped") and tab.is_visible("1 late task")
   for _ in 0..4 { tab.press("shift+right") }
   expect tab.texts(css(".causes span")) == [
-    "“Manual” was moved later",
+    "“Manual” starts later than it had to",
     "“Manual” got longer",
     "Slack took up some of it",
     "Working days late",
@@ -21,7 +21,7 @@ test "once an original is saved, a delay is traced to its cause" {
   expect tab.texts(css(".route button")) == ["Manual", "Ship"]
   expect tab.texts(css("#late-tasks :is(b, button)")) == ["+5", "Manual", "+2", "Ship"]
   expect tab.texts(css("#late-tasks li:last-child .reason"))
-    == ["“Manual” was moved later", "“Manual” got longer"]
+    == ["“Manual” starts later than it had to", "“Manual” got longer"]
 }
 
 test "changes to the start, the calendar and the links are put in words" {
@@ -56,7 +56,7 @@ test "a small drag in the sample adds its own line, wherever causes are shown" {
   (drawings, plumbing, furnish) = (
     "“Draw the floor plan” got longer",
     "“Plumbing and wiring” got longer",
-    "“Furnish the shop” was moved later",
+    "“Furnish the shop” starts later than it had to",
   )
   bill: List<Text> = [drawings, "+2", plumbing, "+1", furnish, "+1", "Working days late", "4"]
   expect tab.texts(css("#finish-delay .causes :is(span, b)")) == bill

@@ -99,7 +99,7 @@ view Dates(row: Row) {
   </div>
   if row.task.hold is some(day) and not row.task.is_finished() {
     <p class="held">
-      "It was moved by hand, and starts no sooner than {short_date(day)}. "
+      "It's held, and starts no sooner than {short_date(day)}. "
       <button class="link" on.click={editor.change(plan => plan.release(row.id))}>
         "Release it"
       </button>

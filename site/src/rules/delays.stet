@@ -12,7 +12,7 @@ pub type Reason =
   | length(TaskId)  // The task is longer or shorter.
   | new_task(TaskId)
   | deleted(List<TaskId>)  // These followed one another in the original.
-  | moved(TaskId)          // Nothing pushed it this far. It was dragged, or done on other days.
+  | moved(TaskId)          // Nothing pushed it this far. It's held, or was done on other days.
   | fixed_start(TaskId)
   | milestone(TaskId)     // It became one, and so falls at the end of its day.
   | reopened(TaskId)      // It was finished in the original, and has lost those dates.
