@@ -1,5 +1,5 @@
 // What the page does about a change that the browser couldn't save.
-import test_tabs { BrowserTab, css, role }
+import test_tabs { BrowserTab, css }
 import ./page_helpers { open_plan }
 import ./rules/helpers { design }
 import ./rules/project { read_file }
@@ -33,4 +33,57 @@ test "once a save works again, the warning goes and nothing is asked" {
   tab.reload()
   expect tab.browser_messages() == []
   expect tab.is_checked("Design is finished") and tab.is_checked("Build is finished")
+}
+
+// These two try each change with storage full, and then again with room, when no more is asked.
+test "whatever the change, the browser asks just when it couldn't be saved" {
+  set_time_limit(120s)
+  clicks = each(
+    "Ship is finished, Undo",
+    "Ship is finished, Undo, Redo",
+    "Save as the original",
+    "Manual, Delete task",
+    "Calendar, Sat",
+    "Project, New project, Replace",
+  ).split_text(", ")
+  tab = open_plan()
+  for is_full in [true, false] {
+    for target in clicks[..clicks.size - 1] { tab.click(target) }
+    was = tab.stored(:unsent, "project")
+    tab.set_storage_full(is_full)
+    tab.click(clicks[clicks.size - 1])
+    expect (tab.stored(:unsent, "project") == was) == is_full
+    tab.reload()
+    expect tab.browser_messages() == asked
+    tab.set_storage_full(false)
+  }
+}
+
+test "so it does for what's still being typed, when the page is reloaded or left" {
+  set_time_limit(120s)
+  (panel, field, typed) = each(
+    ("Manual", "Project name", "Larger"),
+    ("Manual", "Task name", "User's guide"),
+    ("Manual", "Working days", "14"),
+    ("Manual", "Start", "2027-03-09"),
+    ("Manual", "Working days after Design", "12"),
+    ("Calendar", "Project start", "2027-03-02"),
+  )
+  tab = open_plan()
+  for is_full in [true, false] {
+    tab.set_storage_full(is_full)
+    tab.click(panel)
+    tab.press_in(field, "shift")  // A date waits for Enter only once a key has been pressed.
+    tab.type(field, typed)
+    if panel == "Calendar" { tab.visit("/?again") } else { tab.reload() }
+    expect tab.browser_messages() == asked
+  }
+}
+
+test "nothing is asked if storage is full but nothing has changed" {
+  tab = open_with_storage_full()
+  tab.click("Manual")
+  tab.focus("Start")
+  tab.reload()
+  expect tab.browser_messages() == []
 }
