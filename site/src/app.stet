@@ -23,11 +23,30 @@ const side_by_side = [
 const stacked = [Pane { label: "Chart", least: 200 }, Pane { label: "Details", size: 200 }]
 
 // A field is saved when the focus leaves it, which closing or reloading the page doesn't do.
-task save_last_entry {
+fn save_last_entry() {
+  if browser.document.active_element is some(field) { field.blur() }
+}
+
+task guard_leaving {
+  // The last entry may be the save that fails. Its field's handler runs only once the first listener
+  // has ended, so it takes a second one to ask.
+  browser.window.on_beforeunload(_ => save_last_entry())
+  browser.window.on_beforeunload(event => {
+    if editor.is_unsaved { event.prevent_default() }
+  })
+
+  // A phone may leave the page with no chance to ask.
   loop {
     await Window.wait_for(["pagehide"])
-    if browser.document.active_element is some(field) { field.blur() }
+    save_last_entry()
   }
+}
+
+task warn_of_unsaved_work {
+  run while editor.is_unsaved
+
+  warning = "Your changes couldn't be saved in this browser. To keep them, choose “Save to a file” in the Project menu."
+  if await toasts.show_with_button(warning, "Save to a file", kind: :error, duration: 0s) { files.save() }
 }
 
 view Page() {

@@ -36,6 +36,7 @@ live saved = storage.slot(
   @saved_before.value,
   from_text: read_project,
   area: :unsent,
+  shows_notice: false,
   on.outside_change: @history.clear(),
 )
 
@@ -56,6 +57,7 @@ pub live has_work = @saved.found is not none or @saved_before.found is not none
 pub live is_unreadable =
   @saved.is_unreadable or (@saved.found is none and @saved_before.is_unreadable)
 
+pub live is_unsaved = @saved.has_failed
 pub live can_undo = @history.can_undo()
 pub live can_redo = @history.can_redo()
 
