@@ -1,5 +1,5 @@
 // What the page does about a change that the browser couldn't save.
-import test_tabs { BrowserTab, css }
+import test_tabs { BrowserTab, css, open_tab }
 import ./page_helpers { open_plan }
 import ./rules/helpers { design }
 import ./rules/project { read_file }
@@ -86,4 +86,16 @@ test "nothing is asked if storage is full but nothing has changed" {
   tab.focus("Start")
   tab.reload()
   expect tab.browser_messages() == []
+}
+
+test "a tab with an unsaved change doesn't erase what another has saved since, nor lose its own" {
+  set_time_limit(120s)
+  tab = open_with_storage_full()
+  tab.click("Design is finished")
+  tab.set_storage_full(false)
+  open_tab("/").click("Manual is finished")
+  tab.click("Build is finished")
+  expect tab.is_checked("Design is finished") and tab.is_checked("Build is finished")
+  tab.reload()
+  expect tab.is_checked("Manual is finished") and tab.browser_messages() == asked
 }
