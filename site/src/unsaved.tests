@@ -1,7 +1,7 @@
 // What the page does about a change that the browser couldn't save.
 import test_tabs { BrowserTab, css, open_tab }
-import ./page_helpers { open_plan }
-import ./rules/helpers { design }
+import ./page_helpers { open_plan, store_plan }
+import ./rules/helpers { design, small_plan }
 import ./rules/project { read_file }
 
 with test_tabs
@@ -98,4 +98,23 @@ test "a tab with an unsaved change doesn't erase what another has saved since, n
   expect tab.is_checked("Design is finished") and tab.is_checked("Build is finished")
   tab.reload()
   expect tab.is_checked("Manual is finished") and tab.browser_messages() == asked
+}
+
+test "nothing that saves in such a tab can erase that, whether or not the tab has heard of it" {
+  set_time_limit(120s)
+  tab = open_with_storage_full()
+  tab.click("Design is finished")
+  tab.set_storage_full(false)
+  var plan = small_plan()
+  plan.add("Market", 3)
+  store_plan(tab, plan, is_heard: each(true, false))
+  saved = tab.stored(:unsent, "project")
+  clicks = "Undo, Redo, Save as the original, Manual, Delete task, Project, New project, Replace"
+  for target in clicks.split_text(", ") {
+    tab.click(target)
+    expect tab.stored(:unsent, "project") == saved
+  }
+
+  tab.reload()
+  expect tab.is_visible("Market") and tab.browser_messages() == asked
 }
