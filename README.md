@@ -20,7 +20,7 @@ It's written in Stet. Stet's pages are experimental, and this one has only been 
 
 The browser keeps one project, and asks before replacing it. A field with no button is saved when you press Enter, or leave it or the page. You can save the project as a file, open one, or export a spreadsheet. Undo goes back up to 200 changes, until the page is reloaded or another tab changes the project. A tab that has missed such a change refuses its next one, and catches up.
 
-If the browser can't save a change, as when its storage is full, the page keeps the change, and a warning points to "Save to a file". Until a later change is saved in the browser, the browser asks before the page is reloaded, closed or left, even if you've dismissed the warning or saved a file. That covers a field that's still being typed. Some browsers can't ask, as when a phone closes a tab in the background.
+If the browser can't save a change, as when its storage is full, the page keeps the change, and a warning points to "Save to a file". Until a later change is saved in the browser, the browser asks before the page is reloaded, closed or left, even if you've dismissed the warning or saved a file. That covers a field that's still being typed. Some browsers can't ask, as when a phone closes a tab in the background. If another tab saves meanwhile, this one keeps its own changes on the page, and can't save them in the browser any more, since that would erase the other's.
 
 ## The rules
 

@@ -111,7 +111,9 @@ fn save(changed: Project) -> ignorable Bool {
     return false
   }
 
-  @saved.set(changed)
+  // A tab whose last save failed doesn't catch up. `set` would then erase the other tab's work,
+  // where `change` goes on failing.
+  @saved.change(it => it = copy changed)
   true
 }
 

@@ -103,7 +103,7 @@ test "a tab with an unsaved change doesn't erase what another has saved since, n
 test "nothing that saves in such a tab can erase that, whether or not the tab has heard of it" {
   set_time_limit(120s)
   tab = open_with_storage_full()
-  tab.click("Design is finished")
+  for target in ["Design is finished", "Build is finished"] { tab.click(target) }
   tab.set_storage_full(false)
   var plan = small_plan()
   plan.add("Market", 3)
@@ -117,4 +117,29 @@ test "nothing that saves in such a tab can erase that, whether or not the tab ha
 
   tab.reload()
   expect tab.is_visible("Market") and tab.browser_messages() == asked
+}
+
+test "once all its unsaved changes are undone, it catches up, and nothing is asked" {
+  tab = open_with_storage_full()
+  tab.click("Design is finished")
+  tab.set_storage_full(false)
+  var plan = small_plan()
+  plan.add("Market", 3)
+  store_plan(tab, plan)
+  tab.click("Undo")
+  expect tab.is_visible("Market") and not tab.has_text(css("body"), "couldn't be saved")
+  tab.reload()
+  expect tab.is_visible("Market") and tab.browser_messages() == []
+}
+
+test "a first save that failed is made good too, whatever the browser had before" {
+  set_time_limit(120s)
+  tab = open_tab("/")
+  tab.store(:unsent, "project", each(none, some("damaged")))
+  tab.set_storage_full(true)
+  tab.click("Paint is finished")
+  tab.set_storage_full(false)
+  tab.click("Hire the team is finished")
+  tab.reload()
+  expect tab.count(css(".lane.tone-finished")) == 5 and tab.browser_messages() == []
 }
