@@ -52,11 +52,7 @@ task warn_of_unsaved_work {
 view Page() {
   <div class="app" on.keydown={commands.press(event)}>
     <TopBar/>
-    if editor.is_unreadable {
-      <p class="alert warning" role="alert">
-        "The project that's saved in this browser couldn't be read, so this is the sample."
-      </p>
-    }
+    if editor.is_unreadable { <Unreadable/> }
     <uploads.DropZone class="workspace" on.files={files.open(value.first() else return)}>
       <Workspace/>
     </uploads.DropZone>
@@ -64,6 +60,16 @@ view Page() {
     <dialog.ConfirmDialog/>
     <toasts.ToastList/>
     <tooltips.Tooltips/>
+  </div>
+}
+
+view Unreadable() {
+  <div class="alert warning unreadable" role="alert">
+    <p>
+      "The project that's saved in this browser couldn't be read, so this is the sample. "
+      "Download the saved text before you change anything."
+    </p>
+    <button class="small" on.click={files.download_unreadable()}>"Download the saved text"</button>
   </div>
 }
 

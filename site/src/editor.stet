@@ -74,6 +74,11 @@ fn current_day() -> Day {
   date.day_number().clamp(11_000, 47_000)
 }
 
+// The saved text that `is_unreadable` is about.
+pub fn unreadable_text() -> Text? {
+  Storage.get(if @saved.is_unreadable { :unsent } else { :local }, "project")
+}
+
 pub fn select(id: TaskId) { (@selected_id, @topic) = (id, :task) }
 
 pub fn show_topic(chosen: Topic) { @topic = chosen }

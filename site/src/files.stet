@@ -42,6 +42,11 @@ pub fn download(text: Str, extension: Str) {
   Files.download(File([text], "{editor.project.name}.{extension}"))
 }
 
+pub fn download_unreadable() {
+  text = editor.unreadable_text() else return
+  Files.download(File([text], "Unreadable project.json"))
+}
+
 // This asks first, because Undo doesn't outlast a reload.
 fn switch_to(project: Project) -> Bool {
   if editor.has_work {

@@ -1,5 +1,5 @@
 import json
-import test_tabs { BrowserTab, css, open_tab }
+import test_tabs { BrowserTab, TabStorageArea, css, open_tab }
 import ./page_helpers { bar_days, open_plan }
 import ./rules/helpers { march, small_plan }
 import ./rules/plan { Plan }
@@ -97,4 +97,23 @@ test "a saved project that can't be read is reported, and isn't erased" {
   expect tab.has_text(css(".alert"), "couldn't be read")
   tab.click("Paint is finished")
   expect tab.stored(:unsent, "project.unread") == "damaged"
+}
+
+test "its text is downloaded as it is, whichever version saved it, and that changes nothing" {
+  set_time_limit(120s)
+  area: TabStorageArea = each(:unsent, :local)
+  text = each(`{"name":"Café fit-out","plan":`, "\u{feff} 🥐\r\n\u{0}\n", "")
+  tab = open_tab("/")
+  tab.store(:local, "project", "older, and damaged too")
+  tab.store(area, "project", text)
+  keys = tab.stored_keys(:unsent)
+  for count in 1..=2 {
+    tab.reload()
+    expect tab.value("Project name") == "Opening the corner bakery"
+    expect tab.has_text(css(".alert"), "Download the saved text before you change anything.")
+    tab.click("Download the saved text")
+    expect tab.downloads().size == count and tab.downloads()[count - 1].body == text.bytes
+    expect tab.stored(area, "project") == text and tab.stored_keys(:unsent) == keys
+    expect tab.is_disabled("Undo")
+  }
 }
