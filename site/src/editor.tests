@@ -127,3 +127,14 @@ test "one that can't be read is reported until there's new work, and isn't erase
   tab.click("Paint is finished")
   expect tab.count(css(".alert")) == 0 and tab.stored(:local, "project") == "damaged"
 }
+
+test "if a later save can't be read, the warning says that this is the older project" {
+  tab = open_after_upgrade(json.encode(Project { name: "Small", plan: small_plan() }))
+  tab.store(:unsent, "project", "damaged")
+  tab.reload()
+  expect tab.value("Project name") == "Small"
+  expect tab.has_text(css(".alert"), "so this is an older one.")
+  tab.store(:local, "project", none)
+  expect tab.value("Project name") != "Small"
+    and tab.has_text(css(".alert"), "so this is the sample.")
+}
