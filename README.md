@@ -22,7 +22,7 @@ The browser keeps one project, and asks before replacing it. A field with no but
 
 If the browser can't save a change, as when its storage is full, the page keeps the change, and a warning points to "Save to a file". Until a later change is saved in the browser, the browser asks before the page is reloaded, closed or left, even if you've dismissed the warning or saved a file. That covers a field that's still being typed. Some browsers can't ask, as when a phone closes a tab in the background. If another tab saves meanwhile, this one keeps its own changes on the page, and can't save them in the browser any more, since that would erase the other's.
 
-If the saved project can't be read, even one that an earlier version saved, a warning says so. Its button downloads the saved text, unchanged, and changes nothing. Use it before you change anything, since the warning goes once a change is saved.
+If the saved project can't be read, even one that an earlier version saved, a warning says so, and the page shows the sample, or an earlier version's project if it can read that. The warning's button downloads the saved text, unchanged, and changes nothing. Use it before you change anything, since the warning goes once a change is saved.
 
 ## The rules
 

@@ -64,9 +64,11 @@ view Page() {
 }
 
 view Unreadable() {
+  live stand_in = if editor.has_older_project { "an older one" } else { "the sample" }
+
   <div class="alert warning unreadable" role="alert">
     <p>
-      "The project that's saved in this browser couldn't be read, so this is the sample. "
+      "The project that's saved in this browser couldn't be read, so this is {@stand_in}. "
       "Download the saved text before you change anything."
     </p>
     <button class="small" on.click={files.download_unreadable()}>"Download the saved text"</button>

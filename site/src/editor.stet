@@ -57,6 +57,7 @@ pub live has_work = @saved.found is not none or @saved_before.found is not none
 pub live is_unreadable =
   @saved.is_unreadable or (@saved.found is none and @saved_before.is_unreadable)
 
+pub live has_older_project = @saved_before.found is not none
 pub live is_unsaved = @saved.has_failed
 pub live can_undo = @history.can_undo()
 pub live can_redo = @history.can_redo()
