@@ -3,79 +3,12 @@
 
 A page test can't kill its browser, so this drives Chromium through its debugging pipe.
 """
-import functools
-import http.server
-import json
-import os
-import shutil
-import signal
-import subprocess
 import tempfile
-import threading
 import time
 
-TICKS = "document.querySelectorAll('.entry input:checked').length"
-TICK_NEXT = "document.querySelector('.entry input:not(:checked)').click()"
+from helpers.chromium import TICK_NEXT, Browser, serve_site
 
-
-class Site(http.server.SimpleHTTPRequestHandler):
-    def log_message(self, *args):
-        pass
-
-
-class Browser:
-    """Shows a page in Chromium, and kills that at the end of the `with`."""
-
-    def __init__(self, profile, address):
-        program = os.environ.get("CHROME_PATH") or shutil.which("chromium")
-        sandbox = ["--no-sandbox"] if os.environ.get("STET_NO_BROWSER_SANDBOX") else []
-        flags = ["--headless", *sandbox, "--disable-background-networking",
-                 "--remote-debugging-pipe", f"--user-data-dir={profile}"]
-        self.process = subprocess.Popen(
-            ["sh", "-c", 'exec "$@" 3<&0 4>&1 >/dev/null 2>&1', "sh", program, *flags],
-            stdin=subprocess.PIPE, stdout=subprocess.PIPE, start_new_session=True,
-        )
-        self.session = {}
-        target = self.call("Target.createTarget", url=address)
-        self.session = self.call("Target.attachToTarget", flatten=True, **target)
-
-    def __enter__(self):
-        return self
-
-    def __exit__(self, *problem):
-        os.killpg(self.process.pid, signal.SIGKILL)
-        self.process.wait()
-
-    def call(self, method, **params):
-        request = {"id": 1, "method": method, "params": params, **self.session}
-        self.process.stdin.write(json.dumps(request).encode() + b"\0")
-        self.process.stdin.flush()
-        while "id" not in (message := self.next_message()):
-            pass
-        return message.get("result", {})
-
-    def next_message(self):
-        message = b""
-        while (byte := self.process.stdout.read(1)) != b"\0":
-            assert byte, "Chromium has quit"
-            message += byte
-        return json.loads(message)
-
-    def run(self, code):
-        """Gives None while the page is still loading."""
-        return self.call("Runtime.evaluate", expression=code).get("result", {}).get("value")
-
-    def expect_ticks(self, count):
-        deadline = time.monotonic() + 30
-        while (found := self.run(TICKS)) != count:
-            assert time.monotonic() < deadline, f"{found} tasks are ticked, and not {count}"
-            time.sleep(0.1)
-
-
-site = functools.partial(Site, directory=os.environ["SITE"])
-server = http.server.ThreadingHTTPServer(("127.0.0.1", 0), site)
-threading.Thread(target=server.serve_forever, daemon=True).start()
-address = f"http://127.0.0.1:{server.server_port}/"
+address = serve_site()
 
 with tempfile.TemporaryDirectory(ignore_cleanup_errors=True) as profile:
     with Browser(profile, address) as browser:

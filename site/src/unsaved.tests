@@ -6,7 +6,7 @@ import ./rules/project { read_file }
 
 with test_tabs
 
-// A test's tab always agrees to leave.
+// A test's tab always agrees to leave. test/stay.py has someone who stays.
 const asked: List<Text> = ["Leave site?"]
 
 fn open_with_storage_full() -> BrowserTab {
