@@ -75,7 +75,6 @@ proof fn tick_keeps_overruns(before: Schedule, after: Schedule, id: TaskId) {
       and breaks_fixed_date(row) == breaks_fixed_date(before.rows[other])
       and row.overrun == before.rows[other].overrun
   } by {
-    prove before.plan.tasks.has(other) and after.plan.tasks.has(other)
     overrun_is_in_dates(before, other)
     overrun_is_in_dates(after, other)
   }
