@@ -74,7 +74,7 @@ There are limits to what a comparison can tell:
 These hold for every plan. The files are in `site/src/rules`.
 
 - **Slack.** Moving a task later by up to its shown slack leaves the finish date as it was, and the same fixed dates broken by as much. Any longer move makes the finish date later, or breaks a fixed date, or misses a broken one by more. An unfinished task is marked as controlling the finish just when moving it a day later makes the finish date later (`promises.stet`).
-- **The finish and fixed dates.** The finish date is the last day of the bar that ends last. A fixed date is reported broken just when its bar starts after it or ends after it's due, and by the working days that the bar is past it, or by one if a finished bar is past it by none. An unfinished bar never starts before it. The worst broken date is the one that's missed by most among the unfinished tasks, or failing that among the finished ones. The hatching ends as many working days after its bar as the slack (`schedule.stet`, `schedule_proofs.stet`).
+- **The finish and fixed dates.** The finish date is the last day of the bar that ends last. A fixed date is reported broken just when a bar, finished or not, starts after its fixed start or ends after it's due. It's missed by the working days that the bar is past it, and by at least one. The date that's picked as the worst is the most missed among the unfinished tasks, or failing that among the finished ones. The hatching ends as many working days after its bar as the slack (`schedule.stet`, `schedule_proofs.stet`).
 - **Bars.** An unfinished bar begins and ends on working days, and covers as many as its length. It keeps every link into it, and begins no sooner than the project's start, its hold or its fixed start, and no later than all those require (`schedule_proofs.stet`, `network.stet`, `tasks.stet`).
 - **Moving.** A move of an unfinished task is accepted unless it would start after 2099. The task lands just that many working days away, or as early as it can go if that's later. If it stays where it was, nothing changes (`promises.stet`).
 - **Ticking.** Ticking an unfinished task is accepted in any plan of up to ten years. It and every other task stay on the dates that they had, and the same fixed dates are broken by as much (`promises.stet`).
