@@ -28,8 +28,8 @@ fn save_last_entry() {
 }
 
 task guard_leaving {
-  // The last entry may be the save that fails. Its field's handler runs only once the first listener
-  // has ended, so it takes a second one to ask.
+  // The last entry may be the save that fails. Its field's handler runs only once the first
+  // listener has ended, so it takes a second one to ask.
   browser.window.on_beforeunload(_ => save_last_entry())
   browser.window.on_beforeunload(event => {
     if editor.is_unsaved { event.prevent_default() }
@@ -46,7 +46,9 @@ task warn_of_unsaved_work {
   run while editor.is_unsaved
 
   warning = "Your changes couldn't be saved in this browser. To keep them, choose “Save to a file” in the Project menu."
-  if await toasts.show_with_button(warning, "Save to a file", kind: :error, duration: 0s) { files.save() }
+  if await toasts.show_with_button(warning, "Save to a file", kind: :error, duration: 0s) {
+    files.save()
+  }
 }
 
 view Page() {

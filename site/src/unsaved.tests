@@ -1,5 +1,5 @@
 // What the page does about a change that the browser couldn't save.
-import test_tabs { BrowserTab, css, open_tab }
+import test_tabs { BrowserTab, css, open_tab, wait }
 import ./page_helpers { open_plan, store_plan }
 import ./rules/helpers { design, small_plan }
 import ./rules/project { read_file }
@@ -26,7 +26,9 @@ test "the browser asks before an unsaved tick is lost, even once the warning is 
 test "once a save works again, the warning goes and nothing is asked" {
   tab = open_with_storage_full()
   tab.click("Design is finished")
+  wait(5m)
   expect tab.has_text(css("body"), "couldn't be saved")
+    and tab.has_text(css(".toast"), "“Save to a file”")
   tab.set_storage_full(false)
   tab.click("Build is finished")
   expect not tab.has_text(css("body"), "couldn't be saved")
