@@ -101,7 +101,7 @@ The proofs stop in these places:
 
 - Which weekday a date is. On generated plans, the bars' dates are also compared with a slow scheduler's.
 - How a drag or a typed date becomes a move, where a stretched bar lands, and that a task which is dragged back is released.
-- Which causes a delay has, and the days of each. On generated plans, every figure and the route are compared with a slow model's (`slow_causes.tests`), which allows any of the routes that tie. That model follows the rules above, so other tests go by the dates alone: one drag or one holiday is the whole cause, and ticking, a later holiday or an unrelated task changes no cause. "Longer", "shorter", "later", "sooner", "more" and "fewer" are checked against the two plans, and a task that "starts later than it had to" has to start that much sooner once it's released and unticked.
+- Which causes a delay has, and the days of each. On generated plans, every figure and the route are compared with a slow model's (`slow_causes.tests`), which allows any of the routes that tie. That model follows the rules above, so other tests go by the dates alone: one drag or one holiday is the whole cause, and ticking, a later holiday or an unrelated task changes no cause. "Longer", "shorter", "later", "sooner", "more" and "fewer" are checked against the two plans, and a task that "starts later than it had to" has to be able to start that much sooner, with a bar of as many working days, once it's released and unticked.
 - All that the page draws and does: bars, arrows, figures, dragging, forms, Undo, saving, asking before unsaved work is left, and files. Page tests read these back, and compare them with answers that were worked out by hand. `test/labels.py`, which `stet test --scripts` runs, checks in pictures that no line shows through a label, `test/crash.py` that the last changes outlast a killed browser, and `test/stay.py` that unsaved ones are still there if you're asked and stay.
 
 ## The code

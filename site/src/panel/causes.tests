@@ -1,9 +1,11 @@
+import ../rules/calendar { Calendar }
 import ../rules/delays { Comparison }
 import ../rules/helpers {
   History, all_delays, build, design, enough_seeds, link, manual, march, ship, small_plan,
   tangled_plans,
 }
 import ../rules/links { TaskId }
+import ../rules/network { Network }
 import ../rules/schedule { Schedule }
 import ../rules/tasks { Length }
 
@@ -246,11 +248,30 @@ test "no line speaks of a move, and a task that's called late could start that m
     :moved(id) = cause.reason else continue
     verb = if now.tasks[id].is_finished() { "started" } else { "starts" }
     expect line == "“{now.tasks[id].name}” {verb} later than it had to"
-    var free = copy now
-    free.reopen(id)
-    free.release(id)
-    expect 0 < cause.days <= comparison.now.timing.starts[id] - Schedule(free).timing.starts[id]
+    expect 0 < cause.days <= days_it_could_gain(comparison.now, id)
   }
+}
+
+// If it were released and unticked. It keeps the working days that its bar covers, which for a
+// finished task may no longer be its length.
+fn days_it_could_gain(schedule: Schedule, id: TaskId) -> Int {
+  var free = copy schedule.plan
+  free.reopen(id)
+  free.release(id)
+  var nodes = copy free.network().nodes
+  nodes[id].length = schedule.timing.network.nodes[id].length
+  schedule.timing.starts[id] - Network(nodes, free.links).earliest_starts()[id]
+}
+
+test "a finished task that's pushed by its finish is judged by the days that it now covers" {
+  var plan = small_plan()
+  plan.set_calendar(Calendar { week: [false, false, false, true, false, false, false] })
+  plan.finish(build)
+  plan.link(link(manual, build, -3, to: :finish))
+  plan.shift(manual, 2)
+  plan.set_calendar(Calendar { week: [false, false, true, false, false, true, false] })
+  expect lines(plan, id: build).has("“Build” started later than it had to +4")
+  expect days_it_could_gain(Schedule(plan), build) == 4
 }
 
 // Otherwise a change to the generator could leave the generated tests with little to check.
