@@ -17,6 +17,7 @@ It's written in Stet. Stet's pages are experimental, and this one has only been 
 - **Orange bars** control the finish. The hatching after any other bar is its slack.
 - **Delays** saves the original plan, which then lies under the bars in gray, and lists the causes of each delay. **Calendar** has the project's start, the working week and the holidays.
 - **Tick a task** when it's finished.
+- **Set a status date** under Calendar to report progress. A tick then asks for the actual dates, and a picked task takes an actual start and its days left.
 
 The browser keeps one project, and asks before replacing it. A field with no button is saved when you press Enter, or leave it or the page. You can save the project as a file, open one, or export a spreadsheet. Undo goes back up to 200 changes, until the page is reloaded or another tab changes the project. A tab that has missed such a change refuses its next one, and catches up.
 
@@ -28,7 +29,9 @@ If the saved project can't be read, even one that an earlier version saved, a wa
 
 1. **Slack is exact.** Delaying a task by its shown slack never moves the finish. One more working day always does, unless a fixed date is reported broken.
 2. **A link that would make a loop is refused,** and the page spells out the loop.
-3. **Finished tasks never move,** even if the calendar, the project's start or their links change.
+3. **Finished tasks never move,** even if the calendar, the project's start, the status date or their links change.
+4. **No work that's still to do lies on or before the status date.**
+5. **An actual start changes only when you change it.**
 
 Where the brief is silent, the page goes by these:
 
@@ -36,14 +39,30 @@ Where the brief is silent, the page goes by these:
 - Stretching a task that's pushed by its finish holds it where it was. Shortening a bar doesn't release it.
 - A fixed date is "must start on" or "must finish by". Links and drags can push a task past it, and the date is then reported broken. A new fixed start releases a task only if it was held later than that. A fixed start on a day off is broken too.
 - Slack stops short of breaking a fixed date, or of missing a broken one by more. So a task can have no slack and yet not control the finish.
-- Ticking a task records the dates that it has then, and never changes how many fixed dates are broken, or by how much. Unticking it lets it move again. Today's date pushes nothing.
+- Without a status date, ticking a task records the dates that it has then, and never changes how many fixed dates are broken, or by how much. Unticking it lets it move again. Today's date pushes nothing.
 - A finished task's fixed date still counts, and its flag stays on the chart, in red if it's broken. It's broken if the recorded first day is after "must start on", or the recorded last day is after "must finish by". It's missed by the present calendar's working days after the date, up to and including that recorded day, and by at least one. The status then reads "Finished, missed its date by 3 days".
 - A finished task's missed date changes no task's dates or slack, nor which tasks control the finish.
 - The summary names the worst broken date of an unfinished task, which can still be acted on, or failing that the worst of a finished one.
 - A loop is any route of links from a task back to itself, whichever ends they join.
 - A milestone falls at the end of its day, even one that waits for a task's start. If that task starts on 4 March, the milestone is dated 3 March.
-- A length or a wait is at most 365 working days, a project runs for at most ten years, and the dates that you enter are from 2000 to 2099.
+- A planned length or a wait is at most 365 working days, a project runs for at most ten years, and the dates that you enter are from 2000 to 2099.
 - There's no limit on the number of tasks. A real plan has up to 200, and drags get jerky at about that size.
+
+## Progress
+
+Progress is as of the end of the status date, which can be any date and never moves by itself. All work that's still to do comes after it, open milestones too. Without one, nothing here applies.
+
+- The original keeps its dates. One that's saved later keeps the status date and the progress that it had then.
+- The chart widens to mark the status date, unless it would then span more than ten years. The summary always shows it.
+- **A task is under way** once it has an actual start and 1 to 365 working days left. A milestone can't be. Its bar runs from the actual start to the end of its days left, and that's its length. The bar is drawn as done up to the status date, and as a pause over any working days from there to its days left.
+- Its days left behave like a task of that length, so its links, its hold and the project's start all push them, and its slack is theirs. Links from its start count from the actual start. A later status date leaves the days left as they were entered.
+- Starting a task releases its hold. A later drag holds just its days left. That hold outlasts a correction, and goes when the task is ticked or its entries are cleared. Clearing them also brings back its planned length.
+- Its "must start on" counts as a finished task's does. It's judged by the actual start, holds up nothing, and is named in the summary only after the dates that can still be acted on. The status then reads "1 day slack, missed its start by 1 day". Its "must finish by" is still an unfinished task's.
+- The status date can't be cleared, or put before the actual start of a task that's under way. The refusal names the one that started last. Finished tasks don't restrict it, and keep their dates even if those are after it.
+- **A tick** asks for the actual first and last days, or a milestone's one day, and the task's length becomes the working days that they cover. Unticking leaves it not started, with that length, or with 365 days if it took longer.
+- A tick offers the days that the task would have if the status date pushed nothing, but none after that date. For one that's under way, those are its actual start and the end of its days left, counted from the status date at which they were entered.
+- An actual date has to be a working day, no later than the status date, and a last day no sooner than the first. It may be sooner than links or the project's start allow. An actual start that has since become a day off can stay as it is.
+- **Progress,** in the table and the spreadsheet, reads "Finished", "4 days left", "Should have started" if only the status date keeps the task from being sooner, or else "Not started". The task list marks the middle two.
 
 ## How a delay is traced
 
@@ -52,6 +71,10 @@ The causes of a delay add up to it, and name only what really changed. They come
 - A delay is traced back along the links that push the task now, as far as something that isn't late. If two routes push it equally, one is shown.
 - Take the day on which a task's links and the project's start would now put it, or its original start if that's later. (A new task has no original start.) Only the working days by which it starts after that day are its own: "has a later fixed start" up to such a start, and "starts later than it had to" for the others, or "started later than it had to" once it's finished. The rest is traced back as if it stood on that day.
 - That goes for finished tasks too. One that started before that day "was done without waiting" for the difference. But if one of its links, or the project's start, still puts it just where it is, it's traced to that.
+- An unstarted task's own days, up to and including the status date, read "hasn't started", or "hasn't been reached" for a milestone. A later fixed start keeps its share, so those are the days after that.
+- A task that's under way is traced like a finished one, by its whole bar, but it "started without waiting" and is never called done.
+- If a link puts its days left just where they are, though, the trace follows that link, even if the status date or a hold would put them there too. They're compared with its original length: fewer are a "head start", and more are "got longer". A link to its finish passes the delay straight on, as for any task. A delay that leaves by its actual start has nothing to do with its days left.
+- If it was under way in the original too, those days are compared with the days that it had left then. If it's late because that actual start has been changed or cleared, a line may say so.
 - "Got longer" and "got shorter" say what happened to a task's length. One that's pushed by its finish starts later when it gets shorter, and its line says so.
 - A task can also start later by becoming a milestone, or by being unticked after the original had it finished. Each has a line that says so.
 - Days that the original left between a task and its links are slack, and so are those that it had to spare before the finish. They're counted first, even if the task that they ran beside has been deleted.
