@@ -1,11 +1,8 @@
-.summary {
-  display: grid;
-  grid-template-columns: repeat(4, minmax(0, 1fr));
-  margin: 0;
-  border-bottom: 1px solid var(--border);
-}
+.summary { display: flex; flex-wrap: wrap; margin: 0; border-bottom: 1px solid var(--border) }
 
-.summary > div { padding: 12px 8px 12px 22px }
+/* They're equally wide, unless a figure needs more room. A long task name gets none. */
+.summary > div { flex: 1; min-width: max-content; padding: 12px 8px 12px 22px }
+.detail { contain: inline-size }
 
 dt, .detail { font-size: 12px; color: var(--muted-foreground) }
 dd { margin: 0; overflow: hidden; text-overflow: ellipsis; white-space: nowrap }
@@ -32,8 +29,8 @@ dd { margin: 0; overflow: hidden; text-overflow: ellipsis; white-space: nowrap }
 }
 
 @media (width < 1080px) {
-  .summary { grid-template-columns: repeat(2, minmax(0, 1fr)); padding-block: 4px }
-  .summary > div { padding: 3px 4px 3px 20px }
+  .summary { padding-block: 4px }
+  .summary > div { flex-basis: 40%; padding: 3px 4px 3px 20px }
   .figure { font-size: 15px }
   .summary dd.detail { display: none }
 }

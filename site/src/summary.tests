@@ -38,3 +38,17 @@ test "an early finish is called early, and the worst of the broken dates is name
   expect tab.texts(css("#slip .figure")) == ["1 working day early"]
   expect tab.texts(css("#fixed dd")) == ["3 of 3 broken", "“Manual” by 3 days"]
 }
+
+test "a long slip is shown whole, and so are the figures beside it" {
+  set_time_limit(120s)
+  (width, days) = each((1280, 151), (1280, 2500), (1080, 151), (390, 151))
+  var plan = small_plan()
+  plan.set_fixed_date(ship, FixedDate { promise: :due_by, day: march(12) })
+  plan.shift(design, days)
+  tab = open_plan(plan, original: small_plan())
+  tab.resize(width, 800)
+  expect tab.texts(css("#slip .figure")) == ["{days.with_commas()} working days late"]
+  for figure in ["finish", "slip", "chain", "fixed"] {
+    expect not tab.overflows_horizontally(css("#{figure} .figure"))
+  }
+}
