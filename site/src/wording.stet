@@ -72,6 +72,8 @@ pub fn why_no_sooner(schedule: Schedule, id: TaskId) -> Text {
     "it waits for {quoted_name(schedule.plan, link.from.id)}"
   } else if schedule.fixed_start(id) == schedule.timing.starts[id] {
     "its start is fixed"
+  } else if schedule.start_after_status(id) == schedule.timing.starts[id] {
+    "work that's still to do comes after the status date"
   } else {
     "that's when the project starts"
   }

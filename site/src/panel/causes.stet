@@ -34,6 +34,9 @@ pub fn describe(cause: Cause, comparison: Comparison) -> Text {
       "{quoted_name(plan, id)} started later than it had to"
     :moved(id) => "{quoted_name(plan, id)} starts later than it had to"
     :fixed_start(id) => "{quoted_name(plan, id)} has a later fixed start"
+    :not_started(id) if plan.tasks[id].is_milestone() =>
+      "{quoted_name(plan, id)} hasn't been reached"
+    :not_started(id) => "{quoted_name(plan, id)} hasn't started"
     :milestone(id) => "{quoted_name(plan, id)} is now a milestone, at the end of its day"
     :reopened(id) => "{quoted_name(plan, id)} was reopened"
     :did_not_wait(id) => "{quoted_name(plan, id)} was done without waiting"

@@ -2,12 +2,12 @@ import ../rules/calendar { Calendar }
 import ../rules/delays { Comparison }
 import ../rules/helpers {
   History, all_delays, build, design, enough_seeds, link, manual, march, ship, small_plan,
-  tangled_plans,
+  reported_plans, tangled_plans,
 }
 import ../rules/links { TaskId }
 import ../rules/network { Network }
 import ../rules/schedule { Schedule }
-import ../rules/tasks { Length }
+import ../rules/tasks { FixedDate, Length }
 
 // The causes of the finish, or of one task, as a project lead would read them out.
 fn lines(plan: Plan, original: Plan? = none, id: TaskId? = none) -> List<Text> {
@@ -211,6 +211,30 @@ test "days off that change while a task waits for a later one are called what th
     == ["There are fewer days off, so more days count as late +2", waits]
 }
 
+test "days up to the status date are put down to not starting, after those of a fixed start" {
+  var plan = small_plan()
+  plan.set_status_date(march(each(5, 7)))
+  expect lines(plan) == ["“Design” hasn't started +5"]
+  plan.shift(design, 1)
+  plan.set_fixed_date(design, FixedDate { promise: :due_by, day: march(3) })
+  expect lines(plan) == ["“Design” hasn't started +5", "“Design” starts later than it had to +1"]
+  plan.set_fixed_date(design, FixedDate { promise: :starts_on, day: march(3) })
+  expect lines(plan) == ["“Design” has a later fixed start +2", "“Design” hasn't started +3"]
+  plan.set_fixed_date(design, FixedDate { promise: :starts_on, day: march(10) })
+  expect lines(plan) == ["“Design” has a later fixed start +7"]
+}
+
+test "a milestone that the status date has passed hasn't been reached" {
+  var original = small_plan()
+  buy_in(edit original, 0, [ship], [])
+  var plan = copy original
+  for id in [design, build, manual, ship] { plan.finish(id) }
+  plan.set_status_date(march(11))
+  expect lines(plan, original) == []
+  plan.set_status_date(march(12))
+  expect lines(plan, original) == ["“Buy in” hasn't been reached +1"]
+}
+
 test "each line says which way a change really went" (history: History) {
   (was, now) = history.plans()
   comparison = Comparison { now: Schedule(now), original: Schedule(was) }
@@ -253,12 +277,16 @@ test "no line speaks of a move, and a task that's called late could start that m
 }
 
 // If it were released and unticked. It keeps the working days that its bar covers, which for a
-// finished task may no longer be its length.
+// finished task may no longer be its length. The status date had no say in when that one started.
 fn days_it_could_gain(schedule: Schedule, id: TaskId) -> Int {
   var free = copy schedule.plan
   free.reopen(id)
   free.release(id)
   var nodes = copy free.network().nodes
+  if schedule.plan.tasks[id].is_finished() {
+    nodes[id] = free.tasks[id].node(free.calendar, free.start, none)
+  }
+
   nodes[id].length = schedule.timing.network.nodes[id].length
   schedule.timing.starts[id] - Network(nodes, free.links).earliest_starts()[id]
 }
@@ -306,13 +334,16 @@ test "the tangled plans reach every kind of line" {
     "more days count as late",
     "alongside",
     "Slack",
+    "hasn't started",
+    "hasn't been reached",
   ]
 
   for seed in 0..enough_seeds {
-    (was, now) = tangled_plans(u64(seed))
-    comparison = Comparison { now: Schedule(now), original: Schedule(was) }
-    for cause in all_delays(comparison).flat_map(delay => delay.causes) {
-      missing.retain(words => not line_of(cause, comparison).contains(words))
+    for (was, now) in [tangled_plans(u64(seed)), reported_plans(u64(seed))] {
+      comparison = Comparison { now: Schedule(now), original: Schedule(was) }
+      for cause in all_delays(comparison).flat_map(delay => delay.causes) {
+        missing.retain(words => not line_of(cause, comparison).contains(words))
+      }
     }
 
     if missing.is_empty() { break }

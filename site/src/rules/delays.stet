@@ -14,6 +14,7 @@ pub type Reason =
   | deleted(List<TaskId>)  // These followed one another in the original.
   | moved(TaskId)          // Nothing pushed it this far. It's held, or was done on other days.
   | fixed_start(TaskId)
+  | not_started(TaskId)   // The status date has passed it.
   | milestone(TaskId)     // It became one, and so falls at the end of its day.
   | reopened(TaskId)      // It was finished in the original, and has lost those dates.
   | did_not_wait(TaskId)  // It was finished sooner than it could be now.
@@ -255,16 +256,21 @@ fn Comparison.take_own_days(self, edit walk: Walk, start: Int) {
   if own <= 0 { return walk.blame(:did_not_wait(id), own) }
   unmoved = ((@unmoved_start(id) else start) - start).clamp(0, own)
   fixed = ((@now.fixed_start(id) else start) - start).clamp(unmoved, own)
-  walk.blame(:moved(id), own - fixed)
+  waited = if @now.plan.tasks[id].is_finished() { none } else { @now.start_after_status(id) }
+  idle = ((waited else start) - start).clamp(fixed, own)
+  walk.blame(:moved(id), own - idle)
+  walk.blame(:not_started(id), idle - fixed)
   walk.blame(:fixed_start(id), fixed - unmoved)
   walk.blame(@unmoved_reason(id), unmoved)
 }
 
-// The soonest that a task could start now, if it had the hold and the fixed date of the original.
+// The soonest that a task could start now, if the dates that held it in the original still did.
 fn Comparison.unmoved_start(self, id: TaskId) -> Int? {
   plan = @now.plan
-  task = Task { ..try @original.plan.tasks.get(id), length: plan.tasks[id].length, finished: none }
-  task.node(plan.calendar, plan.start).floor
+  was = try @original.plan.tasks.get(id)
+  task = Task { ..was, length: plan.tasks[id].length, finished: none }
+  status_date = if was.is_finished() { none } else { @original.plan.status_date }
+  task.node(plan.calendar, plan.start, status_date).floor
 }
 
 // Why a task starts later, though no date that holds it has changed.

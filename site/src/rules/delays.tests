@@ -1,6 +1,6 @@
 import ./helpers {
   FewDays, History, Step, all_delays, build, design, edited, link, manual, march, ship, small_plan,
-  working_days,
+  without_status, working_days,
 }
 import ./plan { Plan }
 import ./tasks { FixedDate }
@@ -282,6 +282,8 @@ test "causes add up, and name only what really changed" (history: History) {
         :new_task(id) => not was.tasks.has(id)
         :fixed_start(id) =>
           now.tasks[id].fixed is not none and now.tasks[id].fixed != was.tasks.get(id)?.fixed
+        :not_started(id) =>
+          not now.tasks[id].is_finished() and cause.days > 0 and now.status_date is not none
         :new_link(link) => not was.links.all.has(link) or was.tasks[link.to.id].is_finished()
         :lag(link) => not was.links.all.has(link)
         :deleted(ids) =>
@@ -381,7 +383,7 @@ test "each task on a route is charged with just its own days" (history: History)
   for delay in all_delays(comparison) {
     for id, task in comparison.now.plan.tasks {
       charged = delay.causes
-        .filter(cause => cause.reason == :moved(id) or cause.reason == :fixed_start(id))
+        .filter(cause => [:moved(id), :fixed_start(id), Reason.not_started(id)].has(cause.reason))
         .sum(cause => cause.days)
       own = if delay.route.has(id) { days_to_pull_back(comparison, id) } else { 0 }
       expect charged == own
@@ -396,6 +398,10 @@ fn days_to_pull_back(comparison: Comparison, id: TaskId) -> Int {
   var first_day = plan.start
   if comparison.original.plan.tasks.get(id) is some(was) {
     if was.hold is some(day) { first_day = max(first_day, day) }
+    if comparison.original.plan.status_date is some(day) and not was.is_finished() {
+      first_day = max(first_day, day + 1)
+    }
+
     if was.fixed is some(FixedDate { promise: :starts_on, day }) { first_day = max(first_day, day) }
   }
 
@@ -409,8 +415,9 @@ fn days_to_pull_back(comparison: Comparison, id: TaskId) -> Int {
   }
 }
 
-test "ticking every task changes no task's causes" (history: History) {
-  (was, now) = history.plans()
+test "without a status date, ticking every task changes no task's causes" (history: History) {
+  (was, reported) = history.plans()
+  now = without_status(reported)
   var ticked = copy now
   for id, task in now.tasks {
     if not task.is_finished() { ticked.finish(id) }

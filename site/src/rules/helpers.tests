@@ -70,6 +70,7 @@ pub type Step =
   | drop_holiday
   | week(Week)
   | start(FewDays)
+  | status(FewDays?)
 
 pub fn generated_plan(steps: [Step]) -> Plan { edited(small_plan(), steps) }
 
@@ -108,18 +109,26 @@ fn take_step(edit plan: Plan, step: Step) {
     }
     :week(week) => plan.set_calendar(Calendar { ..plan.calendar, week })
     :start(day) => plan.set_start(march(day))
+    :status(day) => plan.set_status_date(day.map(it => march(it)))
   }
 }
 
 pub data History { first: List<Step>, then: List<Step>, seed: u64 }
 
-// An original, and the plan that it became. A test that calls this runs with two such pairs.
+// An original, and the plan that it became. A test that calls this runs with three such pairs.
 pub fn History.plans(self) -> (Plan, Plan) {
-  if each(false, true) {
-    return tangled_plans(@seed +% u64(@first.size * 1000 + @then.size))
+  seed = @seed +% u64(@first.size * 1000 + @then.size)
+  match each("steps", "tangled", "reported") {
+    "tangled" => tangled_plans(seed)
+    "reported" => reported_plans(seed)
+    else => (generated_plan(@first), generated_plan(@first + @then))
   }
+}
 
-  (generated_plan(@first), generated_plan(@first + @then))
+// For the rules that hold only without a status date.
+pub fn without_status(take plan: Plan) -> Plan {
+  plan.set_status_date(none)
+  plan
 }
 
 // The seeds below this reach every kind of line, as a test in panel/causes.tests makes sure.
@@ -144,6 +153,27 @@ pub fn tangled_plans(seed: u64) -> (Plan, Plan) {
   if rng.chance(0.25) { plan = edited(plan, [:holiday(rng.below(21))]) }
   for _ in 0..=rng.below(12) { edit_at_random(edit plan, theme, edit rng) }
   (original, plan)
+}
+
+// Tangled plans on which progress has been reported. Some have had it saved in their original.
+pub fn reported_plans(seed: u64) -> (Plan, Plan) {
+  var (original, plan) = tangled_plans(seed)
+  var rng = random.new(~seed)
+  if rng.chance(0.5) { plan = copy original }
+  report_at_random(edit plan, edit rng)
+  if rng.chance(0.4) {
+    original = copy plan
+    report_at_random(edit plan, edit rng)
+  }
+
+  (original, plan)
+}
+
+fn report_at_random(edit plan: Plan, edit rng: Rng) {
+  plan = edited(plan, [:status(rng.below(21))])
+  for _ in 0..rng.below(5) {
+    edit_at_random(edit plan, Theme.all[rng.below(Theme.all.size)], edit rng)
+  }
 }
 
 type Theme = links | tasks | lengths | starts | ticks

@@ -15,6 +15,7 @@ pub type Plan {
   pub readonly tasks: Map<TaskId, Task> = Map(),  // In the order of the chart's rows.
   pub readonly links: Links = Links(),
   pub readonly next_id: TaskId = 1,
+  pub readonly status_date: Day? = none,  // Progress is as of this day's end.
 }
   claim every link in @links.all { @tasks.has(link.from.id) and @tasks.has(link.to.id) }
   claim every id, _ in @tasks { id < @next_id }
@@ -35,7 +36,8 @@ pub spec fn describes(network: Network, plan: Plan) -> Bool {
   identical(network.links, plan.links)
     and (every id, _ in network.nodes { plan.tasks.has(id) })
     and every id, task in plan.tasks {
-      network.nodes.has(id) and network.nodes[id] == task.node(plan.calendar, plan.start)
+      network.nodes.has(id)
+        and network.nodes[id] == task.node(plan.calendar, plan.start, plan.status_date)
     }
 }
 
@@ -43,7 +45,7 @@ pub fn Plan.network(self) -> Network {
   claim describes(result, self)
 
   var nodes = Map<TaskId, Node>()
-  for id, task in @tasks { nodes[id] = task.node(@calendar, @start) }
+  for id, task in @tasks { nodes[id] = task.node(@calendar, @start, @status_date) }
   Network(nodes, @links)
 }
 
@@ -89,6 +91,12 @@ pub fn Plan.set_start(edit self, start: Day) {
   claim identical(self, Plan { ..old self, start })
 
   @start = start
+}
+
+pub fn Plan.set_status_date(edit self, status_date: Day?) {
+  claim identical(self, Plan { ..old self, status_date })
+
+  @status_date = status_date
 }
 
 pub fn Plan.set_calendar(edit self, take calendar: Calendar) {
@@ -215,9 +223,10 @@ pub spec fn changes_only(was: Plan, now: Plan, id: TaskId) -> Bool {
     and now.tasks.has(id)
 }
 
-// The start, the calendar and every task but this one are as they were.
+// The start, the status date, the calendar and every task but this one are as they were.
 pub spec fn keeps_other_tasks(was: Plan, now: Plan, id: TaskId) -> Bool {
   now.start == was.start
+    and now.status_date == was.status_date
     and identical(now.calendar, was.calendar)
     and every other: TaskId { other == id or now.tasks.get(other) == was.tasks.get(other) }
 }

@@ -123,3 +123,15 @@ test "a task can be moved to the last day of 2099, and ticked even if it ends af
   plan.finish(id)
   expect plan.tasks[id].is_finished() and dates(plan) == before
 }
+
+test "work that's still to do comes after the status date, and finished work stays" {
+  var plan = small_plan()
+  plan.finish(manual)
+  plan.add("Kick-off", 0)
+  plan.set_status_date(march(2))
+  expect dates(plan) == [(3, 5), (8, 12), (4, 5), (15, 16), (3, 3)]
+  plan.set_status_date(march(each(5, 6, 7)))
+  expect dates(plan) == [(8, 10), (11, 17), (4, 5), (18, 19), (8, 8)]
+  plan.set_status_date(each(none, some(march(0)), some(march(-900))))
+  expect dates(plan) == [(1, 3), (4, 10), (4, 5), (11, 12), (1, 1)]
+}

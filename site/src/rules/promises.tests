@@ -1,11 +1,11 @@
 // The proofs say nothing of a call that panics or never ends. These tests run the same promises on
 // generated plans, and compare the dates with those of a slow scheduler that shares no code with
 // the real one.
-import ./helpers { History, Step, generated_plan, march, working_days }
+import ./helpers { History, Step, generated_plan, march, without_status, working_days }
 import ./links { Edge, End }
 
-test "slack is exact, in the dates that the page shows" (steps: List<Step>) {
-  plan = generated_plan(steps)
+test "slack is exact, in the dates that the page shows" (history: History) {
+  (_, plan) = history.plans()
   before = Schedule(plan)
   for id, row in before.rows {
     slack = row.slack else continue
@@ -23,10 +23,10 @@ test "slack is exact, in the dates that the page shows" (steps: List<Step>) {
 
 fn overruns(schedule: Schedule) -> Int { schedule.broken_rows().sum(row => row.overrun) }
 
-test "finishing a task moves nothing, and neither hides a broken date nor breaks one" (
+test "without a status date, a tick moves nothing, and neither hides a broken date nor breaks one" (
   steps: List<Step>,
 ) {
-  plan = generated_plan(steps)
+  plan = without_status(generated_plan(steps))
   for id, task in plan.tasks {
     if task.is_finished() { continue }
     var changed = copy plan
@@ -55,8 +55,8 @@ test "each broken date is missed by the days that are counted one by one" (histo
   expect misses(plan) == counted
 }
 
-test "the dates match those found by nudging tasks a day at a time" (steps: List<Step>) {
-  plan = generated_plan(steps)
+test "the dates match those found by nudging tasks a day at a time" (history: History) {
+  (_, plan) = history.plans()
   expect spans(plan) == nudged_spans(plan)
 }
 
@@ -100,7 +100,7 @@ fn first_place(plan: Plan, task: Task, days: [Int]) -> (Int, Int) {
     plan.start
   }
 
-  morning =
-    days.count(day => day < plan.start or day < (task.hold else plan.start) or day < fixed_start)
+  dates = [plan.start, task.hold else plan.start, fixed_start]
+  morning = days.count(day => dates.any(date => day < date) or day <= (plan.status_date else 0))
   if task.length == 0 { (morning + 1, morning + 1) } else { (morning, morning + task.length) }
 }

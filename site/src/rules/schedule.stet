@@ -174,6 +174,11 @@ pub fn Schedule.first_start(self, id: TaskId) -> Int {
   @plan.calendar.workday(@plan.start) + @plan.tasks[id].start_offset()
 }
 
+// The working day on which a task would start if only the status date held it.
+pub fn Schedule.start_after_status(self, id: TaskId) -> Int? {
+  @plan.calendar.workday((try @plan.status_date) + 1) + @plan.tasks[id].start_offset()
+}
+
 // The working day on which a task has to start, if that's fixed.
 pub fn Schedule.fixed_start(self, id: TaskId) -> Int? {
   task = @plan.tasks[id]

@@ -1,7 +1,7 @@
 // A slow model of "How a delay is traced" in README.md. It works out each figure from the two
 // plans' bars, and calls none of the real trace. Where routes tie, it lists the bill for each.
 import ./delays { Comparison, Delay, Reason }
-import ./helpers { History, enough_seeds, tangled_plans, working_days }
+import ./helpers { History, enough_seeds, reported_plans, tangled_plans, working_days }
 import ./links { End, Link, TaskId }
 import ./plan { Plan }
 import ./routes { Point }
@@ -18,6 +18,10 @@ test "every figure of every delay is one that a slow model gives" (history: Hist
 
 test "the model agrees on plans that have every kind of line" {
   for seed in 0..enough_seeds { expect_agreement(tangled_plans(u64(seed))) }
+}
+
+test "the model agrees on plans whose progress has been reported" {
+  for seed in 0..enough_seeds { expect_agreement(reported_plans(u64(seed))) }
 }
 
 fn expect_agreement(plans: (Plan, Plan)) {
@@ -169,18 +173,27 @@ fn Model.own_lines(self, id: TaskId) -> Bill {
     - if plan.tasks[id].length == 0 { 1 } else { 0 }
   for back in 0..max(own, 0) {
     day = plan.calendar.day_of(first - back - 1)
-    if @plans.original.plan.tasks.get(id) is some(was)
-        and (day < (was.hold else 0) or starts_after(was.fixed, day)) {
+    if was_ruled_out(@plans.original.plan, id, day) {
       bill = @with_unmoved(bill, id, 1)
+    } else if starts_after(plan.tasks[id].fixed, day) {
+      bill = bill.plus(:fixed_start(id), 1)
     } else {
-      bill = bill.plus(
-        if starts_after(plan.tasks[id].fixed, day) { :fixed_start(id) } else { :moved(id) },
-        1,
-      )
+      bill =
+        bill.plus(if is_still_to_start(plan, id, day) { :not_started(id) } else { :moved(id) }, 1)
     }
   }
 
   bill
+}
+
+fn was_ruled_out(original: Plan, id: TaskId, day: Int) -> Bool {
+  was = original.tasks.get(id) else return false
+  day < (was.hold else 0) or starts_after(was.fixed, day) or is_still_to_start(original, id, day)
+}
+
+// It's been reported that the task hadn't started by the end of this day.
+fn is_still_to_start(plan: Plan, id: TaskId, day: Int) -> Bool {
+  plan.tasks[id].finished is none and day <= (plan.status_date else 0)
 }
 
 fn starts_after(fixed: FixedDate?, day: Int) -> Bool {

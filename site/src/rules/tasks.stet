@@ -39,11 +39,12 @@ pub fn Task.start_offset(self) -> Int {
   if @is_milestone() { 1 } else { 0 }
 }
 
-pub fn Task.node(self, calendar: Calendar, project_start: Day) -> Node {
-  // Links aside, nothing but one of these three dates keeps an unfinished task from starting.
+pub fn Task.node(self, calendar: Calendar, project_start: Day, status_date: Day?) -> Node {
+  // Links aside, nothing but one of these four dates keeps an unfinished task from starting.
   spec soonest = result.floor - if @length == 0 { 1 } else { 0 }
   claim @finished is not none
     or soonest == number_of(calendar, project_start)
+    or (status_date is some(day) and soonest == number_of(calendar, day + 1))
     or (@hold is some(day) and soonest == number_of(calendar, day))
     or (@fixed is some(FixedDate { promise: :starts_on, day })
       and soonest == number_of(calendar, day))
@@ -54,6 +55,7 @@ pub fn Task.node(self, calendar: Calendar, project_start: Day) -> Node {
   }
 
   var first = calendar.workday(project_start)
+  if status_date is some(day) { first = max(first, calendar.workday(day + 1)) }
   if @hold is some(day) { first = max(first, calendar.workday(day)) }
   if @fixed is some(fixed) and fixed.promise == :starts_on {
     first = max(first, calendar.workday(fixed.day))
