@@ -13,6 +13,7 @@
   --fixed: light-dark(#7446c2, #bb9bf5);
   --broken: light-dark(#c0143c, #ff7d96);
   --late: light-dark(#8a5a00, #f0c060);
+  --status: light-dark(#0b7570, #5fd3c9);
   --on-bar: light-dark(#fff, #17130f);
 
   --day-off: light-dark(#6b553412, #ffffff0a);

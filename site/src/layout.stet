@@ -1,6 +1,7 @@
 // What's showing, how the window's width is shared out, and how wide a day is drawn.
 import ./editor
 import ./chart/scale { DayWidth, fitting_width, widest_day }
+import ./rules/project { with_status_date }
 
 pub const usual_panel_width = 350
 
@@ -23,7 +24,8 @@ task follow_window {
 
 // This isn't done after each edit, since a bar would then jump from under the pointer.
 pub fn fit() {
-  @day_width = fitting_width(editor.project.extent(), @lanes_width)
+  extent = with_status_date(editor.project.extent(), editor.project.plan)
+  @day_width = fitting_width(extent, @lanes_width)
 }
 
 // On a phone, a whole project's bars would be too small to touch.

@@ -1,6 +1,6 @@
 // A finished task's fixed date, in each place where the page shows it.
 import test_tabs { BrowserTab, css }
-import ./page_helpers { bar_days, day_at, open_plan, part }
+import ./page_helpers { bar_days, day_at, enter, open_plan, part }
 import ./rules/helpers { build, manual, march, ship, small_plan }
 import ./rules/tasks { FixedDate }
 
@@ -15,11 +15,6 @@ fn open_after_late_build() -> BrowserTab {
   tab = open_plan(plan, original: small_plan())
   for target in ["Design is finished", "Build is finished"] { tab.click(target) }
   tab
-}
-
-fn enter(tab: BrowserTab, field: Str, text: Str) {
-  tab.type(field, text)
-  tab.press("enter")
 }
 
 test "a task that finished late still breaks its date, and holds up nothing more" {

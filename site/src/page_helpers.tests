@@ -22,6 +22,11 @@ pub fn store_plan(tab: BrowserTab, plan: Plan, original: Plan? = none, is_heard:
   tab.store(:unsent, "project", text, is_heard: is_heard)
 }
 
+pub fn enter(tab: BrowserTab, field: Str, text: Str) {
+  tab.type(field, text)
+  tab.press("enter")
+}
+
 // The left edge of a day of March.
 pub fn x_of(day: Int) -> Int { (day + 1) * day_width }
 

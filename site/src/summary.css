@@ -24,6 +24,18 @@ dd { margin: 0; overflow: hidden; text-overflow: ellipsis; white-space: nowrap }
 .broken { background: color-mix(in srgb, var(--broken) 9%, transparent) }
 .broken dd { color: var(--broken) }
 
+#status-date {
+  display: flex;
+  flex-basis: 100%;
+  align-items: baseline;
+  gap: 8px;
+  padding-block: 3px;
+  background: color-mix(in srgb, var(--status) 9%, transparent);
+}
+
+#status-date dd { overflow: visible }
+#status-date button { font-size: 13px; font-weight: 600; color: var(--status) }
+
 @media (width < 1280px) {
   .figure { font-size: 16px }
 }

@@ -8,6 +8,7 @@ pub view Summary() {
     <Slip/>
     <Chain/>
     <FixedDates/>
+    if editor.project.plan.status_date is some(day) { <StatusDate day={day}/> }
   </dl>
 }
 
@@ -16,6 +17,13 @@ view Figure(label: Str, figure: Str, children: view(), ...div) {
     <dt>{label}</dt>
     <dd class="figure">{figure}</dd>
     <dd class="detail">children()</dd>
+  </div>
+}
+
+view StatusDate(day: Int) {
+  <div id="status-date">
+    <dt>"Status date"</dt>
+    <dd><button class="link" on.click={editor.show_topic(:calendar)}>{full_date(day)}</button></dd>
   </div>
 }
 

@@ -21,6 +21,7 @@
 .line { display: flex; align-items: end; border-left: 1px solid var(--tone) }
 .line.finish { --tone: var(--critical) }
 .line.today { --tone: var(--muted-foreground); border-left-style: dashed }
+.line.status-date { --tone: var(--status); border-left-width: 2px; margin-left: -1px }
 
 .line span {
   position: sticky;
@@ -32,3 +33,6 @@
   color: var(--on-bar);
   background: var(--tone);
 }
+
+/* It's often beside the line for today or the finish, so its label sits above theirs. */
+.line.status-date span { bottom: 17px; margin-bottom: 17px; border-radius: 0 4px 4px 0; white-space: nowrap }

@@ -1,4 +1,4 @@
-// What's behind the bars: the days off, and the lines for today and the finish.
+// What's behind the bars: the days off, and the lines for today, the status date and the finish.
 import ../editor
 import ./frame
 import ./scale { breaks_in }
@@ -41,6 +41,11 @@ pub view Backdrop() {
         style.left="{frame.scale.x(editor.today) + frame.scale.day_width / 2}px"
       >
         <span>"Today"</span>
+      </div>
+    }
+    if editor.project.plan.status_date is some(day) and frame.days.start <= day < frame.days.end {
+      <div class="line status-date" style.left="{frame.scale.x(day + 1)}px">
+        <span>"Status date"</span>
       </div>
     }
   </div>

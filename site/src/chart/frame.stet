@@ -1,9 +1,11 @@
 // The part of the calendar that the chart is showing.
 import ../editor
 import ../layout
+import ../rules/project { with_status_date }
 import ./scale { Scale }
 
-live extent = editor.schedule.extent().joined((editor.original else editor.schedule).extent())
+live work = editor.schedule.extent().joined((editor.original else editor.schedule).extent())
+live extent = with_status_date(@work, editor.project.plan)
 
 pub live scale = Scale.showing(@extent, layout.day_width)
 pub live width = @scale.width_until(@extent.end)

@@ -1,3 +1,6 @@
+.status-date { display: grid; grid-template-columns: minmax(0, 1fr) auto auto; align-items: end; gap: 6px }
+.status-date :global(input) { min-width: 0 }
+
 .week { display: grid; grid-template-columns: repeat(7, 1fr); gap: 4px }
 
 .week label {

@@ -1,4 +1,4 @@
-// When the project starts, and which days are worked.
+// When the project starts, which days are worked, and the date that progress is as of.
 import icons { Icon }
 import locale
 import time { Date }
@@ -11,6 +11,7 @@ import ./date_field { DateField }
 live calendar = editor.project.plan.calendar
 
 pub view CalendarPanel() {
+  <StatusDate/>
   <label>
     "Project start"
     <DateField
@@ -30,6 +31,27 @@ pub view CalendarPanel() {
         <Holiday day={day} name={@calendar.holidays[day]}/>
       }
     </ul>
+  </section>
+}
+
+view StatusDate() {
+  live day = editor.project.plan.status_date
+
+  fn set_date(chosen: Day?) { editor.change(plan => plan.set_status_date(chosen)) }
+
+  <section class="stack">
+    <div class="status-date">
+      <label>"Status date" <DateField day={@day} on.pick={set_date(value)}/></label>
+      <button aria-label="Today, as the status date" on.click={set_date(editor.today)}>
+        "Today"
+      </button>
+      <button aria-label="Clear the status date" disabled={@day is none} on.click={set_date(none)}>
+        "Clear"
+      </button>
+    </div>
+    <p class="muted">
+      "Progress is as of that day's end, and all work that's still to do comes after it."
+    </p>
   </section>
 }
 

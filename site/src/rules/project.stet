@@ -19,8 +19,16 @@ pub fn Project.extent(self) -> Span {
 }
 
 pub fn Project.check_length(self) {
-  extent = @extent()
-  if extent.end - extent.start > longest_years * 366 { fail TooLong {} }
+  if is_too_long(@extent()) { fail TooLong {} }
+}
+
+fn is_too_long(extent: Span) -> Bool { extent.end - extent.start > longest_years * 366 }
+
+// The chart shows the status date too, unless that's too far from the work.
+pub fn with_status_date(extent: Span, plan: Plan) -> Span {
+  day = plan.status_date else return extent
+  wider = extent.joined(Span { start: day, end: day + 1 })
+  if is_too_long(wider) { extent } else { wider }
 }
 
 // Returns none if the text isn't a project, or is one that breaks a rule.
