@@ -13,6 +13,7 @@ import ./layout
 import ./panel/panel { Panel }
 import ./report { Report }
 import ./summary { Summary }
+import ./ticking { TickDialog }
 import ./top_bar { TopBar }
 
 const side_by_side = [
@@ -59,6 +60,7 @@ view Page() {
       <Workspace/>
     </uploads.DropZone>
     <Help/>
+    <TickDialog/>
     <dialog.ConfirmDialog/>
     <toasts.ToastList/>
     <tooltips.Tooltips/>

@@ -5,6 +5,7 @@ import ./chart/bar { bar_commands }
 import ./chart/gestures
 import ./editor
 import ./layout
+import ./ticking
 
 type Action = new_task | delete | undo | redo | zoom_in | zoom_out | fit | help
 
@@ -25,8 +26,9 @@ var shows_help = false
 pub fn show_help() { @shows_help = true }
 
 pub fn press(key: KeyEvent) {
-  // Each of these would change the plan or its scale under a bar that's being dragged.
-  if gestures.held is not none { return }
+  // Each of these would change the plan or its scale under a bar that's being dragged, or behind
+  // a tick's question.
+  if gestures.held is not none or ticking.asked_id is not none { return }
   match @listener.press(key, page_commands) else return {
     :new_task => layout.go_to_new_task()
     :delete => if not key.repeat { editor.delete(editor.selected?.id else return) }
@@ -58,7 +60,7 @@ pub view Help() {
       </li>
       <li>
         <b>"Tick a task"</b>
-        " when it's finished, and it never moves again. If it ran late, stretch it first."
+        " when it's finished, and it never moves again. If it ran late, stretch it first, or set a status date so that the tick asks for its actual dates."
       </li>
       <li>
         <b>"Your project is kept in this browser."</b>

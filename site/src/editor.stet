@@ -154,10 +154,6 @@ pub fn nudge(made: Nudge) {
   }
 }
 
-pub fn set_finished(id: TaskId, is_finished: Bool) {
-  change(plan => if is_finished { plan.finish(id) } else { plan.reopen(id) })
-}
-
 pub fn delete(id: TaskId) {
   name = wording.quoted_name(@project.plan, id)
   if change(plan => plan.remove(id)) { toasts.show("{name} was deleted. Undo brings it back.") }

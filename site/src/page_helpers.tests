@@ -27,6 +27,12 @@ pub fn enter(tab: BrowserTab, field: Str, text: Str) {
   tab.press("enter")
 }
 
+// The lines of the finish's bill, each followed by its days.
+pub fn causes(tab: BrowserTab) -> List<Text> {
+  tab.click("Delays")
+  tab.texts(css("#finish-delay li:not(.total) > *"))
+}
+
 // The left edge of a day of March.
 pub fn x_of(day: Int) -> Int { (day + 1) * day_width }
 

@@ -32,7 +32,7 @@ fn line_of(row: Row) -> Line {
     task: row.task.name,
     start: date_of(row.span.first_day()),
     finish: date_of(row.span.last_day()),
-    days: row.task.length,
+    days: row.length,
     slack: row.slack,
     slip: editor.comparison?.slip(row.id),
     status: wording.status(row),

@@ -1,6 +1,6 @@
 // Setting the status date, and where the page shows it.
 import test_tabs { BrowserTab, css, wait }
-import ./page_helpers { bar_days, day_at, days_under, enter, open_plan, part }
+import ./page_helpers { bar_days, causes, day_at, days_under, enter, open_plan, part }
 import ./rules/helpers { design, march, small_plan }
 
 with test_tabs
@@ -19,8 +19,7 @@ test "a status date pushes the work that hasn't started, until it's cleared" {
     == ["Fri, Mar 19, 2027", "5 working days late"]
   expect tab.texts(css("#status-date dd")) == ["Fri, Mar 5, 2027"]
   expect day_at(tab, ".line.status-date") == 6
-  tab.click("Delays")
-  expect tab.texts(css(".causes li:not(.total) > *")) == ["“Design” hasn't started", "+5"]
+  expect causes(tab) == ["“Design” hasn't started", "+5"]
 
   for target in ["Fri, Mar 5, 2027", "Clear the status date"] { tab.click(target) }
   expect tab.texts(css("#slip .figure")) == ["On time"] and tab.value("Status date") == ""

@@ -53,11 +53,18 @@ pub fn slip(count: Int) -> Text {
   "{working_days(count.abs())} {if count > 0 { "late" } else { "early" }}"
 }
 
-pub table refusal(reason: Refusal) -> Text {
-  :no_such_task   => "That task has been deleted."
-  :is_finished    => "A finished task never moves. Untick it first to change it."
-  :already_linked => "Those two ends are linked already."
-  :out_of_range   => "Dates have to be from 2000 to 2099."
+pub fn refusal(reason: Refusal) -> Text {
+  match reason {
+    :no_such_task => "That task has been deleted."
+    :is_finished => "A finished task never moves. Untick it first to change it."
+    :already_linked => "Those two ends are linked already."
+    :out_of_range => "Dates have to be from 2000 to 2099."
+    :needs_actual_dates => "With a status date, a tick needs the task's actual dates."
+    :no_status_date => "Set a status date first, under Calendar."
+    :day_off(day) => "{full_date(day)} isn't a working day."
+    :after_status_date(day) => "{full_date(day)} is after the status date."
+    :ends_before_start => "The last day can't be sooner than the first."
+  }
 }
 
 pub fn loop_refusal(found: Loop, plan: Plan) -> Text {

@@ -49,7 +49,7 @@ pub view Bar(row: Row) {
       }
     >
       if @width >= 24 {
-        if row.task.is_finished() { <Icon name={icons.check}/> } else { "{row.task.length}d" }
+        if row.task.is_finished() { <Icon name={icons.check}/> } else { "{row.length}d" }
       }
     </button>
     if not row.task.is_finished() and not row.task.is_milestone() {

@@ -5,6 +5,7 @@ import ../editor
 import ../rules/links { TaskId }
 import ../rules/schedule { Row }
 import ../rules/tasks { Length }
+import ../ticking
 import ../wording
 
 pub view Names() {
@@ -36,7 +37,7 @@ view Name(row: Row) {
       aria-label="{row.task.name} is finished"
       data-tip="Finished"
       checked={row.task.is_finished()}
-      on.change={editor.set_finished(row.id, checked)}
+      on.change={ticking.set_finished(row.id, checked)}
     />
     <button
       class="plain name"

@@ -235,6 +235,13 @@ test "a milestone that the status date has passed hasn't been reached" {
   expect lines(plan, original) == ["“Buy in” hasn't been reached +1"]
 }
 
+test "a task that took over 365 working days got longer by all of them" {
+  var plan = small_plan()
+  plan.set_status_date(march(516))
+  plan.finish_on(design, march(1), march(516))
+  expect lines(plan) == ["“Design” got longer +367"]
+}
+
 test "each line says which way a change really went" (history: History) {
   (was, now) = history.plans()
   comparison = Comparison { now: Schedule(now), original: Schedule(was) }

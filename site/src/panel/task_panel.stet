@@ -89,12 +89,15 @@ view Dates(row: Row) {
     </label>
     <label>
       "Working days"
-      <input
-        inputmode="numeric"
-        disabled={row.task.is_finished()}
-        value={row.task.length}
-        on.change={editor.change(plan => plan.set_length(row.id, value))}
-      />
+      if row.task.is_finished() {
+        <input disabled value={row.length}/>
+      } else {
+        <input
+          inputmode="numeric"
+          value={row.task.length}
+          on.change={editor.change(plan => plan.set_length(row.id, value))}
+        />
+      }
     </label>
   </div>
   if row.task.hold is some(day) and not row.task.is_finished() {

@@ -84,7 +84,7 @@ pub fn Comparison.finish_slip(self) -> Int? {
 
 // The working days that have been added to the length of a task that both plans have.
 pub fn Comparison.growth(self, id: TaskId) -> Int {
-  @now.plan.tasks[id].length - @original.plan.tasks[id].length
+  @now.rows[id].length - @original.rows[id].length
 }
 
 // There's a delay just when the slip is above zero, and it's of that many days.
@@ -310,7 +310,7 @@ fn Comparison.go_through(self, edit walk: Walk, to: End) {
 
 // Another calendar puts more or fewer working days between a finished task's dates.
 fn days_past_length(schedule: Schedule, id: TaskId) -> Int {
-  schedule.timing.network.nodes[id].length - schedule.plan.tasks[id].length
+  schedule.timing.network.nodes[id].length - schedule.rows[id].length
 }
 
 fn Comparison.cross(self, edit walk: Walk, link: Link) {

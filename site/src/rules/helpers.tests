@@ -71,6 +71,7 @@ pub type Step =
   | week(Week)
   | start(FewDays)
   | status(FewDays?)
+  | finish_on(FewIds, FewDays, FewDays)
 
 pub fn generated_plan(steps: [Step]) -> Plan { edited(small_plan(), steps) }
 
@@ -110,6 +111,7 @@ fn take_step(edit plan: Plan, step: Step) {
     :week(week) => plan.set_calendar(Calendar { ..plan.calendar, week })
     :start(day) => plan.set_start(march(day))
     :status(day) => plan.set_status_date(day.map(it => march(it)))
+    :finish_on(id, one, other) => plan.finish_on(id, march(min(one, other)), march(max(one, other)))
   }
 }
 
@@ -170,9 +172,16 @@ pub fn reported_plans(seed: u64) -> (Plan, Plan) {
 }
 
 fn report_at_random(edit plan: Plan, edit rng: Rng) {
-  plan = edited(plan, [:status(rng.below(21))])
-  for _ in 0..rng.below(5) {
-    edit_at_random(edit plan, Theme.all[rng.below(Theme.all.size)], edit rng)
+  today = rng.below(21)
+  plan = edited(plan, [:status(today)])
+  for _ in 0..rng.below(9) {
+    (id, day) = (1 + rng.below(5), rng.below(today + 1))
+    steps: List<Step> = [:finish_on(id, day, rng.below(today + 1))]
+    if rng.chance(0.6) {
+      plan = edited(plan, [steps[rng.below(steps.size)]])
+    } else {
+      edit_at_random(edit plan, Theme.all[rng.below(Theme.all.size)], edit rng)
+    }
   }
 }
 

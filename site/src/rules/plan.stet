@@ -1,13 +1,22 @@
 // A plan is what the project lead has entered. The dates follow from it, in schedule.stet.
 import json { Json }
-import ./calendar { Calendar, is_day_of, number_of }
+import ./calendar { Calendar, is_day_of, is_worked, number_of }
 import ./days { Day, ScheduledDay, Span, latest_day }
 import ./links { Link, Links, TaskId, leads }
 import ./network { Network, Node }
-import ./tasks { FixedDate, Length, Task, Worked }
+import ./tasks { FixedDate, Length, Overlong, Task, Worked, longest_task }
 
 // Why a change wasn't made. A link may also be refused with a `Loop`.
-pub type Refusal = no_such_task | is_finished | already_linked | out_of_range
+pub type Refusal =
+  | no_such_task
+  | is_finished
+  | already_linked
+  | out_of_range
+  | needs_actual_dates
+  | no_status_date
+  | day_off(Day)
+  | after_status_date(Day)
+  | ends_before_start
 
 pub type Plan {
   pub readonly start: Day,
@@ -281,7 +290,8 @@ pub fn Plan.stretch(edit self, id: TaskId, length: Length) {
   @shift(id, max(start - @start_of(id), 0))
 }
 
-// Records that a task was done on the dates that it has now.
+// Records that a task was done on the dates that it has now. With a status date, those are still
+// to come.
 pub fn Plan.finish(edit self, id: TaskId) {
   claim if fails { identical(self, old self) } else { changes_only(old self, self, id) }
   claim if succeeds {
@@ -289,9 +299,54 @@ pub fn Plan.finish(edit self, id: TaskId) {
   }
 
   @check_unfinished(id)
+  if @status_date is not none { fail Refusal.needs_actual_dates }
   span = @span(id, @start_of(id))
   end = ScheduledDay.of(span.end) else fail Refusal.out_of_range
   @tasks[id].finished = Worked { start: span.start, end }
+}
+
+// Records that a task was done from one day to another. A milestone has just the last.
+pub fn Plan.finish_on(edit self, id: TaskId, first: Day, last: Day) {
+  claim succeeds
+    == (is_open(old self, id)
+      and can_be_actual(old self, first)
+      and can_be_actual(old self, last)
+      and first <= last)
+  claim if fails { identical(self, old self) } else { changes_only(old self, self, id) }
+  claim if succeeds {
+    (was, now) = ((old @tasks)[id], @tasks[id])
+    days = if was.length == 0 {
+      0
+    } else {
+      number_of(@calendar, last + 1) - number_of(@calendar, first)
+    }
+
+    now == Task { ..was, length: now.length, finished: now.finished }
+      and now.finished is some(worked)
+      and worked.start == (if was.length == 0 { last + 1 } else { first })
+      and worked.end == last + 1
+      and now.length == min(days, 365)
+      and (now.length == 0) == (was.length == 0)
+  }
+
+  @check_unfinished(id)
+  @check_actual(first)
+  @check_actual(last)
+  if last < first { fail Refusal.ends_before_start }
+  start = if @tasks[id].is_milestone() { last + 1 } else { first }
+  days = @calendar.workday(last + 1) - @calendar.workday(start)
+  @tasks[id].length = min(days, longest_task)
+  @tasks[id].finished = Worked { start, end: last + 1, length: Overlong.of(days) }
+}
+
+spec fn can_be_actual(plan: Plan, day: Int) -> Bool {
+  plan.status_date is some(status_date) and day <= status_date and is_worked(plan.calendar, day)
+}
+
+fn Plan.check_actual(self, day: Day) {
+  status_date = @status_date else fail Refusal.no_status_date
+  if day > status_date { fail Refusal.after_status_date(day) }
+  if not @calendar.is_working(day) { fail Refusal.day_off(day) }
 }
 
 pub fn Plan.reopen(edit self, id: TaskId) {

@@ -135,3 +135,35 @@ test "work that's still to do comes after the status date, and finished work sta
   plan.set_status_date(each(none, some(march(0)), some(march(-900))))
   expect dates(plan) == [(1, 3), (4, 10), (4, 5), (11, 12), (1, 1)]
 }
+
+test "actual dates set a task's length, and move its followers sooner or later" {
+  var plan = small_plan()
+  plan.set_status_date(march(2))
+  expect plan.finish(design) fails Refusal.needs_actual_dates
+  plan.finish_on(design, march(-2), march(1))
+  expect plan.tasks[design].length == 2
+  expect dates(plan) == [(-2, 1), (3, 9), (3, 4), (10, 11)]
+  plan.reopen(design)
+  expect dates(plan) == [(3, 4), (5, 11), (5, 8), (12, 15)]
+}
+
+test "actual dates have to be working days, in order, and no later than the status date" {
+  var plan = small_plan()
+  expect plan.finish_on(ship, march(1), march(1)) fails Refusal.no_status_date
+  plan.set_status_date(march(7))
+  expect plan.finish_on(ship, march(0), march(1)) fails Refusal.day_off(_)
+  expect plan.finish_on(ship, march(1), march(7)) fails Refusal.day_off(_)
+  expect plan.finish_on(ship, march(1), march(8)) fails Refusal.after_status_date(_)
+  expect plan.finish_on(ship, march(5), march(4)) fails Refusal.ends_before_start
+  plan.finish_on(ship, march(5), march(5))
+  expect dates(plan)[3] == (5, 5)
+}
+
+test "a task can take longer than any that can be planned" {
+  var plan = small_plan()
+  plan.set_status_date(march(600))
+  plan.finish_on(design, march(1), march(516))
+  expect Schedule(plan).rows[design].length == 370
+  plan.reopen(design)
+  expect Schedule(plan).rows[design].length == 365
+}

@@ -12,6 +12,7 @@ pub data Row {
   key id: TaskId,
   task: Task,
   span: Span,
+  length: Int,  // In working days. A finished task keeps the one that it was ticked with.
   slack: Int?,  // A finished task can't slip.
   is_critical: Bool,
   overrun: Int,  // The working days by which it misses its fixed date.
@@ -62,6 +63,7 @@ fn row_of(plan: Plan, timing: Timing, id: TaskId) -> Row {
     id,
     task,
     span,
+    length: if task.finished?.length is some(days) { days } else { task.length },
     slack: if timing.network.nodes[id].is_finished { none } else { timing.slack(id) },
     is_critical: timing.is_critical(id),
     overrun: task.overrun(span, plan.calendar),

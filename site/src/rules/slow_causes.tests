@@ -213,7 +213,7 @@ fn Model.length_lines(self, id: TaskId, direction: Int) -> Bill {
   (now, original) = (@plans.now, @plans.original)
   covered = distance(now, start_of(id), finish_of(id))
   if @is_new(id) { return Bill {}.plus(:new_task(id), direction * covered) }
-  (length, was) = (now.plan.tasks[id].length, original.plan.tasks[id].length)
+  (length, was) = (now.rows[id].length, original.rows[id].length)
   Bill {}
     .plus(:length(id), direction * (length - was))
     .plus(:days_off_during(id), direction * (covered - length))

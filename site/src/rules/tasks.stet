@@ -9,6 +9,9 @@ pub const longest_task = 365
 // A task of no days is a milestone.
 pub type Length = Int where 0 <= it <= longest_task, "Enter from 0 to 365 working days."
 
+// Work can take longer than any that can be planned, though not longer than from 2000 to 2099.
+pub type Overlong = Int where longest_task < it <= 36_525
+
 pub table Promise | label: Str {
   starts_on       | "Must start on"
   due_by          | "Must finish by"
@@ -18,7 +21,11 @@ pub data FixedDate { promise: Promise, day: Day }
 
 // When a finished task was done, up to but not including `end`. These are dates and not working
 // days, so that no change to the calendar can move it.
-pub data Worked { start: ScheduledDay, end: ScheduledDay } where start <= end
+pub data Worked {
+  start: ScheduledDay,
+  end: ScheduledDay,
+  length: Overlong? = none,  // The working days that it took, if its task's length can't hold them.
+} where start <= end
 
 pub data Task {
   name: Text,

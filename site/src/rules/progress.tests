@@ -1,0 +1,36 @@
+import ./helpers { History, build, design, march, ship, small_plan }
+import ./plan { checked_day }
+import ./schedule { Schedule }
+
+test "a tick offers the planned days, but none after the status date" {
+  var plan = small_plan()
+  plan.set_status_date(march(7))
+  expect [design, build, ship].map(id => likely_days(plan, none, id, march(7)))
+    == [(march(1), march(3)), (march(4), march(5)), (march(5), march(5))]
+}
+
+test "what's offered is accepted" (history: History) {
+  (original, plan) = history.plans()
+  status_date = plan.status_date else return
+  for id, task in plan.tasks {
+    if task.is_finished() { continue }
+    (first, last) = likely_days(plan, original, id, status_date)
+    var ticked = copy plan
+    ticked.finish_on(id, checked_day(first), checked_day(last))
+  }
+}
+
+test "work that went to plan keeps its dates, in whichever order it's ticked" (history: History) {
+  var (_, plan) = history.plans()
+  planned = Schedule(plan)
+  status_date = checked_day((planned.finish_day() else return) + history.first.size)
+  plan.set_status_date(status_date)
+  ids = plan.tasks.keys()
+  for id in if each(false, true) { ids.reversed() } else { ids } {
+    if plan.tasks[id].is_finished() { continue }
+    (first, last) = likely_days(plan, planned.plan, id, status_date)
+    plan.finish_on(id, checked_day(first), checked_day(last))
+  }
+
+  expect Schedule(plan).rows.map((_, row) => row.span) == planned.rows.map((_, row) => row.span)
+}

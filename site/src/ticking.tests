@@ -1,0 +1,92 @@
+import test_tabs { BrowserTab, css }
+import ./page_helpers { bar_days, causes, day_at, open_plan, part, store_plan }
+import ./rules/helpers { build, design, link, manual, march, ship, small_plan }
+import ./rules/plan { Plan }
+
+with test_tabs
+
+fn open_as_of(day: Int, original: Plan = small_plan()) -> BrowserTab {
+  var plan = copy original
+  plan.set_status_date(march(day))
+  open_plan(plan, original: original)
+}
+
+test "a tick offers the planned days, and takes the actual ones" {
+  tab = open_as_of(5)
+  tab.click("Design is finished")
+  expect tab.value("Actual first day") == "2027-03-01"
+  expect tab.value("Actual last day") == "2027-03-03"
+  tab.type("Actual last day", "2027-03-04")
+  tab.click("Mark as finished")
+  expect tab.is_checked("Design is finished") and tab.count(css("dialog")) == 0
+  expect bar_days(tab, design) == (1, 4) and bar_days(tab, build) == (8, 12)
+  expect tab.texts(css("#finish .figure")) == ["Tue, Mar 16, 2027"]
+  expect causes(tab) == ["“Design” got longer", "+1", "“Build” hasn't started", "+1"]
+  tab.click("Design")
+  expect tab.value("Working days") == "4"
+  tab.click("Design is finished")
+  expect bar_days(tab, design) == (8, 11)
+}
+
+test "cancelling changes nothing, and neither does a key that's pressed meanwhile" {
+  tab = open_as_of(5)
+  for target in ["Design", "Design is finished"] { tab.click(target) }
+  tab.type("Actual last day", "2027-03-04")
+  tab.press_in("Cancel", "delete")
+  if each(false, true) { tab.press("escape") } else { tab.click("Cancel") }
+  expect not tab.is_checked("Design is finished") and tab.is_disabled("Undo")
+  tab.click("Design is finished")
+  expect tab.value("Actual last day") == "2027-03-03"
+}
+
+test "days that can't be actual are refused, and the question stays" {
+  (first, last, reason) = each(
+    ("2027-03-05", "2027-03-04", "The last day can't be sooner than the first."),
+    ("2027-02-28", "2027-03-04", "Sun, Feb 28, 2027 isn't a working day."),
+    ("2027-03-01", "2027-03-08", "Mon, Mar 8, 2027 is after the status date."),
+    ("1927-03-01", "2027-03-04", "Dates have to be from 2000 to 2099."),
+  )
+  tab = open_as_of(5)
+  tab.click("Build is finished")
+  tab.type("Actual first day", first)
+  tab.type("Actual last day", last)
+  tab.click("Mark as finished")
+  expect tab.has_text(css(".toast"), reason) and tab.value("Actual first day") == first
+  tab.click("Cancel")
+  expect tab.is_disabled("Undo")
+}
+
+test "work that went to plan takes one more click each, and a milestone has one day" {
+  set_time_limit(120s)
+  var original = small_plan()
+  handover = original.add("Handover", 0)
+  original.link(link(ship, handover))
+  tab = open_as_of(12, original: original)
+  for name in ["Design", "Build", "Manual", "Ship"] {
+    for target in ["{name} is finished", "Mark as finished"] { tab.click(target) }
+  }
+
+  expect [design, build, manual, ship].map(id => bar_days(tab, id))
+    == [(1, 3), (4, 10), (4, 5), (11, 12)]
+  expect day_at(tab, part(handover, "place")) == 16
+  expect causes(tab) == ["“Handover” hasn't been reached", "+1"]
+  tab.click("Handover is finished")
+  expect tab.value("Actual day") == "2027-03-12" and tab.count(css("dialog input")) == 1
+  tab.click("Mark as finished")
+  expect tab.texts(css("#slip .figure")) == ["On time"]
+}
+
+test "the question goes if another tab takes away its task or its status date" {
+  tab = open_as_of(5)
+  tab.click("Design is finished")
+  var plan = small_plan()
+  if each(false, true) {
+    plan.set_status_date(march(5))
+    plan.remove(design)
+  }
+
+  store_plan(tab, plan)
+  expect tab.count(css("dialog")) == 0
+  tab.press("n")
+  expect tab.is_focused("New task")
+}
