@@ -58,7 +58,7 @@ Progress is as of the end of the status date, which can be any date and never mo
 - Its days left behave like a task of that length, so its links, its hold and the project's start all push them, and its slack is theirs. Links from its start count from the actual start. A later status date leaves the days left as they were entered.
 - Starting a task releases its hold. A later drag holds just its days left. That hold outlasts a correction, and goes when the task is ticked or its entries are cleared. Clearing them also brings back its planned length.
 - Its "must start on" counts as a finished task's does. It's judged by the actual start, holds up nothing, and is named in the summary only after the dates that can still be acted on. The status then reads "1 day slack, missed its start by 1 day". Its "must finish by" is still an unfinished task's.
-- The status date can't be cleared, or put before the actual start of a task that's under way. The refusal names the one that started last. Finished tasks don't restrict it, and keep their dates even if those are after it.
+- The status date can't be cleared, or put before the actual start of a task that's under way. The refusal names the first such task in the list. Finished tasks don't restrict it, and keep their dates even if those are after it.
 - **A tick** asks for the actual first and last days, or a milestone's one day, and the task's length becomes the working days that they cover. Unticking leaves it not started, with that length, or with 365 days if it took longer.
 - A tick offers the days that the task would have if the status date were still the original's, which may have had none, but no day after the present one. For one that's under way, those are its actual start and the end of its days left, counted from the status date at which they were entered.
 - An actual date has to be a working day, no later than the status date, and a last day no sooner than the first. It may be sooner than links or the project's start allow. An actual start that has since become a day off can stay as it is.

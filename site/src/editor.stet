@@ -92,7 +92,7 @@ pub fn change_project(make_change: fn(edit Project) fails Refusal | Loop) -> ign
     changed.check_length()
   } catch problem {
     explain(match problem {
-      Refusal(refusal) => wording.refusal(refusal)
+      Refusal(refusal) => wording.refusal(refusal, @project.plan)
       Loop(found) => wording.loop_refusal(found, @project.plan)
       TooLong(_) => "A project can't run for more than {longest_years} years."
     })

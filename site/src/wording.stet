@@ -53,7 +53,7 @@ pub fn slip(count: Int) -> Text {
   "{working_days(count.abs())} {if count > 0 { "late" } else { "early" }}"
 }
 
-pub fn refusal(reason: Refusal) -> Text {
+pub fn refusal(reason: Refusal, plan: Plan) -> Text {
   match reason {
     :no_such_task => "That task has been deleted."
     :is_finished => "A finished task never moves. Untick it first to change it."
@@ -64,6 +64,12 @@ pub fn refusal(reason: Refusal) -> Text {
     :day_off(day) => "{full_date(day)} isn't a working day."
     :after_status_date(day) => "{full_date(day)} is after the status date."
     :ends_before_start => "The last day can't be sooner than the first."
+    :is_milestone => "A milestone can't be under way. Tick it when it's reached."
+    :days_left_out_of_range => "Enter from 1 to 365 working days left, or tick it if it's finished."
+    :is_under_way(id) => {
+      start = plan.tasks[id].under_way?.start else panic("it's under way")
+      "{quoted_name(plan, id)} has been under way since {full_date(start)}, so there has to be a status date, no sooner than that."
+    }
   }
 }
 
@@ -75,9 +81,10 @@ pub fn loop_refusal(found: Loop, plan: Plan) -> Text {
 pub fn quoted_name(plan: Plan, id: TaskId) -> Text { "“{plan.tasks[id].name}”" }
 
 pub fn why_no_sooner(schedule: Schedule, id: TaskId) -> Text {
+  is_under_way = schedule.plan.tasks[id].is_under_way()
   reason = if schedule.links_holding(id).first() is some(link) {
     "it waits for {quoted_name(schedule.plan, link.from.id)}"
-  } else if schedule.fixed_start(id) == schedule.timing.starts[id] {
+  } else if not is_under_way and schedule.fixed_start(id) == schedule.timing.starts[id] {
     "its start is fixed"
   } else if schedule.start_after_status(id) == schedule.timing.starts[id] {
     "work that's still to do comes after the status date"
@@ -85,5 +92,6 @@ pub fn why_no_sooner(schedule: Schedule, id: TaskId) -> Text {
     "that's when the project starts"
   }
 
-  "{quoted_name(schedule.plan, id)} can't start sooner, because {reason}."
+  verb = if is_under_way { "resume" } else { "start" }
+  "{quoted_name(schedule.plan, id)} can't {verb} sooner, because {reason}."
 }

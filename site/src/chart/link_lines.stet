@@ -39,7 +39,7 @@ pub view LinkLines() {
       <polyline
         data-link="{link.from.id}-{link.to.id}"
         class.critical={editor.schedule.is_critical(link)}
-        class.ignored={editor.schedule.play_in(link) < 0}
+        class.ignored={editor.schedule.play_before_rest(link) < 0}
         points={points(link)}
       />
     }

@@ -1,5 +1,4 @@
 // A date field that acts only on a finished entry.
-import time { Date }
 import widgets/toasts
 import ../rules/days { Day, date_of }
 

@@ -1,17 +1,28 @@
 // The critical path method, on numbered working days. Nothing here knows of dates.
 import ./links { Edge, Link, Links, TaskId }
 
-// What scheduling needs to know of a task.
+// What scheduling needs to know of a task. For one that's under way, it's just the days left.
 pub data Node {
   floor: Int,  // It starts no sooner than this, whatever its links allow.
   length: Int,
   limit: Int? = none,         // Starting later than this breaks its fixed date.
   is_finished: Bool = false,  // It stays at its floor, and links don't push it.
+  started: Int? = none,       // Links from its start count from here, if it's under way.
 }
 
 // How far an edge is from the task's start.
 pub fn Node.offset(self, edge: Edge) -> Int {
   if edge == :finish { @length } else { 0 }
+}
+
+// Where a link leaves from, if moving the task doesn't move that.
+pub fn Node.pinned(self, edge: Edge) -> Int? {
+  if edge == :start { @started } else { none }
+}
+
+// The working day at which one end of the bar falls, if the node starts on this one.
+pub fn Node.position(self, edge: Edge, start: Int) -> Int {
+  @pinned(edge) else (start + @offset(edge))
 }
 
 // The working day on which each task starts.
@@ -35,7 +46,12 @@ pub spec fn keeps_link(nodes: Map<TaskId, Node>, starts: Starts, link: Link) -> 
   (from, to) = (link.from, link.to)
   if not (nodes.has(from.id) and nodes.has(to.id)) { return false }
   if not (starts.has(from.id) and starts.has(to.id)) { return false }
-  leaves = starts[from.id] + if from.edge == :finish { nodes[from.id].length } else { 0 }
+  leaves = if from.edge == :finish {
+    starts[from.id] + nodes[from.id].length
+  } else {
+    nodes[from.id].started else starts[from.id]
+  }
+
   arrives = starts[to.id] + if to.edge == :finish { nodes[to.id].length } else { 0 }
   nodes[to.id].is_finished or arrives >= leaves + link.lag
 }
@@ -78,10 +94,19 @@ pub spec fn spares_no_day(network: Network, ceilings: Starts, starts: Starts) ->
   }
 }
 
-// How long after its leader's start a link lets its follower start.
-pub fn Network.gap(self, link: Link) -> Int {
-  @nodes[link.from.id].offset(link.from.edge) + link.lag - @nodes[link.to.id].offset(link.to.edge)
+// A link from an actual start can't give way, so ceilings may be too low for it.
+pub spec fn can_keep(network: Network, ceilings: Starts) -> Bool {
+  any other: Starts {
+    is_no_later(network, other, ceilings) and keeps_links(network, other)
+  }
 }
+
+spec fn is_pinned(nodes: Map<TaskId, Node>, link: Link) -> Bool {
+  link.from.edge == :start and nodes.get(link.from.id)?.started is not none
+}
+
+// How long after its leader's end a link lets its follower start.
+fn Network.gap(self, link: Link) -> Int { link.lag - @nodes[link.to.id].offset(link.to.edge) }
 
 pub fn Network.earliest_starts(self) -> Starts {
   claim is_earliest(self, result)
@@ -94,7 +119,8 @@ pub fn Network.earliest_starts(self) -> Starts {
     invariant every done in 0..at { keeps_link(@nodes, starts, @links.all[done]) }
 
     if @nodes[link.to.id].is_finished { continue }
-    starts[link.to.id] = max(starts[link.to.id], starts[link.from.id] + @gap(link))
+    leaves = @nodes[link.from.id].position(link.from.edge, starts[link.from.id])
+    starts[link.to.id] = max(starts[link.to.id], leaves + @gap(link))
   }
 
   starts
@@ -103,16 +129,21 @@ pub fn Network.earliest_starts(self) -> Starts {
 // The latest that each task can start without pushing any task past its ceiling.
 pub fn Network.latest_starts(self, ceilings: Starts) -> Starts {
   proved require covers(self, ceilings)
-  claim is_no_later(self, result, ceilings) and keeps_links(self, result)
+  claim is_no_later(self, result, ceilings)
+  claim if can_keep(self, ceilings) { keeps_links(self, result) }
   claim spares_no_day(self, ceilings, result)
 
   var starts = ceilings
   for at, link in reverse @links.all {
     invariant is_no_later(self, starts, ceilings) and spares_no_day(self, ceilings, starts)
-    invariant every done in at..@links.all.size { keeps_link(@nodes, starts, @links.all[done]) }
+    invariant every done in at..@links.all.size {
+      is_pinned(@nodes, @links.all[done]) or keeps_link(@nodes, starts, @links.all[done])
+    }
 
-    if @nodes[link.to.id].is_finished { continue }
-    starts[link.from.id] = min(starts[link.from.id], starts[link.to.id] - @gap(link))
+    leader = @nodes[link.from.id]
+    if @nodes[link.to.id].is_finished or leader.pinned(link.from.edge) is not none { continue }
+    last = starts[link.to.id] - @gap(link) - leader.offset(link.from.edge)
+    starts[link.from.id] = min(starts[link.from.id], last)
   }
 
   starts

@@ -10,20 +10,21 @@ pub data Nudge { id: TaskId, motion: Motion, working_days: Int }
 
 // The nudge for a bar, or for its finishing end, that has been dragged across some days.
 pub fn Nudge.dragged(schedule: Schedule, id: TaskId, motion: Motion, days: Int) -> Nudge? {
-  from = (try schedule.rows.get(id)).day_at(if motion == :move { :start } else { :finish })
+  rest = try schedule.rows.get(id)?.rest
+  from = if motion == :move { rest.start } else { rest.end }
   calendar = schedule.plan.calendar
   Nudge { id, motion, working_days: calendar.workday(from + days) - calendar.workday(from) }
 }
 
-// The nudge that makes a task start on this day, or on the next working day.
+// The nudge that makes a task, or its days left, start on this day, or on the next working day.
 pub fn Nudge.to_day(schedule: Schedule, row: Row, day: Int) -> Nudge {
   calendar = schedule.plan.calendar
-  working_days = calendar.workday(day) - calendar.workday(row.span.first_day())
+  working_days = calendar.workday(day) - calendar.workday(row.rest.first_day())
   Nudge { id: row.id, motion: :move, working_days }
 }
 
 pub fn Nudge.apply(self, edit plan: Plan) {
-  length = plan.tasks.get(@id)?.length else fail Refusal.no_such_task
+  length = plan.tasks.get(@id)?.days_to_do() else fail Refusal.no_such_task
   match @motion {
     :move => plan.shift(@id, @working_days)
     // A bar can't be squeezed into a milestone, which would leave no end to pull it back by.

@@ -4,7 +4,7 @@ import ./calendar { Calendar, is_day_of, is_worked, number_of }
 import ./days { Day, ScheduledDay, Span, latest_day }
 import ./links { Link, Links, TaskId, leads }
 import ./network { Network, Node }
-import ./tasks { FixedDate, Length, Overlong, Task, Worked, longest_task }
+import ./tasks { DaysLeft, FixedDate, Length, Overlong, Task, UnderWay, Worked, longest_task }
 
 // Why a change wasn't made. A link may also be refused with a `Loop`.
 pub type Refusal =
@@ -17,6 +17,9 @@ pub type Refusal =
   | day_off(Day)
   | after_status_date(Day)
   | ends_before_start
+  | is_milestone
+  | days_left_out_of_range
+  | is_under_way(TaskId)
 
 pub type Plan {
   pub readonly start: Day,
@@ -28,6 +31,11 @@ pub type Plan {
 }
   claim every link in @links.all { @tasks.has(link.from.id) and @tasks.has(link.to.id) }
   claim every id, _ in @tasks { id < @next_id }
+  claim every _, task in @tasks { can_be_under_way(task, @status_date) }
+  // An actual start changes only by an edit that's about it.
+  claim every method except [set_progress, clear_progress, finish_on, remove] {
+    keeps_actual_starts(old @tasks, @tasks)
+  }
   // Finished tasks never move, whatever edits are added here later.
   claim every method except [reopen, remove] { keeps_finished(old @tasks, @tasks) }
 
@@ -36,6 +44,17 @@ pub Plan is Json
 spec fn keeps_finished(was: Map<TaskId, Task>, now: Map<TaskId, Task>) -> Bool {
   every id, task in was {
     task.finished is none or (now.has(id) and now[id].finished == task.finished)
+  }
+}
+
+spec fn can_be_under_way(task: Task, status_date: Day?) -> Bool {
+  begun = task.under_way else return true
+  task.finished is none and task.length > 0 and status_date is some(day) and begun.start <= day
+}
+
+spec fn keeps_actual_starts(was: Map<TaskId, Task>, now: Map<TaskId, Task>) -> Bool {
+  every id, task in was {
+    now.has(id) and now[id].under_way?.start == task.under_way?.start
   }
 }
 
@@ -60,7 +79,7 @@ pub fn Plan.network(self) -> Network {
 
 pub spec fn is_span_of(span: Span, task: Task, calendar: Calendar, start: Int) -> Bool {
   if task.finished is some(worked) { return span.start == worked.start and span.end == worked.end }
-  is_day_of(calendar, span.end - 1, start + task.length - 1)
+  is_day_of(calendar, span.end - 1, start + task.days_to_do() - 1)
     and if task.length == 0 {
       span.start == span.end
     } else {
@@ -73,13 +92,13 @@ pub proof fn span_is_unique(span: Span, other: Span, task: Task, calendar: Calen
   claim span == other
 }
 
-// The dates of a task that starts on this working day.
+// The dates of a task, or of its days left, if they start on this working day.
 pub fn Plan.span(self, id: TaskId, start: Int) -> Span {
   claim @tasks.has(id) and is_span_of(result, @tasks[id], @calendar, start)
 
   task = @tasks[id]
   if task.finished is some(worked) { return Span { start: worked.start, end: worked.end } }
-  end = @calendar.day_of(start + task.length - 1) + 1
+  end = @calendar.day_of(start + task.days_to_do() - 1) + 1
   Span { start: if task.is_milestone() { end } else { @calendar.day_of(start) }, end }
 }
 
@@ -103,7 +122,17 @@ pub fn Plan.set_start(edit self, start: Day) {
 }
 
 pub fn Plan.set_status_date(edit self, status_date: Day?) {
-  claim identical(self, Plan { ..old self, status_date })
+  claim fails == any _, task in old @tasks {
+    task.under_way is some(begun) and not (status_date is some(day) and begun.start <= day)
+  }
+
+  claim identical(self, if fails { old self } else { Plan { ..old self, status_date } })
+
+  for id, task in @tasks {
+    if task.under_way is some(begun) and begun.start > (status_date else 0) {
+      fail Refusal.is_under_way(id)
+    }
+  }
 
   @status_date = status_date
 }
@@ -155,24 +184,88 @@ pub fn Plan.rename(edit self, id: TaskId, name: Str) {
   @tasks[id].name = name
 }
 
+// For a task that's under way, this sets its days left.
 pub fn Plan.set_length(edit self, id: TaskId, length: Length) {
-  claim succeeds == is_open(old self, id)
+  claim succeeds == (is_open(old self, id) and (length > 0 or (old @tasks)[id].under_way is none))
   claim if succeeds {
-    changes_only(old self, self, id) and @tasks[id] == Task { ..(old @tasks)[id], length }
+    changes_only(old self, self, id)
+      and is_resized((old @tasks)[id], @tasks[id], length)
+      and @tasks[id].hold == (old @tasks)[id].hold
   }
 
   @check_unfinished(id)
+  if @tasks[id].under_way is some(begun) { return @set_progress(id, copy begun.start, length) }
   @tasks[id].length = length
+}
+
+// Its hold aside, only its length has changed, or else only its days left.
+spec fn is_resized(was: Task, now: Task, length: Length) -> Bool {
+  begun = was.under_way else return now == Task { ..was, length, hold: now.hold }
+  now == Task { ..was, under_way: now.under_way, hold: now.hold }
+    and now.under_way?.start == begun.start
+    and now.under_way?.days_left == length
+}
+
+// Records that a task is under way, or corrects that record.
+pub fn Plan.set_progress(edit self, id: TaskId, start: Day, days_left: Int) {
+  claim succeeds
+    == (is_open(old self, id)
+      and (old @tasks)[id].length > 0
+      and can_start_on(old self, id, start)
+      and 1 <= days_left <= 365)
+  claim if fails { identical(self, old self) } else { changes_only(old self, self, id) }
+  claim if succeeds {
+    (was, now) = ((old @tasks)[id], @tasks[id])
+    now == Task { ..was, under_way: now.under_way, hold: now.hold }
+      and now.hold == (if was.under_way is none { none } else { was.hold })
+      and now.under_way?.start == start
+      and now.under_way?.days_left == days_left
+  }
+
+  @check_unfinished(id)
+  if @tasks[id].is_milestone() { fail Refusal.is_milestone }
+  as_of = @status_date else fail Refusal.no_status_date
+  @check_actual_start(id, start)
+  entry = UnderWay {
+    start,
+    days_left: DaysLeft.of(days_left) else fail Refusal.days_left_out_of_range,
+    as_of,
+  }
+
+  if @tasks[id].under_way is some(was) and was.start == start and was.days_left == days_left {
+    return
+  }
+
+  if not @tasks[id].is_under_way() { @tasks[id].hold = none }
+  @tasks[id].under_way = entry
+}
+
+// A hold on its days left goes with them.
+pub fn Plan.clear_progress(edit self, id: TaskId) {
+  claim succeeds == is_open(old self, id)
+  claim if fails { identical(self, old self) } else { changes_only(old self, self, id) }
+  claim if succeeds { @tasks[id] == unstarted((old @tasks)[id]) }
+
+  @check_unfinished(id)
+  if @tasks[id].is_under_way() {
+    @tasks[id] = Task { ..@tasks[id], under_way: none, hold: none }
+  }
+}
+
+spec fn unstarted(task: Task) -> Task {
+  if task.under_way is none { task } else { Task { ..task, under_way: none, hold: none } }
 }
 
 pub fn Plan.set_fixed_date(edit self, id: TaskId, fixed: FixedDate?) {
   claim succeeds == is_open(old self, id)
   claim if fails { identical(self, old self) } else { changes_only(old self, self, id) }
 
-  // A task keeps its hold, unless it's told to start sooner than that.
+  // A task keeps its hold, unless it has yet to start, and is told to start sooner than that.
   claim if succeeds {
     was = (old @tasks)[id]
-    is_sooner = fixed is some(FixedDate { promise: :starts_on, day }) and day < (was.hold else day)
+    is_sooner = was.under_way is none
+      and fixed is some(FixedDate { promise: :starts_on, day })
+      and day < (was.hold else day)
     @tasks[id] == Task { ..was, fixed, hold: if is_sooner { none } else { was.hold } }
   }
 
@@ -181,7 +274,7 @@ pub fn Plan.set_fixed_date(edit self, id: TaskId, fixed: FixedDate?) {
 
   // Otherwise an earlier drag could keep the task from its new start.
   if fixed is some(FixedDate { promise: :starts_on, day }) and @tasks[id].hold is some(hold) {
-    if hold > day { @tasks[id].hold = none }
+    if hold > day and not @tasks[id].is_under_way() { @tasks[id].hold = none }
   }
 }
 
@@ -276,8 +369,7 @@ pub fn Plan.without_hold(self, id: TaskId) -> Plan {
 // sooner, so that the end wouldn't move at all. Such a task is held where it was.
 pub fn Plan.stretch(edit self, id: TaskId, length: Length) {
   claim if succeeds {
-    changes_only(old self, self, id)
-      and @tasks[id] == Task { ..(old @tasks)[id], length, hold: @tasks[id].hold }
+    changes_only(old self, self, id) and is_resized((old @tasks)[id], @tasks[id], length)
   }
 
   // A milestone has no start of its own to keep, so it's as if its length had been typed.
@@ -309,7 +401,7 @@ pub fn Plan.finish(edit self, id: TaskId) {
 pub fn Plan.finish_on(edit self, id: TaskId, first: Day, last: Day) {
   claim succeeds
     == (is_open(old self, id)
-      and can_be_actual(old self, first)
+      and can_start_on(old self, id, first)
       and can_be_actual(old self, last)
       and first <= last)
   claim if fails { identical(self, old self) } else { changes_only(old self, self, id) }
@@ -321,7 +413,7 @@ pub fn Plan.finish_on(edit self, id: TaskId, first: Day, last: Day) {
       number_of(@calendar, last + 1) - number_of(@calendar, first)
     }
 
-    now == Task { ..was, length: now.length, finished: now.finished }
+    now == Task { ..unstarted(was), length: now.length, finished: now.finished }
       and now.finished is some(worked)
       and worked.start == (if was.length == 0 { last + 1 } else { first })
       and worked.end == last + 1
@@ -330,9 +422,10 @@ pub fn Plan.finish_on(edit self, id: TaskId, first: Day, last: Day) {
   }
 
   @check_unfinished(id)
-  @check_actual(first)
+  @check_actual_start(id, first)
   @check_actual(last)
   if last < first { fail Refusal.ends_before_start }
+  @clear_progress(id)
   start = if @tasks[id].is_milestone() { last + 1 } else { first }
   days = @calendar.workday(last + 1) - @calendar.workday(start)
   @tasks[id].length = min(days, longest_task)
@@ -341,6 +434,15 @@ pub fn Plan.finish_on(edit self, id: TaskId, first: Day, last: Day) {
 
 spec fn can_be_actual(plan: Plan, day: Int) -> Bool {
   plan.status_date is some(status_date) and day <= status_date and is_worked(plan.calendar, day)
+}
+
+// An actual start that's been recorded can stay, even if it has since become a day off.
+spec fn can_start_on(plan: Plan, id: TaskId, day: Int) -> Bool {
+  can_be_actual(plan, day) or plan.tasks.get(id)?.under_way?.start == day
+}
+
+fn Plan.check_actual_start(self, id: TaskId, day: Day) {
+  if @tasks[id].under_way?.start != day { @check_actual(day) }
 }
 
 fn Plan.check_actual(self, day: Day) {

@@ -167,3 +167,91 @@ test "a task can take longer than any that can be planned" {
   plan.reopen(design)
   expect Schedule(plan).rows[design].length == 365
 }
+
+// As of Friday 5 March, Design has 2 days left, and Build didn't wait for it.
+fn plan_under_way() -> Plan {
+  var plan = small_plan()
+  plan.set_status_date(march(5))
+  plan.set_progress(design, march(1), 2)
+  plan.set_progress(build, march(4), 4)
+  plan
+}
+
+test "links push the days left, and a later status date assumes no progress" {
+  var plan = plan_under_way()
+  expect dates(plan) == [(1, 9), (4, 15), (10, 11), (16, 17)]
+  expect Schedule(plan).rows.map((_, row) => row.length) == [7, 8, 2, 2]
+  expect Schedule(plan).rows[build].rest == Span { start: march(10), end: march(16) }
+  plan.set_status_date(march(9))
+  expect dates(plan) == [(1, 11), (4, 17), (12, 15), (18, 19)]
+}
+
+test "a link from an actual start doesn't follow the days left, nor take their slack" {
+  var plan = plan_under_way()
+  plan.set_progress(manual, march(5), 1)
+  train = plan.add("Train", 7)
+  plan.link(link(manual, train, lag: 2, from: :start))
+  expect dates(plan)[4] == (9, 17) and Schedule(plan).rows[manual].slack == 3
+  plan.shift(manual, 3)
+  expect dates(plan)[2..] == [(5, 15), (16, 17), (9, 17)]
+}
+
+test "starting a task releases it, and clearing that brings back its planned length" {
+  var plan = small_plan()
+  plan.set_status_date(march(5))
+  before = copy plan
+  plan.shift(design, 9)
+  plan.set_progress(design, march(-2), 1)
+  expect dates(plan)[0] == (-2, 8)
+  plan.shift(design, 1)
+  plan.stretch(design, 2)
+  plan.set_progress(design, march(2), 3)
+  plan.set_fixed_date(design, FixedDate { promise: :starts_on, day: march(2) })
+  expect dates(plan)[0] == (2, 11)
+  plan.set_fixed_date(design, none)
+  plan.clear_progress(design)
+  expect plan == before
+}
+
+test "a task that was under way is ticked, and then unticked as not started" {
+  var plan = plan_under_way()
+  plan.shift(design, 9)
+  plan.finish_on(design, march(1), march(4))
+  plan.reopen(design)
+  expect plan.tasks[design] == Task { name: "Design", length: 4 }
+}
+
+test "progress that can't be is refused" {
+  var plan = plan_under_way()
+  expect plan.set_status_date(none) fails Refusal.is_under_way(1)
+  expect plan.set_status_date(march(3)) fails Refusal.is_under_way(2)
+  expect plan.set_progress(manual, march(8), 1) fails Refusal.after_status_date(_)
+  expect plan.set_progress(manual, march(0), 1) fails Refusal.day_off(_)
+  expect plan.set_progress(manual, march(1), each(0, 366)) fails Refusal.days_left_out_of_range
+  expect plan.set_length(build, 0) fails Refusal.days_left_out_of_range
+  expect plan == plan_under_way()
+  milestone = plan.add("Handover", 0)
+  expect plan.set_progress(milestone, march(1), 1) fails Refusal.is_milestone
+}
+
+test "an actual start that has become a day off stays, through a correction and a tick" {
+  var plan = plan_under_way()
+  plan.set_calendar(plan.calendar.with_holiday(march(1), "Fair"))
+  plan.set_length(design, 1)
+  expect dates(plan)[0] == (1, 8)
+  plan.finish_on(design, march(1), march(3))
+  expect dates(plan)[0] == (1, 3) and plan.tasks[design].length == 2
+}
+
+test "once a task is under way, its fixed start is settled, and its due date isn't" {
+  var plan = plan_under_way()
+  plan.set_progress(manual, march(5), 1)
+  plan.set_fixed_date(manual, FixedDate { promise: :starts_on, day: march(each(1, 19)) })
+  expect dates(plan)[2] == (5, 10) and Schedule(plan).rows[manual].slack == 3
+  plan.set_fixed_date(manual, FixedDate { promise: :starts_on, day: march(1) })
+  plan.set_fixed_date(build, FixedDate { promise: :due_by, day: march(12) })
+  expect overrun(plan, manual) == 4 and overrun(plan, build) == 1
+  expect Schedule(plan).worst_broken_row()?.id == build
+  plan.set_fixed_date(manual, FixedDate { promise: :due_by, day: march(11) })
+  expect overrun(plan, manual) == 0 and Schedule(plan).rows[manual].slack == 1
+}

@@ -34,3 +34,13 @@ test "work that went to plan keeps its dates, in whichever order it's ticked" (h
 
   expect Schedule(plan).rows.map((_, row) => row.span) == planned.rows.map((_, row) => row.span)
 }
+
+test "a task that's under way is offered its actual start, and the end that was last reported" {
+  var plan = small_plan()
+  plan.set_status_date(march(5))
+  plan.set_progress(design, march(2), 2)
+  expect likely_days(plan, none, design, march(5)) == (march(2), march(5))
+  plan.set_status_date(march(12))
+  expect likely_days(plan, none, design, march(12)) == (march(2), march(9))
+  expect likely_days(plan, none, build, march(12)) == (march(10), march(12))
+}

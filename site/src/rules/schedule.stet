@@ -12,6 +12,7 @@ pub data Row {
   key id: TaskId,
   task: Task,
   span: Span,
+  rest: Span,   // The days left of a task that's under way, and the whole bar of any other.
   length: Int,  // In working days. A finished task keeps the one that it was ticked with.
   slack: Int?,  // A finished task can't slip.
   is_critical: Bool,
@@ -37,7 +38,9 @@ pub spec fn shows_task(row: Row, plan: Plan, timing: Timing, id: TaskId) -> Bool
   start = timing.starts.get(id) else return false
   row.id == id
     and row.task == task
-    and is_span_of(row.span, task, plan.calendar, start)
+    and is_span_of(row.rest, task, plan.calendar, start)
+    and row.span.start == (if task.under_way is some(begun) { begun.start } else { row.rest.start })
+    and row.span.end == row.rest.end
     and (if task.finished is none { row.slack == slack_of(timing, id) } else { row.slack is none })
     and row.is_critical == controls_finish(timing, id)
     and row.overrun == days_past_fixed_date(row, plan.calendar)
@@ -58,16 +61,31 @@ fn row_of(plan: Plan, timing: Timing, id: TaskId) -> Row {
   claim shows_task(result, plan, timing, id)
 
   task = plan.tasks[id]
-  span = plan.span(id, timing.starts[id])
+  rest = plan.span(id, timing.starts[id])
+  span = if task.under_way is some(begun) {
+    Span { start: begun.start, end: rest.end }
+  } else {
+    rest
+  }
+
   Row {
     id,
     task,
     span,
-    length: if task.finished?.length is some(days) { days } else { task.length },
+    rest,
+    length: length_of(task, span, plan.calendar),
     slack: if timing.network.nodes[id].is_finished { none } else { timing.slack(id) },
     is_critical: timing.is_critical(id),
     overrun: task.overrun(span, plan.calendar),
   }
+}
+
+fn length_of(task: Task, span: Span, calendar: Calendar) -> Int {
+  if task.is_under_way() {
+    return calendar.workday(span.end) - calendar.workday(span.start)
+  }
+
+  if task.finished?.length is some(days) { days } else { task.length }
 }
 
 // The row that ends last. Of several that end together, it's one that controls the finish.
@@ -105,7 +123,7 @@ pub fn Schedule.length(self) -> Int { @timing.finish - @plan.calendar.workday(@e
 
 // The tasks that control the finish, in the order that they happen.
 pub fn Schedule.critical_rows(self) -> List<Row> {
-  @rows.values().filter(row => row.is_critical).sorted_by(row => (row.span.start, row.span.end))
+  @rows.values().filter(row => row.is_critical).sorted_by(row => (row.rest.start, row.rest.end))
 }
 
 pub fn Schedule.broken_rows(self) -> List<Row> {
@@ -118,23 +136,22 @@ pub fn Schedule.broken_rows(self) -> List<Row> {
   @rows.values().filter(row => row.overrun > 0)
 }
 
-// The broken date to name first. An unfinished task's comes before any other, since it can still be
-// acted on.
+// The broken date to name first. One that can still be acted on comes before any that's settled.
 pub fn Schedule.worst_broken_row(self) -> Row? {
   spec broken = @rows.values().filter(row => breaks_fixed_date(row))
   claim if result is some(worst) {
     broken.has(worst) and every row in broken {
-      if row.task.is_finished() == worst.task.is_finished() {
+      if is_settled(row.task) == is_settled(worst.task) {
         row.overrun <= worst.overrun
       } else {
-        row.task.is_finished()
+        is_settled(row.task)
       }
     }
   } else {
     broken.is_empty()
   }
 
-  @broken_rows().max_by(row => (not row.task.is_finished(), row.overrun))
+  @broken_rows().max_by(row => (not row.task.is_date_settled(), row.overrun))
 }
 
 // The days after a task's bar that its slack covers.
@@ -152,24 +169,32 @@ pub fn Schedule.slack_span(self, row: Row) -> Span {
   Span { start: row.span.end, end: latest.end }
 }
 
-// The working day at which one end of a task falls.
+// The working day at which one end of a bar falls.
 pub fn Schedule.position(self, end: End) -> Int {
-  @timing.starts[end.id] + @timing.network.nodes[end.id].offset(end.edge)
+  @timing.network.nodes[end.id].position(end.edge, @timing.starts[end.id])
 }
 
-// The working days by which a link's follower comes later than the link asks. It's below zero only
-// if the follower was finished without waiting.
+pub fn Schedule.bar_start(self, id: TaskId) -> Int { @position(End { id, edge: :start }) }
+
+// The working days by which a follower's bar comes later than its link asks. It's below zero only
+// if the follower started without waiting.
 pub fn Schedule.play_in(self, link: Link) -> Int {
   @position(link.to) - @position(link.from) - link.lag
 }
 
-// The links that hold a task exactly where it is.
+// The same, for just the days left of a follower that's under way.
+pub fn Schedule.play_before_rest(self, link: Link) -> Int {
+  arrives = @timing.starts[link.to.id] + @timing.network.nodes[link.to.id].offset(link.to.edge)
+  arrives - @position(link.from) - link.lag
+}
+
+// The links that hold a task, or its days left, exactly in place.
 pub fn Schedule.links_holding(self, id: TaskId) -> List<Link> {
-  @plan.links.all.filter(link => link.to.id == id and @play_in(link) == 0)
+  @plan.links.all.filter(link => link.to.id == id and @play_before_rest(link) == 0)
 }
 
 // The working day on which a link would have its follower start.
-pub fn Schedule.start_after(self, link: Link) -> Int { @timing.starts[link.to.id] - @play_in(link) }
+pub fn Schedule.start_after(self, link: Link) -> Int { @bar_start(link.to.id) - @play_in(link) }
 
 // The working day on which a task would start if only the project's start held it.
 pub fn Schedule.first_start(self, id: TaskId) -> Int {
@@ -189,7 +214,11 @@ pub fn Schedule.fixed_start(self, id: TaskId) -> Int? {
   @plan.calendar.workday(fixed.day) + task.start_offset()
 }
 
-// Whether a link is part of the chain that controls the finish.
+// Whether a link is part of the chain that controls the finish. An actual start can't slip, so no
+// link from one is.
 pub fn Schedule.is_critical(self, link: Link) -> Bool {
-  @rows[link.from.id].is_critical and @rows[link.to.id].is_critical and @play_in(link) == 0
+  @rows[link.from.id].is_critical
+    and @rows[link.to.id].is_critical
+    and @play_before_rest(link) == 0
+    and @timing.network.nodes[link.from.id].pinned(link.from.edge) is none
 }

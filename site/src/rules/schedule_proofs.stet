@@ -4,25 +4,30 @@ part of schedule
 // A milestone's span is empty, and comes just after its day.
 pub spec fn first_day_of(row: Row) -> Int { min(row.span.start, row.span.end - 1) }
 
-// The bar doesn't begin on its fixed start, or ends after it's due. A finished one may have begun
-// sooner.
+// The task's fixed date is about a day that has been recorded.
+pub spec fn is_settled(task: Task) -> Bool {
+  task.finished is not none or (task.under_way is not none and task.fixed?.promise == :starts_on)
+}
+
+// The bar doesn't begin on its fixed start, or ends after it's due. One that has started may have
+// begun sooner.
 pub spec fn breaks_fixed_date(row: Row) -> Bool {
   fixed = row.task.fixed else return false
   match fixed.promise {
-    :starts_on if row.task.finished is none => first_day_of(row) != fixed.day
+    :starts_on if not is_settled(row.task) => first_day_of(row) != fixed.day
     :starts_on => first_day_of(row) > fixed.day
     :due_by => row.span.end - 1 > fixed.day
   }
 }
 
-// The working days after a fixed date, up to and including the day of the bar that it's about. A
-// finished task's days may all have become days off, and it has then missed its date by one.
+// The working days after a fixed date, up to and including the day of the bar that it's about. If
+// that day is recorded, they may all have become days off, and the date is then missed by one.
 pub spec fn days_past_fixed_date(row: Row, calendar: Calendar) -> Int {
   fixed = row.task.fixed else return 0
   shown = if fixed.promise == :starts_on { first_day_of(row) } else { row.span.end - 1 }
   if not breaks_fixed_date(row) { return 0 }
   days = number_of(calendar, shown + 1) - number_of(calendar, fixed.day + 1)
-  if row.task.finished is none { days } else { max(days, 1) }
+  if is_settled(row.task) { max(days, 1) } else { days }
 }
 
 // A fixed date is reported broken just when the bar's dates break it, and by as many working days.
@@ -34,12 +39,12 @@ pub proof fn overrun_is_in_dates(schedule: Schedule, id: TaskId) {
   claim row.overrun == days_past_fixed_date(row, schedule.plan.calendar)
 }
 
-// Slack heeds just the dates of the unfinished tasks.
+// Slack heeds just the dates that aren't settled.
 pub proof fn overrun_is_numbered(schedule: Schedule, id: TaskId) {
   require schedule.rows.has(id)
 
   spec row = schedule.rows[id]
-  claim missed_by(schedule.timing, id) == if row.task.finished is none { row.overrun } else { 0 }
+  claim missed_by(schedule.timing, id) == if is_settled(row.task) { 0 } else { row.overrun }
 }
 
 // An unfinished bar begins and ends on working days, and covers as many as its length. It begins no

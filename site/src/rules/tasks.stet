@@ -9,6 +9,8 @@ pub const longest_task = 365
 // A task of no days is a milestone.
 pub type Length = Int where 0 <= it <= longest_task, "Enter from 0 to 365 working days."
 
+pub type DaysLeft = Int where 1 <= it <= longest_task
+
 // Work can take longer than any that can be planned, though not longer than from 2000 to 2099.
 pub type Overlong = Int where longest_task < it <= 36_525
 
@@ -27,17 +29,36 @@ pub data Worked {
   length: Overlong? = none,  // The working days that it took, if its task's length can't hold them.
 } where start <= end
 
+// A task that has started. `as_of` was the status date when this was entered. It moves nothing, and
+// only helps a tick to offer a likely last day.
+pub data UnderWay { start: Day, days_left: DaysLeft, as_of: Day }
+
 pub data Task {
   name: Text,
   length: Length,
-  hold: Day? = none,  // Where its bar was dragged to. It starts no sooner.
+  hold: Day? = none,  // Where its bar was dragged to. Its days to do start no sooner.
   fixed: FixedDate? = none,
   finished: Worked? = none,
+  under_way: UnderWay? = none,
 }
 
 pub Task is Json
 
 pub fn Task.is_finished(self) -> Bool { @finished is not none }
+
+pub fn Task.is_under_way(self) -> Bool { @under_way is not none }
+
+pub fn Task.has_started(self) -> Bool { @is_finished() or @is_under_way() }
+
+// The working days that are still to be scheduled, for an unfinished task.
+pub fn Task.days_to_do(self) -> Length {
+  if @under_way is some(begun) { begun.days_left } else { @length }
+}
+
+// Whether its fixed date is about a day that has been recorded, and so holds up nothing.
+pub fn Task.is_date_settled(self) -> Bool {
+  @is_finished() or (@is_under_way() and @fixed?.promise == :starts_on)
+}
 
 pub fn Task.is_milestone(self) -> Bool { @length == 0 }
 
@@ -53,7 +74,8 @@ pub fn Task.node(self, calendar: Calendar, project_start: Day, status_date: Day?
     or soonest == number_of(calendar, project_start)
     or (status_date is some(day) and soonest == number_of(calendar, day + 1))
     or (@hold is some(day) and soonest == number_of(calendar, day))
-    or (@fixed is some(FixedDate { promise: :starts_on, day })
+    or (@under_way is none
+      and @fixed is some(FixedDate { promise: :starts_on, day })
       and soonest == number_of(calendar, day))
 
   if @finished is some(worked) {
@@ -64,20 +86,26 @@ pub fn Task.node(self, calendar: Calendar, project_start: Day, status_date: Day?
   var first = calendar.workday(project_start)
   if status_date is some(day) { first = max(first, calendar.workday(day + 1)) }
   if @hold is some(day) { first = max(first, calendar.workday(day)) }
-  if @fixed is some(fixed) and fixed.promise == :starts_on {
+  if @fixed is some(fixed) and fixed.promise == :starts_on and not @is_under_way() {
     first = max(first, calendar.workday(fixed.day))
   }
 
-  Node { floor: first + @start_offset(), length: @length, limit: @limit(calendar) }
+  Node {
+    floor: first + @start_offset(),
+    length: @days_to_do(),
+    limit: @limit(calendar),
+    started: @under_way.map(begun => calendar.workday(begun.start)),
+  }
 }
 
 // The latest start that keeps the task's fixed date.
 fn Task.limit(self, calendar: Calendar) -> Int? {
   fixed = try @fixed
+  if @is_date_settled() { return none }
   day_after = calendar.workday(fixed.day + 1)
   match fixed.promise {
     :starts_on => day_after - 1 + @start_offset()
-    :due_by => day_after - @length
+    :due_by => day_after - @days_to_do()
   }
 }
 
@@ -87,6 +115,6 @@ pub fn Task.overrun(self, span: Span, calendar: Calendar) -> Int {
   day = if fixed.promise == :starts_on { span.first_day() } else { span.last_day() }
   if day <= fixed.day { return 0 }
 
-  // A finished task was still late, even if all those days have since become days off.
+  // A recorded day was still late, even if all those days have since become days off.
   max(calendar.workday(day + 1) - calendar.workday(fixed.day + 1), 1)
 }
