@@ -28,9 +28,10 @@ pub fn describe(cause: Cause, comparison: Comparison) -> Text {
   match cause.reason {
     :length(id) =>
       "{quoted_name(plan, id)} got {change_of_length(comparison.growth(id) > 0, cause.days > 0)}"
+    :more_left(id) => "{quoted_name(plan, id)} got longer"
     :new_task(id) => "{quoted_name(plan, id)} was added"
     :deleted(ids) => deletion(ids, comparison.original.plan)
-    :moved(id) if plan.tasks[id].is_finished() =>
+    :moved(id) if plan.tasks[id].has_started() =>
       "{quoted_name(plan, id)} started later than it had to"
     :moved(id) => "{quoted_name(plan, id)} starts later than it had to"
     :fixed_start(id) => "{quoted_name(plan, id)} has a later fixed start"
@@ -39,6 +40,9 @@ pub fn describe(cause: Cause, comparison: Comparison) -> Text {
     :not_started(id) => "{quoted_name(plan, id)} hasn't started"
     :milestone(id) => "{quoted_name(plan, id)} is now a milestone, at the end of its day"
     :reopened(id) => "{quoted_name(plan, id)} was reopened"
+    :restarted(id) => "The actual start of {quoted_name(plan, id)} was {if plan.tasks[id].has_started() { "changed" } else { "cleared" }}"
+    :did_not_wait(id) if plan.tasks[id].is_under_way() =>
+      "{quoted_name(plan, id)} started without waiting"
     :did_not_wait(id) => "{quoted_name(plan, id)} was done without waiting"
     :early(id) => "{quoted_name(plan, id)} had a head start"
     :new_link(link) =>

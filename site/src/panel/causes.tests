@@ -4,7 +4,7 @@ import ../rules/helpers {
   History, all_delays, build, design, enough_seeds, link, manual, march, ship, small_plan,
   reported_plans, tangled_plans,
 }
-import ../rules/links { TaskId }
+import ../rules/links { End, TaskId }
 import ../rules/network { Network }
 import ../rules/schedule { Schedule }
 import ../rules/tasks { FixedDate, Length }
@@ -242,13 +242,70 @@ test "a task that took over 365 working days got longer by all of them" {
   expect lines(plan) == ["“Design” got longer +367"]
 }
 
+test "a task that's under way is traced by its whole bar, and is never called done" {
+  var plan = small_plan()
+  plan.set_status_date(march(12))
+  plan.finish_on(design, march(1), march(5))
+  plan.set_progress(build, march(9), 2)
+  expect lines(plan) == [
+    "“Design” got longer +2",
+    "“Build” started later than it had to +1",
+    "“Build” got longer +1",
+  ]
+  plan.set_progress(build, march(5), 2)
+  expect lines(plan)
+    == ["“Design” got longer +2", "“Build” got longer +3", "“Build” started without waiting −1"]
+}
+
+test "days left that a link holds back are compared with the original length" {
+  var plan = small_plan()
+  plan.set_status_date(march(5))
+  plan.set_progress(design, march(1), 2)
+  plan.set_progress(build, march(4), 4)
+  expect lines(plan) == ["“Design” got longer +4", "“Build” had a head start −1"]
+  plan.set_length(build, 7)
+  expect lines(plan) == ["“Design” got longer +4", "“Build” got longer +2"]
+  plan.shift(build, 1)
+  expect lines(plan) == ["“Build” got longer +7"]
+}
+
+test "in an original that was under way, they're compared with the days that it had left" {
+  var original = small_plan()
+  original.set_status_date(march(5))
+  original.set_progress(design, march(1), 2)
+  original.set_progress(build, march(4), 4)
+  var plan = copy original
+  expect lines(plan, original) == []
+  plan.set_length(design, 3)
+  expect lines(plan, original) == ["“Design” got longer +1"]
+  plan.set_length(build, 6)
+  expect lines(plan, original) == ["“Design” got longer +1", "“Build” got longer +2"]
+}
+
+test "a delay that leaves by an actual start owes nothing to the days left" {
+  var original = small_plan()
+  added = buy_in(edit original, 3, [], [])
+  original.link(link(manual, added, lag: 3, from: :start))
+  var plan = copy original
+  plan.set_status_date(march(5))
+  plan.set_progress(design, march(1), 9)
+  plan.set_progress(manual, march(5), 9)
+  expect lines(plan, original, id: added)
+    == ["“Design” got longer +11", "“Manual” started without waiting −10"]
+}
+
 test "each line says which way a change really went" (history: History) {
   (was, now) = history.plans()
   comparison = Comparison { now: Schedule(now), original: Schedule(was) }
   for cause in all_delays(comparison).flat_map(delay => delay.causes) {
     line = describe(cause, comparison)
     match cause.reason {
-      :length(id) => expect says_which_way(line, was.tasks[id].length, now.tasks[id].length)
+      :length(id) => expect says_which_way(
+        line,
+        comparison.original.rows[id].length,
+        comparison.now.rows[id].length,
+      )
+      :did_not_wait(id) => expect line.contains("done") == now.tasks[id].is_finished()
       :lag(link) => expect was.links.all.any(
         it => it.has_same_ends(link) and says_which_way(line, it.lag, link.lag)
       )
@@ -277,25 +334,26 @@ test "no line speaks of a move, and a task that's called late could start that m
     line = describe(cause, comparison)
     expect not line.contains(" moved")
     :moved(id) = cause.reason else continue
-    verb = if now.tasks[id].is_finished() { "started" } else { "starts" }
+    verb = if now.tasks[id].has_started() { "started" } else { "starts" }
     expect line == "“{now.tasks[id].name}” {verb} later than it had to"
     expect 0 < cause.days <= days_it_could_gain(comparison.now, id)
   }
 }
 
-// If it were released and unticked. It keeps the working days that its bar covers, which for a
+// If it were released, and not started. It keeps the working days that its bar covers, which for a
 // finished task may no longer be its length. The status date had no say in when that one started.
 fn days_it_could_gain(schedule: Schedule, id: TaskId) -> Int {
   var free = copy schedule.plan
   free.reopen(id)
+  free.clear_progress(id)
   free.release(id)
   var nodes = copy free.network().nodes
-  if schedule.plan.tasks[id].is_finished() {
+  if schedule.plan.tasks[id].has_started() {
     nodes[id] = free.tasks[id].node(free.calendar, free.start, none)
   }
 
-  nodes[id].length = schedule.timing.network.nodes[id].length
-  schedule.timing.starts[id] - Network(nodes, free.links).earliest_starts()[id]
+  nodes[id].length = schedule.position(End { id, edge: :finish }) - schedule.bar_start(id)
+  schedule.bar_start(id) - Network(nodes, free.links).earliest_starts()[id]
 }
 
 test "a finished task that's pushed by its finish is judged by the days that it now covers" {
@@ -325,7 +383,7 @@ test "the tangled plans reach every kind of line" {
     "later fixed start",
     "is now a milestone",
     "was reopened",
-    "without waiting",
+    "done without waiting",
     "head start",
     "now waits for",
     "The wait after",
@@ -343,6 +401,9 @@ test "the tangled plans reach every kind of line" {
     "Slack",
     "hasn't started",
     "hasn't been reached",
+    "started without waiting",
+    "The actual start of",
+    "was cleared",
   ]
 
   for seed in 0..enough_seeds {

@@ -3,13 +3,14 @@ import ./calendar { Calendar, number_of }
 import ./links { End, Link, TaskId }
 import ./routes { Cut, Point, Routes, days_between, place_of }
 import ./schedule { Schedule, ends_are_numbered }
-import ./tasks { Task }
+import ./tasks { FixedDate, Task }
 
 part delays_proofs
 part savings
 
 pub type Reason =
-  | length(TaskId)  // The task is longer or shorter.
+  | length(TaskId)     // The task is longer or shorter.
+  | more_left(TaskId)  // The days left that a link holds back are more than its original length.
   | new_task(TaskId)
   | deleted(List<TaskId>)  // These followed one another in the original.
   | moved(TaskId)          // Nothing pushed it this far. It's held, or was done on other days.
@@ -17,7 +18,8 @@ pub type Reason =
   | not_started(TaskId)   // The status date has passed it.
   | milestone(TaskId)     // It became one, and so falls at the end of its day.
   | reopened(TaskId)      // It was finished in the original, and has lost those dates.
-  | did_not_wait(TaskId)  // It was finished sooner than it could be now.
+  | restarted(TaskId)     // It was under way in the original, and has lost that actual start.
+  | did_not_wait(TaskId)  // It really started sooner than it could now.
   | early(TaskId)         // It was ahead of the original, which made up some of the delay.
   | new_link(Link)
   | lag(Link)  // The link waits for more or fewer days.
@@ -214,6 +216,13 @@ fn Comparison.walk_back(self, edit walk: Walk) {
 
     id = walk.end.id
     walk.route.push(id)
+    if @link_holding_back(walk.end) is some(link) {
+      if link.to.edge == :start { @go_through_days_left(edit walk) }
+      if not @goes_on(walk) { break }
+      @cross(edit walk, link)
+      continue
+    }
+
     links = @now.plan.links.into(id)
     start = @traced_start(id, links)
     link = @link_putting(links, start)
@@ -233,9 +242,9 @@ fn Comparison.traced_start(self, id: TaskId, links: [Link]) -> Int {
     result == @now.first_start(id) or any link in links { @now.start_after(link) == result }
   }
 
-  start = @now.timing.starts[id]
+  start = @now.bar_start(id)
 
-  // This is what put it there, even if it's finished and something else has since passed it.
+  // This is what put it there, even if it has started and something else has since passed it.
   if links.any(link => @now.play_in(link) == 0) or @now.first_start(id) == start { return start }
   var soonest = @now.first_start(id)
   for link in links { soonest = max(soonest, @now.start_after(link)) }
@@ -251,12 +260,12 @@ fn Comparison.take_own_days(self, edit walk: Walk, start: Int) {
     == old walk.position - place_of(@now, :end(End { id: walk.end.id, edge: :start })) + start
 
   id = walk.end.id
-  own = @now.timing.starts[id] - start
+  own = @now.bar_start(id) - start
   walk.position -= own
   if own <= 0 { return walk.blame(:did_not_wait(id), own) }
   unmoved = ((@unmoved_start(id) else start) - start).clamp(0, own)
   fixed = ((@now.fixed_start(id) else start) - start).clamp(unmoved, own)
-  waited = if @now.plan.tasks[id].is_finished() { none } else { @now.start_after_status(id) }
+  waited = if @now.plan.tasks[id].has_started() { none } else { @now.start_after_status(id) }
   idle = ((waited else start) - start).clamp(fixed, own)
   walk.blame(:moved(id), own - idle)
   walk.blame(:not_started(id), idle - fixed)
@@ -268,9 +277,15 @@ fn Comparison.take_own_days(self, edit walk: Walk, start: Int) {
 fn Comparison.unmoved_start(self, id: TaskId) -> Int? {
   plan = @now.plan
   was = try @original.plan.tasks.get(id)
-  task = Task { ..was, length: plan.tasks[id].length, finished: none }
-  status_date = if was.is_finished() { none } else { @original.plan.status_date }
-  task.node(plan.calendar, plan.start, status_date).floor
+  hold = if was.is_under_way() { none } else { was.hold }
+  task = Task { ..was, length: plan.tasks[id].length, hold, finished: none, under_way: none }
+  status_date = if was.has_started() { none } else { @original.plan.status_date }
+  floor = task.node(plan.calendar, plan.start, status_date).floor
+
+  // A fixed start that it had really started before counts only as far as it still holds.
+  is_ahead = was.fixed is some(FixedDate { promise: :starts_on, day })
+    and @original.rows[id].span.first_day() < day
+  if is_ahead { min(floor, try @now.fixed_start(id)) } else { floor }
 }
 
 // Why a task starts later, though no date that holds it has changed.
@@ -278,6 +293,7 @@ fn Comparison.unmoved_reason(self, id: TaskId) -> Reason {
   was = @original.plan.tasks.get(id) else return :new_task(id)
   task = @now.plan.tasks[id]
   if was.is_finished() { return :reopened(id) }
+  if was.is_under_way() { return :restarted(id) }
   if task.is_milestone() and not was.is_milestone() { :milestone(id) } else { :calendar }
 }
 
@@ -308,9 +324,29 @@ fn Comparison.go_through(self, edit walk: Walk, to: End) {
   walk.blame(:reopened(to.id), -direction * days_past_length(@original, to.id))
 }
 
+// The link that holds back a task's days left. Those have no bearing on its actual start.
+fn Comparison.link_holding_back(self, end: End) -> Link? {
+  if end.edge == :start or not @now.plan.tasks[end.id].is_under_way() { return none }
+  @tightest_before(@now.plan.links.into(end.id).filter(link => @now.play_before_rest(link) == 0))
+}
+
+// Moves the walk from a task's finish to where its days left begin.
+fn Comparison.go_through_days_left(self, edit walk: Walk) {
+  claim balance(@original, walk) == balance(@original, old walk) and walk.end == old walk.end
+
+  id = walk.end.id
+  planned = if @is_new(id) { walk.planned } else { Point.rest(id) }
+  growth = walk.position - @now.timing.starts[id] - days_between(@original, planned, walk.planned)
+  (walk.position, walk.planned) = (@now.timing.starts[id], planned)
+  if @is_new(id) { return walk.blame(:new_task(id), growth) }
+  more = growth + days_past_length(@original, id)
+  walk.blame(if more > 0 { :more_left(id) } else { :early(id) }, more)
+  walk.blame(:reopened(id), growth - more)
+}
+
 // Another calendar puts more or fewer working days between a finished task's dates.
 fn days_past_length(schedule: Schedule, id: TaskId) -> Int {
-  schedule.timing.network.nodes[id].length - schedule.rows[id].length
+  schedule.position(End { id, edge: :finish }) - schedule.bar_start(id) - schedule.rows[id].length
 }
 
 fn Comparison.cross(self, edit walk: Walk, link: Link) {
@@ -333,7 +369,7 @@ fn Comparison.cross(self, edit walk: Walk, link: Link) {
   }
 }
 
-// Of the links that would put a task at `start`, the one that had least play in the original.
+// One of the links that would put a task at `start`.
 fn Comparison.link_putting(self, links: [Link], start: Int) -> Link? {
   claim if result is some(link) {
     links.has(link)
@@ -341,8 +377,12 @@ fn Comparison.link_putting(self, links: [Link], start: Int) -> Link? {
     every link in links { @now.start_after(link) != start }
   }
 
-  tight = links.filter(link => @now.start_after(link) == start)
-  tight.min_by(link => @original_link(link).map(was => @original.play_in(was)) else Int.max_value())
+  @tightest_before(links.filter(link => @now.start_after(link) == start))
+}
+
+// The link that had least play in the original.
+fn Comparison.tightest_before(self, links: [Link]) -> Link? {
+  links.min_by(link => @original_link(link).map(was => @original.play_in(was)) else Int.max_value())
 }
 
 // Accounts for the days that are left where a walk stops. A task that's new, or still late, has

@@ -2,7 +2,7 @@ import ./helpers {
   FewDays, History, Step, all_delays, build, design, edited, link, manual, march, ship, small_plan,
   without_status, working_days,
 }
-import ./plan { Plan }
+import ./plan { Plan, checked_day }
 import ./tasks { FixedDate }
 
 fn compared(plan: Plan, original: Plan? = none) -> Comparison {
@@ -240,6 +240,38 @@ test "a task that's reopened, and then has to skip a holiday, isn't called longe
   expect causes(plan, original) == [(:reopened(build), 1)]
 }
 
+test "a hold or a fixed start that the original had started before doesn't take a drag's days" {
+  var original = small_plan()
+  original.set_status_date(march(3))
+  is_fixed = each(false, true)
+  if is_fixed { original.set_fixed_date(design, starts_on(15)) } else { original.shift(design, 7) }
+  original.finish_on(design, march(1), march(3))
+  var plan = copy original
+  plan.reopen(design)
+  if is_fixed { expect causes(plan, original) == [(:reopened(design), 10)] }
+  plan.set_fixed_date(design, none)
+  plan.release(design)
+  plan.shift(design, 2)
+  expect causes(plan, original) == [(:not_started(design), 3), (:moved(design), 2)]
+}
+
+test "the slack that a task had while it was under way in the original is slack" {
+  var original = small_plan()
+  original.set_status_date(march(1))
+  original.set_progress(manual, march(1), 1)
+  original.unlink(link(manual, ship))
+  if each(false, true) {
+    original.link(link(manual, build, lag: 4, from: :start))
+  } else {
+    original.set_progress(ship, march(1), 2)
+    original.link(link(manual, ship, lag: -3))
+  }
+
+  var plan = copy original
+  plan.shift(manual, 7)
+  expect causes(plan, original) == [(:length(manual), 7), (:slack, -6)]
+}
+
 test "a holiday after all the work changes no cause" (history: History) {
   (was, now) = history.plans()
   end = max(Schedule(was).extent().end, Schedule(now).extent().end)
@@ -273,18 +305,22 @@ fn with_bystander(take plan: Plan, bystander: TaskId) -> Plan {
 
 test "causes add up, and name only what really changed" (history: History) {
   (was, now) = history.plans()
-  for delay in all_delays(compared(now, was)) {
+  comparison = compared(now, was)
+  for delay in all_delays(comparison) {
     Delay { days, causes, .. } = delay
     expect causes.sum(cause => cause.days) == days
     for cause in causes {
       expect match cause.reason {
-        :length(id) => cause.days.abs() == (now.tasks[id].length - was.tasks[id].length).abs()
+        :length(id) => cause.days.abs()
+          == (comparison.now.rows[id].length - comparison.original.rows[id].length).abs()
+        :more_left(id) => cause.days > 0
+          and now.tasks[id].under_way?.days_left == was.tasks[id].days_to_do() + cause.days
         :new_task(id) => not was.tasks.has(id)
         :fixed_start(id) =>
           now.tasks[id].fixed is not none and now.tasks[id].fixed != was.tasks.get(id)?.fixed
         :not_started(id) =>
-          not now.tasks[id].is_finished() and cause.days > 0 and now.status_date is not none
-        :new_link(link) => not was.links.all.has(link) or was.tasks[link.to.id].is_finished()
+          not now.tasks[id].has_started() and cause.days > 0 and now.status_date is not none
+        :new_link(link) => not was.links.all.has(link) or was.tasks[link.to.id].has_started()
         :lag(link) => not was.links.all.has(link)
         :deleted(ids) =>
           cause.days < 0 and ids.all(id => was.tasks.has(id) and not now.tasks.has(id))
@@ -296,11 +332,13 @@ test "causes add up, and name only what really changed" (history: History) {
         :days_off_during(id) => now.tasks[id].finished is some(worked)
           and cause.days.abs()
             <= (working_days(now, worked.start, worked.end) - now.tasks[id].length).abs()
-        :moved(id) => was.tasks.get(id)?.hold != now.tasks[id].hold or now.tasks[id].is_finished()
+        :moved(id) => was.tasks.get(id)?.hold != now.tasks[id].hold or now.tasks[id].has_started()
         :milestone(id) => now.tasks[id].is_milestone() and not was.tasks[id].is_milestone()
         :reopened(id) =>
           was.tasks[id].is_finished() and was.tasks[id].finished != now.tasks[id].finished
-        :did_not_wait(id) => now.tasks[id].is_finished() and cause.days < 0
+        :restarted(id) => was.tasks[id].under_way is some(begun)
+          and comparison.now.rows[id].span.start > begun.start
+        :did_not_wait(id) => now.tasks[id].has_started() and cause.days < 0
         :early(_) | :alongside | :slack => cause.days < 0
       }
     }
@@ -319,8 +357,9 @@ test "one drag is the whole cause, and slack is what doesn't get through" (
   id = original.tasks.key_at(Int(pick) % original.tasks.size)
   var plan = copy original
   plan.shift(id, days)
+  reason: Reason = if plan.tasks[id].is_under_way() { :length(id) } else { :moved(id) }
   for delay in all_delays(compared(plan, original)) {
-    expected = [(Reason.moved(id), Int(days)), (Reason.slack, delay.days - days)]
+    expected = [(reason, Int(days)), (Reason.slack, delay.days - days)]
     expect listed(delay) == expected.filter(line => line.1 != 0)
   }
 }
@@ -355,7 +394,7 @@ test "a drag adds its own days, and leaves the other causes" (history: History) 
   before = compared(now, was)
   for id, row in before.now.rows {
     delay = before.delay(id) else continue
-    if row.task.is_finished() or row.span.start < before.original.rows[id].span.start { continue }
+    if row.task.has_started() or row.span.start < before.original.rows[id].span.start { continue }
     var dragged = copy now
     dragged.shift(id, 2)
     var expected = Map.of(listed(delay), cause => cause)
@@ -386,7 +425,10 @@ test "each task on a route is charged with just its own days" (history: History)
         .filter(cause => [:moved(id), :fixed_start(id), Reason.not_started(id)].has(cause.reason))
         .sum(cause => cause.days)
       own = if delay.route.has(id) { days_to_pull_back(comparison, id) } else { 0 }
-      expect charged == own
+
+      // A trace that follows the link which holds back its days left never reaches its start.
+      is_held_back = task.is_under_way() and not comparison.now.links_holding(id).is_empty()
+      expect charged == own or (is_held_back and charged == 0)
     }
   }
 }
@@ -397,17 +439,22 @@ fn days_to_pull_back(comparison: Comparison, id: TaskId) -> Int {
   original_start = comparison.original.rows.get(id)?.span.start else plan.start
   var first_day = plan.start
   if comparison.original.plan.tasks.get(id) is some(was) {
-    if was.hold is some(day) { first_day = max(first_day, day) }
-    if comparison.original.plan.status_date is some(day) and not was.is_finished() {
+    if was.hold is some(day) and not was.is_under_way() { first_day = max(first_day, day) }
+    if comparison.original.plan.status_date is some(day) and not was.has_started() {
       first_day = max(first_day, day + 1)
     }
 
-    if was.fixed is some(FixedDate { promise: :starts_on, day }) { first_day = max(first_day, day) }
+    if was.fixed is some(FixedDate { promise: :starts_on, day }) {
+      is_ahead = comparison.original.rows[id].span.first_day() < day
+      fixed = plan.tasks[id].fixed
+      present = if fixed is some(it) and it.promise == :starts_on { it.day } else { plan.start }
+      first_day = max(first_day, if is_ahead { min(day, present) } else { day })
+    }
   }
 
   var days = 0
   loop {
-    sooner = now.timing.starts[id] - days - 1
+    sooner = now.bar_start(id) - days - 1
     if plan.calendar.day_of(sooner - plan.tasks[id].start_offset()) < first_day { return days }
     if plan.calendar.day_of(sooner) < original_start { return days }
     if plan.links.into(id).any(link => now.play_in(link) <= days) { return days }
@@ -424,6 +471,21 @@ test "without a status date, ticking every task changes no task's causes" (histo
   }
 
   expect compared(ticked, was).late_tasks() == compared(now, was).late_tasks()
+}
+
+test "a task that's under way has the causes of a finished one, if no link holds it back" (
+  history: History,
+) {
+  (was, now) = history.plans()
+  schedule = Schedule(now)
+  for id, row in schedule.rows {
+    if not row.task.is_under_way() or not schedule.links_holding(id).is_empty() { continue }
+    var ticked = copy now
+    ticked.set_status_date(checked_day(row.span.last_day()))
+    ticked.finish_on(id, checked_day(row.span.start), checked_day(row.span.last_day()))
+    ticked.set_status_date(now.status_date)
+    expect compared(ticked, was).late_tasks() == compared(now, was).late_tasks()
+  }
 }
 
 test "no edit to a chain without slack is put down to slack" (steps: List<Step>) {

@@ -71,6 +71,8 @@ pub type Step =
   | week(Week)
   | start(FewDays)
   | status(FewDays?)
+  | progress(FewIds, start: FewDays, days_left: FewDays)
+  | clear_progress(FewIds)
   | finish_on(FewIds, FewDays, FewDays)
 
 pub fn generated_plan(steps: [Step]) -> Plan { edited(small_plan(), steps) }
@@ -111,6 +113,8 @@ fn take_step(edit plan: Plan, step: Step) {
     :week(week) => plan.set_calendar(Calendar { ..plan.calendar, week })
     :start(day) => plan.set_start(march(day))
     :status(day) => plan.set_status_date(day.map(it => march(it)))
+    :progress(id, start, days_left) => plan.set_progress(id, march(start), days_left)
+    :clear_progress(id) => plan.clear_progress(id)
     :finish_on(id, one, other) => plan.finish_on(id, march(min(one, other)), march(max(one, other)))
   }
 }
@@ -129,6 +133,10 @@ pub fn History.plans(self) -> (Plan, Plan) {
 
 // For the rules that hold only without a status date.
 pub fn without_status(take plan: Plan) -> Plan {
+  for id in plan.tasks.keys() {
+    if plan.tasks[id].is_under_way() { plan.clear_progress(id) }
+  }
+
   plan.set_status_date(none)
   plan
 }
@@ -174,10 +182,15 @@ pub fn reported_plans(seed: u64) -> (Plan, Plan) {
 fn report_at_random(edit plan: Plan, edit rng: Rng) {
   today = rng.below(21)
   plan = edited(plan, [:status(today)])
-  for _ in 0..rng.below(9) {
+  for _ in 0..rng.below(12) {
     (id, day) = (1 + rng.below(5), rng.below(today + 1))
-    steps: List<Step> = [:finish_on(id, day, rng.below(today + 1))]
-    if rng.chance(0.6) {
+    steps: List<Step> = [
+      :finish_on(id, day, rng.below(today + 1)),
+      :progress(id, day, 1 + rng.below(9)),
+      :progress(id, day, 1 + rng.below(3)),
+      :clear_progress(id),
+    ]
+    if rng.chance(0.7) {
       plan = edited(plan, [steps[rng.below(steps.size)]])
     } else {
       edit_at_random(edit plan, Theme.all[rng.below(Theme.all.size)], edit rng)

@@ -244,16 +244,16 @@ pub fn Plan.set_progress(edit self, id: TaskId, start: Day, days_left: Int) {
 pub fn Plan.clear_progress(edit self, id: TaskId) {
   claim succeeds == is_open(old self, id)
   claim if fails { identical(self, old self) } else { changes_only(old self, self, id) }
-  claim if succeeds { @tasks[id] == unstarted((old @tasks)[id]) }
+  claim if succeeds {
+    was = (old @tasks)[id]
+    @tasks[id]
+      == if was.under_way is none { was } else { Task { ..was, under_way: none, hold: none } }
+  }
 
   @check_unfinished(id)
   if @tasks[id].is_under_way() {
     @tasks[id] = Task { ..@tasks[id], under_way: none, hold: none }
   }
-}
-
-spec fn unstarted(task: Task) -> Task {
-  if task.under_way is none { task } else { Task { ..task, under_way: none, hold: none } }
 }
 
 pub fn Plan.set_fixed_date(edit self, id: TaskId, fixed: FixedDate?) {
@@ -397,7 +397,8 @@ pub fn Plan.finish(edit self, id: TaskId) {
   @tasks[id].finished = Worked { start: span.start, end }
 }
 
-// Records that a task was done from one day to another. A milestone has just the last.
+// Records that a task was done from one day to another, which releases it. A milestone has just the
+// last.
 pub fn Plan.finish_on(edit self, id: TaskId, first: Day, last: Day) {
   claim succeeds
     == (is_open(old self, id)
@@ -413,7 +414,7 @@ pub fn Plan.finish_on(edit self, id: TaskId, first: Day, last: Day) {
       number_of(@calendar, last + 1) - number_of(@calendar, first)
     }
 
-    now == Task { ..unstarted(was), length: now.length, finished: now.finished }
+    now == Task { ..was, length: now.length, hold: none, finished: now.finished, under_way: none }
       and now.finished is some(worked)
       and worked.start == (if was.length == 0 { last + 1 } else { first })
       and worked.end == last + 1
@@ -425,11 +426,16 @@ pub fn Plan.finish_on(edit self, id: TaskId, first: Day, last: Day) {
   @check_actual_start(id, first)
   @check_actual(last)
   if last < first { fail Refusal.ends_before_start }
-  @clear_progress(id)
   start = if @tasks[id].is_milestone() { last + 1 } else { first }
   days = @calendar.workday(last + 1) - @calendar.workday(start)
-  @tasks[id].length = min(days, longest_task)
-  @tasks[id].finished = Worked { start, end: last + 1, length: Overlong.of(days) }
+  finished = Worked { start, end: last + 1, length: Overlong.of(days) }
+  @tasks[id] = Task {
+    ..@tasks[id],
+    length: min(days, longest_task),
+    hold: none,
+    finished,
+    under_way: none,
+  }
 }
 
 spec fn can_be_actual(plan: Plan, day: Int) -> Bool {

@@ -1,5 +1,5 @@
-import ./helpers { History, build, design, march, ship, small_plan }
-import ./plan { checked_day }
+import ./helpers { History, build, design, march, ship, small_plan, working_days }
+import ./plan { Refusal, checked_day }
 import ./schedule { Schedule }
 
 test "a tick offers the planned days, but none after the status date" {
@@ -15,9 +15,22 @@ test "what's offered is accepted" (history: History) {
   for id, task in plan.tasks {
     if task.is_finished() { continue }
     (first, last) = likely_days(plan, original, id, status_date)
+    if task.under_way is some(begun) and working_days(plan, begun.start, status_date + 1) == 0 {
+      continue  // No last day is possible, which the next test is about.
+    }
+
     var ticked = copy plan
     ticked.finish_on(id, checked_day(first), checked_day(last))
   }
+}
+
+test "an actual start is offered unchanged, even if every day since has become a day off" {
+  var plan = small_plan()
+  plan.set_status_date(march(5))
+  plan.set_progress(design, march(5), 1)
+  plan.set_calendar(plan.calendar.with_holiday(march(5), "Fair"))
+  expect likely_days(plan, none, design, march(5)) == (march(5), march(5))
+  expect plan.finish_on(design, march(5), march(5)) fails Refusal.day_off(_)
 }
 
 test "work that went to plan keeps its dates, in whichever order it's ticked" (history: History) {

@@ -2,7 +2,7 @@
 // generated plans, and compare the dates with those of a slow scheduler that shares no code with
 // the real one.
 import ./helpers { History, Step, generated_plan, march, without_status, working_days }
-import ./links { Edge, End }
+import ./links { Edge, End, Link }
 
 test "slack is exact, in the dates that the page shows" (history: History) {
   (_, plan) = history.plans()
@@ -77,24 +77,37 @@ fn nudged_spans(plan: Plan) -> List<Span> {
   }
 
   pushing = plan.links.all.filter(link => plan.tasks[link.to.id].finished is none)
-  while pushing.first_where(link => places[link.to] < places[link.from] + link.lag) is some(link) {
+  while pushing.first_where(link => places[link.to] < leaves(plan, places, days, link) + link.lag)
+      is some(link) {
     for edge in Edge.all { places[End { id: link.to.id, edge }] += 1 }
   }
 
   plan.tasks.map((id, task) => {
     if task.finished is some(worked) { return Span { start: worked.start, end: worked.end } }
     end = days[places[End { id, edge: :finish }] - 1] + 1
+    if task.under_way is some(begun) { return Span { start: begun.start, end } }
     Span { start: if task.length == 0 { end } else { days[places[End { id, edge: :start }]] }, end }
   })
 }
 
-// Where a task's two ends are among the working days, before any link has pushed it.
+fn leaves(plan: Plan, places: Map<End, Int>, days: [Int], link: Link) -> Int {
+  if link.from.edge == :start and plan.tasks[link.from.id].under_way is some(begun) {
+    return days.count(day => day < begun.start)
+  }
+
+  places[link.from]
+}
+
+// Where a task's two ends, or those of its days left, are among the working days, before any link
+// has pushed it.
 fn first_place(plan: Plan, task: Task, days: [Int]) -> (Int, Int) {
   if task.finished is some(worked) {
     return (days.count(day => day < worked.start), days.count(day => day < worked.end))
   }
 
-  fixed_start = if task.fixed is some(fixed) and fixed.promise == :starts_on {
+  fixed_start = if task.fixed is some(fixed)
+      and fixed.promise == :starts_on
+      and task.under_way is none {
     fixed.day
   } else {
     plan.start
@@ -102,5 +115,16 @@ fn first_place(plan: Plan, task: Task, days: [Int]) -> (Int, Int) {
 
   dates = [plan.start, task.hold else plan.start, fixed_start]
   morning = days.count(day => dates.any(date => day < date) or day <= (plan.status_date else 0))
+  if task.under_way is some(begun) { return (morning, morning + begun.days_left) }
   if task.length == 0 { (morning + 1, morning + 1) } else { (morning, morning + task.length) }
+}
+
+test "nothing that's still to do is on or before the status date" (history: History) {
+  (_, plan) = history.plans()
+  status_date = plan.status_date else return
+  for _, row in Schedule(plan).rows {
+    if row.task.is_finished() { continue }
+    days = working_days(plan, status_date + 1, max(row.span.end, status_date + 1))
+    expect days >= max(row.task.under_way?.days_left else row.task.length, 1)
+  }
 }

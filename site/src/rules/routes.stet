@@ -4,10 +4,15 @@ import ./links { End, Link, TaskId }
 import ./plan { Plan }
 import ./schedule { Schedule, ends_are_numbered, finish_is_numbered }
 
-pub type Point = project_start | end(End) | project_finish
+// `rest` is where a task's days left begin, or its start if it isn't under way.
+pub type Point = project_start | end(End) | rest(TaskId) | project_finish
 
 pub fn Point.task(self) -> TaskId? {
-  if self is :end(end) { end.id } else { none }
+  match self {
+    :end(end) => end.id
+    :rest(id) => id
+    else => none
+  }
 }
 
 pub spec fn place_of(schedule: Schedule, point: Point) -> Int {
@@ -16,8 +21,10 @@ pub spec fn place_of(schedule: Schedule, point: Point) -> Int {
     :end(end) => {
       start = schedule.timing.starts.get(end.id) else 0
       length = schedule.timing.network.nodes.get(end.id)?.length else 0
-      if end.edge == :finish { start + length } else { start }
+      started = schedule.timing.network.nodes.get(end.id)?.started
+      if end.edge == :finish { start + length } else { started else start }
     }
+    :rest(id) => schedule.timing.starts.get(id) else 0
     :project_finish => schedule.timing.finish
   }
 }
@@ -31,6 +38,11 @@ pub fn Point.day_in(self, schedule: Schedule) -> Int {
     :end(end) => {
       day = schedule.rows[end.id].day_at(end.edge)
       proof ends_are_numbered(schedule, end.id)
+      day
+    }
+    :rest(id) => {
+      day = schedule.rows[id].rest.start
+      proof ends_are_numbered(schedule, id)
       day
     }
     :project_finish => {
@@ -48,6 +60,7 @@ pub fn Point.position_in(self, schedule: Schedule) -> Int {
   match self {
     :project_start => schedule.plan.calendar.workday(schedule.plan.start)
     :end(end) => schedule.position(end)
+    :rest(id) => schedule.timing.starts[id]
     :project_finish => schedule.timing.finish
   }
 }
@@ -58,12 +71,19 @@ pub fn days_between(schedule: Schedule, from: Point, to: Point) -> Int {
 
 // A link of the original, or the way from the project's start to a first task, or from a last task
 // to the project's finish. It's lost if its link has changed, or the task that it leads to is gone.
-data Hop { from: Point, to: Point, play: Int, is_lost: Bool = false }
+data Hop {
+  from: Point,
+  to: Point,
+  play: Int,
+  spare: Int,  // The same as its play, but measured to the days left of a task that's under way.
+  is_lost: Bool = false,
+  is_pinned: Bool = false,  // It leaves from an actual start, which no delay could move.
+}
 
 pub type Route { hops: List<Hop> }
 
 // The working days that the original had to spare along a route.
-pub fn Route.play(self) -> Int { @hops.sum(hop => hop.play) }
+pub fn Route.play(self) -> Int { @hops.sum(hop => hop.spare) }
 
 // A part of a route that's gone, between two points that are still there.
 pub data Cut {
@@ -102,23 +122,29 @@ pub fn Routes.new(original: Schedule, now: Plan) -> Routes {
   led = Set.of(links.map(link => link.to.id))
   awaited = Set.of(links.filter(link => link.from.edge == :finish).map(link => link.from.id))
   var hops = List<Hop>()
-  for id, start in original.timing.starts {
-    play = start - original.first_start(id)
+  for id, _ in original.rows {
+    play = original.bar_start(id) - original.first_start(id)
     if play > 0 and led.has(id) { continue }
     to = Point.end(End { id, edge: :start })
-    hops.push(Hop { from: :project_start, to, play, is_lost: not now.tasks.has(id) })
+    hops.push(Hop { from: :project_start, to, play, spare: play, is_lost: not now.tasks.has(id) })
   }
 
   for link in links {
-    play = original.play_in(link)
-    hops.push(Hop { from: :end(link.from), to: :end(link.to), play, is_lost: not kept.has(link) })
+    hops.push(Hop {
+      from: :end(link.from),
+      to: :end(link.to),
+      play: original.play_in(link),
+      spare: original.play_before_rest(link),
+      is_lost: not kept.has(link),
+      is_pinned: original.leaves_actual_start(link),
+    })
   }
 
   for id, _ in original.rows {
     from = Point.end(End { id, edge: :finish })
     play = days_between(original, from, :project_finish)
     if play > 0 and awaited.has(id) { continue }
-    hops.push(Hop { from, to: :project_finish, play })
+    hops.push(Hop { from, to: :project_finish, play, spare: play })
   }
 
   Routes { hops }
@@ -152,7 +178,8 @@ fn tightest_among(hops: [Hop], from: Point, to: Point) -> Route? {
   var best = Map<TaskId?, Arrival>()  // The project's finish is under none.
   for index, hop in hops {
     if hop.from is :end(end) and end.id == to.task() { break }  // No later hop leads into it.
-    var play = hop.play
+    if hop.is_pinned and from != :project_start and from != hop.from { continue }
+    var play = hop.spare
     if hop.from.task() != from.task() {
       if hop.from is :project_start { continue }
       play += best.get(hop.from.task())?.play else continue

@@ -61,7 +61,7 @@ fn Comparison.days_needed(self, cut: Cut) -> Int {
 fn Comparison.days_closed(self, cut: Cut) -> Int {
   closed = @days_needed(cut) - days_between(@now, cut.from, cut.to)
   id = cut.to.task() else return closed
-  closed + @now.timing.starts[id] - @traced_start(id, @now.plan.links.into(id))
+  closed + @now.bar_start(id) - @traced_start(id, @now.plan.links.into(id))
 }
 
 fn Comparison.cut_reason(self, cut: Cut) -> Reason {

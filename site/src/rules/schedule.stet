@@ -220,5 +220,9 @@ pub fn Schedule.is_critical(self, link: Link) -> Bool {
   @rows[link.from.id].is_critical
     and @rows[link.to.id].is_critical
     and @play_before_rest(link) == 0
-    and @timing.network.nodes[link.from.id].pinned(link.from.edge) is none
+    and not @leaves_actual_start(link)
+}
+
+pub fn Schedule.leaves_actual_start(self, link: Link) -> Bool {
+  link.from.edge == :start and @plan.tasks[link.from.id].is_under_way()
 }

@@ -92,11 +92,43 @@ fn Model.bills(self, id: TaskId, goal: Point) -> List<Bill> {
 fn Model.behind(self, end: End, planned: Point) -> List<Bill> {
   late = @lateness(:end(end), planned)
   if not @is_new(end.id) and late <= 0 { return @ahead(planned, -late, :early(end.id)) }
+  holding = @plans.now.plan.links.all.filter(link => link.to.id == end.id and @holds_back(link))
+  if end.edge == :finish and not holding.is_empty() {
+    return holding.flat_map(link => @held_back(link, planned))
+  }
+
   own = @own_days(end.id)
   pushing =
     @plans.now.plan.links.all.filter(link => link.to.id == end.id and play(@plans.now, link) == own)
   if pushing.is_empty() { return @pushed(end, planned, none) }
   pushing.flat_map(link => @pushed(end, planned, link))
+}
+
+// Whether a link puts the days left of a task that's under way just where they are.
+fn Model.holds_back(self, link: Link) -> Bool {
+  entry: Point = if link.to.edge == :start { :rest(link.to.id) } else { :end(link.to) }
+  @plans.now.plan.tasks[link.to.id].under_way is not none
+    and distance(@plans.now, :end(link.from), entry) == link.lag
+}
+
+// Why such a task finishes later than `planned` was.
+fn Model.held_back(self, link: Link, planned: Point) -> List<Bill> {
+  id = link.to.id
+  bill = Bill { route: [id] }
+  if link.to.edge == :finish { return joined(@across(link, planned), [bill]) }
+  left = @plans.now.plan.tasks[id].under_way?.days_left else panic("it's under way")
+  if @is_new(id) {
+    return joined(@across(link, planned), [bill.plus(:new_task(id), left)])
+  }
+
+  was = @plans.original.rows[id]
+  length = was.task.under_way?.days_left else was.length
+  late = @lateness(:rest(id), :rest(id))
+  earlier = if late <= 0 { @ahead(:rest(id), -late, :early(id)) } else { @across(link, :rest(id)) }
+  compared = bill
+    .plus(if left > length { :more_left(id) } else { :early(id) }, left - length)
+    .plus(:reopened(id), length - distance(@plans.original, :rest(id), finish_of(id)))
+  joined(earlier, [compared])
 }
 
 // The same, for a task that this link pushes, or else that none does.
@@ -173,7 +205,7 @@ fn Model.own_lines(self, id: TaskId) -> Bill {
     - if plan.tasks[id].length == 0 { 1 } else { 0 }
   for back in 0..max(own, 0) {
     day = plan.calendar.day_of(first - back - 1)
-    if was_ruled_out(@plans.original.plan, id, day) {
+    if @was_ruled_out(id, day) {
       bill = @with_unmoved(bill, id, 1)
     } else if starts_after(plan.tasks[id].fixed, day) {
       bill = bill.plus(:fixed_start(id), 1)
@@ -186,14 +218,22 @@ fn Model.own_lines(self, id: TaskId) -> Bill {
   bill
 }
 
-fn was_ruled_out(original: Plan, id: TaskId, day: Int) -> Bool {
-  was = original.tasks.get(id) else return false
-  day < (was.hold else 0) or starts_after(was.fixed, day) or is_still_to_start(original, id, day)
+fn Model.was_ruled_out(self, id: TaskId, day: Int) -> Bool {
+  was = @plans.original.rows.get(id) else return false
+  if starts_after(was.task.fixed, was.span.first_day()) {
+    return starts_after(was.task.fixed, day) and starts_after(@plans.now.plan.tasks[id].fixed, day)
+  }
+
+  (was.task.under_way is none and day < (was.task.hold else 0))
+    or starts_after(was.task.fixed, day)
+    or is_still_to_start(@plans.original.plan, id, day)
 }
 
 // It's been reported that the task hadn't started by the end of this day.
 fn is_still_to_start(plan: Plan, id: TaskId, day: Int) -> Bool {
-  plan.tasks[id].finished is none and day <= (plan.status_date else 0)
+  plan.tasks[id].finished is none
+    and plan.tasks[id].under_way is none
+    and day <= (plan.status_date else 0)
 }
 
 fn starts_after(fixed: FixedDate?, day: Int) -> Bool {
@@ -204,6 +244,7 @@ fn starts_after(fixed: FixedDate?, day: Int) -> Bool {
 fn Model.with_unmoved(self, take bill: Bill, id: TaskId, days: Int) -> Bill {
   was = @plans.original.rows[id]
   if was.task.finished is not none { return bill.plus(:reopened(id), days) }
+  if was.task.under_way is not none { return bill.plus(:restarted(id), days) }
   if was.task.length > 0 { return bill.plus(:milestone(id), 1) }
   bill.plus(:calendar, @days_lost(was.span.end - 1, was.span.end))
 }
@@ -213,11 +254,17 @@ fn Model.length_lines(self, id: TaskId, direction: Int) -> Bill {
   (now, original) = (@plans.now, @plans.original)
   covered = distance(now, start_of(id), finish_of(id))
   if @is_new(id) { return Bill {}.plus(:new_task(id), direction * covered) }
-  (length, was) = (now.rows[id].length, original.rows[id].length)
+  (length, was) = (length_of(now, id), length_of(original, id))
   Bill {}
     .plus(:length(id), direction * (length - was))
     .plus(:days_off_during(id), direction * (covered - length))
     .plus(:reopened(id), direction * (was - distance(original, start_of(id), finish_of(id))))
+}
+
+fn length_of(schedule: Schedule, id: TaskId) -> Int {
+  row = schedule.rows[id]
+  if row.task.under_way is none { return row.length }
+  working_days(schedule.plan, row.span.start, row.span.end)
 }
 
 fn Model.days_lost(self, start: Int, end: Int) -> Int {

@@ -11,8 +11,16 @@ pub fn date(schedule: Schedule, point: Point) -> Int {
     :project_start => schedule.plan.start
     :end(End { id, edge: :start }) => schedule.rows[id].span.start
     :end(End { id, edge: :finish }) => schedule.rows[id].span.end
+    :rest(id) => first_day_left(schedule, id)
     :project_finish => (schedule.finish_day() else panic("the plan is empty")) + 1
   }
+}
+
+// Counts back from the bar's end.
+fn first_day_left(schedule: Schedule, id: TaskId) -> Int {
+  (row, calendar) = (schedule.rows[id], schedule.plan.calendar)
+  begun = row.task.under_way else return row.span.start
+  calendar.day_of(calendar.workday(row.span.end) - begun.days_left)
 }
 
 pub fn distance(schedule: Schedule, from: Point, to: Point) -> Int {
@@ -35,11 +43,18 @@ pub fn play_at_start(schedule: Schedule, id: TaskId) -> Int {
 }
 
 // A part of a route between two points that are still there.
-pub data Leg { from: Point, to: Point, play: Int, is_link: Bool = false, lost: Reason? = none }
+pub data Leg {
+  from: Point,
+  to: Point,
+  play: Int,
+  done: Int = 0,  // The days that a link's follower had spent under way, which it could spare too.
+  is_link: Bool = false,
+  lost: Reason? = none,
+}
 
 pub type Way = List<Leg>
 
-pub fn play_along(way: Way) -> Int { way.sum(leg => leg.play) }
+pub fn play_along(way: Way) -> Int { way.sum(leg => leg.play + leg.done) }
 
 pub fn tightest(ways: [Way]) -> List<Way> {
   least = ways.map(way => play_along(way)).min()
@@ -47,10 +62,20 @@ pub fn tightest(ways: [Way]) -> List<Way> {
 }
 
 pub fn ways_between(comparison: Comparison, from: Point, to: Point) -> List<Way> {
-  extended(legs_of(comparison), from, to).map(way => without_deleted(comparison, way))
+  legs = legs_of(comparison).filter(
+    leg => from == :project_start
+      or from == leg.from
+      or not is_actual_start(comparison.original, leg.from)
+  )
+  extended(legs, from, to).map(way => without_deleted(comparison, way))
+}
+
+fn is_actual_start(schedule: Schedule, point: Point) -> Bool {
+  point is :end(End { id, edge: :start }) and schedule.rows[id].task.under_way is not none
 }
 
 pub fn is_same_task(one: Point, other: Point) -> Bool {
+  if other is :rest(id) { return is_same_task(one, start_of(id)) }
   if (one, other) is (:end(a), :end(b)) { a.id == b.id } else { one == other }
 }
 
@@ -70,6 +95,11 @@ fn legs_of(comparison: Comparison) -> List<Leg> {
     from: :end(link.from),
     to: :end(link.to),
     play: play(original, link),
+    done: if link.to.edge == :start {
+      distance(original, :end(link.to), :rest(link.to.id))
+    } else {
+      0
+    },
     is_link: true,
     lost: loss_of(link, comparison.now.plan.links.all),
   })
@@ -109,7 +139,8 @@ fn without_deleted(comparison: Comparison, way: Way) -> Way {
     } else {
       legs = way[at - deleted.size..=at]
       lost = Reason.deleted(replace(edit deleted, []))
-      joined.push(Leg { from: legs[0].from, to: leg.to, play: legs.sum(it => it.play), lost })
+      (gaps, done) = (legs.sum(it => it.play), legs.sum(it => it.done))
+      joined.push(Leg { from: legs[0].from, to: leg.to, play: gaps, done, lost })
     }
   }
 
