@@ -57,7 +57,7 @@ Progress is as of the end of the status date, which can be any date and never mo
 - **A task is under way** once it has an actual start and 1 to 365 working days left. A milestone can't be. Its bar runs from the actual start to the end of its days left, and that's its length. The bar is drawn as done up to the status date, and as a pause over any working days from there to its days left.
 - Its days left behave like a task of that length, so its links, its hold and the project's start all push them, and its slack is theirs. Links from its start count from the actual start. A later status date leaves the days left as they were entered.
 - Starting a task releases its hold. A later drag holds just its days left. That hold outlasts a correction, and goes when its entries are cleared. Clearing them also brings back its planned length.
-- Its "must start on" counts as a finished task's does. It's judged by the actual start, holds up nothing, and is named in the summary only after the dates that can still be acted on. The status then reads "1 day slack, missed its start by 1 day". Its "must finish by" is still an unfinished task's.
+- Its "must start on" counts as a finished task's does. It's judged by the actual start, holds up nothing, and is named in the summary only after the dates that can still be acted on. The status then reads "1 day slack, missed its date by 1 day". Its "must finish by" is still an unfinished task's.
 - The status date can't be cleared, or put before the actual start of a task that's under way. The refusal names the first such task in the list. Finished tasks don't restrict it, and keep their dates even if those are after it.
 - **A tick** asks for the actual first and last days, or a milestone's one day, and releases any hold. The task's length becomes the working days that they cover. Unticking leaves it not started, with that length, or with 365 days if it took longer.
 - A tick offers the days that the task would have if the status date were still the original's, which may have had none, but no day after the present one. For one that's under way, those are its actual start and the end of its days left, counted from the status date at which they were entered, or from the original's if that has them too.

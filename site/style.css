@@ -23,6 +23,9 @@
     color-mix(in srgb, var(--flexible) 38%, transparent) 0 1.5px,
     var(--chosen) 1.5px 5px
   );
+  --paused:
+    repeating-linear-gradient(90deg, var(--muted-foreground) 0 3px, transparent 3px 6px) center / 100% 2px no-repeat,
+    color-mix(in srgb, var(--background) 88%, var(--muted-foreground));
   --flag: polygon(0 0, 100% 5px, 2px 10px, 2px 100%, 0 100%);
   --side: color-mix(in srgb, var(--muted) 45%, var(--background));
 }

@@ -63,6 +63,10 @@ pub view Help() {
         " when it's finished, and it never moves again. If it ran late, stretch it first, or set a status date so that the tick asks for its actual dates."
       </li>
       <li>
+        <b>"Set a status date"</b>
+        " under Calendar to report progress. Work that's still to do moves after it. Pick a task that's under way to give it an actual start and its days left."
+      </li>
+      <li>
         <b>"Your project is kept in this browser."</b>
         " To back it up or pass it on, save it to a file from the Project menu."
       </li>

@@ -34,12 +34,16 @@ pub fn standing(row: Row) -> Standing {
 
 // A few words on how free a task is to slip.
 pub fn status(row: Row) -> Text {
-  if row.task.is_finished() and row.overrun > 0 {
-    return "Finished, missed its date by {days(row.overrun)}"
+  if row.overrun == 0 { return freedom(row) }
+  if row.task.is_date_settled() {
+    return "{freedom(row)}, missed its date by {days(row.overrun)}"
   }
 
+  "{days(row.overrun)} past its date"
+}
+
+fn freedom(row: Row) -> Text {
   slack = row.slack else return "Finished"
-  if row.overrun > 0 { return "{days(row.overrun)} past its date" }
   if row.is_critical { return "Controls the finish" }
   if slack == 0 { "No slack: fixed date" } else { "{days(slack)} slack" }
 }

@@ -18,6 +18,14 @@
 
 .milestone .bar { inset: 2px -8px; width: 16px; border-radius: 3px; rotate: 45deg }
 
+.done, .pause { position: absolute; inset-block: 0 }
+.done { border-radius: 5px 0 0 5px; background: var(--finished) }
+.pause { background: var(--paused) }
+
+/* It has a ground of its own, since it may lie over either of those. */
+.length { position: relative }
+.done ~ .length { padding-inline: 3px; border-radius: 3px; line-height: 14px; background: var(--tone) }
+
 .bar.movable { cursor: grab }
 .chosen > .bar, .aimed > .bar { box-shadow: 0 0 0 1.5px var(--background), 0 0 0 3px var(--tone) }
 

@@ -2,8 +2,10 @@
 import icons { Icon }
 import widgets/shortcuts { Command }
 import ../editor
+import ../rules/days { Span }
 import ../rules/links { Edge, End, TaskId }
 import ../rules/nudges { Motion, Nudge }
+import ../rules/progress { done_days, paused_days }
 import ../rules/schedule { Row }
 import ../wording { date_range, status }
 import ./frame
@@ -48,8 +50,20 @@ pub view Bar(row: Row) {
         act(row.id, action)
       }
     >
+      if row.task.is_under_way() {
+        if done_days(editor.project.plan, row) is some(days) {
+          <Part class="done" days={days} row={row}/>
+        }
+        if paused_days(editor.project.plan, row) is some(days) {
+          <Part class="pause" days={days} row={row}/>
+        }
+      }
       if @width >= 24 {
-        if row.task.is_finished() { <Icon name={icons.check}/> } else { "{row.length}d" }
+        if row.task.is_finished() {
+          <Icon name={icons.check}/>
+        } else {
+          <span class="length">"{row.length}d"</span>
+        }
       }
     </button>
     if not row.task.is_finished() and not row.task.is_milestone() {
@@ -65,6 +79,14 @@ pub view Bar(row: Row) {
     }
     if @is_dragged { <span class="dates">{date_range(row.span)}</span> }
   </div>
+}
+
+view Part(days: Span, row: Row, ...span) {
+  <span
+    style.left="{frame.scale.x(days.start) - frame.scale.x(row.span.start)}px"
+    style.width="{frame.scale.width(days)}px"
+    ...
+  ></span>
 }
 
 fn act(id: TaskId, action: BarAction) {

@@ -21,6 +21,8 @@ li { display: flex; align-items: center; gap: 6px; white-space: nowrap }
 
 i { width: 18px; height: 10px; border-radius: 3px; background: var(--tone) }
 .spare { border-radius: 0; border-right: 2px solid var(--flexible); background: var(--hatching) }
+.so-far { background: linear-gradient(90deg, var(--finished) 60%, var(--flexible) 60%) }
+.paused { border-radius: 0; background: var(--paused) }
 .planned { height: 4px; background: var(--original) }
 .fixed { width: 10px; height: 15px; border-radius: 0; background: var(--fixed); clip-path: var(--flag) }
 

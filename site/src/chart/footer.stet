@@ -1,5 +1,6 @@
 // The chart's key, and its zoom buttons.
 import icons { Icon }
+import ../editor
 import ../layout
 
 pub view Footer() {
@@ -9,6 +10,10 @@ pub view Footer() {
       <li><i class="tone-flexible"></i>"Other task"</li>
       <li><i class="spare"></i>"Slack, in working days"</li>
       <li><i class="tone-finished"></i>"Finished"</li>
+      if editor.project.plan.tasks.any((_, task) => task.is_under_way()) {
+        <li><i class="so-far"></i>"Done so far"</li>
+        <li><i class="paused"></i>"Pause"</li>
+      }
       <li><i class="planned"></i>"Original plan"</li>
       <li><i class="fixed"></i>"Fixed date"</li>
     </ul>

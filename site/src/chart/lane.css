@@ -32,8 +32,9 @@
 
 .note.broken { color: var(--broken); font-weight: 600 }
 
-/* This one takes two lines, to fit the room that the chart leaves after its last bar. */
-.tone-finished .note { top: 3px; width: 122px; line-height: 13px; white-space: normal }
+/* These take two or three lines, to fit the room that the chart leaves after its last bar. */
+.note.broken.settled { top: 16px; translate: 0 -50%; width: 122px; line-height: 11px; white-space: normal }
+.tone-finished .note.broken.settled { line-height: 13px }
 
 .flag {
   top: 0;

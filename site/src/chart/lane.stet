@@ -29,7 +29,12 @@ pub view Lane(row: Row) {
       <Flag fixed={fixed} row={row}/>
     }
     if standing(row) == :flexible or row.overrun > 0 {
-      <span class="note" class.broken={row.overrun > 0} style.left="{frame.scale.x(@slack.end)}px">
+      <span
+        class="note"
+        class.broken={row.overrun > 0}
+        class.settled={row.task.is_date_settled()}
+        style.left="{frame.scale.x(@slack.end)}px"
+      >
         {status(row)}
       </span>
     }

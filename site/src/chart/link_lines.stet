@@ -64,7 +64,14 @@ view NewLink(from: End) {
 }
 
 fn points(link: Link) -> Text {
-  corners(anchor(link.from), anchor(link.to)).map(((x, y)) => "{x},{y}").join(" ")
+  corners(anchor(link.from), tip(link)).map(((x, y)) => "{x},{y}").join(" ")
+}
+
+// A link that a task under way didn't wait for points at its days left, which it still pushes.
+fn tip(link: Link) -> Anchor {
+  row = editor.schedule.rows[link.to.id]
+  if not row.task.is_under_way() or editor.schedule.play_in(link) >= 0 { return anchor(link.to) }
+  Anchor { ..anchor(link.to), x: frame.scale.x(row.rest.start), is_inside: true }
 }
 
 fn anchor(end: End) -> Anchor {

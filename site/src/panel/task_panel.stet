@@ -8,6 +8,7 @@ import ../rules/tasks { FixedDate, Promise }
 import ../wording { date_range, short_date, standing, status, working_days }
 import ./causes { Causes }
 import ./date_field { DateField }
+import ./progress_fields { ProgressFields }
 import ./task_links { Followers, Leaders }
 
 pub view TaskPanel() {
@@ -45,6 +46,7 @@ view TaskForm(row: Row) {
     <Dates row={row}/>
     <FixedDateFields row={row}/>
   </section>
+  <ProgressFields row={row}/>
   <Leaders id={row.id}/>
   <Followers id={row.id}/>
   if editor.comparison is some(comparison) and comparison.delay(row.id) is some(delay) {
@@ -57,7 +59,7 @@ view TaskForm(row: Row) {
 
 fn advice(row: Row) -> Text {
   slack = row.slack else return "It never moves. Untick it in the list to change its dates."
-  if row.overrun > 0 { return advice_when_broken(row) }
+  if row.overrun > 0 and not row.task.is_date_settled() { return advice_when_broken(row) }
   if row.is_critical { return "Each day that it slips moves the finish by a day." }
   if slack == 0 {
     return "Any slip would break a fixed date, or miss one by more."
@@ -80,16 +82,22 @@ fn advice_when_broken(row: Row) -> Text {
 view Dates(row: Row) {
   <div class="pair">
     <label>
-      if row.task.is_milestone() { "Date" } else { "Start" }
+      if row.task.is_milestone() {
+        "Date"
+      } else if row.task.is_under_way() {
+        "Resumes"
+      } else {
+        "Start"
+      }
       <DateField
-        day={row.span.first_day()}
+        day={row.rest.first_day()}
         disabled={row.task.is_finished()}
         on.pick={editor.nudge(Nudge.to_day(editor.schedule, row, value))}
       />
     </label>
     <label>
       "Working days"
-      if row.task.is_finished() {
+      if row.task.has_started() {
         <input disabled value={row.length}/>
       } else {
         <input
@@ -102,7 +110,7 @@ view Dates(row: Row) {
   </div>
   if row.task.hold is some(day) and not row.task.is_finished() {
     <p class="held">
-      "It's held, and starts no sooner than {short_date(day)}. "
+      "It's held, and {if row.task.is_under_way() { "resumes" } else { "starts" }} no sooner than {short_date(day)}. "
       <button class="link" on.click={editor.change(plan => plan.release(row.id))}>
         "Release it"
       </button>

@@ -1,7 +1,9 @@
 // What a plan can tell someone who's reporting progress.
+import ./days { Span }
 import ./links { TaskId }
 import ./network { Network, Node }
 import ./plan { Plan }
+import ./schedule { Row }
 
 // The first and last days that a tick offers, of which neither is after the status date. They're
 // those that the task would have if the status date were still the original's, which may have had
@@ -19,4 +21,16 @@ pub fn likely_days(plan: Plan, original: Plan?, id: TaskId, status_date: Int) ->
   last = min(span.last_day(), latest)
   first = plan.tasks[id].under_way?.start else min(span.first_day(), latest)
   (first, max(first, last))
+}
+
+// The part of a bar that's done, if its task is under way.
+pub fn done_days(plan: Plan, row: Row) -> Span? {
+  Span { start: (try row.task.under_way).start, end: (try plan.status_date) + 1 }
+}
+
+// The days from there to its days left, unless they're all days off.
+pub fn paused_days(plan: Plan, row: Row) -> Span? {
+  start = (try done_days(plan, row)).end
+  if plan.calendar.workday(start) == plan.calendar.workday(row.rest.start) { return none }
+  Span { start, end: row.rest.start }
 }
