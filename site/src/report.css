@@ -10,3 +10,4 @@
 .in-pane { max-height: 100% }
 .standing { color: var(--tone) }
 button { color: inherit; text-align: left; text-decoration-color: var(--original) }
+.crowded :global(:is(th, td):not(:first-child)) { padding-inline: 8px 4px }

@@ -7,6 +7,7 @@ import ./editor
 import ./files
 import ./rules/days { date_of }
 import ./rules/links { TaskId }
+import ./rules/progress { progress_of }
 import ./rules/schedule { Row }
 import ./wording { Standing, full_date, signed }
 
@@ -20,6 +21,7 @@ data Line {
   slip: Int?,
   status: Text,
   standing: Standing,
+  progress: Text?,
 }
 
 pub Line is fields.Fields
@@ -37,23 +39,36 @@ fn line_of(row: Row) -> Line {
     slip: editor.comparison?.slip(row.id),
     status: wording.status(row),
     standing: wording.standing(row),
+    progress: progress_of(editor.schedule, row).map(it => wording.progress(it)),
   }
 }
 
-live columns = [
-  column("task", "Task"),
-  column("start", "Start", width: 150),
-  column("finish", "Finish", width: 150),
-  column("days", "Days", width: 90, numeric: true),
-  column("slack", "Slack", width: 90, numeric: true),
-  column("slip", "Slip", width: 90, numeric: true),
-  column("status", "Status", width: 200, cell_class: "wrap"),
-]
+live has_progress = editor.project.plan.status_date is not none
+
+live columns = {
+  // The others make room for Progress, so that a laptop shows it without scrolling.
+  (date, number, status) = if @has_progress { (138, 72, 168) } else { (150, 90, 200) }
+  var shown: List<data_table.Column> = [
+    column("task", "Task"),
+    column("start", "Start", width: date),
+    column("finish", "Finish", width: date),
+    column("days", "Days", width: number, numeric: true),
+    column("slack", "Slack", width: number, numeric: true),
+    column("slip", "Slip", width: number, numeric: true),
+    column("status", "Status", width: status, cell_class: "wrap"),
+  ]
+
+  if @has_progress {
+    shown.push(column("progress", "Progress", width: 102, cell_class: "wrap"))
+  }
+
+  shown
+}
 
 pub view Report() {
   live table = data_table.table(@lines, line => "{line.id}", @columns, is_paged: false)
 
-  <div class="report">
+  <div class="report" class.crowded={@has_progress}>
     <data_table.Search table={@table} label="Search the tasks"/>
     <data_table.Table table={@table} label="Schedule" class="in-pane">
       view cell(line, field) {
@@ -74,7 +89,7 @@ pub fn download_csv() {
   var sheet = csv.Writer.for_people(',', [:words])
   sheet.write_row(@columns.map(it => it.label))
   for line in @lines {
-    sheet.write_row([
+    var cells: List<Text> = [
       line.task,
       "{line.start}",
       "{line.finish}",
@@ -82,7 +97,10 @@ pub fn download_csv() {
       cell(line.slack),
       cell(line.slip),
       line.status,
-    ])
+    ]
+
+    if line.progress is some(progress) { cells.push(progress) }
+    sheet.write_row(cells)
   }
 
   // Without the mark at the front, Excel doesn't read the file as UTF-8.

@@ -3,6 +3,7 @@ import locale
 import ./rules/days { Span, date_of }
 import ./rules/links { Loop, TaskId }
 import ./rules/plan { Plan, Refusal }
+import ./rules/progress { Progress }
 import ./rules/schedule { Row, Schedule }
 
 // As in "Mar 4".
@@ -46,6 +47,15 @@ fn freedom(row: Row) -> Text {
   slack = row.slack else return "Finished"
   if row.is_critical { return "Controls the finish" }
   if slack == 0 { "No slack: fixed date" } else { "{days(slack)} slack" }
+}
+
+pub fn progress(reported: Progress) -> Text {
+  match reported {
+    :finished => "Finished"
+    :days_left(count) => "{days(count)} left"
+    :should_have_started => "Should have started"
+    :not_started => "Not started"
+  }
 }
 
 pub fn signed(count: Int) -> Text {

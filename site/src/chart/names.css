@@ -33,16 +33,32 @@
 
 .entry { display: flex; flex: 1; align-items: center; gap: 8px; height: var(--row-height); contain: layout size }
 
+.title { flex: 1; min-width: 0 }
+
 .name {
   display: block;
-  flex: 1;
-  min-width: 0;
+  width: 100%;
   line-height: 30px;
   overflow: hidden;
   text-align: left;
   text-overflow: ellipsis;
   white-space: nowrap;
 }
+
+/* The name's button reaches under its mark, so that it's as easy to hit. */
+.name:has(+ .mark) { min-height: 0; max-height: none; margin-bottom: -13px; padding-bottom: 13px; line-height: 19px; white-space: nowrap }
+
+.mark {
+  position: relative;
+  display: block;
+  line-height: 13px;
+  font-size: 11px;
+  white-space: nowrap;
+  color: var(--status);
+  pointer-events: none;
+}
+
+.mark.late { color: var(--late) }
 
 .slip { font-size: 12px; font-weight: 600; color: var(--finished) }
 .slip.late { color: var(--late) }
@@ -55,6 +71,7 @@ form button { width: 30px; height: 30px }
 @media (width < 860px) {
   .names :global(li) { padding-right: 2px }
   .name { max-height: 28px; min-height: 0; font-size: 12px; line-height: 14px; white-space: normal }
+  .mark { font-size: 9.5px }
   .slip { display: none }
 
   form { grid-template-columns: 1fr auto; padding-left: 10px }

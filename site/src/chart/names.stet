@@ -3,6 +3,7 @@ import icons { Icon }
 import extra/sortable { Move, Sortable }
 import ../editor
 import ../rules/links { TaskId }
+import ../rules/progress { progress_of }
 import ../rules/schedule { Row }
 import ../rules/tasks { Length }
 import ../ticking
@@ -31,6 +32,8 @@ fn reorder(move: Move<TaskId>) {
 }
 
 view Name(row: Row) {
+  live progress = progress_of(editor.schedule, row)
+
   <div class="entry">
     <input
       type="checkbox"
@@ -39,14 +42,19 @@ view Name(row: Row) {
       checked={row.task.is_finished()}
       on.change={ticking.set_finished(row.id, checked)}
     />
-    <button
-      class="plain name"
-      class.muted={row.task.is_finished()}
-      aria-current={editor.selected?.id == row.id}
-      on.click={editor.select(row.id)}
-    >
-      {row.task.name}
-    </button>
+    <div class="title">
+      <button
+        class="plain name"
+        class.muted={row.task.is_finished()}
+        aria-current={editor.selected?.id == row.id}
+        on.click={editor.select(row.id)}
+      >
+        {row.task.name}
+      </button>
+      if @progress is some(mark) and mark is :days_left(_) | :should_have_started {
+        <span class="mark" class.late={mark == :should_have_started}>{wording.progress(mark)}</span>
+      }
+    </div>
     if editor.comparison?.slip(row.id) is some(slip) and slip != 0 {
       <span class="slip" class.late={slip > 0} data-tip={wording.slip(slip)}>
         {wording.signed(slip)}

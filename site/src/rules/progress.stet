@@ -3,7 +3,20 @@ import ./days { Span }
 import ./links { TaskId }
 import ./network { Network, Node }
 import ./plan { Plan }
-import ./schedule { Row }
+import ./schedule { Row, Schedule }
+
+pub type Progress = finished | days_left(Int) | should_have_started | not_started
+
+// Returns none without a status date.
+pub fn progress_of(schedule: Schedule, row: Row) -> Progress? {
+  (plan, after_status) = (schedule.plan, try schedule.start_after_status(row.id))
+  if row.task.is_finished() { return :finished }
+  if row.task.under_way is some(begun) { return :days_left(begun.days_left) }
+  is_held_only_by_status = schedule.timing.starts[row.id] == after_status
+    and row.task.node(plan.calendar, plan.start, none).floor < after_status
+    and schedule.links_holding(row.id).is_empty()
+  if is_held_only_by_status { :should_have_started } else { :not_started }
+}
 
 // The first and last days that a tick offers, of which neither is after the status date. They're
 // those that the task would have if the status date were still the original's, which may have had

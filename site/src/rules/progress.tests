@@ -1,4 +1,5 @@
-import ./helpers { History, build, design, march, ship, small_plan, working_days }
+import ./helpers { History, build, design, march, ship, small_plan, without_status, working_days }
+import ./network { Network }
 import ./plan { Refusal, checked_day }
 import ./schedule { Schedule }
 
@@ -56,4 +57,19 @@ test "a task that's under way is offered its actual start, and the end that was 
   plan.set_status_date(march(12))
   expect likely_days(plan, none, design, march(12)) == (march(2), march(9))
   expect likely_days(plan, none, build, march(12)) == (march(10), march(12))
+}
+
+test "a task should have started just if it would be sooner, were the status date lifted from it" (
+  history: History,
+) {
+  (_, plan) = history.plans()
+  schedule = Schedule(plan)
+  for id, row in schedule.rows {
+    expect (progress_of(schedule, row) is none) == (plan.status_date is none)
+    if row.task.has_started() { continue }
+    var nodes = copy plan.network().nodes
+    nodes[id] = without_status(plan).network().nodes[id]
+    is_sooner = Network(nodes, plan.links).earliest_starts()[id] < schedule.timing.starts[id]
+    expect (progress_of(schedule, row) == :should_have_started) == is_sooner
+  }
 }
