@@ -83,6 +83,19 @@ pub proof fn keeps_order(calendar: Calendar, day: Int, later: Int) {
   }
 }
 
+// There are no more working days between two dates than there are days.
+pub proof fn skips_no_number(calendar: Calendar, day: Int, later: Int) {
+  require day <= later
+  claim number_of(calendar, later) - number_of(calendar, day) <= later - day
+
+  decreases later - day
+
+  if day < later {
+    skips_no_number(calendar, day, later - 1)
+    counts_working_days(calendar, later - 1, later)
+  }
+}
+
 // This date is the working day that has this number.
 pub spec fn is_day_of(calendar: Calendar, day: Int, number: Int) -> Bool {
   number_of(calendar, day) == number and number_of(calendar, day + 1) == number + 1

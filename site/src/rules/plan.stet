@@ -1,6 +1,8 @@
 // A plan is what the project lead has entered. The dates follow from it, in schedule.stet.
 import json { Json }
-import ./calendar { Calendar, is_day_of, is_worked, number_of }
+import ./calendar {
+  Calendar, counts_working_days, is_day_of, is_worked, number_of, skips_no_number,
+}
 import ./days { Day, ScheduledDay, Span, latest_day }
 import ./links { Link, Links, TaskId, leads }
 import ./network { Network, Node }
@@ -406,20 +408,33 @@ pub fn Plan.finish_on(edit self, id: TaskId, first: Day, last: Day) {
       and can_be_actual(old self, last)
       and first <= last)
   claim if fails { identical(self, old self) } else { changes_only(old self, self, id) }
-  claim if succeeds {
-    (was, now) = ((old @tasks)[id], @tasks[id])
-    days = if was.length == 0 {
-      0
-    } else {
-      number_of(@calendar, last + 1) - number_of(@calendar, first)
-    }
 
-    now == Task { ..was, length: now.length, hold: none, finished: now.finished, under_way: none }
-      and now.finished is some(worked)
-      and worked.start == (if was.length == 0 { last + 1 } else { first })
-      and worked.end == last + 1
-      and now.length == min(days, 365)
-      and (now.length == 0) == (was.length == 0)
+  spec was = (old @tasks).get(id)
+  spec start_day = if was?.length == 0 { last + 1 } else { first }
+  spec covered = number_of(old @calendar, last + 1) - number_of(old @calendar, start_day)
+  claim if succeeds {
+    now = @tasks[id]
+    now == Task {
+      ..(old @tasks)[id],
+      length: now.length,
+      hold: none,
+      finished: now.finished,
+      under_way: none,
+    }
+  }
+
+  claim if succeeds {
+    @tasks[id].finished?.start == start_day and @tasks[id].finished?.end == last + 1
+  }
+
+  claim if succeeds { @tasks[id].length == min(covered, 365) }
+  claim if succeeds { (@tasks[id].length == 0) == (was?.length == 0) }
+  claim if succeeds {
+    if covered > 365 {
+      @tasks[id].finished?.length == covered
+    } else {
+      @tasks[id].finished?.length is none
+    }
   }
 
   @check_unfinished(id)
@@ -428,6 +443,8 @@ pub fn Plan.finish_on(edit self, id: TaskId, first: Day, last: Day) {
   if last < first { fail Refusal.ends_before_start }
   start = if @tasks[id].is_milestone() { last + 1 } else { first }
   days = @calendar.workday(last + 1) - @calendar.workday(start)
+  proof skips_no_number(@calendar, start, last + 1)
+  proof counts_working_days(@calendar, last, last + 1)
   finished = Worked { start, end: last + 1, length: Overlong.of(days) }
   @tasks[id] = Task {
     ..@tasks[id],

@@ -6,8 +6,9 @@ import ./links { TaskId }
 import ./network { Starts }
 import ./plan { Plan, changes_hold, changes_only, describes, is_held_at, span_is_unique }
 import ./schedule {
-  Schedule, bar_fits_its_task, breaks_fixed_date, ends_are_numbered, finish_day_follows_its_number,
-  first_day_is_numbered, has_same_work, overrun_is_in_dates, overrun_is_numbered, shows_task,
+  Schedule, bar_begins_on_its_actual_start, bar_fits_its_task, breaks_fixed_date, ends_are_numbered,
+  finish_day_follows_its_number, first_day_is_numbered, has_same_work, is_settled,
+  overrun_is_in_dates, overrun_is_numbered, shows_task,
 }
 import ./tasks { Task }
 import ./timing {
@@ -76,37 +77,46 @@ pub fn finished_task_keeps_its_dates(plan: Plan, id: TaskId) -> Bool {
 }
 
 // Whatever fixed date a finished task has, kept or missed, every task has the same dates and slack,
-// and the same ones control the finish.
+// and the same ones control the finish. So it is with the fixed start of a task that's under way.
 pub proof fn finished_date_holds_up_nothing(one: Schedule, other: Schedule, id: TaskId) {
-  require changes_only(one.plan, other.plan, id) and one.plan.tasks[id].finished is not none
+  require changes_only(one.plan, other.plan, id)
+  require one.plan.tasks[id].finished is not none
+    or (is_settled(one.plan.tasks[id]) and other.plan.tasks[id].fixed?.promise != :due_by)
   require other.plan.tasks[id] == Task { ..one.plan.tasks[id], fixed: other.plan.tasks[id].fixed }
   claim has_same_spans(one, other)
   claim every task_id, row in one.rows {
     other.rows[task_id].slack == row.slack and other.rows[task_id].is_critical == row.is_critical
   }
 
-  ends_are_numbered(one, id)
-  tick_keeps_spans(one, other, id)  // It is as if the task were ticked again, just where it is.
   keeps_other_nodes(one, other, id)
   same_network_has_same_slack(one.timing, other.timing)
   prove every task_id, row in one.rows {
-    other.rows[task_id].slack == row.slack and other.rows[task_id].is_critical == row.is_critical
+    other.rows.get(task_id)?.span == row.span
+      and other.rows[task_id].slack == row.slack
+      and other.rows[task_id].is_critical == row.is_critical
   } by {
     prove shows_task(row, one.plan, one.timing, task_id)
     prove other.plan.tasks.has(task_id) and one.timing.network.nodes.has(task_id)
     prove shows_task(other.rows[task_id], other.plan, other.timing, task_id)
+    span_is_unique(
+      row.rest,
+      other.rows[task_id].rest,
+      row.task,
+      one.plan.calendar,
+      one.timing.starts[task_id],
+    )
   }
 }
 
-// Ticking an unfinished task finishes it, and leaves it and every other task on the dates that they
-// had, with the same fixed dates broken by as much. It's refused only in a plan of over ten years,
-// which the page never holds.
+// Without a status date, ticking an unfinished task finishes it, and leaves it and every other task
+// on the dates that they had, with the same fixed dates broken by as much. It's refused only in a
+// plan of over ten years, which the page never holds.
 pub fn ticking_moves_nothing(plan: Plan, id: TaskId) -> ProofOnly<Bool> {
   claim result
 
   before = Schedule(plan)
   row = before.rows.get(id) else return proof_only(true)
-  if row.task.finished is not none { return proof_only(true) }
+  if row.task.finished is not none or plan.status_date is not none { return proof_only(true) }
   var ticked = copy plan
   proof bar_fits_its_task(before, id)
   ticked.finish(id) catch _ { return proof_only(row.span.end - plan.start > 3_660) }
@@ -125,16 +135,16 @@ spec fn has_same_spans(before: Schedule, after: Schedule) -> Bool {
   every id, row in before.rows { after.rows.get(id)?.span == row.span }
 }
 
-// A move puts an unfinished task just that many working days away, or as early as it would be with
-// no hold if that's later. It's refused only if that day is too late to be stored. If the task
-// stays where it was, the plan is unchanged.
+// A move puts an unfinished task, or its days left, just that many working days away, or as early
+// as it would be with no hold if that's later. It's refused only if that day is too late to be
+// stored. If the task stays where it was, the plan is unchanged.
 pub fn move_is_accepted(plan: Plan, id: TaskId, days: Int) -> Bool {
   claim succeeds and result
 
   before = Schedule(plan)
   row = before.rows.get(id) else return true
   if row.task.finished is not none { return true }
-  wanted = plan.calendar.day_of(plan.calendar.workday(row.span.first_day()) + days)
+  wanted = plan.calendar.day_of(plan.calendar.workday(row.rest.first_day()) + days)
   var moved = copy plan
   proof first_day_is_numbered(before, id)
   moved.shift(id, days) catch _ { return wanted > latest_day }
@@ -146,9 +156,9 @@ pub fn move_is_accepted(plan: Plan, id: TaskId, days: Int) -> Bool {
     and after.rows[id].task.length == row.task.length
   proof first_day_is_numbered(free, id)
   proof first_day_is_numbered(after, id)
-  (soonest, landed) = (free.rows[id].span.first_day(), after.rows[id].span.first_day())
+  (soonest, landed) = (free.rows[id].rest.first_day(), after.rows[id].rest.first_day())
   proof later_day_has_higher_number(plan.calendar, wanted, soonest, landed)
-  landed == max(wanted, soonest) and (landed != row.span.first_day() or moved == plan)
+  landed == max(wanted, soonest) and (landed != row.rest.first_day() or moved == plan)
 }
 
 // The schedules before and after a bar is dragged to the right.

@@ -22,11 +22,28 @@ proof fn overruns_follow_timing(before: Schedule, after: Schedule) {
   prove every id, _ in after.rows { before.timing.network.nodes.has(id) }
   prove every id, _ in before.timing.network.nodes { has_timed_overrun(before, after, id) } by {
     prove before.plan.tasks.has(id) and after.plan.tasks.has(id)
-    overrun_is_in_dates(before, id)
-    overrun_is_in_dates(after, id)
-    overrun_is_numbered(before, id)
-    overrun_is_numbered(after, id)
+    overrun_follows_timing(before, after, id)
   }
+}
+
+proof fn overrun_follows_timing(before: Schedule, after: Schedule, id: TaskId) {
+  require has_same_work(before.plan, after.plan) and before.plan.tasks.has(id)
+  claim has_timed_overrun(before, after, id)
+
+  spec was = before.rows[id]
+  spec now = after.rows[id]
+  prove shows_task(was, before.plan, before.timing, id)
+  prove shows_task(now, after.plan, after.timing, id)
+  overrun_is_in_dates(before, id)
+  overrun_is_in_dates(after, id)
+  overrun_is_numbered(before, id)
+  overrun_is_numbered(after, id)
+  if was.task.under_way is not none {
+    bar_begins_on_its_actual_start(before, id)
+    bar_begins_on_its_actual_start(after, id)
+  }
+
+  prove if is_settled(was.task) { now.overrun == was.overrun }
 }
 
 // A task's overrun has changed by just as much as it has in numbered working days.
@@ -40,6 +57,7 @@ spec fn has_timed_overrun(before: Schedule, after: Schedule, id: TaskId) -> Bool
 
 proof fn tick_keeps_spans(before: Schedule, after: Schedule, id: TaskId) {
   require changes_only(before.plan, after.plan, id) and before.rows.has(id)
+  require before.plan.tasks[id].under_way is none
   require after.plan.tasks[id].finished is some(worked)
     and worked.start == before.rows[id].span.start
     and worked.end == before.rows[id].span.end
@@ -48,6 +66,10 @@ proof fn tick_keeps_spans(before: Schedule, after: Schedule, id: TaskId) {
   ends_are_numbered(before, id)
   keeps_other_nodes(before, after, id)
 
+  ends_are_numbered(after, id)
+  prove after.rows[id].span == before.rows[id].span
+  prove before.timing.network.nodes[id].started is none
+  prove after.timing.network.nodes[id].started is none
   pinning_moves_nothing(before.timing, after.timing, id)
   prove every other, row in before.rows { after.rows.get(other)?.span == row.span } by {
     prove shows_task(row, before.plan, before.timing, other)
@@ -55,8 +77,8 @@ proof fn tick_keeps_spans(before: Schedule, after: Schedule, id: TaskId) {
     prove shows_task(after.rows[other], after.plan, after.timing, other)
     if other != id {
       span_is_unique(
-        row.span,
-        after.rows[other].span,
+        row.rest,
+        after.rows[other].rest,
         row.task,
         before.plan.calendar,
         before.timing.starts[other],

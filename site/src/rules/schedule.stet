@@ -41,9 +41,18 @@ pub spec fn shows_task(row: Row, plan: Plan, timing: Timing, id: TaskId) -> Bool
     and is_span_of(row.rest, task, plan.calendar, start)
     and row.span.start == (if task.under_way is some(begun) { begun.start } else { row.rest.start })
     and row.span.end == row.rest.end
+    and row.length == length_in(row, plan.calendar)
     and (if task.finished is none { row.slack == slack_of(timing, id) } else { row.slack is none })
     and row.is_critical == controls_finish(timing, id)
     and row.overrun == days_past_fixed_date(row, plan.calendar)
+}
+
+spec fn length_in(row: Row, calendar: Calendar) -> Int {
+  if row.task.under_way is not none {
+    return number_of(calendar, row.span.end) - number_of(calendar, row.span.start)
+  }
+
+  if row.task.finished?.length is some(days) { days } else { row.task.length }
 }
 
 pub fn Schedule.new(plan: Plan) -> Schedule {

@@ -4,6 +4,8 @@ part of schedule
 // A milestone's span is empty, and comes just after its day.
 pub spec fn first_day_of(row: Row) -> Int { min(row.span.start, row.span.end - 1) }
 
+pub spec fn first_day_to_do(row: Row) -> Int { min(row.rest.start, row.rest.end - 1) }
+
 // The task's fixed date is about a day that has been recorded.
 pub spec fn is_settled(task: Task) -> Bool {
   task.finished is not none or (task.under_way is not none and task.fixed?.promise == :starts_on)
@@ -47,23 +49,44 @@ pub proof fn overrun_is_numbered(schedule: Schedule, id: TaskId) {
   claim missed_by(schedule.timing, id) == if is_settled(row.task) { 0 } else { row.overrun }
 }
 
-// An unfinished bar begins and ends on working days, and covers as many as its length. It begins no
-// sooner than the project, its hold or its fixed start.
+// The work that's still to do on a task begins and ends on working days, and covers as many as its
+// length, or its days left. It begins after the status date, and no sooner than the project or its
+// hold, nor than its fixed start if it has yet to start.
 pub proof fn bar_fits_its_task(schedule: Schedule, id: TaskId) {
   require schedule.rows.has(id) and schedule.rows[id].task.finished is none
 
   spec row = schedule.rows[id]
   spec calendar = schedule.plan.calendar
-  claim is_worked(calendar, first_day_of(row)) and is_worked(calendar, row.span.end - 1)
-  claim number_of(calendar, row.span.end) - number_of(calendar, row.span.start) == row.task.length
-  claim first_day_of(row) >= schedule.plan.start
-  claim if row.task.hold is some(day) { first_day_of(row) >= day }
-  claim if row.task.fixed is some(fixed) and fixed.promise == :starts_on {
-    first_day_of(row) >= fixed.day
+  spec first = first_day_to_do(row)
+  claim is_worked(calendar, first) and is_worked(calendar, row.span.end - 1)
+  claim number_of(calendar, row.span.end) - number_of(calendar, row.rest.start)
+    == if row.task.under_way is some(begun) { begun.days_left } else { row.task.length }
+  claim if row.task.under_way is none { row.rest == row.span }
+  claim first >= schedule.plan.start
+  claim if schedule.plan.status_date is some(day) { first > day }
+  claim if row.task.hold is some(day) { first >= day }
+  claim if row.task.under_way is none
+      and row.task.fixed is some(fixed)
+      and fixed.promise == :starts_on {
+    first >= fixed.day
   }
 
-  counts_working_days(calendar, first_day_of(row), first_day_of(row) + 1)
+  counts_working_days(calendar, first, first + 1)
   counts_working_days(calendar, row.span.end - 1, row.span.end)
+}
+
+// The bar of a task that's under way begins on its actual start, no later than the status date, and
+// its length is all the working days that it covers.
+pub proof fn bar_begins_on_its_actual_start(schedule: Schedule, id: TaskId) {
+  require schedule.rows.has(id) and schedule.rows[id].task.under_way is not none
+
+  spec row = schedule.rows[id]
+  spec calendar = schedule.plan.calendar
+  claim row.task.under_way is some(begun) and first_day_of(row) == begun.start
+  claim schedule.plan.status_date is some(day) and first_day_of(row) <= day
+  claim row.length == number_of(calendar, row.span.end) - number_of(calendar, row.span.start)
+
+  bar_fits_its_task(schedule, id)
 }
 
 // Each end of a bar is on the working day that was worked out for it.
@@ -73,7 +96,9 @@ pub proof fn ends_are_numbered(schedule: Schedule, id: TaskId) {
   spec span = schedule.rows[id].span
   spec timing = schedule.timing
   claim timing.starts.has(id) and timing.network.nodes.has(id)
-  claim number_of(schedule.plan.calendar, span.start) == timing.starts[id]
+  claim number_of(schedule.plan.calendar, schedule.rows[id].rest.start) == timing.starts[id]
+  claim number_of(schedule.plan.calendar, span.start)
+    == (timing.network.nodes[id].started else timing.starts[id])
   claim number_of(schedule.plan.calendar, span.end)
     == timing.starts[id] + timing.network.nodes[id].length
 }
@@ -84,7 +109,7 @@ pub proof fn first_day_is_numbered(schedule: Schedule, id: TaskId) {
   spec row = schedule.rows[id]
   claim is_day_of(
     schedule.plan.calendar,
-    first_day_of(row),
+    first_day_to_do(row),
     schedule.timing.starts[id] - row.task.start_offset(),
   )
 }
@@ -107,6 +132,7 @@ pub spec fn has_same_work(was: Plan, now: Plan) -> Bool {
     now.tasks.has(id) == was.tasks.has(id)
       and if was.tasks.has(id) {
         now.tasks[id].finished == was.tasks[id].finished
+          and now.tasks[id].under_way == was.tasks[id].under_way
           and now.tasks[id].fixed == was.tasks[id].fixed
       }
   }
@@ -121,4 +147,24 @@ pub proof fn finish_day_follows_its_number(before: Schedule, after: Schedule, wa
 
   finish_is_numbered(before, was)
   finish_is_numbered(after, now)
+  later_finish_is_worked(before, after, was, now)
+  later_finish_is_worked(after, before, now, was)
+}
+
+// Finished tasks are the same in both, so it's an unfinished one that ends later.
+proof fn later_finish_is_worked(one: Schedule, other: Schedule, day: Int, later: Int) {
+  require has_same_work(one.plan, other.plan)
+  require is_finish_day(one, day) and is_finish_day(other, later)
+  claim if later > day {
+    number_of(other.plan.calendar, later + 1) == number_of(other.plan.calendar, later) + 1
+  }
+
+  prove every id, row in other.rows {
+    row.span.end <= day + 1
+      or number_of(other.plan.calendar, row.span.end)
+        == number_of(other.plan.calendar, row.span.end - 1) + 1
+  } by {
+    prove shows_task(row, other.plan, other.timing, id)
+    prove one.plan.tasks.has(id) and shows_task(one.rows[id], one.plan, one.timing, id)
+  }
 }

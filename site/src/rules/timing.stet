@@ -83,7 +83,7 @@ fn finish_of(network: Network, starts: Starts) -> Int {
 }
 
 fn latest(network: Network, starts: Starts, finish: Int, heeds_limits: Bool) -> Starts {
-  proved require covers(network, starts)
+  proved require keeps_links(network, starts) and is_finish(network, starts, finish)
   claim is_latest(network, starts, finish, heeds_limits, result)
 
   var ceilings = Starts()
@@ -99,6 +99,7 @@ fn latest(network: Network, starts: Starts, finish: Int, heeds_limits: Bool) -> 
     }
   }
 
+  prove is_no_later(network, starts, ceilings)
   network.latest_starts(ceilings)
 }
 

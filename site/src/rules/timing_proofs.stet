@@ -109,6 +109,7 @@ pub spec fn is_pinning(before: Timing, after: Timing, id: TaskId) -> Bool {
     and identical(after.network.links, before.network.links)
     and (every other: TaskId { other == id or now.get(other) == was.get(other) })
     and now[id].is_finished
+    and now[id].started == was[id].started
     and now[id].length == was[id].length
     and now[id].floor == before.starts[id]
 }
@@ -130,7 +131,8 @@ pub proof fn same_network_has_same_slack(one: Timing, other: Timing) {
   require identical(other.network.links, one.network.links)
   require every id: TaskId { other.network.nodes.get(id) == one.network.nodes.get(id) }
   claim every id, _ in one.network.nodes {
-    slack_of(other, id) == slack_of(one, id)
+    other.starts.get(id) == one.starts.get(id)
+      and slack_of(other, id) == slack_of(one, id)
       and controls_finish(other, id) == controls_finish(one, id)
   }
 
