@@ -1,6 +1,6 @@
 import test_tabs { css, open_blank_tab }
-import ./page_helpers { open_plan }
-import ./rules/helpers { link, march, small_plan }
+import ./page_helpers { enter, open_plan }
+import ./rules/helpers { build, design, link, march, small_plan }
 import ./rules/plan { Plan }
 
 with test_tabs
@@ -33,6 +33,18 @@ test "a drag pushes a plan of two hundred tasks" {
   expect tab.texts(css("#slip .figure")) == ["91 working days late"]
 }
 
+test "a status date pushes a plan of two hundred tasks, with fifty under way" {
+  set_time_limit(120s)
+  var plan = large_plan()
+  plan.set_status_date(march(5))
+  for id in 1..=50 { plan.set_progress(id, march(1), 5) }
+  tab = open_plan(plan, original: large_plan())
+  tab.click("Calendar")
+  enter(tab, "Status date", "2027-03-12")
+  expect tab.texts(css("#slip .figure")) == ["10 working days late"]
+  expect tab.texts(css(".mark")) == List.filled(50, "5 days left")
+}
+
 test "the page fits a phone, a tablet and a laptop, with each name beside its bar" {
   tab = open_blank_tab()
   tab.resize(each(390, 900, 1280), 800)
@@ -53,6 +65,17 @@ test "clicking and typing at random never breaks the page" {
   tab = open_plan(original: small_plan())
   tab.click(each("Manual", "Calendar", "Table"))
   tab.run_random_steps(60)
+}
+
+test "nor does it break a page that has progress" {
+  set_time_limit(120s)
+  var plan = small_plan()
+  plan.set_status_date(march(5))
+  plan.set_progress(design, march(1), 2)
+  plan.set_progress(build, march(4), 4)
+  tab = open_plan(plan, original: small_plan())
+  tab.click(each("Build", "Manual is finished"))
+  tab.run_random_steps(40)
 }
 
 test "the divider can be clicked without being moved" {

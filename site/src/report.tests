@@ -55,7 +55,10 @@ test "a status date adds a last column, Progress, until it's cleared" {
   (heading, pane) = (tab.bounding_box(css("th:last-child")), tab.bounding_box(css(".report")))
   expect heading.x + heading.width <= pane.x + pane.width
   expect not tab.overflows_horizontally(css("td"))
+  tab.click(css("th button", text: "Progress"))
+  expect tab.texts(css("td button")).last() == "Design"
   for target in ["Calendar", "Clear the status date"] { tab.click(target) }
+  expect tab.count(css("td button")) == 4
   expect tab.texts(css("th")).last() == "Status"
 }
 

@@ -1,5 +1,5 @@
 import ./delays { Comparison }
-import ./helpers { History, all_delays, march, ship, small_plan }
+import ./helpers { History, all_delays, design, manual, march, ship, small_plan }
 import ./sample { sample_project }
 
 fn saved() -> Text { json.encode(Project { name: "Small", plan: small_plan() }) }
@@ -21,6 +21,30 @@ test "a file that has been edited to break a rule isn't read" {
   expect read_project(saved().replace(good, bad)) is none
 }
 
+test "a project that was saved before there were status dates opens, and is saved as it was" {
+  text = `{"name":"Small","plan":{"start":20878,"calendar":{"week":[true,true,true,true,true,false,false],"holidays":[]},"tasks":[[1,{"name":"Design","length":3,"finished":{"start":20878,"end":20881}}],[2,{"name":"Build","length":5}],[3,{"name":"Manual","length":2,"hold":20885}],[4,{"name":"Ship","length":2}]],"links":{"all":[{"from":{"id":1,"edge":"finish"},"to":{"id":2,"edge":"start"},"lag":0},{"from":{"id":1,"edge":"finish"},"to":{"id":3,"edge":"start"},"lag":0},{"from":{"id":2,"edge":"finish"},"to":{"id":4,"edge":"start"},"lag":0},{"from":{"id":3,"edge":"finish"},"to":{"id":4,"edge":"start"},"lag":0}]},"next_id":5}}`
+  var plan = small_plan()
+  plan.finish(design)
+  plan.shift(manual, 2)
+  project = Project { name: "Small", plan }
+  expect read_file(text) == project and json.encode(project) == text
+}
+
+test "a file whose progress has been edited to break a rule isn't read" {
+  var plan = small_plan()
+  plan.set_status_date(march(5))
+  plan.set_progress(design, march(2), 4)
+  text = json.encode(Project { name: "Small", plan })
+  (good, bad) = each(
+    (`,"status_date":20882`, ""),
+    (`"status_date":20882`, `"status_date":20878`),
+    (`"days_left":4`, `"days_left":0`),
+    (`"length":3`, `"length":0`),
+    (`"length":3`, `"length":3,"finished":{"start":20878,"end":20881}`),
+  )
+  expect read_project(text) is not none and read_project(text.replace(good, bad)) is none
+}
+
 test "every file that the page writes opens, and an edited one is refused or works" (
   history: History,
   pick: u16,
@@ -31,7 +55,7 @@ test "every file that the page writes opens, and an edited one is refused or wor
   text = json.encode(project)
   expect read_file(text)?.is_same_as(project) == true
 
-  for key in [`"id":`, `"next_id":`, `"length":`] {
+  for key in [`"id":`, `"next_id":`, `"length":`, `"days_left":`] {
     for number in [-1, 0, 1, 2, 3, 4, 5, 6, 7, Int.max_value()] {
       expect_usable(read_file(with_number(text, key, pick, number)) else continue)
     }
