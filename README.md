@@ -9,6 +9,14 @@ It's written in Stet. Stet's pages are experimental, and this one has only been 
     stet test           # runs the tests, some of them in Chromium
     stet release        # writes the site to site/dist
 
+## Open questions
+
+The ticket on progress left these open. The page goes by the answer that's given here.
+
+- **Can a task be ticked as longer than 365 working days?** Yes, since it may really have been. Unticked, it's planned at 365.
+- **Does a link hold back days left if the status date would put them in the same place?** Yes, so the trace follows the link, as it does for a task that hasn't started.
+- **What's the "original length" of a task that was already under way in the original?** For days left that a link holds back, it's the days that it had left then. Its whole bar would blame a link that hadn't changed.
+
 ## Using it
 
 - **Add a task** under the list, with its length in working days. A length of 0 makes a milestone.
@@ -35,14 +43,14 @@ If the saved project can't be read, even one that an earlier version saved, a wa
 
 Where the brief is silent, the page goes by these:
 
-- A task starts as soon as its links, its fixed start and the project's start allow. One that's dragged later is held there, until it's released or dragged back. Links can still push it on, and it keeps its hold if they then stop it from going back.
+- A task starts as soon as its links, its fixed start, the project's start and any status date allow. One that's dragged later is held there, until it's released or dragged back. Links can still push it on, and it keeps its hold if they then stop it from going back.
 - Stretching a task that's pushed by its finish holds it where it was. Shortening a bar doesn't release it.
 - A fixed date is "must start on" or "must finish by". Links and drags can push a task past it, and the date is then reported broken. A new fixed start releases a task only if it was held later than that. A fixed start on a day off is broken too.
 - Slack stops short of breaking a fixed date, or of missing a broken one by more. So a task can have no slack and yet not control the finish.
 - Without a status date, ticking a task records the dates that it has then, and never changes how many fixed dates are broken, or by how much. Unticking it lets it move again. Today's date pushes nothing.
 - A finished task's fixed date still counts, and its flag stays on the chart, in red if it's broken. It's broken if the recorded first day is after "must start on", or the recorded last day is after "must finish by". It's missed by the present calendar's working days after the date, up to and including that recorded day, and by at least one. The status then reads "Finished, missed its date by 3 days".
 - A finished task's missed date changes no task's dates or slack, nor which tasks control the finish.
-- The summary names the worst broken date of an unfinished task, which can still be acted on, or failing that the worst of a finished one.
+- The summary names the worst broken date that can still be acted on, or failing that the worst of those whose day has been recorded.
 - A loop is any route of links from a task back to itself, whichever ends they join.
 - A milestone falls at the end of its day, even one that waits for a task's start. If that task starts on 4 March, the milestone is dated 3 March.
 - A planned length or a wait is at most 365 working days, a project runs for at most ten years, and the dates that you enter are from 2000 to 2099.
@@ -69,7 +77,7 @@ Progress is as of the end of the status date, which can be any date and never mo
 The causes of a delay add up to it, and name only what really changed. They come from comparing the plan with its original, so the order of the edits doesn't matter.
 
 - A delay is traced back along the links that push the task now, as far as something that isn't late. If two routes push it equally, one is shown.
-- Take the day on which a task's links and the project's start would now put it, or its original start if that's later. (A new task has no original start.) Only the working days by which it starts after that day are its own: "has a later fixed start" up to such a start, and "starts later than it had to" for the others, or "started later than it had to" once it's finished. The rest is traced back as if it stood on that day.
+- Take the day on which a task's links and the project's start would now put it, or its original start if that's later. (A new task has no original start.) Only the working days by which it starts after that day are its own: "has a later fixed start" up to such a start, and "starts later than it had to" for the others, or "started later than it had to" once it has started. The rest is traced back as if it stood on that day.
 - That goes for finished tasks too. One that started before that day "was done without waiting" for the difference. But if one of its links, or the project's start, still puts it just where it is, it's traced to that.
 - An unstarted task's own days, up to and including the status date, read "hasn't started", or "hasn't been reached" for a milestone. A later fixed start keeps its share, so those are the days after that.
 - A task that's under way is traced like a finished one, by its whole bar, but it "started without waiting" and is never called done.
@@ -87,6 +95,7 @@ The causes of a delay add up to it, and name only what really changed. They come
 There are limits to what a comparison can tell:
 
 - Tasks that were deleted in a row share one line. A deleted task's line includes its links, since it can't be told whether they were removed first.
+- A task that was under way in the original had its slack measured to its days left, and no route from those days leaves by its actual start.
 - If several routes of the original were cut, one gets the credit, and along it the last cut is credited first.
 - A trace stops at a task that isn't late, so the deletions and links before that are credited with no more days than it's ahead. Any other days that it's ahead are its "head start".
 - Days off are counted at the original's dates. So a new holiday may be a cause even if it's before the project's new start, and that start is then charged with a day less.
@@ -96,13 +105,15 @@ There are limits to what a comparison can tell:
 
 These hold for every plan. The files are in `site/src/rules`.
 
-- **Slack.** Moving a task later by up to its shown slack leaves the finish date as it was, and the same fixed dates broken by as much. Any longer move makes the finish date later, or breaks a fixed date, or misses a broken one by more. An unfinished task is marked as controlling the finish just when moving it a day later makes the finish date later (`promises.stet`).
-- **The finish and fixed dates.** The finish date is the last day of the bar that ends last. A fixed date is reported broken just when a bar, finished or not, starts after its fixed start or ends after it's due. It's missed by the working days that the bar is past it, and by at least one. The date that's picked as the worst is the most missed among the unfinished tasks, or failing that among the finished ones. The hatching ends as many working days after its bar as the slack (`schedule.stet`, `schedule_proofs.stet`).
-- **Bars.** An unfinished bar begins and ends on working days, and covers as many as its length. It keeps every link into it, and begins no sooner than the project's start, its hold or its fixed start, and no later than all those require (`schedule_proofs.stet`, `network.stet`, `tasks.stet`).
-- **Moving.** A move of an unfinished task is accepted unless it would start after 2099. The task lands just that many working days away, or as early as it can go if that's later. If it stays where it was, nothing changes (`promises.stet`).
-- **Ticking.** Ticking an unfinished task is accepted in any plan of up to ten years. It and every other task stay on the dates that they had, and the same fixed dates are broken by as much (`promises.stet`).
+- **Slack.** Moving a task, or its days left, later by up to its shown slack leaves the finish date as it was, and the same fixed dates broken by as much. Any longer move makes the finish date later, or breaks a fixed date, or misses a broken one by more. An unfinished task is marked as controlling the finish just when moving it a day later makes the finish date later (`promises.stet`).
+- **The finish and fixed dates.** The finish date is the last day of the bar that ends last. A fixed date is reported broken just when a bar, finished or not, starts after its fixed start or ends after it's due. It's missed by the working days that the bar is past it, and by at least one. The date that's picked as the worst is the most missed of those that can still be acted on, or failing that of the others, which are a finished task's and the fixed start of one that's under way. The hatching ends as many working days after its bar as the slack (`schedule.stet`, `schedule_proofs.stet`).
+- **Bars.** The work that's still to do on a task begins and ends on working days, and covers as many as its length, or its days left. It keeps every link into it, and a link from an actual start counts from there. It begins after the status date, no sooner than the project's start or its hold, nor than its fixed start if it hasn't started, and no later than all those require (`schedule_proofs.stet`, `network.stet`, `tasks.stet`).
+- **Under way.** Such a task's bar begins on its actual start, which is never after the status date, and its length is all the working days that the bar covers. No edit of a plan changes an actual start, except entering or clearing that task's progress, ticking it or deleting it. A status date is refused just when it would leave such a task without one, or with one before its actual start, and it changes nothing else that was entered. Its fixed start makes no difference to any task's dates or slack (`schedule_proofs.stet`, `plan.stet`, `promises.stet`).
+- **Actual dates.** Progress and actual dates are accepted just when they keep the rules under "Progress", and are recorded as they were given. A refusal changes nothing. A tick's length is the working days that its dates cover (`plan.stet`).
+- **Moving.** A move of an unfinished task is accepted unless it would start after 2099. The task, or its days left, lands just that many working days away, or as early as it can go if that's later. If it stays where it was, nothing changes (`promises.stet`).
+- **Ticking.** Without a status date, ticking an unfinished task is accepted in any plan of up to ten years. It and every other task stay on the dates that they had, and the same fixed dates are broken by as much (`promises.stet`).
 - **Finished tasks.** No edit of a plan changes a finished task's recorded dates, except unticking or deleting that task, and the schedule gives it just those dates. Its fixed date, kept or missed, makes no difference to any task's dates or slack, nor to which tasks control the finish (`plan.stet`, `promises.stet`).
-- **Other edits.** An accepted edit of one task changes nothing that was entered for another, nor the links, the calendar or the start. Deleting a task takes just it and its links, removing a link takes just that link, and reordering loses nothing. Setting a fixed date keeps a task's hold, unless it's a sooner fixed start (`plan.stet`).
+- **Other edits.** An accepted edit of one task changes nothing that was entered for another, nor the links, the calendar, the start or the status date. Deleting a task takes just it and its links, removing a link takes just that link, and reordering loses nothing. Setting a fixed date keeps a task's hold, unless it's a sooner fixed start for a task that hasn't started (`plan.stet`).
 - **Loops.** A plan's links never have a loop. A link between two tasks is made unless it would make one, or its two ends are linked already. A refused link changes nothing (`links.stet`, `plan.stet`).
 - **Delays.** The slip of a task, or of the finish, is the working days from its original last day to its present one. It has causes just when that's above zero, and they add up to it (`delays.stet`).
 - **Working days.** Their numbering goes up by one for each working day and for no other, and each number leads back to its own working day (`calendar.stet`).
@@ -123,8 +134,9 @@ The proofs stop in these places:
 ## What's only tested
 
 - Which weekday a date is. On generated plans, the bars' dates are also compared with a slow scheduler's.
+- Which days a tick offers, which tasks "Should have started", which task a refusal names, and that older projects still open.
 - How a drag or a typed date becomes a move, where a stretched bar lands, and that a task which is dragged back is released.
-- Which causes a delay has, and the days of each. On generated plans, every figure and the route are compared with a slow model's (`slow_causes.tests`), which allows any of the routes that tie. That model follows the rules above, so other tests go by the dates alone: one drag or one holiday is the whole cause, and ticking, a later holiday or an unrelated task changes no cause. "Longer", "shorter", "later", "sooner", "more" and "fewer" are checked against the two plans, and a task that "starts later than it had to" has to be able to start that much sooner, with a bar of as many working days, once it's released and unticked.
+- Which causes a delay has, and the days of each. On generated plans, every figure and the route are compared with a slow model's (`slow_causes.tests`), which allows any of the routes that tie. That model follows the rules above, so other tests go by the dates alone: one drag or one holiday is the whole cause, and ticking without a status date, a later holiday or an unrelated task changes no cause. A task that's under way, and that no link holds back, has the causes that it would if it were finished. "Longer", "shorter", "later", "sooner", "more" and "fewer" are checked against the two plans, and a task that "starts later than it had to" has to be able to start that much sooner, with a bar of as many working days, once it's released and unticked.
 - All that the page draws and does: bars, arrows, figures, dragging, forms, Undo, saving, asking before unsaved work is left, and files. Page tests read these back, and compare them with answers that were worked out by hand. `test/labels.py`, which `stet test --scripts` runs, checks in pictures that no line shows through a label, `test/crash.py` that the last changes outlast a killed browser, and `test/stay.py` that unsaved ones are still there if you're asked and stay.
 
 ## The code
