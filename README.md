@@ -11,11 +11,11 @@ It's written in Stet. Stet's pages are experimental, and this one has only been 
 
 ## Open questions
 
-The ticket on progress left these open. The page goes by the answer that's given here.
+The ticket on putting a task back left these open. The page goes by the answer that's given here.
 
-- **Can a task be ticked as longer than 365 working days?** Yes, since it may really have been. Unticked, it's planned at 365.
-- **Does a link hold back days left if the status date would put them in the same place?** Yes, so the trace follows the link, as it does for a task that hasn't started.
-- **What's the "original length" of a task that was already under way in the original?** For days left that a link holds back, it's the days that it had left then. Its whole bar would blame a link that hadn't changed.
+- **What if one of its old links would now make a loop?** The whole change is refused, and the page spells out the loop. The other way out would be to remove another task's link.
+- **Can a finished task be put back?** No, since it never moves. It has no button until it's unticked.
+- **Does a task that's under way get its old days left?** No. They're a report, like its actual start, and the plan can't tell a report from a stretch. It gets its planned length, which shows once its progress is cleared.
 
 ## Using it
 
@@ -24,6 +24,7 @@ The ticket on progress left these open. The page goes by the answer that's given
 - **Pick a task** to give it a fixed date, or to say which ends a link joins and how long it waits.
 - **Orange bars** control the finish. The hatching after any other bar is its slack.
 - **Delays** saves the original plan, which then lies under the bars in gray, and lists the causes of each delay. **Calendar** has the project's start, the working week and the holidays.
+- **Put back as in the original,** in a picked task's panel, takes back what you've tried out on that one task.
 - **Tick a task** when it's finished.
 - **Set a status date** under Calendar to report progress. A tick then asks for the actual dates, and a picked task takes an actual start and its days left.
 
@@ -54,6 +55,7 @@ Where the brief is silent, the page goes by these:
 - A loop is any route of links from a task back to itself, whichever ends they join.
 - A milestone falls at the end of its day, even one that waits for a task's start. If that task starts on 4 March, the milestone is dated 3 March.
 - A planned length or a wait is at most 365 working days, a project runs for at most ten years, and the dates that you enter are from 2000 to 2099.
+- The labels at the foot of the chart, "Finish", "Today" and "Status date", are drawn over everything else there, and never over one another.
 - There's no limit on the number of tasks. A real plan has up to 200, and drags get jerky at about that size.
 
 ## Progress
@@ -67,10 +69,19 @@ Progress is as of the end of the status date, which can be any date and never mo
 - Starting a task releases its hold. A later drag holds just its days left. That hold outlasts a correction, and goes when its entries are cleared. Clearing them also brings back its planned length.
 - Its "must start on" counts as a finished task's does. It's judged by the actual start, holds up nothing, and is named in the summary only after the dates that can still be acted on. The status then reads "1 day slack, missed its date by 1 day". Its "must finish by" is still an unfinished task's.
 - The status date can't be cleared, or put before the actual start of a task that's under way. The refusal names the first such task in the list. Finished tasks don't restrict it, and keep their dates even if those are after it.
-- **A tick** asks for the actual first and last days, or a milestone's one day, and releases any hold. The task's length becomes the working days that they cover. Unticking leaves it not started, with that length, or with 365 days if it took longer.
+- **A tick** asks for the actual first and last days, or a milestone's one day, and releases any hold. The task's length becomes the working days that they cover, even if that's more than 365. Unticking leaves it not started, with that length, or with 365 days if it took longer.
 - A tick offers the days that the task would have if the status date were still the original's, which may have had none, but no day after the present one. For one that's under way, those are its actual start and the end of its days left, counted from the status date at which they were entered, or from the original's if that has them too.
 - An actual date has to be a working day, no later than the status date, and a last day no sooner than the first. It may be sooner than links or the project's start allow. An actual start that has since become a day off can stay as it is.
 - **Progress,** in the table and the spreadsheet, reads "Finished", "4 days left", "Should have started" if only the status date keeps the task from being sooner, or else "Not started". The task list marks the middle two.
+
+## Putting a task back
+
+- The task gets the length, the hold and the fixed date that it has in the original, or none where it has none there. It waits for just the tasks that it waited for there, with the same ends and waits.
+- Its name, its row, the links out of it, the rest of the plan and the original all stay. It's scheduled as usual, so it may still not lie on its gray bar. It's one change, for saving and for Undo.
+- A link from a task that has since been deleted is left out, and a message names that task as the original does.
+- The button is shown for an unfinished task that's in the original, when any of those things differs. A link that would be left out doesn't count.
+- If a link would make a loop, nothing is put back, and the page spells out the loop.
+- Progress is never put back. A task that the original had finished or under way isn't ticked or started again. One that's under way now keeps its actual start and its days left, and a message says so. The hold that it gets holds its days left. If it's a milestone in the original, it's refused until its progress is cleared.
 
 ## How a delay is traced
 
@@ -81,8 +92,8 @@ The causes of a delay add up to it, and name only what really changed. They come
 - That goes for finished tasks too. One that started before that day "was done without waiting" for the difference. But if one of its links, or the project's start, still puts it just where it is, it's traced to that.
 - An unstarted task's own days, up to and including the status date, read "hasn't started", or "hasn't been reached" for a milestone. A later fixed start keeps its share, so those are the days after that.
 - A task that's under way is traced like a finished one, by its whole bar, but it "started without waiting" and is never called done.
-- If a link puts its days left just where they are, though, the trace follows that link, even if the status date or a hold would put them there too. They're compared with its original length: fewer are a "head start", and more are "got longer". A link to its finish passes the delay straight on, as for any task. A delay that leaves by its actual start has nothing to do with its days left.
-- If it was under way in the original too, those days are compared with the days that it had left then. If it's late because that actual start has been changed or cleared, a line may say so.
+- If a link puts its days left just where they are, though, the trace follows that link, even if the status date or a hold would put them there too, as it does for a task that hasn't started. They're compared with its original length: fewer are a "head start", and more are "got longer". A link to its finish passes the delay straight on, as for any task. A delay that leaves by its actual start has nothing to do with its days left.
+- If it was under way in the original too, those days are compared with the days that it had left then, since its whole bar would blame a link that hadn't changed. If it's late because that actual start has been changed or cleared, a line may say so.
 - "Got longer" and "got shorter" say what happened to a task's length. One that's pushed by its finish starts later when it gets shorter, and its line says so.
 - A task can also start later by becoming a milestone, or by being unticked after the original had it finished. Each has a line that says so.
 - Days that the original left between a task and its links are slack, and so are those that it had to spare before the finish. They're counted first, even if the task that they ran beside has been deleted.
