@@ -85,6 +85,32 @@ pub fn Links.add(edit self, link: Link) {
   @all = before + [link] + after
 }
 
+// Makes these the only links into a task.
+pub fn Links.set_into(edit self, id: TaskId, links: [Link]) {
+  proved require every link in links { link.to.id == id }
+  claim if fails {
+    identical(self, old self) and any link in links {
+      any route: List<TaskId> { leads(@all, route, id, link.from.id) }
+    }
+  }
+
+  claim if succeeds {
+    every link: Link {
+      @all.has(link) == if link.to.id == id { links.has(link) } else { (old @all).has(link) }
+    }
+  }
+
+  routes = @routes_from(id)
+  for link in links {
+    if routes.get(link.from.id) is some(route) { fail Loop { route } }
+  }
+
+  others = @all.filter(link => link.to.id != id)
+  before = others.filter(link => not routes.has(link.from.id))
+  after = others.filter(link => routes.has(link.from.id))
+  @all = before + links + after
+}
+
 pub fn Links.would_loop(self, link: Link) -> Bool {
   // The page doesn't offer such a link, so this mustn't rule out a fair one.
   claim if result {

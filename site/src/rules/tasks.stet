@@ -62,6 +62,11 @@ pub fn Task.is_date_settled(self) -> Bool {
 
 pub fn Task.is_milestone(self) -> Bool { @length == 0 }
 
+// The same task, with what was planned for another in place of its own.
+pub fn Task.planned_as(self, other: Task) -> Task {
+  Task { ..self, length: other.length, hold: other.hold, fixed: other.fixed }
+}
+
 // A task starts in the morning of its first day, but a milestone falls in the evening.
 pub fn Task.start_offset(self) -> Int {
   if @is_milestone() { 1 } else { 0 }
