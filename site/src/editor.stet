@@ -159,6 +159,16 @@ pub fn delete(id: TaskId) {
   if change(plan => plan.remove(id)) { toasts.show("{name} was deleted. Undo brings it back.") }
 }
 
+pub fn can_put_back(id: TaskId) -> Bool {
+  @project.original is some(baseline) and @project.plan.can_put_back(id, baseline)
+}
+
+pub fn put_back(id: TaskId) {
+  baseline = copy @project.original else return
+  if not change(plan => plan.put_back(id, baseline)) { return }
+  for note in wording.not_put_back(@project.plan, baseline, id) { toasts.show(note, duration: 8s) }
+}
+
 pub fn undo_change() {
   var earlier = copy @project
   if @history.undo(edit earlier) { save(earlier) }

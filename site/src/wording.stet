@@ -97,6 +97,23 @@ pub fn loop_refusal(found: Loop, plan: Plan) -> Text {
 
 pub fn quoted_name(plan: Plan, id: TaskId) -> Text { "“{plan.tasks[id].name}”" }
 
+// What a task that has been put back didn't get from the original.
+pub fn not_put_back(plan: Plan, original: Plan, id: TaskId) -> List<Text> {
+  name = quoted_name(plan, id)
+  deleted = plan.deleted_leaders(id, original).map(leader => quoted_name(original, leader))
+  var notes = List<Text>()
+  if not deleted.is_empty() {
+    verb = if deleted.size == 1 { "has" } else { "have" }
+    notes.push("{name} can't wait for {locale.list(deleted)}, which {verb} been deleted.")
+  }
+
+  if plan.tasks[id].is_under_way() {
+    notes.push("{name} is under way, so it keeps its actual start and its days left.")
+  }
+
+  notes
+}
+
 pub fn why_no_sooner(schedule: Schedule, id: TaskId) -> Text {
   is_under_way = schedule.plan.tasks[id].is_under_way()
   reason = if schedule.links_holding(id).first() is some(link) {

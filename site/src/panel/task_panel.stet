@@ -45,6 +45,9 @@ view TaskForm(row: Row) {
     </p>
     <Dates row={row}/>
     <FixedDateFields row={row}/>
+    if editor.can_put_back(row.id) {
+      <button on.click={editor.put_back(row.id)}>"Put back as in the original"</button>
+    }
   </section>
   <ProgressFields row={row}/>
   <Leaders id={row.id}/>

@@ -557,6 +557,18 @@ spec fn is_as_in(original: Plan, plan: Plan, id: TaskId) -> Bool {
   }
 }
 
+// The tasks that this one waits for in the original, and that have since been deleted.
+pub fn Plan.deleted_leaders(self, id: TaskId, original: Plan) -> List<TaskId> {
+  claim every leader: TaskId {
+    result.has(leader)
+      == (not @tasks.has(leader)
+        and any link in original.links.all { link.from.id == leader and link.to.id == id })
+  }
+
+  links = original.links.all.filter(link => link.to.id == id and not @tasks.has(link.from.id))
+  original.tasks.keys().filter(leader => links.any(link => link.from.id == leader))
+}
+
 fn Plan.links_to_put_back(self, id: TaskId, original: Plan) -> List<Link> {
   original.links.all.filter(link => link.to.id == id and @tasks.has(link.from.id))
 }
