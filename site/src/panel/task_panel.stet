@@ -45,12 +45,13 @@ view TaskForm(row: Row) {
     </p>
     <Dates row={row}/>
     <FixedDateFields row={row}/>
-    if editor.can_put_back(row.id) {
-      <button on.click={editor.put_back(row.id)}>"Put back as in the original"</button>
-    }
   </section>
   <ProgressFields row={row}/>
   <Leaders id={row.id}/>
+  // This comes and goes as the fields are changed, so it's below them, where it moves none.
+  if editor.can_put_back(row.id) {
+    <button on.click={editor.put_back(row.id)}>"Put back as in the original"</button>
+  }
   <Followers id={row.id}/>
   if editor.comparison is some(comparison) and comparison.delay(row.id) is some(delay) {
     <section class="stack">
