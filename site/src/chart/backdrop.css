@@ -23,9 +23,11 @@
 .line.today { --tone: var(--muted-foreground); border-left-style: dashed }
 .line.status-date { --tone: var(--status); border-left-width: 2px; margin-left: -1px }
 
+/* The lines run behind the bars, but their labels are in front of all that's in the lanes. */
 .line span {
   position: sticky;
   bottom: 0;
+  z-index: 3;
   padding: 0 6px;
   border-radius: 0 4px 0 0;
   font-size: 10px;
@@ -36,3 +38,6 @@
 
 /* It's often beside the line for today or the finish, so its label sits above theirs. */
 .line.status-date span { bottom: 17px; margin-bottom: 17px; border-radius: 0 4px 4px 0; white-space: nowrap }
+
+/* When today is too near the finish for both labels, its own goes to the top. */
+.line.raised span { bottom: 34px; margin-bottom: 34px; border-radius: 0 4px 4px 0 }

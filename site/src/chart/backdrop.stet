@@ -3,8 +3,13 @@ import ../editor
 import ./frame
 import ./scale { breaks_in }
 
+const label_room = 56  // In pixels, for the label of today or the finish.
+
 pub view Backdrop() {
   live calendar = editor.project.plan.calendar
+  live today_x = frame.scale.x(editor.today) + frame.scale.day_width / 2
+  live is_today_near_finish = editor.schedule.finish_day() is some(day)
+    and (frame.scale.x(day + 1) - @today_x).abs() < label_room
 
   <div aria-hidden="true">
     for days in breaks_in(frame.days, @calendar) key days.start {
@@ -36,10 +41,7 @@ pub view Backdrop() {
       <div class="line finish" style.left="{frame.scale.x(day + 1)}px"><span>"Finish"</span></div>
     }
     if frame.days.start <= editor.today < frame.days.end {
-      <div
-        class="line today"
-        style.left="{frame.scale.x(editor.today) + frame.scale.day_width / 2}px"
-      >
+      <div class="line today" class.raised={@is_today_near_finish} style.left="{@today_x}px">
         <span>"Today"</span>
       </div>
     }

@@ -29,7 +29,7 @@
   position: sticky;
   left: calc(var(--names-width) + 12px);
   width: fit-content;
-  margin: 11px 12px;
+  margin: 11px 12px 52px; /* The labels at the foot fit under it. */
   padding: 3px 10px;
   border-radius: 12px;
   font-size: 12px;

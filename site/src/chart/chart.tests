@@ -1,6 +1,7 @@
 import test_tabs { css, open_tab }
 import ../page_helpers { bar_days, day_at, days_under, open_plan, part, x_of }
 import ../rules/helpers { build, design, link, manual, march, ship, small_plan }
+import ../rules/plan { Plan }
 import ../rules/tasks { FixedDate }
 
 with test_tabs
@@ -69,4 +70,15 @@ test "a fixed start is flagged at the beginning of its day, and today's line is 
   tab = open_plan(plan)
   expect day_at(tab, part(manual, "flag")) == 8
   expect day_at(tab, ".line.today") == 1  // A test's clock begins on 1 March 2027.
+}
+
+test "today's label makes way only for a finish that's near, on either side" {
+  (last_day, raised) = each((-2, 0), (0, 1), (1, 1), (2, 1), (3, 0))
+  var plan = Plan(march(last_day))
+  plan.set_calendar(plan.calendar.with_weekday_toggled(6) else panic("six days are worked"))
+  plan.add("Task", 1)
+  plan.set_status_date(march(-7))
+  tab = open_plan(plan)
+  expect tab.texts(css(".line span")) == ["Finish", "Today", "Status date"]
+  expect tab.count(css(".line.today.raised")) == raised
 }
