@@ -55,7 +55,7 @@ Where the brief is silent, the page goes by these:
 - A loop is any route of links from a task back to itself, whichever ends they join.
 - A milestone falls at the end of its day, even one that waits for a task's start. If that task starts on 4 March, the milestone is dated 3 March.
 - A planned length or a wait is at most 365 working days, a project runs for at most ten years, and the dates that you enter are from 2000 to 2099.
-- The labels at the foot of the chart, "Finish", "Today" and "Status date", are drawn over everything else there, and never over one another.
+- The labels at the foot of the chart, "Finish", "Today" and "Status date", are drawn in front of the bars, and never over one another.
 - There's no limit on the number of tasks. A real plan has up to 200, and drags get jerky at about that size.
 
 ## Progress
@@ -124,7 +124,8 @@ These hold for every plan. The files are in `site/src/rules`.
 - **Moving.** A move of an unfinished task is accepted unless it would start after 2099. The task, or its days left, lands just that many working days away, or as early as it can go if that's later. If it stays where it was, nothing changes (`promises.stet`).
 - **Ticking.** Without a status date, ticking an unfinished task is accepted in any plan of up to ten years. It and every other task stay on the dates that they had, and the same fixed dates are broken by as much (`promises.stet`).
 - **Finished tasks.** No edit of a plan changes a finished task's recorded dates, except unticking or deleting that task, and the schedule gives it just those dates. Its fixed date, kept or missed, makes no difference to any task's dates or slack, nor to which tasks control the finish (`plan.stet`, `promises.stet`).
-- **Other edits.** An accepted edit of one task changes nothing that was entered for another, nor the links, the calendar, the start or the status date. Deleting a task takes just it and its links, removing a link takes just that link, and reordering loses nothing. Setting a fixed date keeps a task's hold, unless it's a sooner fixed start for a task that hasn't started (`plan.stet`).
+- **Putting back.** The task gets the original's length, hold and fixed date, and just the original's links into it, less those from deleted tasks. Its name and progress, every other task and link, the order of the rows, the calendar, the start and the status date all stay. An unfinished task that's in the original is refused only for a loop, or for being under way and a milestone there. A refusal changes nothing. A task counts as having something to put back just when it's unfinished, is in the original, and differs in one of those ways. The deleted tasks that are found for the message are just those that it waited for (`plan.stet`, `links.stet`).
+- **Other edits.** Any other accepted edit of one task changes nothing that was entered for another, nor the links, the calendar, the start or the status date. Deleting a task takes just it and its links, removing a link takes just that link, and reordering loses nothing. Setting a fixed date keeps a task's hold, unless it's a sooner fixed start for a task that hasn't started (`plan.stet`).
 - **Loops.** A plan's links never have a loop. A link between two tasks is made unless it would make one, or its two ends are linked already. A refused link changes nothing (`links.stet`, `plan.stet`).
 - **Delays.** The slip of a task, or of the finish, is the working days from its original last day to its present one. It has causes just when that's above zero, and they add up to it (`delays.stet`).
 - **Working days.** Their numbering goes up by one for each working day and for no other, and each number leads back to its own working day (`calendar.stet`).
@@ -145,10 +146,11 @@ The proofs stop in these places:
 ## What's only tested
 
 - Which weekday a date is. On generated plans, the bars' dates are also compared with a slow scheduler's.
+- That putting a task back is one step for Undo, and what its messages say. On generated plans, it's also compared with relinking the task by hand. It can't change the original, which it's only given to read.
 - Which days a tick offers, which tasks "Should have started", which task a refusal names, and that older projects still open.
 - How a drag or a typed date becomes a move, where a stretched bar lands, and that a task which is dragged back is released.
 - Which causes a delay has, and the days of each. On generated plans, every figure and the route are compared with a slow model's (`slow_causes.tests`), which allows any of the routes that tie. That model follows the rules above, so other tests go by the dates alone: one drag or one holiday is the whole cause, and ticking without a status date, a later holiday or an unrelated task changes no cause. A task that's under way, and that no link holds back, has the causes that it would if it were finished. "Longer", "shorter", "later", "sooner", "more" and "fewer" are checked against the two plans, and a task that "starts later than it had to" has to be able to start that much sooner, with a bar of as many working days, once it's released and unticked.
-- All that the page draws and does: bars, arrows, figures, dragging, forms, Undo, saving, asking before unsaved work is left, and files. Page tests read these back, and compare them with answers that were worked out by hand. `test/labels.py`, which `stet test --scripts` runs, checks in pictures that no line shows through a label, `test/crash.py` that the last changes outlast a killed browser, and `test/stay.py` that unsaved ones are still there if you're asked and stay.
+- All that the page draws and does: bars, arrows, figures, dragging, forms, Undo, saving, asking before unsaved work is left, and files. Page tests read these back, and compare them with answers that were worked out by hand. `test/labels.py`, which `stet test --scripts` runs, checks that no line shows through a label, `test/foot_labels.py` that nothing covers those at the chart's foot, `test/crash.py` that the last changes outlast a killed browser, and `test/stay.py` that unsaved ones are still there if you're asked and stay.
 
 ## The code
 
