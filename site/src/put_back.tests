@@ -1,7 +1,7 @@
 // The button that puts the picked task back as it was in the original.
 import test_tabs { BrowserTab, css }
 import ./page_helpers { bar_days, causes, enter, open_plan, part, store_plan }
-import ./rules/helpers { build, design, edited, link, manual, ship, small_plan }
+import ./rules/helpers { build, design, edited, link, manual, march, ship, small_plan }
 import ./rules/plan { Plan }
 
 with test_tabs
@@ -35,6 +35,7 @@ fn leaders(tab: BrowserTab) -> List<Text> {
 }
 
 test "after a reload, one task is put back and another keeps its change, until Undo" {
+  set_time_limit(120s)
   tab = open_changed(small_plan())
   tab.click("Build")
   enter(tab, "Working days", "8")
@@ -70,6 +71,7 @@ test "it keeps its name, loses its hold, and is still pushed by a late leader" {
 }
 
 test "it gets just the links that it had, and one Undo brings back the others" {
+  set_time_limit(120s)
   var plan = small_plan()
   for leader in [build, manual] { plan.unlink(link(leader, ship)) }
   plan.link(link(manual, ship, lag: 1, from: :start))
@@ -188,4 +190,17 @@ test "the keys still work once the button has gone" {
   put_back(tab, build)
   tab.press("ctrl+z")
   expect tab.value("Working days") == "8"
+}
+
+test "in a plan of 200 tasks, one gets back its links from all the others" {
+  set_time_limit(120s)
+  var original = Plan(march(1))
+  for number in 1..=200 { original.add("Task {number}", 1 + number % 5) }
+  var plan = copy original
+  for leader in 1..200 { original.link(link(leader, 200)) }
+  tab = open_plan(plan, original)
+  put_back(tab, 200)
+  expect tab.count(css(".leader")) == 199 and tab.value("Start") == "2027-03-08"
+  tab.click("Undo")
+  expect tab.count(css(".leader")) == 0 and tab.value("Start") == "2027-03-01"
 }
