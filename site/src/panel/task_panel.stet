@@ -48,6 +48,7 @@ view TaskForm(row: Row) {
   </section>
   <ProgressFields row={row}/>
   <Leaders id={row.id}/>
+
   // This comes and goes as the fields are changed, so it's below them, where it moves none.
   if editor.can_put_back(row.id) {
     <button on.click={editor.put_back(row.id)}>"Put back as in the original"</button>

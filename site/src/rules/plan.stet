@@ -521,7 +521,9 @@ pub fn Plan.put_back(edit self, id: TaskId, original: Plan) {
 
   // Nothing that was entered for another task changes, and no row moves.
   claim keeps_other_tasks(old self, self, id) and @tasks.keys() == (old @tasks).keys()
-  claim every link: Link { link.to.id == id or @links.all.has(link) == (old @links.all).has(link) }
+  claim every link: Link {
+    link.to.id == id or @links.all.has(link) == (old @links.all).has(link)
+  }
 
   // It's refused only if it would leave a milestone under way, or make a loop.
   claim if fails and is_open(old self, id) and original.tasks.has(id) {
@@ -539,7 +541,8 @@ pub fn Plan.put_back(edit self, id: TaskId, original: Plan) {
 }
 
 pub fn Plan.can_put_back(self, id: TaskId, original: Plan) -> Bool {
-  claim result == (is_open(self, id) and original.tasks.has(id) and not is_as_in(original, self, id))
+  claim result
+    == (is_open(self, id) and original.tasks.has(id) and not is_as_in(original, self, id))
 
   task = @tasks.get(id) else return false
   planned = original.tasks.get(id) else return false
@@ -551,10 +554,14 @@ pub fn Plan.can_put_back(self, id: TaskId, original: Plan) -> Bool {
 spec fn is_as_in(original: Plan, plan: Plan, id: TaskId) -> Bool {
   was = original.tasks.get(id) else return false
   now = plan.tasks.get(id) else return false
-  now.length == was.length and now.hold == was.hold and now.fixed == was.fixed and every link: Link {
-    link.to.id != id
-      or plan.links.all.has(link) == (original.links.all.has(link) and plan.tasks.has(link.from.id))
-  }
+  now.length == was.length
+    and now.hold == was.hold
+    and now.fixed == was.fixed
+    and every link: Link {
+      link.to.id != id
+        or plan.links.all.has(link)
+          == (original.links.all.has(link) and plan.tasks.has(link.from.id))
+    }
 }
 
 // The tasks that this one waits for in the original, and that have since been deleted.
