@@ -114,29 +114,32 @@ There are limits to what a comparison can tell:
 
 ## What's proved
 
-These hold for every plan. The files are in `site/src/rules`.
+These hold for every plan. They're about the rules that the page calls, and the list after them says where the proofs stop. The files are in `site/src/rules`.
 
-- **Slack.** Moving a task, or its days left, later by up to its shown slack leaves the finish date as it was, and the same fixed dates broken by as much. Any longer move makes the finish date later, or breaks a fixed date, or misses a broken one by more. An unfinished task is marked as controlling the finish just when moving it a day later makes the finish date later (`promises.stet`).
-- **The finish and fixed dates.** The finish date is the last day of the bar that ends last. A fixed date is reported broken just when a bar, finished or not, starts after its fixed start or ends after it's due. It's missed by the working days that the bar is past it, and by at least one. The date that's picked as the worst is the most missed of those that can still be acted on, or failing that of the others, which are a finished task's and the fixed start of one that's under way. The hatching ends as many working days after its bar as the slack (`schedule.stet`, `schedule_proofs.stet`).
-- **Bars.** The work that's still to do on a task begins and ends on working days, and covers as many as its length, or its days left. It keeps every link into it, and a link from an actual start counts from there. It begins after the status date, no sooner than the project's start or its hold, nor than its fixed start if it hasn't started, and no later than all those require (`schedule_proofs.stet`, `network.stet`, `tasks.stet`).
-- **Under way.** Such a task's bar begins on its actual start, which is never after the status date, and its length is all the working days that the bar covers. No edit of a plan changes an actual start, except entering or clearing that task's progress, ticking it or deleting it. A status date is refused just when it would leave such a task without one, or with one before its actual start, and it changes nothing else that was entered. Its fixed start makes no difference to any task's dates or slack (`schedule_proofs.stet`, `plan.stet`, `promises.stet`).
-- **Actual dates.** Progress and actual dates are accepted just when they keep the rules under "Progress", and are recorded as they were given. A refusal changes nothing. A tick's length is the working days that its dates cover (`plan.stet`).
-- **Moving.** A move of an unfinished task is accepted unless it would start after 2099. The task, or its days left, lands just that many working days away, or as early as it can go if that's later. If it stays where it was, nothing changes (`promises.stet`).
-- **Ticking.** Without a status date, ticking an unfinished task is accepted in any plan of up to ten years. It and every other task stay on the dates that they had, and the same fixed dates are broken by as much (`promises.stet`).
-- **Finished tasks.** No edit of a plan changes a finished task's recorded dates, except unticking or deleting that task, and the schedule gives it just those dates. Its fixed date, kept or missed, makes no difference to any task's dates or slack, nor to which tasks control the finish (`plan.stet`, `promises.stet`).
-- **Putting back.** The task gets the original's length, hold and fixed date, and just the original's links into it, less those from deleted tasks. Its name and progress, every other task and link, the order of the rows, the calendar, the start and the status date all stay. An unfinished task that's in the original is refused only for a loop, or for being under way and a milestone there. A refusal changes nothing. A task counts as having something to put back just when it's unfinished, is in the original, and differs in one of those ways. The deleted tasks that are found for the message are just those that it waited for (`plan.stet`, `links.stet`).
-- **Other edits.** Any other accepted edit of one task changes nothing that was entered for another, nor the links, the calendar, the start or the status date. Deleting a task takes just it and its links, removing a link takes just that link, and reordering loses nothing. Setting a fixed date keeps a task's hold, unless it's a sooner fixed start for a task that hasn't started (`plan.stet`).
-- **Loops.** A plan's links never have a loop. A link between two tasks is made unless it would make one, or its two ends are linked already. A refused link changes nothing (`links.stet`, `plan.stet`).
-- **Delays.** The slip of a task, or of the finish, is the working days from its original last day to its present one. It has causes just when that's above zero, and they add up to it (`delays.stet`).
-- **Working days.** Their numbering goes up by one for each working day and for no other, and each number leads back to its own working day (`calendar.stet`).
+- **Slack.** Moving a task later by up to its shown slack changes neither the finish date nor how far any fixed date is missed. Any longer move makes the finish later, or breaks a fixed date, or misses a broken one by more. An unfinished task is marked as controlling the finish just when moving it a day later makes the finish later. This is about moving a task, or its days left, and not about making it longer (`promises.stet`).
+- **The finish and the hatching.** The finish date is the last day of the bar that ends last. The hatching after a bar covers as many working days as its slack (`schedule.stet`).
+- **Fixed dates.** One is reported broken just when a bar, finished or not, starts after its fixed start or ends after it's due. It's missed by the working days that the bar is past it, and by at least one. The worst is the most missed of those that can still be acted on, or of the rest if there are none (`schedule.stet`, `schedule_proofs.stet`).
+- **Bars.** Work that's still to do begins and ends on working days, and covers as many as the task's length, or its days left. It begins as soon as its links, its hold, the project's start and the status date allow, and its fixed start too if it hasn't started. A link from an actual start counts from there (`schedule_proofs.stet`, `network.stet`, `tasks.stet`).
+- **Under way.** Such a task's bar begins on its actual start, and its length is all the working days that the bar covers. Its actual start changes only if you enter or clear its progress, tick it or delete it. Its fixed start affects no task's dates or slack (`schedule_proofs.stet`, `plan.stet`, `promises.stet`).
+- **The status date.** It's never before the actual start of a task that's under way, and it can't be cleared while there's such a task. Any other status date is accepted, and changes nothing else that you entered (`plan.stet`).
+- **Actual dates.** Progress and actual dates are accepted just when they keep the rules under "Progress", and are recorded as you gave them. A refusal changes nothing. A task that's ticked with actual dates is as long as the working days that they cover (`plan.stet`).
+- **Moving.** An unfinished task can be moved by any number of working days, unless it would start after 2099. It lands just that far away, or as early as it can go if that's later. If it stays where it was, nothing changes. How many days a drag asks for isn't proved (`promises.stet`).
+- **Ticking.** Without a status date, any unfinished task in a plan of up to ten years can be ticked. That moves no task, and doesn't change how far any fixed date is missed (`promises.stet`).
+- **Finished tasks.** A finished task stays on its recorded dates until you untick or delete it. Its fixed date, kept or missed, affects no task's dates or slack, nor which tasks control the finish (`plan.stet`, `promises.stet`).
+- **Putting back.** The task gets the original's planned length, hold and fixed date, and just the original's links into it, less those from deleted tasks. Everything else in the plan stays, including the task's name, row, actual start and days left (`plan.stet`, `links.stet`).
+- **When a task can be put back.** There's something to put back just when the task is unfinished, is in the original, and differs in one of those ways. It's then refused only for a loop, or for being under way when the original has it as a milestone. A refusal changes nothing. The deleted tasks that it waited for are all found, and no others (`plan.stet`).
+- **Edits keep to themselves.** Editing a task's name, length, dates or progress changes nothing that you entered for another, nor the links, the calendar, the project's start or the status date. Deleting a task takes just it and its links, removing a link takes just that link, and reordering loses nothing. A new fixed date keeps a task's hold, unless the task hasn't started and must now start sooner than that (`plan.stet`).
+- **Loops.** A plan's links never have a loop. A link between two tasks is refused only if it would make one, or if its two ends are linked already. A refused link changes nothing (`links.stet`, `plan.stet`).
+- **Delays.** The slip of a task, or of the finish, is the working days from its original last day to its present one, by the present calendar. It has causes just when that's above zero, and their days add up to it. That they're the right causes isn't proved (`delays.stet`).
+- **Working days.** Counting them never skips a working day, and never counts a day off (`calendar.stet`).
 
 The proofs stop in these places:
 
-- They cover calls that return. That the rules never panic or run for ever is only tested.
-- They're about the rules' functions. That the page calls them with the right task and days, and draws what they return, is only tested.
-- Undo, Redo and opening a project put a whole plan in place of another, so the claims about edits don't cover them.
-- They say which tasks control the finish and which are late, and not which arrows are marked or how the late tasks are listed.
-- They say that the causes add up, and not that each names the right change or has the right share.
+- **The page.** That it hands the rules the right task and days, and draws what they answer, is only tested. That includes which arrows are marked, and how the late tasks are listed.
+- **Other refusals.** The page may refuse a change that's called accepted above: if the project would run for over ten years, or if another tab has changed it.
+- **Whole plans.** Undo, Redo and opening a project put one plan in place of another, so what's proved of edits doesn't cover them. They can change a finished task's dates, or an actual start.
+- **Causes.** Adding up doesn't show that a line names the right change, or has the right share. A line such as "runs alongside other work" takes the saved days that no other line accounts for.
+- **Crashes.** That the rules never panic or run for ever is only tested.
 
 ## What's checked at run time
 
