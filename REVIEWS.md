@@ -46,3 +46,42 @@ These follow README.md, but could hurt or mislead.
 - Replacing the project and getting it back by Undo and from a file, a file cut short, a second tab, and full storage.
 - Names that look like formulas or markup, in the spreadsheet. Time zones at both ends of the day, and a phone's width.
 - 200 tasks, 396 links and 150 holidays over eight years. It opened in about 2 seconds, and no edit took more than 0.7.
+
+## 8 January 2027, a second review, of fcc6338
+
+The code hasn't changed since the review above, so its three bugs stand. This one looked elsewhere, and found two more, of which the first is a relative of bug 2. Neither loses saved work, or breaks a proved rule.
+
+Every case was seen on the built page, in Chromium, and starts from the same plan as above.
+
+### Bugs
+
+**4. Unticking a task is blamed on a link that hasn't changed.**
+
+- Input: with no status date, tick Build, which records 4 to 10 March. Type 5 as Design's working days. Make this plan the original. Then untick Build, and change nothing else. It moves to 8 to 12 March, and the finish is 2 days late.
+- Right answer: "“Build” was reopened" +2. README.md says that a task can start later "by being unticked after the original had it finished", that this "has a line that says so", and that the causes "name only what really changed". The link from Design is the same in both plans.
+- What it did: the only cause, for the finish and for both late tasks, was **"“Build” now waits for “Design”" +2**. Nothing mentions the untick.
+- With a status date of 5 March, tick Design as 1 to 3 March and Manual as 2 to 5 March, make that the original, and untick Manual. Its causes are "“Manual” now waits for “Design”" +2 and "“Manual” hasn't started" +2.
+- Bug 2 gives the same wrong line for a task that was under way in the original. This needs only a task that was finished there, sooner than its links allowed, so check a fix against both.
+
+**5. Turning a tablet throws away what's being typed.** This one is small.
+
+- Input: in a window of 1180 by 820, pick Build, and type 9 as its working days, without pressing Enter. Make the window 820 by 1180, as turning a tablet does.
+- Right answer: the field still has 9, or Build is 9 days long. README.md says that such a field "is saved when you press Enter, or leave it or the page". Going from 1280 to 900 pixels wide keeps the entry.
+- What it did: the field lost the focus and went back to **5**, with no message and nothing to undo. Build was still 5 days long after a reload.
+- A task's name, its start and the status date are lost in the same way. It happens in either direction, when the details panel moves between the side and the foot of the page. Going from 1280 to 853 pixels wide, as zooming to 150% would, does it too.
+
+### For the owner to decide
+
+- **Changing the kind of a fixed date replaces the date.** Give Ship "must finish by" 10 March, which is broken by 2 days. On the list of kinds, press Up and then Down, so that it reads "Must finish by" again. The date is now 12 March, and the summary says "1 of 1 kept", with no message.
+- **A phone on its side shows no bars.** At 844 by 390 with a status date, the chart is 40 pixels high, which is less than its ruler. Without one, part of the first bar shows. Dragging the divider to the foot makes room for two rows, until the page is reloaded. A window of 640 by 400 is no better.
+- **A saved project that can't be read is replaced without a question.** "New project" doesn't ask then. The warning and its download button go, and Undo doesn't bring them back. README.md does say to download the text first.
+
+### What was tried, and held
+
+- 400,000 random trials of one edit after saving an original, with the causes sorted by the kind of edit and an example of each read by hand. Then 1,200,000 trials of longer histories, with the lines checked against what differs between the two plans. That's how bug 4 was found.
+- About 2,800 random clicks, keys, drags and resizes on the page, with keys pressed in mid-drag. Nothing threw an error. In all 31 runs, undoing everything gave the first project, and redoing it all and reloading gave the last.
+- Double clicks on buttons that are replaced by another, Delete held down, Undo behind a question, and the browser's own date picker. Drags by touch, taps on a bar's end, and drags beside the chart's right edge when it isn't scrolled to its end.
+- Lengths such as "1.5", "1e1" and "5d", and names with a NUL, half an emoji or only invisible characters. Searching the table, slips below zero in the spreadsheet, and five other browser languages.
+- Files that are empty, doubled, in UTF-16 or begin with a byte order mark, that repeat a task's id or have very large ids, and the same file twice.
+- The date changing while storage is full and a change is unsaved. The change stayed on the page.
+- A chain of 200 tasks with every link changed, with half its tasks deleted, and in a shuffled order. The slowest opened in under 5 seconds, and an edit took about 2.
