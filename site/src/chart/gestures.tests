@@ -1,5 +1,5 @@
 import test_tabs { BrowserTab, css, wait }
-import ../page_helpers { bar_days, day_width, open_plan, part, store_plan }
+import ../page_helpers { bar_days, day_width, enter, open_plan, part, store_plan }
 import ../rules/helpers { build, design, manual, march, ship, small_plan }
 import ../rules/tasks { FixedDate }
 
@@ -144,6 +144,31 @@ test "a drag near the chart's edge scrolls it, and the bar keeps up" {
   wait(1s)
   tab.pointer_up()
   expect bar_days(tab, ship).0 > start
+}
+
+// Picks Ship in a window that it doesn't fit once this has been typed, and scrolls the chart until
+// it's some pixels short of its right end.
+fn open_scrolled(field: Str, typed: Str, short: Int) -> BrowserTab {
+  tab = open_plan(original: small_plan())
+  tab.resize(1280, 800)
+  tab.click("Ship")
+  enter(tab, field, typed)
+  tab.scroll_by(css("#chart"), 9999.0, 0.0)
+  if short > 0 { tab.scroll_by(css("#chart"), F64(-short), 0.0) }
+  tab
+}
+
+test "at the chart's right end, a drag of one day to the left takes off one day" {
+  set_time_limit(120s)
+  (field, typed, class, dates) = each(
+    ("Working days", "20", "end-grip", "Mar 11 – Apr 6"),
+    ("Start", "2027-04-22", "bar", "Apr 21 – Apr 22"),
+  )
+  tab = open_scrolled(field, typed, each(0, 10))
+  pull(tab, ship, class, -1)
+  wait(1s)
+  tab.pointer_up()
+  expect tab.name_of(css("#bar-4")) == "Ship: {dates}. Controls the finish."
 }
 
 test "pressing against a link again and again says why only once" {
