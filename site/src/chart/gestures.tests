@@ -1,5 +1,7 @@
+import random
 import test_tabs { BrowserTab, css, wait }
 import ../page_helpers { bar_days, day_width, enter, open_plan, part, store_plan }
+import ../rules/calendar { Calendar }
 import ../rules/helpers { build, design, manual, march, ship, small_plan }
 import ../rules/tasks { FixedDate }
 
@@ -169,6 +171,72 @@ test "at the chart's right end, a drag of one day to the left takes off one day"
   wait(1s)
   tab.pointer_up()
   expect tab.name_of(css("#bar-4")) == "Ship: {dates}. Controls the finish."
+}
+
+// Every day is worked, and Ship has room to go either way, so it should keep up with the pointer.
+test "however the chart is scrolled, a drag goes as far as the pointer and the wheel took it" {
+  set_time_limit(120s)
+  var rng = random.new(u64(each(0..12))), plan = small_plan()
+  plan.set_calendar(Calendar { week: [true; 7] })
+  tab = open_plan(plan)
+  tab.resize(1280, 800)
+  plan.shift(ship, 30)
+  plan.set_length(ship, 30)
+  store_plan(tab, plan)
+  tab.scroll_by(css("#chart"), 9999.0, 0.0)
+  tab.scroll_by(css("#chart"), F64(-1 - rng.below(3) * rng.below(20)), 0.0)
+  (first, last) = bar_days(tab, ship)
+  is_move = rng.chance(0.5)
+  (grip, chart) = (tab.bounding_box(css(part(ship, "end-grip"))), tab.bounding_box(css("#chart")))
+  (x, y) = (grip.x - chart.x + if is_move { -20.0 } else { 5.0 }, grip.y - chart.y + 10.0)
+  tab.point_at(css("#chart"), x, y)
+  tab.pointer_down()
+  var days = 0, wheeled = 0
+  for _ in 0..4 {
+    days = [-9, -3, -1, 1, 2][rng.below(5)]
+    if rng.chance(0.4) { wheeled += wheel(tab, [-2, 3][rng.below(2)] * day_width) }
+    tab.point_at(css("#chart"), x + F64(days * day_width), y)
+    wait(200ms)
+  }
+
+  tab.pointer_up()
+  crossed = days + (wheeled + day_width / 2).floor_div(day_width)
+  expect bar_days(tab, ship) == (if is_move { first + crossed } else { first }, last + crossed)
+}
+
+// Returns how far the chart went, which is less than was asked if it reached its end.
+fn wheel(tab: BrowserTab, pixels: Int) -> Int {
+  before = tab.bounding_box(css("#lanes")).x
+  tab.scroll_by(css("#chart"), F64(pixels), 0.0)
+  went = (before - tab.bounding_box(css("#lanes")).x).round().to_int() else panic("it's a number")
+  expect min(pixels, 0) <= went <= max(pixels, 0)
+  went
+}
+
+test "a bar that's held at the chart's edge, and then brought back, stays with the pointer" {
+  tab = open_scrolled("Working days", "20", 0)
+  pull(tab, ship, "end-grip", 4)
+  wait(1s)
+  chart = tab.bounding_box(css("#chart"))
+  tab.point_at(css("#chart"), chart.width - 200.0, 180.0)
+  scrolled = tab.bounding_box(css("#lanes")).x
+  tab.point_at(css("#chart"), chart.width - 400.0, 180.0)
+  wait(1s)
+  grip = tab.bounding_box(css(part(ship, "end-grip")))
+  expect tab.bounding_box(css("#lanes")).x == scrolled
+  expect (grip.x - (chart.x + chart.width - 400.0)).abs() < F64(3 * day_width)  // For a weekend.
+}
+
+test "an entry that's saved by pressing on a bar adds nothing to the drag" {
+  tab = open_scrolled("Working days", "20", 0)
+  tab.type("Working days", "15")
+  (grip, chart) = (tab.bounding_box(css(part(ship, "end-grip"))), tab.bounding_box(css("#chart")))
+  (x, y) = (grip.x - chart.x - 300.0, grip.y - chart.y + 10.0)
+  tab.point_at(css("#chart"), x, y)
+  tab.pointer_down()
+  tab.point_at(css("#chart"), x + F64(day_width), y)
+  tab.pointer_up()
+  expect tab.value("Working days") == "15" and tab.value("Start") == "2027-03-12"
 }
 
 test "pressing against a link again and again says why only once" {
