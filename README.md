@@ -45,6 +45,7 @@ If the saved project can't be read, even one that an earlier version saved, a wa
 Where the brief is silent, the page goes by these:
 
 - A task starts as soon as its links, its fixed start, the project's start and any status date allow. One that's dragged later is held there, until it's released or dragged back. Links can still push it on, and it keeps its hold if they then stop it from going back.
+- A drag goes just as far as the pointer does, wherever the chart is scrolled, and never changes a task by more days than the pointer has crossed. Holding it at the chart's edge scrolls. The chart gets no narrower until you let go.
 - Stretching a task that's pushed by its finish holds it where it was. Shortening a bar doesn't release it.
 - A fixed date is "must start on" or "must finish by". Links and drags can push a task past it, and the date is then reported broken. A new fixed start releases a task only if it was held later than that. A fixed start on a day off is broken too.
 - Slack stops short of breaking a fixed date, or of missing a broken one by more. So a task can have no slack and yet not control the finish.
@@ -151,7 +152,7 @@ The proofs stop in these places:
 - Which weekday a date is. On generated plans, the bars' dates are also compared with a slow scheduler's.
 - That putting a task back is one step for Undo, and what its messages say. On generated plans, it's also compared with relinking the task by hand. It can't change the original, which it's only given to read.
 - Which days a tick offers, which tasks "Should have started", which task a refusal names, and that older projects still open.
-- How a drag or a typed date becomes a move, where a stretched bar lands, and that a task which is dragged back is released.
+- How a drag or a typed date becomes a move, that a drag keeps up with the pointer in a chart that's scrolled, where a stretched bar lands, and that a task which is dragged back is released.
 - Which causes a delay has, and the days of each. On generated plans, every figure and the route are compared with a slow model's (`slow_causes.tests`), which allows any of the routes that tie. That model follows the rules above, so other tests go by the dates alone: one drag or one holiday is the whole cause, and ticking without a status date, a later holiday or an unrelated task changes no cause. A task that's under way, and that no link holds back, has the causes that it would if it were finished. "Longer", "shorter", "later", "sooner", "more" and "fewer" are checked against the two plans, and a task that "starts later than it had to" has to be able to start that much sooner, with a bar of as many working days, once it's released and unticked.
 - All that the page draws and does: bars, arrows, figures, dragging, forms, Undo, saving, asking before unsaved work is left, and files. Page tests read these back, and compare them with answers that were worked out by hand. `test/labels.py`, which `stet test --scripts` runs, checks that no line shows through a label, `test/foot_labels.py` that nothing covers those at the chart's foot, `test/crash.py` that the last changes outlast a killed browser, and `test/stay.py` that unsaved ones are still there if you're asked and stay.
 

@@ -2,11 +2,12 @@
 import ../editor
 import ../layout
 import ../rules/project { with_status_date }
+import ./gestures
 import ./scale { Scale }
 
 live work = editor.schedule.extent().joined((editor.original else editor.schedule).extent())
 live extent = with_status_date(@work, editor.project.plan)
 
 pub live scale = Scale.showing(@extent, layout.day_width)
-pub live width = @scale.width_until(@extent.end)
+pub live width = max(@scale.width_until(@extent.end), gestures.least_width)
 pub live days = @scale.days_in(max(@width, layout.window_width))

@@ -17,6 +17,7 @@ pub var held: Grip? = none
 pub var pointer = Spot { x: 0, y: 0 }
 pub var aimed_link: Link? = none  // The link that a drop would make.
 var pressed_x = 0
+var widest = 0  // The widest that the lanes have been drawn since the press.
 
 live drag = dragging.drag<Grip>(
   on.lift: lift(value),
@@ -24,6 +25,9 @@ live drag = dragging.drag<Grip>(
   on.drop: put_down(),
   on.cancel: let_go(),
 )
+
+// A chart that got narrower would scroll back by itself, which would count as more of the drag.
+pub live least_width = if @drag.is_pressed { @widest } else { 0 }
 
 task scroll_at_edges {
   run while @held is not none
@@ -51,6 +55,7 @@ pub fn press(grip: Grip, event: PointerEvent) {
   // A finger has to rest on a bar to lift it, so that it can still scroll the chart.
   if @drag.begin(grip, event.handle, on_handle: grip is not :bar(_, :move)) {
     @pressed_x = (spot_at(event.client_x, event.client_y) else return).x
+    @widest = page.rect("#lanes")?.width.floor().to_int() else return
   }
 }
 
@@ -66,6 +71,7 @@ fn lift(grip: Grip) {
 
 fn follow() {
   @pointer = spot_at(@drag.pointer.x, @drag.pointer.y) else return
+  if frame.width > @widest { @widest = frame.width }
   match @held else return {
     :bar(id, motion) => {
       days = frame.scale.days_across(@pointer.x - @pressed_x)

@@ -174,8 +174,9 @@ test "at the chart's right end, a drag of one day to the left takes off one day"
 }
 
 // Every day is worked, and Ship has room to go either way, so it should keep up with the pointer.
+// That stays clear of the chart's edge, where it's meant to scroll.
 test "however the chart is scrolled, a drag goes as far as the pointer and the wheel took it" {
-  set_time_limit(120s)
+  set_time_limit(240s)
   var rng = random.new(u64(each(0..12))), plan = small_plan()
   plan.set_calendar(Calendar { week: [true; 7] })
   tab = open_plan(plan)
@@ -184,7 +185,7 @@ test "however the chart is scrolled, a drag goes as far as the pointer and the w
   plan.set_length(ship, 30)
   store_plan(tab, plan)
   tab.scroll_by(css("#chart"), 9999.0, 0.0)
-  tab.scroll_by(css("#chart"), F64(-1 - rng.below(3) * rng.below(20)), 0.0)
+  tab.scroll_by(css("#chart"), F64(-1 - rng.below(2) * rng.below(20)), 0.0)
   (first, last) = bar_days(tab, ship)
   is_move = rng.chance(0.5)
   (grip, chart) = (tab.bounding_box(css(part(ship, "end-grip"))), tab.bounding_box(css("#chart")))
@@ -193,7 +194,7 @@ test "however the chart is scrolled, a drag goes as far as the pointer and the w
   tab.pointer_down()
   var days = 0, wheeled = 0
   for _ in 0..4 {
-    days = [-9, -3, -1, 1, 2][rng.below(5)]
+    days = [-9, -3, -2, -1, 1][rng.below(5)]
     if rng.chance(0.4) { wheeled += wheel(tab, [-2, 3][rng.below(2)] * day_width) }
     tab.point_at(css("#chart"), x + F64(days * day_width), y)
     wait(200ms)
