@@ -124,7 +124,7 @@ These hold for every plan. They're about the rules that the page calls, and the 
 - **Under way.** Such a task's bar begins on its actual start, and its length is all the working days that the bar covers. Its actual start changes only if you enter or clear its progress, tick it or delete it. Its fixed start affects no task's dates or slack (`schedule_proofs.stet`, `plan.stet`, `promises.stet`).
 - **The status date.** It's never before the actual start of a task that's under way, and it can't be cleared while there's such a task. Any other status date is accepted, and changes nothing else that you entered (`plan.stet`).
 - **Actual dates.** Progress and actual dates are accepted just when they keep the rules under "Progress", and are recorded as you gave them. A refusal changes nothing. A task that's ticked with actual dates is as long as the working days that they cover (`plan.stet`).
-- **Moving.** An unfinished task can be moved by any number of working days, unless it would start after 2099. It lands just that far away, or as early as it can go if that's later. If it stays where it was, nothing changes. How many days a drag asks for isn't proved (`promises.stet`).
+- **Moving.** An unfinished task can be moved by any number of working days, unless it would start after 2099. It lands just that far away, or as early as it can go if that's later. If it stays where it was, nothing changes. A drag across some days asks for no more working days than that, and never the other way. Counting the days that the pointer crossed is only tested (`promises.stet`, `nudges.stet`).
 - **Ticking.** Without a status date, any unfinished task in a plan of up to ten years can be ticked. That moves no task, and doesn't change how far any fixed date is missed (`promises.stet`).
 - **Finished tasks.** A finished task stays on its recorded dates until you untick or delete it. Its fixed date, kept or missed, affects no task's dates or slack, nor which tasks control the finish (`plan.stet`, `promises.stet`).
 - **Putting back.** The task gets the original's planned length, hold and fixed date, and just the original's links into it, less those from deleted tasks. Everything else in the plan stays, including the task's name, row, actual start and days left (`plan.stet`, `links.stet`).

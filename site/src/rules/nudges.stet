@@ -1,4 +1,5 @@
 // What dragging a bar, or pressing an arrow key on it, does to a plan.
+import ./calendar { skips_no_number }
 import ./links { TaskId }
 import ./plan { Plan, Refusal }
 import ./schedule { Row, Schedule }
@@ -10,9 +11,13 @@ pub data Nudge { id: TaskId, motion: Motion, working_days: Int }
 
 // The nudge for a bar, or for its finishing end, that has been dragged across some days.
 pub fn Nudge.dragged(schedule: Schedule, id: TaskId, motion: Motion, days: Int) -> Nudge? {
+  // It goes the pointer's way, and by no more days than that has crossed.
+  claim if result is some(nudge) { min(days, 0) <= nudge.working_days <= max(days, 0) }
+
   rest = try schedule.rows.get(id)?.rest
   from = if motion == :move { rest.start } else { rest.end }
   calendar = schedule.plan.calendar
+  proof skips_no_number(calendar, min(from, from + days), max(from, from + days))
   Nudge { id, motion, working_days: calendar.workday(from + days) - calendar.workday(from) }
 }
 
