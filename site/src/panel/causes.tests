@@ -294,6 +294,48 @@ test "a delay that leaves by an actual start owes nothing to the days left" {
     == ["“Design” got longer +11", "“Manual” started without waiting −10"]
 }
 
+test "a task that was finished ahead of its link, and is unticked, was reopened" {
+  var original = small_plan()
+  original.finish(build)
+  original.set_length(design, 5)
+  var plan = copy original
+  plan.reopen(build)
+  expect Schedule(plan).rows[build].span.start == march(8)
+  expect Schedule(plan).finish_day() == march(16)
+  expect lines(plan, original) == ["“Build” was reopened +2"]
+  plan.set_length(design, 6)
+  expect Schedule(plan).finish_day() == march(17)
+  expect lines(plan, original) == ["“Design” got longer +1", "“Build” was reopened +2"]
+}
+
+// As of 2 March, Build has started, and Design has a day left.
+fn with_build_ahead() -> Plan {
+  var plan = small_plan()
+  plan.set_status_date(march(2))
+  plan.set_progress(design, march(1), 1)
+  plan.set_progress(build, march(2), 4)
+  plan
+}
+
+test "an actual start that was ahead of its link is blamed for just the days that it's changed by" {
+  var plan = with_build_ahead()
+  expect Schedule(plan).finish_day() == march(11)
+  plan.set_status_date(march(10))
+  plan.finish_on(design, march(1), march(3))
+  plan.finish_on(manual, march(4), march(5))
+  plan.finish_on(build, march(3), march(10))
+  expect Schedule(plan).finish_day() == march(12)
+  expect lines(plan, with_build_ahead()) == ["The actual start of “Build” was changed +1"]
+}
+
+test "an actual start that was ahead of its link is blamed once it's cleared" {
+  var plan = with_build_ahead()
+  plan.clear_progress(build)
+  expect Schedule(plan).finish_day() == march(12)
+  expect lines(plan, with_build_ahead())
+    == ["The actual start of “Build” was cleared +2", "“Build” got shorter −1"]
+}
+
 test "each line says which way a change really went" (history: History) {
   (was, now) = history.plans()
   comparison = Comparison { now: Schedule(now), original: Schedule(was) }
