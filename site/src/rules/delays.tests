@@ -1,6 +1,6 @@
 import ./helpers {
-  FewDays, History, Step, all_delays, build, design, edited, link, manual, march, ship, small_plan,
-  without_status, working_days,
+  FewDays, History, Step, all_delays, build, design, edited, enough_seeds, link, manual, march,
+  reported_plans, ship, small_plan, without_status, working_days,
 }
 import ./plan { Plan, checked_day }
 import ./tasks { FixedDate }
@@ -320,7 +320,7 @@ test "causes add up, and name only what really changed" (history: History) {
           now.tasks[id].fixed is not none and now.tasks[id].fixed != was.tasks.get(id)?.fixed
         :not_started(id) =>
           not now.tasks[id].has_started() and cause.days > 0 and now.status_date is not none
-        :new_link(link) => not was.links.all.has(link) or was.tasks[link.to.id].has_started()
+        :new_link(link) => not was.links.all.any(it => it.has_same_ends(link))
         :lag(link) => not was.links.all.has(link)
         :deleted(ids) =>
           cause.days < 0 and ids.all(id => was.tasks.has(id) and not now.tasks.has(id))
@@ -361,6 +361,24 @@ test "one drag is the whole cause, and slack is what doesn't get through" (
   for delay in all_delays(compared(plan, original)) {
     expected = [(reason, Int(days)), (Reason.slack, delay.days - days)]
     expect listed(delay) == expected.filter(line => line.1 != 0)
+  }
+}
+
+test "an untick, or a later or cleared actual start, costs days only in that task's name" {
+  for seed in 0..enough_seeds {
+    (_, original) = reported_plans(u64(seed))
+    for id, task in original.tasks {
+      var steps: List<Step> = [:reopen(id), :clear_progress(id)]
+      if task.under_way is some(begun) {
+        steps.push(:progress(id, begun.start + 1 - march(0), begun.days_left))
+      }
+
+      own = [:reopened(id), :restarted(id), :length(id), :not_started(id), Reason.moved(id)]
+      for step in steps {
+        delay = compared(edited(original, [step]), original).delay(id) else continue
+        expect delay.causes.all(cause => cause.days < 0 or own.has(cause.reason))
+      }
+    }
   }
 }
 

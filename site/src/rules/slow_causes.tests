@@ -140,7 +140,7 @@ fn Model.pushed(self, end: End, planned: Point, pushing: Link?) -> List<Bill> {
   earlier = if not @is_new(id) and late <= 0 {
     @ahead(point, -late, :early(id))
   } else if pushing is some(link) {
-    @across(link, point)
+    @across(link, point, ahead: max(-@own_days(id), 0))
   } else {
     @from_project_start(id, point, late)
   }
@@ -148,16 +148,21 @@ fn Model.pushed(self, end: End, planned: Point, pushing: Link?) -> List<Bill> {
   joined(joined(earlier, [@own_lines(id)]), [@length_lines(id, Int(end.edge) - Int(entry.edge))])
 }
 
-fn Model.across(self, link: Link, follower: Point) -> List<Bill> {
+// `ahead` is the days by which the follower's bar didn't wait for the link.
+fn Model.across(self, link: Link, follower: Point, ahead: Int = 0) -> List<Bill> {
   leader = if @is_new(link.from.id) { follower } else { Point.end(link.from) }
   earlier = @behind(link.from, leader)
   room = distance(@plans.original, leader, follower)
   if @plans.original.plan.links.all.first_where(it => it.from == link.from and it.to == link.to)
       is some(was) {
-    reason: Reason = if room >= was.lag { :slack } else { :new_link(link) }
-    return earlier.map(
-      bill => bill.plus(:lag(link), link.lag - was.lag).plus(reason, was.lag - room)
-    )
+    return earlier.map(bill => {
+      waited = bill.plus(:lag(link), link.lag - was.lag).plus(:slack, min(was.lag - room, 0))
+      if room < was.lag {
+        @with_lost_lead(waited, link.to.id, was.lag - room, ahead)
+      } else {
+        waited
+      }
+    })
   }
 
   if link.lag > room {
@@ -165,6 +170,13 @@ fn Model.across(self, link: Link, follower: Point) -> List<Bill> {
   }
 
   joined(earlier, @skipping(leader, follower, room - link.lag))
+}
+
+// A task was `lead` days ahead of its link in the original. Any of those that it's still
+// ahead are no change, and the others went with its tick or its actual start.
+fn Model.with_lost_lead(self, take bill: Bill, id: TaskId, lead: Int, ahead: Int) -> Bill {
+  kept = min(lead, ahead)
+  @with_unmoved(bill, id, lead - kept).plus(:did_not_wait(id), kept)
 }
 
 fn Model.from_project_start(self, id: TaskId, planned: Point, late: Int) -> List<Bill> {
