@@ -97,6 +97,7 @@ The causes of a delay add up to it, and name only what really changed. They come
 - If it was under way in the original too, those days are compared with the days that it had left then, since its whole bar would blame a link that hadn't changed. If it's late because that actual start has been changed or cleared, a line may say so.
 - "Got longer" and "got shorter" say what happened to a task's length. One that's pushed by its finish starts later when it gets shorter, and its line says so.
 - A task can also start later by becoming a milestone, or by being unticked after the original had it finished. Each has a line that says so.
+- "Now waits for" is said only of a link that the original doesn't have, between those two ends. If the original had a task finished or under way ahead of a link that's still there, the days of that lead which it has lost read "was reopened", or say that its actual start was changed or cleared. The days by which it's still ahead, up to that lead, are no change, and have no line.
 - Days that the original left between a task and its links are slack, and so are those that it had to spare before the finish. They're counted first, even if the task that they ran beside has been deleted.
 - Days won back by deleting a task, or by removing or changing a link, have a line that names it. The list of late tasks shows these lines too, under what cost days.
 - Such a cut wins back at most the days by which its two sides have come closer. But where the trace leads into the same task that it did, deleted tasks can win back all that they took, and a link all that's left.
@@ -153,7 +154,7 @@ The proofs stop in these places:
 - That putting a task back is one step for Undo, and what its messages say. On generated plans, it's also compared with relinking the task by hand. It can't change the original, which it's only given to read.
 - Which days a tick offers, which tasks "Should have started", which task a refusal names, and that older projects still open.
 - How a drag or a typed date becomes a move, that a drag keeps up with the pointer in a chart that's scrolled, where a stretched bar lands, and that a task which is dragged back is released.
-- Which causes a delay has, and the days of each. On generated plans, every figure and the route are compared with a slow model's (`slow_causes.tests`), which allows any of the routes that tie. That model follows the rules above, so other tests go by the dates alone: one drag or one holiday is the whole cause, and ticking without a status date, a later holiday or an unrelated task changes no cause. A task that's under way, and that no link holds back, has the causes that it would if it were finished. "Longer", "shorter", "later", "sooner", "more" and "fewer" are checked against the two plans, and a task that "starts later than it had to" has to be able to start that much sooner, with a bar of as many working days, once it's released and unticked.
+- Which causes a delay has, and the days of each. On generated plans, every figure and the route are compared with a slow model's (`slow_causes.tests`), which allows any of the routes that tie. That model follows the rules above, so other tests go by the dates alone: one drag or one holiday is the whole cause, an untick or a new actual start costs days only in that task's name, and ticking without a status date, a later holiday or an unrelated task changes no cause. A task that's under way, and that no link holds back, has the causes that it would if it were finished. "Longer", "shorter", "later", "sooner", "more", "fewer" and "now waits for" are checked against the two plans, and a task that "starts later than it had to" has to be able to start that much sooner, with a bar of as many working days, once it's released and unticked.
 - All that the page draws and does: bars, arrows, figures, dragging, forms, Undo, saving, asking before unsaved work is left, and files. Page tests read these back, and compare them with answers that were worked out by hand. `test/labels.py`, which `stet test --scripts` runs, checks that no line shows through a label, `test/foot_labels.py` that nothing covers those at the chart's foot, `test/crash.py` that the last changes outlast a killed browser, and `test/stay.py` that unsaved ones are still there if you're asked and stay.
 
 ## The code

@@ -353,20 +353,27 @@ fn Comparison.cross(self, edit walk: Walk, link: Link) {
   claim balance(@original, walk) == balance(@original, old walk) and is_on_its_end(self, walk)
 
   follower = copy walk.planned
-  var growth = @step(edit walk, link.from)
-  kept = @original_link(link)
-  if kept is some(was) {
+  growth = @step(edit walk, link.from)
+  if @original_link(link) is some(was) {
+    // The link itself accounts for its wait. The rest is the play that it had.
+    play = link.lag - was.lag - growth
     walk.blame(:lag(link), link.lag - was.lag)
-    growth -= link.lag - was.lag
-  }
-
-  if growth > 0 {
+    if play < 0 { @lose_lead(edit walk, link.to.id, -play) } else { walk.blame(:slack, -play) }
+  } else if growth > 0 {
     walk.blame(:new_link(link), growth)
-  } else if kept is not none {
-    walk.blame(:slack, growth)
   } else {
     walk.credit(@shortcut(walk.routes, walk.planned, follower, -growth))
   }
+}
+
+// In the original, a task had started or finished `lead` days sooner than a link allowed. Any of
+// those days that it still hasn't waited for are no change.
+fn Comparison.lose_lead(self, edit walk: Walk, id: TaskId, lead: Int) {
+  claim has_blamed(old walk, walk, lead)
+
+  kept = min(lead, -(walk.causes.get(:did_not_wait(id)) else 0))
+  walk.blame(:did_not_wait(id), kept)
+  walk.blame(@unmoved_reason(id), lead - kept)
 }
 
 // One of the links that would put a task at `start`.

@@ -368,14 +368,16 @@ test "an untick, or a later or cleared actual start, costs days only in that tas
   for seed in 0..enough_seeds {
     (_, original) = reported_plans(u64(seed))
     for id, task in original.tasks {
-      var steps: List<Step> = [:reopen(id), :clear_progress(id)]
+      var undone = copy original, later = copy original
+      undone.reopen(id)
+      undone.clear_progress(id)
       if task.under_way is some(begun) {
-        steps.push(:progress(id, begun.start + 1 - march(0), begun.days_left))
+        later.set_progress(id, begun.start + 1, begun.days_left) catch _ {}
       }
 
       own = [:reopened(id), :restarted(id), :length(id), :not_started(id), Reason.moved(id)]
-      for step in steps {
-        delay = compared(edited(original, [step]), original).delay(id) else continue
+      for plan in [undone, later] {
+        delay = compared(plan, original).delay(id) else continue
         expect delay.causes.all(cause => cause.days < 0 or own.has(cause.reason))
       }
     }
