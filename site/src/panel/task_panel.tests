@@ -1,5 +1,5 @@
-import test_tabs { css }
-import ../page_helpers { bar_days, open_plan }
+import test_tabs { BrowserTab, css }
+import ../page_helpers { bar_days, enter, open_plan }
 import ../rules/helpers { manual, ship }
 
 with test_tabs
@@ -88,6 +88,35 @@ test "a moved task stays put as the arrow keys pass over a fixed start" {
   for _ in 0..2 { tab.press_in("Kind of fixed date", "down") }
   expect tab.value("Kind of fixed date") == "due_by" and bar_days(tab, manual) == (8, 9)
   expect tab.value("Fixed date") == "2027-03-09"
+}
+
+fn choose(tab: BrowserTab, kind: Str) { tab.type("Kind of fixed date", kind) }
+
+test "a deadline comes back after a look at another kind of fixed date, or at none" {
+  tab = open_plan()
+  tab.click("Ship")
+  choose(tab, "Must finish by")
+  enter(tab, "Fixed date", "2027-03-10")
+  if each(false, true) { choose(tab, "No fixed date") }
+  if each(false, true) {
+    choose(tab, "Must start on")
+    expect tab.value("Fixed date") == "2027-03-11"
+  }
+
+  choose(tab, "Must finish by")
+  expect tab.value("Fixed date") == "2027-03-10"
+  expect tab.texts(css("#fixed dd")) == ["1 of 1 broken", "“Ship” by 2 days"]
+}
+
+test "going back to a fixed start releases no hold" {
+  tab = open_plan()
+  tab.click("Ship")
+  choose(tab, "Must start on")
+  enter(tab, "Fixed date", "2027-03-15")
+  for _ in 0..2 { tab.press_in(css("#bar-4"), "right") }
+  for kind in ["Must finish by", "Must start on"] { choose(tab, kind) }
+  expect tab.value("Fixed date") == "2027-03-15" and tab.is_visible("Release it")
+  expect tab.texts(css(".verdict strong")) == ["Mar 17 – Mar 18 · 2 days past its date"]
 }
 
 test "a finished task can be renamed, but its dates are locked" {
