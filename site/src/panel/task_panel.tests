@@ -1,6 +1,8 @@
+import random
 import test_tabs { BrowserTab, css }
 import ../page_helpers { bar_days, enter, open_plan }
-import ../rules/helpers { manual, ship }
+import ../rules/helpers { edited, manual, march, ship, small_plan }
+import ../rules/days { date_of }
 
 with test_tabs
 
@@ -117,6 +119,43 @@ test "going back to a fixed start releases no hold" {
   for kind in ["Must finish by", "Must start on"] { choose(tab, kind) }
   expect tab.value("Fixed date") == "2027-03-15" and tab.is_visible("Release it")
   expect tab.texts(css(".verdict strong")) == ["Mar 17 – Mar 18 · 2 days past its date"]
+}
+
+const kinds: List<Text> = ["No fixed date", "Must start on", "Must finish by"]
+
+test "whatever is done while a task is picked, each kind of fixed date keeps the date that it had" {
+  set_time_limit(240s)
+  var rng = random.new(u64(each(0..6)))
+  var plan = edited(small_plan(), [:length(manual, rng.below(3)), :shift(manual, 5 + rng.below(5))])
+  if rng.chance(0.4) { plan = edited(plan, [:status(5), :progress(manual, 4, 2)]) }
+  tab = open_plan(plan)
+  tab.click("Manual")
+  var kind = kinds[0], dates = Map<Text, Text>()
+  for _ in 0..8 {
+    match rng.below(4) {
+      0 => tab.press_in(css("#bar-3"), "right")
+      1 if kind != kinds[0] => {
+        dates[kind] = "{date_of(march(1 + rng.below(19)))}"
+        enter(tab, "Fixed date", dates[kind])
+      }
+      2 => for target in ["Calendar", "Manual"] { tab.click(target) }
+      else => {}
+    }
+
+    (was, saved, held) = (copy kind, tab.stored(:unsent, "project"), tab.count(css(".held")))
+    kind = kinds.filter(it => it != was)[rng.below(2)]
+    choose(tab, kind)
+    expect tab.count(css(".held")) == held
+    if kind != kinds[0] {
+      expect tab.value("Fixed date") == dates.get_or_insert(kind, tab.value("Fixed date"))
+    }
+
+    if rng.chance(0.5) {
+      kind = was
+      choose(tab, kind)
+      expect tab.stored(:unsent, "project") == saved
+    }
+  }
 }
 
 test "a finished task can be renamed, but its dates are locked" {
