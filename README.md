@@ -47,7 +47,8 @@ Where the brief is silent, the page goes by these:
 - A task starts as soon as its links, its fixed start, the project's start and any status date allow. One that's dragged later is held there, until it's released or dragged back. Links can still push it on, and it keeps its hold if they then stop it from going back.
 - A drag goes just as far as the pointer does, wherever the chart is scrolled, and never changes a task by more days than the pointer has crossed. Holding it at the chart's edge scrolls. The chart gets no narrower until you let go.
 - Stretching a task that's pushed by its finish holds it where it was. Shortening a bar doesn't release it.
-- A fixed date is "must start on" or "must finish by". Links and drags can push a task past it, and the date is then reported broken. A new fixed start releases a task only if it was held later than that. A fixed start on a day off is broken too.
+- A fixed date is "must start on" or "must finish by". Links and drags can push a task past it, and the date is then reported broken. A fixed start that you enter releases a task only if it was held later than that. A fixed start on a day off is broken too.
+- A kind of fixed date that's new to a task begins where the task is. While the task stays picked, going back to a kind brings back the date that it last had, even by way of "No fixed date". Choosing a kind never releases a hold, so choosing another and going straight back leaves the plan as it was. The dates are forgotten once another task is picked, or the page is reloaded.
 - Slack stops short of breaking a fixed date, or of missing a broken one by more. So a task can have no slack and yet not control the finish.
 - Without a status date, ticking a task records the dates that it has then, and never changes how many fixed dates are broken, or by how much. Unticking it lets it move again. Today's date pushes nothing.
 - A finished task's fixed date still counts, and its flag stays on the chart, in red if it's broken. It's broken if the recorded first day is after "must start on", or the recorded last day is after "must finish by". It's missed by the present calendar's working days after the date, up to and including that recorded day, and by at least one. The status then reads "Finished, missed its date by 3 days".
@@ -130,7 +131,8 @@ These hold for every plan. They're about the rules that the page calls, and the 
 - **Finished tasks.** A finished task stays on its recorded dates until you untick or delete it. Its fixed date, kept or missed, affects no task's dates or slack, nor which tasks control the finish (`plan.stet`, `promises.stet`).
 - **Putting back.** The task gets the original's planned length, hold and fixed date, and just the original's links into it, less those from deleted tasks. Everything else in the plan stays, including the task's name, row, actual start and days left (`plan.stet`, `links.stet`).
 - **When a task can be put back.** There's something to put back just when the task is unfinished, is in the original, and differs in one of those ways. It's then refused only for a loop, or for being under way when the original has it as a milestone. A refusal changes nothing. The deleted tasks that it waited for are all found, and no others (`plan.stet`).
-- **Edits keep to themselves.** Editing a task's name, length, dates or progress changes nothing that you entered for another, nor the links, the calendar, the project's start or the status date. Deleting a task takes just it and its links, removing a link takes just that link, and reordering loses nothing. A new fixed date keeps a task's hold, unless the task hasn't started and must now start sooner than that (`plan.stet`).
+- **Edits keep to themselves.** Editing a task's name, length, dates or progress changes nothing that you entered for another, nor the links, the calendar, the project's start or the status date. Deleting a task takes just it and its links, removing a link takes just that link, and reordering loses nothing. A fixed date that you enter keeps a task's hold, unless the task hasn't started and must now start sooner than that (`plan.stet`).
+- **Kinds of fixed date.** Choosing a kind changes nothing that you entered but that task's fixed date. If the date that it had is noted, going straight back leaves the plan as it was. That the page notes it, and for how long, is only tested (`plan.stet`, `fixed_kinds.stet`).
 - **Loops.** A plan's links never have a loop. A link between two tasks is refused only if it would make one, or if its two ends are linked already. A refused link changes nothing (`links.stet`, `plan.stet`).
 - **Delays.** The slip of a task, or of the finish, is the working days from its original last day to its present one, by the present calendar. It has causes just when that's above zero, and their days add up to it. That they're the right causes isn't proved (`delays.stet`).
 - **Working days.** Counting them never skips a working day, and never counts a day off (`calendar.stet`).

@@ -6,12 +6,14 @@ import extra/undo
 import widgets/toasts
 import ./rules/days { Day }
 import ./rules/delays { Comparison }
+import ./rules/fixed_kinds { PastDates }
 import ./rules/links { Loop, TaskId }
 import ./rules/nudges { Nudge }
 import ./rules/plan { Plan, Refusal }
 import ./rules/project { Project, TooLong, longest_years, read_project }
 import ./rules/sample { sample_project }
 import ./rules/schedule { Row, Schedule }
+import ./rules/tasks { Promise }
 import ./wording
 
 // What the panel beside the chart is about.
@@ -27,6 +29,7 @@ pub var previewed: Nudge? = none  // A drag that's under way. It's shown, but no
 
 var history = undo.History<Project>.new(max_steps: 200)
 var selected_id: TaskId? = none
+var past_dates = PastDates {}  // The picked task's. They outlast its form, which comes and goes.
 
 // Earlier versions saved here, where a crash can undo a minute's work. It's now only read.
 live saved_before = storage.slot("project", sample_project(@today), from_text: read_project)
@@ -67,6 +70,12 @@ task follow_date {
     await sleep(1m)
     @today = current_day()
   }
+}
+
+task forget_past_dates {
+  restart on @selected?.id
+
+  @past_dates = PastDates {}
 }
 
 // A clock that's set far wrong still has to leave room for a project on either side of it.
@@ -117,6 +126,8 @@ fn save(changed: Project) -> ignorable Bool {
     return false
   }
 
+  @past_dates.note(@selected?.task.fixed)
+
   // A tab whose last save failed doesn't catch up. `set` would then erase the other tab's work,
   // where `change` goes on failing.
   @saved.change(it => it = copy changed)
@@ -152,6 +163,11 @@ pub fn nudge(made: Nudge) {
   if made.motion == :move and made.working_days < 0 and has_stayed {
     explain(wording.why_no_sooner(@saved_schedule, made.id))
   }
+}
+
+pub fn choose_fixed_kind(kind: Promise?) {
+  row = copy @selected else return
+  change(plan => plan.switch_fixed_date(row.id, @past_dates.fixed_date(kind, row.span)))
 }
 
 pub fn delete(id: TaskId) {

@@ -2,7 +2,6 @@
 import icons { Icon }
 import ../editor
 import ../rules/nudges { Nudge }
-import ../rules/plan { checked_day }
 import ../rules/schedule { Row }
 import ../rules/tasks { FixedDate, Promise }
 import ../wording { date_range, short_date, standing, status, working_days }
@@ -124,25 +123,12 @@ view Dates(row: Row) {
 }
 
 view FixedDateFields(row: Row) {
-  fn fix(promise: Promise, day: Int) {
-    editor.change(plan => plan.set_fixed_date(row.id, FixedDate { promise, day: checked_day(day) }))
-  }
-
-  // A new fixed date begins where the task is, so that choosing its kind breaks nothing.
-  fn choose(promise: Promise?) {
-    match promise {
-      some(:starts_on) => fix(:starts_on, row.span.first_day())
-      some(:due_by) => fix(:due_by, row.span.last_day())
-      none => editor.change(plan => plan.set_fixed_date(row.id, none))
-    }
-  }
-
   <div class="pair">
     <select
       aria-label="Kind of fixed date"
       disabled={row.task.is_finished()}
       value={row.task.fixed?.promise}
-      on.change={choose(value)}
+      on.change={editor.choose_fixed_kind(value)}
     >
       <option value="">"No fixed date"</option>
       for promise in Promise.all { <option value={promise.name}>{promise.label}</option> }
@@ -152,7 +138,10 @@ view FixedDateFields(row: Row) {
         aria-label="Fixed date"
         day={fixed.day}
         disabled={row.task.is_finished()}
-        on.pick={fix(fixed.promise, value)}
+        on.pick={editor.change(plan => plan.set_fixed_date(row.id, FixedDate {
+          ..fixed,
+          day: value,
+        }))}
       />
     }
   </div>

@@ -121,6 +121,27 @@ test "going back to a fixed start releases no hold" {
   expect tab.texts(css(".verdict strong")) == ["Mar 17 – Mar 18 · 2 days past its date"]
 }
 
+test "the dates are forgotten once another task is picked" {
+  tab = open_plan()
+  tab.click("Ship")
+  choose(tab, "Must finish by")
+  enter(tab, "Fixed date", "2027-03-10")
+  choose(tab, "No fixed date")
+  tab.click("Manual")
+  choose(tab, "Must finish by")
+  expect tab.value("Fixed date") == "2027-03-05"
+  tab.click("Ship")
+  choose(tab, "Must finish by")
+  expect tab.value("Fixed date") == "2027-03-12"
+}
+
+test "a deadline that went when its task was put back can be had again" {
+  tab = open_plan(edited(small_plan(), [:fix(ship, :due_by, 10)]), original: small_plan())
+  for target in ["Ship", "Put back as in the original"] { tab.click(target) }
+  choose(tab, "Must finish by")
+  expect tab.value("Fixed date") == "2027-03-10"
+}
+
 const kinds: List<Text> = ["No fixed date", "Must start on", "Must finish by"]
 
 test "whatever is done while a task is picked, each kind of fixed date keeps the date that it had" {

@@ -273,13 +273,22 @@ pub fn Plan.set_fixed_date(edit self, id: TaskId, fixed: FixedDate?) {
     @tasks[id] == Task { ..was, fixed, hold: if is_sooner { none } else { was.hold } }
   }
 
-  @check_unfinished(id)
-  @tasks[id].fixed = fixed
+  @switch_fixed_date(id, fixed)
 
   // Otherwise an earlier drag could keep the task from its new start.
   if fixed is some(FixedDate { promise: :starts_on, day }) and @tasks[id].hold is some(hold) {
     if hold > day and not @tasks[id].is_under_way() { @tasks[id].hold = none }
   }
+}
+
+// For a date that comes with a choice of kind. Nobody has asked for that day, so it releases no hold.
+pub fn Plan.switch_fixed_date(edit self, id: TaskId, fixed: FixedDate?) {
+  claim succeeds == is_open(old self, id)
+  claim if fails { identical(self, old self) } else { changes_only(old self, self, id) }
+  claim if succeeds { @tasks[id] == Task { ..(old @tasks)[id], fixed } }
+
+  @check_unfinished(id)
+  @tasks[id].fixed = fixed
 }
 
 // Moves a task by some working days, and holds it there. If it's moved as early as it can go, it's
