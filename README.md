@@ -9,14 +9,6 @@ It's written in Stet. Stet's pages are experimental, and this one has only been 
     stet test           # runs the tests, some of them in Chromium
     stet release        # writes the site to site/dist
 
-## Open questions
-
-The ticket on putting a task back left these open. The page goes by the answer that's given here.
-
-- **What if one of its old links would now make a loop?** The whole change is refused, and the page spells out the loop. The other way out would be to remove another task's link.
-- **Can a finished task be put back?** No, since it never moves. It has no button until it's unticked.
-- **Does a task that's under way get its old days left?** No. They're a report, like its actual start, and the plan can't tell a report from a stretch. It gets its planned length, which shows once its progress is cleared.
-
 ## Using it
 
 - **Add a task** under the list, with its length in working days. A length of 0 makes a milestone.
@@ -81,9 +73,9 @@ Progress is as of the end of the status date, which can be any date and never mo
 - The task gets the length, the hold and the fixed date that it has in the original, or none where it has none there. It waits for just the tasks that it waited for there, with the same ends and waits.
 - Its name, its row, the links out of it, the rest of the plan and the original all stay. It's scheduled as usual, so it may still not lie on its gray bar. It's one change, for saving and for Undo.
 - A link from a task that has since been deleted is left out, and a message names that task as the original does.
-- The button is shown for an unfinished task that's in the original, when any of those things differs. A link that would be left out doesn't count.
-- If a link would make a loop, nothing is put back, and the page spells out the loop.
-- Progress is never put back. A task that the original had finished or under way isn't ticked or started again. One that's under way now keeps its actual start and its days left, and a message says so. The hold that it gets holds its days left. If it's a milestone in the original, it's refused until its progress is cleared.
+- The button is shown for an unfinished task that's in the original, when any of those things differs. A link that would be left out doesn't count. A finished task never moves, so it has no button until it's unticked.
+- If a link would make a loop, nothing is put back, and the page spells out the loop. No other task's link is removed to make way.
+- Progress is never put back. A task that the original had finished or under way isn't ticked or started again. One that's under way now keeps its actual start and its days left, and a message says so. Those are a report, and the plan can't tell a report from a stretch. It gets its planned length, which shows once its progress is cleared. The hold that it gets holds its days left. If it's a milestone in the original, it's refused until its progress is cleared.
 
 ## How a delay is traced
 
