@@ -169,6 +169,35 @@ test "a task that's under way gets its links, and says that it keeps its progres
   expect not tab.is_visible(button)
 }
 
+test "the original's hold on a whole task doesn't pause it once it's under way" {
+  original = edited(small_plan(), [:shift(build, 9)])
+  plan = edited(original, [:status(5), :finish_on(design, 1, 3), :progress(build, 4, 3)])
+  expect original.tasks[build].hold == march(10)
+  tab = open_plan(plan, original)
+  tab.click("Build")
+  expect finish(tab)[0] == "Fri, Mar 12, 2027" and not tab.is_visible(button)
+  for _ in 0..2 { tab.press_in(css("#bar-2"), "right") }
+  expect finish(tab)[0] == "Tue, Mar 16, 2027" and tab.is_visible("Release it")
+  tab.click(button)
+  expect bar_days(tab, build) == (4, 10) and not tab.is_visible("Release it")
+  expect finish(tab)[0] == "Fri, Mar 12, 2027"
+}
+
+test "the original's hold on days left comes back only while there are days left" {
+  set_time_limit(120s)
+  begun = edited(small_plan(), [:status(5), :finish_on(design, 1, 3), :progress(build, 4, 2)])
+  original = edited(begun, [:shift(build, 10)])
+  tab = open_plan(plan: original, original: original)
+  for target in ["Build", "Release it", button] { tab.click(target) }
+  expect tab.value("Resumes") == "2027-03-15" and finish(tab)[0] == "Thu, Mar 18, 2027"
+  tab.click("Clear its progress")
+  expect bar_days(tab, build) == (8, 12) and not tab.is_visible(button)
+  tab.press_in(css("#bar-2"), "shift+right")
+  tab.click(button)
+  expect bar_days(tab, build) == (8, 12) and not tab.is_visible("Release it")
+  expect finish(tab)[0] == "Tue, Mar 16, 2027"
+}
+
 test "one that's under way can't go back to being a milestone" {
   original = edited(small_plan(), [:length(manual, 0)])
   tab = open_plan(edited(small_plan(), [:status(5), :progress(manual, 4, 2)]), original)
