@@ -558,13 +558,14 @@ pub fn Plan.can_put_back(self, id: TaskId, original: Plan) -> Bool {
   not task.is_finished() and (task != task.planned_as(planned) or not @waits_as_in(original, id))
 }
 
-// The task has the original's length, hold and fixed date, and just the original's links into it,
-// less any from a task that has been deleted.
+// The task has the original's length and fixed date, and just the original's links into it, less any
+// from a task that has been deleted. It has the original's hold if it's under way in both plans or in
+// neither, and otherwise none.
 spec fn is_as_in(original: Plan, plan: Plan, id: TaskId) -> Bool {
   was = original.tasks.get(id) else return false
   now = plan.tasks.get(id) else return false
   now.length == was.length
-    and now.hold == was.hold
+    and now.hold == (if (now.under_way is none) == (was.under_way is none) { was.hold } else { none })
     and now.fixed == was.fixed
     and every link: Link {
       link.to.id != id

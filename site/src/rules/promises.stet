@@ -1,7 +1,7 @@
 // The page's promises, stated of the very functions that it calls. Nothing runs these but the
 // prover and the tests. The promise about loops is in links.stet.
 import ./calendar { Calendar, is_day_of, number_of }
-import ./days { Span, latest_day }
+import ./days { Day, Span, latest_day }
 import ./links { TaskId }
 import ./network { Starts }
 import ./plan { Plan, changes_hold, changes_only, describes, is_held_at, span_is_unique }
@@ -159,6 +159,16 @@ pub fn move_is_accepted(plan: Plan, id: TaskId, days: Int) -> Bool {
   (soonest, landed) = (free.rows[id].rest.first_day(), after.rows[id].rest.first_day())
   proof later_day_has_higher_number(plan.calendar, wanted, soonest, landed)
   landed == max(wanted, soonest) and (landed != row.rest.first_day() or moved == plan)
+}
+
+// Reporting that a task has started, or clearing that, tries nothing out on it.
+pub fn progress_is_nothing_to_put_back(original: Plan, id: TaskId, start: Day, left: Int) -> Bool {
+  claim result
+
+  var started = copy original, cleared = copy original
+  started.set_progress(id, start, left) catch _ {}
+  cleared.clear_progress(id) catch _ {}
+  not started.can_put_back(id, original) and not cleared.can_put_back(id, original)
 }
 
 // The schedules before and after a bar is dragged to the right.
