@@ -71,11 +71,12 @@ Progress is as of the end of the status date, which can be any date and never mo
 ## Putting a task back
 
 - The task gets the length, the hold and the fixed date that it has in the original, or none where it has none there. It waits for just the tasks that it waited for there, with the same ends and waits.
+- The original's hold comes back only if the task is under way in both plans, or in neither. Otherwise it's put back with no hold, and the button goes by the same rule.
 - Its name, its row, the links out of it, the rest of the plan and the original all stay. It's scheduled as usual, so it may still not lie on its gray bar. It's one change, for saving and for Undo.
 - A link from a task that has since been deleted is left out, and a message names that task as the original does.
 - The button is shown for an unfinished task that's in the original, when any of those things differs. A link that would be left out doesn't count. A finished task never moves, so it has no button until it's unticked.
 - If a link would make a loop, nothing is put back, and the page spells out the loop. No other task's link is removed to make way.
-- Progress is never put back. A task that the original had finished or under way isn't ticked or started again. One that's under way now keeps its actual start and its days left, and a message says so. Those are a report, and the plan can't tell a report from a stretch. It gets its planned length, which shows once its progress is cleared. The hold that it gets holds its days left. If it's a milestone in the original, it's refused until its progress is cleared.
+- Progress is never put back. A task that the original had finished or under way isn't ticked or started again. One that's under way now keeps its actual start and its days left, and a message says so. Those are a report, and the plan can't tell a report from a stretch. It gets its planned length, which shows once its progress is cleared. If it's a milestone in the original, it's refused until its progress is cleared.
 
 ## How a delay is traced
 
@@ -121,8 +122,8 @@ These hold for every plan. They're about the rules that the page calls, and the 
 - **Moving.** An unfinished task can be moved by any number of working days, unless it would start after 2099. It lands just that far away, or as early as it can go if that's later. If it stays where it was, nothing changes. A drag across some days asks for no more working days than that, and never the other way. Counting the days that the pointer crossed is only tested (`promises.stet`, `nudges.stet`).
 - **Ticking.** Without a status date, any unfinished task in a plan of up to ten years can be ticked. That moves no task, and doesn't change how far any fixed date is missed (`promises.stet`).
 - **Finished tasks.** A finished task stays on its recorded dates until you untick or delete it. Its fixed date, kept or missed, affects no task's dates or slack, nor which tasks control the finish (`plan.stet`, `promises.stet`).
-- **Putting back.** The task gets the original's planned length, hold and fixed date, and just the original's links into it, less those from deleted tasks. Everything else in the plan stays, including the task's name, row, actual start and days left (`plan.stet`, `links.stet`).
-- **When a task can be put back.** There's something to put back just when the task is unfinished, is in the original, and differs in one of those ways. It's then refused only for a loop, or for being under way when the original has it as a milestone. A refusal changes nothing. The deleted tasks that it waited for are all found, and no others (`plan.stet`).
+- **Putting back.** The task gets the original's planned length and fixed date, and just the original's links into it, less those from deleted tasks. It gets the original's hold if it's under way in both plans or in neither, and otherwise none. Everything else in the plan stays, including the task's name, row, actual start and days left (`plan.stet`, `links.stet`).
+- **When a task can be put back.** There's something to put back just when the task is unfinished, is in the original, and differs in one of those ways. If the plan is still the original, marking a task as under way or clearing its progress gives it nothing to put back. Where there's something, it's refused only for a loop, or for being under way when the original has it as a milestone. A refusal changes nothing. The deleted tasks that it waited for are all found, and no others (`plan.stet`, `promises.stet`).
 - **Edits keep to themselves.** Editing a task's name, length, dates or progress changes nothing that you entered for another, nor the links, the calendar, the project's start or the status date. Deleting a task takes just it and its links, removing a link takes just that link, and reordering loses nothing. A fixed date that you enter keeps a task's hold, unless the task hasn't started and must now start sooner than that (`plan.stet`).
 - **Kinds of fixed date.** Choosing a kind changes nothing that you entered but that task's fixed date. If the date that it had is noted, going straight back leaves the plan as it was. That the page notes it, and for how long, is only tested (`plan.stet`, `fixed_kinds.stet`).
 - **Loops.** A plan's links never have a loop. A link between two tasks is refused only if it would make one, or if its two ends are linked already. A refused link changes nothing (`links.stet`, `plan.stet`).

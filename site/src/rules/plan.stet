@@ -519,7 +519,7 @@ pub fn Plan.unlink(edit self, link: Link) {
 }
 
 // Gives a task the length, the hold, the fixed date and the links into it that it has in the
-// original. Its progress is a record of what happened, so that stays.
+// original, as far as `is_as_in` says. Its progress is a record of what happened, so that stays.
 pub fn Plan.put_back(edit self, id: TaskId, original: Plan) {
   claim if fails { identical(self, old self) }
   claim if succeeds { is_open(old self, id) and is_as_in(original, self, id) }

@@ -51,12 +51,13 @@ test "a task that the original had finished isn't ticked again" {
   expect plan == small_plan()
 }
 
-test "a task that's under way keeps its progress, and the original's hold is on its days left" {
+test "a task that's under way keeps its progress, and gets no hold from before it started" {
   original = edited(small_plan(), [:shift(manual, 8)])
   var plan = edited(original, [:length(manual, 6), :status(2), :progress(manual, 1, 1)])
   plan.put_back(manual, original)
+  expect plan.tasks[manual].hold is none
   row = Schedule(plan).rows[manual]
-  expect (row.span.start, row.rest.start, row.span.last_day()) == (march(1), march(9), march(9))
+  expect (row.span.start, row.rest.start, row.span.last_day()) == (march(1), march(8), march(8))
   plan.clear_progress(manual)
   expect plan.tasks[manual].length == 2
 }
@@ -75,6 +76,7 @@ test "it matches putting the task back by hand, one link at a time" (history: Hi
     } else {
       var tasks = copy before.tasks
       tasks[id] = Task { ..was, name: task.name, finished: none, under_way: task.under_way }
+      if task.is_under_way() != was.is_under_way() { tasks[id].hold = none }
       expect plan.tasks.values() == tasks.values() and Set.of(plan.links.all) == links
       expect not plan.links.has_repeat() and not plan.can_put_back(id, original)
       expect before.can_put_back(id, original) == (plan != before)

@@ -62,9 +62,11 @@ pub fn Task.is_date_settled(self) -> Bool {
 
 pub fn Task.is_milestone(self) -> Bool { @length == 0 }
 
-// The same task, with what was planned for another in place of its own.
+// The same task, with what was planned for another in place of its own. A hold on days left isn't
+// one on a whole task, so neither stands in for the other.
 pub fn Task.planned_as(self, other: Task) -> Task {
-  Task { ..self, length: other.length, hold: other.hold, fixed: other.fixed }
+  hold = if @is_under_way() == other.is_under_way() { other.hold } else { none }
+  Task { ..self, length: other.length, hold, fixed: other.fixed }
 }
 
 // A task starts in the morning of its first day, but a milestone falls in the evening.
