@@ -1,6 +1,6 @@
 import test_tabs { BrowserTab, css }
-import ./page_helpers { bar_days, causes, day_at, open_plan, part, store_plan }
-import ./rules/helpers { build, design, link, manual, march, ship, small_plan }
+import ./page_helpers { bar_days, causes, day_at, enter, open_plan, part, store_plan }
+import ./rules/helpers { build, design, edited, link, manual, march, ship, small_plan }
 import ./rules/plan { Plan }
 
 with test_tabs
@@ -89,4 +89,41 @@ test "the question goes if another tab takes away its task or its status date" {
   expect tab.count(css("dialog")) == 0
   tab.press("n")
   expect tab.is_focused("New task")
+}
+
+// As of 5 March, Build has been under way for two days, and has three left.
+fn open_under_way() -> BrowserTab {
+  plan = edited(small_plan(), [:status(5), :finish_on(design, 1, 3), :progress(build, 4, 3)])
+  open_plan(plan, original: small_plan())
+}
+
+fn move_status_date(tab: BrowserTab, day: Str) {
+  tab.click("Calendar")
+  enter(tab, "Status date", day)
+  tab.click("Build")
+}
+
+fn offer_for_build(tab: BrowserTab) -> (Text, Text) {
+  tab.click("Build is finished")
+  days = (tab.value("Actual first day"), tab.value("Actual last day"))
+  tab.click("Cancel")
+  days
+}
+
+test "correcting an actual start leaves the last day that's offered" {
+  tab = open_under_way()
+  move_status_date(tab, "2027-03-12")
+  enter(tab, "Actual start", "2027-03-05")
+  expect offer_for_build(tab) == ("2027-03-05", "2027-03-10")
+}
+
+test "days left that are entered again count from then, even as the same number" {
+  is_entered = each(false, true)
+  tab = open_under_way()
+  move_status_date(tab, "2027-03-12")
+  if is_entered { enter(tab, "Days left", "3") }
+  tab.reload()
+  move_status_date(tab, "2027-03-19")
+  expect offer_for_build(tab)
+    == ("2027-03-04", if is_entered { "2027-03-17" } else { "2027-03-10" })
 }
