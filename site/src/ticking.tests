@@ -1,5 +1,8 @@
+import random
 import test_tabs { BrowserTab, css }
 import ./page_helpers { bar_days, causes, day_at, enter, open_plan, part, store_plan }
+import ./rules/calendar { Calendar }
+import ./rules/days { date_of }
 import ./rules/helpers { build, design, edited, link, manual, march, ship, small_plan }
 import ./rules/plan { Plan }
 
@@ -126,4 +129,39 @@ test "days left that are entered again count from then, even as the same number"
   move_status_date(tab, "2027-03-19")
   expect offer_for_build(tab)
     == ("2027-03-04", if is_entered { "2027-03-17" } else { "2027-03-10" })
+}
+
+fn in_march(day: Int) -> Text { "{date_of(march(day))}" }
+
+// Every day is worked, so the last day is that of the entry, plus the days that were entered.
+test "whatever else is done, a tick counts the days left from when they were last entered" {
+  set_time_limit(240s)
+  var rng = random.new(u64(each(0..6))), plan = small_plan()
+  plan.set_calendar(Calendar { week: [true; 7] })
+  plan = edited(plan, [:status(5), :finish_on(design, 1, 3), :progress(build, 4, 1)])
+  tab = open_plan(plan)
+  var today = 5, entered_on = 5, left = 1
+  for _ in 0..6 {
+    today += 5
+    move_status_date(tab, in_march(today))
+    expect offer_for_build(tab).1 == in_march(entered_on + left)
+    match rng.below(7) {
+      0 | 1 => enter(tab, "Actual start", in_march(1 + rng.below(5)))
+      2 => for field in ["Days left", "Task name"] { tab.focus(field) }
+      3 => enter(tab, "Days left", ["0", "", "two"][rng.below(3)])
+      4 => {
+        // This is no stretch at all, if there's just one day left.
+        tab.press_in(css("#bar-2"), "shift+left")
+        if left > 1 { (entered_on, left) = (today, left - 1) }
+      }
+      else => {
+        (entered_on, left) = (today, left + rng.below(2) * if left < 3 { 1 } else { -1 })
+        tab.type("Days left", "{left}")
+        if rng.chance(0.5) { tab.press("enter") } else { tab.focus("Task name") }
+      }
+    }
+  }
+
+  move_status_date(tab, in_march(today + 5))
+  expect offer_for_build(tab).1 == in_march(entered_on + left)
 }

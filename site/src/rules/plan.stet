@@ -40,6 +40,10 @@ pub type Plan {
   claim every method except [set_progress, clear_progress, finish_on, remove] {
     keeps_actual_starts(old @tasks, @tasks)
   }
+  // So do days left, and the status date that they count from.
+  claim every method except [set_progress, set_length, stretch, clear_progress, finish_on, remove] {
+    keeps_days_left(old @tasks, @tasks)
+  }
   // Finished tasks never move, whatever edits are added here later.
   claim every method except [reopen, remove] { keeps_finished(old @tasks, @tasks) }
 
@@ -59,6 +63,14 @@ spec fn can_be_under_way(task: Task, status_date: Day?) -> Bool {
 spec fn keeps_actual_starts(was: Map<TaskId, Task>, now: Map<TaskId, Task>) -> Bool {
   every id, task in was {
     now.has(id) and now[id].under_way?.start == task.under_way?.start
+  }
+}
+
+spec fn keeps_days_left(was: Map<TaskId, Task>, now: Map<TaskId, Task>) -> Bool {
+  every id, task in was {
+    now.has(id)
+      and now[id].under_way?.days_left == task.under_way?.days_left
+      and now[id].under_way?.as_of == task.under_way?.as_of
   }
 }
 
@@ -224,6 +236,7 @@ pub fn Plan.set_progress(edit self, id: TaskId, start: Day, days_left: Int) {
       and now.hold == (if was.under_way is none { none } else { was.hold })
       and now.under_way?.start == start
       and now.under_way?.days_left == days_left
+      and now.under_way?.as_of == @status_date
   }
 
   @check_unfinished(id)

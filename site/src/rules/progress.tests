@@ -1,4 +1,4 @@
-import ./helpers { History, build, design, march, ship, small_plan, without_status, working_days }
+import ./helpers { History, build, design, edited, march, ship, small_plan, without_status, working_days }
 import ./network { Network }
 import ./plan { Refusal, checked_day }
 import ./schedule { Schedule }
@@ -57,6 +57,16 @@ test "a task that's under way is offered its actual start, and the end that was 
   plan.set_status_date(march(12))
   expect likely_days(plan, none, design, march(12)) == (march(2), march(9))
   expect likely_days(plan, none, build, march(12)) == (march(10), march(12))
+}
+
+test "an actual start that's corrected leaves the last day, even if the original has the old one" {
+  var plan = edited(small_plan(), [:status(5), :finish_on(design, 1, 3), :progress(build, 4, 3)])
+  plan.set_status_date(march(each(5, 12)))
+  original = copy plan
+  last = likely_days(plan, original, build, march(19)).1
+  plan.set_status_date(march(19))
+  plan.set_progress(build, march(5), 3)
+  expect likely_days(plan, original, build, march(19)) == (march(5), last)
 }
 
 test "a task should have started just if it would be sooner, were the status date lifted from it" (
