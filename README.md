@@ -9,6 +9,10 @@ It's written in Stet. Stet's pages are experimental, and this one has only been 
     stet test           # runs the tests, some of them in Chromium
     stet release        # writes the site to site/dist
 
+## An open question
+
+**Should saving an original restart the count of a task's days left?** Say that 3 days left were entered on 5 March, and the plan is made the original as of 12 March, so that it shows them on 15 to 17 March. Counting from their entry would have a tick offer 10 March. The page offers 17 March, since a task that goes to plan is meant to take just one more click.
+
 ## Using it
 
 - **Add a task** under the list, with its length in working days. A length of 0 makes a milestone.
@@ -64,7 +68,9 @@ Progress is as of the end of the status date, which can be any date and never mo
 - Its "must start on" counts as a finished task's does. It's judged by the actual start, holds up nothing, and is named in the summary only after the dates that can still be acted on. The status then reads "1 day slack, missed its date by 1 day". Its "must finish by" is still an unfinished task's.
 - The status date can't be cleared, or put before the actual start of a task that's under way. The refusal names the first such task in the list. Finished tasks don't restrict it, and keep their dates even if those are after it.
 - **A tick** asks for the actual first and last days, or a milestone's one day, and releases any hold. The task's length becomes the working days that they cover, even if that's more than 365. Unticking leaves it not started, with that length, or with 365 days if it took longer.
-- A tick offers the days that the task would have if the status date were still the original's, which may have had none, but no day after the present one. For one that's under way, those are its actual start and the end of its days left, counted from the status date at which they were entered, or from the original's if that has them too.
+- A tick offers the days that the task would have if the status date were still the original's, which may have had none, but no day after the present one. For one that's under way, those are its actual start and the end of its days left.
+- Those days left count from the status date at which you last entered them, even as the same number. You enter them by typing them, by pressing Enter in their field, or by stretching the bar. If the original was saved after that, they count from its status date.
+- Correcting the actual start doesn't enter them, and nor does moving the status date. So a tick may offer a last day that's sooner than the bar's. If the days left still stand at a new status date, enter them again.
 - An actual date has to be a working day, no later than the status date, and a last day no sooner than the first. It may be sooner than links or the project's start allow. An actual start that has since become a day off can stay as it is.
 - **Progress,** in the table and the spreadsheet, reads "Finished", "4 days left", "Should have started" if only the status date keeps the task from being sooner, or else "Not started". The task list marks the middle two.
 
@@ -116,7 +122,7 @@ These hold for every plan. They're about the rules that the page calls, and the 
 - **The finish and the hatching.** The finish date is the last day of the bar that ends last. The hatching after a bar covers as many working days as its slack (`schedule.stet`).
 - **Fixed dates.** One is reported broken just when a bar, finished or not, starts after its fixed start or ends after it's due. It's missed by the working days that the bar is past it, and by at least one. The worst is the most missed of those that can still be acted on, or of the rest if there are none (`schedule.stet`, `schedule_proofs.stet`).
 - **Bars.** Work that's still to do begins and ends on working days, and covers as many as the task's length, or its days left. It begins as soon as its links, its hold, the project's start and the status date allow, and its fixed start too if it hasn't started. A link from an actual start counts from there (`schedule_proofs.stet`, `network.stet`, `tasks.stet`).
-- **Under way.** Such a task's bar begins on its actual start, and its length is all the working days that the bar covers. Its actual start changes only if you enter or clear its progress, tick it or delete it. Its fixed start affects no task's dates or slack (`schedule_proofs.stet`, `plan.stet`, `promises.stet`).
+- **Under way.** Such a task's bar begins on its actual start, and its length is all the working days that the bar covers. Its actual start changes only if you enter, correct or clear its progress, tick it or delete it. Entering its days left records the status date. The days and that date change only if you enter the days again, stretch it, clear its progress, tick it or delete it. Its fixed start affects no task's dates or slack (`schedule_proofs.stet`, `plan.stet`, `promises.stet`).
 - **The status date.** It's never before the actual start of a task that's under way, and it can't be cleared while there's such a task. Any other status date is accepted, and changes nothing else that you entered (`plan.stet`).
 - **Actual dates.** Progress and actual dates are accepted just when they keep the rules under "Progress", and are recorded as you gave them. A refusal changes nothing. A task that's ticked with actual dates is as long as the working days that they cover (`plan.stet`).
 - **Moving.** An unfinished task can be moved by any number of working days, unless it would start after 2099. It lands just that far away, or as early as it can go if that's later. If it stays where it was, nothing changes. A drag across some days asks for no more working days than that, and never the other way. Counting the days that the pointer crossed is only tested (`promises.stet`, `nudges.stet`).
@@ -147,7 +153,7 @@ The proofs stop in these places:
 
 - Which weekday a date is. On generated plans, the bars' dates are also compared with a slow scheduler's.
 - That putting a task back is one step for Undo, and what its messages say. On generated plans, it's also compared with relinking the task by hand. It can't change the original, which it's only given to read.
-- Which days a tick offers, which tasks "Should have started", which task a refusal names, and that older projects still open.
+- Which days a tick offers, what counts as entering days left on the page, which tasks "Should have started", which task a refusal names, and that older projects still open.
 - How a drag or a typed date becomes a move, that a drag keeps up with the pointer in a chart that's scrolled, where a stretched bar lands, and that a task which is dragged back is released.
 - Which causes a delay has, and the days of each. On generated plans, every figure and the route are compared with a slow model's (`slow_causes.tests`), which allows any of the routes that tie. That model follows the rules above, so other tests go by the dates alone: one drag or one holiday is the whole cause, an untick or a new actual start costs days only in that task's name, and ticking without a status date, a later holiday or an unrelated task changes no cause. A task that's under way, and that no link holds back, has the causes that it would if it were finished. "Longer", "shorter", "later", "sooner", "more", "fewer" and "now waits for" are checked against the two plans, and a task that "starts later than it had to" has to be able to start that much sooner, with a bar of as many working days, once it's released and unticked.
 - All that the page draws and does: bars, arrows, figures, dragging, forms, Undo, saving, asking before unsaved work is left, and files. Page tests read these back, and compare them with answers that were worked out by hand. `test/labels.py`, which `stet test --scripts` runs, checks that no line shows through a label, `test/foot_labels.py` that nothing covers those at the chart's foot, `test/crash.py` that the last changes outlast a killed browser, and `test/stay.py` that unsaved ones are still there if you're asked and stay.

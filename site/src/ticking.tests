@@ -165,3 +165,29 @@ test "whatever else is done, a tick counts the days left from when they were las
   move_status_date(tab, in_march(today + 5))
   expect offer_for_build(tab).1 == in_march(entered_on + left)
 }
+
+test "the same days left are entered by leaving the field or the page, as one step for Undo" {
+  tab = open_under_way()
+  move_status_date(tab, "2027-03-12")
+  tab.type("Days left", "3")
+  is_reloaded = each(false, true)
+  if is_reloaded { tab.reload() } else { tab.click("Manual") }
+  move_status_date(tab, "2027-03-19")
+  expect offer_for_build(tab).1 == "2027-03-17"
+  if is_reloaded { return }
+  for _ in 0..2 { tab.click("Undo") }
+  expect tab.texts(css("#status-date dd")) == ["Fri, Mar 12, 2027"]
+  expect offer_for_build(tab).1 == "2027-03-10"
+}
+
+test "an entry that's turned down doesn't enter the old days left again" {
+  set_time_limit(120s)
+  tab = open_under_way()
+  move_status_date(tab, "2027-03-12")
+  (typed, reason) = each(("two", "This isn't valid."), ("0", "Enter from 1 to 365"))
+  tab.type("Days left", typed)
+  if each(false, true) { tab.press("enter") }
+  tab.focus("Task name")
+  expect tab.value("Days left") == "3" and tab.has_text(css("body"), reason)
+  expect offer_for_build(tab).1 == "2027-03-10"
+}

@@ -84,6 +84,7 @@ pub fn refusal(reason: Refusal, plan: Plan) -> Text {
       start = plan.tasks[id].under_way?.start else panic("it's under way")
       "{quoted_name(plan, id)} has been under way since {full_date(start)}, so there has to be a status date, no sooner than that."
     }
+    :not_under_way => "That task's progress has been cleared."
     :not_in_original => "That task isn't in the original."
     :was_milestone(id) => "{quoted_name(plan, id)} is a milestone in the original, and a milestone can't be under way. Clear its progress first."
   }

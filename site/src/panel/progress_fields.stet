@@ -42,6 +42,18 @@ view FirstReport(id: TaskId) {
 }
 
 view Corrections(id: TaskId, begun: UnderWay) {
+  var is_typed = false
+
+  fn enter(days_left: Int) {
+    @is_typed = false
+    editor.change(plan => plan.set_progress(id, begun.start, days_left))
+  }
+
+  // The same number is a new report too, though the browser calls it no change.
+  fn confirm(text: Str) {
+    if text == "{begun.days_left}" { enter(begun.days_left) }
+  }
+
   fn clear() {
     if editor.change(plan => plan.clear_progress(id)) { Window.focus("actual-start") }
   }
@@ -51,16 +63,20 @@ view Corrections(id: TaskId, begun: UnderWay) {
       "Actual start"
       <DateField
         day={begun.start}
-        on.pick={editor.change(plan => plan.set_progress(id, value, begun.days_left))}
+        on.pick={editor.change(plan => plan.set_actual_start(id, value))}
       />
     </label>
-    <label>
+
+    // The label hears even text that isn't a number, which the field's own handlers don't.
+    <label on.input={@is_typed = true} on.change={@is_typed = false}>
       "Days left"
       <input
         id="days-left"
         inputmode="numeric"
         value={Int(begun.days_left)}
-        on.change={editor.change(plan => plan.set_progress(id, begun.start, value))}
+        on.change={enter(value)}
+        on.keydown.enter={confirm(value)}
+        on.blur={if @is_typed { confirm(value) }}
       />
     </label>
     <button on.click={clear()}>"Clear its progress"</button>

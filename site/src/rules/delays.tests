@@ -372,7 +372,7 @@ test "an untick, or a later or cleared actual start, costs days only in that tas
       undone.reopen(id)
       undone.clear_progress(id)
       if task.under_way is some(begun) {
-        later.set_progress(id, begun.start + 1, begun.days_left) catch _ {}
+        later.set_actual_start(id, begun.start + 1) catch _ {}
       }
 
       own = [:reopened(id), :restarted(id), :length(id), :not_started(id), Reason.moved(id)]

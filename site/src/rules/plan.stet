@@ -22,6 +22,7 @@ pub type Refusal =
   | is_milestone
   | days_left_out_of_range
   | is_under_way(TaskId)
+  | not_under_way
   | not_in_original
   | was_milestone(TaskId)
 
@@ -37,7 +38,7 @@ pub type Plan {
   claim every id, _ in @tasks { id < @next_id }
   claim every _, task in @tasks { can_be_under_way(task, @status_date) }
   // An actual start changes only by an edit that's about it.
-  claim every method except [set_progress, clear_progress, finish_on, remove] {
+  claim every method except [set_progress, set_actual_start, clear_progress, finish_on, remove] {
     keeps_actual_starts(old @tasks, @tasks)
   }
   // So do days left, and the status date that they count from.
@@ -222,7 +223,7 @@ spec fn is_resized(was: Task, now: Task, length: Length) -> Bool {
     and now.under_way?.days_left == length
 }
 
-// Records that a task is under way, or corrects that record.
+// Records that a task is under way, with these days left as of the status date.
 pub fn Plan.set_progress(edit self, id: TaskId, start: Day, days_left: Int) {
   claim succeeds
     == (is_open(old self, id)
@@ -249,12 +250,24 @@ pub fn Plan.set_progress(edit self, id: TaskId, start: Day, days_left: Int) {
     as_of,
   }
 
-  if @tasks[id].under_way is some(was) and was.start == start and was.days_left == days_left {
-    return
-  }
-
   if not @tasks[id].is_under_way() { @tasks[id].hold = none }
   @tasks[id].under_way = entry
+}
+
+// Corrects an actual start. That says nothing new of the days left.
+pub fn Plan.set_actual_start(edit self, id: TaskId, start: Day) {
+  claim succeeds
+    == ((old @tasks).get(id)?.under_way is not none and can_start_on(old self, id, start))
+  claim if fails { identical(self, old self) } else { changes_only(old self, self, id) }
+  claim if succeeds {
+    @tasks[id] == Task { ..(old @tasks)[id], under_way: @tasks[id].under_way }
+      and @tasks[id].under_way?.start == start
+  }
+
+  @check_unfinished(id)
+  begun = @tasks[id].under_way else fail Refusal.not_under_way
+  @check_actual_start(id, start)
+  @tasks[id].under_way = UnderWay { ..begun, start }
 }
 
 // A hold on its days left goes with them.
@@ -398,10 +411,14 @@ pub fn Plan.stretch(edit self, id: TaskId, length: Length) {
     changes_only(old self, self, id) and is_resized((old @tasks)[id], @tasks[id], length)
   }
 
+  // A drag that ends where it began doesn't enter the days left again.
+  claim if (old @tasks).get(id)?.days_to_do() == length { identical(self, old self) }
+
   // A milestone has no start of its own to keep, so it's as if its length had been typed.
   claim if succeeds and (old @tasks)[id].length == 0 { @tasks[id].hold == (old @tasks)[id].hold }
 
   @check_unfinished(id)
+  if length == @tasks[id].days_to_do() { return }
   if @tasks[id].is_milestone() { return @set_length(id, length) }
   start = @start_of(id)
   @set_length(id, length)

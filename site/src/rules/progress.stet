@@ -24,8 +24,10 @@ pub fn progress_of(schedule: Schedule, row: Row) -> Progress? {
 pub fn likely_days(plan: Plan, original: Plan?, id: TaskId, status_date: Int) -> (Int, Int) {
   var nodes = Map<TaskId, Node>()
   for other, task in plan.tasks {
-    is_news = task.is_under_way() and task.under_way != original?.tasks.get(other)?.under_way
-    as_of = if is_news { task.under_way?.as_of } else { original?.status_date }
+    (begun, saved) = (task.under_way, original?.tasks.get(other)?.under_way)
+    is_news =
+      task.is_under_way() and (begun?.days_left != saved?.days_left or begun?.as_of != saved?.as_of)
+    as_of = if is_news { begun?.as_of } else { original?.status_date }
     nodes[other] = task.node(plan.calendar, plan.start, as_of)
   }
 

@@ -1,4 +1,6 @@
-import ./helpers { History, build, design, edited, march, ship, small_plan, without_status, working_days }
+import ./helpers {
+  History, build, design, edited, march, ship, small_plan, without_status, working_days,
+}
 import ./network { Network }
 import ./plan { Refusal, checked_day }
 import ./schedule { Schedule }
@@ -65,7 +67,7 @@ test "an actual start that's corrected leaves the last day, even if the original
   original = copy plan
   last = likely_days(plan, original, build, march(19)).1
   plan.set_status_date(march(19))
-  plan.set_progress(build, march(5), 3)
+  plan.set_actual_start(build, march(5))
   expect likely_days(plan, original, build, march(19)) == (march(5), last)
 }
 

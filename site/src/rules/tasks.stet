@@ -29,8 +29,8 @@ pub data Worked {
   length: Overlong? = none,  // The working days that it took, if its task's length can't hold them.
 } where start <= end
 
-// A task that has started. `as_of` was the status date when this was entered. It moves nothing, and
-// only helps a tick to offer a likely last day.
+// A task that has started. `as_of` was the status date when its days left were last entered. It
+// moves nothing, and only helps a tick to offer a likely last day.
 pub data UnderWay { start: Day, days_left: DaysLeft, as_of: Day }
 
 pub data Task {
