@@ -123,6 +123,8 @@ view Dates(row: Row) {
 }
 
 view FixedDateFields(row: Row) {
+  fn fix(date: FixedDate) { editor.change(plan => plan.set_fixed_date(row.id, date)) }
+
   <div class="pair">
     <select
       aria-label="Kind of fixed date"
@@ -138,10 +140,7 @@ view FixedDateFields(row: Row) {
         aria-label="Fixed date"
         day={fixed.day}
         disabled={row.task.is_finished()}
-        on.pick={editor.change(plan => plan.set_fixed_date(row.id, FixedDate {
-          ..fixed,
-          day: value,
-        }))}
+        on.pick={fix(FixedDate { ..fixed, day: value })}
       />
     }
   </div>

@@ -41,7 +41,7 @@ pub type Plan {
   claim every method except [set_progress, set_actual_start, clear_progress, finish_on, remove] {
     keeps_actual_starts(old @tasks, @tasks)
   }
-  // So do days left, and the status date that they count from.
+  // It's the same for days left, and for the status date that they count from.
   claim every method except [set_progress, set_length, stretch, clear_progress, finish_on, remove] {
     keeps_days_left(old @tasks, @tasks)
   }
@@ -307,7 +307,7 @@ pub fn Plan.set_fixed_date(edit self, id: TaskId, fixed: FixedDate?) {
   }
 }
 
-// For a date that comes with a choice of kind. Nobody has asked for that day, so it releases no hold.
+// For a date that comes with a choice of kind. Nobody has typed that day, so it releases no hold.
 pub fn Plan.switch_fixed_date(edit self, id: TaskId, fixed: FixedDate?) {
   claim succeeds == is_open(old self, id)
   claim if fails { identical(self, old self) } else { changes_only(old self, self, id) }
@@ -411,8 +411,12 @@ pub fn Plan.stretch(edit self, id: TaskId, length: Length) {
     changes_only(old self, self, id) and is_resized((old @tasks)[id], @tasks[id], length)
   }
 
-  // A drag that ends where it began doesn't enter the days left again.
-  claim if (old @tasks).get(id)?.days_to_do() == length { identical(self, old self) }
+  // It enters the days left, unless it ends where it began.
+  claim if (old @tasks).get(id)?.days_to_do() == length {
+    identical(self, old self)
+  } else if succeeds and @tasks[id].under_way is some(begun) {
+    begun.as_of == @status_date
+  }
 
   // A milestone has no start of its own to keep, so it's as if its length had been typed.
   claim if succeeds and (old @tasks)[id].length == 0 { @tasks[id].hold == (old @tasks)[id].hold }
@@ -548,8 +552,8 @@ pub fn Plan.unlink(edit self, link: Link) {
   @links.remove(link)
 }
 
-// Gives a task the length, the hold, the fixed date and the links into it that it has in the
-// original, as far as `is_as_in` says. Its progress is a record of what happened, so that stays.
+// Gives a task the length, the fixed date and the links into it that it has in the original, and
+// its hold if that's on the same work. Its progress is a record of what happened, so that stays.
 pub fn Plan.put_back(edit self, id: TaskId, original: Plan) {
   claim if fails { identical(self, old self) }
   claim if succeeds { is_open(old self, id) and is_as_in(original, self, id) }
@@ -588,14 +592,15 @@ pub fn Plan.can_put_back(self, id: TaskId, original: Plan) -> Bool {
   not task.is_finished() and (task != task.planned_as(planned) or not @waits_as_in(original, id))
 }
 
-// The task has the original's length and fixed date, and just the original's links into it, less any
-// from a task that has been deleted. It has the original's hold if it's under way in both plans or in
-// neither, and otherwise none.
+// The task has the original's length and fixed date, and just the original's links into it, less
+// any from a task that has been deleted. It has the original's hold if it's under way in both plans
+// or in neither, and otherwise none.
 spec fn is_as_in(original: Plan, plan: Plan, id: TaskId) -> Bool {
   was = original.tasks.get(id) else return false
   now = plan.tasks.get(id) else return false
   now.length == was.length
-    and now.hold == (if (now.under_way is none) == (was.under_way is none) { was.hold } else { none })
+    and now.hold
+      == (if (now.under_way is none) == (was.under_way is none) { was.hold } else { none })
     and now.fixed == was.fixed
     and every link: Link {
       link.to.id != id
