@@ -9,10 +9,6 @@ It's written in Stet. Stet's pages are experimental, and this one has only been 
     stet test           # runs the tests, some of them in Chromium
     stet release        # writes the site to site/dist
 
-## An open question
-
-**Should saving an original restart the count of a task's days left?** Say that 3 days left were entered on 5 March, and the plan is made the original as of 12 March, so that it shows them on 15 to 17 March. Counting from their entry would have a tick offer 10 March. The page offers 17 March, since a task that goes to plan is meant to take just one more click.
-
 ## Using it
 
 - **Add a task** under the list, with its length in working days. A length of 0 makes a milestone.
@@ -24,7 +20,7 @@ It's written in Stet. Stet's pages are experimental, and this one has only been 
 - **Tick a task** when it's finished.
 - **Set a status date** under Calendar to report progress. A tick then asks for the actual dates, and a picked task takes an actual start and its days left.
 
-The browser keeps one project, and asks before replacing it. A field with no button is saved when you press Enter, or leave it or the page. You can save the project as a file, open one, or export a spreadsheet. Undo goes back up to 200 changes, until the page is reloaded or another tab changes the project. A tab that has missed such a change refuses its next one, and catches up.
+The browser keeps one project, and asks before replacing it, unless it can't be read. A field with no button is saved when you press Enter, or leave it or the page, but not if the details panel moves first. You can save the project as a file, open one, or export a spreadsheet. Undo goes back up to 200 changes, until the page is reloaded or another tab changes the project. A tab that has missed such a change refuses its next one, and catches up.
 
 If the browser can't save a change, as when its storage is full, the page keeps the change, and a warning points to "Save to a file". Until a later change is saved in the browser, the browser asks before the page is reloaded, closed or left, even if you've dismissed the warning or saved a file. That covers a field that's still being typed. Some browsers can't ask, as when a phone closes a tab in the background. If another tab saves meanwhile, this one keeps its own changes on the page, and can't save them in the browser any more, since that would erase the other's.
 
@@ -47,7 +43,7 @@ Where the brief is silent, the page goes by these:
 - A kind of fixed date that's new to a task begins where the task is. While the task stays picked, going back to a kind brings back the date that it last had, even by way of "No fixed date". Choosing a kind never releases a hold, so choosing another and going straight back leaves the plan as it was. The dates are forgotten once another task is picked, or the page is reloaded.
 - Slack stops short of breaking a fixed date, or of missing a broken one by more. So a task can have no slack and yet not control the finish.
 - Without a status date, ticking a task records the dates that it has then, and never changes how many fixed dates are broken, or by how much. Unticking it lets it move again. Today's date pushes nothing.
-- A finished task's fixed date still counts, and its flag stays on the chart, in red if it's broken. It's broken if the recorded first day is after "must start on", or the recorded last day is after "must finish by". It's missed by the present calendar's working days after the date, up to and including that recorded day, and by at least one. The status then reads "Finished, missed its date by 3 days".
+- A finished task's fixed date still counts, and it keeps its flag, in red if it's broken. It's broken if the recorded first day is after "must start on", or the recorded last day is after "must finish by". It's missed by the present calendar's working days after the date, up to and including that recorded day, and by at least one. The status then reads "Finished, missed its date by 3 days".
 - A finished task's missed date changes no task's dates or slack, nor which tasks control the finish.
 - The summary names the worst broken date that can still be acted on, or failing that the worst of those whose day has been recorded.
 - A loop is any route of links from a task back to itself, whichever ends they join.
@@ -95,7 +91,7 @@ The causes of a delay add up to it, and name only what really changed. They come
 - A task that's under way is traced like a finished one, by its whole bar, but it "started without waiting" and is never called done.
 - If a link puts its days left just where they are, though, the trace follows that link, even if the status date or a hold would put them there too, as it does for a task that hasn't started. They're compared with its original length: fewer are a "head start", and more are "got longer". A link to its finish passes the delay straight on, as for any task. A delay that leaves by its actual start has nothing to do with its days left.
 - If it was under way in the original too, those days are compared with the days that it had left then, since its whole bar would blame a link that hadn't changed. If it's late because that actual start has been changed or cleared, a line may say so.
-- "Got longer" and "got shorter" say what happened to a task's length. One that's pushed by its finish starts later when it gets shorter, and its line says so.
+- "Got longer" and "got shorter" say what happened to a task's length, which includes any pause in a task that's under way. One that's pushed by its finish starts later when it gets shorter, and its line says so.
 - A task can also start later by becoming a milestone, or by being unticked after the original had it finished. Each has a line that says so.
 - "Now waits for" is said only of a link that the original doesn't have, between those two ends. If the original had a task finished or under way ahead of a link that's still there, the days of that lead which it has lost read "was reopened", or say that its actual start was changed or cleared. The days by which it's still ahead, up to that lead, are no change, and have no line.
 - Days that the original left between a task and its links are slack, and so are those that it had to spare before the finish. They're counted first, even if the task that they ran beside has been deleted.
@@ -113,6 +109,14 @@ There are limits to what a comparison can tell:
 - A trace stops at a task that isn't late, so the deletions and links before that are credited with no more days than it's ahead. Any other days that it's ahead are its "head start".
 - Days off are counted at the original's dates. So a new holiday may be a cause even if it's before the project's new start, and that start is then charged with a day less.
 - A plan can't always show whether there was a drag, so no line says that a task was moved. A stretch or a change of calendar can lead to "starts later than it had to" too: a task that's pushed by its finish is held once it's stretched, and a day off before a finished task may become a working day.
+
+## Known limits
+
+- What's being typed is lost when the details panel moves between the side and the foot, as when a tablet is turned.
+- A phone on its side may have no room for the bars.
+- The flag of a fixed date far past the finish is off the chart.
+- Dragging a task that's under way reads "got longer", since the pause counts as its length.
+- "New project" doesn't ask while the saved project is unreadable, and the warning's download then goes.
 
 ## What's proved
 
