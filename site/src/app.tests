@@ -1,6 +1,6 @@
 import test_tabs { css, open_blank_tab }
-import ./page_helpers { enter, open_plan }
-import ./rules/helpers { build, design, link, march, small_plan }
+import ./page_helpers { enter, open_plan, slip }
+import ./rules/helpers { link, march, plan_under_way, small_plan }
 import ./rules/plan { Plan }
 
 with test_tabs
@@ -30,7 +30,7 @@ test "a drag pushes a plan of two hundred tasks" {
   tab.pointer_up()
 
   // Each day is 2 pixels wide, so that was twenty weeks, with nine holidays before the drop.
-  expect tab.texts(css("#slip .figure")) == ["91 working days late"]
+  expect slip(tab) == "91 working days late"
 }
 
 test "a status date pushes a plan of two hundred tasks, with fifty under way" {
@@ -41,7 +41,7 @@ test "a status date pushes a plan of two hundred tasks, with fifty under way" {
   tab = open_plan(plan, original: large_plan())
   tab.click("Calendar")
   enter(tab, "Status date", "2027-03-12")
-  expect tab.texts(css("#slip .figure")) == ["10 working days late"]
+  expect slip(tab) == "10 working days late"
   expect tab.texts(css(".mark")) == List.filled(50, "5 days left")
 }
 
@@ -69,11 +69,7 @@ test "clicking and typing at random never breaks the page" {
 
 test "nor does it break a page that has progress" {
   set_time_limit(120s)
-  var plan = small_plan()
-  plan.set_status_date(march(5))
-  plan.set_progress(design, march(1), 2)
-  plan.set_progress(build, march(4), 4)
-  tab = open_plan(plan, original: small_plan())
+  tab = open_plan(plan_under_way(), original: small_plan())
   tab.click(each("Build", "Manual is finished"))
   tab.run_random_steps(40)
 }

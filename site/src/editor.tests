@@ -1,6 +1,6 @@
 import json
 import test_tabs { BrowserTab, css, open_blank_tab, open_tab }
-import ./page_helpers { open_plan, store_plan }
+import ./page_helpers { enter, open_plan, store_plan }
 import ./rules/helpers { small_plan }
 import ./rules/project { Project }
 
@@ -64,8 +64,7 @@ test "nothing that saves can erase a change that this tab has missed" {
 test "the project is renamed, but not to nothing" {
   tab = open_plan()
   for name in ["Large", "  "] {
-    tab.type("Project name", name)
-    tab.press("enter")
+    enter(tab, "Project name", name)
     expect tab.value("Project name") == "Large"
   }
 }

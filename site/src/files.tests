@@ -1,6 +1,6 @@
 import json
 import test_tabs { BrowserTab, TabStorageArea, css, open_tab }
-import ./page_helpers { bar_days, open_plan }
+import ./page_helpers { bar_days, enter, open_plan }
 import ./rules/helpers { march, small_plan }
 import ./rules/plan { Plan }
 import ./rules/project { Project }
@@ -21,8 +21,7 @@ test "the untouched sample gives way to a new project, which starts today" {
   tab = open_tab("/")
   choose(tab, "New project")
   expect tab.count(css(".bar")) == 0 and tab.is_focused("New task")
-  tab.type("New task", "Think")
-  tab.press("enter")
+  enter(tab, "New task", "Think")
   expect bar_days(tab, 1) == (1, 3)
 }
 

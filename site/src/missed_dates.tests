@@ -1,6 +1,6 @@
 // A finished task's fixed date, in each place where the page shows it.
 import test_tabs { BrowserTab, css }
-import ./page_helpers { bar_days, day_at, enter, open_plan, part }
+import ./page_helpers { bar_days, day_at, enter, finish, open_plan, part }
 import ./rules/helpers { build, manual, march, ship, small_plan }
 import ./rules/tasks { FixedDate }
 
@@ -23,7 +23,7 @@ test "a task that finished late still breaks its date, and holds up nothing more
   expect bar_days(tab, build) == (4, 15) and day_at(tab, part(build, "flag.broken")) == 11
   expect tab.texts(css(part(manual, "note"))) == ["6 days slack"]
   expect tab.texts(css("#chain dd")) == ["1 of 2 open tasks", "First: “Ship”"]
-  expect tab.texts(css("#finish .figure")) == ["Wed, Mar 17, 2027"]
+  expect finish(tab) == "Wed, Mar 17, 2027"
 }
 
 test "its status says so on the chart, in its panel, in the table and in the spreadsheet" {

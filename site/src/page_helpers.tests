@@ -27,7 +27,21 @@ pub fn enter(tab: BrowserTab, field: Str, text: Str) {
   tab.press("enter")
 }
 
-// The lines of the finish's bill, each followed by its days.
+// The summary's finish date.
+pub fn finish(tab: BrowserTab) -> Text { figure(tab, "#finish") }
+
+// What the summary says of the finish against the original's.
+pub fn slip(tab: BrowserTab) -> Text { figure(tab, "#slip") }
+
+fn figure(tab: BrowserTab, selector: Str) -> Text {
+  [text] = tab.texts(css("{selector} .figure")) else panic("{selector} doesn't have one figure")
+  text
+}
+
+// The bill that's showing, for a task or for the finish. Each line is followed by its days.
+pub fn bill(tab: BrowserTab) -> List<Text> { tab.texts(css(".causes li > *")) }
+
+// Goes to the finish's bill, and reads all of it but the total.
 pub fn causes(tab: BrowserTab) -> List<Text> {
   tab.click("Delays")
   tab.texts(css("#finish-delay li:not(.total) > *"))

@@ -1,6 +1,6 @@
 // The button that puts the picked task back as it was in the original.
 import test_tabs { BrowserTab, css }
-import ./page_helpers { bar_days, causes, enter, open_plan, part, store_plan }
+import ./page_helpers { bar_days, causes, enter, finish, open_plan, part, slip, store_plan }
 import ./rules/helpers { build, design, edited, link, manual, march, ship, small_plan }
 import ./rules/plan { Plan }
 
@@ -24,8 +24,6 @@ fn with_button(tab: BrowserTab) -> List<Text> {
   })
 }
 
-fn finish(tab: BrowserTab) -> List<Text> { tab.texts(css("#finish .figure, #slip .figure")) }
-
 // The links into the picked task.
 fn leaders(tab: BrowserTab) -> List<Text> {
   tab.texts(css(".leader .link")).map(name => {
@@ -40,10 +38,12 @@ test "after a reload, one task is put back and another keeps its change, until U
   tab.click("Build")
   enter(tab, "Working days", "8")
   for _ in 0..2 { tab.press_in(css("#bar-3"), "right") }
-  expect finish(tab)[0] == "Wed, Mar 17, 2027"
+  expect finish(tab) == "Wed, Mar 17, 2027"
   tab.reload()
   put_back(tab, build)
-  expect bar_days(tab, build) == (4, 10) and finish(tab) == ["Fri, Mar 12, 2027", "On time"]
+  expect bar_days(tab, build) == (4, 10)
+    and finish(tab) == "Fri, Mar 12, 2027"
+    and slip(tab) == "On time"
   expect bar_days(tab, manual) == (8, 9) and tab.texts(css(".note")) == ["1 day slack"]
   expect with_button(tab) == ["Manual"] and tab.count(css(".toast")) == 0
   tab.click("Undo")
@@ -60,12 +60,12 @@ test "it keeps its name, loses its hold, and is still pushed by a late leader" {
   plan.shift(build, 3)
   plan.rename(build, "Make")
   tab = open_changed(plan)
-  expect finish(tab)[0] == "Tue, Mar 23, 2027"
+  expect finish(tab) == "Tue, Mar 23, 2027"
   tab.click("Make")
   expect tab.is_visible("Release it")
   tab.click(button)
   expect tab.value("Task name") == "Make" and not tab.is_visible("Release it")
-  expect bar_days(tab, build) == (8, 12) and finish(tab)[0] == "Tue, Mar 16, 2027"
+  expect bar_days(tab, build) == (8, 12) and finish(tab) == "Tue, Mar 16, 2027"
   expect tab.texts(css(".entry .slip"))[1] == "+2" and with_button(tab) == ["Design"]
   expect causes(tab) == ["“Design” got longer", "+2"]
 }
@@ -130,7 +130,7 @@ test "a removed link is its follower's to put back" {
   enter(tab, "Working days", "6")
   tab.click(button)
   expect bar_days(tab, build) == (4, 10) and bar_days(tab, ship) == (8, 9)
-  expect finish(tab) == ["Wed, Mar 10, 2027", "2 working days early"]
+  expect finish(tab) == "Wed, Mar 10, 2027" and slip(tab) == "2 working days early"
 }
 
 test "a new name or row is nothing to put back, and nor is anything without an original" {
@@ -175,12 +175,12 @@ test "the original's hold on a whole task doesn't pause it once it's under way" 
   expect original.tasks[build].hold == march(10)
   tab = open_plan(plan, original)
   tab.click("Build")
-  expect finish(tab)[0] == "Fri, Mar 12, 2027" and not tab.is_visible(button)
+  expect finish(tab) == "Fri, Mar 12, 2027" and not tab.is_visible(button)
   for _ in 0..2 { tab.press_in(css("#bar-2"), "right") }
-  expect finish(tab)[0] == "Tue, Mar 16, 2027" and tab.is_visible("Release it")
+  expect finish(tab) == "Tue, Mar 16, 2027" and tab.is_visible("Release it")
   tab.click(button)
   expect bar_days(tab, build) == (4, 10) and not tab.is_visible("Release it")
-  expect finish(tab)[0] == "Fri, Mar 12, 2027"
+  expect finish(tab) == "Fri, Mar 12, 2027"
 }
 
 test "the original's hold on days left comes back only while there are days left" {
@@ -189,13 +189,13 @@ test "the original's hold on days left comes back only while there are days left
   original = edited(begun, [:shift(build, 10)])
   tab = open_plan(plan: original, original: original)
   for target in ["Build", "Release it", button] { tab.click(target) }
-  expect tab.value("Resumes") == "2027-03-15" and finish(tab)[0] == "Thu, Mar 18, 2027"
+  expect tab.value("Resumes") == "2027-03-15" and finish(tab) == "Thu, Mar 18, 2027"
   tab.click("Clear its progress")
   expect bar_days(tab, build) == (8, 12) and not tab.is_visible(button)
   tab.press_in(css("#bar-2"), "shift+right")
   tab.click(button)
   expect bar_days(tab, build) == (8, 12) and not tab.is_visible("Release it")
-  expect finish(tab)[0] == "Tue, Mar 16, 2027"
+  expect finish(tab) == "Tue, Mar 16, 2027"
 }
 
 test "one that's under way can't go back to being a milestone" {

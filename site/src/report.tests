@@ -1,5 +1,5 @@
 import test_tabs { BrowserTab, css }
-import ./page_helpers { open_plan }
+import ./page_helpers { enter, open_plan }
 import ./rules/helpers { build, design, manual, march, small_plan }
 
 with test_tabs
@@ -16,8 +16,7 @@ test "the table has each task's figures, and sorts by date" {
   tab.click("Table")
   tab.click(css("th button", text: "Finish"))
   expect tab.texts(css("td button")) == ["Design", "Manual", "Build", "Ship"]
-  tab.type("Search the tasks", "manual")
-  tab.press("enter")
+  enter(tab, "Search the tasks", "manual")
   expect tab.texts(css("tr:has(.standing) td"))
     == ["Manual", "Thu, Mar 4, 2027", "Fri, Mar 5, 2027", "2", "4", "0", "4 days slack"]
 }

@@ -1,6 +1,6 @@
 // Setting the status date, and where the page shows it.
 import test_tabs { BrowserTab, css, wait }
-import ./page_helpers { bar_days, causes, day_at, days_under, enter, open_plan, part }
+import ./page_helpers { bar_days, causes, day_at, days_under, enter, finish, open_plan, part, slip }
 import ./rules/helpers { design, march, small_plan }
 
 with test_tabs
@@ -15,14 +15,13 @@ test "a status date pushes the work that hasn't started, until it's cleared" {
   tab = open_calendar()
   enter(tab, "Status date", "2027-03-05")
   expect bar_days(tab, design) == (8, 10) and days_under(tab, part(design, "original")) == (1, 3)
-  expect tab.texts(css("#finish .figure, #slip .figure"))
-    == ["Fri, Mar 19, 2027", "5 working days late"]
+  expect finish(tab) == "Fri, Mar 19, 2027" and slip(tab) == "5 working days late"
   expect tab.texts(css("#status-date dd")) == ["Fri, Mar 5, 2027"]
   expect day_at(tab, ".line.status-date") == 6
   expect causes(tab) == ["“Design” hasn't started", "+5"]
 
   for target in ["Fri, Mar 5, 2027", "Clear the status date"] { tab.click(target) }
-  expect tab.texts(css("#slip .figure")) == ["On time"] and tab.value("Status date") == ""
+  expect slip(tab) == "On time" and tab.value("Status date") == ""
   expect tab.count(css("#status-date, .line.status-date")) == 0
 }
 

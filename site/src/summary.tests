@@ -1,5 +1,5 @@
 import test_tabs { css }
-import ./page_helpers { open_plan }
+import ./page_helpers { open_plan, slip }
 import ./rules/helpers { design, manual, march, ship, small_plan }
 import ./rules/plan { Plan }
 import ./rules/tasks { FixedDate }
@@ -35,7 +35,7 @@ test "an early finish is called early, and the worst of the broken dates is name
   }
 
   tab = open_plan(plan, original: small_plan())
-  expect tab.texts(css("#slip .figure")) == ["1 working day early"]
+  expect slip(tab) == "1 working day early"
   expect tab.texts(css("#fixed dd")) == ["3 of 3 broken", "“Manual” by 3 days"]
 }
 
@@ -47,7 +47,7 @@ test "a long slip is shown whole, and so are the figures beside it" {
   plan.shift(design, days)
   tab = open_plan(plan, original: small_plan())
   tab.resize(width, 800)
-  expect tab.texts(css("#slip .figure")) == ["{days.with_commas()} working days late"]
+  expect slip(tab) == "{days.with_commas()} working days late"
   for figure in ["finish", "slip", "chain", "fixed"] {
     expect not tab.overflows_horizontally(css("#{figure} .figure"))
   }

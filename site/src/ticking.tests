@@ -1,6 +1,6 @@
 import random
 import test_tabs { BrowserTab, css }
-import ./page_helpers { bar_days, causes, day_at, enter, open_plan, part, store_plan }
+import ./page_helpers { bar_days, causes, day_at, enter, finish, open_plan, part, slip, store_plan }
 import ./rules/calendar { Calendar }
 import ./rules/days { date_of }
 import ./rules/helpers { build, design, edited, link, manual, march, ship, small_plan }
@@ -23,7 +23,7 @@ test "a tick offers the planned days, and takes the actual ones" {
   tab.click("Mark as finished")
   expect tab.is_checked("Design is finished") and tab.count(css("dialog")) == 0
   expect bar_days(tab, design) == (1, 4) and bar_days(tab, build) == (8, 12)
-  expect tab.texts(css("#finish .figure")) == ["Tue, Mar 16, 2027"]
+  expect finish(tab) == "Tue, Mar 16, 2027"
   expect causes(tab) == ["“Design” got longer", "+1", "“Build” hasn't started", "+1"]
   tab.click("Design")
   expect tab.value("Working days") == "4"
@@ -76,7 +76,7 @@ test "work that went to plan takes one more click each, and a milestone has one 
   tab.click("Handover is finished")
   expect tab.value("Actual day") == "2027-03-12" and tab.count(css("dialog input")) == 1
   tab.click("Mark as finished")
-  expect tab.texts(css("#slip .figure")) == ["On time"]
+  expect slip(tab) == "On time"
 }
 
 test "the question goes if another tab takes away its task or its status date" {

@@ -1,6 +1,8 @@
 // Reporting that a task is under way, and what the page then shows.
 import test_tabs { BrowserTab, css, open_tab, wait }
-import ./page_helpers { bar_days, causes, day_width, days_under, enter, open_plan, part, x_of }
+import ./page_helpers {
+  bar_days, causes, day_width, days_under, enter, finish, open_plan, part, slip, x_of,
+}
 import ./rules/helpers { build, design, link, manual, march, small_plan }
 import ./rules/plan { Plan }
 import ./rules/tasks { FixedDate }
@@ -27,8 +29,6 @@ fn start(tab: BrowserTab, name: Str, day: Str, days_left: Int) {
   tab.type("Days left", "{days_left}")
   tab.click("Mark as under way")
 }
-
-fn finish(tab: BrowserTab) -> Text { tab.texts(css("#finish .figure"))[0] }
 
 // A part of a bar is placed from the bar's start. This gives its first and last days of March.
 fn part_days(tab: BrowserTab, id: Int, class: Str) -> (Int, Int) {
@@ -109,7 +109,7 @@ test "its fixed start is judged by its actual start, and leaves its slack alone"
     "It can slip 1 working day harmlessly, and end as late as Mar 9.",
   ]
   expect finish(tab) == "Thu, Mar 11, 2027"
-  expect tab.texts(css("#slip .figure")) == ["1 working day early"]
+  expect slip(tab) == "1 working day early"
   enter(tab, "Actual start", "2027-03-03")
   expect tab.texts(css("#fixed .figure")) == ["1 of 1 kept"]
 }

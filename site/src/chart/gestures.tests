@@ -1,6 +1,6 @@
 import random
 import test_tabs { BrowserTab, css, wait }
-import ../page_helpers { bar_days, day_width, enter, open_plan, part, store_plan }
+import ../page_helpers { bar_days, day_width, enter, finish, open_plan, part, store_plan }
 import ../rules/calendar { Calendar }
 import ../rules/helpers { build, design, manual, march, ship, small_plan }
 import ../rules/tasks { FixedDate }
@@ -20,8 +20,6 @@ fn drag_by(tab: BrowserTab, id: Int, class: Str, days: Int) {
   pull(tab, id, class, days)
   tab.pointer_up()
 }
-
-fn finish(tab: BrowserTab) -> Text { tab.texts(css("#finish .figure"))[0] }
 
 test "a bar that's dragged by its slack leaves the finish alone, and one more day moves it" {
   tab = open_plan()

@@ -1,8 +1,8 @@
 import ../rules/calendar { Calendar }
 import ../rules/delays { Comparison }
 import ../rules/helpers {
-  History, all_delays, build, design, enough_seeds, link, manual, march, ship, small_plan,
-  reported_plans, tangled_plans,
+  History, all_delays, build, design, enough_seeds, link, manual, march, plan_under_way,
+  reported_plans, ship, small_plan, tangled_plans,
 }
 import ../rules/links { End, TaskId }
 import ../rules/network { Network }
@@ -258,10 +258,7 @@ test "a task that's under way is traced by its whole bar, and is never called do
 }
 
 test "days left that a link holds back are compared with the original length" {
-  var plan = small_plan()
-  plan.set_status_date(march(5))
-  plan.set_progress(design, march(1), 2)
-  plan.set_progress(build, march(4), 4)
+  var plan = plan_under_way()
   expect lines(plan) == ["“Design” got longer +4", "“Build” had a head start −1"]
   plan.set_length(build, 7)
   expect lines(plan) == ["“Design” got longer +4", "“Build” got longer +2"]
@@ -270,10 +267,7 @@ test "days left that a link holds back are compared with the original length" {
 }
 
 test "in an original that was under way, they're compared with the days that it had left" {
-  var original = small_plan()
-  original.set_status_date(march(5))
-  original.set_progress(design, march(1), 2)
-  original.set_progress(build, march(4), 4)
+  original = plan_under_way()
   var plan = copy original
   expect lines(plan, original) == []
   plan.set_length(design, 3)

@@ -1,5 +1,5 @@
 import test_tabs { css, open_tab }
-import ../page_helpers { days_under, open_plan, part }
+import ../page_helpers { bill, causes, days_under, finish, open_plan, part, slip }
 import ../rules/helpers { build, design, link, manual, march, ship, small_plan }
 
 with test_tabs
@@ -11,13 +11,12 @@ test "once an original is saved, a delay is traced to its cause" {
   tab.press_in(css("#bar-3"), "right")
   expect tab.is_visible("The finish hasn't slipped") and tab.is_visible("1 late task")
   for _ in 0..4 { tab.press("shift+right") }
-  expect tab.texts(css(".causes span")) == [
-    "“Manual” starts later than it had to",
-    "“Manual” got longer",
-    "Slack took up some of it",
-    "Working days late",
+  expect bill(tab) == [
+    "“Manual” starts later than it had to", "+1",
+    "“Manual” got longer", "+4",
+    "Slack took up some of it", "−3",
+    "Working days late", "2",
   ]
-  expect tab.texts(css(".causes b")) == ["+1", "+4", "−3", "2"]
   expect tab.texts(css(".route button")) == ["Manual", "Ship"]
   expect tab.texts(css("#late-tasks :is(b, button)")) == ["+5", "Manual", "+2", "Ship"]
   expect tab.texts(css("#late-tasks li:last-child .reason"))
@@ -31,7 +30,7 @@ test "changes to the start, the calendar and the links are put in words" {
   plan.link(link(manual, build))
   plan.set_length(ship, 1)
   tab = open_plan(plan, original: small_plan())
-  expect tab.texts(css(".causes :is(span, b)")) == [
+  expect bill(tab) == [
     "There are more days off", "+1",
     "The project starts later", "+1",
     "“Build” now waits for “Manual”", "+2",
@@ -46,8 +45,7 @@ test "a late task has its own causes, which needn't be those of the finish" {
   plan.set_length(build, 9)
   tab = open_plan(plan, original: small_plan())
   tab.click(css("#bar-3"))
-  expect tab.texts(css(".causes :is(span, b)"))
-    == ["“Design” got longer", "+1", "Working days late", "1"]
+  expect bill(tab) == ["“Design” got longer", "+1", "Working days late", "1"]
 }
 
 test "a small drag in the sample adds its own line, wherever causes are shown" {
@@ -58,12 +56,12 @@ test "a small drag in the sample adds its own line, wherever causes are shown" {
     "“Plumbing and wiring” got longer",
     "“Furnish the shop” starts later than it had to",
   )
-  bill: List<Text> = [drawings, "+2", plumbing, "+1", furnish, "+1", "Working days late", "4"]
-  expect tab.texts(css("#finish-delay .causes :is(span, b)")) == bill
+  lines: List<Text> = [drawings, "+2", plumbing, "+1", furnish, "+1", "Working days late", "4"]
+  expect tab.is_visible("Why the finish is late") and bill(tab) == lines
   expect tab.texts(css(".route button")).first() == "Draw the floor plan"
   expect tab.texts(css("#late-tasks li:last-child .reason")) == [drawings, plumbing, furnish]
   tab.click(css("#bar-12"))
-  expect tab.is_visible("Why it's late") and tab.texts(css(".causes :is(span, b)")) == bill
+  expect tab.is_visible("Why it's late") and bill(tab) == lines
 }
 
 test "a finished task that a new working day has left behind isn't said to have been moved" {
@@ -71,10 +69,9 @@ test "a finished task that a new working day has left behind isn't said to have 
   plan.set_length(design, 5)
   for id in [design, build, manual] { plan.finish(id) }
   tab = open_plan(plan, original: small_plan())
-  for target in ["Calendar", "Sat", "Delays"] { tab.click(target) }
-  expect tab.texts(css("#finish .figure, #slip .figure"))
-    == ["Mon, Mar 15, 2027", "2 working days late"]
-  expect tab.texts(css(".causes li:not(.total) > *")) == [
+  for target in ["Calendar", "Sat"] { tab.click(target) }
+  expect finish(tab) == "Mon, Mar 15, 2027" and slip(tab) == "2 working days late"
+  expect causes(tab) == [
     "“Design” got longer", "+2",
     "“Build” started later than it had to", "+1",
     "There are fewer days off", "−1",
@@ -88,10 +85,8 @@ test "nor is a task that a stretch has held, which can still be released" {
   plan.set_length(build, 10)
   tab = open_plan(plan, original: original)
   for _ in 0..2 { tab.press_in(css("#bar-3"), "shift+right") }
-  expect tab.texts(css("#finish .figure, #slip .figure"))
-    == ["Tue, Mar 23, 2027", "7 working days late"]
-  expect tab.texts(css(".causes li:not(.total) > *"))
-    == ["“Build” got longer", "+5", "“Manual” starts later than it had to", "+2"]
+  expect finish(tab) == "Tue, Mar 23, 2027" and slip(tab) == "7 working days late"
+  expect causes(tab) == ["“Build” got longer", "+5", "“Manual” starts later than it had to", "+2"]
 
   held = "It's held, and starts no sooner than Mar 16. Release it"
   tab.click(css(".name", text: "Manual"))
@@ -109,7 +104,7 @@ test "days that a deletion won back have their line, wherever causes are shown" 
   plan.link(link(design, added))
   plan.link(link(added, ship))
   tab = open_plan(plan, original: small_plan())
-  bill: List<Text> = [
+  lines: List<Text> = [
     "“Buy in” was added",
     "+6",
     "“Build” was deleted",
@@ -117,11 +112,11 @@ test "days that a deletion won back have their line, wherever causes are shown" 
     "Working days late",
     "1",
   ]
-  expect tab.texts(css("#finish-delay .causes :is(span, b)")) == bill
+  expect tab.is_visible("Why the finish is late") and bill(tab) == lines
   expect tab.texts(css("#late-tasks :is(b, .reason, button)"))
     == ["+1", "“Buy in” was added", "“Build” was deleted, which won back 5 days", "Ship"]
   tab.click(css("#bar-4"))
-  expect tab.is_visible("Why it's late") and tab.texts(css(".causes :is(span, b)")) == bill
+  expect tab.is_visible("Why it's late") and bill(tab) == lines
 }
 
 test "the original is replaced only after asking" {

@@ -1,22 +1,18 @@
 import test_tabs { BrowserTab, css }
-import ../page_helpers { bar_days, open_plan }
+import ../page_helpers { bar_days, enter, open_plan }
 import ../rules/helpers { build, design, link, manual, small_plan }
 import ../rules/links { Edge }
 
 with test_tabs
 
-fn wait_for(tab: BrowserTab, name: Str) {
-  tab.type("Add a task to wait for", name)
-  tab.press("enter")
-}
+fn wait_for(tab: BrowserTab, name: Str) { enter(tab, "Add a task to wait for", name) }
 
 test "a link is added by name, given a wait and other ends, and removed" {
   tab = open_plan()
   tab.click("Manual")
   wait_for(tab, "bui")
   expect bar_days(tab, manual) == (11, 12)
-  tab.type("Working days after Build", "3")
-  tab.press("enter")
+  enter(tab, "Working days after Build", "3")
   expect bar_days(tab, manual) == (16, 17)
   tab.type("The end of Build to wait for", "starts")
   expect bar_days(tab, manual) == (9, 10)

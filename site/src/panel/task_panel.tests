@@ -21,8 +21,7 @@ test "a picked task says how far it can slip" {
 test "a task that runs into another year says so" {
   tab = open_plan()
   tab.click("Build")
-  tab.type("Working days", "262")
-  tab.press("enter")
+  enter(tab, "Working days", "262")
   expect tab.texts(css(".verdict strong")) == ["Mar 4, 2027 – Mar 3, 2028 · Controls the finish"]
 }
 
@@ -39,8 +38,7 @@ test "a typed length pushes the followers, and a bad one is turned down" {
 test "a task that's given a start is held there until it's released" {
   tab = open_plan()
   tab.click("Manual")
-  tab.type("Start", "2027-03-06")
-  tab.press("enter")
+  enter(tab, "Start", "2027-03-06")
   expect bar_days(tab, manual) == (8, 9) and tab.value("Start") == "2027-03-08"
   tab.click("Release it")
   expect bar_days(tab, manual) == (4, 5) and tab.value("Start") == "2027-03-04"
@@ -54,8 +52,7 @@ test "a start that can't be had is explained, and the field goes back" {
   )
   tab = open_plan()
   tab.click("Manual")
-  tab.type("Start", typed)
-  tab.press("enter")
+  enter(tab, "Start", typed)
   expect tab.has_text(css(".toast"), reason) and tab.value("Start") == "2027-03-04"
   expect tab.is_disabled("Undo")
 }
@@ -76,8 +73,7 @@ test "a fixed start is set, broken by a longer leader, and taken off" {
   tab.type("Fixed date", "2027-03-12")
   tab.click("Build")
   expect bar_days(tab, ship) == (12, 15) and tab.is_visible("1 of 1 kept")
-  tab.type("Working days", "8")
-  tab.press("enter")
+  enter(tab, "Working days", "8")
   tab.click("“Ship” by 2 days")
   tab.type("Kind of fixed date", "No fixed date")
   expect tab.texts(css("#fixed .figure")) == ["None"]
@@ -184,8 +180,7 @@ test "a finished task can be renamed, but its dates are locked" {
   tab.click("Manual is finished")
   tab.click("Manual")
   expect ["Start", "Working days", "Kind of fixed date"].all(field => tab.is_disabled(field))
-  tab.type("Task name", "Guide")
-  tab.press("enter")
+  enter(tab, "Task name", "Guide")
   expect tab.is_checked("Guide is finished")
 }
 

@@ -48,6 +48,15 @@ pub fn small_plan() -> Plan {
   plan
 }
 
+// As of Friday 5 March, Design has 2 days left, and Build didn't wait for it.
+pub fn plan_under_way() -> Plan {
+  var plan = small_plan()
+  plan.set_status_date(march(5))
+  plan.set_progress(design, march(1), 2)
+  plan.set_progress(build, march(4), 4)
+  plan
+}
+
 // These are small, so that generated steps often meet on the same tasks and days.
 pub type FewIds = Int where 1 <= it <= 7
 pub type FewDays = Int where 0 <= it <= 20

@@ -1,5 +1,5 @@
 import ./days { date_of }
-import ./helpers { build, design, link, manual, march, ship, small_plan }
+import ./helpers { build, design, link, manual, march, plan_under_way, ship, small_plan }
 import ./links { Loop }
 import ./schedule { Schedule }
 
@@ -166,15 +166,6 @@ test "a task can take longer than any that can be planned" {
   expect Schedule(plan).rows[design].length == 370
   plan.reopen(design)
   expect Schedule(plan).rows[design].length == 365
-}
-
-// As of Friday 5 March, Design has 2 days left, and Build didn't wait for it.
-fn plan_under_way() -> Plan {
-  var plan = small_plan()
-  plan.set_status_date(march(5))
-  plan.set_progress(design, march(1), 2)
-  plan.set_progress(build, march(4), 4)
-  plan
 }
 
 test "links push the days left, and a later status date assumes no progress" {
