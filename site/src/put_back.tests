@@ -99,7 +99,7 @@ test "a link from a deleted task doesn't count, and is left out with a message" 
 }
 
 test "the message names each deleted leader once, and no other deleted task" {
-  original = edited(small_plan(), [:join(build, :start, ship, :start, 3)])
+  original = edited(small_plan(), [:join(build, :start, ship, :start, 0)])
   plan = edited(original, [:remove(design), :remove(build), :remove(manual), :length(ship, 4)])
   tab = open_plan(plan, original)
   put_back(tab, ship)
@@ -107,9 +107,7 @@ test "the message names each deleted leader once, and no other deleted task" {
 }
 
 test "a milestone gets back its length, its hold and its fixed date" {
-  var original = small_plan()
-  original.shift(manual, 2)
-  original = edited(original, [:fix(manual, :due_by, 9)])
+  original = edited(small_plan(), [:shift(manual, 2), :fix(manual, :due_by, 9)])
   tab = open_plan(
     edited(original, [:release(manual), :unfix(manual), :length(manual, 0)]),
     original,
@@ -170,7 +168,7 @@ test "a task that's under way gets its links, and says that it keeps its progres
 }
 
 test "the original's hold on a whole task doesn't pause it once it's under way" {
-  original = edited(small_plan(), [:shift(build, 9)])
+  original = edited(small_plan(), [:shift(build, 4)])
   plan = edited(original, [:status(5), :finish_on(design, 1, 3), :progress(build, 4, 3)])
   expect original.tasks[build].hold == march(10)
   tab = open_plan(plan, original)
@@ -186,7 +184,7 @@ test "the original's hold on a whole task doesn't pause it once it's under way" 
 test "the original's hold on days left comes back only while there are days left" {
   set_time_limit(120s)
   begun = edited(small_plan(), [:status(5), :finish_on(design, 1, 3), :progress(build, 4, 2)])
-  original = edited(begun, [:shift(build, 10)])
+  original = edited(begun, [:shift(build, 5)])
   tab = open_plan(plan: original, original: original)
   for target in ["Build", "Release it", button] { tab.click(target) }
   expect tab.value("Resumes") == "2027-03-15" and finish(tab) == "Thu, Mar 18, 2027"

@@ -60,13 +60,17 @@ pub fn plan_under_way() -> Plan {
 // These are small, so that generated steps often meet on the same tasks and days.
 pub type FewIds = Int where 1 <= it <= 7
 pub type FewDays = Int where 0 <= it <= 20
+pub type SmallLag = Int where -3 <= it <= 17
+pub type SmallMove = Int where -5 <= it <= 15
 
+// An edit to a plan. A date is a day of March, and every other number is the one that the edit is
+// given. `unlink` and `relink` act on the first link into a task.
 pub type Step =
   | add(length: FewDays)
-  | join(FewIds, Edge, FewIds, Edge, lag: FewDays)
+  | join(FewIds, Edge, FewIds, Edge, lag: SmallLag)
   | unlink(FewIds)
-  | relink(FewIds, Edge, Edge, lag: FewDays)
-  | shift(FewIds, FewDays)
+  | relink(FewIds, Edge, Edge, lag: SmallLag)
+  | shift(FewIds, days: SmallMove)
   | release(FewIds)
   | stretch(FewIds, FewDays)
   | length(FewIds, FewDays)
@@ -98,14 +102,14 @@ pub fn edited(take plan: Plan, steps: [Step]) -> Plan {
 fn take_step(edit plan: Plan, step: Step) {
   match step {
     :add(length) => plan.add("Added", length)
-    :join(leader, from, follower, to, lag) => plan.link(link(leader, follower, lag - 3, from, to))
+    :join(leader, from, follower, to, lag) => plan.link(link(leader, follower, lag, from, to))
     :unlink(id) => plan.unlink(plan.links.into(id).first() else return)
     :relink(id, from, to, lag) => {
       was = plan.links.into(id).first() else return
       plan.unlink(was)
-      plan.link(link(was.from.id, id, lag - 3, from, to))
+      plan.link(link(was.from.id, id, lag, from, to))
     }
-    :shift(id, days) => plan.shift(id, days - 5)
+    :shift(id, days) => plan.shift(id, days)
     :release(id) => plan.release(id)
     :stretch(id, length) => plan.stretch(id, length)
     :length(id, length) => plan.set_length(id, length)
@@ -162,13 +166,13 @@ pub fn tangled_plans(seed: u64) -> (Plan, Plan) {
   for _ in 0..rng.below(3) { plan.add("Added", rng.below(7)) }
   for id in rng.sample([build, manual, ship], rng.below(4)) {
     (from, to) = (Edge.all[rng.below(2)], Edge.all[rng.below(2)])
-    plan = edited(plan, [:relink(id, from, to, 3 + rng.below(9))])
+    plan = edited(plan, [:relink(id, from, to, rng.below(9))])
   }
 
   for _ in 0..rng.below(10) { edit_at_random(edit plan, :links, edit rng) }
   for _ in 0..rng.below(8) { edit_at_random(edit plan, theme, edit rng) }
   original = copy plan
-  if rng.chance(0.5) { plan = edited(plan, [:shift(design, 15)]) }  // This makes most tasks late.
+  if rng.chance(0.5) { plan = edited(plan, [:shift(design, 10)]) }  // This makes most tasks late.
   if rng.chance(0.25) { plan = edited(plan, [:holiday(rng.below(21))]) }
   for _ in 0..=rng.below(12) { edit_at_random(edit plan, theme, edit rng) }
   (original, plan)
@@ -211,7 +215,8 @@ type Theme = links | tasks | lengths | starts | ticks
 
 fn edit_at_random(edit plan: Plan, theme: Theme, edit rng: Rng) {
   id = rng.choice(plan.tasks.keys().filter(it => it <= 7)) else 1
-  (other, length, day, lag) = (1 + rng.below(7), rng.below(9), rng.below(21), rng.below(8))
+  (other, length, day, lag) = (1 + rng.below(7), rng.below(9), rng.below(21), rng.below(8) - 3)
+  (long_lag, move) = (day - 3, day - 5)
   (from, to) = (Edge.all[rng.below(2)], Edge.all[rng.below(2)])
   week = Calendar {}.with_weekday_toggled(rng.below(7))?.week else panic("four days are left")
   steps: List<Step> = match if rng.chance(0.6) {
@@ -230,10 +235,10 @@ fn edit_at_random(edit plan: Plan, theme: Theme, edit rng: Rng) {
       :length(id, length),
       :length(id, day),
       :stretch(id, length),
-      :relink(id, from, to, day),
+      :relink(id, from, to, long_lag),
     ]
     :starts => [
-      :shift(id, day),
+      :shift(id, move),
       :release(id),
       :fix(id, Promise.all[rng.below(2)], day),
       :unfix(id),

@@ -61,7 +61,7 @@ test "the dates match those found by nudging tasks a day at a time" (history: Hi
 }
 
 test "they match in a plan of nine years too" {
-  plan = generated_plan(List.filled(180, Step.shift(1, 18)))
+  plan = generated_plan(List.filled(180, Step.shift(1, 13)))
   expect spans(plan) == nudged_spans(plan)
 }
 

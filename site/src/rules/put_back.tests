@@ -9,13 +9,13 @@ test "each thing that can differ is noticed by itself, and put back" {
   var plan = edited(small_plan(), [
     each(
       :length(build, 0),
-      :shift(build, 7),
+      :shift(build, 2),
       :fix(build, :due_by, 12),
       :unlink(build),
-      :relink(build, :start, :start, 3),
-      :relink(build, :finish, :finish, 3),
-      :relink(build, :finish, :start, 4),
-      :join(manual, :finish, build, :start, 3),
+      :relink(build, :start, :start, 0),
+      :relink(build, :finish, :finish, 0),
+      :relink(build, :finish, :start, 1),
+      :join(manual, :finish, build, :start, 0),
     ),
   ])
   expect plan.tasks.keys().filter(id => plan.can_put_back(id, small_plan())) == [build]
@@ -52,7 +52,7 @@ test "a task that the original had finished isn't ticked again" {
 }
 
 test "a task that's under way keeps its progress, and gets no hold from before it started" {
-  original = edited(small_plan(), [:shift(manual, 8)])
+  original = edited(small_plan(), [:shift(manual, 3)])
   var plan = edited(original, [:length(manual, 6), :status(2), :progress(manual, 1, 1)])
   plan.put_back(manual, original)
   expect plan.tasks[manual].hold is none
