@@ -27,6 +27,12 @@ pub fn enter(tab: BrowserTab, field: Str, text: Str) {
   tab.press("enter")
 }
 
+// Gives the picked task a fixed date of this kind.
+pub fn fix_date(tab: BrowserTab, kind: Str, day: Str) {
+  tab.type("Kind of fixed date", kind)
+  enter(tab, "Fixed date", day)
+}
+
 // The summary's finish date.
 pub fn finish(tab: BrowserTab) -> Text { figure(tab, "#finish") }
 

@@ -1,5 +1,5 @@
 import test_tabs { css }
-import ./page_helpers { open_plan, slip }
+import ./page_helpers { finish, open_plan, slip }
 import ./rules/helpers { design, manual, march, ship, small_plan }
 import ./rules/plan { Plan }
 import ./rules/tasks { FixedDate }
@@ -25,6 +25,15 @@ test "an empty project has a summary too" {
   tab = open_plan(Plan(march(1)))
   expect tab.texts(css(".figure"))
     == ["No date yet", "Nothing to compare", "0 of 0 open tasks", "None"]
+}
+
+test "if just the last task is finished, no open task controls the finish" {
+  tab = open_plan(original: small_plan())
+  for target in ["Ship is finished", "Ship"] { tab.click(target) }
+  expect finish(tab) == "Fri, Mar 12, 2027"
+  expect tab.texts(css("#chain dd")) == ["0 of 3 open tasks", "No open task ends last"]
+  expect tab.texts(css(".note")) == ["2 days slack", "2 days slack", "5 days slack"]
+  expect tab.is_visible("It never moves. Untick it in the list to change its dates.")
 }
 
 test "an early finish is called early, and the worst of the broken dates is named" {

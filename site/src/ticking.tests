@@ -131,6 +131,16 @@ test "days left that are entered again count from then, even as the same number"
     == ("2027-03-04", if is_entered { "2027-03-17" } else { "2027-03-10" })
 }
 
+test "days left count from the original's status date, if that was saved after they were entered" {
+  set_time_limit(120s)
+  tab = open_under_way()
+  move_status_date(tab, "2027-03-12")
+  for target in ["Delays", "Make this plan the original", "Replace"] { tab.click(target) }
+  expect bar_days(tab, build) == (4, 17)
+  move_status_date(tab, "2027-03-19")
+  expect offer_for_build(tab) == ("2027-03-04", "2027-03-17")
+}
+
 fn in_march(day: Int) -> Text { "{date_of(march(day))}" }
 
 // Every day is worked, so the last day is that of the entry, plus the days that were entered.

@@ -1,6 +1,6 @@
 import random
 import test_tabs { BrowserTab, css, wait }
-import ../page_helpers { bar_days, day_width, enter, finish, open_plan, part, store_plan }
+import ../page_helpers { bar_days, day_width, enter, finish, fix_date, open_plan, part, store_plan }
 import ../rules/calendar { Calendar }
 import ../rules/helpers { build, design, manual, march, ship, small_plan }
 import ../rules/tasks { FixedDate }
@@ -90,6 +90,18 @@ test "a bar that can't go left says what it waits for" {
   drag_by(tab, ship, "bar", -2)
   expect tab.is_visible("“Ship” can't start sooner, because it waits for “Build”.")
   expect tab.is_disabled("Undo")
+}
+
+test "a bar that can't go left says if it's at the project's start, or at its fixed start" {
+  tab = open_plan(original: small_plan())
+  tab.press_in(css("#bar-1"), "left")
+  expect bar_days(tab, design) == (1, 3) and tab.is_disabled("Undo")
+  expect tab.is_visible("“Design” can't start sooner, because that's when the project starts.")
+  tab.click("Ship")
+  fix_date(tab, "Must start on", "2027-03-15")
+  tab.press_in(css("#bar-4"), "left")
+  expect bar_days(tab, ship) == (15, 16)
+  expect tab.is_visible("“Ship” can't start sooner, because its start is fixed.")
 }
 
 test "a link is dragged from a dot to a bar, or to the dot by its finish" {

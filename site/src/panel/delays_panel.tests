@@ -1,5 +1,5 @@
 import test_tabs { css, open_tab }
-import ../page_helpers { bill, causes, days_under, finish, open_plan, part, slip }
+import ../page_helpers { bar_days, bill, causes, days_under, enter, finish, open_plan, part, slip }
 import ../rules/helpers { build, design, link, manual, march, ship, small_plan }
 
 with test_tabs
@@ -37,6 +37,27 @@ test "changes to the start, the calendar and the links are put in words" {
     "“Ship” got shorter", "−1",
     "Working days late", "3",
   ]
+}
+
+test "a longer wait is the whole cause" {
+  tab = open_plan(original: small_plan())
+  tab.click("Ship")
+  enter(tab, "Working days after Build", "2")
+  expect finish(tab) == "Tue, Mar 16, 2027"
+  expect causes(tab) == ["The wait after “Build” got longer", "+2"]
+}
+
+test "a holiday that's removed from a finished task leaves its dates, and is the whole cause" {
+  set_time_limit(120s)
+  tab = open_plan(original: small_plan())
+  tab.click("Calendar")
+  tab.type("Holiday date", "2027-03-09")
+  for target in ["Add holiday", "Build is finished", "Remove Holiday, Tue, Mar 9, 2027"] {
+    tab.click(target)
+  }
+
+  expect bar_days(tab, build) == (4, 11) and finish(tab) == "Mon, Mar 15, 2027"
+  expect causes(tab) == ["The days off during “Build” changed after it was finished", "+1"]
 }
 
 test "a late task has its own causes, which needn't be those of the finish" {

@@ -1,6 +1,6 @@
 import random
 import test_tabs { BrowserTab, css }
-import ../page_helpers { bar_days, enter, open_plan }
+import ../page_helpers { bar_days, enter, fix_date, open_plan }
 import ../rules/helpers { edited, manual, march, ship, small_plan }
 import ../rules/days { date_of }
 
@@ -79,6 +79,33 @@ test "a fixed start is set, broken by a longer leader, and taken off" {
   expect tab.texts(css("#fixed .figure")) == ["None"]
 }
 
+test "a picked task says what its fixed date leaves it, or why that's broken" {
+  (kind, day, verdict, advice) = each(
+    (
+      "Must finish by",
+      "2027-03-05",
+      "Mar 4 – Mar 5 · No slack: fixed date",
+      "Any slip would break a fixed date, or miss one by more.",
+    ),
+    (
+      "Must finish by",
+      "2027-03-04",
+      "Mar 4 – Mar 5 · 1 day past its date",
+      "Its fixed date is broken. Bring the work forward, or change the date.",
+    ),
+    (
+      "Must start on",
+      "2027-03-06",
+      "Mar 8 – Mar 9 · 1 day past its date",
+      "Mar 6 isn't a working day.",
+    ),
+  )
+  tab = open_plan(original: small_plan())
+  tab.click("Manual")
+  fix_date(tab, kind, day)
+  expect tab.texts(css(".verdict > *")) == [verdict, advice]
+}
+
 test "a moved task stays put as the arrow keys pass over a fixed start" {
   tab = open_plan()
   tab.click(css("#bar-3"))
@@ -93,8 +120,7 @@ fn choose(tab: BrowserTab, kind: Str) { tab.type("Kind of fixed date", kind) }
 test "a deadline comes back after a look at another kind of fixed date, or at none" {
   tab = open_plan()
   tab.click("Ship")
-  choose(tab, "Must finish by")
-  enter(tab, "Fixed date", "2027-03-10")
+  fix_date(tab, "Must finish by", "2027-03-10")
   if each(false, true) { choose(tab, "No fixed date") }
   if each(false, true) {
     choose(tab, "Must start on")
@@ -109,8 +135,7 @@ test "a deadline comes back after a look at another kind of fixed date, or at no
 test "going back to a fixed start releases no hold" {
   tab = open_plan()
   tab.click("Ship")
-  choose(tab, "Must start on")
-  enter(tab, "Fixed date", "2027-03-15")
+  fix_date(tab, "Must start on", "2027-03-15")
   for _ in 0..2 { tab.press_in(css("#bar-4"), "right") }
   for kind in ["Must finish by", "Must start on"] { choose(tab, kind) }
   expect tab.value("Fixed date") == "2027-03-15" and tab.is_visible("Release it")
@@ -120,8 +145,7 @@ test "going back to a fixed start releases no hold" {
 test "the dates are forgotten once another task is picked" {
   tab = open_plan()
   tab.click("Ship")
-  choose(tab, "Must finish by")
-  enter(tab, "Fixed date", "2027-03-10")
+  fix_date(tab, "Must finish by", "2027-03-10")
   choose(tab, "No fixed date")
   tab.click("Manual")
   choose(tab, "Must finish by")
@@ -129,6 +153,34 @@ test "the dates are forgotten once another task is picked" {
   tab.click("Ship")
   choose(tab, "Must finish by")
   expect tab.value("Fixed date") == "2027-03-12"
+}
+
+test "the dates outlast Undo and Redo, but not a reload" {
+  set_time_limit(120s)
+  is_reloaded = each(false, true)
+  tab = open_plan(original: small_plan())
+  tab.click("Ship")
+  fix_date(tab, "Must finish by", "2027-03-10")
+  choose(tab, "No fixed date")
+  if is_reloaded {
+    tab.reload()
+    tab.click("Ship")
+  } else {
+    for target in ["Undo", "Redo"] { tab.click(target) }
+  }
+
+  choose(tab, "Must finish by")
+  expect tab.value("Fixed date") == if is_reloaded { "2027-03-12" } else { "2027-03-10" }
+}
+
+test "a deadline that Undo took away can be had again" {
+  tab = open_plan()
+  tab.click("Ship")
+  choose(tab, "Must finish by")
+  tab.click("Undo")
+  tab.press_in(css("#bar-4"), "right")
+  choose(tab, "Must finish by")
+  expect bar_days(tab, ship) == (12, 15) and tab.value("Fixed date") == "2027-03-12"
 }
 
 test "a deadline that went when its task was put back can be had again" {
