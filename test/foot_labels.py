@@ -6,7 +6,6 @@ sample is scrolled under them and zoomed out.
 """
 import json
 import tempfile
-import time
 
 from helpers.chromium import Browser, serve_site
 
@@ -38,17 +37,10 @@ SURVEY = """(() => {
 })()"""
 
 
-def wait_for(browser, condition):
-    deadline = time.monotonic() + 30
-    while not browser.run(f"Boolean({condition})"):
-        assert time.monotonic() < deadline, f"never true: {condition}"
-        time.sleep(0.1)
-
-
 def click(browser, label):
     button = f"""[...document.querySelectorAll("button")]
         .find(it => (it.ariaLabel ?? it.textContent) == "{label}")"""
-    wait_for(browser, button)
+    browser.wait_for(button)
     browser.run(f"{button}.click()")
 
 
@@ -60,19 +52,16 @@ def check_labels(browser):
 
 
 with tempfile.TemporaryDirectory(ignore_cleanup_errors=True) as profile:
-    with Browser(profile, serve_site()) as browser:
-        browser.call("Emulation.setDeviceMetricsOverride",
-                     width=1280, height=600, deviceScaleFactor=1, mobile=False)
+    with Browser(profile, serve_site(), size=(1280, 600)) as browser:
         browser.expect_ticks(3)
         for label in ("Calendar", "Today, as the status date", "Fit"):
             click(browser, label)
-        browser.run(f"document.adoptedStyleSheets.push(new CSSStyleSheet());"
-                    f"document.adoptedStyleSheets.at(-1).replaceSync(`{STYLE}`)")
-        wait_for(browser, "document.querySelectorAll('.line span').length == 3")
+        browser.set_style(STYLE)
+        browser.wait_for("document.querySelectorAll('.line span').length == 3")
         check_labels(browser)
 
         # Zoomed right out, a day is one pixel wide, and today is close to the finish.
         for _ in range(12):
             click(browser, "Zoom out")
-        wait_for(browser, "document.querySelector('.line.raised')")
+        browser.wait_for("document.querySelector('.line.raised')")
         check_labels(browser)

@@ -5,14 +5,11 @@ A page test can't read the screen's pixels, so this takes pictures in Chromium. 
 painted over, to find where they are. Another has the chart's lines painted, and so wide that they
 run behind every label. The labels have to look just as they do without that.
 """
-import http.server
-import os
-import shutil
 import struct
-import subprocess
 import tempfile
-import threading
 import zlib
+
+from helpers.chromium import Browser, serve_site
 
 PAINT = b"\xff\x00\xff"
 LABELS = ".note { background: #f0f !important }"
@@ -20,25 +17,6 @@ LINES = """
 .lanes :is(.line, .slipped) { outline: 400px solid #f0f !important }
 .lanes polyline { stroke: #f0f !important; stroke-width: 30 !important; opacity: 1 !important }
 """
-
-
-class Site(http.server.SimpleHTTPRequestHandler):
-    added_style = ""
-
-    def __init__(self, *args):
-        super().__init__(*args, directory=os.environ["SITE"])
-
-    def do_GET(self):
-        if self.path != "/":
-            return super().do_GET()
-        self.send_response(200)
-        self.send_header("Content-Type", "text/html")
-        self.end_headers()
-        with open(f"{self.directory}/index.html", "rb") as page:
-            self.wfile.write(page.read() + f"<style>{self.added_style}</style>".encode())
-
-    def log_message(self, *args):
-        pass
 
 
 def pixels_of(png):
@@ -66,23 +44,16 @@ def pixels_of(png):
         above = row
 
 
-def take_picture(port, style):
-    Site.added_style = style
-    chromium = os.environ.get("CHROME_PATH") or shutil.which("chromium")
-    sandbox = ["--no-sandbox"] if os.environ.get("STET_NO_BROWSER_SANDBOX") else []
-    with tempfile.TemporaryDirectory(ignore_cleanup_errors=True) as folder:
-        subprocess.run(
-            [chromium, "--headless", *sandbox, "--disable-background-networking",
-             "--window-size=1400,900", "--virtual-time-budget=5000", f"--user-data-dir={folder}",
-             f"--screenshot={folder}/page.png", f"http://127.0.0.1:{port}/"],
-            check=True, capture_output=True, timeout=90)
-        with open(f"{folder}/page.png", "rb") as picture:
-            return list(pixels_of(picture.read()))
+def take_picture(browser, style):
+    browser.set_style(style)
+    return list(pixels_of(browser.screenshot()))
 
 
-server = http.server.ThreadingHTTPServer(("127.0.0.1", 0), Site)
-threading.Thread(target=server.serve_forever, daemon=True).start()
-plain, masked, lined = (take_picture(server.server_port, style) for style in ("", LABELS, LINES))
+with tempfile.TemporaryDirectory(ignore_cleanup_errors=True) as profile:
+    with Browser(profile, serve_site(), size=(1400, 900)) as browser:
+        browser.expect_ticks(3)  # The sample begins with these.
+        plain, masked, lined = (take_picture(browser, style) for style in ("", LABELS, LINES))
+
 assert PAINT in masked and PAINT in lined, "the sample's labels or lines weren't drawn"
 struck = sum(mask == PAINT and was != now for mask, was, now in zip(masked, plain, lined))
 assert struck == 0, f"lines show through {struck} pixels of the labels"

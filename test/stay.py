@@ -6,9 +6,8 @@ A page test always agrees to leave, and only pretends that storage is full. This
 import json
 import pathlib
 import tempfile
-import time
 
-from helpers.chromium import TICK_NEXT, Browser, serve_site
+from helpers.chromium import TICK_NEXT, Browser, poll, serve_site
 
 FILL_STORAGE = """
 for (let power = 22; power >= 0; power--) {
@@ -33,10 +32,8 @@ def save_from_warning(browser, folder):
     browser.call("Page.setDownloadBehavior", behavior="allow", downloadPath=folder)
     browser.run("""[...document.querySelectorAll('.toast button')]
         .find(button => button.textContent == 'Save to a file').click()""")
-    deadline = time.monotonic() + 30
-    while not (files := [it for it in pathlib.Path(folder).glob("*.json") if it.stat().st_size]):
-        assert time.monotonic() < deadline, "the warning's button gave no file"
-        time.sleep(0.1)
+    files = poll(lambda: [it for it in pathlib.Path(folder).glob("*.json") if it.stat().st_size],
+                 lambda: "the warning's button gave no file")
     return json.loads(files[0].read_bytes())
 
 

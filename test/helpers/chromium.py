@@ -1,4 +1,5 @@
 """Drives Chromium through its debugging pipe, for what a page test can't do."""
+import base64
 import functools
 import http.server
 import json
@@ -21,7 +22,7 @@ class Site(http.server.SimpleHTTPRequestHandler):
 class Browser:
     """Shows a page in Chromium, and kills that at the end of the `with`."""
 
-    def __init__(self, profile, address):
+    def __init__(self, profile, address, size=None):
         program = os.environ.get("CHROME_PATH") or shutil.which("chromium")
         sandbox = ["--no-sandbox"] if os.environ.get("STET_NO_BROWSER_SANDBOX") else []
         flags = ["--headless", *sandbox, "--disable-background-networking",
@@ -31,8 +32,12 @@ class Browser:
             stdin=subprocess.PIPE, stdout=subprocess.PIPE, start_new_session=True,
         )
         self.session, self.last_id = {}, 0
-        target = self.call("Target.createTarget", url=address)
+        target = self.call("Target.createTarget", url="about:blank")
         self.session = self.call("Target.attachToTarget", flatten=True, **target)
+        if size:
+            self.call("Emulation.setDeviceMetricsOverride",
+                      width=size[0], height=size[1], deviceScaleFactor=1, mobile=False)
+        self.call("Page.navigate", url=address)
 
     def __enter__(self):
         return self
@@ -65,11 +70,30 @@ class Browser:
         answer = self.call("Runtime.evaluate", expression=code, userGesture=True)
         return answer.get("result", {}).get("value")
 
+    def wait_for(self, condition):
+        poll(lambda: self.run(f"Boolean({condition})"), lambda: f"never true: {condition}")
+
     def expect_ticks(self, count):
-        deadline = time.monotonic() + 30
-        while (found := self.run(TICKS)) != count:
-            assert time.monotonic() < deadline, f"{found} tasks are ticked, and not {count}"
-            time.sleep(0.1)
+        poll(lambda: self.run(TICKS) == count,
+             lambda: f"{self.run(TICKS)} tasks are ticked, and not {count}")
+
+    def set_style(self, style):
+        """Lays these rules over the page's own, in place of any that were set before."""
+        self.run(f"document.adoptedStyleSheets = [new CSSStyleSheet()];"
+                 f"document.adoptedStyleSheets[0].replaceSync({json.dumps(style)})")
+
+    def screenshot(self):
+        """Gives the bytes of a PNG."""
+        return base64.b64decode(self.call("Page.captureScreenshot")["data"])
+
+
+def poll(find, describe_problem):
+    """Calls `find` until it gives something, and returns that. It fails after 30 seconds."""
+    deadline = time.monotonic() + 30
+    while not (found := find()):
+        assert time.monotonic() < deadline, describe_problem()
+        time.sleep(0.1)
+    return found
 
 
 def serve_site():
