@@ -2,12 +2,12 @@
 import icons { Icon }
 import widgets/shortcuts { Command }
 import ../editor
-import ../rules/days { Span }
 import ../rules/links { Edge, End, TaskId }
 import ../rules/nudges { Motion, Nudge }
 import ../rules/progress { done_days, paused_days }
 import ../rules/schedule { Row }
 import ../wording { date_range, status }
+import ./day_box { DayBox }
 import ./frame
 import ./gestures
 
@@ -52,10 +52,10 @@ pub view Bar(row: Row) {
     >
       if row.task.is_under_way() {
         if done_days(editor.project.plan, row) is some(days) {
-          <Part class="done" days={days} row={row}/>
+          <DayBox class="done" days={days} inside={row.span}/>
         }
         if paused_days(editor.project.plan, row) is some(days) {
-          <Part class="pause" days={days} row={row}/>
+          <DayBox class="pause" days={days} inside={row.span}/>
         }
       }
       if @width >= 24 {
@@ -79,14 +79,6 @@ pub view Bar(row: Row) {
     }
     if @is_dragged { <span class="dates">{date_range(row.span)}</span> }
   </div>
-}
-
-view Part(days: Span, row: Row, ...span) {
-  <span
-    style.left="{frame.scale.x(days.start) - frame.scale.x(row.span.start)}px"
-    style.width="{frame.scale.width(days)}px"
-    ...
-  ></span>
 }
 
 fn act(id: TaskId, action: BarAction) {

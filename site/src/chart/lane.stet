@@ -1,10 +1,10 @@
 // One task's row of the chart: its bar, its slack, its original place and its fixed date.
 import ../editor
-import ../rules/days { Span }
 import ../rules/schedule { Row }
 import ../rules/tasks { FixedDate }
 import ../wording { short_date, standing, status }
 import ./bar { Bar }
+import ./day_box { DayBox }
 import ./frame
 
 pub view Lane(row: Row) {
@@ -17,13 +17,9 @@ pub view Lane(row: Row) {
     data-task="{row.id}"
   >
     if editor.original?.rows.get(row.id) is some(original) {
-      <Stretch
-        class="original"
-        class.milestone={original.task.is_milestone()}
-        span={original.span}
-      />
+      <DayBox class="original" class.milestone={original.task.is_milestone()} days={original.span}/>
     }
-    if @slack.end > @slack.start { <Stretch class="slack" span={@slack}/> }
+    if @slack.end > @slack.start { <DayBox class="slack" days={@slack}/> }
     <Bar row={row}/>
     if row.task.fixed is some(fixed) {
       <Flag fixed={fixed} row={row}/>
@@ -39,15 +35,6 @@ pub view Lane(row: Row) {
       </span>
     }
   </div>
-}
-
-// A box that covers some days.
-view Stretch(span: Span, ...div) {
-  <div
-    style.left="{frame.scale.x(span.start)}px"
-    style.width="{frame.scale.width(span)}px"
-    ...
-  ></div>
 }
 
 view Flag(fixed: FixedDate, row: Row) {

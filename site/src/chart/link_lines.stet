@@ -39,7 +39,7 @@ pub view LinkLines() {
       <polyline
         data-link="{link.from.id}-{link.to.id}"
         class.critical={editor.schedule.is_critical(link)}
-        class.ignored={editor.schedule.play_before_rest(link) < 0}
+        class.ignored={editor.schedule.play_before_to_do(link) < 0}
         points={points(link)}
       />
     }
@@ -71,7 +71,7 @@ fn points(link: Link) -> Text {
 fn tip(link: Link) -> Anchor {
   row = editor.schedule.rows[link.to.id]
   if not row.task.is_under_way() or editor.schedule.play_in(link) >= 0 { return anchor(link.to) }
-  Anchor { ..anchor(link.to), x: frame.scale.x(row.rest.start), is_inside: true }
+  Anchor { ..anchor(link.to), x: frame.scale.x(row.to_do.start), is_inside: true }
 }
 
 fn anchor(end: End) -> Anchor {

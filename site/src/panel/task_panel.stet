@@ -94,7 +94,7 @@ view Dates(row: Row) {
         "Start"
       }
       <DateField
-        day={row.rest.first_day()}
+        day={row.to_do.first_day()}
         disabled={row.task.is_finished()}
         on.pick={editor.nudge(Nudge.to_day(editor.schedule, row, value))}
       />

@@ -327,7 +327,7 @@ fn Comparison.go_through(self, edit walk: Walk, to: End) {
 // The link that holds back a task's days left. Those have no bearing on its actual start.
 fn Comparison.link_holding_back(self, end: End) -> Link? {
   if end.edge == :start or not @now.plan.tasks[end.id].is_under_way() { return none }
-  @tightest_before(@now.plan.links.into(end.id).filter(link => @now.play_before_rest(link) == 0))
+  @tightest_before(@now.plan.links.into(end.id).filter(link => @now.play_before_to_do(link) == 0))
 }
 
 // Moves the walk from a task's finish to where its days left begin.
@@ -335,7 +335,7 @@ fn Comparison.go_through_days_left(self, edit walk: Walk) {
   claim balance(@original, walk) == balance(@original, old walk) and walk.end == old walk.end
 
   id = walk.end.id
-  planned = if @is_new(id) { walk.planned } else { Point.rest(id) }
+  planned = if @is_new(id) { walk.planned } else { Point.to_do(id) }
   growth = walk.position - @now.timing.starts[id] - days_between(@original, planned, walk.planned)
   (walk.position, walk.planned) = (@now.timing.starts[id], planned)
   if @is_new(id) { return walk.blame(:new_task(id), growth) }

@@ -14,8 +14,8 @@ pub fn Nudge.dragged(schedule: Schedule, id: TaskId, motion: Motion, days: Int) 
   // It goes the pointer's way, and by no more days than that has crossed.
   claim if result is some(nudge) { min(days, 0) <= nudge.working_days <= max(days, 0) }
 
-  rest = try schedule.rows.get(id)?.rest
-  from = if motion == :move { rest.start } else { rest.end }
+  to_do = try schedule.rows.get(id)?.to_do
+  from = if motion == :move { to_do.start } else { to_do.end }
   calendar = schedule.plan.calendar
   proof skips_no_number(calendar, min(from, from + days), max(from, from + days))
   Nudge { id, motion, working_days: calendar.workday(from + days) - calendar.workday(from) }
@@ -24,7 +24,7 @@ pub fn Nudge.dragged(schedule: Schedule, id: TaskId, motion: Motion, days: Int) 
 // The nudge that makes a task, or its days left, start on this day, or on the next working day.
 pub fn Nudge.to_day(schedule: Schedule, row: Row, day: Int) -> Nudge {
   calendar = schedule.plan.calendar
-  working_days = calendar.workday(day) - calendar.workday(row.rest.first_day())
+  working_days = calendar.workday(day) - calendar.workday(row.to_do.first_day())
   Nudge { id: row.id, motion: :move, working_days }
 }
 

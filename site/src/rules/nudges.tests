@@ -7,10 +7,10 @@ test "a later date that's typed is where the task starts, or else the next worki
   plan = generated_plan(steps)
   schedule = Schedule(plan)
   row = schedule.rows.values().last_where(it => it.task.finished is none) else return
-  var day = row.rest.first_day() + days
+  var day = row.to_do.first_day() + days
   nudged = Nudge.to_day(schedule, row, day).tried_on(plan)
   while not plan.calendar.is_working(day) { day += 1 }
-  expect Schedule(nudged).rows[row.id].rest.first_day() == day
+  expect Schedule(nudged).rows[row.id].to_do.first_day() == day
 }
 
 test "a drag counts the working days that the dragged end passes" {
@@ -35,7 +35,7 @@ test "a bar that's stretched by its slack keeps its start, and does no harm" (hi
     slack = row.slack else continue
     after = Schedule(Nudge { id, motion: :stretch, working_days: slack }.tried_on(plan))
     expect after.rows[id].task.days_to_do() == min(row.task.days_to_do() + slack, 365)
-    expect after.rows[id].rest.start == row.rest.start
+    expect after.rows[id].to_do.start == row.to_do.start
     expect after.rows[id].span.start == row.span.start and after.finish_day() == before.finish_day()
     expect after.rows.map((_, it) => it.overrun) == before.rows.map((_, it) => it.overrun)
   }

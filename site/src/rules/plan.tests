@@ -172,7 +172,7 @@ test "links push the days left, and a later status date assumes no progress" {
   var plan = plan_under_way()
   expect dates(plan) == [(1, 9), (4, 15), (10, 11), (16, 17)]
   expect Schedule(plan).rows.map((_, row) => row.length) == [7, 8, 2, 2]
-  expect Schedule(plan).rows[build].rest == Span { start: march(10), end: march(16) }
+  expect Schedule(plan).rows[build].to_do == Span { start: march(10), end: march(16) }
   plan.set_status_date(march(9))
   expect dates(plan) == [(1, 11), (4, 17), (12, 15), (18, 19)]
 }

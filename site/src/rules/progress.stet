@@ -46,6 +46,6 @@ pub fn done_days(plan: Plan, row: Row) -> Span? {
 // The days from there to its days left, unless they're all days off.
 pub fn paused_days(plan: Plan, row: Row) -> Span? {
   start = (try done_days(plan, row)).end
-  if plan.calendar.workday(start) == plan.calendar.workday(row.rest.start) { return none }
-  Span { start, end: row.rest.start }
+  if plan.calendar.workday(start) == plan.calendar.workday(row.to_do.start) { return none }
+  Span { start, end: row.to_do.start }
 }

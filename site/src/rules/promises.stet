@@ -76,9 +76,10 @@ pub fn finished_task_keeps_its_dates(plan: Plan, id: TaskId) -> Bool {
   Schedule(plan).rows[id].span == Span { start: worked.start, end: worked.end }
 }
 
-// Whatever fixed date a finished task has, kept or missed, every task has the same dates and slack,
-// and the same ones control the finish. So it is with the fixed start of a task that's under way.
-pub proof fn finished_date_holds_up_nothing(one: Schedule, other: Schedule, id: TaskId) {
+// A fixed date is settled if its task is finished, or if it's the fixed start of one that's under
+// way. Whether it's kept or missed, every task has the same dates and slack, and the same ones
+// control the finish.
+pub proof fn settled_date_holds_up_nothing(one: Schedule, other: Schedule, id: TaskId) {
   require changes_only(one.plan, other.plan, id)
   require one.plan.tasks[id].finished is not none
     or (is_settled(one.plan.tasks[id]) and other.plan.tasks[id].fixed?.promise != :due_by)
@@ -99,8 +100,8 @@ pub proof fn finished_date_holds_up_nothing(one: Schedule, other: Schedule, id: 
     prove other.plan.tasks.has(task_id) and one.timing.network.nodes.has(task_id)
     prove shows_task(other.rows[task_id], other.plan, other.timing, task_id)
     span_is_unique(
-      row.rest,
-      other.rows[task_id].rest,
+      row.to_do,
+      other.rows[task_id].to_do,
       row.task,
       one.plan.calendar,
       one.timing.starts[task_id],
@@ -144,7 +145,7 @@ pub fn move_is_accepted(plan: Plan, id: TaskId, days: Int) -> Bool {
   before = Schedule(plan)
   row = before.rows.get(id) else return true
   if row.task.finished is not none { return true }
-  wanted = plan.calendar.day_of(plan.calendar.workday(row.rest.first_day()) + days)
+  wanted = plan.calendar.day_of(plan.calendar.workday(row.to_do.first_day()) + days)
   var moved = copy plan
   proof first_day_is_numbered(before, id)
   moved.shift(id, days) catch _ { return wanted > latest_day }
@@ -156,9 +157,9 @@ pub fn move_is_accepted(plan: Plan, id: TaskId, days: Int) -> Bool {
     and after.rows[id].task.length == row.task.length
   proof first_day_is_numbered(free, id)
   proof first_day_is_numbered(after, id)
-  (soonest, landed) = (free.rows[id].rest.first_day(), after.rows[id].rest.first_day())
+  (soonest, landed) = (free.rows[id].to_do.first_day(), after.rows[id].to_do.first_day())
   proof later_day_has_higher_number(plan.calendar, wanted, soonest, landed)
-  landed == max(wanted, soonest) and (landed != row.rest.first_day() or moved == plan)
+  landed == max(wanted, soonest) and (landed != row.to_do.first_day() or moved == plan)
 }
 
 // Reporting that a task has started, or clearing that, tries nothing out on it.

@@ -74,8 +74,8 @@ proof fn tick_keeps_spans(before: Schedule, after: Schedule, id: TaskId) {
     prove shows_task(after.rows[other], after.plan, after.timing, other)
     if other != id {
       span_is_unique(
-        row.rest,
-        after.rows[other].rest,
+        row.to_do,
+        after.rows[other].to_do,
         row.task,
         before.plan.calendar,
         before.timing.starts[other],

@@ -1,4 +1,4 @@
-// Putting a task back as it was in the original. The ticket's cases are in ../put_back.tests.
+// Putting a task back as it was in the original. Its button is tested in ../put_back.tests.
 import ./helpers { History, build, design, edited, link, manual, march, ship, small_plan }
 import ./links { Link, Loop, TaskId }
 import ./plan { Plan, Refusal }
@@ -57,7 +57,7 @@ test "a task that's under way keeps its progress, and gets no hold from before i
   plan.put_back(manual, original)
   expect plan.tasks[manual].hold is none
   row = Schedule(plan).rows[manual]
-  expect (row.span.start, row.rest.start, row.span.last_day()) == (march(1), march(8), march(8))
+  expect (row.span.start, row.to_do.start, row.span.last_day()) == (march(1), march(8), march(8))
   plan.clear_progress(manual)
   expect plan.tasks[manual].length == 2
 }

@@ -4,13 +4,13 @@ import ./links { End, Link, TaskId }
 import ./plan { Plan }
 import ./schedule { Schedule, ends_are_numbered, finish_is_numbered }
 
-// `rest` is where a task's days left begin, or its start if it isn't under way.
-pub type Point = project_start | end(End) | rest(TaskId) | project_finish
+// `to_do` is where a task's days left begin, or its start if it isn't under way.
+pub type Point = project_start | end(End) | to_do(TaskId) | project_finish
 
 pub fn Point.task(self) -> TaskId? {
   match self {
     :end(end) => end.id
-    :rest(id) => id
+    :to_do(id) => id
     else => none
   }
 }
@@ -24,7 +24,7 @@ pub spec fn place_of(schedule: Schedule, point: Point) -> Int {
       started = schedule.timing.network.nodes.get(end.id)?.started
       if end.edge == :finish { start + length } else { started else start }
     }
-    :rest(id) => schedule.timing.starts.get(id) else 0
+    :to_do(id) => schedule.timing.starts.get(id) else 0
     :project_finish => schedule.timing.finish
   }
 }
@@ -40,8 +40,8 @@ pub fn Point.day_in(self, schedule: Schedule) -> Int {
       proof ends_are_numbered(schedule, end.id)
       day
     }
-    :rest(id) => {
-      day = schedule.rows[id].rest.start
+    :to_do(id) => {
+      day = schedule.rows[id].to_do.start
       proof ends_are_numbered(schedule, id)
       day
     }
@@ -60,7 +60,7 @@ pub fn Point.position_in(self, schedule: Schedule) -> Int {
   match self {
     :project_start => schedule.plan.calendar.workday(schedule.plan.start)
     :end(end) => schedule.position(end)
-    :rest(id) => schedule.timing.starts[id]
+    :to_do(id) => schedule.timing.starts[id]
     :project_finish => schedule.timing.finish
   }
 }
@@ -134,7 +134,7 @@ pub fn Routes.new(original: Schedule, now: Plan) -> Routes {
       from: :end(link.from),
       to: :end(link.to),
       play: original.play_in(link),
-      spare: original.play_before_rest(link),
+      spare: original.play_before_to_do(link),
       is_lost: not kept.has(link),
       is_pinned: original.leaves_actual_start(link),
     })

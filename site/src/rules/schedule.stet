@@ -12,7 +12,7 @@ pub data Row {
   key id: TaskId,
   task: Task,
   span: Span,
-  rest: Span,   // The days left of a task that's under way, and the whole bar of any other.
+  to_do: Span,  // The days left of a task that's under way, and the whole bar of any other.
   length: Int,  // In working days. A finished task keeps the one that it was ticked with.
   slack: Int?,  // A finished task can't slip.
   is_critical: Bool,
@@ -38,9 +38,10 @@ pub spec fn shows_task(row: Row, plan: Plan, timing: Timing, id: TaskId) -> Bool
   start = timing.starts.get(id) else return false
   row.id == id
     and row.task == task
-    and is_span_of(row.rest, task, plan.calendar, start)
-    and row.span.start == (if task.under_way is some(begun) { begun.start } else { row.rest.start })
-    and row.span.end == row.rest.end
+    and is_span_of(row.to_do, task, plan.calendar, start)
+    and row.span.start
+      == (if task.under_way is some(begun) { begun.start } else { row.to_do.start })
+    and row.span.end == row.to_do.end
     and row.length == length_in(row, plan.calendar)
     and (if task.finished is none { row.slack == slack_of(timing, id) } else { row.slack is none })
     and row.is_critical == controls_finish(timing, id)
@@ -70,18 +71,18 @@ fn row_of(plan: Plan, timing: Timing, id: TaskId) -> Row {
   claim shows_task(result, plan, timing, id)
 
   task = plan.tasks[id]
-  rest = plan.span(id, timing.starts[id])
+  to_do = plan.span(id, timing.starts[id])
   span = if task.under_way is some(begun) {
-    Span { start: begun.start, end: rest.end }
+    Span { start: begun.start, end: to_do.end }
   } else {
-    rest
+    to_do
   }
 
   Row {
     id,
     task,
     span,
-    rest,
+    to_do,
     length: length_of(task, span, plan.calendar),
     slack: if timing.network.nodes[id].is_finished { none } else { timing.slack(id) },
     is_critical: timing.is_critical(id),
@@ -132,7 +133,7 @@ pub fn Schedule.length(self) -> Int { @timing.finish - @plan.calendar.workday(@e
 
 // The tasks that control the finish, in the order that they happen.
 pub fn Schedule.critical_rows(self) -> List<Row> {
-  @rows.values().filter(row => row.is_critical).sorted_by(row => (row.rest.start, row.rest.end))
+  @rows.values().filter(row => row.is_critical).sorted_by(row => (row.to_do.start, row.to_do.end))
 }
 
 pub fn Schedule.broken_rows(self) -> List<Row> {
@@ -192,14 +193,14 @@ pub fn Schedule.play_in(self, link: Link) -> Int {
 }
 
 // The same, for just the days left of a follower that's under way.
-pub fn Schedule.play_before_rest(self, link: Link) -> Int {
+pub fn Schedule.play_before_to_do(self, link: Link) -> Int {
   arrives = @timing.starts[link.to.id] + @timing.network.nodes[link.to.id].offset(link.to.edge)
   arrives - @position(link.from) - link.lag
 }
 
 // The links that hold a task, or its days left, exactly in place.
 pub fn Schedule.links_holding(self, id: TaskId) -> List<Link> {
-  @plan.links.all.filter(link => link.to.id == id and @play_before_rest(link) == 0)
+  @plan.links.all.filter(link => link.to.id == id and @play_before_to_do(link) == 0)
 }
 
 // The working day on which a link would have its follower start.
@@ -228,7 +229,7 @@ pub fn Schedule.fixed_start(self, id: TaskId) -> Int? {
 pub fn Schedule.is_critical(self, link: Link) -> Bool {
   @rows[link.from.id].is_critical
     and @rows[link.to.id].is_critical
-    and @play_before_rest(link) == 0
+    and @play_before_to_do(link) == 0
     and not @leaves_actual_start(link)
 }
 

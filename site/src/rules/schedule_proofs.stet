@@ -4,7 +4,7 @@ part of schedule
 // A milestone's span is empty, and comes just after its day.
 pub spec fn first_day_of(row: Row) -> Int { min(row.span.start, row.span.end - 1) }
 
-pub spec fn first_day_to_do(row: Row) -> Int { min(row.rest.start, row.rest.end - 1) }
+pub spec fn first_day_to_do(row: Row) -> Int { min(row.to_do.start, row.to_do.end - 1) }
 
 // The task's fixed date is about a day that has been recorded.
 pub spec fn is_settled(task: Task) -> Bool {
@@ -59,9 +59,9 @@ pub proof fn bar_fits_its_task(schedule: Schedule, id: TaskId) {
   spec calendar = schedule.plan.calendar
   spec first = first_day_to_do(row)
   claim is_worked(calendar, first) and is_worked(calendar, row.span.end - 1)
-  claim number_of(calendar, row.span.end) - number_of(calendar, row.rest.start)
+  claim number_of(calendar, row.span.end) - number_of(calendar, row.to_do.start)
     == if row.task.under_way is some(begun) { begun.days_left } else { row.task.length }
-  claim if row.task.under_way is none { row.rest == row.span }
+  claim if row.task.under_way is none { row.to_do == row.span }
   claim first >= schedule.plan.start
   claim if schedule.plan.status_date is some(day) { first > day }
   claim if row.task.hold is some(day) { first >= day }
@@ -96,7 +96,7 @@ pub proof fn ends_are_numbered(schedule: Schedule, id: TaskId) {
   spec span = schedule.rows[id].span
   spec timing = schedule.timing
   claim timing.starts.has(id) and timing.network.nodes.has(id)
-  claim number_of(schedule.plan.calendar, schedule.rows[id].rest.start) == timing.starts[id]
+  claim number_of(schedule.plan.calendar, schedule.rows[id].to_do.start) == timing.starts[id]
   claim number_of(schedule.plan.calendar, span.start)
     == (timing.network.nodes[id].started else timing.starts[id])
   claim number_of(schedule.plan.calendar, span.end)

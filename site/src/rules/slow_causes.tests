@@ -106,7 +106,7 @@ fn Model.behind(self, end: End, planned: Point) -> List<Bill> {
 
 // Whether a link puts the days left of a task that's under way just where they are.
 fn Model.holds_back(self, link: Link) -> Bool {
-  entry: Point = if link.to.edge == :start { :rest(link.to.id) } else { :end(link.to) }
+  entry: Point = if link.to.edge == :start { :to_do(link.to.id) } else { :end(link.to) }
   @plans.now.plan.tasks[link.to.id].under_way is not none
     and distance(@plans.now, :end(link.from), entry) == link.lag
 }
@@ -123,11 +123,16 @@ fn Model.held_back(self, link: Link, planned: Point) -> List<Bill> {
 
   was = @plans.original.rows[id]
   length = was.task.under_way?.days_left else was.length
-  late = @lateness(:rest(id), :rest(id))
-  earlier = if late <= 0 { @ahead(:rest(id), -late, :early(id)) } else { @across(link, :rest(id)) }
+  late = @lateness(:to_do(id), :to_do(id))
+  earlier = if late <= 0 {
+    @ahead(:to_do(id), -late, :early(id))
+  } else {
+    @across(link, :to_do(id))
+  }
+
   compared = bill
     .plus(if left > length { :more_left(id) } else { :early(id) }, left - length)
-    .plus(:reopened(id), length - distance(@plans.original, :rest(id), finish_of(id)))
+    .plus(:reopened(id), length - distance(@plans.original, :to_do(id), finish_of(id)))
   joined(earlier, [compared])
 }
 

@@ -11,7 +11,7 @@ pub fn date(schedule: Schedule, point: Point) -> Int {
     :project_start => schedule.plan.start
     :end(End { id, edge: :start }) => schedule.rows[id].span.start
     :end(End { id, edge: :finish }) => schedule.rows[id].span.end
-    :rest(id) => first_day_left(schedule, id)
+    :to_do(id) => first_day_left(schedule, id)
     :project_finish => (schedule.finish_day() else panic("the plan is empty")) + 1
   }
 }
@@ -75,7 +75,7 @@ fn is_actual_start(schedule: Schedule, point: Point) -> Bool {
 }
 
 pub fn is_same_task(one: Point, other: Point) -> Bool {
-  if other is :rest(id) { return is_same_task(one, start_of(id)) }
+  if other is :to_do(id) { return is_same_task(one, start_of(id)) }
   if (one, other) is (:end(a), :end(b)) { a.id == b.id } else { one == other }
 }
 
@@ -96,7 +96,7 @@ fn legs_of(comparison: Comparison) -> List<Leg> {
     to: :end(link.to),
     play: play(original, link),
     done: if link.to.edge == :start {
-      distance(original, :end(link.to), :rest(link.to.id))
+      distance(original, :end(link.to), :to_do(link.to.id))
     } else {
       0
     },
