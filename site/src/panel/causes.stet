@@ -31,9 +31,9 @@ pub fn describe(cause: Cause, comparison: Comparison) -> Text {
     :more_left(id) => "{quoted_name(plan, id)} got longer"
     :new_task(id) => "{quoted_name(plan, id)} was added"
     :deleted(ids) => deletion(ids, comparison.original.plan)
-    :moved(id) if plan.tasks[id].has_started() =>
+    :late_start(id) if plan.tasks[id].has_started() =>
       "{quoted_name(plan, id)} started later than it had to"
-    :moved(id) => "{quoted_name(plan, id)} starts later than it had to"
+    :late_start(id) => "{quoted_name(plan, id)} starts later than it had to"
     :fixed_start(id) => "{quoted_name(plan, id)} has a later fixed start"
     :not_started(id) if plan.tasks[id].is_milestone() =>
       "{quoted_name(plan, id)} hasn't been reached"

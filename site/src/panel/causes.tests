@@ -369,7 +369,7 @@ test "no line speaks of a move, and a task that's called late could start that m
   for cause in all_delays(comparison).flat_map(delay => delay.causes) {
     line = describe(cause, comparison)
     expect not line.contains(" moved")
-    :moved(id) = cause.reason else continue
+    :late_start(id) = cause.reason else continue
     verb = if now.tasks[id].has_started() { "started" } else { "starts" }
     expect line == "“{now.tasks[id].name}” {verb} later than it had to"
     expect 0 < cause.days <= days_it_could_gain(comparison.now, id)

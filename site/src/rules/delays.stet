@@ -13,7 +13,7 @@ pub type Reason =
   | more_left(TaskId)  // The days left that a link holds back are more than its original length.
   | new_task(TaskId)
   | deleted(List<TaskId>)  // These followed one another in the original.
-  | moved(TaskId)          // Nothing pushed it this far. It's held, or was done on other days.
+  | late_start(TaskId)     // It starts later than it had to, since it's held or has started.
   | fixed_start(TaskId)
   | not_started(TaskId)   // The status date has passed it.
   | milestone(TaskId)     // It became one, and so falls at the end of its day.
@@ -267,7 +267,7 @@ fn Comparison.take_own_days(self, edit walk: Walk, start: Int) {
   fixed = ((@now.fixed_start(id) else start) - start).clamp(unmoved, own)
   waited = if @now.plan.tasks[id].has_started() { none } else { @now.start_after_status(id) }
   idle = ((waited else start) - start).clamp(fixed, own)
-  walk.blame(:moved(id), own - idle)
+  walk.blame(:late_start(id), own - idle)
   walk.blame(:not_started(id), idle - fixed)
   walk.blame(:fixed_start(id), fixed - unmoved)
   walk.blame(@unmoved_reason(id), unmoved)
@@ -401,7 +401,7 @@ fn Comparison.stop(self, edit walk: Walk) {
       + place_of(@original, walk.planned)
       - number_of(@now.plan.calendar, walk.planned.day_in(@original))
 
-  (id, days) = (walk.end.id, @days_left(walk))
+  (id, days) = (walk.end.id, @days_to_explain(walk))
   put_off = Point.project_start.position_in(@now) - @now.plan.calendar.workday(@original.plan.start)
   if @is_new(id) {
     was = days_between(@original, :project_start, walk.planned)
@@ -423,9 +423,12 @@ fn Comparison.stop(self, edit walk: Walk) {
 fn Comparison.is_new(self, id: TaskId) -> Bool { not @original.rows.has(id) }
 
 // A new task has no date to be on time for, so a walk always goes through it.
-fn Comparison.goes_on(self, walk: Walk) -> Bool { @is_new(walk.end.id) or @days_left(walk) > 0 }
+fn Comparison.goes_on(self, walk: Walk) -> Bool {
+  @is_new(walk.end.id) or @days_to_explain(walk) > 0
+}
 
-fn Comparison.days_left(self, walk: Walk) -> Int {
+// The working days by which the walk is still late, where it has got to.
+fn Comparison.days_to_explain(self, walk: Walk) -> Int {
   walk.position - @now.plan.calendar.workday(walk.planned.day_in(@original))
 }
 

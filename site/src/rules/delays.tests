@@ -37,7 +37,7 @@ test "a longer task is blamed, through the tasks that it pushed, even finished o
 test "slack takes up part of a delay" {
   var plan = small_plan()
   plan.shift(manual, 5)
-  expect causes(plan) == [(:moved(manual), 5), (:slack, -3)]
+  expect causes(plan) == [(:late_start(manual), 5), (:slack, -3)]
   expect compared(plan).slip(manual) == 5 and compared(plan).slip(build) == 0
 }
 
@@ -108,7 +108,7 @@ test "a drag is blamed only for its own days, in either order, and once it's all
   }
 
   expect Schedule(plan).finish_day() == march(29)
-  expect causes(plan) == [(:length(design), 10), (:moved(ship), 1)]
+  expect causes(plan) == [(:length(design), 10), (:late_start(ship), 1)]
   expect compared(plan).finish_delay()?.route == [design, build, ship]
 }
 
@@ -117,8 +117,8 @@ test "a task that's dragged past its slack keeps the delay that reached it" {
   plan.set_length(design, 5)
   plan.shift(manual, 5)
   expect Schedule(plan).finish_day() == march(18)
-  expect causes(plan) == [(:length(design), 2), (:moved(manual), 5), (:slack, -3)]
-  expect listed(compared(plan).delay(manual)) == [(:length(design), 2), (:moved(manual), 5)]
+  expect causes(plan) == [(:length(design), 2), (:late_start(manual), 5), (:slack, -3)]
+  expect listed(compared(plan).delay(manual)) == [(:length(design), 2), (:late_start(manual), 5)]
 }
 
 test "a delay is traced through two drags to the project's start" {
@@ -127,7 +127,7 @@ test "a delay is traced through two drags to the project's start" {
   plan.shift(design, 1)
   plan.shift(build, 2)
   expect Schedule(plan).finish_day() == march(24)
-  expect causes(plan) == [(:project_start, 5), (:moved(design), 1), (:moved(build), 2)]
+  expect causes(plan) == [(:project_start, 5), (:late_start(design), 1), (:late_start(build), 2)]
 }
 
 test "a fixed start that's booked again is blamed only for its own days, and so is a later drag" {
@@ -140,7 +140,7 @@ test "a fixed start that's booked again is blamed only for its own days, and so 
   expect causes(plan, original) == [(:length(design), 10), (:fixed_start(ship), 2)]
   plan.shift(ship, 1)
   expect causes(plan, original)
-    == [(:length(design), 10), (:fixed_start(ship), 2), (:moved(ship), 1)]
+    == [(:length(design), 10), (:fixed_start(ship), 2), (:late_start(ship), 1)]
 }
 
 test "days that the original left before a task are slack, and are never its own" {
@@ -150,15 +150,15 @@ test "days that the original left before a task are slack, and are never its own
   far.set_length(design, 13)
   far.shift(ship, 1)
   expect Schedule(far).finish_day() == march(29)
-  expect causes(far, original) == [(:length(design), 10), (:moved(ship), 1), (:slack, -2)]
+  expect causes(far, original) == [(:length(design), 10), (:late_start(ship), 1), (:slack, -2)]
   near.set_length(design, 4)
   near.shift(ship, 1)
   expect Schedule(near).finish_day() == march(17)
-  expect causes(near, original) == [(:moved(ship), 1)]
+  expect causes(near, original) == [(:late_start(ship), 1)]
   expect compared(near, original).finish_delay()?.route == [ship]
 }
 
-test "a finished task that its leader has since run past isn't called moved" {
+test "a finished task that its leader has since run past isn't given a late start" {
   var plan = small_plan()
   plan.set_length(design, 5)
   plan.finish(build)
@@ -174,7 +174,7 @@ test "a finished task keeps its causes when a link is added that it never waited
   expect causes(plan) == [(:length(design), 2)]
 }
 
-test "a task that the project's start holds isn't called moved" {
+test "a task that the project's start holds isn't given a late start" {
   var original = small_plan()
   original.finish(design)
   original.set_start(march(3))
@@ -183,7 +183,7 @@ test "a task that the project's start holds isn't called moved" {
   expect causes(plan, original) == [(:reopened(design), 2)]
 }
 
-test "a task that becomes a milestone isn't called moved" {
+test "a task that becomes a milestone isn't given a late start" {
   var original = small_plan()
   kickoff = original.add("Kick off", 1)
   original.link(link(kickoff, design, from: :start))
@@ -192,7 +192,7 @@ test "a task that becomes a milestone isn't called moved" {
   plan.set_length(kickoff, 0)
   expect causes(plan, original) == [(:milestone(kickoff), 1)]
   plan.shift(kickoff, 3)
-  expect causes(plan, original) == [(:milestone(kickoff), 1), (:moved(kickoff), 3)]
+  expect causes(plan, original) == [(:milestone(kickoff), 1), (:late_start(kickoff), 3)]
 }
 
 test "a finished task's length isn't blamed for a change to the calendar" {
@@ -252,7 +252,7 @@ test "a hold or a fixed start that the original had started before doesn't take 
   plan.set_fixed_date(design, none)
   plan.release(design)
   plan.shift(design, 2)
-  expect causes(plan, original) == [(:not_started(design), 3), (:moved(design), 2)]
+  expect causes(plan, original) == [(:not_started(design), 3), (:late_start(design), 2)]
 }
 
 test "the slack that a task had while it was under way in the original is slack" {
@@ -332,7 +332,8 @@ test "causes add up, and name only what really changed" (history: History) {
         :days_off_during(id) => now.tasks[id].finished is some(worked)
           and cause.days.abs()
             <= (working_days(now, worked.start, worked.end) - now.tasks[id].length).abs()
-        :moved(id) => was.tasks.get(id)?.hold != now.tasks[id].hold or now.tasks[id].has_started()
+        :late_start(id) =>
+          was.tasks.get(id)?.hold != now.tasks[id].hold or now.tasks[id].has_started()
         :milestone(id) => now.tasks[id].is_milestone() and not was.tasks[id].is_milestone()
         :reopened(id) =>
           was.tasks[id].is_finished() and was.tasks[id].finished != now.tasks[id].finished
@@ -357,7 +358,7 @@ test "one drag is the whole cause, and slack is what doesn't get through" (
   id = original.tasks.key_at(Int(pick) % original.tasks.size)
   var plan = copy original
   plan.shift(id, days)
-  reason: Reason = if plan.tasks[id].is_under_way() { :length(id) } else { :moved(id) }
+  reason: Reason = if plan.tasks[id].is_under_way() { :length(id) } else { :late_start(id) }
   for delay in all_delays(compared(plan, original)) {
     expected = [(reason, Int(days)), (Reason.slack, delay.days - days)]
     expect listed(delay) == expected.filter(line => line.1 != 0)
@@ -375,7 +376,7 @@ test "an untick, or a later or cleared actual start, costs days only in that tas
         later.set_actual_start(id, begun.start + 1) catch _ {}
       }
 
-      own = [:reopened(id), :restarted(id), :length(id), :not_started(id), Reason.moved(id)]
+      own = [:reopened(id), :restarted(id), :length(id), :not_started(id), Reason.late_start(id)]
       for plan in [undone, later] {
         delay = compared(plan, original).delay(id) else continue
         expect delay.causes.all(cause => cause.days < 0 or own.has(cause.reason))
@@ -418,10 +419,11 @@ test "a drag adds its own days, and leaves the other causes" (history: History) 
     var dragged = copy now
     dragged.shift(id, 2)
     var expected = Map.of(listed(delay), cause => cause)
-    expected.get_or_insert(:moved(id), 0) += 2
+    expected.get_or_insert(:late_start(id), 0) += 2
     after = compared(dragged, was)
     found = Map.of(listed(after.delay(id)), cause => cause)
-    expect found.get(:moved(id)) == expected[:moved(id)] and after.delay(id)?.route == delay.route
+    expect found.get(:late_start(id)) == expected[:late_start(id)]
+      and after.delay(id)?.route == delay.route
 
     // A lost link wins back more days, the later its leader is. So if that leader now comes after
     // its old follower, dragging it changes the credit further back.
@@ -442,7 +444,9 @@ test "each task on a route is charged with just its own days" (history: History)
   for delay in all_delays(comparison) {
     for id, task in comparison.now.plan.tasks {
       charged = delay.causes
-        .filter(cause => [:moved(id), :fixed_start(id), Reason.not_started(id)].has(cause.reason))
+        .filter(
+          cause => [:late_start(id), :fixed_start(id), Reason.not_started(id)].has(cause.reason)
+        )
         .sum(cause => cause.days)
       own = if delay.route.has(id) { days_to_pull_back(comparison, id) } else { 0 }
 

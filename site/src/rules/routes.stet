@@ -71,11 +71,14 @@ pub fn days_between(schedule: Schedule, from: Point, to: Point) -> Int {
 
 // A link of the original, or the way from the project's start to a first task, or from a last task
 // to the project's finish. It's lost if its link has changed, or the task that it leads to is gone.
+//
+// Its play and its slack differ only if it leads to the start of a task that's under way. Play is
+// then measured to the bar's start, and slack to the days left, which are all that can be pushed.
 data Hop {
   from: Point,
   to: Point,
-  play: Int,
-  spare: Int,  // The same as its play, but measured to the days left of a task that's under way.
+  play: Int,   // The working days by which `to` came later than the hop asked.
+  slack: Int,  // The working days by which `from` could have slipped without pushing anything.
   is_lost: Bool = false,
   is_pinned: Bool = false,  // It leaves from an actual start, which no delay could move.
 }
@@ -83,14 +86,14 @@ data Hop {
 pub type Route { hops: List<Hop> }
 
 // The working days that the original had to spare along a route.
-pub fn Route.play(self) -> Int { @hops.sum(hop => hop.spare) }
+pub fn Route.slack(self) -> Int { @hops.sum(hop => hop.slack) }
 
 // A part of a route that's gone, between two points that are still there.
 pub data Cut {
   from: Point,
   to: Point,
   deleted: List<TaskId> = [],  // If there are none, it's one link that was removed or changed.
-  play: Int = 0,
+  play: Int = 0,               // That of all its hops.
 }
 
 pub fn Route.cuts(self, now: Plan) -> List<Cut> {
@@ -126,7 +129,7 @@ pub fn Routes.new(original: Schedule, now: Plan) -> Routes {
     play = original.bar_start(id) - original.first_start(id)
     if play > 0 and led.has(id) { continue }
     to = Point.end(End { id, edge: :start })
-    hops.push(Hop { from: :project_start, to, play, spare: play, is_lost: not now.tasks.has(id) })
+    hops.push(Hop { from: :project_start, to, play, slack: play, is_lost: not now.tasks.has(id) })
   }
 
   for link in links {
@@ -134,7 +137,7 @@ pub fn Routes.new(original: Schedule, now: Plan) -> Routes {
       from: :end(link.from),
       to: :end(link.to),
       play: original.play_in(link),
-      spare: original.play_before_to_do(link),
+      slack: original.play_before_to_do(link),
       is_lost: not kept.has(link),
       is_pinned: original.leaves_actual_start(link),
     })
@@ -144,13 +147,13 @@ pub fn Routes.new(original: Schedule, now: Plan) -> Routes {
     from = Point.end(End { id, edge: :finish })
     play = days_between(original, from, :project_finish)
     if play > 0 and awaited.has(id) { continue }
-    hops.push(Hop { from, to: :project_finish, play, spare: play })
+    hops.push(Hop { from, to: :project_finish, play, slack: play })
   }
 
   Routes { hops }
 }
 
-// The route that had least play. It may use either end of the tasks that the points are on.
+// The route that had least slack. It may use either end of the tasks that the points are on.
 pub fn Routes.tightest(self, from: Point, to: Point) -> Route? { tightest_among(@hops, from, to) }
 
 // The tightest of the routes that have lost all their links.
@@ -162,7 +165,7 @@ pub fn Routes.tightest_lost(self, from: Point, to: Point) -> Route? {
   reached = Set.of(lost.filter(hop => hop.is_lost).map(hop => hop.to.task()))
   lasts = lost.filter(hop => hop.to is :project_finish and reached.has(hop.from.task()))
   routes = lasts.filter_map(last => tightest_among(leading_to(last, lost) + [last], from, to))
-  routes.min_by(route => route.play())
+  routes.min_by(route => route.slack())
 }
 
 fn leading_to(last: Hop, hops: [Hop]) -> List<Hop> {
@@ -171,22 +174,22 @@ fn leading_to(last: Hop, hops: [Hop]) -> List<Hop> {
   )
 }
 
-// The last hop of the best route so far to some task, and the play on all of that route.
-data Arrival { index: Int, play: Int }
+// The last hop of the best route so far to some task, and the slack on all of that route.
+data Arrival { index: Int, slack: Int }
 
 fn tightest_among(hops: [Hop], from: Point, to: Point) -> Route? {
   var best = Map<TaskId?, Arrival>()  // The project's finish is under none.
   for index, hop in hops {
     if hop.from is :end(end) and end.id == to.task() { break }  // No later hop leads into it.
     if hop.is_pinned and from != :project_start and from != hop.from { continue }
-    var play = hop.spare
+    var slack = hop.slack
     if hop.from.task() != from.task() {
       if hop.from is :project_start { continue }
-      play += best.get(hop.from.task())?.play else continue
+      slack += best.get(hop.from.task())?.slack else continue
     }
 
-    if best.get(hop.to.task()) is some(other) and other.play <= play { continue }
-    best[hop.to.task()] = Arrival { index, play }
+    if best.get(hop.to.task()) is some(other) and other.slack <= slack { continue }
+    best[hop.to.task()] = Arrival { index, slack }
   }
 
   var route: List<Hop> = [hops[(try best.get(to.task())).index]]

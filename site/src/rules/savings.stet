@@ -26,13 +26,13 @@ fn Comparison.shortcut(self, routes: Routes, from: Point, to: Point, days: Int) 
 fn Comparison.skipped(self, routes: Routes, from: Point, to: Point) -> (Int, List<Cut>) {
   if from == to { return (0, []) }  // A new task overlaps its follower.
   if (routes.tightest_lost(from, to) else routes.tightest(from, to)) is some(route) {
-    return (route.play(), route.cuts(@now.plan).reversed())
+    return (route.slack(), route.cuts(@now.plan).reversed())
   }
 
   // Nothing joined them, so go by what followed the first and what led to the second.
   onward = routes.tightest(from, :project_finish) else panic("every task leads to the finish")
   cuts = @cuts_before(routes, to).filter(cut => days_between(@original, from, cut.to) > 0)
-  (min(onward.play(), days_between(@original, from, to)), cuts)
+  (min(onward.slack(), days_between(@original, from, to)), cuts)
 }
 
 fn Comparison.cuts_before(self, routes: Routes, point: Point) -> List<Cut> {

@@ -227,8 +227,10 @@ fn Model.own_lines(self, id: TaskId) -> Bill {
     } else if starts_after(plan.tasks[id].fixed, day) {
       bill = bill.plus(:fixed_start(id), 1)
     } else {
-      bill =
-        bill.plus(if is_still_to_start(plan, id, day) { :not_started(id) } else { :moved(id) }, 1)
+      bill = bill.plus(
+        if is_still_to_start(plan, id, day) { :not_started(id) } else { :late_start(id) },
+        1,
+      )
     }
   }
 
