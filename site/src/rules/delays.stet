@@ -6,6 +6,7 @@ import ./schedule { Schedule, ends_are_numbered }
 import ./tasks { FixedDate, Task }
 
 part delays_proofs
+part own_days
 part savings
 
 pub type Reason =
@@ -144,10 +145,10 @@ fn Walk.blame(edit self, reason: Reason, days: Int) {
   if days != 0 { @causes.get_or_insert(reason, 0) += days }
 }
 
-fn Walk.credit(edit self, take savings: List<Cause>) {
-  claim has_blamed(old self, self, total(old savings))
+fn Walk.blame_all(edit self, take causes: List<Cause>) {
+  claim has_blamed(old self, self, total(old causes))
 
-  for saving in savings { @blame(saving.reason, saving.days) }
+  for cause in causes { @blame(cause.reason, cause.days) }
 }
 
 // A finished task isn't moved by the days off in it, so those come off the calendar's line.
@@ -210,7 +211,7 @@ fn Comparison.walk_back(self, edit walk: Walk) {
 
   goal = copy walk.planned
   spare = -@step(edit walk, copy walk.end)
-  walk.credit(@shortcut(walk.routes, walk.planned, goal, spare))
+  walk.blame_all(@shortcut(walk.routes, walk.planned, goal, spare))
   while @goes_on(walk) {
     invariant balance(@original, walk) == balance(@original, old walk) and is_on_its_end(self, walk)
 
@@ -227,74 +228,17 @@ fn Comparison.walk_back(self, edit walk: Walk) {
     start = @traced_start(id, links)
     link = @link_putting(links, start)
     @go_through(edit walk, link?.to else End { id, edge: :start })
-    @take_own_days(edit walk, start)
-    if not @goes_on(walk) { break }
-    @cross(edit walk, link else break)
+    own = @now.bar_start(id) - start
+    if link is some(pushing) and @goes_on(walk, without: own) {
+      @take_own_days(edit walk, own + @kept_lead(pushing))
+      @cross(edit walk, pushing)
+    } else {
+      @take_own_days(edit walk, own)
+      break
+    }
   }
 
   @stop(edit walk)
-}
-
-// The working day from which a task's start is traced back. Any days after it are the task's own.
-fn Comparison.traced_start(self, id: TaskId, links: [Link]) -> Int {
-  proved require every link in links { link.to.id == id }
-  claim if @is_new(id) {
-    result == @now.first_start(id) or any link in links { @now.start_after(link) == result }
-  }
-
-  start = @now.bar_start(id)
-
-  // This is what put it there, even if it has started and something else has since passed it.
-  if links.any(link => @now.play_in(link) == 0) or @now.first_start(id) == start { return start }
-  var soonest = @now.first_start(id)
-  for link in links { soonest = max(soonest, @now.start_after(link)) }
-  planned = @now.plan.calendar.workday(@original_day(End { id, edge: :start }) else return soonest)
-  if start > planned { max(soonest, planned) } else { start }
-}
-
-// Blames a task for its days after `start`, and goes on as if it stood there.
-fn Comparison.take_own_days(self, edit walk: Walk, start: Int) {
-  claim balance(@original, walk) == balance(@original, old walk)
-  claim walk.end == old walk.end and walk.planned == old walk.planned
-  claim walk.position
-    == old walk.position - place_of(@now, :end(End { id: walk.end.id, edge: :start })) + start
-
-  id = walk.end.id
-  own = @now.bar_start(id) - start
-  walk.position -= own
-  if own <= 0 { return walk.blame(:did_not_wait(id), own) }
-  unmoved = ((@unmoved_start(id) else start) - start).clamp(0, own)
-  fixed = ((@now.fixed_start(id) else start) - start).clamp(unmoved, own)
-  waited = if @now.plan.tasks[id].has_started() { none } else { @now.start_after_status(id) }
-  idle = ((waited else start) - start).clamp(fixed, own)
-  walk.blame(:late_start(id), own - idle)
-  walk.blame(:not_started(id), idle - fixed)
-  walk.blame(:fixed_start(id), fixed - unmoved)
-  walk.blame(@unmoved_reason(id), unmoved)
-}
-
-// The soonest that a task could start now, if the dates that held it in the original still did.
-fn Comparison.unmoved_start(self, id: TaskId) -> Int? {
-  plan = @now.plan
-  was = try @original.plan.tasks.get(id)
-  hold = if was.is_under_way() { none } else { was.hold }
-  task = Task { ..was, length: plan.tasks[id].length, hold, finished: none, under_way: none }
-  status_date = if was.has_started() { none } else { @original.plan.status_date }
-  floor = task.node(plan.calendar, plan.start, status_date).floor
-
-  // A fixed start that it had really started before counts only as far as it still holds.
-  is_ahead = was.fixed is some(FixedDate { promise: :starts_on, day })
-    and @original.rows[id].span.first_day() < day
-  if is_ahead { min(floor, try @now.fixed_start(id)) } else { floor }
-}
-
-// Why a task starts later, though no date that holds it has changed.
-fn Comparison.unmoved_reason(self, id: TaskId) -> Reason {
-  was = @original.plan.tasks.get(id) else return :new_task(id)
-  task = @now.plan.tasks[id]
-  if was.is_finished() { return :reopened(id) }
-  if was.is_under_way() { return :restarted(id) }
-  if task.is_milestone() and not was.is_milestone() { :milestone(id) } else { :calendar }
 }
 
 // Moves the walk to another end, and returns how much further back that is than it used to be.
@@ -321,7 +265,7 @@ fn Comparison.go_through(self, edit walk: Walk, to: End) {
   if @is_new(to.id) { return walk.blame(:new_task(to.id), growth) }
   walk.blame(:length(to.id), direction * @growth(to.id))
   walk.blame(:days_off_during(to.id), direction * days_past_length(@now, to.id))
-  walk.blame(:reopened(to.id), -direction * days_past_length(@original, to.id))
+  walk.blame(:reopened(to.id), direction * @growth_from_reopening(to.id))
 }
 
 // The link that holds back a task's days left. Those have no bearing on its actual start.
@@ -339,10 +283,16 @@ fn Comparison.go_through_days_left(self, edit walk: Walk) {
   growth = walk.position - @now.timing.starts[id] - days_between(@original, planned, walk.planned)
   (walk.position, walk.planned) = (@now.timing.starts[id], planned)
   if @is_new(id) { return walk.blame(:new_task(id), growth) }
-  more = growth + days_past_length(@original, id)
+  more = growth - @growth_from_reopening(id)
   walk.blame(if more > 0 { :more_left(id) } else { :early(id) }, more)
   walk.blame(:reopened(id), growth - more)
 }
+
+// The days off during a task may have changed between its tick and the saving of the original, so
+// that its bar there didn't cover its length. A walk reaches such a task only if it's late, and so
+// has been unticked. That's what has brought those days off into the plan, since both plans may
+// have the same calendar.
+fn Comparison.growth_from_reopening(self, id: TaskId) -> Int { -days_past_length(@original, id) }
 
 // Another calendar puts more or fewer working days between a finished task's dates.
 fn days_past_length(schedule: Schedule, id: TaskId) -> Int {
@@ -358,22 +308,14 @@ fn Comparison.cross(self, edit walk: Walk, link: Link) {
     // The link itself accounts for its wait. The rest is the play that it had.
     play = link.lag - was.lag - growth
     walk.blame(:lag(link), link.lag - was.lag)
-    if play < 0 { @lose_lead(edit walk, link.to.id, -play) } else { walk.blame(:slack, -play) }
+
+    // Play below zero is a lead that the follower had on the link, and has lost.
+    walk.blame(if play < 0 { @lost_start_reason(link.to.id) } else { :slack }, -play)
   } else if growth > 0 {
     walk.blame(:new_link(link), growth)
   } else {
-    walk.credit(@shortcut(walk.routes, walk.planned, follower, -growth))
+    walk.blame_all(@shortcut(walk.routes, walk.planned, follower, -growth))
   }
-}
-
-// In the original, a task had started or finished `lead` days sooner than a link allowed. Any of
-// those days that it still hasn't waited for are no change.
-fn Comparison.lose_lead(self, edit walk: Walk, id: TaskId, lead: Int) {
-  claim has_blamed(old walk, walk, lead)
-
-  kept = min(lead, -(walk.causes.get(:did_not_wait(id)) else 0))
-  walk.blame(:did_not_wait(id), kept)
-  walk.blame(@unmoved_reason(id), lead - kept)
 }
 
 // One of the links that would put a task at `start`.
@@ -407,24 +349,25 @@ fn Comparison.stop(self, edit walk: Walk) {
     was = days_between(@original, :project_start, walk.planned)
     growth = @now.plan.tasks[id].start_offset() - was
     walk.blame(:new_task(id), max(growth, 0))
-    walk.credit(@shortcut(walk.routes, :project_start, walk.planned, -growth))
+    walk.blame_all(@shortcut(walk.routes, :project_start, walk.planned, -growth))
     walk.blame(:project_start, put_off)
     walk.planned = :project_start
   } else if days <= 0 {
-    walk.credit(@head_start(walk, -days, :early(id)))
+    walk.blame_all(@head_start(walk, -days, :early(id)))
   } else {
     share = max(put_off, 0)
-    walk.blame(@unmoved_reason(id), max(days - share, 0))
-    walk.credit(@head_start(walk, share - days, :project_start))
+    walk.blame(@unchanged_date_reason(id), max(days - share, 0))
+    walk.blame_all(@head_start(walk, share - days, :project_start))
     walk.blame(:project_start, share)
   }
 }
 
 fn Comparison.is_new(self, id: TaskId) -> Bool { not @original.rows.has(id) }
 
-// A new task has no date to be on time for, so a walk always goes through it.
-fn Comparison.goes_on(self, walk: Walk) -> Bool {
-  @is_new(walk.end.id) or @days_to_explain(walk) > 0
+// Whether the walk is still late, `without` some days that its task is about to be blamed for. A
+// new task has no date to be on time for, so a walk always goes through it.
+fn Comparison.goes_on(self, walk: Walk, without: Int = 0) -> Bool {
+  @is_new(walk.end.id) or @days_to_explain(walk) > without
 }
 
 // The working days by which the walk is still late, where it has got to.
