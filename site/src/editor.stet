@@ -167,7 +167,7 @@ pub fn nudge(made: Nudge) {
 
 pub fn choose_fixed_kind(kind: Promise?) {
   row = copy @selected else return
-  change(plan => plan.switch_fixed_date(row.id, @past_dates.fixed_date(kind, row.span)))
+  change(plan => plan.fix_keeping_hold(row.id, @past_dates.fixed_date(kind, row.span)))
 }
 
 pub fn delete(id: TaskId) {

@@ -9,9 +9,9 @@ with test_tabs
 // Build is due on 10 March, and Ship on the 19th. Build runs until the 15th, and is then ticked.
 fn open_after_late_build() -> BrowserTab {
   var plan = small_plan()
-  plan.set_fixed_date(build, FixedDate { promise: :due_by, day: march(10) })
-  plan.set_fixed_date(ship, FixedDate { promise: :due_by, day: march(19) })
-  plan.set_length(build, 8)
+  plan.fix_overriding_hold(build, FixedDate { promise: :due_by, day: march(10) })
+  plan.fix_overriding_hold(ship, FixedDate { promise: :due_by, day: march(19) })
+  plan.set_days_to_do(build, 8)
   tab = open_plan(plan, original: small_plan())
   for target in ["Design is finished", "Build is finished"] { tab.click(target) }
   tab
@@ -62,7 +62,7 @@ test "the miss is counted in the present working days, and is at least one" {
 
 test "a date that was kept still counts, and so does a fixed start on a day off" {
   var plan = small_plan()
-  plan.set_fixed_date(build, FixedDate { promise: :due_by, day: march(10) })
+  plan.fix_overriding_hold(build, FixedDate { promise: :due_by, day: march(10) })
   tab = open_plan(plan, original: small_plan())
   for target in ["Build", "Build is finished"] { tab.click(target) }
   expect tab.texts(css("#fixed dd")) == ["1 of 1 kept", "None is broken"]
@@ -81,9 +81,9 @@ test "a date that was kept still counts, and so does a fixed start on a day off"
 test "a long status isn't cut off, at the end of the chart or in the table" {
   set_time_limit(120s)
   var plan = small_plan()
-  plan.set_fixed_date(ship, FixedDate { promise: :due_by, day: march(19) })
-  plan.set_length(ship, 365)
-  plan.finish(ship)
+  plan.fix_overriding_hold(ship, FixedDate { promise: :due_by, day: march(19) })
+  plan.set_days_to_do(ship, 365)
+  plan.finish_as_scheduled(ship)
   tab = open_plan(plan)
   tab.click("Zoom in")
   (lane, note) =

@@ -100,7 +100,7 @@ test "a link from a deleted task doesn't count, and is left out with a message" 
 
 test "the message names each deleted leader once, and no other deleted task" {
   original = edited(small_plan(), [:join(build, :start, ship, :start, 0)])
-  plan = edited(original, [:remove(design), :remove(build), :remove(manual), :length(ship, 4)])
+  plan = edited(original, [:remove(design), :remove(build), :remove(manual), :days_to_do(ship, 4)])
   tab = open_plan(plan, original)
   put_back(tab, ship)
   expect tab.is_visible("“Ship” can't wait for “Build” and “Manual”, which have been deleted.")
@@ -109,7 +109,7 @@ test "the message names each deleted leader once, and no other deleted task" {
 test "a milestone gets back its length, its hold and its fixed date" {
   original = edited(small_plan(), [:shift(manual, 2), :fix(manual, :due_by, 9)])
   tab = open_plan(
-    edited(original, [:release(manual), :unfix(manual), :length(manual, 0)]),
+    edited(original, [:release(manual), :unfix(manual), :days_to_do(manual, 0)]),
     original,
   )
   tab.click("Manual")
@@ -136,12 +136,12 @@ test "a new name or row is nothing to put back, and nor is anything without an o
   plan.rename(design, "Sketch")
   plan.reorder([build, manual, ship, design])
   expect with_button(open_changed(plan)) == []
-  plan.set_length(build, 8)
+  plan.set_days_to_do(build, 8)
   expect with_button(open_plan(plan)) == []
 }
 
 test "a loop is spelled out, and nothing is put back" {
-  var plan = edited(small_plan(), [:remove(manual), :unlink(ship), :length(ship, 4)])
+  var plan = edited(small_plan(), [:remove(manual), :unlink(ship), :days_to_do(ship, 4)])
   plan.link(link(ship, design))
   tab = open_changed(plan)
   put_back(tab, ship)
@@ -151,7 +151,7 @@ test "a loop is spelled out, and nothing is put back" {
 }
 
 test "a finished task has no button until it's unticked" {
-  tab = open_changed(edited(small_plan(), [:length(design, 4), :finish(design)]))
+  tab = open_changed(edited(small_plan(), [:days_to_do(design, 4), :finish_as_scheduled(design)]))
   expect with_button(tab) == []
   tab.click("Design is finished")
   expect with_button(tab) == ["Design"]
@@ -169,7 +169,7 @@ test "a task that's under way gets its links, and says that it keeps its progres
 
 test "the original's hold on a whole task doesn't pause it once it's under way" {
   original = edited(small_plan(), [:shift(build, 4)])
-  plan = edited(original, [:status(5), :finish_on(design, 1, 3), :progress(build, 4, 3)])
+  plan = edited(original, [:status(5), :finish_as_reported(design, 1, 3), :progress(build, 4, 3)])
   expect original.tasks[build].hold == march(10)
   tab = open_plan(plan, original)
   tab.click("Build")
@@ -183,7 +183,8 @@ test "the original's hold on a whole task doesn't pause it once it's under way" 
 
 test "the original's hold on days left comes back only while there are days left" {
   set_time_limit(120s)
-  begun = edited(small_plan(), [:status(5), :finish_on(design, 1, 3), :progress(build, 4, 2)])
+  begun =
+    edited(small_plan(), [:status(5), :finish_as_reported(design, 1, 3), :progress(build, 4, 2)])
   original = edited(begun, [:shift(build, 5)])
   tab = open_plan(plan: original, original: original)
   for target in ["Build", "Release it", button] { tab.click(target) }
@@ -197,7 +198,7 @@ test "the original's hold on days left comes back only while there are days left
 }
 
 test "one that's under way can't go back to being a milestone" {
-  original = edited(small_plan(), [:length(manual, 0)])
+  original = edited(small_plan(), [:days_to_do(manual, 0)])
   tab = open_plan(edited(small_plan(), [:status(5), :progress(manual, 4, 2)]), original)
   put_back(tab, manual)
   expect tab.has_text(css(".toast"), "“Manual” is a milestone in the original")
@@ -205,15 +206,15 @@ test "one that's under way can't go back to being a milestone" {
 }
 
 test "a tab that has missed another's change doesn't put anything back" {
-  tab = open_changed(edited(small_plan(), [:length(build, 8)]))
+  tab = open_changed(edited(small_plan(), [:days_to_do(build, 8)]))
   tab.click("Build")
-  store_plan(tab, edited(small_plan(), [:length(build, 9)]), small_plan(), is_heard: false)
+  store_plan(tab, edited(small_plan(), [:days_to_do(build, 9)]), small_plan(), is_heard: false)
   tab.click(button)
   expect tab.has_text(css(".toast"), "Another tab") and tab.value("Working days") == "9"
 }
 
 test "the keys still work once the button has gone" {
-  tab = open_changed(edited(small_plan(), [:length(build, 8)]))
+  tab = open_changed(edited(small_plan(), [:days_to_do(build, 8)]))
   put_back(tab, build)
   tab.press("ctrl+z")
   expect tab.value("Working days") == "8"

@@ -6,8 +6,8 @@ with test_tabs
 
 fn open_late_plan() -> BrowserTab {
   var plan = small_plan()
-  plan.finish(design)
-  plan.set_length(build, 6)
+  plan.finish_as_scheduled(design)
+  plan.set_days_to_do(build, 6)
   open_plan(plan, original: small_plan())
 }
 
@@ -64,7 +64,7 @@ test "a status date adds a last column, Progress, until it's cleared" {
 test "the spreadsheet has each kind of progress, and the task list marks whom to ask" {
   var plan = small_plan()
   plan.set_status_date(march(5))
-  plan.finish_on(design, march(1), march(4))
+  plan.finish_as_reported(design, march(1), march(4))
   expect open_plan(plan).texts(css(".mark")) == ["Should have started", "Should have started"]
   plan.set_progress(build, march(5), 6)
   plan.set_progress(manual, march(5), 1)

@@ -8,12 +8,12 @@ with test_tabs
 
 test "the summary has the finish, the slip, the chain and the fixed dates" {
   var plan = small_plan()
-  plan.set_length(design, 5)
+  plan.set_days_to_do(design, 5)
   for (id, day) in [(design, 2), (manual, 12), (ship, 15)] {
-    plan.set_fixed_date(id, FixedDate { promise: :due_by, day: march(day) })
+    plan.fix_overriding_hold(id, FixedDate { promise: :due_by, day: march(day) })
   }
 
-  plan.finish(design)
+  plan.finish_as_scheduled(design)
   tab = open_plan(plan, original: small_plan())
   expect tab.texts(css("#finish dd")) == ["Tue, Mar 16, 2027", "12 working days in all"]
   expect tab.texts(css("#slip dd")) == ["2 working days late", "It was Fri, Mar 12, 2027"]
@@ -38,9 +38,9 @@ test "if just the last task is finished, no open task controls the finish" {
 
 test "an early finish is called early, and the worst of the broken dates is named" {
   var plan = small_plan()
-  plan.set_length(design, 2)
+  plan.set_days_to_do(design, 2)
   for (id, day) in [(design, 1), (manual, 1), (ship, 9)] {
-    plan.set_fixed_date(id, FixedDate { promise: :due_by, day: march(day) })
+    plan.fix_overriding_hold(id, FixedDate { promise: :due_by, day: march(day) })
   }
 
   tab = open_plan(plan, original: small_plan())
@@ -52,7 +52,7 @@ test "a long slip is shown whole, and so are the figures beside it" {
   set_time_limit(120s)
   (width, days) = each((1280, 151), (1280, 2500), (1080, 151), (390, 151))
   var plan = small_plan()
-  plan.set_fixed_date(ship, FixedDate { promise: :due_by, day: march(12) })
+  plan.fix_overriding_hold(ship, FixedDate { promise: :due_by, day: march(12) })
   plan.shift(design, days)
   tab = open_plan(plan, original: small_plan())
   tab.resize(width, 800)

@@ -25,7 +25,7 @@ pub fn set_finished(id: TaskId, is_finished: Bool) {
   if is_finished and editor.project.plan.status_date is not none {
     @asked_id = id
   } else {
-    editor.change(plan => if is_finished { plan.finish(id) } else { plan.reopen(id) })
+    editor.change(plan => if is_finished { plan.finish_as_scheduled(id) } else { plan.reopen(id) })
   }
 }
 
@@ -45,7 +45,9 @@ view ActualDays(row: Row, status_date: Int) {
   fn accept() {
     end = @last?.day_number() else return
     start = if row.task.is_milestone() { end } else { @first?.day_number() else return }
-    if editor.change(plan => plan.finish_on(row.id, checked_day(start), checked_day(end))) {
+    if editor.change(
+      plan => plan.finish_as_reported(row.id, checked_day(start), checked_day(end))
+    ) {
       @asked_id = none
     }
   }

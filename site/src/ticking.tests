@@ -96,7 +96,8 @@ test "the question goes if another tab takes away its task or its status date" {
 
 // As of 5 March, Build has been under way for two days, and has three left.
 fn open_under_way() -> BrowserTab {
-  plan = edited(small_plan(), [:status(5), :finish_on(design, 1, 3), :progress(build, 4, 3)])
+  plan =
+    edited(small_plan(), [:status(5), :finish_as_reported(design, 1, 3), :progress(build, 4, 3)])
   open_plan(plan, original: small_plan())
 }
 
@@ -148,7 +149,7 @@ test "whatever else is done, a tick counts the days left from when they were las
   set_time_limit(240s)
   var rng = random.new(u64(each(0..6))), plan = small_plan()
   plan.set_calendar(Calendar { week: [true; 7] })
-  plan = edited(plan, [:status(5), :finish_on(design, 1, 3), :progress(build, 4, 1)])
+  plan = edited(plan, [:status(5), :finish_as_reported(design, 1, 3), :progress(build, 4, 1)])
   tab = open_plan(plan)
   var today = 5, entered_on = 5, left = 1
   for _ in 0..6 {

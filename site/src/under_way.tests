@@ -13,7 +13,7 @@ with test_tabs
 fn after_design() -> Plan {
   var plan = small_plan()
   plan.set_status_date(march(5))
-  plan.finish_on(design, march(1), march(4))
+  plan.finish_as_reported(design, march(1), march(4))
   plan
 }
 
@@ -96,9 +96,9 @@ test "a link holds back the days left of a task that didn't wait for it" {
 
 test "its fixed start is judged by its actual start, and leaves its slack alone" {
   var plan = small_plan()
-  plan.set_fixed_date(manual, FixedDate { promise: :starts_on, day: march(4) })
+  plan.fix_overriding_hold(manual, FixedDate { promise: :starts_on, day: march(4) })
   plan.set_status_date(march(5))
-  plan.finish_on(design, march(1), march(2))
+  plan.finish_as_reported(design, march(1), march(2))
   tab = open_plan(plan, original: small_plan())
   expect tab.texts(css("#fixed dd")) == ["1 of 1 broken", "“Manual” by 2 days"]
   start(tab, "Build", "2027-03-03", 2)

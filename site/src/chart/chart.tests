@@ -49,7 +49,7 @@ test "an arrow runs between the ends that it links" {
 
 test "the original lies under the bars, where they used to be" {
   var plan = small_plan()
-  plan.set_length(design, 5)
+  plan.set_days_to_do(design, 5)
   tab = open_plan(plan, original: small_plan())
   expect bar_days(tab, build) == (8, 12) and days_under(tab, part(build, "original")) == (4, 10)
   expect days_under(tab, ".slipped") == (13, 16)
@@ -58,7 +58,7 @@ test "the original lies under the bars, where they used to be" {
 test "a due date is flagged at the end of its day, and cuts the slack short" {
   (due, note) = each((8, "1 day slack"), (5, "No slack: fixed date"), (3, "2 days past its date"))
   var plan = small_plan()
-  plan.set_fixed_date(manual, FixedDate { promise: :due_by, day: march(due) })
+  plan.fix_overriding_hold(manual, FixedDate { promise: :due_by, day: march(due) })
   tab = open_plan(plan)
   expect day_at(tab, part(manual, "flag")) == due + 1
   expect tab.texts(css(".note")) == [note]
@@ -66,7 +66,7 @@ test "a due date is flagged at the end of its day, and cuts the slack short" {
 
 test "a fixed start is flagged at the beginning of its day, and today's line is on today" {
   var plan = small_plan()
-  plan.set_fixed_date(manual, FixedDate { promise: :starts_on, day: march(8) })
+  plan.fix_overriding_hold(manual, FixedDate { promise: :starts_on, day: march(8) })
   tab = open_plan(plan)
   expect day_at(tab, part(manual, "flag")) == 8
   expect day_at(tab, ".line.today") == 1  // A test's clock begins on 1 March 2027.

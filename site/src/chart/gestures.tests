@@ -32,7 +32,7 @@ test "a bar that's dragged by its slack leaves the finish alone, and one more da
 
 test "one more day than the slack that a fixed date leaves is reported" {
   var plan = small_plan()
-  plan.set_fixed_date(manual, FixedDate { promise: :due_by, day: march(8) })
+  plan.fix_overriding_hold(manual, FixedDate { promise: :due_by, day: march(8) })
   tab = open_plan(plan)
   tab.press_in(css("#bar-3"), "right")
   expect tab.texts(css("#fixed .figure")) == ["1 of 1 kept"]
@@ -192,7 +192,7 @@ test "however the chart is scrolled, a drag goes as far as the pointer and the w
   tab = open_plan(plan)
   tab.resize(1280, 800)
   plan.shift(ship, 30)
-  plan.set_length(ship, 30)
+  plan.set_days_to_do(ship, 30)
   store_plan(tab, plan)
   tab.scroll_by(css("#chart"), 9999.0, 0.0)
   tab.scroll_by(css("#chart"), F64(-1 - rng.below(2) * rng.below(20)), 0.0)
@@ -259,7 +259,7 @@ test "pressing against a link again and again says why only once" {
 test "a bar that can't go left is still held where it was dragged to" {
   var plan = small_plan()
   plan.shift(manual, 2)
-  plan.set_length(design, 8)
+  plan.set_days_to_do(design, 8)
   tab = open_plan(plan)
   tab.press_in(css("#bar-3"), "left")
   expect tab.has_text(css(".toast"), "can't start sooner")
@@ -270,7 +270,7 @@ test "a bar that can't go left is still held where it was dragged to" {
 test "a milestone that's made a day longer keeps its fixed start" {
   var plan = small_plan()
   id = plan.add("Review", 0)
-  plan.set_fixed_date(id, FixedDate { promise: :starts_on, day: march(3) })
+  plan.fix_overriding_hold(id, FixedDate { promise: :starts_on, day: march(3) })
   tab = open_plan(plan)
   tab.press_in(css("#bar-{id}"), "shift+right")
   expect bar_days(tab, id) == (3, 3) and tab.texts(css("#fixed .figure")) == ["1 of 1 kept"]

@@ -31,7 +31,7 @@ test "ticking a task finishes it, and unticking reopens it" {
 
 test "each row shows how far its finish has slipped" {
   var plan = small_plan()
-  plan.set_length(build, 3)
+  plan.set_days_to_do(build, 3)
   plan.shift(manual, 2)
   tab = open_plan(plan, original: small_plan())
   expect tab.texts(css(".entry .slip")) == ["−2", "+2", "−1"]

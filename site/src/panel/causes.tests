@@ -54,7 +54,7 @@ test "the first task can be replaced" {
 test "the last task can be dropped or replaced" {
   var plan = small_plan()
   plan.remove(ship)
-  plan.set_length(build, 8)
+  plan.set_days_to_do(build, 8)
   expect lines(plan) == ["“Build” got longer +3", "“Ship” was deleted −2"]
   buy_in(edit plan, 1, [build], [])
   expect lines(plan) == ["“Build” got longer +3", "“Buy in” was added +1", "“Ship” was deleted −2"]
@@ -66,7 +66,7 @@ test "tasks that are deleted in a row share a line" {
   added = buy_in(edit plan, 9, [design], [])
   expect lines(plan) == ["“Buy in” was added +9", "“Build” and “Ship” were deleted −7"]
   plan.remove(design)
-  plan.set_length(added, 11)
+  plan.set_days_to_do(added, 11)
   expect lines(plan)
     == ["“Buy in” was added +11", "“Design” and the 2 tasks after it were deleted −10"]
 }
@@ -82,8 +82,8 @@ test "the slack that a replaced task had is still slack" {
 test "a head start that comes from a deleted task says so, for the days that it really won" {
   var plan = small_plan()
   plan.remove(build)
-  plan.set_length(design, 2)
-  plan.set_length(ship, 8)
+  plan.set_days_to_do(design, 2)
+  plan.set_days_to_do(ship, 8)
   expect lines(plan)
     == ["“Ship” got longer +6", "“Ship” had a head start −1", "“Build” was deleted −3"]
 }
@@ -103,7 +103,7 @@ test "a deleted first task makes up for part of a later start" {
 
 test "a link that's changed to other ends gets the credit for the overlap" {
   var plan = small_plan()
-  plan.set_length(build, 11)
+  plan.set_days_to_do(build, 11)
   plan.unlink(link(build, ship))
   plan.link(link(build, ship, lag: 1, to: :finish))
   expect Schedule(plan).finish_day() == march(19)
@@ -112,7 +112,7 @@ test "a link that's changed to other ends gets the credit for the overlap" {
 
 test "the slack that a changed link had is still slack" {
   var plan = small_plan()
-  plan.set_length(manual, 8)
+  plan.set_days_to_do(manual, 8)
   plan.unlink(link(manual, ship))
   plan.link(link(manual, ship, lag: 1, to: :finish))
   expect lines(plan) == [
@@ -124,7 +124,7 @@ test "the slack that a changed link had is still slack" {
 
 test "a head start that comes from a changed link says so" {
   var plan = small_plan()
-  plan.set_length(build, 11)
+  plan.set_days_to_do(build, 11)
   plan.unlink(link(design, build))
   plan.link(each(link(design, build, lag: -1), link(design, build, lag: 2, from: :start)))
   expect lines(plan)
@@ -135,7 +135,7 @@ test "a link that's removed gets the credit for the overlap" {
   var plan = small_plan()
   plan.unlink(link(build, ship))
   var longer = copy plan
-  longer.set_length(build, 11)
+  longer.set_days_to_do(build, 11)
   expect lines(longer)
     == ["“Build” got longer +6", "The link from “Build” to “Ship” was removed −2"]
   var later = copy plan
@@ -158,7 +158,7 @@ test "a deletion gets no credit for days that come after the gap that it left" {
   original.link(link(added, original.add("Fit", 7)))
   var plan = copy original
   plan.remove(design)
-  plan.set_length(added, 9)
+  plan.set_days_to_do(added, 9)
   plan.link(link(added, ship))
   expect lines(plan, original, id: ship)
     == ["“Buy in” got longer +6", "Some of it runs alongside other work −5"]
@@ -188,10 +188,10 @@ test "a task that's pushed by its finish is called shorter or longer by its leng
   original.link(link(build, manual, to: :finish))
   original.link(link(manual, ship, lag: 4, from: :start))
   var plan = copy original
-  plan.set_length(manual, 1)
+  plan.set_days_to_do(manual, 1)
   expect lines(plan, original) == ["“Manual” got shorter, and so starts later +1"]
-  plan.set_length(manual, 3)
-  plan.set_length(build, 8)
+  plan.set_days_to_do(manual, 3)
+  plan.set_days_to_do(build, 8)
   expect lines(plan, original)
     == ["“Build” got longer +3", "“Manual” got longer, and so starts sooner −1"]
 }
@@ -216,11 +216,11 @@ test "days up to the status date are put down to not starting, after those of a 
   plan.set_status_date(march(each(5, 7)))
   expect lines(plan) == ["“Design” hasn't started +5"]
   plan.shift(design, 1)
-  plan.set_fixed_date(design, FixedDate { promise: :due_by, day: march(3) })
+  plan.fix_overriding_hold(design, FixedDate { promise: :due_by, day: march(3) })
   expect lines(plan) == ["“Design” hasn't started +5", "“Design” starts later than it had to +1"]
-  plan.set_fixed_date(design, FixedDate { promise: :starts_on, day: march(3) })
+  plan.fix_overriding_hold(design, FixedDate { promise: :starts_on, day: march(3) })
   expect lines(plan) == ["“Design” has a later fixed start +2", "“Design” hasn't started +3"]
-  plan.set_fixed_date(design, FixedDate { promise: :starts_on, day: march(10) })
+  plan.fix_overriding_hold(design, FixedDate { promise: :starts_on, day: march(10) })
   expect lines(plan) == ["“Design” has a later fixed start +7"]
 }
 
@@ -228,7 +228,7 @@ test "a milestone that the status date has passed hasn't been reached" {
   var original = small_plan()
   buy_in(edit original, 0, [ship], [])
   var plan = copy original
-  for id in [design, build, manual, ship] { plan.finish(id) }
+  for id in [design, build, manual, ship] { plan.finish_as_scheduled(id) }
   plan.set_status_date(march(11))
   expect lines(plan, original) == []
   plan.set_status_date(march(12))
@@ -238,14 +238,14 @@ test "a milestone that the status date has passed hasn't been reached" {
 test "a task that took over 365 working days got longer by all of them" {
   var plan = small_plan()
   plan.set_status_date(march(516))
-  plan.finish_on(design, march(1), march(516))
+  plan.finish_as_reported(design, march(1), march(516))
   expect lines(plan) == ["“Design” got longer +367"]
 }
 
 test "a task that's under way is traced by its whole bar, and is never called done" {
   var plan = small_plan()
   plan.set_status_date(march(12))
-  plan.finish_on(design, march(1), march(5))
+  plan.finish_as_reported(design, march(1), march(5))
   plan.set_progress(build, march(9), 2)
   expect lines(plan) == [
     "“Design” got longer +2",
@@ -260,7 +260,7 @@ test "a task that's under way is traced by its whole bar, and is never called do
 test "days left that a link holds back are compared with the original length" {
   var plan = plan_under_way()
   expect lines(plan) == ["“Design” got longer +4", "“Build” had a head start −1"]
-  plan.set_length(build, 7)
+  plan.set_days_to_do(build, 7)
   expect lines(plan) == ["“Design” got longer +4", "“Build” got longer +2"]
   plan.shift(build, 1)
   expect lines(plan) == ["“Build” got longer +7"]
@@ -270,9 +270,9 @@ test "in an original that was under way, they're compared with the days that it 
   original = plan_under_way()
   var plan = copy original
   expect lines(plan, original) == []
-  plan.set_length(design, 3)
+  plan.set_days_to_do(design, 3)
   expect lines(plan, original) == ["“Design” got longer +1"]
-  plan.set_length(build, 6)
+  plan.set_days_to_do(build, 6)
   expect lines(plan, original) == ["“Design” got longer +1", "“Build” got longer +2"]
 }
 
@@ -290,14 +290,14 @@ test "a delay that leaves by an actual start owes nothing to the days left" {
 
 test "a task that was finished ahead of its link, and is unticked, was reopened" {
   var original = small_plan()
-  original.finish(build)
-  original.set_length(design, 5)
+  original.finish_as_scheduled(build)
+  original.set_days_to_do(design, 5)
   var plan = copy original
   plan.reopen(build)
   expect Schedule(plan).rows[build].span.start == march(8)
   expect Schedule(plan).finish_day() == march(16)
   expect lines(plan, original) == ["“Build” was reopened +2"]
-  plan.set_length(design, 6)
+  plan.set_days_to_do(design, 6)
   expect Schedule(plan).finish_day() == march(17)
   expect lines(plan, original) == ["“Design” got longer +1", "“Build” was reopened +2"]
 }
@@ -315,9 +315,9 @@ test "an actual start that was ahead of its link is blamed for just the days tha
   var plan = with_build_ahead()
   expect Schedule(plan).finish_day() == march(11)
   plan.set_status_date(march(10))
-  plan.finish_on(design, march(1), march(3))
-  plan.finish_on(manual, march(4), march(5))
-  plan.finish_on(build, march(3), march(10))
+  plan.finish_as_reported(design, march(1), march(3))
+  plan.finish_as_reported(manual, march(4), march(5))
+  plan.finish_as_reported(build, march(3), march(10))
   expect Schedule(plan).finish_day() == march(12)
   expect lines(plan, with_build_ahead()) == ["The actual start of “Build” was changed +1"]
 }
@@ -395,7 +395,7 @@ fn days_it_could_gain(schedule: Schedule, id: TaskId) -> Int {
 test "a finished task that's pushed by its finish is judged by the days that it now covers" {
   var plan = small_plan()
   plan.set_calendar(Calendar { week: [false, false, false, true, false, false, false] })
-  plan.finish(build)
+  plan.finish_as_scheduled(build)
   plan.link(link(manual, build, -3, to: :finish))
   plan.shift(manual, 2)
   plan.set_calendar(Calendar { week: [false, false, true, false, false, true, false] })

@@ -28,7 +28,7 @@ test "changes to the start, the calendar and the links are put in words" {
   plan.set_start(march(2))
   plan.set_calendar(plan.calendar.with_holiday(march(9), "Fair"))
   plan.link(link(manual, build))
-  plan.set_length(ship, 1)
+  plan.set_days_to_do(ship, 1)
   tab = open_plan(plan, original: small_plan())
   expect bill(tab) == [
     "There are more days off", "+1",
@@ -62,8 +62,8 @@ test "a holiday that's removed from a finished task leaves its dates, and is the
 
 test "a late task has its own causes, which needn't be those of the finish" {
   var plan = small_plan()
-  plan.set_length(design, 4)
-  plan.set_length(build, 9)
+  plan.set_days_to_do(design, 4)
+  plan.set_days_to_do(build, 9)
   tab = open_plan(plan, original: small_plan())
   tab.click(css("#bar-3"))
   expect bill(tab) == ["“Design” got longer", "+1", "Working days late", "1"]
@@ -87,8 +87,8 @@ test "a small drag in the sample adds its own line, wherever causes are shown" {
 
 test "a finished task that a new working day has left behind isn't said to have been moved" {
   var plan = small_plan()
-  plan.set_length(design, 5)
-  for id in [design, build, manual] { plan.finish(id) }
+  plan.set_days_to_do(design, 5)
+  for id in [design, build, manual] { plan.finish_as_scheduled(id) }
   tab = open_plan(plan, original: small_plan())
   for target in ["Calendar", "Sat"] { tab.click(target) }
   expect finish(tab) == "Mon, Mar 15, 2027" and slip(tab) == "2 working days late"
@@ -103,7 +103,7 @@ test "nor is a task that a stretch has held, which can still be released" {
   var original = small_plan()
   original.link(link(build, manual, to: :finish))
   var plan = copy original
-  plan.set_length(build, 10)
+  plan.set_days_to_do(build, 10)
   tab = open_plan(plan, original: original)
   for _ in 0..2 { tab.press_in(css("#bar-3"), "shift+right") }
   expect finish(tab) == "Tue, Mar 23, 2027" and slip(tab) == "7 working days late"
@@ -142,7 +142,7 @@ test "days that a deletion won back have their line, wherever causes are shown" 
 
 test "the original is replaced only after asking" {
   var plan = small_plan()
-  plan.set_length(design, 4)
+  plan.set_days_to_do(design, 4)
   tab = open_plan(plan, original: small_plan())
   tab.click("Make this plan the original")
   tab.click("Cancel")

@@ -107,7 +107,7 @@ view Dates(row: Row) {
         <input
           inputmode="numeric"
           value={row.task.length}
-          on.change={editor.change(plan => plan.set_length(row.id, value))}
+          on.change={editor.change(plan => plan.set_days_to_do(row.id, value))}
         />
       }
     </label>
@@ -123,7 +123,9 @@ view Dates(row: Row) {
 }
 
 view FixedDateFields(row: Row) {
-  fn fix(date: FixedDate) { editor.change(plan => plan.set_fixed_date(row.id, date)) }
+  fn fix(date: FixedDate) {
+    editor.change(plan => plan.fix_overriding_hold(row.id, date))
+  }
 
   <div class="pair">
     <select

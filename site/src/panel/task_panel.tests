@@ -195,7 +195,7 @@ const kinds: List<Text> = ["No fixed date", "Must start on", "Must finish by"]
 test "whatever is done while a task is picked, each kind of fixed date keeps the date that it had" {
   set_time_limit(240s)
   var rng = random.new(u64(each(0..6)))
-  var plan = edited(small_plan(), [:length(manual, rng.below(3)), :shift(manual, rng.below(5))])
+  var plan = edited(small_plan(), [:days_to_do(manual, rng.below(3)), :shift(manual, rng.below(5))])
   if rng.chance(0.4) { plan = edited(plan, [:status(5), :progress(manual, 4, 2)]) }
   tab = open_plan(plan)
   tab.click("Manual")

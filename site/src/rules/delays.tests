@@ -22,14 +22,14 @@ fn starts_on(day: Int) -> FixedDate { FixedDate { promise: :starts_on, day: marc
 test "a plan that's on time or early has no delay" {
   var plan = small_plan()
   expect compared(plan).finish_slip() == 0 and compared(plan).finish_delay() is none
-  plan.set_length(build, 3)
+  plan.set_days_to_do(build, 3)
   expect compared(plan).finish_slip() == -2 and compared(plan).finish_delay() is none
 }
 
 test "a longer task is blamed, through the tasks that it pushed, even finished ones" {
   var plan = small_plan()
-  plan.set_length(design, 5)
-  if each(false, true) { plan.finish(build) }
+  plan.set_days_to_do(design, 5)
+  if each(false, true) { plan.finish_as_scheduled(build) }
   expect causes(plan) == [(:length(design), 2)]
   expect compared(plan).finish_delay()?.route == [design, build, ship]
 }
@@ -44,8 +44,8 @@ test "slack takes up part of a delay" {
 test "several causes each get their share" {
   var plan = small_plan()
   plan.set_start(march(2))
-  plan.set_length(build, 8)
-  plan.set_length(ship, 1)
+  plan.set_days_to_do(build, 8)
+  plan.set_days_to_do(ship, 1)
   plan.unlink(link(build, ship))
   plan.link(link(build, ship, lag: 2))
   plan.set_calendar(plan.calendar.with_holiday(march(9), "Fair"))
@@ -76,14 +76,14 @@ test "a new task is blamed, in the middle or at the end" {
 
 test "a fixed start is blamed" {
   var plan = small_plan()
-  plan.set_fixed_date(ship, FixedDate { promise: :starts_on, day: march(15) })
+  plan.fix_overriding_hold(ship, FixedDate { promise: :starts_on, day: march(15) })
   expect causes(plan) == [(:fixed_start(ship), 2)]
 }
 
 test "a head start makes up part of a delay" {
   var plan = small_plan()
-  plan.set_length(design, 2)
-  plan.set_length(build, 9)
+  plan.set_days_to_do(design, 2)
+  plan.set_days_to_do(build, 9)
   expect causes(plan) == [(:length(build), 4), (:early(build), -1)]
 }
 
@@ -91,8 +91,8 @@ test "a task that's pushed by its finish isn't blamed for its own length" {
   var plan = small_plan()
   plan.link(link(build, manual, lag: 1, to: :finish))
   original = Schedule(plan)
-  plan.set_length(build, 7)
-  plan.set_length(manual, 3)
+  plan.set_days_to_do(build, 7)
+  plan.set_days_to_do(manual, 3)
   delay = Comparison { now: Schedule(plan), original }.delay(manual)
   expect delay?.causes == [Cause { reason: :length(build), days: 2 }]
 }
@@ -101,10 +101,10 @@ test "a drag is blamed only for its own days, in either order, and once it's all
   var plan = small_plan()
   is_dragged_first = each(false, true)
   if is_dragged_first { plan.shift(ship, 11) }
-  plan.set_length(design, 13)
+  plan.set_days_to_do(design, 13)
   if not is_dragged_first { plan.shift(ship, 1) }
   if each(false, true) {
-    for id in [design, build, manual, ship] { plan.finish(id) }
+    for id in [design, build, manual, ship] { plan.finish_as_scheduled(id) }
   }
 
   expect Schedule(plan).finish_day() == march(29)
@@ -114,7 +114,7 @@ test "a drag is blamed only for its own days, in either order, and once it's all
 
 test "a task that's dragged past its slack keeps the delay that reached it" {
   var plan = small_plan()
-  plan.set_length(design, 5)
+  plan.set_days_to_do(design, 5)
   plan.shift(manual, 5)
   expect Schedule(plan).finish_day() == march(18)
   expect causes(plan) == [(:length(design), 2), (:late_start(manual), 5), (:slack, -3)]
@@ -132,10 +132,10 @@ test "a delay is traced through two drags to the project's start" {
 
 test "a fixed start that's booked again is blamed only for its own days, and so is a later drag" {
   var original = small_plan()
-  original.set_fixed_date(ship, starts_on(11))
+  original.fix_overriding_hold(ship, starts_on(11))
   var plan = copy original
-  plan.set_length(design, 13)
-  plan.set_fixed_date(ship, starts_on(29))
+  plan.set_days_to_do(design, 13)
+  plan.fix_overriding_hold(ship, starts_on(29))
   expect Schedule(plan).finish_day() == march(30)
   expect causes(plan, original) == [(:length(design), 10), (:fixed_start(ship), 2)]
   plan.shift(ship, 1)
@@ -147,11 +147,11 @@ test "days that the original left before a task are slack, and are never its own
   var original = small_plan()
   original.shift(ship, 2)
   var far = copy original, near = copy original
-  far.set_length(design, 13)
+  far.set_days_to_do(design, 13)
   far.shift(ship, 1)
   expect Schedule(far).finish_day() == march(29)
   expect causes(far, original) == [(:length(design), 10), (:late_start(ship), 1), (:slack, -2)]
-  near.set_length(design, 4)
+  near.set_days_to_do(design, 4)
   near.shift(ship, 1)
   expect Schedule(near).finish_day() == march(17)
   expect causes(near, original) == [(:late_start(ship), 1)]
@@ -160,23 +160,23 @@ test "days that the original left before a task are slack, and are never its own
 
 test "a finished task that its leader has since run past isn't given a late start" {
   var plan = small_plan()
-  plan.set_length(design, 5)
-  plan.finish(build)
-  plan.set_length(design, 6)
+  plan.set_days_to_do(design, 5)
+  plan.finish_as_scheduled(build)
+  plan.set_days_to_do(design, 6)
   expect causes(plan) == [(:length(design), 3), (:did_not_wait(build), -1)]
 }
 
 test "a finished task keeps its causes when a link is added that it never waited for" {
   var plan = small_plan()
-  plan.set_length(design, 5)
-  plan.finish(build)
+  plan.set_days_to_do(design, 5)
+  plan.finish_as_scheduled(build)
   plan.link(link(manual, build))
   expect causes(plan) == [(:length(design), 2)]
 }
 
 test "a task that the project's start holds isn't given a late start" {
   var original = small_plan()
-  original.finish(design)
+  original.finish_as_scheduled(design)
   original.set_start(march(3))
   var plan = copy original
   plan.reopen(design)
@@ -189,7 +189,7 @@ test "a task that becomes a milestone isn't given a late start" {
   original.link(link(kickoff, design, from: :start))
   original.shift(kickoff, each(0, 2))
   var plan = copy original
-  plan.set_length(kickoff, 0)
+  plan.set_days_to_do(kickoff, 0)
   expect causes(plan, original) == [(:milestone(kickoff), 1)]
   plan.shift(kickoff, 3)
   expect causes(plan, original) == [(:milestone(kickoff), 1), (:late_start(kickoff), 3)]
@@ -197,16 +197,16 @@ test "a task that becomes a milestone isn't given a late start" {
 
 test "a finished task's length isn't blamed for a change to the calendar" {
   var plan = small_plan()
-  plan.set_length(design, 5)
-  plan.finish(build)
+  plan.set_days_to_do(design, 5)
+  plan.finish_as_scheduled(build)
   plan.set_calendar(plan.calendar.with_holiday(march(9), "Fair"))
   expect causes(plan) == [(:length(design), 2)]
 }
 
 test "a holiday that's added inside a finished task isn't called fewer days off" {
   var plan = small_plan()
-  plan.set_length(design, 13)
-  plan.finish(build)
+  plan.set_days_to_do(design, 13)
+  plan.finish_as_scheduled(build)
   plan.set_calendar(plan.calendar.with_holiday(march(22), "Fair"))
   expect causes(plan) == [(:length(design), 10), (:days_off_during(build), -1)]
 
@@ -215,14 +215,14 @@ test "a holiday that's added inside a finished task isn't called fewer days off"
     plan.set_calendar(plan.calendar.with_holiday(march(day), "Fair"))
   }
 
-  plan.set_length(design, 12)
+  plan.set_days_to_do(design, 12)
   expect causes(plan) == [(:length(design), 9), (:days_off_during(build), -1)]
 }
 
 test "a task that was ticked around a holiday isn't called longer once that's removed" {
   var plan = small_plan()
   plan.set_calendar(plan.calendar.with_holiday(march(9), "Fair"))
-  plan.finish(build)
+  plan.finish_as_scheduled(build)
   plan.set_calendar(plan.calendar.without_holiday(march(9)))
   if each(false, true) {
     plan.set_calendar(plan.calendar.with_holiday(march(299), "Much later"))
@@ -233,7 +233,7 @@ test "a task that was ticked around a holiday isn't called longer once that's re
 
 test "a task that's reopened, and then has to skip a holiday, isn't called longer" {
   var original = small_plan()
-  original.finish(build)
+  original.finish_as_scheduled(build)
   original.set_calendar(original.calendar.with_holiday(march(9), "Fair"))
   var plan = copy original
   plan.reopen(build)
@@ -244,12 +244,17 @@ test "a hold or a fixed start that the original had started before doesn't take 
   var original = small_plan()
   original.set_status_date(march(3))
   is_fixed = each(false, true)
-  if is_fixed { original.set_fixed_date(design, starts_on(15)) } else { original.shift(design, 7) }
-  original.finish_on(design, march(1), march(3))
+  if is_fixed {
+    original.fix_overriding_hold(design, starts_on(15))
+  } else {
+    original.shift(design, 7)
+  }
+
+  original.finish_as_reported(design, march(1), march(3))
   var plan = copy original
   plan.reopen(design)
   if is_fixed { expect causes(plan, original) == [(:reopened(design), 10)] }
-  plan.set_fixed_date(design, none)
+  plan.fix_overriding_hold(design, none)
   plan.release(design)
   plan.shift(design, 2)
   expect causes(plan, original) == [(:not_started(design), 3), (:late_start(design), 2)]
@@ -396,12 +401,12 @@ test "one holiday is the whole cause" (history: History, day: FewDays) {
 test "a head start is just the days by which a task starts sooner" (lengths: [FewDays; 4]) {
   var original = small_plan(), plan = small_plan()
   for at, length in lengths {
-    original.set_length(at + 1, 21)
-    plan.set_length(at + 1, length + 1)
+    original.set_days_to_do(at + 1, 21)
+    plan.set_days_to_do(at + 1, length + 1)
   }
 
   id = each(build, manual, ship)
-  plan.set_length(id, 100)
+  plan.set_days_to_do(id, 100)
   (was, now) = (Schedule(original).rows[id].span, Schedule(plan).rows[id].span)
   expected = [
     (Reason.length(id), 79),
@@ -491,7 +496,7 @@ test "without a status date, ticking every task changes no task's causes" (histo
   now = without_status(reported)
   var ticked = copy now
   for id, task in now.tasks {
-    if not task.is_finished() { ticked.finish(id) }
+    if not task.is_finished() { ticked.finish_as_scheduled(id) }
   }
 
   expect compared(ticked, was).late_tasks() == compared(now, was).late_tasks()
@@ -506,7 +511,7 @@ test "a task that's under way has the causes of a finished one, if no link holds
     if not row.task.is_under_way() or not schedule.links_holding(id).is_empty() { continue }
     var ticked = copy now
     ticked.set_status_date(checked_day(row.span.last_day()))
-    ticked.finish_on(id, checked_day(row.span.start), checked_day(row.span.last_day()))
+    ticked.finish_as_reported(id, checked_day(row.span.start), checked_day(row.span.last_day()))
     ticked.set_status_date(now.status_date)
     expect compared(ticked, was).late_tasks() == compared(now, was).late_tasks()
   }
@@ -528,7 +533,7 @@ test "no edit to a chain without slack is put down to slack" (steps: List<Step>)
 
 test "a replaced task saves its length and its slack" (lengths: [FewDays; 4], drag: FewDays) {
   var original = small_plan()
-  for at, length in lengths { original.set_length(at + 1, length + 1) }
+  for at, length in lengths { original.set_days_to_do(at + 1, length + 1) }
   original.shift(each(build, ship), drag)
   for id, row in Schedule(original).rows {
     var plan = copy original

@@ -32,8 +32,8 @@ pub fn going_back_changes_nothing(
 
   var tried = copy plan
   fixed = (plan.tasks.get(id) else return true).fixed
-  (tried.switch_fixed_date(id, past.fixed_date(other, bars.0))) catch _ { return tried == plan }
+  (tried.fix_keeping_hold(id, past.fixed_date(other, bars.0))) catch _ { return tried == plan }
   past.note(fixed)
-  tried.switch_fixed_date(id, past.fixed_date(fixed?.promise, bars.1))
+  tried.fix_keeping_hold(id, past.fixed_date(fixed?.promise, bars.1))
   tried == plan
 }

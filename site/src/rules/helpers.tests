@@ -73,10 +73,10 @@ pub type Step =
   | shift(FewIds, days: SmallMove)
   | release(FewIds)
   | stretch(FewIds, FewDays)
-  | length(FewIds, FewDays)
+  | days_to_do(FewIds, FewDays)
   | fix(FewIds, Promise, FewDays)
   | unfix(FewIds)
-  | finish(FewIds)
+  | finish_as_scheduled(FewIds)
   | reopen(FewIds)
   | remove(FewIds)
   | holiday(FewDays)
@@ -86,7 +86,7 @@ pub type Step =
   | status(FewDays?)
   | progress(FewIds, start: FewDays, days_left: FewDays)
   | clear_progress(FewIds)
-  | finish_on(FewIds, FewDays, FewDays)
+  | finish_as_reported(FewIds, FewDays, FewDays)
 
 pub fn generated_plan(steps: [Step]) -> Plan { edited(small_plan(), steps) }
 
@@ -112,10 +112,10 @@ fn take_step(edit plan: Plan, step: Step) {
     :shift(id, days) => plan.shift(id, days)
     :release(id) => plan.release(id)
     :stretch(id, length) => plan.stretch(id, length)
-    :length(id, length) => plan.set_length(id, length)
-    :fix(id, promise, day) => plan.set_fixed_date(id, FixedDate { promise, day: march(day) })
-    :unfix(id) => plan.set_fixed_date(id, none)
-    :finish(id) => plan.finish(id)
+    :days_to_do(id, length) => plan.set_days_to_do(id, length)
+    :fix(id, promise, day) => plan.fix_overriding_hold(id, FixedDate { promise, day: march(day) })
+    :unfix(id) => plan.fix_overriding_hold(id, none)
+    :finish_as_scheduled(id) => plan.finish_as_scheduled(id)
     :reopen(id) => plan.reopen(id)
     :remove(id) => plan.remove(id)
     :holiday(day) => plan.set_calendar(plan.calendar.with_holiday(march(day), "Holiday"))
@@ -128,7 +128,8 @@ fn take_step(edit plan: Plan, step: Step) {
     :status(day) => plan.set_status_date(day.map(it => march(it)))
     :progress(id, start, days_left) => plan.set_progress(id, march(start), days_left)
     :clear_progress(id) => plan.clear_progress(id)
-    :finish_on(id, one, other) => plan.finish_on(id, march(min(one, other)), march(max(one, other)))
+    :finish_as_reported(id, one, other) =>
+      plan.finish_as_reported(id, march(min(one, other)), march(max(one, other)))
   }
 }
 
@@ -198,7 +199,7 @@ fn report_at_random(edit plan: Plan, edit rng: Rng) {
   for _ in 0..rng.below(12) {
     (id, day) = (1 + rng.below(5), rng.below(today + 1))
     steps: List<Step> = [
-      :finish_on(id, day, rng.below(today + 1)),
+      :finish_as_reported(id, day, rng.below(today + 1)),
       :progress(id, day, 1 + rng.below(9)),
       :progress(id, day, 1 + rng.below(3)),
       :clear_progress(id),
@@ -230,10 +231,10 @@ fn edit_at_random(edit plan: Plan, theme: Theme, edit rng: Rng) {
       :relink(id, from, to, lag),
       :unlink(id),
     ]
-    :tasks => [:add(length), :remove(id), :length(id, day)]
+    :tasks => [:add(length), :remove(id), :days_to_do(id, day)]
     :lengths => [
-      :length(id, length),
-      :length(id, day),
+      :days_to_do(id, length),
+      :days_to_do(id, day),
       :stretch(id, length),
       :relink(id, from, to, long_lag),
     ]
@@ -244,7 +245,14 @@ fn edit_at_random(edit plan: Plan, theme: Theme, edit rng: Rng) {
       :unfix(id),
       :start(length),
     ]
-    :ticks => [:finish(id), :finish(other), :reopen(id), :holiday(day), :drop_holiday, :week(week)]
+    :ticks => [
+      :finish_as_scheduled(id),
+      :finish_as_scheduled(other),
+      :reopen(id),
+      :holiday(day),
+      :drop_holiday,
+      :week(week),
+    ]
   }
 
   step = steps[rng.below(steps.size)]

@@ -38,13 +38,22 @@ pub type Plan {
   claim every id, _ in @tasks { id < @next_id }
   claim every _, task in @tasks { can_be_under_way(task, @status_date) }
   // An actual start changes only by an edit that's about it.
-  claim every method except [set_progress, set_actual_start, clear_progress, finish_on, remove] {
-    keeps_actual_starts(old @tasks, @tasks)
-  }
+  claim every method except [
+    set_progress,
+    set_actual_start,
+    clear_progress,
+    finish_as_reported,
+    remove,
+  ] { keeps_actual_starts(old @tasks, @tasks) }
   // It's the same for days left, and for the status date that they count from.
-  claim every method except [set_progress, set_length, stretch, clear_progress, finish_on, remove] {
-    keeps_days_left(old @tasks, @tasks)
-  }
+  claim every method except [
+    set_progress,
+    set_days_to_do,
+    stretch,
+    clear_progress,
+    finish_as_reported,
+    remove,
+  ] { keeps_days_left(old @tasks, @tasks) }
   // Finished tasks never move, whatever edits are added here later.
   claim every method except [reopen, remove] { keeps_finished(old @tasks, @tasks) }
 
@@ -201,8 +210,8 @@ pub fn Plan.rename(edit self, id: TaskId, name: Str) {
   @tasks[id].name = name
 }
 
-// For a task that's under way, this sets its days left.
-pub fn Plan.set_length(edit self, id: TaskId, length: Length) {
+// Sets a task's length, or enters its days left if it's under way.
+pub fn Plan.set_days_to_do(edit self, id: TaskId, length: Length) {
   claim succeeds == (is_open(old self, id) and (length > 0 or (old @tasks)[id].under_way is none))
   claim if succeeds {
     changes_only(old self, self, id)
@@ -286,7 +295,8 @@ pub fn Plan.clear_progress(edit self, id: TaskId) {
   }
 }
 
-pub fn Plan.set_fixed_date(edit self, id: TaskId, fixed: FixedDate?) {
+// For a date that's been typed. A fixed start releases a hold that would keep the task from it.
+pub fn Plan.fix_overriding_hold(edit self, id: TaskId, fixed: FixedDate?) {
   claim succeeds == is_open(old self, id)
   claim if fails { identical(self, old self) } else { changes_only(old self, self, id) }
 
@@ -299,16 +309,14 @@ pub fn Plan.set_fixed_date(edit self, id: TaskId, fixed: FixedDate?) {
     @tasks[id] == Task { ..was, fixed, hold: if is_sooner { none } else { was.hold } }
   }
 
-  @switch_fixed_date(id, fixed)
-
-  // Otherwise an earlier drag could keep the task from its new start.
+  @fix_keeping_hold(id, fixed)
   if fixed is some(FixedDate { promise: :starts_on, day }) and @tasks[id].hold is some(hold) {
     if hold > day and not @tasks[id].is_under_way() { @tasks[id].hold = none }
   }
 }
 
 // For a date that comes with a choice of kind. Nobody has typed that day, so it releases no hold.
-pub fn Plan.switch_fixed_date(edit self, id: TaskId, fixed: FixedDate?) {
+pub fn Plan.fix_keeping_hold(edit self, id: TaskId, fixed: FixedDate?) {
   claim succeeds == is_open(old self, id)
   claim if fails { identical(self, old self) } else { changes_only(old self, self, id) }
   claim if succeeds { @tasks[id] == Task { ..(old @tasks)[id], fixed } }
@@ -423,15 +431,15 @@ pub fn Plan.stretch(edit self, id: TaskId, length: Length) {
 
   @check_unfinished(id)
   if length == @tasks[id].days_to_do() { return }
-  if @tasks[id].is_milestone() { return @set_length(id, length) }
+  if @tasks[id].is_milestone() { return @set_days_to_do(id, length) }
   start = @start_of(id)
-  @set_length(id, length)
+  @set_days_to_do(id, length)
   @shift(id, max(start - @start_of(id), 0))
 }
 
 // Records that a task was done on the dates that it has now. With a status date, those are still
 // to come.
-pub fn Plan.finish(edit self, id: TaskId) {
+pub fn Plan.finish_as_scheduled(edit self, id: TaskId) {
   claim if fails { identical(self, old self) } else { changes_only(old self, self, id) }
   claim if succeeds {
     @tasks[id] == Task { ..(old @tasks)[id], finished: @tasks[id].finished }
@@ -446,7 +454,7 @@ pub fn Plan.finish(edit self, id: TaskId) {
 
 // Records that a task was done from one day to another, which releases it. A milestone has just the
 // last.
-pub fn Plan.finish_on(edit self, id: TaskId, first: Day, last: Day) {
+pub fn Plan.finish_as_reported(edit self, id: TaskId, first: Day, last: Day) {
   claim succeeds
     == (is_open(old self, id)
       and can_start_on(old self, id, first)

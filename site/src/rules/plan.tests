@@ -50,7 +50,7 @@ test "a milestone falls at the end of a day, and never before the project starts
 
 test "a fixed start holds a task back, and is broken when a link pushes it" {
   var plan = small_plan()
-  plan.set_fixed_date(manual, FixedDate { promise: :starts_on, day: march(5) })
+  plan.fix_overriding_hold(manual, FixedDate { promise: :starts_on, day: march(5) })
   expect dates(plan)[2] == (5, 8) and overrun(plan, manual) == 0
   plan.shift(design, 3)
   expect dates(plan)[2] == (9, 10) and overrun(plan, manual) == 2
@@ -58,13 +58,13 @@ test "a fixed start holds a task back, and is broken when a link pushes it" {
 
 test "a fixed start on a day off is broken" {
   var plan = small_plan()
-  plan.set_fixed_date(manual, FixedDate { promise: :starts_on, day: march(6) })
+  plan.fix_overriding_hold(manual, FixedDate { promise: :starts_on, day: march(6) })
   expect dates(plan)[2] == (8, 9) and overrun(plan, manual) == 1
 }
 
 test "work that's due on a Friday or at the weekend has to end by the Friday" {
   var plan = small_plan()
-  plan.set_fixed_date(manual, FixedDate { promise: :due_by, day: march(each(5, 6, 7)) })
+  plan.fix_overriding_hold(manual, FixedDate { promise: :due_by, day: march(each(5, 6, 7)) })
   expect overrun(plan, manual) == 0
   plan.shift(manual, 1)
   expect overrun(plan, manual) == 1
@@ -72,7 +72,7 @@ test "work that's due on a Friday or at the weekend has to end by the Friday" {
 
 test "a finished task stays put when its leader, the start and the calendar change" {
   var plan = small_plan()
-  plan.finish(manual)
+  plan.finish_as_scheduled(manual)
   expect dates(plan) == dates(small_plan())
   plan.shift(design, 9)
   plan.set_start(march(20))
@@ -106,9 +106,9 @@ test "reordering the rows moves no dates" {
 test "a fixed start overrides an earlier drag, but a due date doesn't" {
   var plan = small_plan()
   plan.shift(manual, 3)
-  plan.set_fixed_date(manual, FixedDate { promise: :due_by, day: march(12) })
+  plan.fix_overriding_hold(manual, FixedDate { promise: :due_by, day: march(12) })
   expect dates(plan)[2] == (9, 10)
-  plan.set_fixed_date(manual, FixedDate { promise: :starts_on, day: march(5) })
+  plan.fix_overriding_hold(manual, FixedDate { promise: :starts_on, day: march(5) })
   expect dates(plan)[2] == (5, 8)
 }
 
@@ -118,15 +118,15 @@ test "a task can be moved to the last day of 2099, and ticked even if it ends af
   plan.shift(id, 1)
   expect Schedule(plan).finish_day().map(day => "{date_of(day)}") == "2099-12-31"
   expect plan.shift(id, 1) fails Refusal.out_of_range
-  plan.set_length(id, each(0, 1, 365))
+  plan.set_days_to_do(id, each(0, 1, 365))
   before = dates(plan)
-  plan.finish(id)
+  plan.finish_as_scheduled(id)
   expect plan.tasks[id].is_finished() and dates(plan) == before
 }
 
 test "work that's still to do comes after the status date, and finished work stays" {
   var plan = small_plan()
-  plan.finish(manual)
+  plan.finish_as_scheduled(manual)
   plan.add("Kick-off", 0)
   plan.set_status_date(march(2))
   expect dates(plan) == [(3, 5), (8, 12), (4, 5), (15, 16), (3, 3)]
@@ -139,8 +139,8 @@ test "work that's still to do comes after the status date, and finished work sta
 test "actual dates set a task's length, and move its followers sooner or later" {
   var plan = small_plan()
   plan.set_status_date(march(2))
-  expect plan.finish(design) fails Refusal.needs_actual_dates
-  plan.finish_on(design, march(-2), march(1))
+  expect plan.finish_as_scheduled(design) fails Refusal.needs_actual_dates
+  plan.finish_as_reported(design, march(-2), march(1))
   expect plan.tasks[design].length == 2
   expect dates(plan) == [(-2, 1), (3, 9), (3, 4), (10, 11)]
   plan.reopen(design)
@@ -149,20 +149,20 @@ test "actual dates set a task's length, and move its followers sooner or later" 
 
 test "actual dates have to be working days, in order, and no later than the status date" {
   var plan = small_plan()
-  expect plan.finish_on(ship, march(1), march(1)) fails Refusal.no_status_date
+  expect plan.finish_as_reported(ship, march(1), march(1)) fails Refusal.no_status_date
   plan.set_status_date(march(7))
-  expect plan.finish_on(ship, march(0), march(1)) fails Refusal.day_off(_)
-  expect plan.finish_on(ship, march(1), march(7)) fails Refusal.day_off(_)
-  expect plan.finish_on(ship, march(1), march(8)) fails Refusal.after_status_date(_)
-  expect plan.finish_on(ship, march(5), march(4)) fails Refusal.ends_before_start
-  plan.finish_on(ship, march(5), march(5))
+  expect plan.finish_as_reported(ship, march(0), march(1)) fails Refusal.day_off(_)
+  expect plan.finish_as_reported(ship, march(1), march(7)) fails Refusal.day_off(_)
+  expect plan.finish_as_reported(ship, march(1), march(8)) fails Refusal.after_status_date(_)
+  expect plan.finish_as_reported(ship, march(5), march(4)) fails Refusal.ends_before_start
+  plan.finish_as_reported(ship, march(5), march(5))
   expect dates(plan)[3] == (5, 5)
 }
 
 test "a task can take longer than any that can be planned" {
   var plan = small_plan()
   plan.set_status_date(march(600))
-  plan.finish_on(design, march(1), march(516))
+  plan.finish_as_reported(design, march(1), march(516))
   expect Schedule(plan).rows[design].length == 370
   plan.reopen(design)
   expect Schedule(plan).rows[design].length == 365
@@ -197,9 +197,9 @@ test "starting a task releases it, and clearing that brings back its planned len
   plan.shift(design, 1)
   plan.stretch(design, 2)
   plan.set_progress(design, march(2), 3)
-  plan.set_fixed_date(design, FixedDate { promise: :starts_on, day: march(2) })
+  plan.fix_overriding_hold(design, FixedDate { promise: :starts_on, day: march(2) })
   expect dates(plan)[0] == (2, 11)
-  plan.set_fixed_date(design, none)
+  plan.fix_overriding_hold(design, none)
   plan.clear_progress(design)
   expect plan == before
 }
@@ -207,7 +207,7 @@ test "starting a task releases it, and clearing that brings back its planned len
 test "a task that was under way is ticked, and then unticked as not started" {
   var plan = plan_under_way()
   plan.shift(design, 9)
-  plan.finish_on(design, march(1), march(4))
+  plan.finish_as_reported(design, march(1), march(4))
   plan.reopen(design)
   expect plan.tasks[design] == Task { name: "Design", length: 4 }
 }
@@ -219,7 +219,7 @@ test "progress that can't be is refused" {
   expect plan.set_progress(manual, march(8), 1) fails Refusal.after_status_date(_)
   expect plan.set_progress(manual, march(0), 1) fails Refusal.day_off(_)
   expect plan.set_progress(manual, march(1), each(0, 366)) fails Refusal.days_left_out_of_range
-  expect plan.set_length(build, 0) fails Refusal.days_left_out_of_range
+  expect plan.set_days_to_do(build, 0) fails Refusal.days_left_out_of_range
   expect plan == plan_under_way()
   milestone = plan.add("Handover", 0)
   expect plan.set_progress(milestone, march(1), 1) fails Refusal.is_milestone
@@ -228,21 +228,21 @@ test "progress that can't be is refused" {
 test "an actual start that has become a day off stays, through a correction and a tick" {
   var plan = plan_under_way()
   plan.set_calendar(plan.calendar.with_holiday(march(1), "Fair"))
-  plan.set_length(design, 1)
+  plan.set_days_to_do(design, 1)
   expect dates(plan)[0] == (1, 8)
-  plan.finish_on(design, march(1), march(3))
+  plan.finish_as_reported(design, march(1), march(3))
   expect dates(plan)[0] == (1, 3) and plan.tasks[design].length == 2
 }
 
 test "once a task is under way, its fixed start is settled, and its due date isn't" {
   var plan = plan_under_way()
   plan.set_progress(manual, march(5), 1)
-  plan.set_fixed_date(manual, FixedDate { promise: :starts_on, day: march(each(1, 19)) })
+  plan.fix_overriding_hold(manual, FixedDate { promise: :starts_on, day: march(each(1, 19)) })
   expect dates(plan)[2] == (5, 10) and Schedule(plan).rows[manual].slack == 3
-  plan.set_fixed_date(manual, FixedDate { promise: :starts_on, day: march(1) })
-  plan.set_fixed_date(build, FixedDate { promise: :due_by, day: march(12) })
+  plan.fix_overriding_hold(manual, FixedDate { promise: :starts_on, day: march(1) })
+  plan.fix_overriding_hold(build, FixedDate { promise: :due_by, day: march(12) })
   expect overrun(plan, manual) == 4 and overrun(plan, build) == 1
   expect Schedule(plan).worst_broken_row()?.id == build
-  plan.set_fixed_date(manual, FixedDate { promise: :due_by, day: march(11) })
+  plan.fix_overriding_hold(manual, FixedDate { promise: :due_by, day: march(11) })
   expect overrun(plan, manual) == 0 and Schedule(plan).rows[manual].slack == 1
 }

@@ -23,7 +23,7 @@ test "what's offered is accepted" (history: History) {
     }
 
     var ticked = copy plan
-    ticked.finish_on(id, checked_day(first), checked_day(last))
+    ticked.finish_as_reported(id, checked_day(first), checked_day(last))
   }
 }
 
@@ -33,7 +33,7 @@ test "an actual start is offered unchanged, even if every day since has become a
   plan.set_progress(design, march(5), 1)
   plan.set_calendar(plan.calendar.with_holiday(march(5), "Fair"))
   expect likely_days(plan, none, design, march(5)) == (march(5), march(5))
-  expect plan.finish_on(design, march(5), march(5)) fails Refusal.day_off(_)
+  expect plan.finish_as_reported(design, march(5), march(5)) fails Refusal.day_off(_)
 }
 
 test "work that went to plan keeps its dates, in whichever order it's ticked" (history: History) {
@@ -45,7 +45,7 @@ test "work that went to plan keeps its dates, in whichever order it's ticked" (h
   for id in if each(false, true) { ids.reversed() } else { ids } {
     if plan.tasks[id].is_finished() { continue }
     (first, last) = likely_days(plan, planned.plan, id, status_date)
-    plan.finish_on(id, checked_day(first), checked_day(last))
+    plan.finish_as_reported(id, checked_day(first), checked_day(last))
   }
 
   expect Schedule(plan).rows.map((_, row) => row.span) == planned.rows.map((_, row) => row.span)
@@ -62,7 +62,8 @@ test "a task that's under way is offered its actual start, and the end that was 
 }
 
 test "an actual start that's corrected leaves the last day, even if the original has the old one" {
-  var plan = edited(small_plan(), [:status(5), :finish_on(design, 1, 3), :progress(build, 4, 3)])
+  var plan =
+    edited(small_plan(), [:status(5), :finish_as_reported(design, 1, 3), :progress(build, 4, 3)])
   plan.set_status_date(march(each(5, 12)))
   original = copy plan
   last = likely_days(plan, original, build, march(19)).1

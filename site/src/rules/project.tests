@@ -24,7 +24,7 @@ test "a file that has been edited to break a rule isn't read" {
 test "a project that was saved before there were status dates opens, and is saved as it was" {
   text = `{"name":"Small","plan":{"start":20878,"calendar":{"week":[true,true,true,true,true,false,false],"holidays":[]},"tasks":[[1,{"name":"Design","length":3,"finished":{"start":20878,"end":20881}}],[2,{"name":"Build","length":5}],[3,{"name":"Manual","length":2,"hold":20885}],[4,{"name":"Ship","length":2}]],"links":{"all":[{"from":{"id":1,"edge":"finish"},"to":{"id":2,"edge":"start"},"lag":0},{"from":{"id":1,"edge":"finish"},"to":{"id":3,"edge":"start"},"lag":0},{"from":{"id":2,"edge":"finish"},"to":{"id":4,"edge":"start"},"lag":0},{"from":{"id":3,"edge":"finish"},"to":{"id":4,"edge":"start"},"lag":0}]},"next_id":5}}`
   var plan = small_plan()
-  plan.finish(design)
+  plan.finish_as_scheduled(design)
   plan.shift(manual, 2)
   project = Project { name: "Small", plan }
   expect read_file(text) == project and json.encode(project) == text

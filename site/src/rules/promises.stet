@@ -120,7 +120,7 @@ pub fn ticking_moves_nothing(plan: Plan, id: TaskId) -> ProofOnly<Bool> {
   if row.task.finished is not none or plan.status_date is not none { return proof_only(true) }
   var ticked = copy plan
   proof bar_fits_its_task(before, id)
-  ticked.finish(id) catch _ { return proof_only(row.span.end - plan.start > 3_660) }
+  ticked.finish_as_scheduled(id) catch _ { return proof_only(row.span.end - plan.start > 3_660) }
   after = Schedule(ticked)
   proof ends_are_numbered(before, id)
   proof tick_keeps_spans(before, after, id)

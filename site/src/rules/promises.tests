@@ -30,7 +30,7 @@ test "without a status date, a tick moves nothing, and neither hides a broken da
   for id, task in plan.tasks {
     if task.is_finished() { continue }
     var changed = copy plan
-    changed.finish(id)
+    changed.finish_as_scheduled(id)
     expect spans(changed) == spans(plan) and misses(changed) == misses(plan)
   }
 }

@@ -8,7 +8,7 @@ import ./tasks { Task }
 test "each thing that can differ is noticed by itself, and put back" {
   var plan = edited(small_plan(), [
     each(
-      :length(build, 0),
+      :days_to_do(build, 0),
       :shift(build, 2),
       :fix(build, :due_by, 12),
       :unlink(build),
@@ -28,14 +28,19 @@ test "a link that would now make a loop stops all of it" {
   var plan = small_plan()
   plan.unlink(link(manual, ship))
   plan.link(link(ship, manual))
-  plan.set_length(ship, 4)
+  plan.set_days_to_do(ship, 4)
   before = copy plan
   expect plan.put_back(ship, small_plan()) fails Loop { route: [ship, manual] }
   expect plan == before
 }
 
 test "a finished task, a new one and a deleted one can't be put back" {
-  var plan = edited(small_plan(), [:length(design, 4), :finish(design), :add(1), :remove(manual)])
+  var plan = edited(small_plan(), [
+    :days_to_do(design, 4),
+    :finish_as_scheduled(design),
+    :add(1),
+    :remove(manual),
+  ])
   expect [design, 5, manual].all(id => not plan.can_put_back(id, small_plan()))
   expect plan.put_back(design, small_plan()) fails Refusal.is_finished
   expect plan.put_back(5, small_plan()) fails Refusal.not_in_original
@@ -43,17 +48,17 @@ test "a finished task, a new one and a deleted one can't be put back" {
 }
 
 test "a task that the original had finished isn't ticked again" {
-  original = edited(small_plan(), [:finish(design)])
+  original = edited(small_plan(), [:finish_as_scheduled(design)])
   var plan = edited(original, [:reopen(design)])
   expect not plan.can_put_back(design, original)
-  plan.set_length(design, 9)
+  plan.set_days_to_do(design, 9)
   plan.put_back(design, original)
   expect plan == small_plan()
 }
 
 test "a task that's under way keeps its progress, and gets no hold from before it started" {
   original = edited(small_plan(), [:shift(manual, 3)])
-  var plan = edited(original, [:length(manual, 6), :status(2), :progress(manual, 1, 1)])
+  var plan = edited(original, [:days_to_do(manual, 6), :status(2), :progress(manual, 1, 1)])
   plan.put_back(manual, original)
   expect plan.tasks[manual].hold is none
   row = Schedule(plan).rows[manual]

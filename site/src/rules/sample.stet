@@ -23,7 +23,7 @@ fn bakery(start: Day) -> Project {
   plaster = add(edit plan, "Plaster and tile", 4, [plumbing])
   kitchen = add(edit plan, "Install the kitchen", 2, [plaster, oven])
   inspection = add(edit plan, "Health inspection", 1, [kitchen])
-  plan.set_fixed_date(inspection, FixedDate { promise: :due_by, day: start + 42 })
+  plan.fix_overriding_hold(inspection, FixedDate { promise: :due_by, day: start + 42 })
   paint = add(edit plan, "Paint", 3, [])
   join(edit plan, plaster, :finish, paint, lag: 2)
   furnish = add(edit plan, "Furnish the shop", 3, [paint, counter])
@@ -32,9 +32,9 @@ fn bakery(start: Day) -> Project {
   _ = add(edit plan, "Ready to open", 0, [furnish, train, inspection])
 
   original = copy plan
-  plan.set_length(drawings, 6)
-  plan.set_length(plumbing, 5)
-  for id in [lease, strip, drawings] { plan.finish(id) }
+  plan.set_days_to_do(drawings, 6)
+  plan.set_days_to_do(plumbing, 5)
+  for id in [lease, strip, drawings] { plan.finish_as_scheduled(id) }
   Project { name: "Opening the corner bakery", plan, original }
 }
 

@@ -2,7 +2,7 @@ import ./helpers { build, design, link, march, ship, small_plan }
 
 test "a project's length counts from a task that was finished before its start" {
   var plan = small_plan()
-  plan.finish(design)
+  plan.finish_as_scheduled(design)
   plan.set_start(march(8))
   expect Schedule(plan).length() == 12
 }
