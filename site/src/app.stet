@@ -7,11 +7,11 @@ import widgets/tooltips
 import ./chart/chart { Chart }
 import ./chart/footer { Footer }
 import ./commands { Help }
-import ./editor
 import ./files
 import ./layout
 import ./panel/panel { Panel }
 import ./report { Report }
+import ./saving
 import ./summary { Summary }
 import ./ticking { TickDialog }
 import ./top_bar { TopBar }
@@ -33,7 +33,7 @@ task guard_leaving {
   // listener has ended, so it takes a second one to ask.
   browser.window.on_beforeunload(_ => save_last_entry())
   browser.window.on_beforeunload(event => {
-    if editor.is_unsaved { event.prevent_default() }
+    if saving.is_unsaved { event.prevent_default() }
   })
 
   // A phone may leave the page with no chance to ask.
@@ -44,7 +44,7 @@ task guard_leaving {
 }
 
 task warn_of_unsaved_work {
-  run while editor.is_unsaved
+  run while saving.is_unsaved
 
   warning = "Your changes couldn't be saved in this browser. To keep them, choose “Save to a file” in the Project menu."
   if await toasts.show_with_button(warning, "Save to a file", kind: :error, duration: 0s) {
@@ -55,7 +55,7 @@ task warn_of_unsaved_work {
 view Page() {
   <div class="app" on.keydown={commands.press(event)}>
     <TopBar/>
-    if editor.is_unreadable { <Unreadable/> }
+    if saving.is_unreadable { <Unreadable/> }
     <uploads.DropZone class="workspace" on.files={files.open(value.first() else return)}>
       <Workspace/>
     </uploads.DropZone>
@@ -68,7 +68,7 @@ view Page() {
 }
 
 view Unreadable() {
-  live stand_in = if editor.has_older_project { "an older one" } else { "the sample" }
+  live stand_in = if saving.has_older_project { "an older one" } else { "the sample" }
 
   <div class="alert warning unreadable" role="alert">
     <p>

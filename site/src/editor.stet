@@ -1,19 +1,16 @@
 // The open project. Every change to it goes through `change_project`, which saves it or says why
 // not.
-import locale
-import storage
-import extra/undo
 import widgets/toasts
-import ./rules/days { Day }
+import ./history
 import ./rules/delays { Comparison }
 import ./rules/fixed_kinds { PastDates }
 import ./rules/links { Loop, TaskId }
 import ./rules/nudges { Nudge }
 import ./rules/plan { Plan, Refusal }
-import ./rules/project { Project, TooLong, longest_years, read_project }
-import ./rules/sample { sample_project }
+import ./rules/project { Project, TooLong, longest_years }
 import ./rules/schedule { Row, Schedule }
 import ./rules/tasks { Promise }
+import ./saving
 import ./wording
 
 // What the panel beside the chart is about.
@@ -24,26 +21,12 @@ pub table Topic | label: Str {
 }
 
 pub var topic = Topic.delays
-pub var today = current_day()
 pub var previewed: Nudge? = none  // A drag that's under way. It's shown, but not yet saved.
 
-var history = undo.History<Project>.new(max_steps: 200)
 var selected_id: TaskId? = none
 var past_dates = PastDates {}  // The picked task's. They outlast its form, which comes and goes.
 
-// Earlier versions saved here, where a crash can undo a minute's work. It's now only read.
-live saved_before = storage.slot("project", sample_project(@today), from_text: read_project)
-
-live saved = storage.slot(
-  "project",
-  @saved_before.value,
-  from_text: read_project,
-  area: :unsent,
-  shows_notice: false,
-  on.outside_change: @history.clear(),
-)
-
-pub live project = @saved.value
+pub live project = saving.project
 pub live saved_schedule = Schedule(@project.plan)
 
 pub live schedule = if @previewed is some(drag) {
@@ -55,38 +38,11 @@ pub live schedule = if @previewed is some(drag) {
 pub live original = @project.original.map(plan => Schedule(plan))
 pub live comparison = @original.map(original => Comparison { now: @schedule, original })
 pub live selected: Row? = if @selected_id is some(id) { @schedule.rows.get(id) } else { none }
-pub live has_work = @saved.found is not none or @saved_before.found is not none
-
-pub live is_unreadable =
-  @saved.is_unreadable or (@saved.found is none and @saved_before.is_unreadable)
-
-pub live has_older_project = @saved_before.found is not none
-pub live is_unsaved = @saved.has_failed
-pub live can_undo = @history.can_undo()
-pub live can_redo = @history.can_redo()
-
-task follow_date {
-  loop {
-    await sleep(1m)
-    @today = current_day()
-  }
-}
 
 task forget_past_dates {
   restart on @selected?.id
 
   @past_dates = PastDates {}
-}
-
-// A clock that's set far wrong still has to leave room for a project on either side of it.
-fn current_day() -> Day {
-  date = locale.local_date(Clock.now()) else panic("the device has no date")
-  date.day_number().clamp(11_000, 47_000)
-}
-
-// The saved text that `is_unreadable` is about.
-pub fn unreadable_text() -> Text? {
-  Storage.get(if @saved.is_unreadable { :unsent } else { :local }, "project")
 }
 
 pub fn select(id: TaskId) { (@selected_id, @topic) = (id, :task) }
@@ -111,26 +67,21 @@ pub fn change_project(make_change: fn(edit Project) fails Refusal | Loop) -> ign
 
   if changed.is_same_as(@project) { return true }
   earlier = copy @project
-  if not save(changed) { return false }
-  @history.record(earlier)
+  if not replace_project(changed) { return false }
+  history.record(earlier)
   true
 }
 
-// A tab that was frozen may have missed another's work. Its change was then meant for a project
-// that's gone, so it's refused.
-fn save(changed: Project) -> ignorable Bool {
-  shown = copy @project
-  @saved.read_again()
-  if not @project.is_same_as(shown) {
+// An edit, Undo and Redo all end here.
+fn replace_project(changed: Project) -> ignorable Bool {
+  fixed = copy @selected?.task.fixed
+  if not saving.save(changed) {
     explain("Another tab has changed the project. This is how it stands now, so try again.")
     return false
   }
 
-  @past_dates.note(@selected?.task.fixed)
-
-  // A tab whose last save failed doesn't catch up. `set` would then erase the other tab's work,
-  // where `change` goes on failing.
-  @saved.change(it => it = copy changed)
+  // Any of them may have taken away the picked task's fixed date, which its kind has to bring back.
+  @past_dates.note(fixed)
   true
 }
 
@@ -187,10 +138,10 @@ pub fn put_back(id: TaskId) {
 
 pub fn undo_change() {
   var earlier = copy @project
-  if @history.undo(edit earlier) { save(earlier) }
+  if history.step_back(edit earlier) { replace_project(earlier) }
 }
 
 pub fn redo_change() {
   var later = copy @project
-  if @history.redo(edit later) { save(later) }
+  if history.step_forward(edit later) { replace_project(later) }
 }

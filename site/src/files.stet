@@ -3,18 +3,20 @@ import browser
 import json
 import widgets/dialog
 import widgets/toasts
+import ./clock
 import ./editor
 import ./layout
 import ./rules/plan { Plan }
 import ./rules/project { Project, read_file }
 import ./rules/sample { sample_project }
+import ./saving
 
 const largest_file = 2_000_000
 
 pub action start_empty() {
   skip if running
 
-  if await switch_to(Project { name: "New project", plan: Plan(editor.today) }) {
+  if await switch_to(Project { name: "New project", plan: Plan(clock.today) }) {
     layout.go_to_new_task()
   }
 }
@@ -22,7 +24,7 @@ pub action start_empty() {
 pub action start_sample() {
   skip if running
 
-  _ = await switch_to(sample_project(editor.today))
+  _ = await switch_to(sample_project(clock.today))
 }
 
 pub action open(file: File) {
@@ -43,13 +45,13 @@ pub fn download(text: Str, extension: Str) {
 }
 
 pub fn download_unreadable() {
-  text = editor.unreadable_text() else return
+  text = saving.unreadable_text() else return
   Files.download(File([text], "Unreadable project.json"))
 }
 
 // This asks first, because Undo doesn't outlast a reload.
 fn switch_to(project: Project) -> Bool {
-  if editor.has_work {
+  if saving.has_work {
     detail = "This browser keeps one project at a time. To keep this one, save it to a file first."
     question = "Replace “{editor.project.name}”?"
     if not await dialog.confirm(question, detail: detail, accept: "Replace", is_destructive: true) {

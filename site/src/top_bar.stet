@@ -5,6 +5,7 @@ import widgets/menus
 import ./commands
 import ./editor
 import ./files
+import ./history
 import ./layout
 import ./report
 
@@ -22,7 +23,7 @@ pub view TopBar() {
       class="ghost icon"
       aria-label="Undo"
       data-tip="Undo"
-      disabled={not editor.can_undo}
+      disabled={not history.can_undo}
       on.click={editor.undo_change()}
     >
       <Icon name={icons.undo_2}/>
@@ -31,7 +32,7 @@ pub view TopBar() {
       class="ghost icon"
       aria-label="Redo"
       data-tip="Redo"
-      disabled={not editor.can_redo}
+      disabled={not history.can_redo}
       on.click={editor.redo_change()}
     >
       <Icon name={icons.redo_2}/>

@@ -1,4 +1,5 @@
 // What's behind the bars: the days off, and the lines for today, the status date and the finish.
+import ../clock
 import ../editor
 import ./frame
 import ./scale { breaks_in }
@@ -7,7 +8,7 @@ const label_room = 56  // In pixels, for the label of today or the finish.
 
 pub view Backdrop() {
   live calendar = editor.project.plan.calendar
-  live today_x = frame.scale.x(editor.today) + frame.scale.day_width / 2
+  live today_x = frame.scale.x(clock.today) + frame.scale.day_width / 2
   live is_today_near_finish = editor.schedule.finish_day() is some(day)
     and (frame.scale.x(day + 1) - @today_x).abs() < label_room
 
@@ -40,7 +41,7 @@ pub view Backdrop() {
       }
       <div class="line finish" style.left="{frame.scale.x(day + 1)}px"><span>"Finish"</span></div>
     }
-    if frame.days.start <= editor.today < frame.days.end {
+    if frame.days.start <= clock.today < frame.days.end {
       <div class="line today" class.raised={@is_today_near_finish} style.left="{@today_x}px">
         <span>"Today"</span>
       </div>

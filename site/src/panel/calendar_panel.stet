@@ -2,6 +2,7 @@
 import icons { Icon }
 import locale
 import time { Date }
+import ../clock
 import ../editor
 import ../rules/days { Day }
 import ../rules/plan { checked_day }
@@ -42,7 +43,7 @@ view StatusDate() {
   <section class="stack">
     <div class="status-date">
       <label>"Status date" <DateField day={@day} on.pick={set_date(value)}/></label>
-      <button aria-label="Today, as the status date" on.click={set_date(editor.today)}>
+      <button aria-label="Today, as the status date" on.click={set_date(clock.today)}>
         "Today"
       </button>
       <button aria-label="Clear the status date" disabled={@day is none} on.click={set_date(none)}>
