@@ -5,6 +5,7 @@ import ./chart/bar { bar_commands }
 import ./chart/gestures
 import ./editor
 import ./layout
+import ./selection
 import ./ticking
 
 type Action = new_task | delete | undo | redo | zoom_in | zoom_out | fit | help
@@ -31,7 +32,7 @@ pub fn press(key: KeyEvent) {
   if gestures.held is not none or ticking.asked_id is not none { return }
   match @listener.press(key, page_commands) else return {
     :new_task => layout.go_to_new_task()
-    :delete => if not key.repeat { editor.delete(editor.selected?.id else return) }
+    :delete => if not key.repeat { editor.delete(selection.row?.id else return) }
     :undo => editor.undo_change()
     :redo => editor.redo_change()
     :zoom_in => layout.zoom_in()

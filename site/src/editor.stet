@@ -1,53 +1,19 @@
-// The open project. Every change to it goes through `change_project`, which saves it or says why
-// not.
+// Changing the open project. Every change goes through here, and is saved or else explained.
 import widgets/toasts
 import ./history
-import ./rules/delays { Comparison }
-import ./rules/fixed_kinds { PastDates }
+import ./past_dates
 import ./rules/links { Loop, TaskId }
 import ./rules/nudges { Nudge }
 import ./rules/plan { Plan, Refusal }
 import ./rules/project { Project, TooLong, longest_years }
-import ./rules/schedule { Row, Schedule }
+import ./rules/schedule { Schedule }
 import ./rules/tasks { Promise }
 import ./saving
+import ./selection
 import ./wording
-
-// What the panel beside the chart is about.
-pub table Topic | label: Str {
-  delays        | "Delays"
-  task          | "Task"
-  calendar      | "Calendar"
-}
-
-pub var topic = Topic.delays
-pub var previewed: Nudge? = none  // A drag that's under way. It's shown, but not yet saved.
-
-var selected_id: TaskId? = none
-var past_dates = PastDates {}  // The picked task's. They outlast its form, which comes and goes.
 
 pub live project = saving.project
 pub live saved_schedule = Schedule(@project.plan)
-
-pub live schedule = if @previewed is some(drag) {
-  Schedule(drag.tried_on(@project.plan))
-} else {
-  @saved_schedule
-}
-
-pub live original = @project.original.map(plan => Schedule(plan))
-pub live comparison = @original.map(original => Comparison { now: @schedule, original })
-pub live selected: Row? = if @selected_id is some(id) { @schedule.rows.get(id) } else { none }
-
-task forget_past_dates {
-  restart on @selected?.id
-
-  @past_dates = PastDates {}
-}
-
-pub fn select(id: TaskId) { (@selected_id, @topic) = (id, :task) }
-
-pub fn show_topic(chosen: Topic) { @topic = chosen }
 
 // Makes the whole change as one step for Undo, or makes none of it and returns false.
 pub fn change_project(make_change: fn(edit Project) fails Refusal | Loop) -> ignorable Bool {
@@ -74,14 +40,14 @@ pub fn change_project(make_change: fn(edit Project) fails Refusal | Loop) -> ign
 
 // An edit, Undo and Redo all end here.
 fn replace_project(changed: Project) -> ignorable Bool {
-  fixed = copy @selected?.task.fixed
+  fixed = copy selection.row?.task.fixed
   if not saving.save(changed) {
     explain("Another tab has changed the project. This is how it stands now, so try again.")
     return false
   }
 
   // Any of them may have taken away the picked task's fixed date, which its kind has to bring back.
-  @past_dates.note(fixed)
+  past_dates.note(fixed)
   true
 }
 
@@ -99,12 +65,7 @@ action explain(reason: Text) {
 
 pub fn open(other: Project) {
   change_project(it => it = other)
-  (@selected_id, @topic) = (none, :delays)
-}
-
-// This is called at every frame of a drag, and each write works the schedule out again.
-pub fn preview(drag: Nudge?) {
-  if drag != @previewed { @previewed = drag }
+  selection.reset()
 }
 
 pub fn nudge(made: Nudge) {
@@ -117,8 +78,8 @@ pub fn nudge(made: Nudge) {
 }
 
 pub fn choose_fixed_kind(kind: Promise?) {
-  row = copy @selected else return
-  change(plan => plan.fix_keeping_hold(row.id, @past_dates.fixed_date(kind, row.span)))
+  row = copy selection.row else return
+  change(plan => plan.fix_keeping_hold(row.id, past_dates.fixed_date(kind, row.span)))
 }
 
 pub fn delete(id: TaskId) {

@@ -9,6 +9,8 @@ import ./rules/days { date_of }
 import ./rules/links { TaskId }
 import ./rules/progress { progress_of }
 import ./rules/schedule { Row }
+import ./selection
+import ./shown
 import ./wording { Standing, full_date, signed }
 
 data Line {
@@ -26,7 +28,7 @@ data Line {
 
 pub Line is fields.Fields
 
-live lines = editor.schedule.rows.map((_, row) => line_of(row))
+live lines = shown.schedule.rows.map((_, row) => line_of(row))
 
 fn line_of(row: Row) -> Line {
   Line {
@@ -36,10 +38,10 @@ fn line_of(row: Row) -> Line {
     finish: date_of(row.span.last_day()),
     days: row.length,
     slack: row.slack,
-    slip: editor.comparison?.slip(row.id),
+    slip: shown.comparison?.slip(row.id),
     status: wording.status(row),
     standing: wording.standing(row),
-    progress: progress_of(editor.schedule, row).map(it => wording.progress(it)),
+    progress: progress_of(shown.schedule, row).map(it => wording.progress(it)),
   }
 }
 
@@ -73,7 +75,7 @@ pub view Report() {
     <data_table.Table table={@table} label="Schedule" class="in-pane">
       view cell(line, field) {
         match field {
-          "task" => <button class="link" on.click={editor.select(line.id)}>{line.task}</button>
+          "task" => <button class="link" on.click={selection.pick(line.id)}>{line.task}</button>
           "start" => "{full_date(line.start.day_number())}"
           "finish" => "{full_date(line.finish.day_number())}"
           "slip" => if line.slip is some(slip) { {signed(slip)} }

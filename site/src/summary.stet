@@ -1,5 +1,7 @@
 // The four things that a project lead wants to know first. They follow a bar as it's dragged.
 import ./editor
+import ./selection
+import ./shown
 import ./wording { full_date, working_days }
 
 pub view Summary() {
@@ -23,14 +25,16 @@ view Figure(label: Str, figure: Str, children: view(), ...div) {
 view StatusDate(day: Int) {
   <div id="status-date">
     <dt>"Status date"</dt>
-    <dd><button class="link" on.click={editor.show_topic(:calendar)}>{full_date(day)}</button></dd>
+    <dd>
+      <button class="link" on.click={selection.show_topic(:calendar)}>{full_date(day)}</button>
+    </dd>
   </div>
 }
 
 view Finish() {
-  if editor.schedule.finish_day() is some(day) {
+  if shown.schedule.finish_day() is some(day) {
     <Figure id="finish" label="Finish" figure={full_date(day)}>
-      "{working_days(editor.schedule.length())} in all"
+      "{working_days(shown.schedule.length())} in all"
     </Figure>
   } else {
     <Figure id="finish" label="Finish" figure="No date yet">"Add a task to get one"</Figure>
@@ -38,7 +42,7 @@ view Finish() {
 }
 
 view Slip() {
-  if editor.comparison?.finish_slip() is some(slip) and editor.original?.finish_day() is some(day) {
+  if shown.comparison?.finish_slip() is some(slip) and shown.original?.finish_day() is some(day) {
     <Figure
       id="slip"
       class.late={slip > 0}
@@ -55,8 +59,8 @@ view Slip() {
 }
 
 view Chain() {
-  live critical = editor.schedule.critical_rows()
-  live unfinished = editor.schedule.rows.count((_, row) => not row.task.is_finished())
+  live critical = shown.schedule.critical_rows()
+  live unfinished = shown.schedule.rows.count((_, row) => not row.task.is_finished())
 
   <Figure
     id="chain"
@@ -64,7 +68,7 @@ view Chain() {
     figure="{@critical.size} of {@unfinished.with_noun("open task", "open tasks")}"
   >
     if @critical.first() is some(row) {
-      "First: " <button class="link" on.click={editor.select(row.id)}>"“{row.task.name}”"</button>
+      "First: " <button class="link" on.click={selection.pick(row.id)}>"“{row.task.name}”"</button>
     } else {
       "No open task ends last"
     }
@@ -72,17 +76,17 @@ view Chain() {
 }
 
 view FixedDates() {
-  live broken = editor.schedule.broken_rows()
-  live count = editor.schedule.rows.count((_, row) => row.task.fixed is not none)
+  live broken = shown.schedule.broken_rows()
+  live count = shown.schedule.rows.count((_, row) => row.task.fixed is not none)
 
-  if editor.schedule.worst_broken_row() is some(worst) {
+  if shown.schedule.worst_broken_row() is some(worst) {
     <Figure
       id="fixed"
       class="broken"
       label="Fixed dates"
       figure="{@broken.size} of {@count} broken"
     >
-      <button class="link" on.click={editor.select(worst.id)}>
+      <button class="link" on.click={selection.pick(worst.id)}>
         "“{worst.task.name}” by {wording.days(worst.overrun)}"
       </button>
     </Figure>

@@ -7,11 +7,12 @@ import ./rules/links { TaskId }
 import ./rules/plan { checked_day }
 import ./rules/progress { likely_days }
 import ./rules/schedule { Row }
+import ./shown
 import ./wording { full_date }
 
 pub var asked_id: TaskId? = none
 
-live asked = if @asked_id is some(id) { editor.schedule.rows.get(id) } else { none }
+live asked = if @asked_id is some(id) { shown.schedule.rows.get(id) } else { none }
 
 // Another tab may tick or delete the task, or clear the status date.
 task drop_stale_question {

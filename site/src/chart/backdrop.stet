@@ -1,6 +1,7 @@
 // What's behind the bars: the days off, and the lines for today, the status date and the finish.
 import ../clock
 import ../editor
+import ../shown
 import ./frame
 import ./scale { breaks_in }
 
@@ -9,7 +10,7 @@ const label_room = 56  // In pixels, for the label of today or the finish.
 pub view Backdrop() {
   live calendar = editor.project.plan.calendar
   live today_x = frame.scale.x(clock.today) + frame.scale.day_width / 2
-  live is_today_near_finish = editor.schedule.finish_day() is some(day)
+  live is_today_near_finish = shown.schedule.finish_day() is some(day)
     and (frame.scale.x(day + 1) - @today_x).abs() < label_room
 
   <div aria-hidden="true">
@@ -31,8 +32,8 @@ pub view Backdrop() {
         </div>
       }
     }
-    if editor.schedule.finish_day() is some(day) {
-      if editor.original?.finish_day() is some(planned) and planned < day {
+    if shown.schedule.finish_day() is some(day) {
+      if shown.original?.finish_day() is some(planned) and planned < day {
         <div
           class="slipped"
           style.left="{frame.scale.x(planned + 1)}px"

@@ -6,6 +6,8 @@ import ../rules/links { Edge, End, TaskId }
 import ../rules/nudges { Motion, Nudge }
 import ../rules/progress { done_days, paused_days }
 import ../rules/schedule { Row }
+import ../selection
+import ../shown
 import ../wording { date_range, status }
 import ./day_box { DayBox }
 import ./frame
@@ -26,12 +28,12 @@ pub const bar_commands: List<Command<BarAction>> = [
 pub view Bar(row: Row) {
   var listener = shortcuts.Listener()
   live width = frame.scale.width(row.span)
-  live is_dragged = editor.previewed?.id == row.id
+  live is_dragged = shown.previewed?.id == row.id
 
   <div
     class="place"
     class.milestone={row.task.is_milestone()}
-    class.chosen={editor.selected?.id == row.id}
+    class.chosen={selection.row?.id == row.id}
     class.aimed={gestures.aimed_link?.to.id == row.id}
     class.dragged={@is_dragged}
     style.left="{frame.scale.x(row.span.start)}px"
@@ -43,7 +45,7 @@ pub view Bar(row: Row) {
       class.movable={not row.task.is_finished()}
       aria-label="{row.task.name}: {date_range(row.span)}. {status(row)}."
       on.pointerdown={gestures.press(:bar(row.id, :move), event)}
-      on.click={editor.select(row.id)}
+      on.click={selection.pick(row.id)}
       on.keydown={
         action = @listener.press(event, bar_commands) else return
         event.stop_propagation()
@@ -89,9 +91,9 @@ fn act(id: TaskId, action: BarAction) {
       Window.scroll_into_view("bar-{id}")
     }
     :step(rows) => {
-      ids = editor.schedule.rows.keys()
+      ids = shown.schedule.rows.keys()
       next = ids.get((ids.find(id) else return) + rows) else return
-      editor.select(next)
+      selection.pick(next)
       Window.focus("bar-{next}")
     }
     :delete => editor.delete(id)

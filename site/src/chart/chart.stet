@@ -1,6 +1,7 @@
 // The chart, which scrolls both ways under its ruler and its column of names.
-import ../editor
 import ../layout
+import ../selection
+import ../shown
 import ./backdrop { Backdrop }
 import ./frame
 import ./gestures
@@ -11,7 +12,7 @@ import ./ruler { Ruler }
 import ./scale { row_height }
 
 pub view Chart() {
-  live selected_id = editor.selected?.id
+  live selected_id = selection.row?.id
 
   task show_selected {
     restart on @selected_id
@@ -28,7 +29,7 @@ pub view Chart() {
   >
     <div class="corner">
       <span>"Task"</span>
-      if editor.original is not none { <span class="slip">"Slip"</span> }
+      if shown.original is not none { <span class="slip">"Slip"</span> }
     </div>
     <Ruler/>
     <Names/>
@@ -39,9 +40,9 @@ pub view Chart() {
     >
       <Backdrop/>
       <LinkLines/>
-      for _, row in editor.schedule.rows { <Lane row={row}/> }
+      for _, row in shown.schedule.rows { <Lane row={row}/> }
       <p class="hint">
-        if editor.schedule.rows.is_empty() {
+        if shown.schedule.rows.is_empty() {
           "← Name your first task, and give its length in working days."
         } else {
           "Drag a bar to move it, its end to stretch it, or a dot beside it to link it."

@@ -2,10 +2,11 @@
 import ../editor
 import ../layout
 import ../rules/project { with_status_date }
+import ../shown
 import ./gestures
 import ./scale { Scale }
 
-live work = editor.schedule.extent().joined((editor.original else editor.schedule).extent())
+live work = shown.schedule.extent().joined((shown.original else shown.schedule).extent())
 live extent = with_status_date(@work, editor.project.plan)
 
 pub live scale = Scale.showing(@extent, layout.day_width)

@@ -5,6 +5,8 @@ import extra/sortable/dragging
 import ../editor
 import ../rules/links { End, Link, TaskId }
 import ../rules/nudges { Motion, Nudge }
+import ../selection
+import ../shown
 import ./frame
 import ./scale { row_height }
 
@@ -75,28 +77,28 @@ fn follow() {
   match @held else return {
     :bar(id, motion) => {
       days = frame.scale.days_across(@pointer.x - @pressed_x)
-      editor.preview(Nudge.dragged(editor.saved_schedule, id, motion, days))
+      shown.preview(Nudge.dragged(editor.saved_schedule, id, motion, days))
     }
     :dot(from) => @aimed_link = link_to_pointer(from)
   }
 }
 
 fn put_down() {
-  nudge = copy editor.previewed
+  nudge = copy shown.previewed
   link = copy @aimed_link
   let_go()
   if nudge is some(made) { editor.nudge(made) }
-  if link is some(made) and editor.change(plan => plan.link(made)) { editor.select(made.to.id) }
+  if link is some(made) and editor.change(plan => plan.link(made)) { selection.pick(made.to.id) }
 }
 
 fn let_go() {
   (@held, @aimed_link) = (none, none)
-  editor.preview(none)
+  shown.preview(none)
 }
 
 // A link goes to a task's start from anywhere in its row, except the dot by its finish.
 fn link_to_pointer(from: End) -> Link? {
-  rows = editor.schedule.rows
+  rows = shown.schedule.rows
   index = @pointer.y.floor_div(row_height)
   if not (0 <= index < rows.size and is_over_lanes()) { return none }
   row = rows.value_at(index)

@@ -1,22 +1,23 @@
 // One task's row of the chart: its bar, its slack, its original place and its fixed date.
-import ../editor
 import ../rules/schedule { Row }
 import ../rules/tasks { FixedDate }
+import ../selection
+import ../shown
 import ../wording { short_date, standing, status }
 import ./bar { Bar }
 import ./day_box { DayBox }
 import ./frame
 
 pub view Lane(row: Row) {
-  live slack = editor.schedule.slack_span(row)
+  live slack = shown.schedule.slack_span(row)
 
   <div
     class="lane tone-{standing(row).name}"
-    class.chosen={editor.selected?.id == row.id}
-    class.lifted={editor.previewed?.id == row.id}
+    class.chosen={selection.row?.id == row.id}
+    class.lifted={shown.previewed?.id == row.id}
     data-task="{row.id}"
   >
-    if editor.original?.rows.get(row.id) is some(original) {
+    if shown.original?.rows.get(row.id) is some(original) {
       <DayBox class="original" class.milestone={original.task.is_milestone()} days={original.span}/>
     }
     if @slack.end > @slack.start { <DayBox class="slack" days={@slack}/> }

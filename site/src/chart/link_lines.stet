@@ -1,6 +1,6 @@
 // The arrows between the bars.
-import ../editor
 import ../rules/links { End, Link }
+import ../shown
 import ./arrows { Anchor, corners }
 import ./frame
 import ./gestures
@@ -8,7 +8,7 @@ import ./scale { bar_y }
 
 pub view LinkLines() {
   // The critical links are drawn last, so that no other line hides them.
-  live links = editor.schedule.plan.links.all.sorted_by(link => editor.schedule.is_critical(link))
+  live links = shown.schedule.plan.links.all.sorted_by(link => shown.schedule.is_critical(link))
 
   <svg aria-hidden="true">
     <marker
@@ -38,12 +38,12 @@ pub view LinkLines() {
     for link in @links key (link.from, link.to) {
       <polyline
         data-link="{link.from.id}-{link.to.id}"
-        class.critical={editor.schedule.is_critical(link)}
-        class.ignored={editor.schedule.play_before_to_do(link) < 0}
+        class.critical={shown.schedule.is_critical(link)}
+        class.ignored={shown.schedule.play_before_to_do(link) < 0}
         points={points(link)}
       />
     }
-    if gestures.held is some(:dot(from)) and editor.schedule.rows.has(from.id) {
+    if gestures.held is some(:dot(from)) and shown.schedule.rows.has(from.id) {
       <NewLink from={from}/>
     }
   </svg>
@@ -52,7 +52,7 @@ pub view LinkLines() {
 // The link that's being dragged. It turns red over a task that would make a loop.
 view NewLink(from: End) {
   live start = anchor(from)
-  live is_loop = gestures.aimed_link is some(link) and editor.schedule.plan.links.would_loop(link)
+  live is_loop = gestures.aimed_link is some(link) and shown.schedule.plan.links.would_loop(link)
 
   <line
     class.refused={@is_loop}
@@ -69,16 +69,16 @@ fn points(link: Link) -> Text {
 
 // A link that a task under way didn't wait for points at its days left, which it still pushes.
 fn tip(link: Link) -> Anchor {
-  row = editor.schedule.rows[link.to.id]
-  if not row.task.is_under_way() or editor.schedule.play_in(link) >= 0 { return anchor(link.to) }
+  row = shown.schedule.rows[link.to.id]
+  if not row.task.is_under_way() or shown.schedule.play_in(link) >= 0 { return anchor(link.to) }
   Anchor { ..anchor(link.to), x: frame.scale.x(row.to_do.start), is_inside: true }
 }
 
 fn anchor(end: End) -> Anchor {
-  row = editor.schedule.rows[end.id]
+  row = shown.schedule.rows[end.id]
   Anchor {
     x: frame.scale.x(row.day_at(end.edge)),
-    y: bar_y(editor.schedule.rows.position(end.id) else panic("a linked task has no row")),
+    y: bar_y(shown.schedule.rows.position(end.id) else panic("a linked task has no row")),
     edge: end.edge,
     inset: if row.task.is_milestone() { 10 } else { 0 },
   }

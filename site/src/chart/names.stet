@@ -6,13 +6,15 @@ import ../rules/links { TaskId }
 import ../rules/progress { progress_of }
 import ../rules/schedule { Row }
 import ../rules/tasks { Length }
+import ../selection
+import ../shown
 import ../ticking
 import ../wording
 
 pub view Names() {
   <div class="names">
     <Sortable
-      items={editor.schedule.rows.values()}
+      items={shown.schedule.rows.values()}
       id={row => row.id}
       name={row => row.task.name}
       label="Tasks"
@@ -32,7 +34,7 @@ fn reorder(move: Move<TaskId>) {
 }
 
 view Name(row: Row) {
-  live progress = progress_of(editor.schedule, row)
+  live progress = progress_of(shown.schedule, row)
 
   <div class="entry">
     <input
@@ -46,8 +48,8 @@ view Name(row: Row) {
       <button
         class="plain name"
         class.muted={row.task.is_finished()}
-        aria-current={editor.selected?.id == row.id}
-        on.click={editor.select(row.id)}
+        aria-current={selection.row?.id == row.id}
+        on.click={selection.pick(row.id)}
       >
         {row.task.name}
       </button>
@@ -55,7 +57,7 @@ view Name(row: Row) {
         <span class="mark" class.late={mark == :should_have_started}>{wording.progress(mark)}</span>
       }
     </div>
-    if editor.comparison?.slip(row.id) is some(slip) and slip != 0 {
+    if shown.comparison?.slip(row.id) is some(slip) and slip != 0 {
       <span class="slip" class.late={slip > 0} data-tip={wording.slip(slip)}>
         {wording.signed(slip)}
       </span>

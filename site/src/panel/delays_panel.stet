@@ -2,12 +2,13 @@
 import widgets/dialog
 import ../editor
 import ../rules/delays { Comparison }
+import ../shown
 import ../wording { days, signed }
 import ./causes { Causes, describe }
 import ./task_list { TaskList }
 
 pub view DelaysPanel() {
-  if editor.comparison is some(comparison) {
+  if shown.comparison is some(comparison) {
     <FinishDelay comparison={comparison}/>
     <LateTasks comparison={comparison}/>
     <button disabled={editor.project.original == editor.project.plan} on.click={replace_original()}>

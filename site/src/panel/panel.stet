@@ -1,6 +1,6 @@
 // The panel beside the chart.
 import widgets/tabs
-import ../editor { Topic }
+import ../selection { Topic }
 import ./calendar_panel { CalendarPanel }
 import ./delays_panel { DelaysPanel }
 import ./task_panel { TaskPanel }
@@ -11,13 +11,13 @@ pub view Panel() {
       id="topics"
       aria-label="Details"
       items={Topic.all}
-      selected={editor.topic}
-      on.select={editor.show_topic(value)}
+      selected={selection.topic}
+      on.select={selection.show_topic(value)}
     >
       view label(topic) { {topic.label} }
     </tabs.Tabs>
     <tabs.Panel id="topics" class="body">
-      match editor.topic {
+      match selection.topic {
         :delays => <DelaysPanel/>
         :task => <TaskPanel/>
         :calendar => <CalendarPanel/>

@@ -4,6 +4,7 @@ import text_search
 import widgets/combobox { Combobox }
 import ../editor
 import ../rules/links { End, Link, TaskId }
+import ../selection
 import ./task_list { TaskList }
 
 pub view Leaders(id: TaskId) {
@@ -46,7 +47,7 @@ view LinkFields(link: Link) {
 
   <li>
     <div class="leader">
-      <button class="link" aria-label="Go to {@leader}" on.click={editor.select(link.from.id)}>
+      <button class="link" aria-label="Go to {@leader}" on.click={selection.pick(link.from.id)}>
         {@leader}
       </button>
       <button

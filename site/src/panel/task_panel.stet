@@ -4,6 +4,8 @@ import ../editor
 import ../rules/nudges { Nudge }
 import ../rules/schedule { Row }
 import ../rules/tasks { FixedDate, Promise }
+import ../selection
+import ../shown
 import ../wording { date_range, short_date, standing, status, working_days }
 import ./causes { Causes }
 import ./date_field { DateField }
@@ -11,7 +13,7 @@ import ./progress_fields { ProgressFields }
 import ./task_links { Followers, Leaders }
 
 pub view TaskPanel() {
-  if editor.selected is some(row) {
+  if selection.row is some(row) {
     <TaskForm key={row.id} row={row}/>
   } else {
     <p class="empty">"Pick a bar or a name, to see and change that task."</p>
@@ -53,7 +55,7 @@ view TaskForm(row: Row) {
     <button on.click={editor.put_back(row.id)}>"Put back as in the original"</button>
   }
   <Followers id={row.id}/>
-  if editor.comparison is some(comparison) and comparison.delay(row.id) is some(delay) {
+  if shown.comparison is some(comparison) and comparison.delay(row.id) is some(delay) {
     <section class="stack">
       <h2>"Why it's late"</h2>
       <Causes delay={delay} comparison={comparison}/>
@@ -69,7 +71,7 @@ fn advice(row: Row) -> Text {
     return "Any slip would break a fixed date, or miss one by more."
   }
 
-  last_day = short_date(editor.schedule.slack_span(row).last_day())
+  last_day = short_date(shown.schedule.slack_span(row).last_day())
   "It can slip {working_days(slack)} harmlessly, and end as late as {last_day}."
 }
 
@@ -96,7 +98,7 @@ view Dates(row: Row) {
       <DateField
         day={row.to_do.first_day()}
         disabled={row.task.is_finished()}
-        on.pick={editor.nudge(Nudge.to_day(editor.schedule, row, value))}
+        on.pick={editor.nudge(Nudge.to_day(shown.schedule, row, value))}
       />
     </label>
     <label>
