@@ -1,9 +1,41 @@
-import test_tabs { css, open_blank_tab }
-import ./page_helpers { enter, open_plan, slip }
-import ./rules/helpers { link, march, plan_under_way, small_plan }
+import test_tabs { css, open_blank_tab, open_tab }
+import ./page_helpers { bill, enter, finish, open_plan, part, slip }
+import ./rules/helpers { link, manual, march, plan_under_way, small_plan }
 import ./rules/plan { Plan }
 
 with test_tabs
+
+test "the example in README.md runs as shown" {
+  set_time_limit(120s)
+  tab = open_tab("/")
+  for target in ["Project", "New project", "Calendar"] { tab.click(target) }
+  enter(tab, "Project start", "2027-03-01")
+  for (name, days) in [("Design", 3), ("Build", 5), ("Manual", 2), ("Ship", 2)] {
+    tab.type("New task", name)
+    enter(tab, "Its length in working days", "{days}")
+  }
+
+  links = [("Build", "Design"), ("Manual", "Design"), ("Ship", "Build"), ("Ship", "Manual")]
+  for (follower, leader) in links {
+    tab.click(follower)
+    enter(tab, "Add a task to wait for", leader)
+  }
+
+  expect finish(tab) == "Fri, Mar 12, 2027"
+  expect tab.texts(css("#chain .figure")) == ["3 of 4 open tasks"]
+  expect tab.texts(css(part(manual, "note"))) == ["3 days slack"]
+  for target in ["Delays", "Save as the original", "Manual"] { tab.click(target) }
+  expect tab.count(css(".lane .original")) == 4
+  enter(tab, "Start", "2027-03-11")
+  expect finish(tab) == "Tue, Mar 16, 2027" and slip(tab) == "2 working days late"
+  tab.click("Delays")
+  expect tab.is_visible("Why the finish is late")
+    and bill(tab) == [
+      "“Manual” starts later than it had to", "+5",
+      "Slack took up some of it", "−3",
+      "Working days late", "2",
+    ]
+}
 
 // Four strands of fifty tasks, where each task also waits for one in the next strand.
 fn large_plan() -> Plan {
