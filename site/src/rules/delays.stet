@@ -230,7 +230,7 @@ fn Comparison.walk_back(self, edit walk: Walk) {
     @go_through(edit walk, link?.to else End { id, edge: :start })
     own = @now.bar_start(id) - start
     if link is some(pushing) and @goes_on(walk, without: own) {
-      @take_own_days(edit walk, own + @kept_lead(pushing))
+      @take_own_days(edit walk, own + @kept_lead(pushing, -own))
       @cross(edit walk, pushing)
     } else {
       @take_own_days(edit walk, own)

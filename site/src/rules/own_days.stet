@@ -18,10 +18,9 @@ fn Comparison.traced_start(self, id: TaskId, links: [Link]) -> Int {
   if start > planned { max(soonest, planned) } else { start }
 }
 
-// The days by which a task is ahead of a link, and was in the original too. They're no change, so
-// they aren't among its own.
-fn Comparison.kept_lead(self, link: Link) -> Int {
-  lead = -@now.play_in(link)
+// A task is `lead` days ahead of a link. Those that it was ahead in the original too are no change,
+// so they aren't among its own.
+fn Comparison.kept_lead(self, link: Link, lead: Int) -> Int {
   if lead <= 0 { return 0 }
   original_lead = -@original.play_in(@original_link(link) else return 0)
   original_lead.clamp(0, lead)
@@ -37,11 +36,12 @@ fn Comparison.take_own_days(self, edit walk: Walk, own: Int) {
   id = walk.end.id
   walk.position -= own
   if own <= 0 { return walk.blame(:did_not_wait(id), own) }
-  walk.blame_all(@own_causes(id, own).reversed())  // A walk meets the last day first.
+  walk.blame_all(@own_causes(id, own))
 }
 
 // Shares out the last `own` days before a task starts, from the earliest. Each goes to the first
-// barrier that keeps the task from starting on it. Those that none does are a late start.
+// barrier that keeps the task from starting on it. Those that none does are a late start. The last
+// cause is listed first, since a walk goes backward.
 fn Comparison.own_causes(self, id: TaskId, own: Int) -> List<Cause> {
   claim total(result) == own
 
@@ -56,7 +56,9 @@ fn Comparison.own_causes(self, id: TaskId, own: Int) -> List<Cause> {
     day = until
   }
 
-  causes + [Cause { reason: :late_start(id), days: start - day }]
+  causes.push(Cause { reason: :late_start(id), days: start - day })
+  causes.reverse()
+  causes
 }
 
 // A date that keeps a task from starting until some working day.
